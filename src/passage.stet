@@ -1,0 +1,169 @@
+// Splits a paragraph into tokens, and gives the readers of figures ways to look at them.
+import text_search
+import unicode
+
+pub table Language | title: Str {
+  english          | "English"
+  french           | "French"
+}
+
+pub type TokenKind = digits | word | symbol
+
+// What comes before a token. One space can sit inside a number, but a gap between columns can't.
+pub type Gap = glued | space | wide
+
+pub data Token {
+  kind: TokenKind,
+  key: Text,  // In lower case, without accents, and with one form of hyphen and of apostrophe.
+  gap: Gap,
+  start: Size,
+  end: Size,
+}
+
+pub data Passage { language: Language, text: Str, tokens: List<Token> }
+
+// What a reader found, and the position of the first token after it.
+pub data Found<T> { value: T, end: Int }
+
+// Markdown's emphasis and soft hyphens can come in the middle of a figure.
+fn is_invisible(char: Char) -> Bool { char is '*' | '_' or unicode.is_default_ignorable(char) }
+
+fn is_in_word(char: Char) -> Bool {
+  unicode.is_letter(char) or char is '\u{300}'..='\u{36f}' | '\u{ad}'
+}
+
+fn is_space(char: Char) -> Bool {
+  char.is_space() or char is '\u{a0}' | '\u{2000}'..='\u{200a}' | '\u{202f}'
+}
+
+fn key_of(written: Str) -> Text {
+  if written.is_ascii() { return written.lower_ascii() }
+  match written {
+    "\u{2010}" | "\u{2011}" | "\u{2012}" | "\u{2013}" | "\u{2212}" => "-"
+    "’" => "'"
+    "\u{2044}" => "/"
+    "¼" | "½" | "¾" | "⅓" | "⅔" => unicode.nfkc(written).replace("\u{2044}", "/")
+    else => text_search.fold(unicode.nfkc(written.replace("\u{ad}", "")))
+  }
+}
+
+// The length of the web or mail address that `text` starts with, or 0. Each edition links to its
+// own pages, so the digits in an address aren't figures.
+fn address_size(text: Str) -> Size {
+  (chunk, _) =
+    unicode.split_prefix_where(text, char => not is_space(char) and char is not ')' | '|')
+  is_address = chunk.starts_with("http://")
+    or chunk.starts_with("https://")
+    or chunk.starts_with("www.")
+    or (chunk.contains("@") and not chunk.starts_with("@"))
+  if is_address { chunk.trim_suffix(".").size } else { 0 }
+}
+
+fn first_token(text: Str, first: Char, may_be_address: Bool) -> (TokenKind, Str) {
+  if first.is_digit() {
+    return (:digits, unicode.split_prefix_where(text, c => c.is_digit()).0)
+  }
+
+  if not unicode.is_letter(first) { return (:symbol, text[..first.utf8_size()]) }
+
+  size = if may_be_address { address_size(text) } else { 0 }
+  (:word, if size > 0 { text[..size] } else { unicode.split_prefix_where(text, is_in_word).0 })
+}
+
+pub fn Passage.new(language: Language, text: Str) -> Passage {
+  var tokens = List<Token>(), start = 0, gap = Gap.wide
+  while text.bytes.decode_char(start) is some((char, size)) {
+    if is_space(char) {
+      gap = if gap == :glued and char != '\t' { :space } else { :wide }
+      start += size
+    } else if is_invisible(char) {
+      start += size
+    } else {
+      may_be_address = gap != :glued or text[..start].ends_with("](")
+      (kind, written) = first_token(text[start..], char, may_be_address)
+      tokens.push(Token { kind, key: key_of(written), gap, start, end: start + written.size })
+      start += written.size
+      gap = :glued
+    }
+  }
+
+  Passage { language, text, tokens }
+}
+
+// Readers look freely before and after a figure. Outside the passage, there's only empty text.
+pub fn Passage.key(self, at: Int) -> Str {
+  token = @tokens.get(at) else return ""
+  token.key
+}
+
+pub fn Passage.written(self, at: Int) -> Str {
+  token = @tokens.get(at) else return ""
+  @text[token.start..token.end]
+}
+
+pub fn Passage.is_word(self, at: Int) -> Bool { @tokens.get(at)?.kind == :word }
+
+pub fn Passage.is_glued(self, at: Int) -> Bool { @tokens.get(at)?.gap == :glued }
+
+pub fn Passage.is_spaced(self, at: Int) -> Bool { @tokens.get(at)?.gap == :space }
+
+pub fn Passage.is_capitalized(self, at: Int) -> Bool {
+  @written(at).bytes.decode_char(0) is some((first, _)) and unicode.is_upper(first)
+}
+
+pub fn Passage.digits(self, at: Int) -> Str? {
+  if @tokens.get(at)?.kind == :digits { @key(at) } else { none }
+}
+
+// The digits that follow `mark`, if it's at `at` and has no space on either side.
+pub fn Passage.digits_after(self, at: Int, mark: Str) -> Str? {
+  from self
+
+  if @key(at) == mark and @is_glued(at) and @is_glued(at + 1) { @digits(at + 1) } else { none }
+}
+
+// Whether the token is one of `keys`, which are separated by spaces.
+pub fn Passage.is_any(self, at: Int, keys: Str) -> Bool {
+  key = @key(at)
+  keys.words().any(each_key => each_key == key)
+}
+
+// Steps over the token if it's one of `keys`.
+pub fn Passage.skip(self, at: Int, keys: Str) -> Int {
+  if @is_any(at, keys) { at + 1 } else { at }
+}
+
+fn Passage.after_phrase(self, at: Int, phrase: Str) -> Int? {
+  var end = at
+  for key in phrase.words() {
+    if @key(end) != key { return none }
+    end += 1
+  }
+
+  end
+}
+
+// The end of the first of `phrases` that starts at `at`. They're separated by `|`, and their tokens
+// by spaces, as in "per cent | p . 100".
+pub fn Passage.after(self, at: Int, phrases: Str) -> Int? {
+  for phrase in phrases.split('|') {
+    if @after_phrase(at, phrase) is some(end) { return end }
+  }
+
+  none
+}
+
+// Whether one of `phrases` ends just before `at`.
+pub fn Passage.follows(self, at: Int, phrases: Str) -> Bool {
+  phrases.split('|').any(phrase => @after_phrase(at - phrase.words().count(), phrase) == at)
+}
+
+// Chooses between two lists of words or phrases, by the passage's language.
+pub fn Passage.pick(self, english: Str, french: Str) -> Str {
+  from english, french
+
+  match @language {
+    :english => english
+    :french => french
+  }
+}
