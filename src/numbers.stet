@@ -1,0 +1,200 @@
+// Reads a whole written number, in digits or words, with its fraction and its scale words.
+import ./number_words { skip_hyphen }
+import ./numerals
+import ./passage { Found, Passage }
+import ./rational { Rational }
+
+pub data Number {
+  value: Rational,
+  scale: Rational? = none,  // The million of "1.5 million". It's already counted in `value`.
+  is_ordinal: Bool = false,
+}
+
+fn plain(take value: Rational, end: Int) -> Found<Number> { Found { value: Number { value }, end } }
+
+fn read_scale_word(passage: Passage, at: Int) -> Found<Rational>? {
+  word = match passage.language {
+    :english => passage.key(at)
+    :french => passage.key(at).trim_suffix("s")
+  }
+
+  if word is "dozen" | "douzaine" { return Found { value: rational.whole(12), end: at + 1 } }
+  exponent = try number_words.scale_exponent(passage.language, word)
+  Found { value: rational.power_of_ten(exponent), end: at + 1 }
+}
+
+// One scale word, or two as in "mille milliards".
+fn read_scale(passage: Passage, at: Int) -> Found<Rational>? {
+  first = try read_scale_word(passage, skip_hyphen(passage, at))
+  second = read_scale_word(passage, skip_hyphen(passage, first.end)) else return first
+  if not first.value.is_smaller_than(second.value) { return first }
+  Found { value: first.value.times(second.value), end: second.end }
+}
+
+table abbreviation_exponent(letters: Str) -> Size? {
+  "k"                                 => 3
+  "m"                                 => 6
+  "b" or "bn" or "g" or "md" or "mds" => 9
+  else                                => none
+}
+
+// The M of "$5M" or "5 M$". Away from a currency's sign, it could be metres or a room's name.
+fn read_scale_letter(passage: Passage, start: Int, at: Int) -> Found<Rational>? {
+  exponent = try abbreviation_exponent(passage.key(at))
+  has_sign = passage.is_any(start - 1, "$ € £") or passage.is_any(at + 1, "$ € £")
+  if has_sign {
+    Found { value: rational.power_of_ten(exponent), end: at + 1 }
+  } else {
+    none
+  }
+}
+
+// The end of "and a half", if that's at `at`.
+pub fn after_and_a_half(passage: Passage, at: Int) -> Int? {
+  passage.after(at, "and a half | - and - a - half | and one - half | et demi | et demie")
+}
+
+// The number of parts that a word such as "thirds" or "quart" cuts a whole into.
+fn denominator(passage: Passage, at: Int, numerator: Size) -> Size? {
+  if passage.is_any(at, passage.pick("half", "demi demie moitie")) { return 2 }
+  if passage.is_any(at, passage.pick("", "tiers")) { return 3 }
+
+  // Without one of these signs, "un cinquième rapport" is a fifth report.
+  word = passage.key(at)
+  is_part = (passage.key(at - 1) == "-" and (numerator == 1 or word.ends_with("s")))
+    or (passage.is_any(at + 1, "of de du des d") and (numerator == 1 or word.ends_with("s")))
+  if not is_part or passage.after(at, "quart de travail | quarts de travail") is not none {
+    return none
+  }
+
+  if word.trim_suffix("s") == passage.pick("quarter", "quart") { return 4 }
+  parts = try number_words.ordinal(passage.language, word.trim_suffix("s"))
+  if parts >= 3 { parts } else { none }
+}
+
+// A fraction in words. It takes the words that link it to a unit, as in "half an hour".
+fn read_fraction(passage: Passage, at: Int) -> Found<Number>? {
+  (numerator, part_at) = if number_words.read(passage, at) is some(count) {
+    if count.value.is_ordinal { return none }
+    (count.value.number, skip_hyphen(passage, count.end))
+  } else if passage.is_any(at, passage.pick("a", ""))
+      or passage.after(at, "le quart | le tiers") is not none {
+    (1, at + 1)
+  } else if passage.is_any(at, passage.pick("half", "demi moitie")) {
+    (1, at)
+  } else {
+    return none
+  }
+
+  // "Un tiers" is more often a third party.
+  is_party = passage.key(part_at) == "tiers"
+    and numerator == 1
+    and not passage.is_any(part_at + 1, "de du des d")
+  if is_party { return none }
+
+  value = rational.fraction(numerator, try denominator(passage, part_at, numerator))
+  links = passage.pick("of a | of an | a | an", "d ' un | d ' une | d ' | de")
+  plain(value, passage.after(part_at + 1, links) else (part_at + 1))
+}
+
+// The decimals of "two point five" or "deux virgule vingt-cinq".
+fn read_spoken_decimals(passage: Passage, at: Int) -> Found<Rational>? {
+  if passage.key(at) != passage.pick("point", "virgule") { return none }
+  var digits = "", end = at + 1
+  while number_words.read(passage, end) is some(count) and not count.value.is_ordinal {
+    digits.add("{count.value.number}")
+    end = count.end
+  }
+
+  Found { value: try rational.from_digits(digits, digits.size), end }
+}
+
+fn read_words(passage: Passage, at: Int, may_have_and: Bool) -> Found<Number>? {
+  if read_fraction(passage, at) is some(fraction) { return fraction }
+  if read_scale_word(passage, at) is not none and not passage.key(at).ends_with("s") {
+    return plain(rational.whole(1), at)  // The one of "mille" isn't written.
+  }
+
+  count = try number_words.read(passage, at, may_have_and)
+  value = rational.whole(count.value.number)
+  if count.value.is_ordinal {
+    return Found { value: Number { value, is_ordinal: true }, end: count.end }
+  }
+
+  decimals = read_spoken_decimals(passage, count.end) else return plain(value, count.end)
+  plain(value.plus(decimals.value), decimals.end)
+}
+
+// The end of the "rd" of 3rd, or the "er" of 1er. It's `at` if there's none.
+pub fn skip_ordinal_suffix(passage: Passage, at: Int) -> Int {
+  suffixes = passage.pick("st nd rd th", "e es er ers re res ere eme ieme nd nde")
+  if passage.is_glued(at) { passage.skip(at, suffixes) } else { at }
+}
+
+// Adds the smaller parts that follow a scale word, as in "two million five hundred thousand".
+fn add_smaller_parts(passage: Passage, head: Found<Number>, may_have_and: Bool) -> Found<Number> {
+  var total = head.value.value, limit = head.value.scale else return head
+  var end = head.end
+  loop {
+    at = number_words.skip_joiner(passage, end, may_have_and)
+    part = read_words(passage, at, may_have_and) else break
+    scale = read_scale(passage, part.end)
+    value = if scale is some(found) {
+      part.value.value.times(found.value)
+    } else {
+      part.value.value
+    }
+
+    if part.value.is_ordinal or not value.is_smaller_than(limit) { break }
+
+    total = total.plus(value)
+    end = scale?.end else part.end
+    limit = scale?.value else break
+  }
+
+  if end == head.end { head } else { plain(total, end) }
+}
+
+fn with_half(passage: Passage, take number: Found<Rational>, unit: Rational) -> Found<Rational> {
+  end = after_and_a_half(passage, number.end) else return number
+  Found { value: number.value.plus(unit.times(rational.fraction(1, 2))), end }
+}
+
+fn with_scale(passage: Passage, start: Int, head: Found<Rational>) -> Found<Number> {
+  count = with_half(passage, head, rational.whole(1))
+  scale = (read_scale(passage, count.end) else read_scale_letter(passage, start, count.end))
+    else return plain(count.value, count.end)
+  scaled = Found { value: count.value.times(scale.value), end: scale.end }
+  total = with_half(passage, scaled, scale.value)
+  Found { value: Number { value: total.value, scale: scale.value }, end: total.end }
+}
+
+fn read_digits(passage: Passage, at: Int) -> Found<Number>? {
+  numeral = try numerals.read(passage, at)
+  end = skip_ordinal_suffix(passage, numeral.end)
+  if end == numeral.end { return with_scale(passage, at, numeral) }
+  Found { value: Number { value: numeral.value, is_ordinal: true }, end }
+}
+
+fn read_spelled(passage: Passage, at: Int) -> Found<Number>? {
+  may_have_and = passage.key(at - 1) != "between"
+  head = try read_words(passage, at, may_have_and)
+  if head.value.is_ordinal { return head }
+  scaled = with_scale(passage, at, Found { value: head.value.value, end: head.end })
+  add_smaller_parts(passage, scaled, may_have_and)
+}
+
+pub fn read(passage: Passage, at: Int) -> Found<Number>? {
+  number = try (read_digits(passage, at) else read_spelled(passage, at))
+
+  // "Thirty (30)" gives one number. If the two differ, each is read by itself.
+  if passage.key(number.end) == "("
+      and (read_digits(passage, number.end + 1) else read_spelled(passage, number.end + 1))
+        is some(again)
+      and again.value.value == number.value.value
+      and passage.key(again.end) == ")" {
+    return Found { ..number, end: again.end + 1 }
+  }
+
+  number
+}

@@ -1,0 +1,63 @@
+import ./passage { Language }
+import ./spelling
+
+// The value of the number at `at`, and then any tokens that it left.
+fn first(language: Language, text: Str, at: Int = 0) -> Text {
+  passage = Passage(language, text)
+  found = read(passage, at) else return "none"
+  rest = passage.tokens[found.end..].map(token => " {token.key}").join("")
+  "{found.value.value.text()}{rest}"
+}
+
+test "a million and a half, in every form" {
+  english =
+    each("1.5 million", "one and a half million", "one point five million", "1,500 thousand")
+  expect first(:english, english) == "1,500,000"
+  french = each("1 500 000", "1,5 million", "un million et demi", "un million cinq cent mille")
+  expect first(:french, french) == "1,500,000"
+}
+
+test "a French billion isn't an English one" {
+  expect first(:english, "2 billion") == first(:french, "2 milliards")
+  expect first(:english, "2 trillion") == first(:french, each("2 billions", "deux mille milliards"))
+  expect first(:english, "2 billion") != first(:french, "2 billions")
+}
+
+test "a letter is a scale only beside a currency's sign" {
+  expect first(:english, "$2.5B", at: 1) == "2,500,000,000"
+  expect first(:french, "2,5 G$") == "2,500,000,000 $"
+  expect first(:french, "2,5 m") == "2.5 m"
+}
+
+test "fractions" {
+  expect first(:english, "two-thirds") == "2/3" and first(:french, "deux tiers") == "2/3"
+  expect first(:english, "half a million") == "500,000"
+  expect first(:french, "un demi-million") == "500,000"
+  expect first(:english, "a quarter of a million") == "250,000"
+  expect first(:french, "trois quarts d'heure") == "0.75 heure"
+  expect first(:french, "un cinquième rapport") == "1 cinquieme rapport"
+  expect first(:french, "un tiers peut") == "1 tiers peut"
+}
+
+test "a number that's repeated in parentheses is one number" {
+  expect first(:english, "thirty (30) days") == "30 days"
+  expect first(:english, "thirty (45) days") == "30 ( 45 ) days"
+}
+
+test "neighbors aren't joined" {
+  expect first(:english, "between one hundred and two thousand", at: 1) == "100 and two thousand"
+  expect first(:english, "one thousand and two thousand") == "1,000 and two thousand"
+  expect first(:english, "5 million two years ago") == "5,000,000 two years ago"
+  expect first(:french, "millions de gens") == "none"
+}
+
+expect first(:french, "1re") == "1" and first(:english, "22nd") == "22"
+expect first(:english, "two dozen") == "24"
+
+type Triple = Int where 0 <= it <= 999
+
+test "any number reads back from its words" (a: Triple, b: Triple, c: Triple, d: Triple) {
+  number = ((a * 1000 + b) * 1000 + c) * 1000 + d
+  expect first(:english, spelling.english(number)) == number.with_commas()
+  expect first(:french, spelling.french(number)) == number.with_commas()
+}
