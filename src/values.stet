@@ -1,0 +1,55 @@
+// What a figure means, whatever its language and form. Two figures agree when their values are
+// `==`.
+import ./rational { Rational }
+
+// Figures of one kind are the likeliest to be two versions of one fact.
+pub type Kind = number | money | percentage | period
+
+// No unit converts exactly to another: a month isn't 30 days, and a day isn't always 24 hours.
+pub table Unit  | kind: Kind  | singular: Str      | plural: Str {
+  plain         | :number     | ""                 | ""
+  dollars       | :money      | "dollar"           | "dollars"
+  us_dollars    | :money      | "US dollar"        | "US dollars"
+  euros         | :money      | "euro"             | "euros"
+  pounds        | :money      | "pound"            | "pounds"
+  percent       | :percentage | "percent"          | "percent"
+  points        | :percentage | "percentage point" | "percentage points"
+  minutes       | :period     | "minute"           | "minutes"
+  days          | :period     | "day"              | "days"
+  business_days | :period     | "business day"     | "business days"
+  clear_days    | :period     | "clear day"        | "clear days"
+  months        | :period     | "month"            | "months"
+}
+
+pub type Value = amount(Rational, Unit)
+
+pub fn Value.kind(self) -> Kind {
+  match self {
+    :amount(_, unit) => unit.kind
+  }
+}
+
+// Gives a period in a larger unit, if it's a whole number of those.
+fn in_larger_unit(size: Rational, unit: Unit) -> Text? {
+  (ratio, singular, plural) = match unit {
+    :minutes => (60, "hour", "hours")
+    :months => (12, "year", "years")
+    else => return none
+  }
+
+  count = try size.times(rational.fraction(1, ratio)).whole_in(1, Size.max_items())
+  count.with_noun(singular, plural)
+}
+
+fn describe_amount(size: Rational, unit: Unit) -> Text {
+  if unit == :plain { return size.text() }
+  noun = if size == rational.whole(1) { unit.singular } else { unit.plural }
+  in_larger_unit(size, unit) else "{size.text()} {noun}"
+}
+
+// The value in one form, to show an editor how a figure was read.
+pub fn Value.describe(self) -> Text {
+  match self {
+    :amount(size, unit) => describe_amount(size, unit)
+  }
+}
