@@ -1,0 +1,168 @@
+// Reads a number together with what it measures: money, a percentage, a period or nothing.
+import ./measures { Measure }
+import ./numbers { Number }
+import ./numerals
+import ./passage { Found, Passage }
+import ./rational
+import ./values { Value }
+
+pub data Amount {
+  number: Number,
+  measure: Measure? = none,
+  has_suffix: Bool = false,  // Nothing can be left out after "5 $", but it can after "$5".
+  is_certain: Bool = true,   // It's false for a word such as "un", which may only be an article.
+}
+
+pub fn Amount.value(self) -> Value {
+  measure = @measure else return :amount(@number.value, :plain)
+  :amount(@number.value.times(measure.size()), measure.unit)
+}
+
+// The token as a year, if it could be a notice's.
+pub fn year(passage: Passage, at: Int) -> Size? {
+  number = try numerals.small(passage, at, 4, 4)
+  if 1800 <= number <= 2199 { number } else { none }
+}
+
+fn is_article(passage: Passage, at: Int) -> Bool {
+  passage.is_any(at, passage.pick("a an", "un une"))
+}
+
+// Whether a word that stands alone is surely meant as a number.
+fn is_surely_number(passage: Passage, at: Int) -> Bool {
+  match passage.key(at) {
+    "un" | "une" | "first" | "premier" | "premiere" | "premiers" | "premieres" => false
+    "one" => not passage.is_any(at - 1, "no any each every the this that which")
+      and not passage.is_any(at + 1, "of another who may must can should -")
+    "second" | "seconde" => not passage.is_any(at - 1, "per par")
+    "third" => not passage.is_any(passage.skip(at + 1, "-"), "party parties")
+    "half" | "demi" => passage.key(at + 1) != "-" and not passage.is_any(at - 1, "first second")
+    // It also means new, as in "un véhicule neuf".
+    "neuf" => not passage.is_any(at - 2, "un le du au ce tout son votre '")
+    else => true
+  }
+}
+
+// "Within a year" gives a period, but "in a tax year" and "d'une année à l'autre" needn't.
+fn introduces_period(passage: Passage, at: Int) -> Bool {
+  passage.follows(
+    at,
+    passage.pick(
+      "within | after | than | at least | at most | up to",
+      "dans | sous | apres | pendant | moins | plus d ' | moins d ' | delai d ' | jusqu ' a",
+    ),
+  )
+}
+
+fn is_age(passage: Passage, at: Int, end: Int) -> Bool {
+  passage.language == :english
+    and (passage.follows(at, "age | aged | ages | age of | ages of")
+      or passage.after(end, "or older | and older | and over | or younger") is not none)
+}
+
+// An English article, or a word such as "twice", that may stand for a number.
+fn read_loose_word(passage: Passage, at: Int) -> Found<Number>? {
+  if passage.language != :english { return none }
+  count = match passage.key(at) {
+    "a" | "an" | "once" | "single" => 1
+    "twice" | "both" => 2
+    else => return none
+  }
+
+  Found { value: Number { value: rational.whole(count) }, end: at + 1 }
+}
+
+fn read_measure(passage: Passage, at: Int, number: Found<Number>) -> Found<Measure>? {
+  if number.value.is_ordinal { return none }
+  suffix = try measures.read_suffix(passage, number.end, number.value.scale is not none)
+
+  // Neither "the 2027 tax year" nor "a second notice" is a period.
+  if suffix.value == :years and year(passage, at) is not none { return none }
+  if suffix.value == :seconds and is_article(passage, at) { return none }
+  suffix
+}
+
+fn read_without_prefix(passage: Passage, at: Int) -> Found<Amount>? {
+  strict = numbers.read(passage, at)
+  number = try (strict else read_loose_word(passage, at))
+  is_one_word = number.end == at + 1
+  is_certain = if strict is none {
+    passage.key(at) == "twice"
+  } else {
+    not is_one_word or is_surely_number(passage, at)
+  }
+
+  if read_measure(passage, at, number) is some(suffix) {
+    may_be_article = is_one_word
+      and suffix.value.unit.kind == :period
+      and (is_article(passage, at) or strict is none)
+    amount = Amount {
+      number: number.value,
+      measure: suffix.value,
+      has_suffix: true,
+      is_certain: not may_be_article
+        or introduces_period(passage, at)
+        or passage.key(at + 1) == "an",
+    }
+
+    return Found { value: amount, end: suffix.end }
+  }
+
+  if strict is none and is_article(passage, at) { return none }
+  measure: Measure? = if is_age(passage, at, number.end) { :years } else { none }
+  Found { value: Amount { number: number.value, measure, is_certain }, end: number.end }
+}
+
+fn read_with_prefix(passage: Passage, at: Int) -> Found<Amount>? {
+  sign = try measures.read_sign(passage, at)
+  number_at = if passage.is_glued(sign.end + 1) { passage.skip(sign.end, "-") } else { sign.end }
+  if passage.is_word(number_at) { return none }
+  var number = try numbers.read(passage, number_at)
+  if number_at > sign.end { number.value.value = number.value.value.negated() }
+
+  currency = measures.with_country(passage, Found { ..sign, end: number.end })
+  Found { value: Amount { number: number.value, measure: currency.value }, end: currency.end }
+}
+
+// Adds what follows a unit, as in "deux ans et demi" and "five dollars and fifty cents".
+fn with_remainder(passage: Passage, take found: Found<Amount>) -> Found<Amount> {
+  measure = found.value.measure else return found
+  if not found.value.has_suffix { return found }
+
+  (part, end) = if numbers.after_and_a_half(passage, found.end) is some(after_half) {
+    (rational.fraction(1, 2), after_half)
+  } else {
+    next = read_without_prefix(passage, passage.skip(found.end, "and et")) else return found
+    smaller = next.value.measure else return found
+    share = next.value.number.value.times(smaller.size())
+    is_remainder = smaller.unit == measure.unit
+      and smaller.size().is_smaller_than(measure.size())
+      and share.is_smaller_than(measure.size())
+    if not is_remainder { return found }
+    (share.times(rational.fraction(measure.over, measure.times)), next.end)
+  }
+
+  number = Number { value: found.value.number.value.plus(part) }
+  Found { value: Amount { ..found.value, number, is_certain: true }, end }
+}
+
+// A dash is a minus sign if it touches its number, and doesn't come after another figure.
+fn is_minus(passage: Passage, at: Int) -> Bool {
+  passage.key(at) == "-"
+    and passage.is_glued(at + 1)
+    and (not passage.is_glued(at) or passage.is_any(at - 1, "( |"))
+    and not (passage.is_spaced(at)
+      and (passage.digits(at - 1) is not none or passage.is_any(at - 1, "% $")))
+    and not passage.is_word(at + 1)
+}
+
+pub fn read(passage: Passage, at: Int) -> Found<Amount>? {
+  start = if is_minus(passage, at) { at + 1 } else { at }
+  found = try (read_with_prefix(passage, start) else read_without_prefix(passage, start))
+  var whole = with_remainder(passage, found)
+  if start > at {
+    whole.value.number.value = whole.value.number.value.negated()
+  }
+
+  whole
+}

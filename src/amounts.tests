@@ -1,0 +1,42 @@
+import ./reading { english, french }
+
+test "money" {
+  expect english(each("$1.5 million", "$1,500,000.00", "C$1.5M", "CAD 1.5 million"))
+    == "1,500,000 dollars"
+  expect french(each("1 500 000 $", "1,5 million de dollars", "1,5 M$")) == "1,500,000 dollars"
+  expect english(each("US$5", "$5 USD", "$5 (US)", "five U.S. dollars")) == "5 US dollars"
+  expect english("five dollars and fifty cents, or $.50") == "5.5 dollars; 0.5 dollars"
+  expect french("cinq cents dollars et 50 ¢") == "500.5 dollars"
+  expect english("In 2027 $500 is due on the T4 100 times") == "2,027; 500 dollars; 4; 100"
+}
+
+test "percentages" {
+  expect english("2.5%, ten per cent, 25 basis points")
+    == "2.5 percent; 10 percent; 0.25 percentage points"
+  expect french("2,5 %, dix pour cent, 5 p. 100") == "2.5 percent; 10 percent; 5 percent"
+}
+
+test "a minus sign counts, and a dash doesn't" {
+  expect english("a change of -2.5% (−$40, or $-40)") == "-2.5 percent; -40 dollars; -40 dollars"
+  expect english("Fee - $40, 5%-10%") == "40 dollars; 5 percent; 10 percent"
+}
+
+test "periods" {
+  expect english("a 30-day period, thirty (30) calendar days") == "30 days; 30 days"
+  expect english("two weeks") == french("14 jours")
+  expect english(each("two and a half years", "2 years and 6 months")) == french("deux ans et demi")
+  expect english("half an hour") == "30 minutes" and french("une demi-heure") == "30 minutes"
+  expect english("ten business days") == "10 business days"
+  expect english("at age 65") == french("à 65 ans")
+  expect english("the 2027 tax year") == "2,027"
+}
+
+test "a word that may not be a number is uncertain" {
+  expect french("une demande pour un véhicule neuf") == "1?; 1?; 9?"
+  expect french("Le comité compte neuf membres") == "9"
+  expect english("No one may send a form to a third party") == "1?; 3?"
+  expect english("Send one copy, twice") == "1; 2"
+  expect english("$5 a month, within a year") == "5 dollars; 1 month?; 1 year"
+  expect french("une année donnée, dans un mois, un dollar") == "1 year?; 1 month; 1 dollar"
+  expect english("a second notice") == "2"
+}

@@ -1,0 +1,57 @@
+// Finds every figure in a paragraph.
+import ./amounts { Amount }
+import ./numerals
+import ./passage { Found, Passage }
+import ./rational
+import ./values { Value }
+
+// An amount keeps its parts, since it may share them with its neighbor in a range.
+pub type Reading = amount(Amount) | other(Value)
+
+// A figure that covers the tokens from `start` up to `end`.
+pub data Mention { reading: Reading, start: Int, end: Int }
+
+pub fn Mention.value(self) -> Value {
+  match @reading {
+    :amount(amount) => amount.value()
+    :other(value) => value
+  }
+}
+
+pub fn Mention.is_certain(self) -> Bool {
+  match @reading {
+    :amount(amount) => amount.is_certain
+    :other(_) => true
+  }
+}
+
+// The 4 of "T4 500 $" isn't part of the amount.
+fn read_name_digits(passage: Passage, at: Int) -> List<Mention>? {
+  if not numerals.is_in_name(passage, at) or passage.key(at + 1) is "." | "," | "%" { return none }
+  number = try rational.from_digits(passage.key(at))
+  [Mention { reading: :other(:amount(number, :plain)), start: at, end: at + 1 }]
+}
+
+fn read_amount(passage: Passage, at: Int) -> List<Mention>? {
+  amount = try amounts.read(passage, at)
+  [Mention { reading: :amount(amount.value), start: at, end: amount.end }]
+}
+
+// The first reader that recognizes the text wins.
+fn read(passage: Passage, at: Int) -> List<Mention>? {
+  read_name_digits(passage, at) else read_amount(passage, at)
+}
+
+pub fn find_all(passage: Passage) -> List<Mention> {
+  var mentions = List<Mention>(), at = 0
+  while at < passage.tokens.size {
+    if read(passage, at) is some(found) and found.last() is some(last) {
+      at = last.end
+      mentions.extend(found)
+    } else {
+      at += 1
+    }
+  }
+
+  mentions
+}
