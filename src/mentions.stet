@@ -1,12 +1,14 @@
 // Finds every figure in a paragraph.
 import ./amounts { Amount }
+import ./calendar { Date }
+import ./dates
 import ./numerals
 import ./passage { Found, Passage }
 import ./rational
 import ./values { Value }
 
-// An amount keeps its parts, since it may share them with its neighbor in a range.
-pub type Reading = amount(Amount) | other(Value)
+// An amount or a date keeps its parts, since it may share them with its neighbor in a range.
+pub type Reading = amount(Amount) | date(Date) | other(Value)
 
 // A figure that covers the tokens from `start` up to `end`.
 pub data Mention { reading: Reading, start: Int, end: Int }
@@ -14,6 +16,7 @@ pub data Mention { reading: Reading, start: Int, end: Int }
 pub fn Mention.value(self) -> Value {
   match @reading {
     :amount(amount) => amount.value()
+    :date(date) => values.of_date(date)
     :other(value) => value
   }
 }
@@ -21,7 +24,7 @@ pub fn Mention.value(self) -> Value {
 pub fn Mention.is_certain(self) -> Bool {
   match @reading {
     :amount(amount) => amount.is_certain
-    :other(_) => true
+    :date(_) | :other(_) => true
   }
 }
 
@@ -37,9 +40,22 @@ fn read_amount(passage: Passage, at: Int) -> List<Mention>? {
   [Mention { reading: :amount(amount.value), start: at, end: amount.end }]
 }
 
+// The dates of "March 3 to 5, 2027" share their words, so each of them covers the whole phrase.
+fn read_dates(passage: Passage, at: Int) -> List<Mention>? {
+  found = try dates.read(passage, at)
+  found.value.map(date => Mention { reading: :date(date), start: at, end: found.end })
+}
+
+fn read_weekday(passage: Passage, at: Int) -> List<Mention>? {
+  [Mention { reading: :other(:weekday(try dates.weekday(passage, at))), start: at, end: at + 1 }]
+}
+
 // The first reader that recognizes the text wins.
 fn read(passage: Passage, at: Int) -> List<Mention>? {
-  read_name_digits(passage, at) else read_amount(passage, at)
+  read_dates(passage, at)
+    else read_weekday(passage, at)
+    else read_name_digits(passage, at)
+    else read_amount(passage, at)
 }
 
 pub fn find_all(passage: Passage) -> List<Mention> {

@@ -1,9 +1,10 @@
 // What a figure means, whatever its language and form. Two figures agree when their values are
 // `==`.
+import ./calendar { Date }
 import ./rational { Rational }
 
 // Figures of one kind are the likeliest to be two versions of one fact.
-pub type Kind = number | money | percentage | period
+pub type Kind = number | money | percentage | period | date | weekday
 
 // No unit converts exactly to another: a month isn't 30 days, and a day isn't always 24 hours.
 pub table Unit  | kind: Kind  | singular: Str      | plural: Str {
@@ -21,11 +22,19 @@ pub table Unit  | kind: Kind  | singular: Str      | plural: Str {
   months        | :period     | "month"            | "months"
 }
 
-pub type Value = amount(Rational, Unit)
+pub type Weekday = monday | tuesday | wednesday | thursday | friday | saturday | sunday
+
+pub type Value = amount(Rational, Unit) | date(Date) | impossible_date | weekday(Weekday)
+
+pub fn of_date(date: Date) -> Value {
+  if date.exists() { :date(date) } else { :impossible_date }
+}
 
 pub fn Value.kind(self) -> Kind {
   match self {
     :amount(_, unit) => unit.kind
+    :date(_) | :impossible_date => :date
+    :weekday(_) => :weekday
   }
 }
 
@@ -51,5 +60,8 @@ fn describe_amount(size: Rational, unit: Unit) -> Text {
 pub fn Value.describe(self) -> Text {
   match self {
     :amount(size, unit) => describe_amount(size, unit)
+    :date(date) => date.describe()
+    :impossible_date => "no such date"
+    :weekday(weekday) => "{weekday.name[..1].upper_ascii()}{weekday.name[1..]}"
   }
 }

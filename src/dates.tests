@@ -1,0 +1,47 @@
+import ./reading { english, french }
+
+test "one date in many forms" {
+  expect english(
+    each(
+      "March 1, 2027",
+      "Mar. 1st 2027",
+      "1 March 2027",
+      "the first day of March, 2027",
+      "01-Mar-2027",
+      "March 1,2027",
+    )
+  ) == "1 March 2027"
+  expect french(each("le 1er mars 2027", "LE 1ER MARS 2027", "premier mars deux mille vingt-sept"))
+    == "1 March 2027"
+  expect french("le 7 sept. 2027, le sept août") == "7 September 2027; 7 August"
+}
+
+test "a date may leave out its day or its year" {
+  expect english("In May, by April 2027, on Friday, June 4") == "May; April 2027; Friday; 4 June"
+  expect french("en mai, avril 2027, le vendredi 4 juin") == "May; April 2027; Friday; 4 June"
+}
+
+test "days share their month and year" {
+  both = "3 March 2027; 5 March 2027"
+  expect english(each("March 3 to 5, 2027", "March 3–5, 2027", "from 3 to 5 March 2027")) == both
+  expect french(each("du 3 au 5 mars 2027", "entre le 3 et le 5 mars 2027")) == both
+  expect english("March 3, 4, and 9") == french("les 3, 4 et 9 mars")
+}
+
+test "a neighboring number isn't part of a date" {
+  expect english("On March 3, 20 people came") == "3 March; 20"
+  expect english("On March 3 and 12 staff") == "3 March; 12"
+  expect english("by March 3 or 10 days later") == "3 March; 10 days"
+  expect english("In March 1,500 people came") == "March; 1,500"
+  expect english("the March 31 year-end") == "31 March"
+  expect english("Table 2 March 3") == "2; 3 March"
+  expect french("le 3 mars 2000 $") == "3 March; 2,000 dollars"
+  expect french("salle 12 et 3 mars") == "12; 3 March"
+}
+
+expect english("Who May Apply: 5 may march") == "5"
+
+test "a date that isn't in the calendar" {
+  expect english(each("February 29, 2027", "April 31", "March 32, 2027")) == "no such date"
+  expect english("February 29, 2028 or February 29") == "29 February 2028; 29 February"
+}
