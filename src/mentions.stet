@@ -3,6 +3,7 @@ import ./amounts { Amount }
 import ./calendar { Date }
 import ./dates
 import ./numerals
+import ./numeric_dates
 import ./passage { Found, Passage }
 import ./rational
 import ./values { Value }
@@ -46,13 +47,18 @@ fn read_dates(passage: Passage, at: Int) -> List<Mention>? {
   found.value.map(date => Mention { reading: :date(date), start: at, end: found.end })
 }
 
+fn covering(found: Found<List<Value>>, start: Int) -> List<Mention> {
+  found.value.map(value => Mention { reading: :other(value), start, end: found.end })
+}
+
 fn read_weekday(passage: Passage, at: Int) -> List<Mention>? {
   [Mention { reading: :other(:weekday(try dates.weekday(passage, at))), start: at, end: at + 1 }]
 }
 
 // The first reader that recognizes the text wins.
 fn read(passage: Passage, at: Int) -> List<Mention>? {
-  read_dates(passage, at)
+  numeric_dates.read(passage, at).map(found => covering(found, at))
+    else read_dates(passage, at)
     else read_weekday(passage, at)
     else read_name_digits(passage, at)
     else read_amount(passage, at)

@@ -4,7 +4,7 @@ import ./calendar { Date }
 import ./rational { Rational }
 
 // Figures of one kind are the likeliest to be two versions of one fact.
-pub type Kind = number | money | percentage | period | date | weekday
+pub type Kind = number | money | percentage | period | date | weekday | time
 
 // No unit converts exactly to another: a month isn't 30 days, and a day isn't always 24 hours.
 pub table Unit  | kind: Kind  | singular: Str      | plural: Str {
@@ -24,7 +24,14 @@ pub table Unit  | kind: Kind  | singular: Str      | plural: Str {
 
 pub type Weekday = monday | tuesday | wednesday | thursday | friday | saturday | sunday
 
-pub type Value = amount(Rational, Unit) | date(Date) | impossible_date | weekday(Weekday)
+pub type Value =
+  | amount(Rational, Unit)
+  | date(Date)
+  | ambiguous_date(List<Date>)  // It holds every reading.
+  | impossible_date
+  | weekday(Weekday)
+
+pub fn of_number(number: Size) -> Value { :amount(rational.whole(number), :plain) }
 
 pub fn of_date(date: Date) -> Value {
   if date.exists() { :date(date) } else { :impossible_date }
@@ -33,7 +40,7 @@ pub fn of_date(date: Date) -> Value {
 pub fn Value.kind(self) -> Kind {
   match self {
     :amount(_, unit) => unit.kind
-    :date(_) | :impossible_date => :date
+    :date(_) | :ambiguous_date(_) | :impossible_date => :date
     :weekday(_) => :weekday
   }
 }
@@ -61,6 +68,7 @@ pub fn Value.describe(self) -> Text {
   match self {
     :amount(size, unit) => describe_amount(size, unit)
     :date(date) => date.describe()
+    :ambiguous_date(readings) => readings.map(date => date.describe()).join(" or ")
     :impossible_date => "no such date"
     :weekday(weekday) => "{weekday.name[..1].upper_ascii()}{weekday.name[1..]}"
   }

@@ -1,0 +1,129 @@
+// Reads dates that are all digits, such as 2027-03-04 and 03/04/2027. Both orders of day and month
+// are in use in both languages, so neither is ever assumed.
+import ./amounts
+import ./calendar { Date }
+import ./numerals { small }
+import ./passage { Found, Passage }
+import ./values { Value }
+
+// The value of digits that could be any of `candidates`.
+fn value_of(candidates: [Date]) -> Value {
+  var readings = List<Date>()
+  for date in candidates {
+    if date.exists() { readings.push_unique(date) }
+  }
+
+  match readings {
+    [] => :impossible_date
+    [only] => :date(only)
+    else => :ambiguous_date(readings)
+  }
+}
+
+fn both_orders(first: Int, second: Int, year: Int?) -> List<Date> {
+  [Date { year, month: second, day: first }, Date { year, month: first, day: second }]
+}
+
+fn day_and_month(first: Int, second: Int, year: Int?) -> Value {
+  value_of(both_orders(first, second, year))
+}
+
+// Two digits stand for a year from 1969 to 2068, as they do in POSIX.
+fn full_year(short: Size) -> Int {
+  if short < 69 { 2000 + short } else { 1900 + short }
+}
+
+// A date such as 03/04/27, whose year may also come first if that part has two digits.
+fn with_short_year(first: Size, second: Size, third: Size, may_start_with_year: Bool) -> Value {
+  var candidates = both_orders(first, second, full_year(third))
+  if may_start_with_year {
+    candidates.push(Date { year: full_year(first), month: second, day: third })
+  }
+
+  value_of(candidates)
+}
+
+fn read_three_parts(passage: Passage, at: Int, mark: Str) -> Value? {
+  _ = try passage.digits_after(at + 3, mark)
+  second = try small(passage, at + 2, 1, 2)
+  if small(passage, at, 4, 4) is some(year) {
+    return values.of_date(Date { year, month: second, day: try small(passage, at + 4, 1, 2) })
+  }
+
+  first = try small(passage, at, 1, 2)
+  if small(passage, at + 4, 4, 4) is some(year) { return day_and_month(first, second, year) }
+
+  // With a short year, the digits might be a file's number, or a clause's such as 4.2.10.
+  third = try small(passage, at + 4, 2, 2)
+  is_padded = passage.key(at).size == 2 and passage.key(at + 2).size == 2
+  if passage.digits_after(at + 5, mark) is not none or (mark == "." and not is_padded) {
+    return none
+  }
+
+  value = with_short_year(first, second, third, may_start_with_year: passage.key(at).size == 2)
+  if value == :impossible_date { none } else { value }
+}
+
+// The second year of a span such as 2026-27.
+fn next_year(passage: Passage, at: Int) -> Size? {
+  year = try amounts.year(passage, at)
+  _ = try (passage.digits_after(at + 1, "-") else passage.digits_after(at + 1, "/"))
+  short = try small(passage, at + 2, 2, 2)
+  if short == (year + 1) % 100 or short > max(year % 100, 12) {
+    year + (short - year).floor_mod(100)
+  } else {
+    none
+  }
+}
+
+fn read_month_and_year(passage: Passage, at: Int) -> Date? {
+  if amounts.year(passage, at) is some(year) {
+    return Date { year, month: try small(passage, at + 2, 2, 2), day: none }
+  }
+
+  year = try amounts.year(passage, at + 2)
+  Date { year, month: try small(passage, at, 2, 2), day: none }
+}
+
+// 03/04 is a date, but 3/4 is a fraction unless it follows a word such as "by". A dash makes a
+// range, as in 10-12, unless a leading zero shows that it doesn't.
+fn read_without_year(passage: Passage, at: Int, mark: Str) -> Value? {
+  (first, second) = (try small(passage, at, 1, 2), try small(passage, at + 2, 1, 2))
+  is_padded = passage.key(at).size == 2 and passage.key(at + 2).size == 2
+  cues = passage.pick("on by before after until due from since", "le du au des")
+  is_date = if mark == "/" {
+    is_padded or passage.is_any(at - 1, cues) or passage.key(at + 2).starts_with("0")
+  } else {
+    is_padded and min(first, second) < 10
+  }
+
+  if is_date { day_and_month(first, second, none) } else { none }
+}
+
+fn read_two_parts(passage: Passage, at: Int, mark: Str) -> Value? {
+  if mark == "." or passage.digits_after(at + 3, mark) is not none { return none }
+  value = if read_month_and_year(passage, at) is some(date) {
+    values.of_date(date)
+  } else {
+    try read_without_year(passage, at, mark)
+  }
+
+  if value == :impossible_date { none } else { value }
+}
+
+pub fn read(passage: Passage, at: Int) -> Found<List<Value>>? {
+  mark = passage.key(at + 1)
+  if mark is not "/" | "-" | "." { return none }
+  _ = try passage.digits_after(at + 1, mark)
+
+  if read_three_parts(passage, at, mark) is some(value) {
+    return Found { value: [value], end: at + 5 }
+  }
+
+  if next_year(passage, at) is some(last) {
+    years = [try amounts.year(passage, at), last].map(year => values.of_number(year))
+    return Found { value: years, end: at + 3 }
+  }
+
+  Found { value: [try read_two_parts(passage, at, mark)], end: at + 3 }
+}
