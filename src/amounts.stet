@@ -124,6 +124,13 @@ fn read_with_prefix(passage: Passage, at: Int) -> Found<Amount>? {
   Found { value: Amount { number: number.value, measure: currency.value }, end: currency.end }
 }
 
+// The 30 of "pendant 2 h 30".
+fn bare_minutes(passage: Passage, at: Int) -> Size? {
+  minutes = try numerals.small(passage, at, 2, 2)
+  is_close = passage.is_glued(at) or passage.is_spaced(at)
+  if passage.language == :french and is_close and minutes < 60 { minutes } else { none }
+}
+
 // Adds what follows a unit, as in "deux ans et demi" and "five dollars and fifty cents".
 fn with_remainder(passage: Passage, take found: Found<Amount>) -> Found<Amount> {
   measure = found.value.measure else return found
@@ -131,6 +138,8 @@ fn with_remainder(passage: Passage, take found: Found<Amount>) -> Found<Amount> 
 
   (part, end) = if numbers.after_and_a_half(passage, found.end) is some(after_half) {
     (rational.fraction(1, 2), after_half)
+  } else if measure == :hours and bare_minutes(passage, found.end) is some(minutes) {
+    (rational.fraction(minutes, 60), passage.skip(found.end + 1, "min minutes"))
   } else {
     next = read_without_prefix(passage, passage.skip(found.end, "and et")) else return found
     smaller = next.value.measure else return found

@@ -163,7 +163,13 @@ fn read_day_first(passage: Passage, at: Int) -> Found<List<Date>>? {
 
   links = passage.pick("day of | of | -", "jour de | jour d ' | -")
   month_at = passage.after(days.end, links) else days.end
-  if read_month_first(passage, month_at) is not none { return none }
+
+  // In "Table 2 March 3" the day comes second, but in "on 3 March 10 a.m." it doesn't.
+  if read_month_first(passage, month_at) is some(other)
+      and (not opens_list or other.value.any(date => date.year is not none)) {
+    return none
+  }
+
   month = try read_month(passage, month_at)
   dated(passage, days.value, month.value.number, month.end)
 }

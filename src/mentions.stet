@@ -6,6 +6,7 @@ import ./numerals
 import ./numeric_dates
 import ./passage { Found, Passage }
 import ./rational
+import ./times
 import ./values { Value }
 
 // An amount or a date keeps its parts, since it may share them with its neighbor in a range.
@@ -59,6 +60,7 @@ fn read_weekday(passage: Passage, at: Int) -> List<Mention>? {
 fn read(passage: Passage, at: Int) -> List<Mention>? {
   numeric_dates.read(passage, at).map(found => covering(found, at))
     else read_dates(passage, at)
+    else times.read(passage, at).map(found => covering(found, at))
     else read_weekday(passage, at)
     else read_name_digits(passage, at)
     else read_amount(passage, at)

@@ -30,6 +30,8 @@ pub type Value =
   | ambiguous_date(List<Date>)  // It holds every reading.
   | impossible_date
   | weekday(Weekday)
+  | time(Size)  // In seconds after midnight.
+  | impossible_time
 
 pub fn of_number(number: Size) -> Value { :amount(rational.whole(number), :plain) }
 
@@ -42,6 +44,7 @@ pub fn Value.kind(self) -> Kind {
     :amount(_, unit) => unit.kind
     :date(_) | :ambiguous_date(_) | :impossible_date => :date
     :weekday(_) => :weekday
+    :time(_) | :impossible_time => :time
   }
 }
 
@@ -63,6 +66,11 @@ fn describe_amount(size: Rational, unit: Unit) -> Text {
   in_larger_unit(size, unit) else "{size.text()} {noun}"
 }
 
+fn describe_time(seconds: Size) -> Text {
+  minutes = "{(seconds / 3600).zero_pad(2)}:{(seconds / 60 % 60).zero_pad(2)}"
+  if seconds % 60 == 0 { minutes } else { "{minutes}:{(seconds % 60).zero_pad(2)}" }
+}
+
 // The value in one form, to show an editor how a figure was read.
 pub fn Value.describe(self) -> Text {
   match self {
@@ -71,5 +79,7 @@ pub fn Value.describe(self) -> Text {
     :ambiguous_date(readings) => readings.map(date => date.describe()).join(" or ")
     :impossible_date => "no such date"
     :weekday(weekday) => "{weekday.name[..1].upper_ascii()}{weekday.name[1..]}"
+    :time(seconds) => describe_time(seconds)
+    :impossible_time => "no such time"
   }
 }

@@ -1,0 +1,44 @@
+import ./reading { english, french }
+
+test "one time in many forms" {
+  expect english(each("5:30 p.m.", "5.30pm", "17:30", "5:30 in the afternoon")) == "17:30"
+  expect french(each("17 h 30", "17h30", "17:30", "à 17 heures 30", "cinq heures et demie du soir"))
+    == "17:30"
+  expect english("five o'clock in the evening") == french("à dix-sept heures")
+  expect english("11:59:59 PM") == "23:59:59"
+}
+
+test "noon and midnight" {
+  expect english("noon, 12 noon, 12 p.m.") == french("midi, 12 h, 12 h 00")
+  expect english("midnight, 12:00 midnight, 12 a.m.") == french("minuit, 0 h, 24 h")
+  expect french("cet après-midi") == ""
+}
+
+test "every minute of the day agrees" {
+  for minutes in 0..24 * 60 {
+    (hour, minute) = (minutes / 60, (minutes % 60).zero_pad(2))
+    expected = "{hour.zero_pad(2)}:{minute}"
+    half = if hour < 12 { "a.m." } else { "p.m." }
+    expect english("{(hour + 11) % 12 + 1}:{minute} {half}") == expected
+    expect french("{hour} h {minute}") == expected
+  }
+}
+
+test "a range shares its words" {
+  expect english(each("9 to 5 p.m.", "between 9 a.m. and 5 p.m.", "9:00–5:00 pm")) == "09:00; 17:00"
+  expect french(each("de 9 à 17 h", "de 9 heures à 17 heures", "entre 9 h et 17 h"))
+    == "09:00; 17:00"
+  expect english("from 1:30 to 4 p.m.") == "13:30; 16:00"
+  expect french("salle 4 à 17 h") == "4; 17:00"
+  expect french("le 3 mars à 17 h") == "3 March; 17:00"
+  expect english("3 March 10 a.m., March 3 to 5 p.m.") == "3 March; 10:00; 3 March; 17:00"
+}
+
+test "a period in hours isn't a time" {
+  expect french(each("dans les 24 heures", "un délai de 24 h", "24 heures à l'avance"))
+    .ends_with("24 hours")
+  expect french("48 h, deux heures, jusqu'à 20 heures par semaine") == "48 hours; 2 hours; 20 hours"
+  expect french("pendant 2 h 30") == english("for two and a half hours")
+}
+
+expect english("25:00, 9:75, 14 a.m.") == "no such time; no such time; no such time"
