@@ -43,5 +43,5 @@ expect english("Who May Apply: 5 may march") == "5"
 
 test "a date that isn't in the calendar" {
   expect english(each("February 29, 2027", "April 31", "March 32, 2027")) == "no such date"
-  expect english("February 29, 2028 or February 29") == "29 February 2028; 29 February"
+  expect english("February 29, 2028; February 29") == "29 February 2028; 29 February"
 }

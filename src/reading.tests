@@ -1,9 +1,9 @@
 // Lists the values in a text, for tests. One that may not be a figure at all ends with "?".
-import ./mentions
+import ./sharing
 import ./passage { Language, Passage }
 
 pub fn values_in(language: Language, text: Str) -> Text {
-  found = mentions.find_all(Passage(language, text))
+  found = sharing.complete_mentions(Passage(language, text))
   found.map(m => "{m.value().describe()}{if m.is_certain() { "" } else { "?" }}").join("; ")
 }
 

@@ -113,16 +113,26 @@ fn is_period(passage: Passage, at: Int, first: Found<Clock>, last: Found<Clock>)
 
   cues = "dans les | sous | pendant | durant | en | les | moins | moins de | plus de | delai de "
     + "| duree de | preavis de | periode de | maximum de | minimum de | bout de | dure | durera"
-  followers = "par | sur | ouvrables | consecutives | supplementaires | a l ' avance | d ' avance "
-    + "| de travail | de formation | avant | apres | suivant"
   if last.value.hour > 24 or passage.follows(at, cues) { return true }
-  if passage.after(last.end, followers) is not none and not passage.follows(at, "a") { return true }
+
+  // The end of "de 2 à 3 heures" only comes here if the range as a whole wasn't one of times.
+  if passage.key(at - 1) == "a"
+      and passage.is_any(at - 3, "de '")
+      and read_count(passage, at - 2) is not none {
+    return true
+  }
+
+  rates =
+    "par jour | par semaine | par mois | par annee | par an | sur 24 | de travail | de formation"
+  if passage.after(last.end, rates) is not none { return true }
+  followers =
+    "ouvrables | consecutives | supplementaires | a l ' avance | d ' avance | avant | apres"
+  if passage.after(last.end, followers) is not none and passage.key(at - 1) != "a" { return true }
   if any token in at..last.end { passage.key(token) == "h" } { return false }
 
   // In full, "heures" needs a sign that it's a time.
   if first.end < last.end { return last.value.hour <= 12 }
   not passage.follows(at, "a | avant | des | vers | partir de | compter de")
-    or passage.after(last.end, "par | de travail") is not none
 }
 
 // In "9 to 11 a.m." both times are in the morning, but in "9 to 5 p.m." the first isn't after noon.

@@ -38,6 +38,7 @@ test "a period in hours isn't a time" {
   expect french(each("dans les 24 heures", "un délai de 24 h", "24 heures à l'avance"))
     .ends_with("24 hours")
   expect french("48 h, deux heures, jusqu'à 20 heures par semaine") == "48 hours; 2 hours; 20 hours"
+  expect french("avant 17 h par courriel") == "17:00"
   expect french("pendant 2 h 30") == english("for two and a half hours")
 }
 
