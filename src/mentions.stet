@@ -5,9 +5,11 @@ import ./dates
 import ./numerals
 import ./numeric_dates
 import ./passage { Found, Passage }
+import ./phones
 import ./rational
 import ./times
 import ./values { Value }
+import ./zones
 
 // An amount or a date keeps its parts, since it may share them with its neighbor in a range.
 pub type Reading = amount(Amount) | date(Date) | other(Value)
@@ -52,6 +54,19 @@ fn covering(found: Found<List<Value>>, start: Int) -> List<Mention> {
   found.value.map(value => Mention { reading: :other(value), start, end: found.end })
 }
 
+// A zone is only looked for after a time, since AT and PT could be anything elsewhere.
+fn read_times(passage: Passage, at: Int) -> List<Mention>? {
+  found = try times.read(passage, at)
+  start = passage.skip(found.end, ", (")
+  zone = zones.read(passage, start) else return covering(found, at)
+  covering(found, at) + [Mention { reading: :other(:zone(zone.value)), start, end: zone.end }]
+}
+
+fn read_phone(passage: Passage, at: Int) -> List<Mention>? {
+  phone = try phones.read(passage, at)
+  [Mention { reading: :other(:phone(phone.value)), start: at, end: phone.end }]
+}
+
 fn read_weekday(passage: Passage, at: Int) -> List<Mention>? {
   [Mention { reading: :other(:weekday(try dates.weekday(passage, at))), start: at, end: at + 1 }]
 }
@@ -60,7 +75,8 @@ fn read_weekday(passage: Passage, at: Int) -> List<Mention>? {
 fn read(passage: Passage, at: Int) -> List<Mention>? {
   numeric_dates.read(passage, at).map(found => covering(found, at))
     else read_dates(passage, at)
-    else times.read(passage, at).map(found => covering(found, at))
+    else read_times(passage, at)
+    else read_phone(passage, at)
     else read_weekday(passage, at)
     else read_name_digits(passage, at)
     else read_amount(passage, at)

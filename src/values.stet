@@ -2,9 +2,10 @@
 // `==`.
 import ./calendar { Date }
 import ./rational { Rational }
+import ./zones { Zone }
 
 // Figures of one kind are the likeliest to be two versions of one fact.
-pub type Kind = number | money | percentage | period | date | weekday | time
+pub type Kind = number | money | percentage | period | date | weekday | time | zone | phone
 
 // No unit converts exactly to another: a month isn't 30 days, and a day isn't always 24 hours.
 pub table Unit  | kind: Kind  | singular: Str      | plural: Str {
@@ -32,6 +33,8 @@ pub type Value =
   | weekday(Weekday)
   | time(Size)  // In seconds after midnight.
   | impossible_time
+  | zone(Zone)
+  | phone(Text)
 
 pub fn of_number(number: Size) -> Value { :amount(rational.whole(number), :plain) }
 
@@ -45,6 +48,8 @@ pub fn Value.kind(self) -> Kind {
     :date(_) | :ambiguous_date(_) | :impossible_date => :date
     :weekday(_) => :weekday
     :time(_) | :impossible_time => :time
+    :zone(_) => :zone
+    :phone(_) => :phone
   }
 }
 
@@ -81,5 +86,7 @@ pub fn Value.describe(self) -> Text {
     :weekday(weekday) => "{weekday.name[..1].upper_ascii()}{weekday.name[1..]}"
     :time(seconds) => describe_time(seconds)
     :impossible_time => "no such time"
+    :zone(zone) => zone.describe()
+    :phone(number) => number
   }
 }
