@@ -1,0 +1,79 @@
+// Recognizes what a line starts with: a number that may be a section's, or a bullet.
+import unicode
+import ./mentions
+import ./numerals
+import ./passage { Language, Passage }
+
+pub type Style =
+  | marked      // "## 3 Fees" or "Section 3"
+  | punctuated  // "3. Fees", "3) Fees" or "3.1 Fees"
+  | bare        // "3 Fees"
+
+pub data Label { number: List<Size>, style: Style, rest: Str }
+
+// A title follows a section's number. Anything else goes on with a sentence, as in "1.5 million",
+// "3 March" and "Section 3 of the Act".
+fn is_before_title(passage: Passage, start: Int, end: Int) -> Bool {
+  if end == passage.tokens.size { return true }
+  if passage.is_glued(end) { return false }
+  if passage.is_word(end) and not passage.is_capitalized(end) { return false }
+  if passage.is_any(end, "% , ; + = / |") { return false }
+  not mentions.find_all(passage).any(mention => mention.start == start and mention.end > end)
+}
+
+pub fn read(language: Language, line: Str) -> Label? {
+  passage = Passage(language, line)
+  var start = 0
+  while passage.key(start) == "#" { start += 1 }
+  if passage.is_capitalized(start) { start = passage.skip(start, "section article part partie") }
+  start = passage.skip(start, "§")
+  if start > 0 and passage.key(start - 1) == "#" and passage.is_glued(start) { return none }
+
+  var number: List<Size> = [try numerals.small(passage, start, 1, 3)], end = start + 1
+  while passage.digits_after(end, ".") is not none {
+    number.push(try numerals.small(passage, end + 1, 1, 3))
+    end += 2
+  }
+
+  has_stop = passage.is_any(end, ". )")
+    and passage.is_glued(end)
+    and passage.digits_after(end, passage.key(end)) is none
+  has_dash = passage.is_any(end, ": - —")
+    and (start > 0 or passage.is_capitalized(end + 1))
+    and not passage.is_glued(end + 1)
+  if not has_stop and not has_dash and not is_before_title(passage, start, end) { return none }
+
+  style: Style = if start > 0 {
+    :marked
+  } else if has_stop or has_dash or number.size > 1 {
+    :punctuated
+  } else {
+    :bare
+  }
+
+  last = passage.tokens[if has_stop or has_dash { end } else { end - 1 }]
+  Label { number, style, rest: unicode.trim(line[last.end..]) }
+}
+
+// The text after a bullet, or after a letter such as "(a)".
+pub fn after_bullet(line: Str) -> Str? {
+  (marker, some(rest)) = line.cut(' ') else return none
+  letter = marker.trim_prefix("(").strip_suffix(")") else ""
+  is_letter = letter.size == 1 and letter[0].is_letter()
+  if is_letter or marker is "-" | "*" | "+" | "•" | "–" { rest } else { none }
+}
+
+// The text after a subsection's number, such as "(2)".
+pub fn after_subsection(line: Str) -> Str? {
+  (number, some(rest)) = (try line.strip_prefix("(")).cut_text(") ") else return none
+  if number.size <= 2 and number.parse_digits(10) is not none { rest } else { none }
+}
+
+// Whether `next` is the very next number after `previous`, at any depth.
+pub fn is_successor(previous: [Size], next: [Size]) -> Bool {
+  var shared = 0
+  while shared < min(previous.size, next.size) and previous[shared] == next[shared] { shared += 1 }
+  if shared == next.size { return false }
+  before = if shared < previous.size { previous[shared] } else { 0 }
+  next[shared] == before + 1 and next[shared + 1..].all(part => part <= 1)
+}
