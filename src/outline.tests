@@ -1,0 +1,37 @@
+// Each section as "name=paragraph/paragraph", with a space for each line break.
+fn shape(text: Str) -> Text {
+  split(:english, text)
+    .map(
+      section => "{section.name}={section.paragraphs.map(p => p.text.replace("\n", " ")).join("/")}"
+    )
+    .join("; ")
+}
+
+test "sections and paragraphs" {
+  expect shape("Notice\n\n1. Fees\nPay\nnow.\n\nOr later.\n1.1 More\n2. End")
+    == "=Notice; 1=Fees Pay now./Or later.; 1.1=More; 2=End"
+  expect shape("\u{feff}1. A\r\n\r\n3. C\r\n") == "=; 1=A; 3=C"
+  expect shape("No numbers\n- one\n(2) two\n| a |\n| b |") == "=No numbers/one (2) two/| a |/| b |"
+  expect shape("1 Fees\n\n2 Dates") == "=; 1=Fees; 2=Dates"
+  expect shape("1 Main Street\n\n1. Fees") == "=1 Main Street; 1=Fees"
+}
+
+test "a wrapped figure doesn't start a section" {
+  expect shape("1. A\nPay by March\n2. Thanks.") == "=; 1=A Pay by March 2. Thanks."
+  expect shape("1. A\nIt reached\n75. Good.") == "=; 1=A It reached 75. Good."
+  expect shape("1. A\n\n1.5 million came.") == "=; 1=A/1.5 million came."
+}
+
+test "a numbered list stays in its section" {
+  expect shape("## 1. A\n\n1. x\n2. y\n\n## 2. B") == "=; 1=A/x/y; 2=B"
+  expect shape("1. A\n  1. x\n  2. y\n2. B") == "=; 1=A/x/y; 2=B"
+  expect shape("1. Send:\n\n1. x\n2. y\n3. z\n\n2. B") == "=; 1=Send:/x/y/z; 2=B"
+  expect shape("1. A\n2. Send:\n1. x\n2. y\n\n3. C") == "=; 1=A; 2=Send:/x/y; 3=C"
+}
+
+expect shape("1. A\n\n2. B\n\nAnnex\n\n1. C") == "=; 1=A; 2=B/Annex; 1 (use 2)=C"
+
+test "a paragraph knows its line" {
+  sections = split(:english, "\n1. A\n\nb\nc\n\nd")
+  expect sections[1].paragraphs.map(paragraph => paragraph.first_line) == [2, 4, 7]
+}
