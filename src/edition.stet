@@ -1,0 +1,104 @@
+// Reads an edition into its sections, each with its sentences and their figures.
+import ./mentions { Mention }
+import ./outline { Paragraph }
+import ./passage { Language, Passage }
+import ./sharing
+import ./values { Value }
+
+pub data Figure {
+  value: Value,
+  is_certain: Bool,  // It's false for a word such as "un", which may not be a number at all.
+  written: Text,
+  sentence: Size,  // Its position in the section.
+}
+
+pub data Sentence { text: Text, line: Size }
+
+pub data Section { name: Text, sentences: List<Sentence> = [], figures: List<Figure> = [] }
+
+const abbreviations = "mr mrs ms dr st ste no nos art s ss para inc ltd ltee mme vs"
+const closers = ") ] \" ” » '"
+
+// Whether a sentence starts at this token, unless it's inside a figure.
+fn starts_sentence(passage: Passage, at: Int) -> Bool {
+  if passage.is_glued(at) or passage.is_any(at, ") ] ” » ? ! : ; , (") { return false }
+  if passage.is_word(at) and not passage.is_capitalized(at) { return false }
+
+  stop = if passage.is_any(at - 1, closers) { at - 2 } else { at - 1 }
+  is_initial = passage.key(stop - 1).size == 1 and passage.is_capitalized(stop - 1)
+  is_abbreviated = is_initial or passage.is_any(stop - 1, abbreviations)
+  passage.is_any(stop, "? !") or (passage.key(stop) == "." and not is_abbreviated)
+}
+
+// A title often has no full stop, and no blank line under it.
+fn first_after_title(passage: Passage) -> Int? {
+  line_end = try passage.text.find('\n')
+  at = try passage.tokens.find_where(token => token.start > line_end)
+  if passage.is_capitalized(at) and not passage.is_any(at - 1, "on by of in to the ,") {
+    at
+  } else {
+    none
+  }
+}
+
+// The first token of each sentence. Figures are found first, so that the full stop of "Jan. 5" or
+// "5 p.m. ET" can't split one.
+fn sentence_starts(passage: Passage, found: [Mention], may_start_with_title: Bool) -> List<Int> {
+  var is_inside = List.filled(passage.tokens.size, false)
+  for mention in found {
+    first = if mention.reading is :other(:zone(_)) { mention.start } else { mention.start + 1 }
+    is_inside[first..mention.end].fill(true)
+  }
+
+  after_title = if may_start_with_title { first_after_title(passage) } else { none }
+  var starts: List<Int> = [0]
+  for at in 1..passage.tokens.size {
+    if not is_inside[at] and (at == after_title or starts_sentence(passage, at)) { starts.push(at) }
+  }
+
+  starts
+}
+
+fn unwrapped(text: Str) -> Text { text.trim().replace("\n", " ") }
+
+// Where the text before a token ends. Marks of emphasis that touch the token go with it.
+fn cut_before(passage: Passage, at: Int) -> Size {
+  if at == 0 { return 0 }
+  token = passage.tokens.get(at) else return passage.text.size
+  var cut = token.start
+  while passage.text[cut - 1] is '*' | '_' { cut -= 1 }
+  cut
+}
+
+fn Section.add_paragraph(edit self, language: Language, paragraph: Paragraph) {
+  passage = Passage(language, paragraph.text)
+  if passage.tokens.is_empty() { return }
+  found = sharing.complete_mentions(passage)
+  starts = sentence_starts(passage, found, paragraph.may_start_with_title)
+
+  for mention in found {
+    written = passage.text[passage.tokens[mention.start].start..passage.tokens[mention.end - 1].end]
+    @figures.push(Figure {
+      value: mention.value(),
+      is_certain: mention.is_certain(),
+      written: unwrapped(written),
+      sentence: @sentences.size + starts.partition_point(start => start <= mention.start) - 1,
+    })
+  }
+
+  var line = paragraph.first_line
+  for index, start in starts {
+    end = starts.get(index + 1) else passage.tokens.size
+    text = passage.text[cut_before(passage, start)..cut_before(passage, end)]
+    @sentences.push(Sentence { text: unwrapped(text), line: line + Int(text.starts_with("\n")) })
+    line += text.count("\n")
+  }
+}
+
+pub fn read(language: Language, text: Str) -> List<Section> {
+  outline.split(language, text).map(part => {
+    var section = Section { name: part.name }
+    for paragraph in part.paragraphs { section.add_paragraph(language, paragraph) }
+    section
+  })
+}

@@ -1,0 +1,45 @@
+fn sentences(language: Language, text: Str) -> Text {
+  all = read(language, text).flat_map(section => section.sentences)
+  all.map(sentence => "{sentence.line}:{sentence.text}").join("|")
+}
+
+test "sentences keep their words and know their lines" {
+  expect sentences(:english, "1. Fees\nPay **$5** by\nFriday. **Why?**\nAsk Dr. J. Roy.")
+    == "1:Fees|2:Pay **$5** by Friday.|3:**Why?**|4:Ask Dr. J. Roy."
+  expect sentences(:french, "« Payez 5 $. » Merci !") == "1:« Payez 5 $. »|1:Merci !"
+  expect sentences(:english, "1.\nPay now.") == "2:Pay now."
+}
+
+test "a full stop inside a figure doesn't end a sentence" {
+  expect sentences(:english, "Due Jan. 5 at 5 p.m. ET. Or 6 p.m. Pay $1.50.")
+    == "1:Due Jan. 5 at 5 p.m. ET.|1:Or 6 p.m.|1:Pay $1.50."
+}
+
+test "a figure knows its words and its sentence" {
+  [section] = read(:french, "Bonjour. Payez 1\n500 $ avant le 3 mars.") else panic("one section")
+  expect section.figures.map(figure => "{figure.written}@{figure.sentence}").join("|")
+    == "1 500 $@1|3 mars@1"
+}
+
+const pieces =
+  "1 03 12 31 500 2027 , . - / : $ % ( ) * # | h a à et and of un one half demi million "
+    + "cent cents vingt second March mars p.m. midi days heures US ½ é \u{ad}"
+
+// Words and signs of figures, in any order, reach far more of the readers than random text does.
+test "any jumble can be read, and each figure is in its sentence" (
+  picks: List<(u8, u8)>,
+  language: Language,
+) {
+  words = pieces.words().list()
+  var text = ""
+  for (word, gap) in picks {
+    text.add(words[Int(word) % words.size])
+    text.add(["", " ", " ", " ", "\n", "\n\n"][Int(gap) % 6])
+  }
+
+  for section in read(language, text) {
+    for figure in section.figures {
+      expect section.sentences[figure.sentence].text.contains(figure.written)
+    }
+  }
+}
