@@ -42,6 +42,11 @@ pub fn of_date(date: Date) -> Value {
   if date.exists() { :date(date) } else { :impossible_date }
 }
 
+// An editor has to look at such a value, whatever the other edition says.
+pub fn Value.is_doubtful(self) -> Bool {
+  self is :ambiguous_date(_) | :impossible_date | :impossible_time
+}
+
 pub fn Value.kind(self) -> Kind {
   match self {
     :amount(_, unit) => unit.kind
