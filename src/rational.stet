@@ -57,7 +57,7 @@ pub fn Rational.plus(self, other: Rational) -> Rational {
   )
 }
 
-pub fn Rational.negated(self) -> Rational {
+pub fn Rational.negated(take self) -> Rational {
   Rational { ..self, is_negative: not @is_negative and not @numerator.is_zero() }
 }
 

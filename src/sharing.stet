@@ -32,8 +32,8 @@ fn is_open(passage: Passage, mention: Mention) -> Bool {
 }
 
 // "$5 to $10 million" starts at five million, but "$500 to $2 million" starts at five hundred.
-fn completed(take amount: Amount, last: Amount) -> Amount {
-  if amount.measure is not none and amount.measure != last.measure { return amount }
+fn complete(edit amount: Amount, last: Amount) {
+  if amount.measure is not none and amount.measure != last.measure { return }
   if amount.number.scale is none and last.number.scale is some(scale) {
     scaled = amount.number.value.times(scale)
     if scaled.is_smaller_than(last.number.value) { amount.number.value = scaled }
@@ -43,8 +43,6 @@ fn completed(take amount: Amount, last: Amount) -> Amount {
     amount.measure = last.measure
     amount.is_certain = true
   }
-
-  amount
 }
 
 // Where the range or list that ends at `last` begins.
@@ -87,9 +85,7 @@ fn share_units(passage: Passage, edit found: List<Mention>) {
 
     if amount.measure is none and amount.number.scale is none { continue }
     for index in first_of_series(passage, found, last)..last {
-      if found[index].reading is :amount(open) {
-        found[index].reading = :amount(completed(open, amount))
-      }
+      if edit found[index].reading is :amount(open) { complete(edit open, amount) }
     }
   }
 }
