@@ -4,9 +4,11 @@
 // check couldn't be made.
 import cli
 import io
-import ./edition
+import ./edition { Section }
 import ./findings
+import ./passage { Language }
 import ./report
+import ./suitability { Problem }
 
 // Flags the amounts, dates and deadlines that differ between the two editions of a notice.
 data Options {
@@ -16,10 +18,31 @@ data Options {
 
 Options is cli.Cli { english as "ENGLISH", french as "FRENCH" }
 
+type WrongFile { expected: Language, problem: Problem }
+
+WrongFile is Shown {
+  fn text(self) -> LogLine {
+    match @problem {
+      :blank => "the {@expected.title} edition is empty"
+      :written_in(language) =>
+        "the {@expected.title} edition seems to be in {language.title}. Give the English file first"
+    }
+  }
+}
+
+fn load(file: cli.File, language: Language) -> List<Section> {
+  text = io.read_text(file.path())
+  if suitability.problem(language, text) is some(problem) {
+    fail WrongFile { expected: language, problem }
+  }
+
+  edition.read(language, text)
+}
+
 // Prints the report, and returns whether the editions agree.
 fn check(options: Options) -> Bool {
-  english = edition.read(:english, io.read_text(options.english.path()))
-  french = edition.read(:french, io.read_text(options.french.path()))
+  english = load(options.english, :english)
+  french = load(options.french, :french)
   comparisons = findings.compare(english, french)
   io.with_stdout(add => add(report.write(comparisons)))
   comparisons.all(comparison => comparison.fault_count() == 0)

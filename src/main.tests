@@ -75,6 +75,16 @@ test "a check that can't be made exits with 2" with scenarios {
   })
 }
 
+test "swapped or empty files are refused" with scenarios {
+  with_editions("You must pay within ten days.", "Vous payez dans les vingt jours.", () => {
+    swapped = "figures: the English edition seems to be in French. Give the English file first\n"
+    expect run_command("fr en") == CommandResult { exit_code: 2, stderr: swapped }
+    write_file("fr", "\n")
+    expect run_command("en fr")
+      == CommandResult { exit_code: 2, stderr: "figures: the French edition is empty\n" }
+  })
+}
+
 test "a reader that goes away ends the tool with 141" with scenarios {
   with_editions("Hello.", "Bonjour.", () => {
     process = start_command("en fr")
