@@ -43,15 +43,19 @@ fn is_surely_number(passage: Passage, at: Int) -> Bool {
   }
 }
 
-// "Within a year" gives a period, but "in a tax year" and "d'une année à l'autre" needn't.
-fn introduces_period(passage: Passage, at: Int) -> Bool {
-  passage.follows(
-    at,
-    passage.pick(
-      "within | after | than | at least | at most | up to",
-      "dans | sous | apres | pendant | moins | plus d ' | moins d ' | delai d ' | jusqu ' a",
-    ),
-  )
+// Whether an article and a unit, which end at `end`, surely give a period. "For a year" does, but
+// "$5 a month", "in a tax year" and "un jour" needn't.
+fn is_surely_period(passage: Passage, at: Int, end: Int) -> Bool {
+  match passage.language {
+    :english => end == at + 2
+      and passage.is_any(at - 1, "within after than least most to for in of is has have about over")
+    :french => {
+      cues =
+        "dans | sous | apres | pendant | moins | plus d ' | moins d ' | delai d ' | est d ' | a"
+      is_vague = passage.is_any(at + 1, "annee journee jour exercice")
+      not passage.is_any(end, "donne donnee") and (not is_vague or passage.follows(at, cues))
+    }
+  }
 }
 
 fn is_age(passage: Passage, at: Int, end: Int) -> Bool {
@@ -100,9 +104,7 @@ fn read_without_prefix(passage: Passage, at: Int) -> Found<Amount>? {
       number: number.value,
       measure: suffix.value,
       has_suffix: true,
-      is_certain: not may_be_article
-        or introduces_period(passage, at)
-        or passage.key(at + 1) == "an",
+      is_certain: not may_be_article or is_surely_period(passage, at, suffix.end),
     }
 
     return Found { value: amount, end: suffix.end }

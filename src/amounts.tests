@@ -40,3 +40,8 @@ test "a word that may not be a number is uncertain" {
   expect french("une année donnée, dans un mois, un dollar") == "1 year?; 1 month; 1 dollar"
   expect english("a second notice") == "2"
 }
+
+test "an article and a unit give a period that has to be confirmed" {
+  expect english("for a year") == "1 year" and french("pour un mois") == "1 month"
+  expect english("in a tax year") == "1 year?" and french("un mois donné") == "1 month?"
+}

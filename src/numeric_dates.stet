@@ -43,8 +43,13 @@ fn with_short_year(first: Size, second: Size, third: Size, may_start_with_year: 
   value_of(candidates)
 }
 
+// A slash may have spaces around it, but then a dash or a full stop is punctuation.
+fn is_joined_by(passage: Passage, at: Int, mark: Str) -> Bool {
+  if mark == "/" { passage.key(at) == mark } else { passage.digits_after(at, mark) is not none }
+}
+
 fn read_three_parts(passage: Passage, at: Int, mark: Str) -> Value? {
-  _ = try passage.digits_after(at + 3, mark)
+  if not is_joined_by(passage, at + 3, mark) { return none }
   second = try small(passage, at + 2, 1, 2)
   if small(passage, at, 4, 4) is some(year) {
     return values.of_date(Date { year, month: second, day: try small(passage, at + 4, 1, 2) })
@@ -85,14 +90,18 @@ fn read_month_and_year(passage: Passage, at: Int) -> Date? {
   Date { year, month: try small(passage, at, 2, 2), day: none }
 }
 
-// 03/04 is a date, but 3/4 is a fraction unless it follows a word such as "by". A dash makes a
+// 3/4 may be a date, unless it's a fraction of what follows, as in "3/4 of them". A dash makes a
 // range, as in 10-12, unless a leading zero shows that it doesn't.
 fn read_without_year(passage: Passage, at: Int, mark: Str) -> Value? {
   (first, second) = (try small(passage, at, 1, 2), try small(passage, at + 2, 1, 2))
   is_padded = passage.key(at).size == 2 and passage.key(at + 2).size == 2
   cues = passage.pick("on by before after until due from since", "le du au des")
   is_date = if mark == "/" {
-    is_padded or passage.is_any(at - 1, cues) or passage.key(at + 2).starts_with("0")
+    is_fraction = first < second and (passage.is_word(at + 3) or passage.is_any(at + 3, "% -"))
+    is_padded
+      or not is_fraction
+      or passage.is_any(at - 1, cues)
+      or passage.key(at + 2).starts_with("0")
   } else {
     is_padded and min(first, second) < 10
   }
@@ -114,12 +123,13 @@ fn read_two_parts(passage: Passage, at: Int, mark: Str) -> Value? {
 pub fn read(passage: Passage, at: Int) -> Found<List<Value>>? {
   mark = passage.key(at + 1)
   if mark is not "/" | "-" | "." { return none }
-  _ = try passage.digits_after(at + 1, mark)
+  if not is_joined_by(passage, at + 1, mark) { return none }
 
   if read_three_parts(passage, at, mark) is some(value) {
     return Found { value: [value], end: at + 5 }
   }
 
+  _ = try passage.digits_after(at + 1, mark)
   if next_year(passage, at) is some(last) {
     years = [try amounts.year(passage, at), last].map(year => values.of_number(year))
     return Found { value: years, end: at + 3 }

@@ -1,7 +1,7 @@
 import ./reading { english, french }
 
 test "a date with two readings keeps both, in either language" {
-  text = each("03/04/2027", "3-4-2027", "3.4.2027", "3/4/27")
+  text = each("03/04/2027", "03 / 04 / 2027", "3-4-2027", "3.4.2027", "3/4/27")
   expect english(text) == "3 April 2027 or 4 March 2027"
   expect french(text) == "3 April 2027 or 4 March 2027"
 }
@@ -20,7 +20,7 @@ test "a short year may come first" {
 }
 
 test "a date with no year" {
-  expect english(each("03/04", "03-04", "by 3/4")) == "3 April or 4 March"
+  expect english(each("03/04", "03-04", "by 3/4 at most", "It is 3/4.")) == "3 April or 4 March"
   expect english("3/4 of them, 10-12 people, 50/50") == "0.75; 10; 12; 50; 50"
 }
 
