@@ -61,6 +61,8 @@ fn is_surely_period(passage: Passage, at: Int, end: Int) -> Bool {
 fn is_age(passage: Passage, at: Int, end: Int) -> Bool {
   passage.language == :english
     and (passage.follows(at, "age | aged | ages | age of | ages of")
+      or (passage.is_any(at - 1, "under over")
+        and passage.is_any(at - 2, "children youth adults persons anyone"))
       or passage.after(end, "or older | and older | and over | or younger") is not none)
 }
 
@@ -80,8 +82,8 @@ fn read_measure(passage: Passage, at: Int, number: Found<Number>) -> Found<Measu
   if number.value.is_ordinal { return none }
   suffix = try measures.read_suffix(passage, number.end, number.value.scale is not none)
 
-  // Neither "the 2027 tax year" nor "a second notice" is a period.
-  if suffix.value == :years and year(passage, at) is not none { return none }
+  // These aren't measures: "the 2027 tax year", "en 2027 pour cent foyers" and "a second notice".
+  if suffix.value is :years | :percent and year(passage, at) is not none { return none }
   if suffix.value == :seconds and is_article(passage, at) { return none }
   suffix
 }

@@ -28,6 +28,8 @@ test "periods" {
   expect english("half an hour") == "30 minutes" and french("une demi-heure") == "30 minutes"
   expect english("ten business days") == "10 business days"
   expect english("at age 65") == french("à 65 ans")
+  expect english("children under 18") == "18 years"
+  expect french("5 pour 100 000") == "5; 100,000"
   expect english("the 2027 tax year") == "2,027"
 }
 

@@ -59,7 +59,7 @@ fn french_names(measure: Measure) -> Str {
     :pounds => "livres sterling | livre sterling"
     :points => "points de pourcentage | point de pourcentage"
     :basis_points => "points de base | point de base"
-    :percent => "% | pour cent | pour - cent | pourcent | pour 100 | p . 100 | p . cent"
+    :percent => "% | pour cent | pour - cent | pourcent | p . 100 | p . cent"
     :seconds => "secondes | seconde"
     :minutes => "minutes | minute | min"
     :hours => "heures | heure | h"

@@ -71,9 +71,28 @@ fn read_weekday(passage: Passage, at: Int) -> List<Mention>? {
   [Mention { reading: :other(:weekday(try dates.weekday(passage, at))), start: at, end: at + 1 }]
 }
 
+// "24/7", or either half of the French for it, in which the second number adds nothing.
+fn read_around_the_clock(passage: Passage, at: Int) -> List<Mention>? {
+  if passage.key(at) is not "24" | "7" { return none }
+  all_day = Value.amount(rational.whole(24 * 60), :minutes)
+  all_week = Value.amount(rational.whole(7), :days)
+  if passage.after(at, "24 / 7") is some(end)
+      and passage.key(end) != "/"
+      and not passage.is_any(at - 1, "on by le du au") {
+    return covering(Found { value: [all_day, all_week], end }, at)
+  }
+
+  if passage.after(at, "24 heures sur 24 | 24 h sur 24 | 24 h / 24") is some(end) {
+    return covering(Found { value: [all_day], end }, at)
+  }
+
+  covering(Found { value: [all_week], end: try passage.after(at, "7 jours sur 7 | 7 j / 7") }, at)
+}
+
 // The first reader that recognizes the text wins.
 fn read(passage: Passage, at: Int) -> List<Mention>? {
-  numeric_dates.read(passage, at).map(found => covering(found, at))
+  read_around_the_clock(passage, at)
+    else numeric_dates.read(passage, at).map(found => covering(found, at))
     else read_dates(passage, at)
     else read_times(passage, at)
     else read_phone(passage, at)

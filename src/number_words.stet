@@ -138,7 +138,9 @@ fn read_hundreds(passage: Passage, at: Int) -> Found<Count>? {
 
   hundred = try next_word(passage, first, skip_hyphen(passage, first.end))
   if hundred.value.number != 100 { return none }
-  if passage.language == :french and first.value.number is not 2..=9 { return none }
+  is_multiple = first.value.number is 2..=9
+    or (first.value.number is 11..=19 and passage.is_any(hundred.end, "dollars euros"))
+  if passage.language == :french and not is_multiple { return none }
   Found { ..hundred, value: Count { ..hundred.value, number: first.value.number * 100 } }
 }
 

@@ -37,5 +37,6 @@ test "neighbors aren't joined" {
 }
 
 expect first(:english, "fifteen hundred") == "1500"
+expect first(:french, "douze cents dollars") == "1200 dollars"
 expect first(:english, "month") == "none"
 expect first(:english, "cent") == "none"

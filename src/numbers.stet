@@ -145,6 +145,11 @@ fn add_smaller_parts(passage: Passage, head: Found<Number>, may_have_and: Bool) 
       part.value.value
     }
 
+    // The last word of "mille cinq cents millions" multiplies all that comes before it.
+    if scale is some(found) and limit.is_smaller_than(found.value) and passage.key(end) != "and" {
+      return plain(total.plus(part.value.value).times(found.value), found.end)
+    }
+
     if part.value.is_ordinal or not value.is_smaller_than(limit) { break }
 
     total = total.plus(value)

@@ -52,6 +52,7 @@ test "neighbors aren't joined" {
 }
 
 expect first(:french, "1re") == "1" and first(:english, "22nd") == "22"
+expect first(:french, "mille cinq cents millions") == "1,500,000,000"
 expect first(:english, "two dozen") == "24"
 
 type Triple = Int where 0 <= it <= 999

@@ -96,11 +96,23 @@ fn read_marks(passage: Passage, hour: Found<Size>) -> Found<Clock>? {
   Found { value: Clock { ..clock, minute: minutes.value }, end: minutes.end }
 }
 
+// "Half past five" or "quarter past five".
+fn read_past(passage: Passage, at: Int) -> Found<Clock>? {
+  hour_at = try passage.after(at, "half past | half - past | quarter past | a quarter past")
+  hour = try read_count(passage, hour_at)
+  minute = if passage.key(at) == "half" { 30 } else { 15 }
+  Found { value: Clock { hour: hour.value, minute, is_bare: false }, end: hour.end }
+}
+
+fn read_numbered(passage: Passage, at: Int) -> Found<Clock>? {
+  hour = try read_count(passage, at)
+  read_marks(passage, hour)
+    else Found { value: Clock { hour: hour.value, is_bare: true }, end: hour.end }
+}
+
 fn read_clock(passage: Passage, at: Int) -> Found<Clock>? {
   if read_named(passage, at) is some(named) { return named }
-  hour = try read_count(passage, at)
-  clock = read_marks(passage, hour)
-    else Found { value: Clock { hour: hour.value, is_bare: true }, end: hour.end }
+  clock = try (read_past(passage, at) else read_numbered(passage, at))
   half = read_half(passage, clock.end) else return clock
   Found { value: Clock { ..clock.value, half: half.value, is_bare: false }, end: half.end }
 }
@@ -128,10 +140,12 @@ fn is_period(passage: Passage, at: Int, first: Found<Clock>, last: Found<Clock>)
   followers =
     "ouvrables | consecutives | supplementaires | a l ' avance | d ' avance | avant | apres"
   if passage.after(last.end, followers) is not none and passage.key(at - 1) != "a" { return true }
+  if first.end == last.end and passage.follows(at, "est de") { return true }
   if any token in at..last.end { passage.key(token) == "h" } { return false }
 
   // In full, "heures" needs a sign that it's a time.
   if first.end < last.end { return last.value.hour <= 12 }
+  if 12 < last.value.hour < 24 and passage.is_any(at - 1, "apres est") { return false }
   not passage.follows(at, "a | avant | des | vers | partir de | compter de")
 }
 

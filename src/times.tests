@@ -43,3 +43,5 @@ test "a period in hours isn't a time" {
 }
 
 expect english("25:00, 9:75, 14 a.m.") == "no such time; no such time; no such time"
+expect english("half past five in the evening") == "17:30"
+expect french("après 17 heures, la pause est de 2 h") == "17:00; 2 hours"
