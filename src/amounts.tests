@@ -6,6 +6,7 @@ test "money" {
   expect french(each("1 500 000 $", "1,5 million de dollars", "1,5 M$")) == "1,500,000 dollars"
   expect english(each("US$5", "$5 USD", "$5 (US)", "five U.S. dollars")) == "5 US dollars"
   expect english("five dollars and fifty cents, or $.50") == "5.5 dollars; 0.5 dollars"
+  expect french("un milliard cinq cents millions de dollars") == "1,500,000,000 dollars"
   expect french("cinq cents dollars et 50 ¢") == "500.5 dollars"
   expect english("In 2027 $500 is due on the T4 100 times") == "2,027; 500 dollars; 4; 100"
 }

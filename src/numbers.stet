@@ -133,31 +133,34 @@ pub fn skip_ordinal_suffix(passage: Passage, at: Int) -> Int {
 
 // Adds the smaller parts that follow a scale word, as in "two million five hundred thousand".
 fn add_smaller_parts(passage: Passage, head: Found<Number>, may_have_and: Bool) -> Found<Number> {
-  var total = head.value.value, limit = head.value.scale else return head
-  var end = head.end
-  loop {
-    at = number_words.skip_joiner(passage, end, may_have_and)
-    part = read_words(passage, at, may_have_and) else break
+  var total = copy head
+  while total.value.scale is some(limit)
+      and read_words(
+        passage,
+        number_words.skip_joiner(passage, total.end, may_have_and),
+        may_have_and,
+      ) is some(part)
+      and not part.value.is_ordinal {
+    (so_far, count) = (total.value.value, part.value.value)
     scale = read_scale(passage, part.end)
-    value = if scale is some(found) {
-      part.value.value.times(found.value)
+      else return if count.is_smaller_than(limit) {
+        plain(so_far.plus(count), part.end)
+      } else {
+        total
+      }
+
+    value = if count.times(scale.value).is_smaller_than(limit) {
+      so_far.plus(count.times(scale.value))
+    } else if limit.is_smaller_than(scale.value) and passage.key(total.end) != "and" {
+      so_far.plus(count).times(scale.value)  // As in "mille cinq cents millions".
     } else {
-      part.value.value
+      break
     }
 
-    // The last word of "mille cinq cents millions" multiplies all that comes before it.
-    if scale is some(found) and limit.is_smaller_than(found.value) and passage.key(end) != "and" {
-      return plain(total.plus(part.value.value).times(found.value), found.end)
-    }
-
-    if part.value.is_ordinal or not value.is_smaller_than(limit) { break }
-
-    total = total.plus(value)
-    end = scale?.end else part.end
-    limit = scale?.value else break
+    total = Found { value: Number { value, scale: scale.value }, end: scale.end }
   }
 
-  if end == head.end { head } else { plain(total, end) }
+  total
 }
 
 fn with_half(passage: Passage, take number: Found<Rational>, unit: Rational) -> Found<Rational> {
