@@ -62,3 +62,8 @@ test "any number reads back from its words" (a: Triple, b: Triple, c: Triple, d:
   expect first(:english, spelling.english(number)) == number.with_commas()
   expect first(:french, spelling.french(number)) == number.with_commas()
 }
+
+test "only a comma keeps two spelled numbers apart" {
+  expect first(:english, "five hundred thousand and two weeks") == "500,002 weeks"
+  expect first(:english, "five hundred thousand, and two weeks") == "500,000 , and two weeks"
+}
