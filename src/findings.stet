@@ -1,15 +1,30 @@
 // Compares two editions, section by section.
 import ./alignment { Alignment }
 import ./edition { Figure, Section }
-import ./matching
+import ./matching { certain_mentions_of, mentions_of, owed }
 import ./pairing
+import ./values { Value }
 
 // A figure that needs an editor, or two that seem to be versions of one fact.
 pub data Finding { english: Figure?, french: Figure? }
 
+spec fn is_of(figure: Figure?, value: Value) -> Bool {
+  figure is some(found) and found.value == value
+}
+
+spec fn english_reports(findings: [Finding], value: Value) -> Int {
+  findings.count(finding => is_of(finding.english, value))
+}
+
+spec fn french_reports(findings: [Finding], value: Value) -> Int {
+  findings.count(finding => is_of(finding.french, value))
+}
+
 // Puts last the figures that the matching sentence doesn't repeat. If $5 is given twice and was
 // corrected once, that makes the corrected sentence the one that's reported.
 fn suspects_last(own: [Figure], other: [Figure], counterparts: [Size?]) -> List<Figure> {
+  claim is_permutation(result, own)
+
   places = Set.of(other.map(figure => (figure.sentence, figure.value)))
   own.sorted_by(figure => {
     not (counterparts[figure.sentence] is some(sentence) and places.has((sentence, figure.value)))
@@ -17,19 +32,52 @@ fn suspects_last(own: [Figure], other: [Figure], counterparts: [Size?]) -> List<
 }
 
 fn unconfirmed(own: [Figure], other: [Figure], counterparts: [Size?]) -> List<Figure> {
+  claim every value: Value { mentions_of(result, value) == owed(own, other, value) }
+
   matching.unconfirmed(suspects_last(own, other, counterparts), other)
     .sorted_by(figure => figure.sentence)
 }
 
 // Each figure goes into exactly one finding, whatever `partners` proposes.
 fn joined(english: [Figure], french: [Figure], partners: [Size?]) -> List<Finding> {
+  claim every value: Value {
+    english_reports(result, value) == mentions_of(english, value)
+  }
+
+  claim every value: Value { french_reports(result, value) == mentions_of(french, value) }
+  claim every finding in result { finding.english is not none or finding.french is not none }
+
   var findings = List<Finding>(), waiting: List<Figure?> = french.map(figure => some(figure))
   for index, figure in english {
+    invariant every value: Value {
+      english_reports(findings, value) == mentions_of(english[..index], value)
+    }
+
+    invariant every value: Value {
+      french_reports(findings, value) + waiting.count(left => is_of(left, value))
+        == mentions_of(french, value)
+    }
+
+    invariant every finding in findings { finding.english is not none }
+
     partner = if partners[index] is some(position) { waiting[position].take() } else { none }
     findings.push(Finding { english: figure, french: partner })
   }
 
-  for figure in waiting {
+  for index, figure in waiting {
+    invariant every value: Value {
+      english_reports(findings, value) == mentions_of(english, value)
+    }
+
+    invariant every value: Value {
+      french_reports(findings, value) + waiting[index..].count(left => is_of(left, value))
+        == mentions_of(french, value)
+    }
+
+    invariant every finding in findings {
+      finding.english is not none or finding.french is not none
+    }
+
     if figure is not none { findings.push(Finding { english: none, french: figure }) }
   }
 
@@ -37,6 +85,16 @@ fn joined(english: [Figure], french: [Figure], partners: [Size?]) -> List<Findin
 }
 
 pub fn in_section(english: Section, french: Section, alignment: Alignment) -> List<Finding> {
+  claim every value: Value {
+    english_reports(result, value) == owed(english.figures, french.figures, value)
+  }
+
+  claim every value: Value {
+    french_reports(result, value) == owed(french.figures, english.figures, value)
+  }
+
+  claim every finding in result { finding.english is not none or finding.french is not none }
+
   only_english = unconfirmed(english.figures, french.figures, alignment.in_french)
   only_french = unconfirmed(french.figures, english.figures, alignment.in_english)
   joined(only_english, only_french, pairing.partners(only_english, only_french, alignment))

@@ -8,8 +8,21 @@ import ./values { Value }
 
 // The value of digits that could be any of `candidates`.
 fn value_of(candidates: [Date]) -> Value {
+  // One reading is never chosen over another.
+  claim every a in candidates {
+    every b in candidates {
+      if a != b and a.exists() and b.exists() {
+        result is :ambiguous_date(all) and all.has(a) and all.has(b)
+      }
+    }
+  }
+
   var readings = List<Date>()
-  for date in candidates {
+  for at, date in candidates {
+    invariant every seen in candidates[..at] {
+      if seen.exists() { readings.has(seen) }
+    }
+
     if date.exists() { readings.push_unique(date) }
   }
 
@@ -25,6 +38,16 @@ fn both_orders(first: Int, second: Int, year: Int?) -> List<Date> {
 }
 
 fn day_and_month(first: Int, second: Int, year: Int?) -> Value {
+  // Two different numbers that could each be a month give both readings, in any year.
+  claim if 1 <= first <= 12
+      and 1 <= second <= 12
+      and first != second
+      and 0 <= (year else 0) <= 9999 {
+    result is :ambiguous_date(readings)
+      and readings.has(Date { year, month: first, day: second })
+      and readings.has(Date { year, month: second, day: first })
+  }
+
   value_of(both_orders(first, second, year))
 }
 
@@ -35,6 +58,10 @@ fn full_year(short: Size) -> Int {
 
 // A date such as 03/04/27, whose year may also come first if that part has two digits.
 fn with_short_year(first: Size, second: Size, third: Size, may_start_with_year: Bool) -> Value {
+  claim if 1 <= first <= 12 and 1 <= second <= 12 and first != second and third <= 99 {
+    result is :ambiguous_date(_)
+  }
+
   var candidates = both_orders(first, second, full_year(third))
   if may_start_with_year {
     candidates.push(Date { year: full_year(first), month: second, day: third })
