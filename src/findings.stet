@@ -103,16 +103,60 @@ pub fn in_section(english: Section, french: Section, alignment: Alignment) -> Li
 pub type Presence = both | english_only | french_only
 
 // If an edition lacks the section, it has an empty one here.
-pub data Comparison {
-  presence: Presence,
-  english: Section,
-  french: Section,
-  alignment: Alignment,
-  findings: List<Finding>,
+pub type Comparison {
+  pub readonly presence: Presence,
+  pub readonly english: Section,
+  pub readonly french: Section,
+  pub readonly alignment: Alignment,
+  pub readonly findings: List<Finding>,
+}
+  claim every value: Value {
+    english_reports(@findings, value) == owed(@english.figures, @french.figures, value)
+  }
+  claim every value: Value {
+    french_reports(@findings, value) == owed(@french.figures, @english.figures, value)
+  }
+  claim every finding in @findings { finding.english is not none or finding.french is not none }
+
+// What an editor takes for granted about one edition's figures when a section passes.
+spec fn is_safe_to_publish(own: [Figure], other: [Figure]) -> Bool {
+  every figure in own {
+    figure.value is not :ambiguous_date(_)
+      and (not figure.is_certain or any twin in other { twin.value == figure.value })
+  }
 }
 
 // A section that one edition lacks is a fault even if it has no figures.
-pub fn Comparison.fault_count(self) -> Int { @findings.size + Int(@presence != :both) }
+pub fn Comparison.fault_count(self) -> Int {
+  claim if result == 0 {
+    @presence == :both
+      and is_safe_to_publish(@english.figures, @french.figures)
+      and is_safe_to_publish(@french.figures, @english.figures)
+  }
+
+  @findings.size + Int(@presence != :both)
+}
+
+// The same values in any order give no finding, unless one of them is doubtful in itself.
+pub proof fn reordering_is_no_fault(comparison: Comparison) {
+  require is_permutation(
+    comparison.english.figures.map(figure => figure.value),
+    comparison.french.figures.map(figure => figure.value),
+  )
+  require every figure in comparison.english.figures { not figure.value.is_doubtful() }
+
+  claim comparison.findings.is_empty()
+
+  first = comparison.findings.first() else return
+  (english, french) = (comparison.english.figures, comparison.french.figures)
+  if first.english is some(figure) {
+    prove english_reports(comparison.findings, figure.value) > 0
+    matching.nothing_owed_after_reordering(english, french, figure.value)
+  } else if first.french is some(figure) {
+    prove french_reports(comparison.findings, figure.value) > 0
+    matching.nothing_owed_after_reordering(english, french, figure.value)
+  }
+}
 
 fn compare_section(presence: Presence, take english: Section, take french: Section) -> Comparison {
   aligned = alignment.align(english, french)
@@ -122,6 +166,24 @@ fn compare_section(presence: Presence, take english: Section, take french: Secti
 
 // The sections come in the English order, and then those that only the French has.
 pub fn compare(english: [Section], french: [Section]) -> List<Comparison> {
+  // Each English section is compared with a French one of its name, if there is one.
+  claim result.size >= english.size and every index in 0..english.size {
+    result[index].english == english[index]
+      and result[index].french.name == english[index].name
+      and if result[index].presence == :both {
+        french.has(result[index].french)
+      } else {
+        every section in french { section.name != english[index].name }
+      }
+  }
+
+  // A French section that has no English one isn't passed over.
+  claim every section in french {
+    (any twin in english { twin.name == section.name }) or any comparison in result {
+      comparison.french == section and comparison.presence == :french_only
+    }
+  }
+
   french_positions = Map.of_pairs(List.filled_by(french.size, index => (french[index].name, index)))
   var comparisons = english.map(section => {
     position = french_positions.get(section.name)
