@@ -2,9 +2,39 @@
 import big { Nat }
 import system
 import unicode
+import ./divisors { gcd }
 
 // A fraction in its lowest terms, so that `==` compares values.
 pub type Rational { is_negative: Bool, numerator: Nat, denominator: Nat }
+  claim @denominator.value() > 0 and gcd(@numerator.value(), @denominator.value()) == 1
+  claim not (@is_negative and @numerator.value() == 0)
+
+spec fn Rational.above(self) -> Int {
+  if @is_negative { -@numerator.value() } else { @numerator.value() }
+}
+
+spec fn Rational.below(self) -> Int { @denominator.value() }
+
+// Whether this is the number `above / below`.
+spec fn Rational.is_ratio(self, above: Int, below: Int) -> Bool {
+  @above() * below == above * @below()
+}
+
+pub proof fn equal_exactly_when_values_are(first: Rational, second: Rational) {
+  claim (first == second) == first.is_ratio(second.above(), second.below())
+
+  first.numerator.equals_by_value(second.numerator)
+  first.denominator.equals_by_value(second.denominator)
+  if first.is_ratio(second.above(), second.below()) {
+    prove first.is_negative == second.is_negative
+    divisors.lowest_terms_are_unique(
+      first.numerator.value(),
+      first.below(),
+      second.numerator.value(),
+      second.below(),
+    )
+  }
+}
 
 fn quotient(dividend: Nat, divisor: Nat) -> Nat {
   division = dividend.div_rem(divisor) else panic("the divisor isn't zero")
@@ -12,7 +42,17 @@ fn quotient(dividend: Nat, divisor: Nat) -> Nat {
 }
 
 fn reduced(numerator: Nat, denominator: Nat) -> Rational {
-  common = numerator.gcd(denominator)
+  proved require denominator.value() > 0
+
+  claim result.is_ratio(numerator.value(), denominator.value()) and not result.is_negative
+
+  common = divisors.greatest_common(numerator, denominator)
+  proof divisors.gcd_divides(numerator.value(), denominator.value())
+  proof divisors.gcd_of_multiples(
+    numerator.value() / common.value(),
+    denominator.value() / common.value(),
+    common.value(),
+  )
   Rational {
     is_negative: false,
     numerator: quotient(numerator, common),
@@ -22,6 +62,8 @@ fn reduced(numerator: Nat, denominator: Nat) -> Rational {
 
 pub fn fraction(numerator: Int, denominator: Int) -> Rational {
   require numerator >= 0, denominator > 0
+
+  claim result.is_ratio(numerator, denominator)
 
   reduced(Nat.from_u64(u64(numerator)), Nat.from_u64(u64(denominator)))
 }
@@ -43,6 +85,8 @@ pub fn from_digits(digits: Str, places: Size = 0) -> Rational? {
 }
 
 pub fn Rational.times(self, other: Rational) -> Rational {
+  claim result.is_ratio(@above() * other.above(), @below() * other.below())
+
   product = reduced(@numerator.mul(other.numerator), @denominator.mul(other.denominator))
   if @is_negative == other.is_negative { product } else { product.negated() }
 }
@@ -50,6 +94,11 @@ pub fn Rational.times(self, other: Rational) -> Rational {
 // Adds the parts of one written number. Its sign is applied afterward.
 pub fn Rational.plus(self, other: Rational) -> Rational {
   require not @is_negative, not other.is_negative
+
+  claim result.is_ratio(
+    @above() * other.below() + other.above() * @below(),
+    @below() * other.below(),
+  )
 
   reduced(
     @numerator.mul(other.denominator).add(other.numerator.mul(@denominator)),
