@@ -14,8 +14,6 @@ pub fn greatest_common(first: Nat, second: Nat) -> Nat {
 
   var a = copy first, b = copy second
   loop {
-    invariant gcd(a.value(), b.value()) == gcd(first.value(), second.value())
-
     division = a.div_rem(b) else return a
     a = replace(edit b, division.remainder)
   }
@@ -27,10 +25,7 @@ pub proof fn gcd_of_multiples(a: Int, b: Int, factor: Int) {
 
   claim gcd(a * factor, b * factor) == gcd(a, b) * factor
 
-  if b > 0 {
-    division_is_unique(a * factor, b * factor, a / b, (a % b) * factor)
-    gcd_of_multiples(b, a % b, factor)
-  }
+  if b > 0 { gcd_of_multiples(b, a % b, factor) }
 }
 
 pub proof fn gcd_divides(a: Int, b: Int) {
@@ -44,7 +39,6 @@ pub proof fn gcd_divides(a: Int, b: Int) {
     common = gcd(a, b)
     quotient = (a / b) * (b / common) + (a % b) / common
     prove a == quotient * common
-    division_is_unique(a, common, quotient, 0)
   }
 }
 

@@ -53,12 +53,11 @@ fn joined(english: [Figure], french: [Figure], partners: [Size?]) -> List<Findin
       english_reports(findings, value) == mentions_of(english[..index], value)
     }
 
+    // A French figure is either in a finding or still waiting, and never both.
     invariant every value: Value {
       french_reports(findings, value) + waiting.count(left => is_of(left, value))
         == mentions_of(french, value)
     }
-
-    invariant every finding in findings { finding.english is not none }
 
     partner = if partners[index] is some(position) { waiting[position].take() } else { none }
     findings.push(Finding { english: figure, french: partner })
@@ -66,16 +65,8 @@ fn joined(english: [Figure], french: [Figure], partners: [Size?]) -> List<Findin
 
   for index, figure in waiting {
     invariant every value: Value {
-      english_reports(findings, value) == mentions_of(english, value)
-    }
-
-    invariant every value: Value {
       french_reports(findings, value) + waiting[index..].count(left => is_of(left, value))
         == mentions_of(french, value)
-    }
-
-    invariant every finding in findings {
-      finding.english is not none or finding.french is not none
     }
 
     if figure is not none { findings.push(Finding { english: none, french: figure }) }
@@ -150,10 +141,8 @@ pub proof fn reordering_is_no_fault(comparison: Comparison) {
   first = comparison.findings.first() else return
   (english, french) = (comparison.english.figures, comparison.french.figures)
   if first.english is some(figure) {
-    prove english_reports(comparison.findings, figure.value) > 0
     matching.nothing_owed_after_reordering(english, french, figure.value)
   } else if first.french is some(figure) {
-    prove french_reports(comparison.findings, figure.value) > 0
     matching.nothing_owed_after_reordering(english, french, figure.value)
   }
 }

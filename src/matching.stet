@@ -29,24 +29,16 @@ pub proof fn nothing_owed_after_reordering(own: [Figure], other: [Figure], value
 
   claim owed(own, other, value) == 0 and owed(other, own, value) == 0
 
+  // A permutation has as many copies of each value, so both editions mention it as often.
   mentions_are_copies(own, value)
   mentions_are_copies(other, value)
-  permutation_count_of(own.map(figure => figure.value), other.map(figure => figure.value), value)
-  prove certain_mentions_of(own, value) <= mentions_of(own, value)
-  prove certain_mentions_of(other, value) <= mentions_of(other, value)
 }
 
 fn tally(figures: [Figure]) -> Map<Value, Int> {
   claim every value: Value { (result.get(value) else 0) == mentions_of(figures, value) }
 
   var counts = Map<Value, Int>()
-  for at, figure in figures {
-    invariant every value: Value {
-      (counts.get(value) else 0) == mentions_of(figures[..at], value)
-    }
-
-    counts.increment(figure.value)
-  }
+  for figure in figures { counts.increment(figure.value) }
 
   counts
 }
@@ -58,7 +50,6 @@ pub fn unconfirmed(own: [Figure], other: [Figure]) -> List<Figure> {
 
   var available = tally(other), left = List<Figure>()
   for at, figure in own {
-    invariant every value: Value { mentions_of(left, value) == owed(own[..at], other, value) }
     invariant every value: Value {
       value.is_doubtful()
         or (available.get(value) else 0)

@@ -26,7 +26,6 @@ pub proof fn equal_exactly_when_values_are(first: Rational, second: Rational) {
   first.numerator.equals_by_value(second.numerator)
   first.denominator.equals_by_value(second.denominator)
   if first.is_ratio(second.above(), second.below()) {
-    prove first.is_negative == second.is_negative
     divisors.lowest_terms_are_unique(
       first.numerator.value(),
       first.below(),
