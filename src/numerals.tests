@@ -41,3 +41,4 @@ test "any amount reads the same in both conventions" (units: u64, cents: u8) {
 
 expect is_in_name(Passage(:english, "T4"), 1) and is_in_name(Passage(:english, "COVID-19"), 2)
 expect not is_in_name(Passage(:english, "Phase 4"), 1)
+expect first(:english, "2⅛") == "2.125"

@@ -41,9 +41,8 @@ fn key_of(written: Str) -> Text {
   match written {
     "\u{2010}" | "\u{2011}" | "\u{2012}" | "\u{2013}" | "\u{2212}" => "-"
     "’" => "'"
-    "\u{2044}" => "/"
-    "¼" | "½" | "¾" | "⅓" | "⅔" => unicode.nfkc(written).replace("\u{2044}", "/")
-    else => text_search.fold(unicode.nfkc(written.replace("\u{ad}", "")))
+    // The normal form of ½ has a fraction slash, which becomes a plain one.
+    else => text_search.fold(unicode.nfkc(written.replace("\u{ad}", ""))).replace("\u{2044}", "/")
   }
 }
 
