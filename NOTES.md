@@ -4,6 +4,11 @@
 - SPEC.md doesn't say what a file looks like. An edition is taken to be UTF-8 plain text or Markdown.
 - Is a figure that one edition gives twice, and the other once, a fault? It's taken to be one, since a
   correction may have reached only one of the two mentions.
+- Is "un" a number? It's usually an article, so it's never reported by itself, but it does confirm an
+  English 1. So a bare English "one" that the French dropped is missed if that section has any "un".
+  The same goes for "first", "premier", "both", the "one" of "no one", and "a month" in a rate.
+- Should a fixed order of day and month be assumed for either language? None is. 15/04/27 is
+  ambiguous too, since its year may come first.
 
 ## Rules that must always hold
 1. A figure that one edition gives, and the same section of the other doesn't, is always reported.
@@ -12,3 +17,34 @@
 4. A numeric date with two possible readings is always flagged, even when one reading matches.
 5. A finding shows the sentences as they were written, so that an editor can judge it.
 6. The checker never changes an edition.
+
+## Other rules
+Numbers and money
+- "1,500" is 1500 in English and 1.5 in French. "1.5", "1,5" and "1 500" mean the same in both.
+- One space or line break joins groups of three digits. Two spaces or a tab don't.
+- A French billion is 10¹² and a French trillion 10¹⁸. K, M, G, B and Md are scales only beside $, € or £.
+- An ordinal agrees with its number, and "thirty (30)" is one figure.
+- Spelled numbers are read as far as they go, so "five hundred and two weeks" is 502 weeks.
+- Dollars are Canadian unless they're marked as US. Euros and pounds are the only other currencies.
+- Percent and percentage points differ. A fraction doesn't agree with a percentage.
+- A clause's number in a sentence is read as a number, so "section 4.10" agrees with "article 4.1".
+- Digits in web and mail addresses are ignored.
+
+Dates, times and periods
+- A date that starts with a four-digit year is year, month, day. 04/04/2027 has one reading.
+- 3/4 is an ambiguous date, unless a word follows it, as in "3/4 of them". A two-digit year is from 1969 to 2068.
+- A date or time that can't exist, such as April 31, is flagged even if both editions give it.
+- A date with a year differs from one without. A weekday and a time zone are figures of their own.
+- Midnight, 0 h and 24 h agree. An English time with no a.m. or p.m. is on the 24-hour clock.
+- French hours are a time or a period by the words around them: "à 17 heures", but "dans les 17 heures".
+  A wrong guess, as in "la limite passe à 20 heures", raises a false alarm.
+- Weeks convert to days, years to months, and hours to minutes. A month isn't 30 days, a day isn't
+  24 hours, and business days and clear days aren't calendar days.
+- A range or a list shares what it writes once: "5 to 10%", "$5 to $10 million", "du 3 au 5 mars 2027".
+
+Sections and the report
+- The text before the first number is compared as a section. Sections may come in any order.
+- A numbered list stays in its section, and its numbers aren't figures. A section number that's used
+  again, as in an annex, is matched with its second use in the other edition.
+- For a missing figure, the other edition's sentence is a guess, and is marked as the closest one.
+- An edition that's empty, or that's plainly in the other language, is refused.
