@@ -39,8 +39,8 @@ These start from the sections and figures that were read from the text.
 - The same values in any order give no finding, unless one is ambiguous or impossible.
 - A date that was read as ambiguous is always reported. Once digits are taken for a day and a month,
   two different numbers from 1 to 12 always make an ambiguous date.
-- Every English section is compared with a French one of its number, and a section that either
-  edition lacks is a fault.
+- Every English section is compared with a French one of its number, if there is one. A section that
+  either edition lacks is a fault.
 - Two numbers are equal exactly when their values are, and adding or multiplying them never rounds.
 
 The program's limits only let it read the files that are named on its command line.
