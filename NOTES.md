@@ -43,7 +43,8 @@ Dates, times and periods
 - A range or a list shares what it writes once: "5 to 10%", "$5 to $10 million", "du 3 au 5 mars 2027".
 
 Sections and the report
-- The text before the first number is compared as a section. Sections may come in any order.
+- The text before the first number is compared as a section. Sections may come in any order, but
+  an unmarked "1." after another section starts a list, as README.md says.
 - A numbered list stays in its section, and its numbers aren't figures. A section number that's used
   again, as in an annex, is matched with its second use in the other edition.
 - For a missing figure, the other edition's sentence is a guess, and is marked as the closest one.

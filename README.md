@@ -27,6 +27,13 @@ An edition is UTF-8 text or Markdown. A section starts at a line such as `3. Fee
 `## 3 Fees`, `Section 3` or `Article 3`. It reads numbers in digits or words, money, percentages,
 periods, dates, weekdays, times with their zones, and phone numbers.
 
+Inside a section, a line numbered 1 starts a list. It restarts the sections' numbering only if it's
+marked as a heading (`## 1`, `Section 1`), or if an annex's title has come since the last section's
+heading. That title is a line with no final full stop or colon, whose first word, Markdown's marks and
+letter case aside, is Annex, Appendix, Schedule, Part, Annexe, Appendice or Partie. Even there, an
+unmarked 1 starts a list if it's indented, follows a colon, has no blank line above it, or comes under
+a marked section heading.
+
 It compares figures, and not the words around them. So it won't notice "before" against "après",
 kilometres against miles, or two amounts that have traded places within a section. NOTES.md has the
 finer rules.

@@ -19,7 +19,8 @@ fn faults(english: Str, french: Str) -> Text {
 test "reordering is no fault, but moving to another section is" {
   expect faults("1. Pay $5. Wait 3 days.", "1. Attendez trois jours, payez 5 $.") == ""
   expect faults("1. Pay $5.\n2. Wait.", "1. Payez.\n2. Soit 5 $.") == "1: $5@0 / -; 2: - / 5 $@0"
-  expect faults("1. Pay $5.\n\n2. Get $6.", "2. Soit 6 $.\n\n1. Soit 5 $.") == ""
+  expect faults("1. Pay $5.\n\n2. Get $6.", "2. Soit 6 $.\n\nArticle 1. Soit 5 $.") == ""
+  expect faults("2. Pay $5.\n\n3. Get $6.", "3. Soit 6 $.\n\n2. Soit 5 $.") == ""
 }
 
 test "the mention that was corrected is the one that's reported" {

@@ -1,15 +1,16 @@
 // Recognizes what a line starts with: a number that may be a section's, or a bullet.
 import unicode
 import ./mentions
+import ./number_words { skip_hyphen }
 import ./numerals
-import ./passage { Language, Passage }
+import ./passage { Passage }
 
 pub type Style =
   | marked      // "## 3 Fees" or "Section 3"
   | punctuated  // "3. Fees", "3) Fees" or "3.1 Fees"
   | bare        // "3 Fees"
 
-pub data Label { number: List<Size>, style: Style, rest: Str }
+pub data Label { number: List<Size>, style: Style, rest: Text }
 
 // A title follows a section's number. Anything else goes on with a sentence, as in "1.5 million",
 // "3 March" and "Section 3 of the Act".
@@ -21,8 +22,7 @@ fn is_before_title(passage: Passage, start: Int, end: Int) -> Bool {
   not mentions.find_all(passage).any(mention => mention.start == start and mention.end > end)
 }
 
-pub fn read(language: Language, line: Str) -> Label? {
-  passage = Passage(language, line)
+pub fn read(passage: Passage) -> Label? {
   var start = 0
   while passage.key(start) == "#" { start += 1 }
   if passage.is_capitalized(start) { start = passage.skip(start, "section article part partie") }
@@ -52,7 +52,22 @@ pub fn read(language: Language, line: Str) -> Label? {
   }
 
   last = passage.tokens[if has_stop or has_dash { end } else { end - 1 }]
-  Label { number, style, rest: unicode.trim(line[last.end..]) }
+  Label { number, style, rest: unicode.trim(passage.text[last.end..]) }
+}
+
+// The marks that Markdown may put around a line's words. Those for emphasis aren't even tokens.
+const marks = "# - + | [ ] ` ~ \\"
+
+// A line such as "Annex A" or "**PART II**", under which the sections may be numbered afresh.
+pub fn is_annex_title(line: Passage) -> Bool {
+  var first = 0, last = line.tokens.size - 1
+  while line.is_any(first, marks) { first += 1 }
+  while line.is_any(last, marks) { last -= 1 }
+
+  is_compound = skip_hyphen(line, first + 1) > first + 1 and line.is_glued(first + 2)  // Part-time
+  line.is_any(first, "annex appendix schedule part annexe appendice partie")
+    and not is_compound
+    and not line.is_any(last, ". :")
 }
 
 // The text after a bullet, or after a letter such as "(a)".

@@ -1,5 +1,5 @@
 fn label(line: Str) -> Text {
-  found = read(:english, line) else return "none"
+  found = read(Passage(:english, line)) else return "none"
   "{found.number.map(part => "{part}").join(".")} {found.style} {found.rest}"
 }
 

@@ -10,13 +10,19 @@ pub data Paragraph { text: Text, first_line: Size, may_start_with_title: Bool = 
 // Its name is its number. The text before the first number is a section with an empty name.
 pub data Section { name: Text, paragraphs: List<Paragraph> = [] }
 
-data Line { text: Str, indent: Size, label: Label? }
+data Line { text: Str, indent: Size, label: Label?, is_annex_title: Bool }
 
 fn read_line(language: Language, written: Str) -> Line {
   (margin, _) = unicode.split_prefix_where(written, char => char is ' ' | '\t' | '>')
   content = unicode.trim(written[margin.size..])
   text = if content.trim_chars(ascii_set("-=")).is_empty() { "" } else { content }
-  Line { text, indent: margin.size, label: labels.read(language, text) }
+  passage = Passage(language, text)
+  Line {
+    text,
+    indent: margin.size,
+    label: labels.read(passage),
+    is_annex_title: labels.is_annex_title(passage),
+  }
 }
 
 // How surely the text before a line has ended.
@@ -41,7 +47,8 @@ type Role = heading | item | prose
 type Outline {
   sections: List<Section>,
   heading: Heading? = none,
-  next_item: Size? = none,  // The number that would continue a list inside this section.
+  next_item: Size? = none,             // The number that would continue a list inside this section.
+  is_after_annex_title: Bool = false,  // One has come since the last heading.
   times_used: Map<Text, Int> = Map(),
 }
 
@@ -72,7 +79,10 @@ fn Outline.is_item(self, label: Label, indent: Size, before: Break, comes_again:
   [number] = label.number else return false
   if label.style != :punctuated or (number != 1 and number != @next_item) { return false }
   if heading.is_marked or indent > heading.indent { return true }
-  if number == 1 { return before != :blank or @is_after_colon() }
+  if number == 1 {
+    return not @is_after_annex_title or before != :blank or @is_after_colon()
+  }
+
   not labels.is_successor(heading.number, label.number) or comes_again
 }
 
@@ -110,6 +120,7 @@ fn Outline.start_section(edit self, label: Label, indent: Size) {
   @sections.push(Section { name: if count == 1 { number } else { "{number} (use {count})" } })
   @heading = Heading { number: label.number, is_marked: label.style == :marked, indent }
   @next_item = none
+  @is_after_annex_title = false
 }
 
 fn Outline.start_paragraph(edit self, take paragraph: Paragraph) {
@@ -158,6 +169,7 @@ pub fn split(language: Language, text: Str) -> List<Section> {
       outline.start_paragraph(Paragraph { ..paragraph, text: line.text })
     }
 
+    if role == :prose and line.is_annex_title { outline.is_after_annex_title = true }
     before = break_after(language, line)
     is_open = before != :blank and not stands_apart(line)
   }

@@ -31,6 +31,41 @@ test "a numbered list stays in its section" {
 
 expect shape("1. A\n\n2. B\n\nAnnex\n\n1. C") == "=; 1=A; 2=B/Annex; 1 (use 2)=C"
 
+test "an annex's title lets the numbering restart, once" {
+  title = each(
+    "Annex A",
+    "## APPENDIX",
+    "**Schedule 2: Fees**",
+    "> _Part II_",
+    "annexe",
+    "Appendice B – Droits",
+    "[Partie A](#a)",
+  )
+  expect shape("1. A\n\n{title}\n\nSee below.\n\n1. B\n\n1. x")
+    == "=; 1=A/{title.trim_prefix("> ")}/See below.; 1 (use 2)=B/x"
+}
+
+test "other lines don't" {
+  line = each(
+    "Fees",
+    "See Annex A",
+    "Annex A.",
+    "**Schedule:**",
+    "## Annex A: ##",
+    "Part-time staff",
+    "Parties",
+  )
+  expect shape("1. A\n\n{line}\n\n1. x") == "=; 1=A/{line}/x"
+  expect shape("1. Schedule\n\n1. x") == "=; 1=Schedule/x"
+  expect shape("2. B\n\n1. x") == "=; 2=B/x"
+}
+
+test "a marked heading restarts the numbering, and a list in an annex is still a list" {
+  expect shape("1. A\n\n{each("## 1", "Section 1")} B") == "=; 1=A; 1 (use 2)=B"
+  expect shape("1. A\n\nAnnex\n\nSend:\n\n1. x") == "=; 1=A/Annex/Send:/x"
+  expect shape("## 1. A\n\nAnnex\n\n1. x") == "=; 1=A/Annex/x"
+}
+
 test "a paragraph knows its line" {
   sections = split(:english, "\n1. A\n\nb\nc\n\nd")
   expect sections[1].paragraphs.map(paragraph => paragraph.first_line) == [2, 4, 7]
