@@ -1,6 +1,11 @@
 # Notes
 
 ## Open questions
+- In section 2, is the "3." after a list's "2." an item or section 3? If a blank line is above it, and
+  no indent, marked heading or later "3." tells, it's taken for the section. If a later list has such a
+  "3." too, the first is taken for the item. So with blank lines between its items, or none at all in
+  the notice, a list can be cut in the wrong place, and reordering it can then raise a false alarm.
+  Indenting the list or marking the headings avoids that.
 - SPEC.md doesn't say what a file looks like. An edition is taken to be UTF-8 plain text or Markdown.
 - Is a figure that one edition gives twice, and the other once, a fault? It's taken to be one, since a
   correction may have reached only one of the two mentions.
@@ -13,7 +18,7 @@
 ## Rules that must always hold
 1. A figure that one edition gives, and the same section of the other doesn't, is always reported.
 2. Values are compared exactly. Two ways to write one value agree, and two values never do, however close.
-3. Reordering the facts within a section is never a fault.
+3. Reordering the facts within a section, or the items of a numbered list in it, is never a fault.
 4. A numeric date with two possible readings is always flagged, even when one reading matches.
 5. A finding shows the sentences as they were written, so that an editor can judge it.
 6. The checker never changes an edition.
@@ -47,5 +52,8 @@ Sections and the report
   an unmarked "1." after another section starts a list, as README.md says.
 - A numbered list stays in its section, and its numbers aren't figures. A section number that's used
   again, as in an annex, is matched with its second use in the other edition.
+- A number that could be a list's next item or the next section is an item if it lines up with the list
+  and no blank line parts them, so long as the section has a blank line in it or above it.
+- A numbered item is never an annex's title, and nor is a line that starts with a word like "Part-time".
 - For a missing figure, the other edition's sentence is a guess, and is marked as the closest one.
 - An edition that's empty, or that's plainly in the other language, is refused.

@@ -46,44 +46,85 @@ type Role = heading | item | prose
 
 type Outline {
   sections: List<Section>,
+  has_bare_numbers: Bool,
   heading: Heading? = none,
-  next_item: Size? = none,             // The number that would continue a list inside this section.
+  last_items: List<Item> = [],         // One for each list that could go on, from the outermost.
   is_after_annex_title: Bool = false,  // One has come since the last heading.
   times_used: Map<Text, Int> = Map(),
 }
 
-data Heading { number: List<Size>, is_marked: Bool, indent: Size }
-
-// What the whole edition shows about its numbering.
-data Numbering { has_bare_numbers: Bool, last_line_of: Map<List<Size>, Int> }
-
-fn survey(lines: [Line]) -> Numbering {
-  var last_line_of = Map<List<Size>, Int>(), bare = Set<Size>()
-  for index, line in lines {
-    label = line.label else continue
-    if label.style == :bare {
-      bare.add(label.number[0])
-    } else {
-      last_line_of[label.number] = index
-    }
-  }
-
-  // One such line, as in "1 Main Street", isn't a way of numbering.
-  Numbering { has_bare_numbers: bare.has(1) and bare.has(2), last_line_of }
+data Heading {
+  number: List<Size>,
+  is_marked: Bool,
+  indent: Size,
+  // A blank line is above it or in its section, so the next heading should have one.
+  is_spaced: Bool,
 }
 
-// Whether a number belongs to a list inside the current section. `comes_again` says that a later
-// line has the same number, which could then be the section's.
-fn Outline.is_item(self, label: Label, indent: Size, before: Break, comes_again: Bool) -> Bool {
-  heading = @heading else return false
-  [number] = label.number else return false
-  if label.style != :punctuated or (number != 1 and number != @next_item) { return false }
-  if heading.is_marked or indent > heading.indent { return true }
-  if number == 1 {
-    return not @is_after_annex_title or before != :blank or @is_after_colon()
+data Item {
+  number: Size,
+  indent: Size,
+  line: Size,                     // Its position among the lines.
+  is_before_blank: Bool = false,  // A blank line has come since.
+}
+
+fn Item.is_continued_by(self, label: Label) -> Bool {
+  label.style == :punctuated and label.number == [@number + 1]
+}
+
+// One such line, as in "1 Main Street", isn't a way of numbering.
+fn has_bare_numbers(lines: [Line]) -> Bool {
+  [1, 2].all(
+    number => lines.any(
+      line => line.label is some(label) and label.style == :bare and label.number[0] == number
+    )
+  )
+}
+
+// Whether one of the `later` lines could be the next section's heading, and has this number. An
+// item of another list couldn't, and nor could a section of an annex.
+fn comes_again(number: [Size], heading: Heading, later: [Line]) -> Bool {
+  var is_after_annex_title = false, number_above: Size? = none
+  for line in later {
+    if line.is_annex_title { is_after_annex_title = true }
+    if line.text.is_empty() { number_above = none }
+    label = line.label else continue
+    if label.style == :bare or line.indent > heading.indent { continue }
+    if is_after_annex_title and label.number == [1] { return false }
+
+    is_item = heading.is_spaced and label.style == :punctuated and number_above == number[0] - 1
+    if label.number == number and not is_item { return true }
+    number_above = if label.number is [only] { only } else { none }
   }
 
-  not labels.is_successor(heading.number, label.number) or comes_again
+  false
+}
+
+// Whether a number belongs to a list inside the current section.
+fn Outline.is_item(self, label: Label, indent: Size, before: Break, later: [Line]) -> Bool {
+  heading = @heading else return false
+  is_below_heading = heading.is_marked or indent > heading.indent
+  if label.style == :punctuated and label.number == [1] {
+    return is_below_heading or not @is_after_annex_title or before != :blank or @is_after_colon()
+  }
+
+  previous = @last_items.first_where(item => item.is_continued_by(label)) else return false
+  if is_below_heading or not labels.is_successor(heading.number, label.number) { return true }
+
+  // It's both the list's next number and the next section's, so the layout has to tell.
+  is_joined_to_list =
+    heading.is_spaced and not previous.is_before_blank and indent == previous.indent
+  is_joined_to_list or comes_again(label.number, heading, later)
+}
+
+// An item may end as a wrapped line does, as in "Sign in" or "Pay the fee; and".
+fn Outline.is_right_under_item(self, label: Label, lines: [Line], index: Size) -> Bool {
+  @last_items.any(item => {
+    item.is_continued_by(label)
+      and not label.rest.is_empty()
+      and lines[index].indent == item.indent
+      and (item.line == index - 1 or lines[index - 1].indent > item.indent)
+  })
 }
 
 fn Outline.is_after_colon(self) -> Bool {
@@ -92,17 +133,17 @@ fn Outline.is_after_colon(self) -> Bool {
     and paragraph.text.ends_with(":")
 }
 
-fn Outline.role(self, line: Line, index: Int, before: Break, numbering: Numbering) -> Role {
+fn Outline.role(self, lines: [Line], index: Size, before: Break) -> Role {
+  line = lines[index]
   label = line.label else return :prose
   if line.text.starts_with("#") { return :heading }
-  if before == :mid_sentence { return :prose }
-  comes_again = numbering.last_line_of.get(label.number) is some(last) and last > index
-  if @is_item(label, line.indent, before, comes_again) { return :item }
+  if before == :mid_sentence and not @is_right_under_item(label, lines, index) { return :prose }
+  if @is_item(label, line.indent, before, lines[index + 1..]) { return :item }
 
   is_next =
     labels.is_successor(if @heading is some(heading) { heading.number } else { [] }, label.number)
   is_heading = if label.style == :bare {
-    numbering.has_bare_numbers and is_next and before != :unsure
+    @has_bare_numbers and is_next and before != :unsure
   } else if label.style == :punctuated and label.number.size > 1 and label.rest.is_empty() {
     is_next  // It may be a decimal in a column.
   } else {
@@ -113,14 +154,27 @@ fn Outline.role(self, line: Line, index: Int, before: Break, numbering: Numberin
 }
 
 // A number that's used again, as in an annex, starts a section of its own.
-fn Outline.start_section(edit self, label: Label, indent: Size) {
+fn Outline.start_section(edit self, label: Label, indent: Size, is_spaced: Bool) {
   number = label.number.map(part => "{part}").join(".")
   @times_used.increment(number)
   count = @times_used[number]
   @sections.push(Section { name: if count == 1 { number } else { "{number} (use {count})" } })
-  @heading = Heading { number: label.number, is_marked: label.style == :marked, indent }
-  @next_item = none
+  @heading = Heading { number: label.number, is_marked: label.style == :marked, indent, is_spaced }
+
+  @last_items.clear()
   @is_after_annex_title = false
+}
+
+// An item takes the place of the one before it, and ends any list that was nested in that one.
+fn Outline.start_item(edit self, label: Label, indent: Size, line: Size) {
+  if @last_items.last() is some(last) and last.is_continued_by(label) { _ = @last_items.pop() }
+  @last_items.retain(item => item.indent < indent)
+  @last_items.push(Item { number: label.number[0], indent, line })
+}
+
+fn Outline.note_blank_line(edit self) {
+  if edit @heading is some(heading) { heading.is_spaced = true }
+  for edit item in @last_items { item.is_before_blank = true }
 }
 
 fn Outline.start_paragraph(edit self, take paragraph: Paragraph) {
@@ -143,17 +197,20 @@ fn stands_apart(line: Line) -> Bool { line.text.starts_with("#") or line.text.st
 
 pub fn split(language: Language, text: Str) -> List<Section> {
   lines = text.trim_prefix("\u{feff}").lines().map(line => read_line(language, line))
-  numbering = survey(lines)
-  var outline = Outline { sections: [Section { name: "" }] }
+  var outline = Outline {
+    sections: [Section { name: "" }],
+    has_bare_numbers: has_bare_numbers(lines),
+  }
+
   var before = Break.blank, is_open = false
   for index, line in lines {
-    role = outline.role(line, index, before, numbering)
+    role = outline.role(lines, index, before)
     paragraph = Paragraph { text: "", first_line: index + 1 }
     if role != :prose and line.label is some(label) {
       if role == :heading {
-        outline.start_section(label, line.indent)
+        outline.start_section(label, line.indent, is_spaced: index > 0 and before == :blank)
       } else {
-        outline.next_item = label.number[0] + 1
+        outline.start_item(label, line.indent, index)
       }
 
       outline.start_paragraph(Paragraph {
@@ -170,6 +227,7 @@ pub fn split(language: Language, text: Str) -> List<Section> {
     }
 
     if role == :prose and line.is_annex_title { outline.is_after_annex_title = true }
+    if line.text.is_empty() { outline.note_blank_line() }
     before = break_after(language, line)
     is_open = before != :blank and not stands_apart(line)
   }

@@ -29,6 +29,24 @@ test "a numbered list stays in its section" {
   expect shape("1. A\n2. Send:\n1. x\n2. y\n\n3. C") == "=; 1=A; 2=Send:/x/y; 3=C"
 }
 
+test "layout tells a list's next item from the next section" {
+  expect shape("2. B\n\n1. x\n2. y\n3. z") == "=; 2=B/x/y/z"
+  expect shape("2. B\n\n1. x\n\n2. y\n\n3. z\n\n3. C") == "=; 2=B/x/y/z; 3=C"
+  expect shape("2. B\n\n1. x\n\n2. y\n\n3. C") == "=; 2=B/x/y; 3=C"
+  expect shape("2. B\n1. x\n2. y\n3. C") == "=; 2=B/x/y; 3=C"
+  expect shape("1. A\n  1. x\n2. B") == "=; 1=A/x; 2=B"
+  expect shape("1. A\n\n1. x\n\n2. B\n\n1. y\n2. z") == "=; 1=A/x; 2=B/y/z"
+  expect shape("1. A\n\n1. x\n\n2. B\n\nAnnex\n\n1. C\n\n2. D")
+    == "=; 1=A/x; 2=B/Annex; 1 (use 2)=C; 2 (use 2)=D"
+}
+
+test "a list goes on after a nested one, and after an item that seems unfinished" {
+  expect shape("5. A\n\n1. x\n  1. p\n  2. q\n2. y") == "=; 5=A/x/p/q/y"
+  expect shape("5. A\n\n1. Sign in\n2. Pay; and\n3. Wait") == "=; 5=A/Sign in/Pay; and/Wait"
+  expect shape("5. A\n\n1. See section\n   2. Pay.") == "=; 5=A/See section 2. Pay."
+  expect shape("5. A\n\n1. Pay\nby March\n2. Thanks.") == "=; 5=A/Pay by March 2. Thanks."
+}
+
 expect shape("1. A\n\n2. B\n\nAnnex\n\n1. C") == "=; 1=A; 2=B/Annex; 1 (use 2)=C"
 
 test "an annex's title lets the numbering restart, once" {
