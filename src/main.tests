@@ -217,3 +217,36 @@ test "an annex restarts the numbering, and a list doesn't" with scenarios {
       """,
   )
 }
+
+test "a wrong deadline is found behind a written-out space" with scenarios {
+  expect_report(
+    "1. Deadline\n\nReply within 30&nbsp;days.",
+    "1. Échéance\n\nRépondez dans les 30&nbsp;mois.",
+    1,
+    """
+      Section 1
+        Different: English "30&nbsp;days" (30 days), French "30&nbsp;mois" (30 months)
+          English, line 3: Reply within 30&nbsp;days.
+          French, line 3: Répondez dans les 30&nbsp;mois.
+
+      1 finding. Read 1 figure in English and 1 in French, in 1 numbered section.
+      """,
+  )
+}
+
+test "references, escapes and raised endings are read as they display" with scenarios {
+  expect_report(
+    """
+      ## Section 1
+
+      The fee is $1,500 from July 1, 2027. A late payment costs \\$50 after August 3, 2027.
+      """,
+    """
+      ## Article&nbsp;1
+
+      Les droits sont de 1&#160;500&#xA0;$ dès le 1<sup>er</sup> juillet 2027. Le retard coûte 50 \\$ après le 3 ao&ucirc;t 2027.
+      """,
+    0,
+    "The figures agree. Read 4 figures in English and 4 in French, in 1 numbered section.",
+  )
+}
