@@ -22,6 +22,7 @@
 4. A numeric date with two possible readings is always flagged, even when one reading matches.
 5. A finding shows the sentences as they were written, so that an editor can judge it.
 6. The checker never changes an edition.
+7. Writing a character of a figure as a reference, or escaping its punctuation, never changes its value.
 
 ## Other rules
 Numbers and money
@@ -46,6 +47,12 @@ Dates, times and periods
 - Weeks convert to days, years to months, and hours to minutes. A month isn't 30 days, a day isn't
   24 hours, and business days and clear days aren't calendar days.
 - A range or a list shares what it writes once: "5 to 10%", "$5 to $10 million", "du 3 au 5 mars 2027".
+
+Markdown
+- Every reference that HTML has counts, if it ends in its semicolon. It's read once, so `&amp;nbsp;` is
+  no space, and one that's unknown or invalid is ordinary text. `&#128;` to `&#159;` are what a browser shows.
+- References and escapes count everywhere, even between backticks, so `1\. Fees` can start a section.
+  But only plain spaces, tabs and `>` indent a line.
 
 Sections and the report
 - The text before the first number is compared as a section. Sections may come in any order, but

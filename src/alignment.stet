@@ -2,6 +2,7 @@
 // finding, and never whether there is one.
 import text_search
 import ./edition { Section }
+import ./markdown { Display }
 import ./values { Kind, Value }
 
 // Something that a sentence and its translation are likely to share.
@@ -21,7 +22,7 @@ const not_letters = ascii_set_where(byte => byte is not 'a'..='z')
 fn clues_of(section: Section) -> List<Set<Clue>> {
   var clues = section.sentences.map(sentence => {
     var stems = Set<Clue>()
-    for word in text_search.fold(sentence.text).split_in(not_letters) {
+    for word in text_search.fold(Display(sentence.text).text).split_in(not_letters) {
       if word.size > stem_size { stems.add(:stem(word.first_bytes(stem_size))) }
     }
 

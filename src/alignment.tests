@@ -14,7 +14,7 @@ test "figures link sentences that have moved" {
 test "related words link sentences whose figures differ" {
   expect in_french(
     "The penalty is $1. Interest is $2.",
-    "L'intérêt est de 3 $. La pénalité est de 4 $.",
+    "L'intérêt est de 3 $. La pénalité est de 4 $.".replace("é", each("é", "&eacute;")),
   ) == "1 0"
 }
 

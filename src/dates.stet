@@ -46,7 +46,7 @@ pub fn weekday(passage: Passage, at: Int) -> Weekday? {
 }
 
 fn read_month(passage: Passage, at: Int) -> Found<Month>? {
-  if passage.written(at) == "may" { return none }
+  if passage.displayed(at) == "may" { return none }
   month = try match passage.language {
     :english => english_month_names.get(passage.key(at))
     :french => french_month_names.get(passage.key(at))

@@ -32,7 +32,7 @@ fn starts_sentence(passage: Passage, at: Int) -> Bool {
 
 // A title often has no full stop, and no blank line under it.
 fn first_after_title(passage: Passage) -> Int? {
-  line_end = try passage.text.find('\n')
+  line_end = try passage.display.text.find('\n')
   at = try passage.tokens.find_where(token => token.start > line_end)
   if passage.is_capitalized(at) and not passage.is_any(at - 1, "on by of in to the ,") {
     at
@@ -61,13 +61,13 @@ fn sentence_starts(passage: Passage, found: [Mention], may_start_with_title: Boo
 
 fn unwrapped(text: Str) -> Text { text.trim().replace("\n", " ") }
 
-// Where the text before a token ends. Marks of emphasis that touch the token go with it.
+// Where the written text before a token ends. Marks of emphasis that touch the token go with it.
 fn cut_before(passage: Passage, at: Int) -> Size {
   if at == 0 { return 0 }
-  token = passage.tokens.get(at) else return passage.text.size
+  token = passage.tokens.get(at) else return passage.display.written.size
   var cut = token.start
-  while passage.text[cut - 1] is '*' | '_' { cut -= 1 }
-  cut
+  while passage.display.text[cut - 1] is '*' | '_' { cut -= 1 }
+  passage.display.written_start(cut)
 }
 
 fn Section.add_paragraph(edit self, language: Language, paragraph: Paragraph) {
@@ -77,11 +77,10 @@ fn Section.add_paragraph(edit self, language: Language, paragraph: Paragraph) {
   starts = sentence_starts(passage, found, paragraph.may_start_with_title)
 
   for mention in found {
-    written = passage.text[passage.tokens[mention.start].start..passage.tokens[mention.end - 1].end]
     @figures.push(Figure {
       value: mention.value(),
       is_certain: mention.is_certain(),
-      written: unwrapped(written),
+      written: unwrapped(passage.written(mention.start, mention.end)),
       sentence: @sentences.size + starts.partition_point(start => start <= mention.start) - 1,
     })
   }
@@ -89,7 +88,7 @@ fn Section.add_paragraph(edit self, language: Language, paragraph: Paragraph) {
   var line = paragraph.first_line
   for index, start in starts {
     end = starts.get(index + 1) else passage.tokens.size
-    text = passage.text[cut_before(passage, start)..cut_before(passage, end)]
+    text = passage.display.written[cut_before(passage, start)..cut_before(passage, end)]
     @sentences.push(Sentence { text: unwrapped(text), line: line + Int(text.starts_with("\n")) })
     line += text.count("\n")
   }

@@ -10,6 +10,12 @@ test "sentences keep their words and know their lines" {
   expect sentences(:english, "1.\nPay now.") == "2:Pay now."
 }
 
+test "written-out characters are quoted as they are, and add no lines" {
+  expect sentences(:english, "1&#46;&nbsp;Pay&#10;\\$5\\. \\*Or&nbsp;\nless. &Eacute;t&eacute;")
+    == "1:Pay&#10;\\$5\\.|1:\\*Or&nbsp; less.|2:&Eacute;t&eacute;"
+  expect sentences(:english, "&gt;50 staff") == "1:&gt;50 staff"
+}
+
 test "a full stop inside a figure doesn't end a sentence" {
   expect sentences(:english, "Due Jan. 5 at 5 p.m. ET. Or 6 p.m. Pay $1.50.")
     == "1:Due Jan. 5 at 5 p.m. ET.|1:Or 6 p.m.|1:Pay $1.50."
@@ -23,7 +29,8 @@ test "a figure knows its words and its sentence" {
 
 const pieces =
   "1 03 12 31 500 2027 , . - / : $ % ( ) * # | h a à et and of un one half demi million "
-    + "cent cents vingt second March mars p.m. midi days heures US ½ é \u{ad}"
+    + "cent cents vingt second March mars p.m. midi days heures US ½ é \u{ad} "
+    + "& ; \\ &nbsp; &#10; &#49; &amp; &nvlt; &fjlig;"
 
 // Words and signs of figures, in any order, reach far more of the readers than random text does.
 test "any jumble can be read, and each figure is in its sentence" (

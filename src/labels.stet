@@ -10,6 +10,7 @@ pub type Style =
   | punctuated  // "3. Fees", "3) Fees" or "3.1 Fees"
   | bare        // "3 Fees"
 
+// The rest of the line is as the file has it.
 pub data Label { number: List<Size>, style: Style, rest: Text }
 
 // A title follows a section's number. Anything else goes on with a sentence, as in "1.5 million",
@@ -52,7 +53,8 @@ pub fn read(passage: Passage) -> Label? {
   }
 
   last = passage.tokens[if has_stop or has_dash { end } else { end - 1 }]
-  Label { number, style, rest: unicode.trim(passage.text[last.end..]) }
+  rest = unicode.trim(passage.display.text[last.end..])
+  Label { number, style, rest: passage.display.written_tail(rest) }
 }
 
 // The marks that Markdown may put around a line's words. Those for emphasis aren't even tokens.

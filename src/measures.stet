@@ -92,7 +92,7 @@ fn read_name(passage: Passage, at: Int) -> Found<Measure>? {
 
 // The country of a dollar. Its code has to be in capitals, since "pay us $5" is in Canadian ones.
 fn read_country(passage: Passage, at: Int) -> Found<Measure>? {
-  is_code = passage.written(at) == passage.written(at).upper_ascii()
+  is_code = passage.displayed(at) == passage.displayed(at).upper_ascii()
   if is_code and passage.after(at, "us | usd | u . s . | e . - u .") is some(end) {
     return Found { value: :us_dollars, end }
   }
@@ -124,7 +124,7 @@ pub fn read_sign(passage: Passage, at: Int) -> Found<Measure>? {
     return Found { ..country, end: country.end + 1 }
   }
 
-  measure: Measure = match passage.written(at) {
+  measure: Measure = match passage.displayed(at) {
     "$" | "CAD" => :dollars
     "USD" => :us_dollars
     "€" | "EUR" => :euros

@@ -70,7 +70,7 @@ fn read_word(passage: Passage, at: Int) -> Found<Count>? {
 
 // Steps over a hyphen that joins two words, even across the end of a line.
 pub fn skip_hyphen(passage: Passage, at: Int) -> Int {
-  if passage.written(at) is "-" | "\u{2010}" | "\u{2011}" and passage.is_glued(at) {
+  if passage.displayed(at) is "-" | "\u{2010}" | "\u{2011}" and passage.is_glued(at) {
     at + 1
   } else {
     at

@@ -2,22 +2,32 @@
 import unicode
 import ./dates
 import ./labels { Label }
+import ./markdown { Display }
 import ./passage { Language, Passage }
 
-// Its text has a line break wherever the file does, so that a sentence's line can be counted.
+// Its text is as the file has it, with the same line breaks, so that a sentence's line can be
+// counted.
 pub data Paragraph { text: Text, first_line: Size, may_start_with_title: Bool = false }
 
 // Its name is its number. The text before the first number is a section with an empty name.
 pub data Section { name: Text, paragraphs: List<Paragraph> = [] }
 
-data Line { text: Str, indent: Size, label: Label?, is_annex_title: Bool }
+data Line {
+  written: Str,
+  text: Text,  // What it displays. That's empty for a blank line or a rule.
+  indent: Size,
+  label: Label?,
+  is_annex_title: Bool,
+}
 
-fn read_line(language: Language, written: Str) -> Line {
-  (margin, _) = unicode.split_prefix_where(written, char => char is ' ' | '\t' | '>')
-  content = unicode.trim(written[margin.size..])
+fn read_line(language: Language, line: Str) -> Line {
+  (margin, _) = unicode.split_prefix_where(line, char => char is ' ' | '\t' | '>')
+  written = unicode.trim(line[margin.size..])
+  passage = Passage(language, written)
+  content = unicode.trim(passage.display.text)
   text = if content.trim_chars(ascii_set("-=")).is_empty() { "" } else { content }
-  passage = Passage(language, text)
   Line {
+    written,
     text,
     indent: margin.size,
     label: labels.read(passage),
@@ -30,7 +40,7 @@ type Break = blank | ended | unsure | mid_sentence
 
 fn break_after(language: Language, line: Line) -> Break {
   if line.text.is_empty() { return :blank }
-  passage = Passage(language, line.text)
+  passage = Passage(language, line.written)
   last = passage.tokens.size - 1
   if line.text.starts_with("#") or passage.is_any(last, ". : ; ? ! |") { return :ended }
 
@@ -130,7 +140,7 @@ fn Outline.is_right_under_item(self, label: Label, lines: [Line], index: Size) -
 fn Outline.is_after_colon(self) -> Bool {
   @sections.last() is some(section)
     and section.paragraphs.last() is some(paragraph)
-    and paragraph.text.ends_with(":")
+    and unicode.trim(Display(paragraph.text).text).ends_with(":")
 }
 
 fn Outline.role(self, lines: [Line], index: Size, before: Break) -> Role {
@@ -219,11 +229,14 @@ pub fn split(language: Language, text: Str) -> List<Section> {
         may_start_with_title: role == :heading,
       })
     } else if item_text(line, before) is some(rest) {
-      outline.start_paragraph(Paragraph { ..paragraph, text: rest })
+      outline.start_paragraph(Paragraph {
+        ..paragraph,
+        text: Display(line.written).written_tail(rest),
+      })
     } else if is_open and not stands_apart(line) and not line.text.is_empty() {
-      outline.extend_paragraph(line.text)
+      outline.extend_paragraph(line.written)
     } else if not line.text.is_empty() {
-      outline.start_paragraph(Paragraph { ..paragraph, text: line.text })
+      outline.start_paragraph(Paragraph { ..paragraph, text: line.written })
     }
 
     if role == :prose and line.is_annex_title { outline.is_after_annex_title = true }

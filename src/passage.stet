@@ -1,6 +1,7 @@
 // Splits a paragraph into tokens, and gives the readers of figures ways to look at them.
 import text_search
 import unicode
+import ./markdown { Display }
 
 pub table Language | title: Str {
   english          | "English"
@@ -16,11 +17,11 @@ pub data Token {
   kind: TokenKind,
   key: Text,  // In lower case, without accents, and with one form of hyphen and of apostrophe.
   gap: Gap,
-  start: Size,
+  start: Size,  // This and `end` count bytes of the displayed text.
   end: Size,
 }
 
-pub data Passage { language: Language, text: Str, tokens: List<Token> }
+pub data Passage { language: Language, display: Display, tokens: List<Token> }
 
 // What a reader found, and the position of the first token after it.
 pub data Found<T> { value: T, end: Int }
@@ -36,13 +37,13 @@ fn is_space(char: Char) -> Bool {
   char.is_space() or char is '\u{a0}' | '\u{2000}'..='\u{200a}' | '\u{202f}'
 }
 
-fn key_of(written: Str) -> Text {
-  if written.is_ascii() { return written.lower_ascii() }
-  match written {
+fn key_of(token: Str) -> Text {
+  if token.is_ascii() { return token.lower_ascii() }
+  match token {
     "\u{2010}" | "\u{2011}" | "\u{2012}" | "\u{2013}" | "\u{2212}" => "-"
     "’" => "'"
     // The normal form of ½ has a fraction slash, which becomes a plain one.
-    else => text_search.fold(unicode.nfkc(written.replace("\u{ad}", ""))).replace("\u{2044}", "/")
+    else => text_search.fold(unicode.nfkc(token.replace("\u{ad}", ""))).replace("\u{2044}", "/")
   }
 }
 
@@ -69,24 +70,29 @@ fn first_token(text: Str, first: Char, may_be_address: Bool) -> (TokenKind, Str)
   (:word, if size > 0 { text[..size] } else { unicode.split_prefix_where(text, is_in_word).0 })
 }
 
-pub fn Passage.new(language: Language, text: Str) -> Passage {
+pub fn Passage.new(language: Language, written: Str) -> Passage {
+  display = Display(written)
+  text = display.text[..]
   var tokens = List<Token>(), start = 0, gap = Gap.wide
   while text.bytes.decode_char(start) is some((char, size)) {
     if is_space(char) {
-      gap = if gap == :glued and char != '\t' { :space } else { :wide }
-      start += size
+      // Spaces at either end of a line don't show.
+      (spaces, _) = unicode.split_prefix_where(text[start..], is_space)
+      is_one_space = spaces.has('\n') or (spaces.size == size and char != '\t')
+      gap = if gap == :glued and is_one_space { :space } else { :wide }
+      start += spaces.size
     } else if is_invisible(char) {
       start += size
     } else {
       may_be_address = gap != :glued or text[..start].ends_with("](")
-      (kind, written) = first_token(text[start..], char, may_be_address)
-      tokens.push(Token { kind, key: key_of(written), gap, start, end: start + written.size })
-      start += written.size
+      (kind, token) = first_token(text[start..], char, may_be_address)
+      tokens.push(Token { kind, key: key_of(token), gap, start, end: start + token.size })
+      start += token.size
       gap = :glued
     }
   }
 
-  Passage { language, text, tokens }
+  Passage { language, display, tokens }
 }
 
 // Readers look freely before and after a figure. Outside the passage, there's only empty text.
@@ -95,9 +101,15 @@ pub fn Passage.key(self, at: Int) -> Str {
   token.key
 }
 
-pub fn Passage.written(self, at: Int) -> Str {
+pub fn Passage.displayed(self, at: Int) -> Str {
   token = @tokens.get(at) else return ""
-  @text[token.start..token.end]
+  @display.text[token.start..token.end]
+}
+
+// The tokens from `start` up to `end`, as the file has them.
+pub fn Passage.written(self, start: Int, end: Int) -> Str {
+  first = @display.written_start(@tokens[start].start)
+  @display.written[first..@display.written_end(@tokens[end - 1].end)]
 }
 
 pub fn Passage.is_word(self, at: Int) -> Bool { @tokens.get(at)?.kind == :word }
@@ -107,7 +119,7 @@ pub fn Passage.is_glued(self, at: Int) -> Bool { @tokens.get(at)?.gap == :glued 
 pub fn Passage.is_spaced(self, at: Int) -> Bool { @tokens.get(at)?.gap == :space }
 
 pub fn Passage.is_capitalized(self, at: Int) -> Bool {
-  @written(at).bytes.decode_char(0) is some((first, _)) and unicode.is_upper(first)
+  @displayed(at).bytes.decode_char(0) is some((first, _)) and unicode.is_upper(first)
 }
 
 pub fn Passage.digits(self, at: Int) -> Str? {

@@ -11,7 +11,7 @@ expect keys("[5 $](https://a.ca/7)") == "[ 5 $ ] ( https://a.ca/7 )"
 test "any one space is a narrow gap" {
   space = each(" ", "\u{a0}", "\u{202f}", "\u{2009}", "\n")
   expect Passage(:french, "1{space}500").is_spaced(1)
-  expect not Passage(:french, "1{space} 500").is_spaced(1)
+  expect Passage(:french, "1{space} 500").is_spaced(1) == (space == "\n")
 }
 
 test "phrases are found forward and backward" {
@@ -24,8 +24,9 @@ test "phrases are found forward and backward" {
 
 test "tokens come in order, inside the text" (text: Text) {
   var previous_end = 0
-  for token in Passage(:english, text).tokens {
-    expect previous_end <= token.start < token.end <= text.size
+  passage = Passage(:english, text)
+  for token in passage.tokens {
+    expect previous_end <= token.start < token.end <= passage.display.text.size
     previous_end = token.end
   }
 }

@@ -1,6 +1,7 @@
 // Catches a wrong file. Read in the wrong language, "ten days" and "vingt jours" would hold no
 // figures, and so would seem to agree.
 import unicode
+import ./markdown { Display }
 import ./passage { Language }
 
 pub type Problem = blank | written_in(Language)
@@ -16,7 +17,8 @@ fn language_of(word: Str) -> Language? {
 }
 
 // An edition may quote the other language, so only a clear majority of its common words counts.
-pub fn problem(expected: Language, text: Str) -> Problem? {
+pub fn problem(expected: Language, written: Str) -> Problem? {
+  text = Display(written).text
   if unicode.trim(text.trim_prefix("\u{feff}")).is_empty() { return :blank }
   var own = 0, foreign = 0
   for word in text.words() {

@@ -22,7 +22,7 @@ pub type Zone { region: Region, season: Season }
 pub fn Zone.describe(self) -> Text { "{@region.title} {@season.title}" }
 
 fn Zone.after_english(self, passage: Passage, at: Int) -> Int? {
-  if passage.written(at) == "{@region.letter}{@season.letter}T" { return at + 1 }
+  if passage.displayed(at) == "{@region.letter}{@season.letter}T" { return at + 1 }
   if passage.key(at) != @region.name { return none }
   match @season {
     :standard => passage.after(at + 1, "standard time")
@@ -32,7 +32,7 @@ fn Zone.after_english(self, passage: Passage, at: Int) -> Int? {
 }
 
 fn Zone.after_french(self, passage: Passage, at: Int) -> Int? {
-  if passage.written(at) == "H{@season.french_letter}{@region.french_letter}" { return at + 1 }
+  if passage.displayed(at) == "H{@season.french_letter}{@region.french_letter}" { return at + 1 }
   passage.after(try passage.after(at, @season.french), @region.french)
 }
 
