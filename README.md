@@ -28,8 +28,9 @@ An edition is UTF-8 text or Markdown. A section starts at a line such as `3. Fee
 periods, dates, weekdays, times with their zones, and phone numbers.
 
 Markdown is read as it displays. A character reference (`&nbsp;`, `&#160;`, `&#xA0;`) counts as its
-character, and a backslash before punctuation as that punctuation. The report quotes figures and
-sentences as the file has them, with the file's line numbers.
+character, and a backslash before punctuation as that punctuation. An ordinal's ending in `<sup>`
+counts as that ending, but a footnote's digits there never join the number before them. The report
+quotes figures and sentences as the file has them, with the file's line numbers.
 
 Inside a section, a line numbered 1 starts a list. It restarts the sections' numbering only if it's
 marked as a heading (`## 1`, `Section 1`), or if an annex's title has come since the last section's

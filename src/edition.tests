@@ -27,10 +27,15 @@ test "a figure knows its words and its sentence" {
     == "1 500 $@1|3 mars@1"
 }
 
+test "a raised ending is quoted with both its tags" {
+  [section] = read(:french, "Au 2<sup>e</sup> étage.") else panic("one section")
+  expect section.figures.map(figure => figure.written) == ["2<sup>e</sup>"]
+}
+
 const pieces =
   "1 03 12 31 500 2027 , . - / : $ % ( ) * # | h a à et and of un one half demi million "
     + "cent cents vingt second March mars p.m. midi days heures US ½ é \u{ad} "
-    + "& ; \\ &nbsp; &#10; &#49; &amp; &nvlt; &fjlig;"
+    + "& ; \\ &nbsp; &#10; &#49; &amp; &nvlt; &fjlig; <sup> </sup> <sup>er</sup>"
 
 // Words and signs of figures, in any order, reach far more of the readers than random text does.
 test "any jumble can be read, and each figure is in its sentence" (

@@ -1,7 +1,9 @@
 // Turns Markdown's written-out characters into the ones that they display. Figures are read from
 // the displayed text, and quoted from the written one.
 import html
+import text_search
 import unicode
+import ./ordinals
 
 // A stretch of the displayed text, and the stretch of the written text that it stands for.
 data Replacement { start: Size, end: Size, written_start: Size, written_end: Size }
@@ -55,26 +57,60 @@ fn read_escape(written: Str) -> Markup? {
   }
 }
 
-const openers = ascii_set("&\\")
+const emphasis = ascii_set("*_")
+
+fn after_tag(written: Str, tag: Str) -> Str? {
+  from written
+
+  if written.first_bytes(tag.size).equals_no_case_ascii(tag) { written[tag.size..] } else { none }
+}
+
+// The "<sup>er</sup>" of 1er, after the displayed text `before`. Anything else that's raised keeps
+// its tags, which part it from the figure that it follows. So a footnote 1 can't make $50 into
+// $501, nor a footnote b into $50 billion.
+fn read_raised_ending(before: Str, written: Str) -> Markup? {
+  inside = try after_tag(written, "<sup>")
+  raised = inside[..inside.find_or_end('<')]
+  rest = try after_tag(inside[raised.size..], "</sup>")
+  number = before.trim_chars(emphasis)
+  if not (number.bytes.last() is some(last) and last.is_digit()) { return none }
+
+  text = Display(raised).text
+  key = text_search.fold(unicode.trim(text).trim_chars(emphasis))
+  is_ending = ordinals.english_endings.words().has(key) or ordinals.french_endings.words().has(key)
+  if is_ending { Markup { text, size: written.size - rest.size } } else { none }
+}
+
+const openers = ascii_set("<&\\")
 
 // It makes one pass, so the "&nbsp;" that "&amp;nbsp;" displays isn't read again.
 pub fn Display.new(written: Str) -> Display {
-  var text = "", replacements = List<Replacement>(), copied = 0, at = 0
+  var text = "", replacements = List<Replacement>(), at = 0
   while written[at..].find_in(openers) is some(offset) {
-    written_start = at + offset
-    at = written_start + 1
-    rest = written[written_start..]
-    markup = (read_reference(rest) else read_escape(rest)) else continue
+    text.add(written[at..at + offset])
+    at += offset
+    rest = written[at..]
+    markup = (read_reference(rest)
+        else read_escape(rest)
+        else read_raised_ending(text, rest)) else {
+      text.add(rest[..1])
+      at += 1
+      continue
+    }
 
-    text.add(written[copied..written_start])
     start = text.size
     text.add(markup.text)
-    at = written_start + markup.size
-    replacements.push(Replacement { start, end: text.size, written_start, written_end: at })
-    copied = at
+    replacements.push(Replacement {
+      start,
+      end: text.size,
+      written_start: at,
+      written_end: at + markup.size,
+    })
+
+    at += markup.size
   }
 
-  text.add(written[copied..])
+  text.add(written[at..])
   Display { written, text, replacements }
 }
 

@@ -41,3 +41,28 @@ test "markup is read once" {
 
 expect english(`\$1\,500\.50, 5\–10\%`) == "1,500.5 dollars; 5 percent; 10 percent"
 expect french(each("1&#10;500 $", "1&nbsp;\n500 $", "&#49; 5&#48;0 $")) == "1,500 dollars"
+
+test "an ordinal's ending may be raised" {
+  day = each(
+    "1<sup>er</sup> ",
+    "1<SUP>ER</SUP> ",
+    "**1**<sup>**er**</sup> ",
+    "&#49;<sup>er&nbsp;</sup>",
+  )
+  expect french("le {day}juillet 2027") == "1 July 2027"
+  expect french("le 2<sup>{each("e", "ème", "&egrave;me")}</sup> jour de mai") == "2 May"
+  expect english("July 3<sup>rd</sup>, 2027") == "3 July 2027"
+  expect displayed(each("1&lt;sup>er</sup>", `1\<sup>er</sup>`)) == "1<sup>er</sup>"
+}
+
+test "a footnote's digits never join a number" (amount: u16, note: u16) {
+  expect english("{amount}<sup>{note}</sup>") == english("{amount}; {note}")
+  expect english("${amount}.<sup>{note}</sup>") == english("${amount}; {note}")
+  expect french("{amount}<sup>&nbsp;{note}</sup>") == french("{amount}; {note}")
+  expect french("{amount} $<sup>{note}</sup>") == french("{amount} $; {note}")
+}
+
+test "nor do its letters" {
+  expect english("$50<sup>1</sup>, $50<sup>b</sup>") == "50 dollars; 1; 50 dollars"
+  expect french("30 jours<sup>e</sup>") == "30 days"
+}

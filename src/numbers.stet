@@ -1,6 +1,7 @@
 // Reads a whole written number, in digits or words, with its fraction and its scale words.
 import ./number_words { skip_hyphen }
 import ./numerals
+import ./ordinals
 import ./passage { Found, Passage }
 import ./rational { Rational }
 
@@ -127,7 +128,7 @@ fn read_words(passage: Passage, at: Int, may_have_and: Bool) -> Found<Number>? {
 
 // The end of the "rd" of 3rd, or the "er" of 1er. It's `at` if there's none.
 pub fn skip_ordinal_suffix(passage: Passage, at: Int) -> Int {
-  suffixes = passage.pick("st nd rd th", "e es er ers re res ere eme ieme nd nde")
+  suffixes = passage.pick(ordinals.english_endings, ordinals.french_endings)
   if passage.is_glued(at) { passage.skip(at, suffixes) } else { at }
 }
 
