@@ -250,3 +250,36 @@ test "references, escapes and raised endings are read as they display" with scen
     "The figures agree. Read 4 figures in English and 4 in French, in 1 numbered section.",
   )
 }
+
+test "a place's name is no figure" with scenarios {
+  expect_report(
+    """
+      1. Offices
+
+      The offices are in Trois-Rivières, Sept-Îles and Deux-Montagnes. They have 32 clerks.
+      """,
+    """
+      1. Bureaux
+
+      Les bureaux sont à Trois-Rivières, à Sept-Îles et à Deux-Montagnes. Ils ont TRENTE-DEUX commis.
+      """,
+    0,
+    "The figures agree. Read 1 figure in English and 1 in French, in 1 numbered section.",
+  )
+}
+
+test "a place's name confirms no figure" with scenarios {
+  expect_report(
+    "1. Offices\n\nThree offices open in Trois-Rivières.",
+    "1. Bureaux\n\nDes bureaux ouvrent à Trois-Rivières.",
+    1,
+    """
+      Section 1
+        Missing from the French: English "Three" (3)
+          English, line 3: Three offices open in Trois-Rivières.
+          French, line 3 (closest sentence): Des bureaux ouvrent à Trois-Rivières.
+
+      1 finding. Read 1 figure in English and 0 in French, in 1 numbered section.
+      """,
+  )
+}
