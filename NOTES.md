@@ -34,6 +34,8 @@ Numbers and money
 - Dollars are Canadian unless they're marked as US. Euros and pounds are the only other currencies.
 - Percent and percentage points differ. A fraction doesn't agree with a percentage.
 - A clause's number in a sentence is read as a number, so "section 4.10" agrees with "article 4.1".
+- A French name's number word may come last, as in Pont-Neuf, and the whole name is passed over, even
+  the month of Premier-Mai. "Sept-Oct" is no name, and nor is "Demi-Heure".
 - Digits in web and mail addresses are ignored.
 
 Dates, times and periods

@@ -39,6 +39,10 @@ letter case aside, is Annex, Appendix, Schedule, Part, Annexe, Appendice or Part
 unmarked 1 starts a list if it's indented, follows a colon, has no blank line above it, or comes under
 a marked section heading.
 
+In French, a capitalized number word that's hyphenated to a capitalized word, itself no part of a
+number, is a name. So Trois-Rivières is no figure and confirms none, while "Vingt-Cinq" is 25. Other
+names, such as Three Hills, are still read as numbers.
+
 It compares figures, and not the words around them. So it won't notice "before" against "après",
 kilometres against miles, or two amounts that have traded places within a section. NOTES.md has the
 finer rules.

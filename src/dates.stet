@@ -29,7 +29,7 @@ fn index_names(months: [Str]) -> Map<Text, Month> {
   by_name
 }
 
-data Month { number: Int, is_abbreviated: Bool }
+pub data Month { number: Int, is_abbreviated: Bool }
 
 const english_month_names = index_names(english_months)
 const french_month_names = index_names(french_months)
@@ -45,7 +45,7 @@ pub fn weekday(passage: Passage, at: Int) -> Weekday? {
   }
 }
 
-fn read_month(passage: Passage, at: Int) -> Found<Month>? {
+pub fn read_month(passage: Passage, at: Int) -> Found<Month>? {
   if passage.displayed(at) == "may" { return none }
   month = try match passage.language {
     :english => english_month_names.get(passage.key(at))

@@ -1,5 +1,5 @@
 import unicode
-import ./reading { french }
+import ./reading { english, french }
 import ./spelling
 
 type Capitals = initials | throughout
@@ -36,4 +36,35 @@ test "a name reads like any other, whatever number is in it" (
 
 test "capitals and hyphens alone don't make a number a name" (number: u32, capitals: Capitals) {
   expect french("{hyphenated(spelling.french(number), capitals)} dollars") == french("{number} $")
+}
+
+test "names" {
+  name = each(
+    "Mille-Îles",
+    "Notre-Dame-des-Sept-Douleurs",
+    "Vingt-et-Un-Arpents",
+    "Premier-Mai",
+    "Trois-\nRivières",
+    "**Trois**\\-Rivières",
+    "Sept&#8209;&Icirc;les",
+  )
+  expect french("à {name}") == ""
+}
+
+test "what isn't a name" {
+  expect french("Vingt-Cinq, TRENTE-DEUX, Vingt-et-Unième") == "25; 32; 21"
+  expect french("Deux-Tiers, Trois-Quarts") == "2/3; 0.75"
+  expect french("Deux-Et-Demi, une Demi-Heure") == french("deux-et-demi, une demi-heure")
+  expect french(
+    each(
+      "Trois Rivières",
+      "Trois-mâts",
+      "trois-Rivières",
+      "Trois–Droits",
+      "Trois - Droits",
+      "Trois- Droits",
+    )
+  ) == "3"
+  expect french("Sept-Oct 2027, AOÛT-SEPT 2028") == french("sept-oct 2027, août-sept 2028")
+  expect english("Three Hills, a Six-Month Delay") == "3; 6 months"
 }

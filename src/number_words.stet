@@ -56,7 +56,7 @@ pub fn ordinal(language: Language, word: Str) -> Size? {
   }
 }
 
-fn read_word(passage: Passage, at: Int) -> Found<Count>? {
+pub fn read_word(passage: Passage, at: Int) -> Found<Count>? {
   word = passage.key(at)
   cardinal = match passage.language {
     :english => english_cardinals.get(word)

@@ -13,7 +13,7 @@ pub data Number {
 
 fn plain(take value: Rational, end: Int) -> Found<Number> { Found { value: Number { value }, end } }
 
-fn read_scale_word(passage: Passage, at: Int) -> Found<Rational>? {
+pub fn read_scale_word(passage: Passage, at: Int) -> Found<Rational>? {
   word = match passage.language {
     :english => passage.key(at)
     :french => passage.key(at).trim_suffix("s")

@@ -2,6 +2,7 @@
 import text_search
 import unicode
 import ./markdown { Display }
+import ./names
 
 pub table Language | title: Str {
   english          | "English"
@@ -70,9 +71,7 @@ fn first_token(text: Str, first: Char, may_be_address: Bool) -> (TokenKind, Str)
   (:word, if size > 0 { text[..size] } else { unicode.split_prefix_where(text, is_in_word).0 })
 }
 
-pub fn Passage.new(language: Language, written: Str) -> Passage {
-  display = Display(written)
-  text = display.text[..]
+fn tokens_of(text: Str) -> List<Token> {
   var tokens = List<Token>(), start = 0, gap = Gap.wide
   while text.bytes.decode_char(start) is some((char, size)) {
     if is_space(char) {
@@ -92,7 +91,32 @@ pub fn Passage.new(language: Language, written: Str) -> Passage {
     }
   }
 
-  Passage { language, display, tokens }
+  tokens
+}
+
+// Makes one word of a name such as Sept-Îles, so that no reader can find a number or a month in it.
+fn Passage.join_names(edit self) {
+  found = names.find_all(self)
+  if found.is_empty() { return }
+
+  var tokens = List<Token>(), next = 0
+  for (first, last) in found {
+    tokens.extend(@tokens[next..first])
+    (start, end) = (@tokens[first].start, @tokens[last].end)
+    tokens.push(Token { ..@tokens[first], key: key_of(@display.text[start..end]), end })
+    next = last + 1
+  }
+
+  tokens.extend(@tokens[next..])
+  @tokens = tokens
+}
+
+pub fn Passage.new(language: Language, written: Str) -> Passage {
+  display = Display(written)
+  tokens = tokens_of(display.text)
+  var passage = Passage { language, display, tokens }
+  passage.join_names()
+  passage
 }
 
 // Readers look freely before and after a figure. Outside the passage, there's only empty text.

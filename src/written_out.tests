@@ -98,6 +98,7 @@ const french_lines: List<Text> = [
   "## Article\u{a0}3",
   "3.1 Échéance",
   "Annexe A",
+  "Vingt-Cinq jours à Sept-Îles",
   "Payez 1\u{a0}500,50\u{2009}$ dans les 30\u{a0}mois. «\u{a0}Merci.\u{a0}» Été 2027.",
   "– de 5 à 10\u{a0}% jusqu’au 1er août 2027 à 17 h 30, heure de l’Est",
   "a) vingt-cinq €, 50 ¢ ou 2½ années",
