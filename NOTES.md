@@ -6,14 +6,6 @@
   "3." too, the first is taken for the item. So with blank lines between its items, or none at all in
   the notice, a list can be cut in the wrong place, and reordering it can then raise a false alarm.
   Indenting the list or marking the headings avoids that.
-- SPEC.md doesn't say what a file looks like. An edition is taken to be UTF-8 plain text or Markdown.
-- Is a figure that one edition gives twice, and the other once, a fault? It's taken to be one, since a
-  correction may have reached only one of the two mentions.
-- Is "un" a number? It's usually an article, so it's never reported by itself, but it does confirm an
-  English 1. So a bare English "one" that the French dropped is missed if that section has any "un".
-  The same goes for "first", "premier", "both", the "one" of "no one", and "a month" in a rate.
-- Should a fixed order of day and month be assumed for either language? None is. 15/04/27 is
-  ambiguous too, since its year may come first.
 
 ## Rules that must always hold
 1. A figure that one edition gives, and the same section of the other doesn't, is always reported.
@@ -29,6 +21,8 @@ Numbers and money
 - "1,500" is 1500 in English and 1.5 in French. "1.5", "1,5" and "1 500" mean the same in both.
 - One space or line break joins groups of three digits. Two spaces or a tab don't.
 - A French billion is 10¹² and a French trillion 10¹⁸. K, M, G, B and Md are scales only beside $, € or £.
+- "Un" is never reported by itself, but it confirms an English 1 anywhere in its section. The same goes
+  for "first", "premier", "both", the "one" of "no one", and "a month" in a rate.
 - An ordinal agrees with its number, and "thirty (30)" is one figure.
 - Spelled numbers are read as far as they go, so "five hundred and two weeks" is 502 weeks.
 - Dollars are Canadian unless they're marked as US. Euros and pounds are the only other currencies.
@@ -39,6 +33,8 @@ Numbers and money
 - Digits in web and mail addresses are ignored.
 
 Dates, times and periods
+- No order of day and month is assumed in either language. 15/04/27 is ambiguous too, since its year
+  may come first.
 - A date that starts with a four-digit year is year, month, day. 04/04/2027 has one reading.
 - 3/4 is an ambiguous date, unless a word follows it, as in "3/4 of them". A two-digit year is from 1969 to 2068.
 - A date or time that can't exist, such as April 31, is flagged even if both editions give it.
@@ -66,5 +62,6 @@ Sections and the report
 - A number that could be a list's next item or the next section is an item if it lines up with the list
   and no blank line parts them, so long as the section has a blank line in it or above it.
 - A numbered item is never an annex's title, and nor is a line that starts with a word like "Part-time".
+- A figure that one edition gives twice, and the other once, is a fault.
 - For a missing figure, the other edition's sentence is a guess, and is marked as the closest one.
-- An edition that's empty, or that's plainly in the other language, is refused.
+- An edition is UTF-8 text or Markdown. One that's empty, or that's plainly in the other language, is refused.
