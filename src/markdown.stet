@@ -72,13 +72,17 @@ fn read_raised_ending(before: Str, written: Str) -> Markup? {
   inside = try after_tag(written, "<sup>")
   raised = inside[..inside.find_or_end('<')]
   rest = try after_tag(inside[raised.size..], "</sup>")
-  number = before.trim_chars(emphasis)
-  if not (number.bytes.last() is some(last) and last.is_digit()) { return none }
+  last = try before.bytes.last_where(byte => not emphasis.has(byte))
+  if not last.is_digit() { return none }
 
   text = Display(raised).text
   key = text_search.fold(unicode.trim(text).trim_chars(emphasis))
   is_ending = ordinals.english_endings.words().has(key) or ordinals.french_endings.words().has(key)
   if is_ending { Markup { text, size: written.size - rest.size } } else { none }
+}
+
+fn read_markup(before: Str, written: Str) -> Markup? {
+  read_reference(written) else read_escape(written) else read_raised_ending(before, written)
 }
 
 const openers = ascii_set("<&\\")
@@ -90,9 +94,7 @@ pub fn Display.new(written: Str) -> Display {
     text.add(written[at..at + offset])
     at += offset
     rest = written[at..]
-    markup = (read_reference(rest)
-        else read_escape(rest)
-        else read_raised_ending(text, rest)) else {
+    markup = read_markup(text, rest) else {
       text.add(rest[..1])
       at += 1
       continue

@@ -22,3 +22,13 @@ for numbered in 1 0; do
   grep -F 'Different: English "$12345" (12,345 dollars), French "54321 $"' out
   grep -F '1 finding. Read 100,000 figures in English and 100,000 in French' out
 done
+
+# One paragraph of 4 MB, full of markup and names. The stars before it mustn't be gone over again
+# for each raised ending.
+awk 'BEGIN { for (n = 0; n < 50000; n++) printf "Pay \\$1,500 on August&nbsp;1. " }' > en
+awk 'BEGIN {
+  for (n = 0; n < 50000; n++) printf "**********"
+  for (n = 0; n < 50000; n++) printf "Payez 1&#160;500 \\$ le 1<sup>er</sup> ao&ucirc;t à Sept-Îles. "
+}' > fr
+"$PROGRAM" en fr > out
+grep -F 'The figures agree. Read 100,000 figures in English and 100,000 in French' out
