@@ -128,13 +128,25 @@ fn Outline.is_item(self, label: Label, indent: Size, before: Break, later: [Line
 }
 
 // An item may end as a wrapped line does, as in "Sign in" or "Pay the fee; and".
-fn Outline.is_right_under_item(self, label: Label, lines: [Line], index: Size) -> Bool {
+fn Outline.is_right_under_item(self, lines: [Line], index: Size) -> Bool {
   @last_items.any(item => {
-    item.is_continued_by(label)
-      and not label.rest.is_empty()
+    lines[index].has_item_number(item.number + 1)
       and lines[index].indent == item.indent
       and (item.line == index - 1 or lines[index - 1].indent > item.indent)
   })
+}
+
+// So may a title, as in "How to sign in". The 1 under it then needs a 2 to show that it's a list's.
+fn opens_list_under_title(lines: [Line], index: Size) -> Bool {
+  [title, first, second, ..] = lines[index - 1..] else return false
+  title.label is not none and first.has_item_number(1) and second.has_item_number(2)
+}
+
+fn Line.has_item_number(self, number: Size) -> Bool {
+  @label is some(label)
+    and label.style == :punctuated
+    and label.number == [number]
+    and not label.rest.is_empty()
 }
 
 fn Outline.is_after_colon(self) -> Bool {
@@ -147,7 +159,12 @@ fn Outline.role(self, lines: [Line], index: Size, before: Break) -> Role {
   line = lines[index]
   label = line.label else return :prose
   if line.text.starts_with("#") { return :heading }
-  if before == :mid_sentence and not @is_right_under_item(label, lines, index) { return :prose }
+  if before == :mid_sentence
+      and not @is_right_under_item(lines, index)
+      and not opens_list_under_title(lines, index) {
+    return :prose
+  }
+
   if @is_item(label, line.indent, before, lines[index + 1..]) { return :item }
 
   is_next =

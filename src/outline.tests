@@ -47,6 +47,12 @@ test "a list goes on after a nested one, and after an item that seems unfinished
   expect shape("5. A\n\n1. Pay\nby March\n2. Thanks.") == "=; 5=A/Pay by March 2. Thanks."
 }
 
+test "a list may start right under a title that seems unfinished" {
+  expect shape("5. How to sign in\n1. x\n2. y") == "=; 5=How to sign in/x/y"
+  expect shape("5. The limit is\n1. Thanks.\n6. B") == "=; 5=The limit is 1. Thanks.; 6=B"
+  expect shape("1. The limit is\n1.\n2. B") == "=; 1=The limit is 1.; 2=B"
+}
+
 expect shape("1. A\n\n2. B\n\nAnnex\n\n1. C") == "=; 1=A; 2=B/Annex; 1 (use 2)=C"
 
 test "an annex's title lets the numbering restart, once" {
