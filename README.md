@@ -62,7 +62,8 @@ These start from the sections and figures that were read from the text.
 The program's limits only let it read the files that are named on its command line.
 
 ## What's only tested
-Reading the text is only tested: finding the sections, sentences and figures, and what each figure
-means. So are choosing the sentences to show, the report's wording and the exit code. The tests have
-examples, an independent speller of numbers, generated notices that are checked against a model, and
-editions of 100,000 figures each, which take about two seconds.
+Reading the text is only tested: Markdown's written-out characters, finding the sections, lists,
+sentences, names and figures, and what each figure means. So are choosing the sentences to show,
+quoting them as written, the report's wording and the exit code. The tests have examples, an
+independent speller of numbers, generated notices that are checked against a model, generated lists,
+names and written-out characters, and editions of 100,000 figures each, which take about two seconds.
