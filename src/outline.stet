@@ -3,6 +3,7 @@ import unicode
 import ./dates
 import ./labels { Label }
 import ./markdown { Display }
+import ./mentions
 import ./passage { Language, Passage }
 
 // Its text is as the file has it, with the same line breaks, so that a sentence's line can be
@@ -55,6 +56,7 @@ fn break_after(language: Language, line: Line) -> Break {
 type Role = heading | item | prose
 
 type Outline {
+  language: Language,
   sections: List<Section>,
   has_bare_numbers: Bool,
   heading: Heading? = none,
@@ -155,6 +157,19 @@ fn Outline.is_after_colon(self) -> Bool {
     and unicode.trim(Display(paragraph.text).text).ends_with(":")
 }
 
+// Whether a line starts with the rest of a figure from the line above, as the 100 of "5 p. 100"
+// may.
+fn Outline.continues_figure(self, lines: [Line], index: Size) -> Bool {
+  if index == 0 or lines[index - 1].text.is_empty() or stands_apart(lines[index - 1]) {
+    return false
+  }
+
+  above = lines[index - 1].written
+  first_below = Passage(@language, above).tokens.size
+  mentions.find_all(Passage(@language, "{above}\n{lines[index].written}"))
+    .any(mention => mention.start < first_below < mention.end)
+}
+
 fn Outline.role(self, lines: [Line], index: Size, before: Break) -> Role {
   line = lines[index]
   label = line.label else return :prose
@@ -165,6 +180,8 @@ fn Outline.role(self, lines: [Line], index: Size, before: Break) -> Role {
     return :prose
   }
 
+  // The "02." of "17 h 02." would otherwise pass for the next item or section.
+  if line.text.starts_with("0") and @continues_figure(lines, index) { return :prose }
   if @is_item(label, line.indent, before, lines[index + 1..]) { return :item }
 
   is_next =
@@ -174,7 +191,7 @@ fn Outline.role(self, lines: [Line], index: Size, before: Break) -> Role {
   } else if label.style == :punctuated and label.number.size > 1 and label.rest.is_empty() {
     is_next  // It may be a decimal in a column.
   } else {
-    is_next or before != :unsure
+    is_next or (before != :unsure and not @continues_figure(lines, index))
   }
 
   if is_heading { :heading } else { :prose }
@@ -225,6 +242,7 @@ fn stands_apart(line: Line) -> Bool { line.text.starts_with("#") or line.text.st
 pub fn split(language: Language, text: Str) -> List<Section> {
   lines = text.trim_prefix("\u{feff}").lines().map(line => read_line(language, line))
   var outline = Outline {
+    language,
     sections: [Section { name: "" }],
     has_bare_numbers: has_bare_numbers(lines),
   }

@@ -1,6 +1,6 @@
 // Each section as "name=paragraph/paragraph", with a space for each line break.
-fn shape(text: Str) -> Text {
-  split(:english, text)
+fn shape(text: Str, language: Language = :english) -> Text {
+  split(language, text)
     .map(
       section => "{section.name}={section.paragraphs.map(p => p.text.replace("\n", " ")).join("/")}"
     )
@@ -20,6 +20,20 @@ test "a wrapped figure doesn't start a section" {
   expect shape("1. A\nPay by March\n2. Thanks.") == "=; 1=A Pay by March 2. Thanks."
   expect shape("1. A\nIt reached\n75. Good.") == "=; 1=A It reached 75. Good."
   expect shape("1. A\n\n1.5 million came.") == "=; 1=A/1.5 million came."
+}
+
+test "nor does the rest of a figure that a line break cuts" {
+  expect shape("1. A\nSoit 5 p.\n100.", :french) == "=; 1=A Soit 5 p. 100."
+  expect shape("1. Il y en a 1\n500. Merci.", :french) == "=; 1=Il y en a 1 500. Merci."
+  expect shape("1. A\nPay by Jan.\n15. Thanks.") == "=; 1=A Pay by Jan. 15. Thanks."
+  minutes = each("01", "02", "30")
+  expect shape("1. Avant 17 h\n{minutes}.", :french) == "=; 1=Avant 17 h {minutes}."
+}
+
+test "the next section starts even after what could be half a figure" {
+  expect shape("1. Pay by 5 Jan.\n2. B") == "=; 1=Pay by 5 Jan.; 2=B"
+  expect shape("01. A\n02. B") == "=; 1=A; 2=B"
+  expect shape("1. Avant 17 h\n\n30. B", :french) == "=; 1=Avant 17 h; 30=B"
 }
 
 test "a numbered list stays in its section" {
