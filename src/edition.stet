@@ -19,13 +19,16 @@ pub data Section { name: Text, sentences: List<Sentence> = [], figures: List<Fig
 const abbreviations = "mr mrs ms dr st ste no nos art s ss para inc ltd ltee mme vs"
 const closers = ") ] \" ” » '"
 
-// Whether a sentence starts at this token, unless it's inside a figure.
-fn starts_sentence(passage: Passage, at: Int) -> Bool {
+// Whether a sentence starts at this token, unless it's inside a figure. `is_inside` says that of
+// each token.
+fn starts_sentence(passage: Passage, at: Int, is_inside: [Bool]) -> Bool {
   if passage.is_glued(at) or passage.is_any(at, ") ] ” » ? ! : ; , (") { return false }
   if passage.is_word(at) and not passage.is_capitalized(at) { return false }
 
   stop = if passage.is_any(at - 1, closers) { at - 2 } else { at - 1 }
-  is_initial = passage.key(stop - 1).size == 1 and passage.is_capitalized(stop - 1)
+  ends_figure = is_inside.get(stop - 1) == true and not is_inside[stop]  // As the M of "$5M" does.
+  is_initial =
+    passage.key(stop - 1).size == 1 and passage.is_capitalized(stop - 1) and not ends_figure
   is_abbreviated = is_initial or passage.is_any(stop - 1, abbreviations)
   passage.is_any(stop, "? !") or (passage.key(stop) == "." and not is_abbreviated)
 }
@@ -53,7 +56,9 @@ fn sentence_starts(passage: Passage, found: [Mention], may_start_with_title: Boo
   after_title = if may_start_with_title { first_after_title(passage) } else { none }
   var starts: List<Int> = [0]
   for at in 1..passage.tokens.size {
-    if not is_inside[at] and (at == after_title or starts_sentence(passage, at)) { starts.push(at) }
+    if not is_inside[at] and (at == after_title or starts_sentence(passage, at, is_inside)) {
+      starts.push(at)
+    }
   }
 
   starts

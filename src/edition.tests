@@ -21,6 +21,11 @@ test "a full stop inside a figure doesn't end a sentence" {
     == "1:Due Jan. 5 at 5 p.m. ET.|1:Or 6 p.m.|1:Pay $1.50."
 }
 
+test "a scale's letter isn't an initial" {
+  expect sentences(:english, "Pay $5M.\nOr £5 K. Ask J. Roy.")
+    == "1:Pay $5M.|2:Or £5 K.|2:Ask J. Roy."
+}
+
 test "a figure knows its words and its sentence" {
   [section] = read(:french, "Bonjour. Payez 1\n500 $ avant le 3 mars.") else panic("one section")
   expect section.figures.map(figure => "{figure.written}@{figure.sentence}").join("|")
