@@ -61,6 +61,11 @@ Sections and the report
   again, as in an annex, is matched with its second use in the other edition.
 - A number that could be a list's next item or the next section is an item if it lines up with the list
   and no blank line parts them, so long as the section has a blank line in it or above it.
+- Under a line that seems unfinished, such as "It applies to", a "1." starts a list only if the list's
+  "2." follows. Otherwise it's a wrapped figure. A list's next number is an item even after such a line,
+  unless a blank line has come since the last item, or the number ends a figure, as in "March 2.".
+- The rest of a figure that a line break cuts, such as the 100 of "5 p. 100", starts no section, unless
+  it's the next section's very number with no zero in front.
 - A numbered item is never an annex's title, and nor is a line that starts with a word like "Part-time".
 - A figure that one edition gives twice, and the other once, is a fault.
 - For a missing figure, the other edition's sentence is a guess, and is marked as the closest one.

@@ -112,21 +112,30 @@ fn comes_again(number: [Size], heading: Heading, later: [Line]) -> Bool {
   false
 }
 
+// Whether an unmarked line with this indent ranks below the heading, and so can't be the next one.
+fn Heading.outranks(self, indent: Size) -> Bool { @is_marked or indent > @indent }
+
+// Whether a list's next number is its next item, and not the section after this one.
+fn Heading.keeps_in_list(self, previous: Item, label: Label, indent: Size, later: [Line]) -> Bool {
+  if @outranks(indent) or not labels.is_successor(@number, label.number) { return true }
+
+  // It's both the list's next number and the next section's, so the layout has to tell.
+  is_joined_to_list = @is_spaced and not previous.is_before_blank and indent == previous.indent
+  is_joined_to_list or comes_again(label.number, self, later)
+}
+
 // Whether a number belongs to a list inside the current section.
 fn Outline.is_item(self, label: Label, indent: Size, before: Break, later: [Line]) -> Bool {
   heading = @heading else return false
-  is_below_heading = heading.is_marked or indent > heading.indent
   if label.style == :punctuated and label.number == [1] {
-    return is_below_heading or not @is_after_annex_title or before != :blank or @is_after_colon()
+    return heading.outranks(indent)
+      or not @is_after_annex_title
+      or before != :blank
+      or @is_after_colon()
   }
 
   previous = @last_items.first_where(item => item.is_continued_by(label)) else return false
-  if is_below_heading or not labels.is_successor(heading.number, label.number) { return true }
-
-  // It's both the list's next number and the next section's, so the layout has to tell.
-  is_joined_to_list =
-    heading.is_spaced and not previous.is_before_blank and indent == previous.indent
-  is_joined_to_list or comes_again(label.number, heading, later)
+  heading.keeps_in_list(previous, label, indent, later)
 }
 
 // An item may end as a wrapped line does, as in "Sign in" or "Pay the fee; and".
@@ -134,14 +143,31 @@ fn Outline.is_right_under_item(self, lines: [Line], index: Size) -> Bool {
   @last_items.any(item => {
     lines[index].has_item_number(item.number + 1)
       and lines[index].indent == item.indent
-      and (item.line == index - 1 or lines[index - 1].indent > item.indent)
+      and (item.line == index - 1
+        or lines[index - 1].indent > item.indent
+        or not (item.is_before_blank or @continues_figure(lines, index)))
   })
 }
 
-// So may a title, as in "How to sign in". The 1 under it then needs a 2 to show that it's a list's.
-fn opens_list_under_title(lines: [Line], index: Size) -> Bool {
-  [title, first, second, ..] = lines[index - 1..] else return false
-  title.label is not none and first.has_item_number(1) and second.has_item_number(2)
+// So may the line above a list, as in "How to sign in" or "The fees apply to". The 1 under it then
+// needs a 2 to show that it's a list's.
+fn Outline.opens_list(self, lines: [Line], index: Size) -> Bool {
+  heading = @heading else return false
+  if not lines[index].has_item_number(1) { return false }
+  if lines[index - 1].label is none and @continues_figure(lines, index) { return false }
+
+  first = Item { number: 1, indent: lines[index].indent, line: index }
+  for at in index + 1..lines.size {
+    line = lines[at]
+    if line.text.is_empty() and not heading.outranks(first.indent) { return false }
+    label = line.label else continue
+    if line.indent > first.indent { continue }
+    return line.indent == first.indent
+      and line.has_item_number(2)
+      and heading.keeps_in_list(first, label, line.indent, lines[at + 1..])
+  }
+
+  false
 }
 
 fn Line.has_item_number(self, number: Size) -> Bool {
@@ -176,7 +202,7 @@ fn Outline.role(self, lines: [Line], index: Size, before: Break) -> Role {
   if line.text.starts_with("#") { return :heading }
   if before == :mid_sentence
       and not @is_right_under_item(lines, index)
-      and not opens_list_under_title(lines, index) {
+      and not @opens_list(lines, index) {
     return :prose
   }
 

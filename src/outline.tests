@@ -67,6 +67,19 @@ test "a list may start right under a title that seems unfinished" {
   expect shape("1. The limit is\n1.\n2. B") == "=; 1=The limit is 1.; 2=B"
 }
 
+test "or under a sentence that its items finish" {
+  expect shape("1. A\n\nIt applies to\n1. x\n2. y\n\n2. B") == "=; 1=A/It applies to/x/y; 2=B"
+  expect shape("1. A\n\nIt applies to\n  1. x\n\n  2. y") == "=; 1=A/It applies to/x/y"
+  expect shape("1. A\n\nThe limit is\n1. Thanks.\n\n2. B") == "=; 1=A/The limit is 1. Thanks.; 2=B"
+  expect shape("1. A\nThe limit is\n1. Thanks.\n2. B") == "=; 1=A The limit is 1. Thanks.; 2=B"
+  expect shape("1. A\n\nPay by March\n1. Thanks.\n2. B") == "=; 1=A/Pay by March 1. Thanks.; 2=B"
+}
+
+test "an item may wrap to the margin, and still seem unfinished" {
+  expect shape("5. A\n\n1. Pay\nnow; and\n2. Wait") == "=; 5=A/Pay now; and/Wait"
+  expect shape("5. A\n\n1. Pay\n\nSee section\n2. Wait") == "=; 5=A/Pay/See section 2. Wait"
+}
+
 expect shape("1. A\n\n2. B\n\nAnnex\n\n1. C") == "=; 1=A; 2=B/Annex; 1 (use 2)=C"
 
 test "an annex's title lets the numbering restart, once" {
