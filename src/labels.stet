@@ -3,6 +3,7 @@ import unicode
 import ./mentions
 import ./number_words { skip_hyphen }
 import ./numerals
+import ./numeric_dates
 import ./passage { Passage }
 
 pub type Style =
@@ -24,6 +25,9 @@ fn is_before_title(passage: Passage, start: Int, end: Int) -> Bool {
 }
 
 pub fn read(passage: Passage) -> Label? {
+  // "03.04.27 Hearing"
+  if numeric_dates.read_surely_ambiguous(passage, 0) is not none { return none }
+
   var start = 0
   while passage.key(start) == "#" { start += 1 }
   if passage.is_capitalized(start) { start = passage.skip(start, "section article part partie") }

@@ -101,10 +101,28 @@ fn read(passage: Passage, at: Int) -> List<Mention>? {
     else read_amount(passage, at)
 }
 
-pub fn find_all(passage: Passage) -> List<Mention> {
+// The dates that always have to be flagged, by their first tokens.
+fn ambiguous_dates(passage: Passage) -> Map<Int, Mention> {
+  var found = Map<Int, Mention>(), at = 0
+  while at < passage.tokens.size {
+    if numeric_dates.read_surely_ambiguous(passage, at) is some(date) {
+      found[at] = Mention { reading: :other(date.value), start: at, end: date.end }
+      at = date.end
+    } else {
+      at += 1
+    }
+  }
+
+  found
+}
+
+fn find_around(passage: Passage, settled: Map<Int, Mention>) -> List<Mention> {
   var mentions = List<Mention>(), at = 0
   while at < passage.tokens.size {
-    if read(passage, at) is some(found) and found.last() is some(last) {
+    if settled.get(at) is some(mention) {
+      at = mention.end
+      mentions.push(mention)
+    } else if read(passage, at) is some(found) and found.last() is some(last) {
       at = last.end
       mentions.extend(found)
     } else {
@@ -113,4 +131,15 @@ pub fn find_all(passage: Passage) -> List<Mention> {
   }
 
   mentions
+}
+
+// Ambiguous dates are found first, and hidden from the other readers. Otherwise the figure before
+// one could take its first number, as 17 h would in "17 h 03/04/2027".
+pub fn find_all(passage: Passage) -> List<Mention> {
+  settled = ambiguous_dates(passage)
+  if settled.is_empty() { return find_around(passage, settled) }
+
+  var rest = copy passage
+  for start, _ in settled { rest.hide(start) }
+  find_around(rest, settled)
 }

@@ -164,3 +164,15 @@ pub fn read(passage: Passage, at: Int) -> Found<List<Value>>? {
 
   Found { value: [try read_two_parts(passage, at, mark)], end: at + 3 }
 }
+
+// An ambiguous date that can't be anything else, whatever is before it. The 3/4 of "5 3/4" can, and
+// so can the 03-04 of "March 03-04".
+pub fn read_surely_ambiguous(passage: Passage, at: Int) -> Found<Value>? {
+  if passage.is_glued(at) { return none }
+  found = try read(passage, at)
+  [value] = found.value else return none
+  has_year = found.end == at + 5
+  has_leading_zero = passage.key(at).starts_with("0") or passage.key(at + 2).starts_with("0")
+  is_sure = has_year or (passage.key(at + 1) == "/" and has_leading_zero)
+  if is_sure and value is :ambiguous_date(_) { Found { value, end: found.end } } else { none }
+}

@@ -1,3 +1,7 @@
+import sim
+import ./edition
+import ./facts { Form, Seed }
+import ./passage { Language }
 import ./reading { english, french }
 
 test "a date with two readings keeps both, in either language" {
@@ -28,3 +32,61 @@ expect english("2026-27, 2026–2027, 1999/00") == "2,026; 2,027; 2,026; 2,027; 
 expect english("2027-03, 03/2027") == "March 2027; March 2027"
 expect english("31/04/2027, 2027-13-01") == "no such date; no such date"
 expect english("clause 4.2.10") == "4; 2; 10"
+
+test "the figure before an ambiguous date doesn't take its first number" {
+  date = each("03/04/2027", "03.04.2027")
+  expect french("à 17 h {date}") == "17:00; 3 April 2027 or 4 March 2027"
+  expect french("2,125 {date}") == "2.125; 3 April 2027 or 4 March 2027"
+  expect english("In US$ {date}") == "3 April 2027 or 4 March 2027"
+  expect english("5 03/04, 5 3/4 cups, March 03-04")
+    == "5; 3 April or 4 March; 5.75; 3 March; 4 March"
+}
+
+// The readings of each ambiguous date in an edition, as their days and months.
+fn ambiguous_readings(language: Language, text: Str) -> List<List<(Int?, Int)>> {
+  edition.read(language, text).flat_map(section => section.figures).filter_map(figure => {
+    :ambiguous_date(readings) = figure.value else return none
+    readings.map(date => (date.day, date.month))
+  })
+}
+
+test "an ambiguous date isn't a section's number, unless it's marked as one" {
+  expect ambiguous_readings(:english, "1. Dates\n\n03.04.27 Hearing").size == 1
+  expect edition.read(:english, "## 10.11.12 Fees").last()?.name == "10.11.12"
+}
+
+type Month = Int where 1 <= it <= 12
+
+// Ends of phrases that are waiting for a number, and starts of lines.
+const openings: List<Text> = [
+  "", "1. A\n\n", "1. A\n", "- ", "| ", "17 h ", "pendant 2 h ", "0,125 ", "0.125 ", "$ ", "March ",
+  "March 3 and ", "du 3 au ", "half past ", "5 ", "section ", "(",
+]
+
+test "a date with two readings is flagged beside any figure" (
+  first: Month,
+  second: Month,
+  neighbor: Seed,
+  form: Form,
+  language: Language,
+) {
+  if first == second or neighbor.kind == :ambiguous_date { return }
+  figure = neighbor.fact().written(language, form)
+  padded = ["{first.zero_pad(2)}", "{second.zero_pad(2)}"]
+  gap = sim.one_of([" ", "\n", ", ", " – ", " | ", ". "])
+  for date in [
+    "{first}/{second}/2027",
+    "{first}-{second}-2027",
+    "{first} / {second} / 2027",
+    "{padded.join(".")}.2027",
+    "{padded.join(".")}.99",
+    "{padded.join("/")}/27",
+  ] {
+    texts = openings.map(opening => "{opening}{date} Fin")
+      + ["X {figure}{gap}{date}", "X {date}{gap}{figure}"]
+    for text in texts {
+      [readings] = ambiguous_readings(language, text) else panic("not one date in: {text}")
+      expect readings.has((first, second)) and readings.has((second, first))
+    }
+  }
+}

@@ -119,6 +119,12 @@ pub fn Passage.new(language: Language, written: Str) -> Passage {
   passage
 }
 
+// Makes a token into one that no reader takes for part of a figure.
+pub fn Passage.hide(edit self, at: Int) {
+  @tokens[at].kind = :symbol
+  @tokens[at].key = ""
+}
+
 // Readers look freely before and after a figure. Outside the passage, there's only empty text.
 pub fn Passage.key(self, at: Int) -> Str {
   token = @tokens.get(at) else return ""
