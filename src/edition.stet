@@ -76,6 +76,8 @@ fn cut_before(passage: Passage, at: Int) -> Size {
 }
 
 fn Section.add_paragraph(edit self, language: Language, paragraph: Paragraph) {
+  claim @name == old @name
+
   passage = Passage(language, paragraph.text)
   if passage.tokens.is_empty() { return }
   found = sharing.complete_mentions(passage)
@@ -99,10 +101,20 @@ fn Section.add_paragraph(edit self, language: Language, paragraph: Paragraph) {
   }
 }
 
+fn read_section(language: Language, part: outline.Section) -> Section {
+  claim result.name == part.name
+
+  var section = Section { name: part.name }
+  for paragraph in part.paragraphs { section.add_paragraph(language, paragraph) }
+  section
+}
+
+pub spec fn has_distinct_names(sections: [Section]) -> Bool {
+  sections.all_distinct(section => section.name)
+}
+
 pub fn read(language: Language, text: Str) -> List<Section> {
-  outline.split(language, text).map(part => {
-    var section = Section { name: part.name }
-    for paragraph in part.paragraphs { section.add_paragraph(language, paragraph) }
-    section
-  })
+  claim has_distinct_names(result)
+
+  outline.split(language, text).map(part => read_section(language, part))
 }

@@ -1,6 +1,6 @@
 // Compares two editions, section by section.
 import ./alignment { Alignment }
-import ./edition { Figure, Section }
+import ./edition { Figure, Section, has_distinct_names }
 import ./matching { certain_mentions_of, mentions_of, owed }
 import ./pairing
 import ./values { Value }
@@ -75,16 +75,21 @@ fn joined(english: [Figure], french: [Figure], partners: [Size?]) -> List<Findin
   findings
 }
 
+// The findings report each value as often as it's owed, and each of them has a figure.
+spec fn reports_what_is_owed(findings: [Finding], english: [Figure], french: [Figure]) -> Bool {
+  opaque
+
+  (every value: Value {
+    english_reports(findings, value) == owed(english, french, value)
+  })
+    and (every value: Value {
+      french_reports(findings, value) == owed(french, english, value)
+    })
+    and every finding in findings { finding.english is not none or finding.french is not none }
+}
+
 pub fn in_section(english: Section, french: Section, alignment: Alignment) -> List<Finding> {
-  claim every value: Value {
-    english_reports(result, value) == owed(english.figures, french.figures, value)
-  }
-
-  claim every value: Value {
-    french_reports(result, value) == owed(french.figures, english.figures, value)
-  }
-
-  claim every finding in result { finding.english is not none or finding.french is not none }
+  claim reports_what_is_owed(result, english.figures, french.figures)
 
   only_english = unconfirmed(english.figures, french.figures, alignment.in_french)
   only_french = unconfirmed(french.figures, english.figures, alignment.in_english)
@@ -101,13 +106,7 @@ pub type Comparison {
   pub readonly alignment: Alignment,
   pub readonly findings: List<Finding>,
 }
-  claim every value: Value {
-    english_reports(@findings, value) == owed(@english.figures, @french.figures, value)
-  }
-  claim every value: Value {
-    french_reports(@findings, value) == owed(@french.figures, @english.figures, value)
-  }
-  claim every finding in @findings { finding.english is not none or finding.french is not none }
+  claim reports_what_is_owed(@findings, @english.figures, @french.figures)
 
 // What an editor takes for granted about one edition's figures when a section passes.
 spec fn is_safe_to_publish(own: [Figure], other: [Figure]) -> Bool {
@@ -148,6 +147,8 @@ pub proof fn reordering_is_no_fault(comparison: Comparison) {
 }
 
 fn compare_section(presence: Presence, take english: Section, take french: Section) -> Comparison {
+  claim result.presence == presence and result.english == english and result.french == french
+
   aligned = alignment.align(english, french)
   findings = in_section(english, french, aligned)
   Comparison { presence, english, french, alignment: aligned, findings }
@@ -155,6 +156,8 @@ fn compare_section(presence: Presence, take english: Section, take french: Secti
 
 // The sections come in the English order, and then those that only the French has.
 pub fn compare(english: [Section], french: [Section]) -> List<Comparison> {
+  proved require has_distinct_names(english), has_distinct_names(french)
+
   // Each English section is compared with a French one of its name, if there is one.
   claim result.size >= english.size and every index in 0..english.size {
     result[index].english == english[index]
@@ -162,16 +165,37 @@ pub fn compare(english: [Section], french: [Section]) -> List<Comparison> {
       and if result[index].presence == :both {
         french.has(result[index].french)
       } else {
-        every section in french { section.name != english[index].name }
+        result[index].presence == :english_only
+          and result[index].french.figures.is_empty()
+          and every section in french { section.name != english[index].name }
       }
   }
 
-  // A French section that has no English one isn't passed over.
+  // No French section is passed over, whether it has an English one or not.
+  claim every index in 0..english.size {
+    every section in french {
+      if section.name == english[index].name {
+        result[index].french == section and result[index].presence == :both
+      }
+    }
+  }
+
   claim every section in french {
     (any twin in english { twin.name == section.name }) or any comparison in result {
       comparison.french == section and comparison.presence == :french_only
     }
   }
+
+  // Any other comparison is of a French section that the English really lacks.
+  claim every index in english.size..result.size {
+    result[index].presence == :french_only
+      and french.has(result[index].french)
+      and result[index].english == Section { name: result[index].french.name }
+      and every section in english { section.name != result[index].french.name }
+  }
+
+  // No section is compared twice.
+  claim result.all_distinct(comparison => comparison.english.name)
 
   french_positions = Map.of_pairs(List.filled_by(french.size, index => (french[index].name, index)))
   var comparisons = english.map(section => {
@@ -181,7 +205,13 @@ pub fn compare(english: [Section], french: [Section]) -> List<Comparison> {
   })
 
   english_names = Set.of(english.map(section => section.name))
-  for section in french {
+  for at, section in french {
+    invariant comparisons.all_distinct(comparison => comparison.english.name)
+    invariant every comparison in comparisons {
+      english_names.has(comparison.english.name)
+        or any done in french[..at] { done.name == comparison.english.name }
+    }
+
     if not english_names.has(section.name) {
       comparisons.push(compare_section(:french_only, Section { name: section.name }, section))
     }

@@ -12,7 +12,7 @@ pub type Style =
   | bare        // "3 Fees"
 
 // The rest of the line is as the file has it.
-pub data Label { number: List<Size>, style: Style, rest: Text }
+pub data Label { number: List<Size>, style: Style, rest: Text } where not number.is_empty()
 
 // A title follows a section's number. Anything else goes on with a sentence, as in "1.5 million",
 // "3 March" and "Section 3 of the Act".

@@ -31,6 +31,8 @@ WrongFile is Shown {
 }
 
 fn load(file: cli.File, language: Language) -> List<Section> {
+  claim if succeeds { edition.has_distinct_names(result) }
+
   text = io.read_text(file.path())
   if suitability.problem(language, text) is some(problem) {
     fail WrongFile { expected: language, problem }

@@ -5,6 +5,7 @@ import ./labels { Label }
 import ./markdown { Display }
 import ./mentions
 import ./passage { Language, Passage }
+import ./section_names { Namer }
 
 // Its text is as the file has it, with the same line breaks, so that a sentence's line can be
 // counted.
@@ -62,8 +63,10 @@ type Outline {
   heading: Heading? = none,
   last_items: List<Item> = [],         // One for each list that could go on, from the outermost.
   is_after_annex_title: Bool = false,  // One has come since the last heading.
-  times_used: Map<Text, Int> = Map(),
+  namer: Namer,
 }
+  claim @sections.all_distinct(section => section.name)
+  claim every section in @sections { not @namer.may_give(section.name) }
 
 data Heading {
   number: List<Size>,
@@ -223,12 +226,9 @@ fn Outline.role(self, lines: [Line], index: Size, before: Break) -> Role {
   if is_heading { :heading } else { :prose }
 }
 
-// A number that's used again, as in an annex, starts a section of its own.
 fn Outline.start_section(edit self, label: Label, indent: Size, is_spaced: Bool) {
-  number = label.number.map(part => "{part}").join(".")
-  @times_used.increment(number)
-  count = @times_used[number]
-  @sections.push(Section { name: if count == 1 { number } else { "{number} (use {count})" } })
+  name = @namer.next(label.number)
+  @sections.push(Section { name })
   @heading = Heading { number: label.number, is_marked: label.style == :marked, indent, is_spaced }
 
   @last_items.clear()
@@ -266,11 +266,14 @@ fn item_text(line: Line, before: Break) -> Str? {
 fn stands_apart(line: Line) -> Bool { line.text.starts_with("#") or line.text.starts_with("|") }
 
 pub fn split(language: Language, text: Str) -> List<Section> {
+  claim result.all_distinct(section => section.name)
+
   lines = text.trim_prefix("\u{feff}").lines().map(line => read_line(language, line))
   var outline = Outline {
     language,
     sections: [Section { name: "" }],
     has_bare_numbers: has_bare_numbers(lines),
+    namer: Namer(),
   }
 
   var before = Break.blank, is_open = false

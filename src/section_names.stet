@@ -1,0 +1,69 @@
+// Names an edition's sections. Sections are matched by name, so no two may have the same one.
+
+// The digits and full stops of a section's number, such as 3.1.
+fn numeral(number: [Size]) -> Text {
+  proved require not number.is_empty()
+
+  claim is_numeral(result)
+
+  var text = "{number[0]}"
+  for part in number[1..] { text.add(".{part}") }
+  text
+}
+
+spec fn is_numeral(text: [u8]) -> Bool { text.size > 0 and not text.has(' ') }
+
+spec fn spelled(number: [u8], use: Int) -> [u8] {
+  if use == 1 { number } else { number + [' '] + "(use " + signed_decimal(use) + ")" }
+}
+
+proof fn spellings_differ(number: [u8], use: Int, other: [u8], other_use: Int) {
+  require is_numeral(number), is_numeral(other)
+
+  claim if spelled(number, use) == spelled(other, other_use) {
+    number == other and use == other_use
+  }
+
+  (tail, other_tail) =
+    ("(use " + signed_decimal(use) + ")", "(use " + signed_decimal(other_use) + ")")
+  joined_parts_match(number, tail, ' ', other, other_tail)
+  distinct_ints_print_differently(use, other_use)
+}
+
+pub type Namer { times_used: Map<Text, Size> }
+
+pub fn Namer.new() -> Namer { Namer { times_used: Map() } }
+
+// Whether a later call could return this name.
+pub spec fn Namer.may_give(self, name: [u8]) -> Bool {
+  any number: Text {
+    any use: Int {
+      is_numeral(number) and use > (@times_used.get(number) else 0) and name == spelled(number, use)
+    }
+  }
+}
+
+// A number that's used again, as in an annex, gets a name such as "1 (use 2)".
+pub fn Namer.next(edit self, number: [Size]) -> Text {
+  proved require not number.is_empty()
+
+  claim (old self).may_give(result) and not @may_give(result)
+  claim every name: Text {
+    if @may_give(name) { (old self).may_give(name) }
+  }
+
+  text = numeral(number)
+  count = (@times_used.get(text) else 0) + 1
+  @times_used[text] = count
+  name = if count == 1 { "{text}" } else { "{text} (use {count})" }
+  prove name == spelled(text, count)
+  prove every other: Text {
+    every use: Int {
+      if is_numeral(other) and name == spelled(other, use) { other == text and use == count }
+    }
+  } by {
+    if is_numeral(other) { spellings_differ(text, count, other, use) }
+  }
+
+  name
+}
