@@ -127,6 +127,12 @@ pub fn Comparison.fault_count(self) -> Int {
   @findings.size + Int(@presence != :both)
 }
 
+pub spec fn all_agree(comparisons: [Comparison]) -> Bool {
+  every comparison in comparisons {
+    comparison.presence == :both and comparison.findings.is_empty()
+  }
+}
+
 // The same values in any order give no finding, unless one of them is doubtful in itself.
 pub proof fn reordering_is_no_fault(comparison: Comparison) {
   require is_permutation(
