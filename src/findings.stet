@@ -225,3 +225,36 @@ pub fn compare(english: [Section], french: [Section]) -> List<Comparison> {
 
   comparisons
 }
+
+// What a department takes for granted when a notice passes, whichever edition a section is in.
+pub proof fn a_pass_is_safe_to_publish(english: [Section], french: [Section]) {
+  require has_distinct_names(english), has_distinct_names(french)
+
+  claim if compare(english, french) returns comparisons {
+    if all_agree(comparisons) {
+      is_confirmed_by(english, french) and is_confirmed_by(french, english)
+    }
+  }
+
+  if compare(english, french) returns comparisons {
+    if not all_agree(comparisons) { return }
+    prove every comparison in comparisons {
+      comparison.fault_count() == 0
+        and is_safe_to_publish(comparison.english.figures, comparison.french.figures)
+        and is_safe_to_publish(comparison.french.figures, comparison.english.figures)
+    }
+
+    prove every index in 0..english.size {
+      french.has(comparisons[index].french)
+        and is_safe_to_publish(english[index].figures, comparisons[index].french.figures)
+    }
+  }
+}
+
+spec fn is_confirmed_by(own: [Section], other: [Section]) -> Bool {
+  every section in own {
+    any twin in other {
+      twin.name == section.name and is_safe_to_publish(section.figures, twin.figures)
+    }
+  }
+}

@@ -10,6 +10,9 @@ import ./passage { Language }
 import ./report
 import ./suitability { Problem }
 
+// The checker never changes an edition, or any other file.
+claim never uses files except [files.read]
+
 // Flags the amounts, dates and deadlines that differ between the two editions of a notice.
 data Options {
   english: cli.File,  // the English edition, as UTF-8 text or Markdown
@@ -32,6 +35,11 @@ WrongFile is Shown {
 
 fn load(file: cli.File, language: Language) -> List<Section> {
   claim if succeeds { edition.has_distinct_names(result) }
+  claim if succeeds {
+    any io.read_text(path, _) returned text {
+      path == file.path() and result == edition.read(language, text)
+    }
+  }
 
   text = io.read_text(file.path())
   if suitability.problem(language, text) is some(problem) {
@@ -43,6 +51,18 @@ fn load(file: cli.File, language: Language) -> List<Section> {
 
 // Prints the report, and returns whether the editions agree.
 fn check(options: Options) -> Bool {
+  // Both are about the two files that were named, each read in its own language.
+  claim if succeeds {
+    any load(english_file, first) returned english {
+      any load(french_file, second) returned french {
+        (english_file, first) == (options.english, :english)
+          and (french_file, second) == (options.french, :french)
+          and result == findings.all_agree(findings.compare(english, french))
+          and io.printed() == report.write(findings.compare(english, french)).bytes
+      }
+    }
+  }
+
   english = load(options.english, :english)
   french = load(options.french, :french)
   comparisons = findings.compare(english, french)
@@ -51,6 +71,16 @@ fn check(options: Options) -> Bool {
 }
 
 fn main() -> u8 {
+  // A valid command line always leads to one check, which alone decides the exit code.
+  claim after cli.read<Options>(_, _, _, _, _) returned options { check(options) called }
+  claim every check(_) returned agrees {
+    result == if agrees { 0 } else { 1 }
+  }
+
+  claim if check failed { result == 2 }
+  claim check.calls.size <= 1
+  claim never uses Stdout except [check, cli.read, cli.report]
+
   options = cli.read<Options>("figures") catch e { return cli.report(e) }
   agrees = check(options) catch e { return io.report(2, "figures: {e}") }
   if agrees { 0 } else { 1 }

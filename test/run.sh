@@ -28,6 +28,11 @@ expect_exit 1 "$PROGRAM" en fr
 expect_text out 'English, line 1: The fund has $1.5 million.'
 expect_text out 'French, line 1: Le fonds dispose de 1 500 001 $.'
 
+# A report that's lost must never pass for a verdict.
+if [ -w /dev/full ]; then
+  expect_exit 2 sh -c '"$PROGRAM" en fr > /dev/full'
+fi
+
 expect_exit 2 "$PROGRAM" en missing
 expect_text err 'no such file or folder'
 
