@@ -25,6 +25,16 @@ test "ordinals" {
   expect first(:french, "quinzièmes") == "15th"
 }
 
+test "every ordinal up to the twentieth" {
+  english = "first second third fourth fifth sixth seventh eighth ninth tenth eleventh twelfth "
+    + "thirteenth fourteenth fifteenth sixteenth seventeenth eighteenth nineteenth twentieth"
+  french = "premier deuxième troisième quatrième cinquième sixième septième huitième neuvième "
+    + "dixième onzième douzième treizième quatorzième quinzième seizième dix-septième "
+    + "dix-huitième dix-neuvième vingtième"
+  for index, word in english.words().list() { expect first(:english, word) == "{index + 1}th" }
+  for index, word in french.words().list() { expect first(:french, word) == "{index + 1}th" }
+}
+
 test "neighbors aren't joined" {
   expect first(:english, "two three") == "2 three"
   expect first(:english, "first hundred") == "1th hundred"

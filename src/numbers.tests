@@ -1,4 +1,5 @@
 import ./passage { Language }
+import ./reading { english, french }
 import ./spelling
 
 // The value of the number at `at`, and then any tokens that it left.
@@ -66,4 +67,9 @@ test "any number reads back from its words" (a: Triple, b: Triple, c: Triple, d:
 test "only a comma keeps two spelled numbers apart" {
   expect first(:english, "five hundred thousand and two weeks") == "500,002 weeks"
   expect first(:english, "five hundred thousand, and two weeks") == "500,000 , and two weeks"
+}
+
+test "the largest scales" {
+  expect english("2 trillion; 2 quadrillion") == "2,000,000,000,000; 2,000,000,000,000,000"
+  expect french("2 billiards; 2 trillions") == "2,000,000,000,000,000; 2,000,000,000,000,000,000"
 }

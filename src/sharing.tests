@@ -36,3 +36,7 @@ test "dates share their year" {
   expect english("May 1, June 2 and July 3, 2027") == "1 May 2027; 2 June 2027; 3 July 2027"
   expect english("On May 1, June 2, 2027 was chosen") == "1 May; 2 June 2027"
 }
+
+test "an amount with a unit of its own keeps it" {
+  expect english("$5 or 10%") == "5 dollars; 10 percent"
+}

@@ -45,3 +45,10 @@ test "a period in hours isn't a time" {
 expect english("25:00, 9:75, 14 a.m.") == "no such time; no such time; no such time"
 expect english("half past five in the evening") == "17:30"
 expect french("après 17 heures, la pause est de 2 h") == "17:00; 2 hours"
+
+test "halves and quarters of an hour" {
+  expect english("quarter past five p.m.; half past five p.m.") == "17:15; 17:30"
+  expect french("à 17 h et quart; à midi et demi") == "17:15; 12:30"
+}
+
+expect english("24:01") == "no such time"

@@ -9,3 +9,23 @@ test "a zone after a time is a figure of its own" {
 }
 
 expect english("5 p.m., Central Station") == "17:00"
+
+test "every zone is its own value, by its letters and by its words" {
+  (title, words, english_letter, french_letter) = each(
+    ("Newfoundland", "de Terre-Neuve", "N", "T"),
+    ("Atlantic", "de l’Atlantique", "A", "A"),
+    ("Eastern", "de l’Est", "E", "E"),
+    ("Central", "du Centre", "C", "C"),
+    ("Mountain", "des Rocheuses", "M", "R"),
+    ("Pacific", "du Pacifique", "P", "P"),
+  )
+
+  (name, letters, french_name, french_letters) = each(
+    ("{title} Time", "{english_letter}T", "heure {words}", "H{french_letter}"),
+    ("{title} Standard Time", "{english_letter}ST", "heure normale {words}", "HN{french_letter}"),
+    ("{title} Daylight Time", "{english_letter}DT", "heure avancée {words}", "HA{french_letter}"),
+  )
+
+  for zone in [name, letters] { expect english("5 p.m. {zone}") == "17:00; {name}" }
+  for zone in [french_name, french_letters] { expect french("17 h ({zone})") == "17:00; {name}" }
+}
