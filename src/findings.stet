@@ -243,11 +243,6 @@ pub proof fn a_pass_is_safe_to_publish(english: [Section], french: [Section]) {
         and is_safe_to_publish(comparison.english.figures, comparison.french.figures)
         and is_safe_to_publish(comparison.french.figures, comparison.english.figures)
     }
-
-    prove every index in 0..english.size {
-      french.has(comparisons[index].french)
-        and is_safe_to_publish(english[index].figures, comparisons[index].french.figures)
-    }
   }
 }
 

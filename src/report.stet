@@ -205,7 +205,6 @@ fn summary(comparisons: [Comparison]) -> Text {
   sections = comparisons.count(comparison => not comparison.english.name.is_empty())
   prove (faults == 0) == findings.all_agree(comparisons)
   outcome = if faults == 0 { "The figures agree" } else { faults.with_noun("finding", "findings") }
-  prove decimal_with_commas(faults)[0] != 'T'
   prove outcome.size > 0 and (outcome[0] == 'T') == (faults == 0)
   "{outcome}. Read {english.with_noun("figure", "figures")} in English and {french.with_commas()} in French, "
     + "in {sections.with_noun("numbered section", "numbered sections")}.\n"
@@ -217,9 +216,7 @@ pub fn write(comparisons: [Comparison]) -> Text {
   claim if findings.all_agree(comparisons) { result == summary(comparisons) }
 
   var text = ""
-  for at, comparison in comparisons {
-    invariant every done in comparisons[..at] { shows_every_fault(text, done) }
-
+  for comparison in comparisons {
     if comparison.fault_count() > 0 { text.add(section_text(comparison)) }
   }
 

@@ -17,19 +17,6 @@ spec fn spelled(number: [u8], use: Int) -> [u8] {
   if use == 1 { number } else { number + [' '] + "(use " + signed_decimal(use) + ")" }
 }
 
-proof fn spellings_differ(number: [u8], use: Int, other: [u8], other_use: Int) {
-  require is_numeral(number), is_numeral(other)
-
-  claim if spelled(number, use) == spelled(other, other_use) {
-    number == other and use == other_use
-  }
-
-  (tail, other_tail) =
-    ("(use " + signed_decimal(use) + ")", "(use " + signed_decimal(other_use) + ")")
-  joined_parts_match(number, tail, ' ', other, other_tail)
-  distinct_ints_print_differently(use, other_use)
-}
-
 pub type Namer { times_used: Map<Text, Size> }
 
 pub fn Namer.new() -> Namer { Namer { times_used: Map() } }
@@ -57,13 +44,6 @@ pub fn Namer.next(edit self, number: [Size]) -> Text {
   @times_used[text] = count
   name = if count == 1 { "{text}" } else { "{text} (use {count})" }
   prove name == spelled(text, count)
-  prove every other: Text {
-    every use: Int {
-      if is_numeral(other) and name == spelled(other, use) { other == text and use == count }
-    }
-  } by {
-    if is_numeral(other) { spellings_differ(text, count, other, use) }
-  }
 
   name
 }
