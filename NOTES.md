@@ -37,6 +37,8 @@ Dates, times and periods
   may come first.
 - A date that starts with a four-digit year is year, month, day. 04/04/2027 has one reading.
 - 3/4 is an ambiguous date, unless a word follows it, as in "3/4 of them". A two-digit year is from 1969 to 2068.
+- With no year and no leading zero, or with no space in front, a date's first number can go to the
+  figure before it. So "5 3/4" is 5.75, and "17 h 10/11" starts with 17:10.
 - A line that starts with an ambiguous date, as "10.11.12 Hearing" does, is no heading unless it's marked.
 - A date or time that can't exist, such as April 31, is flagged even if both editions give it.
 - A date with a year differs from one without. A weekday and a time zone are figures of their own.

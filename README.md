@@ -32,12 +32,12 @@ character, and a backslash before punctuation as that punctuation. An ordinal's 
 counts as that ending, but a footnote's digits there never join the number before them. The report
 quotes figures and sentences as the file has them, with the file's line numbers.
 
-Inside a section, a line numbered 1 starts a list. It restarts the sections' numbering only if it's
-marked as a heading (`## 1`, `Section 1`), or if an annex's title has come since the last section's
-heading. That title is a line with no final full stop or colon, whose first word, Markdown's marks and
-letter case aside, is Annex, Appendix, Schedule, Part, Annexe, Appendice or Partie. Even there, an
-unmarked 1 starts a list if it's indented, follows a colon, has no blank line above it, or comes under
-a marked section heading.
+Inside a section, a line numbered 1 starts a list, unless it's a wrapped figure. It restarts the
+sections' numbering only if it's marked as a heading (`## 1`, `Section 1`), or if an annex's title
+has come since the last section's heading. That title is a line with no final full stop or colon,
+whose first word, Markdown's marks and letter case aside, is Annex, Appendix, Schedule, Part,
+Annexe, Appendice or Partie. Even there, an unmarked 1 starts a list if it's indented, follows a
+colon, has no blank line above it, or comes under a marked section heading.
 
 In French, a capitalized number word that's hyphenated to a capitalized word, itself no part of a
 number, is a name. So Trois-Rivières is no figure and confirms none, while "Vingt-Cinq" is 25. Other
@@ -48,22 +48,45 @@ kilometres against miles, or two amounts that have traded places within a sectio
 finer rules.
 
 ## What's proved
-These start from the sections and figures that were read from the text.
-- A value that one edition's section gives more often than the other's is reported once for each
-  extra mention, and no other value is, unless it's ambiguous or impossible. A word that may not be a
+The proofs run from the sections, sentences and figures that were read from the two files to what's
+printed and the exit code. They cover the runs that finish: it isn't proved that none panics.
+
+Comparing
+- A value that one edition's section gives more often than the other's gets a finding for each
+  extra mention, and no other value does, unless it's ambiguous or impossible. A word that may not be a
   number, such as "un", can confirm a figure and needs no confirming.
 - The same values in any order give no finding, unless one is ambiguous or impossible.
-- A date that was read as ambiguous is always reported. Once digits are taken for a day and a month,
+- A date that was read as ambiguous always gets a finding. Once digits are taken for a day and a month,
   two different numbers from 1 to 12 always make an ambiguous date.
-- Every English section is compared with a French one of its number, if there is one. A section that
-  either edition lacks is a fault.
+- No two sections of an edition have the same name, even if a number is used again. Each section of
+  either edition is compared exactly once, with the other's section of that name if there is one. A
+  section that either edition lacks is a fault.
 - Two numbers are equal exactly when their values are, and adding or multiplying them never rounds.
 
-The program's limits only let it read the files that are named on its command line.
+Reporting
+- The report quotes each finding's figures, and prints each one's sentence with the line number that
+  was read for it. It names each missing section. Its summary starts with "The figures agree" exactly
+  when there's no fault, and is then all that's printed.
+- A check that succeeds prints just that report, for the two files that were named. It exits with 0 if
+  there's no fault and with 1 if there is one. A check that fails exits with 2.
+- So when a notice passes, each section has a twin in the other edition that gives all its figures,
+  words like "un" aside, and no date was read as ambiguous.
+
+The program can't write to any file, and its limits only let it read those on its command line.
 
 ## What's only tested
 Reading the text is only tested: Markdown's written-out characters, finding the sections, lists,
-sentences, names and figures, and what each figure means. So are choosing the sentences to show,
-quoting them as written, the report's wording and the exit code. The tests have examples, an
-independent speller of numbers, generated notices that are checked against a model, generated lists,
-names and written-out characters, and editions of 100,000 figures each, which take about two seconds.
+sentences, line numbers, names and figures, and what each figure means. So is refusing an empty or
+swapped file. In the report, these are only tested: that a finding comes once, under its own section and
+right above its sentences; its verdict and readings; the other edition's closest sentence; the counts;
+and that a quotation changes nothing but line breaks, tabs and control characters.
+
+The tests have examples, an independent speller of numbers, and these generated inputs:
+- Facts of 16 kinds in three forms for each language, set against near misses such as a cent or a day.
+- Notices of several sections, whose facts are reordered, moved, repeated, dropped or slightly changed.
+  The command's report is read back and checked against a model, with each sentence and line number.
+- Numbered lists in both languages, with the French reordered. They leave out the layouts in NOTES.md's
+  open question.
+- Ambiguous dates beside other figures, names, and written-out characters.
+
+A script checks editions of 100,000 figures each, which take about two seconds.
