@@ -1,4 +1,6 @@
 // Lists the values in a text, for tests. One that may not be a figure at all ends with "?".
+import ./edition
+import ./findings
 import ./sharing
 import ./passage { Language, Passage }
 
@@ -10,3 +12,9 @@ pub fn values_in(language: Language, text: Str) -> Text {
 pub fn english(text: Str) -> Text { values_in(:english, text) }
 
 pub fn french(text: Str) -> Text { values_in(:french, text) }
+
+// Whether two whole editions pass the check.
+pub fn agree(english_text: Str, french_text: Str) -> Bool {
+  findings.compare(edition.read(:english, english_text), edition.read(:french, french_text))
+    .all(comparison => comparison.fault_count() == 0)
+}
