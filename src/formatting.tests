@@ -1,7 +1,44 @@
-import ./reading { agree }
+import ./edition
+import ./facts { Form, Seed }
+import ./passage { Language }
+import ./reading { agree, values_in }
 
 test "formatting between a number and its unit hides no wrong deadline" {
   number = each("<b>30</b> ", "`30` ", "[30](/delai) ", "30<br>", "30\\\n")
   expect not agree("Reply within {number}days.", "Répondez dans les {number}mois.")
   expect agree("Reply within {number}days.", "Répondez dans les 30 jours.")
+}
+
+const wrappers: List<(Text, Text)> = [
+  ("**", "**"),
+  ("`", "`"),
+  ("<b>", "</b>"),
+  ("<STRONG>", "</STRONG>"),
+  ("<span class=\"col-2 nowrap\">", "</span>"),
+  ("<a href=\"/page-7\">", "</a>"),
+  ("[", "](https://a.ca/7)"),
+  ("[", "](../form-12.html \"Form 12\")"),
+]
+
+test "any fact reads the same with any run of its words formatted" (
+  seed: Seed,
+  form: Form,
+  language: Language,
+  start: u8,
+  count: u8,
+) {
+  plain = "Note: {seed.fact().written(language, form)}"
+  words = plain.split(' ').list()
+  first = Int(start) % words.size
+  last = first + Int(count) % (words.size - first)
+  for (open, close) in wrappers {
+    var marked = words.map(word => "{word}")
+    marked[first] = "{open}{marked[first]}"
+    marked[last].add(close)
+    text = marked.join(" ")
+    expect values_in(language, text) == values_in(language, plain)
+
+    sentences = edition.read(language, "Go. {text}")[0].sentences
+    expect sentences.map(sentence => sentence.text) == ["Go.", text]
+  }
 }
