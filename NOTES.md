@@ -54,6 +54,8 @@ Markdown
   no space, and one that's unknown or invalid is ordinary text. `&#128;` to `&#159;` are what a browser shows.
 - References and escapes count everywhere, even between backticks, so `1\. Fees` can start a section.
   But only plain spaces, tabs and `>` indent a line.
+- Emphasis, backticks, a link's brackets and target, and tags such as `<b>`, `<span>` and `<a>` are
+  passed over. `<br>` is a wide space. Other tags, comments and struck-out text are read as text.
 - A footnote's digits in `<sup>` are a figure of their own. A footnote inside a figure, as in
   `30<sup>1</sup> days`, parts the number from its unit.
 

@@ -66,13 +66,11 @@ fn sentence_starts(passage: Passage, found: [Mention], may_start_with_title: Boo
 
 fn unwrapped(text: Str) -> Text { text.trim().replace("\n", " ") }
 
-// Where the written text before a token ends. Marks of emphasis that touch the token go with it.
+// Where the written text before a token ends. Formatting that touches the token goes with it.
 fn cut_before(passage: Passage, at: Int) -> Size {
   if at == 0 { return 0 }
   token = passage.tokens.get(at) else return passage.display.written.size
-  var cut = token.start
-  while passage.display.text[cut - 1] is '*' | '_' { cut -= 1 }
-  passage.display.written_start(cut)
+  passage.display.written_start(token.formatted_start)
 }
 
 fn Section.add_paragraph(edit self, language: Language, paragraph: Paragraph) {

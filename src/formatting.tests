@@ -42,3 +42,8 @@ test "any fact reads the same with any run of its words formatted" (
     expect sentences.map(sentence => sentence.text) == ["Go.", text]
   }
 }
+
+test "what only looks like formatting is read" {
+  expect values_in(:english, "[note](30 days), a < 5 or b > 6") == "30 days; 5; 6"
+  expect values_in(:english, each("100<br>200", "100</td><td>200", "100 [200]")) == "100; 200"
+}

@@ -28,6 +28,10 @@ pub fn read(passage: Passage) -> Label? {
   // "03.04.27 Hearing"
   if numeric_dates.read_surely_ambiguous(passage, 0) is not none { return none }
 
+  // "[3. Fees](#fees)" is in a table of contents.
+  front = passage.display.text[..(try passage.tokens.first()).start]
+  if front.has('[') or front.has('`') { return none }
+
   var start = 0
   while passage.key(start) == "#" { start += 1 }
   if passage.is_capitalized(start) { start = passage.skip(start, "section article part partie") }
@@ -61,8 +65,8 @@ pub fn read(passage: Passage) -> Label? {
   Label { number, style, rest: passage.display.written_tail(rest) }
 }
 
-// The marks that Markdown may put around a line's words. Those for emphasis aren't even tokens.
-const marks = "# - + | [ ] ` ~ \\"
+// The marks that Markdown may put around a line's words. Those that format them aren't even tokens.
+const marks = "# - + | [ ] ~ \\"
 
 // A line such as "Annex A" or "**PART II**", under which the sections may be numbered afresh.
 pub fn is_annex_title(line: Passage) -> Bool {

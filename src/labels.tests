@@ -27,6 +27,7 @@ test "a line that starts with a figure has no label" {
     "Section 3 of the Act",
     "# 5 things to know",
     "#1 Fan",
+    "[3. Fees](#fees)",
   )
   expect label(line) == "none"
 }

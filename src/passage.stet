@@ -1,6 +1,7 @@
 // Splits a paragraph into tokens, and gives the readers of figures ways to look at them.
 import text_search
 import unicode
+import ./formatting
 import ./markdown { Display }
 import ./names
 
@@ -18,7 +19,8 @@ pub data Token {
   kind: TokenKind,
   key: Text,  // In lower case, without accents, and with one form of hyphen and of apostrophe.
   gap: Gap,
-  start: Size,  // This and `end` count bytes of the displayed text.
+  formatted_start: Size,  // Where any formatting that touches its front starts.
+  start: Size,            // These three count bytes of the displayed text.
   end: Size,
 }
 
@@ -26,9 +28,6 @@ pub data Passage { language: Language, display: Display, tokens: List<Token> }
 
 // What a reader found, and the position of the first token after it.
 pub data Found<T> { value: T, end: Int }
-
-// Markdown's emphasis and soft hyphens can come in the middle of a figure.
-fn is_invisible(char: Char) -> Bool { char is '*' | '_' or unicode.is_default_ignorable(char) }
 
 fn is_in_word(char: Char) -> Bool {
   unicode.is_letter(char) or char is '\u{300}'..='\u{36f}' | '\u{ad}'
@@ -72,7 +71,7 @@ fn first_token(text: Str, first: Char, may_be_address: Bool) -> (TokenKind, Str)
 }
 
 fn tokens_of(text: Str) -> List<Token> {
-  var tokens = List<Token>(), start = 0, gap = Gap.wide
+  var tokens = List<Token>(), start = 0, formatted_start = 0, gap = Gap.wide
   while text.bytes.decode_char(start) is some((char, size)) {
     if is_space(char) {
       // Spaces at either end of a line don't show.
@@ -80,13 +79,19 @@ fn tokens_of(text: Str) -> List<Token> {
       is_one_space = spaces.has('\n') or (spaces.size == size and char != '\t')
       gap = if gap == :glued and is_one_space { :space } else { :wide }
       start += spaces.size
-    } else if is_invisible(char) {
-      start += size
+      formatted_start = start
+    } else if formatting.break_size(text[start..]) is some(break_size) {
+      gap = :wide
+      start += break_size
+      formatted_start = start
+    } else if formatting.mark_size(text[start..], char) is some(mark_size) {
+      start += mark_size
     } else {
-      may_be_address = gap != :glued or text[..start].ends_with("](")
-      (kind, token) = first_token(text[start..], char, may_be_address)
-      tokens.push(Token { kind, key: key_of(token), gap, start, end: start + token.size })
-      start += token.size
+      (kind, token) = first_token(text[start..], char, may_be_address: gap != :glued)
+      end = start + token.size
+      tokens.push(Token { kind, key: key_of(token), gap, formatted_start, start, end })
+      start = end
+      formatted_start = end
       gap = :glued
     }
   }

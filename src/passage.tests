@@ -6,7 +6,7 @@ expect keys("Jusqu’au 1ᵉʳ AOÛT, 17h30") == "jusqu ' au 1 er aout , 17 h 30
 expect keys("fe\u{301}vrier mil\u{ad}liard") == "fevrier milliard"
 expect keys("**30** jours, 3–5, 1½") == "30 jours , 3 - 5 , 1 1/2"
 expect keys("Voir https://a.ca/2027-01. a1@b.ca") == "voir https://a.ca/2027-01 . a1@b.ca"
-expect keys("[5 $](https://a.ca/7)") == "[ 5 $ ] ( https://a.ca/7 )"
+expect keys("[5 $](https://a.ca/7)") == "5 $"
 
 test "any one space is a narrow gap" {
   space = each(" ", "\u{a0}", "\u{202f}", "\u{2009}", "\n")
