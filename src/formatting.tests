@@ -47,3 +47,11 @@ test "what only looks like formatting is read" {
   expect values_in(:english, "[note](30 days), a < 5 or b > 6") == "30 days; 5; 6"
   expect values_in(:english, each("100<br>200", "100</td><td>200", "100 [200]")) == "100; 200"
 }
+
+test "a footnote between a number and its unit hides no wrong deadline" {
+  note = each("<sup>1</sup>", "[^1]", "¹")
+  expect not agree("Reply within 30{note} days.", "Répondez dans les 30{note} mois.")
+  expect agree("Reply within 30{note} days.", "Répondez dans les 30 jours{note}.")
+}
+
+test "a raised exponent is compared" { expect not agree("10⁶ cells", "10⁹ cellules") }
