@@ -55,3 +55,35 @@ test "a footnote between a number and its unit hides no wrong deadline" {
 }
 
 test "a raised exponent is compared" { expect not agree("10⁶ cells", "10⁹ cellules") }
+
+const footnotes: List<Text> = [
+  "<sup>12</sup>",
+  "<sup id=\"fn3-rf\"><a href=\"#fn3\">12</a></sup>",
+  "[^12]",
+  "¹²",
+]
+
+fn sorted_values(language: Language, text: Str) -> List<Text> {
+  figures = edition.read(language, text)[0].figures
+  figures.map(figure => "{figure.value.describe()} in sentence {figure.sentence}").sorted()
+}
+
+test "a footnote after any word of any fact only adds its own number" (
+  seed: Seed,
+  form: Form,
+  language: Language,
+  place: u8,
+) {
+  plain = "Note: {seed.fact().written(language, form)}"
+  var words = plain.split(' ').map(word => "{word}")
+  at = Int(place) % words.size
+
+  // A footnote does part two runs of digits, so that it can't make "5¹ 100" one number.
+  is_before_digits = words.get(at + 1) is some(next) and next[0].is_digit()
+  if is_before_digits and words[at].parse_digits(10) is not none { return }
+  words[at].add("@")
+  for note in footnotes {
+    text = words.join(" ").replace("@", note)
+    expect sorted_values(language, "Go. {text}") == sorted_values(language, "Go. {plain}; 12")
+  }
+}
