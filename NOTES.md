@@ -56,8 +56,8 @@ Markdown
   But only plain spaces, tabs and `>` indent a line.
 - Emphasis, backticks, a link's brackets and target, and tags such as `<b>`, `<span>` and `<a>` are
   passed over. `<br>` is a wide space. Other tags, comments and struck-out text are read as text.
-- A footnote's digits in `<sup>` are a figure of their own. A footnote inside a figure, as in
-  `30<sup>1</sup> days`, parts the number from its unit.
+- A footnote's number, as in `<sup>1</sup>`, `[^1]` or ¹, is a figure of its own, and so is an exponent.
+  The ² of m² isn't. A footnote inside a figure is passed over, but it parts two runs of digits.
 
 Sections and the report
 - The text before the first number is compared as a section. Sections may come in any order, but

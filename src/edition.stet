@@ -44,8 +44,8 @@ fn first_after_title(passage: Passage) -> Int? {
   }
 }
 
-// The first token of each sentence. Figures are found first, so that the full stop of "Jan. 5" or
-// "5 p.m. ET" can't split one.
+// The first token of each sentence after the first. Figures are found first, so that the full stop
+// of "Jan. 5" or "5 p.m. ET" can't split one.
 fn sentence_starts(passage: Passage, found: [Mention], may_start_with_title: Bool) -> List<Int> {
   var is_inside = List.filled(passage.tokens.size, false)
   for mention in found {
@@ -54,7 +54,7 @@ fn sentence_starts(passage: Passage, found: [Mention], may_start_with_title: Boo
   }
 
   after_title = if may_start_with_title { first_after_title(passage) } else { none }
-  var starts: List<Int> = [0]
+  var starts = List<Int>()
   for at in 1..passage.tokens.size {
     if not is_inside[at] and (at == after_title or starts_sentence(passage, at, is_inside)) {
       starts.push(at)
@@ -66,34 +66,37 @@ fn sentence_starts(passage: Passage, found: [Mention], may_start_with_title: Boo
 
 fn unwrapped(text: Str) -> Text { text.trim().replace("\n", " ") }
 
-// Where the written text before a token ends. Formatting that touches the token goes with it.
-fn cut_before(passage: Passage, at: Int) -> Size {
-  if at == 0 { return 0 }
-  token = passage.tokens.get(at) else return passage.display.written.size
-  passage.display.written_start(token.formatted_start)
+// `cuts` has the displayed byte at which each of the paragraph's sentences starts, but the first.
+fn Section.add_figures(edit self, passage: Passage, found: [Mention], cuts: [Size]) {
+  claim @name == old @name
+
+  for mention in found {
+    start = passage.tokens[mention.start].start
+    @figures.push(Figure {
+      value: mention.value(),
+      is_certain: mention.is_certain(),
+      written: unwrapped(passage.written(mention.start, mention.end)),
+      sentence: @sentences.size + cuts.partition_point(cut => cut <= start),
+    })
+  }
 }
 
 fn Section.add_paragraph(edit self, language: Language, paragraph: Paragraph) {
   claim @name == old @name
 
   passage = Passage(language, paragraph.text)
-  if passage.tokens.is_empty() { return }
+  if passage.tokens.is_empty() and passage.raised.is_empty() { return }
   found = sharing.complete_mentions(passage)
   starts = sentence_starts(passage, found, paragraph.may_start_with_title)
 
-  for mention in found {
-    @figures.push(Figure {
-      value: mention.value(),
-      is_certain: mention.is_certain(),
-      written: unwrapped(passage.written(mention.start, mention.end)),
-      sentence: @sentences.size + starts.partition_point(start => start <= mention.start) - 1,
-    })
-  }
+  cuts = starts.map(at => passage.tokens[at].formatted_start)
+  footnotes = passage.footnotes()
+  @add_figures(passage, found, cuts)
+  @add_figures(footnotes, sharing.complete_mentions(footnotes), cuts)
 
-  var line = paragraph.first_line
-  for index, start in starts {
-    end = starts.get(index + 1) else passage.tokens.size
-    text = passage.display.written[cut_before(passage, start)..cut_before(passage, end)]
+  var line = paragraph.first_line, start: Size = 0
+  for end in cuts.map(cut => passage.display.written_start(cut)) + [paragraph.text.size] {
+    text = paragraph.text[replace(edit start, end)..end]
     @sentences.push(Sentence { text: unwrapped(text), line: line + Int(text.starts_with("\n")) })
     line += text.count("\n")
   }

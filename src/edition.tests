@@ -41,6 +41,7 @@ const pieces =
   "1 03 12 31 500 2027 , . - / : $ % ( ) * # | h a à et and of un one half demi million "
     + "cent cents vingt second March mars p.m. midi days heures Sept Îles Sept-Îles US ½ é \u{ad} "
     + "& ; \\ &nbsp; &#10; &#49; &amp; &nvlt; &fjlig; <sup> </sup> <sup>er</sup>"
+    + " <sup>1</sup> [^2] ² † <b> </b> <br> [ ](x) ` < >"
 
 // Words and signs of figures, in any order, reach far more of the readers than random text does.
 test "any jumble can be read, and each figure is in its sentence" (

@@ -53,3 +53,37 @@ pub fn break_size(text: Str) -> Size? {
   tag = try read_tag(text)
   if tag.name == "br" { tag.size } else { none }
 }
+
+// A footnote's mark, which takes up `size` bytes and shows those in `start..end`.
+pub data Footnote { start: Size, end: Size, size: Size }
+
+fn read_raised(text: Str) -> Footnote? {
+  open = try read_tag(text)
+  if open.name != "sup" { return none }
+  var end = open.size
+  loop {
+    end += try text[end..].find('<')
+    tag = try read_tag(text[end..])
+    if tag.name == "/sup" {
+      return Footnote { start: open.size, end, size: end + tag.size }
+    }
+
+    if tag.name == "sup" { return none }
+    end += tag.size
+  }
+}
+
+// "<sup>1</sup>", "[^1]" or a dagger.
+pub fn read_footnote(text: Str, first: Char) -> Footnote? {
+  match first {
+    '<' => read_raised(text)
+    '[' => {
+      end = 2 + try (try text.strip_prefix("[^")).find_in(square_brackets)
+      if text[end] == ']' { Footnote { start: 2, end, size: end + 1 } } else { none }
+    }
+    '†' | '‡' => Footnote { start: 0, end: 0, size: first.utf8_size() }
+    else => none
+  }
+}
+
+pub fn is_raised_digit(char: Char) -> Bool { char is '⁰' | '¹' | '²' | '³' | '⁴'..='⁹' }

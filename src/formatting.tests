@@ -87,3 +87,6 @@ test "a footnote after any word of any fact only adds its own number" (
     expect sorted_values(language, "Go. {text}") == sorted_values(language, "Go. {plain}; 12")
   }
 }
+
+expect values_in(:english, "5¹ 100 m², 30† days") == "5; 1; 100; 30 days"
+expect values_in(:english, "x<sup>1</sup> <sup>100</sup>") == "1; 100"

@@ -66,8 +66,8 @@ fn after_tag(written: Str, tag: Str) -> Str? {
 }
 
 // The "<sup>er</sup>" of 1er, after the displayed text `before`. Anything else that's raised keeps
-// its tags, which part it from the figure that it follows. So a footnote 1 can't make $50 into
-// $501, nor a footnote b into $50 billion.
+// its tags, and is read as a footnote. So a footnote 1 can't make $50 into $501, nor a footnote b
+// into $50 billion.
 fn read_raised_ending(before: Str, written: Str) -> Markup? {
   inside = try after_tag(written, "<sup>")
   raised = inside[..inside.find_or_end('<')]

@@ -24,7 +24,7 @@ pub data Token {
   end: Size,
 }
 
-pub data Passage { language: Language, display: Display, tokens: List<Token> }
+pub data Passage { language: Language, display: Display, tokens: List<Token>, raised: List<Token> }
 
 // What a reader found, and the position of the first token after it.
 pub data Found<T> { value: T, end: Int }
@@ -70,29 +70,70 @@ fn first_token(text: Str, first: Char, may_be_address: Bool) -> (TokenKind, Str)
   (:word, if size > 0 { text[..size] } else { unicode.split_prefix_where(text, is_in_word).0 })
 }
 
-fn tokens_of(text: Str) -> List<Token> {
-  var tokens = List<Token>(), start = 0, formatted_start = 0, gap = Gap.wide
+// A footnote's tokens are kept apart, so that they neither join a figure nor split one.
+data Tokens { main: List<Token> = [], raised: List<Token> = [] }
+
+// Each footnote starts with a blank token, which parts it from the one before.
+fn Tokens.add_footnote(edit self, start: Size, tokens: [Token]) {
+  @raised.push(Token {
+    kind: :symbol,
+    key: "",
+    gap: :wide,
+    formatted_start: start,
+    start,
+    end: start,
+  })
+
+  @raised.extend(tokens)
+}
+
+// The ² of m² is no footnote.
+fn Tokens.ends_in_length(self) -> Bool {
+  @main.last() is some(last) and "m km cm mm ft pi po".words().has(last.key)
+}
+
+// The tokens of the text from the byte `first` on.
+fn tokens_of(text: Str, first: Size) -> Tokens {
+  var tokens = Tokens {}, start = first, formatted_start = first, gap = Gap.wide
+  var is_after_footnote = false
   while text.bytes.decode_char(start) is some((char, size)) {
+    rest = text[start..]
     if is_space(char) {
       // Spaces at either end of a line don't show.
-      (spaces, _) = unicode.split_prefix_where(text[start..], is_space)
+      (spaces, _) = unicode.split_prefix_where(rest, is_space)
       is_one_space = spaces.has('\n') or (spaces.size == size and char != '\t')
       gap = if gap == :glued and is_one_space { :space } else { :wide }
       start += spaces.size
       formatted_start = start
-    } else if formatting.break_size(text[start..]) is some(break_size) {
+    } else if formatting.break_size(rest) is some(break_size) {
       gap = :wide
       start += break_size
       formatted_start = start
-    } else if formatting.mark_size(text[start..], char) is some(mark_size) {
+    } else if formatting.read_footnote(rest, char) is some(note) {
+      inside = tokens_of(text[..start + note.end], start + note.start)
+      tokens.add_footnote(start, inside.main + inside.raised)
+      start += note.size
+      is_after_footnote = true
+    } else if formatting.is_raised_digit(char) and not tokens.ends_in_length() {
+      (digits, _) = unicode.split_prefix_where(rest, formatting.is_raised_digit)
+      end = start + digits.size
+      tokens.add_footnote(start, [
+        Token { kind: :digits, key: key_of(digits), gap: :wide, formatted_start, start, end },
+      ])
+      start = end
+      is_after_footnote = true
+    } else if formatting.mark_size(rest, char) is some(mark_size) {
       start += mark_size
     } else {
-      (kind, token) = first_token(text[start..], char, may_be_address: gap != :glued)
+      (kind, token) = first_token(rest, char, may_be_address: gap != :glued)
+      could_join = gap == :glued or tokens.main.last()?.kind == :digits
+      if is_after_footnote and kind == :digits and could_join { gap = :wide }
       end = start + token.size
-      tokens.push(Token { kind, key: key_of(token), gap, formatted_start, start, end })
+      tokens.main.push(Token { kind, key: key_of(token), gap, formatted_start, start, end })
       start = end
       formatted_start = end
       gap = :glued
+      is_after_footnote = false
     }
   }
 
@@ -118,10 +159,15 @@ fn Passage.join_names(edit self) {
 
 pub fn Passage.new(language: Language, written: Str) -> Passage {
   display = Display(written)
-  tokens = tokens_of(display.text)
-  var passage = Passage { language, display, tokens }
+  Tokens { main, raised } = tokens_of(display.text, 0)
+  var passage = Passage { language, display, tokens: main, raised }
   passage.join_names()
   passage
+}
+
+// The same text, with just its footnotes' tokens.
+pub fn Passage.footnotes(self) -> Passage {
+  Passage { language: @language, display: @display, tokens: @raised, raised: [] }
 }
 
 // Makes a token into one that no reader takes for part of a figure.

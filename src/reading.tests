@@ -4,9 +4,19 @@ import ./findings
 import ./sharing
 import ./passage { Language, Passage }
 
+fn placed_values(passage: Passage) -> List<(Size, Text)> {
+  sharing.complete_mentions(passage).map(mention => {
+    doubt = if mention.is_certain() { "" } else { "?" }
+    (passage.tokens[mention.start].start, "{mention.value().describe()}{doubt}")
+  })
+}
+
 pub fn values_in(language: Language, text: Str) -> Text {
-  found = sharing.complete_mentions(Passage(language, text))
-  found.map(m => "{m.value().describe()}{if m.is_certain() { "" } else { "?" }}").join("; ")
+  passage = Passage(language, text)
+  (placed_values(passage) + placed_values(passage.footnotes()))
+    .sorted_by(((start, _)) => start)
+    .map(((_, value)) => value)
+    .join("; ")
 }
 
 pub fn english(text: Str) -> Text { values_in(:english, text) }
