@@ -30,7 +30,8 @@ Numbers and money
 - A clause's number in a sentence is read as a number, so "section 4.10" agrees with "article 4.1".
 - A French name's number word may come last, as in Pont-Neuf, and the whole name is passed over, even
   the month of Premier-Mai. "Sept-Oct" is no name, and nor is "Demi-Heure".
-- Digits in web and mail addresses are ignored.
+- Digits in web and mail addresses are ignored. With no "http" or "www.", a web address needs a path
+  after .ca, .com, .org, .net or .gov.
 
 Dates, times and periods
 - No order of day and month is assumed in either language. 15/04/27 is ambiguous too, since its year

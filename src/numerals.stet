@@ -1,4 +1,5 @@
 // Reads numbers that are written in digits, such as 1,500.25, 1 500,25 and 2½.
+import ./number_words { skip_hyphen }
 import ./passage { Found, Passage }
 import ./rational { Rational }
 
@@ -11,7 +12,7 @@ pub fn small(passage: Passage, at: Int, fewest: Int, most: Int) -> Size? {
 // Whether the digits end a name such as T4 or COVID-19, and so don't begin a longer figure.
 pub fn is_in_name(passage: Passage, at: Int) -> Bool {
   if passage.digits(at) is none or not passage.is_glued(at) { return false }
-  name = if passage.key(at - 1) == "-" and passage.is_glued(at - 1) { at - 2 } else { at - 1 }
+  name = if skip_hyphen(passage, at - 1) == at { at - 2 } else { at - 1 }
   passage.is_word(name) and passage.is_capitalized(name)
 }
 

@@ -1,6 +1,7 @@
 // Splits a paragraph into tokens, and gives the readers of figures ways to look at them.
 import text_search
 import unicode
+import ./addresses
 import ./formatting
 import ./markdown { Display }
 import ./names
@@ -47,27 +48,17 @@ fn key_of(token: Str) -> Text {
   }
 }
 
-// The length of the web or mail address that `text` starts with, or 0. Each edition links to its
-// own pages, so the digits in an address aren't figures.
-fn address_size(text: Str) -> Size {
-  (chunk, _) =
-    unicode.split_prefix_where(text, char => not is_space(char) and char is not ')' | '|')
-  is_address = chunk.starts_with("http://")
-    or chunk.starts_with("https://")
-    or chunk.starts_with("www.")
-    or (chunk.contains("@") and not chunk.starts_with("@"))
-  if is_address { chunk.trim_suffix(".").size } else { 0 }
-}
-
-fn first_token(text: Str, first: Char, may_be_address: Bool) -> (TokenKind, Str) {
-  if first.is_digit() {
-    return (:digits, unicode.split_prefix_where(text, c => c.is_digit()).0)
+fn first_token(text: Str, first: Char) -> (TokenKind, Str) {
+  if not first.is_digit() and not unicode.is_letter(first) {
+    return (:symbol, text[..first.utf8_size()])
   }
 
-  if not unicode.is_letter(first) { return (:symbol, text[..first.utf8_size()]) }
-
-  size = if may_be_address { address_size(text) } else { 0 }
-  (:word, if size > 0 { text[..size] } else { unicode.split_prefix_where(text, is_in_word).0 })
+  if addresses.size(text) is some(size) { return (:word, text[..size]) }
+  if first.is_digit() {
+    (:digits, unicode.split_prefix_where(text, char => char.is_digit()).0)
+  } else {
+    (:word, unicode.split_prefix_where(text, is_in_word).0)
+  }
 }
 
 // A footnote's tokens are kept apart, so that they neither join a figure nor split one.
@@ -125,7 +116,7 @@ fn tokens_of(text: Str, first: Size) -> Tokens {
     } else if formatting.mark_size(rest, char) is some(mark_size) {
       start += mark_size
     } else {
-      (kind, token) = first_token(rest, char, may_be_address: gap != :glued)
+      (kind, token) = first_token(rest, char)
       could_join = gap == :glued or tokens.main.last()?.kind == :digits
       if is_after_footnote and kind == :digits and could_join { gap = :wide }
       end = start + token.size
