@@ -90,3 +90,16 @@ test "a date with two readings is flagged beside any figure" (
     }
   }
 }
+
+test "a date with two readings is flagged after a dash, a time or a line break" {
+  text = each(
+    "Séance –10/11/2027",
+    "à 17 h 10/11",
+    "5,03/04/2027",
+    "le 10-11-\n2027",
+    "le 03 - 04 - 2027",
+    "le 3.4.27",
+    "Séance 3/4 à midi",
+  )
+  expect ambiguous_readings(:french, text).size == 1
+}
