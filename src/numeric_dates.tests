@@ -60,7 +60,7 @@ type Month = Int where 1 <= it <= 12
 // Ends of phrases that are waiting for a number, and starts of lines.
 const openings: List<Text> = [
   "", "1. A\n\n", "1. A\n", "- ", "| ", "17 h ", "pendant 2 h ", "0,125 ", "0.125 ", "$ ", "March ",
-  "March 3 and ", "du 3 au ", "half past ", "5 ", "section ", "(",
+  "March 3 and ", "du 3 au ", "half past ", "5 ", "section ", "(", "x –", "x -", "(-",
 ]
 
 test "a date with two readings is flagged beside any figure" (
@@ -81,6 +81,11 @@ test "a date with two readings is flagged beside any figure" (
     "{padded.join(".")}.2027",
     "{padded.join(".")}.99",
     "{padded.join("/")}/27",
+    "{first}-{second}-\n2027",
+    "{first}-\n{second}-2027",
+    "{first} - {second} - 2027",
+    padded.join("/"),
+    "{max(first, second)}/{min(first, second)}",
   ] {
     texts = openings.map(opening => "{opening}{date} Fin")
       + ["X {figure}{gap}{date}", "X {date}{gap}{figure}"]
@@ -102,4 +107,19 @@ test "a date with two readings is flagged after a dash, a time or a line break" 
     "Séance 3/4 à midi",
   )
   expect ambiguous_readings(:french, text).size == 1
+}
+
+test "a date with its year is flagged even if it touches the figure before it" (
+  first: Month,
+  second: Month,
+  neighbor: Seed,
+  form: Form,
+  language: Language,
+) {
+  if first == second or neighbor.kind == :ambiguous_date { return }
+  for mark in [",", ".", ":", ";", "–"] {
+    text = "X {neighbor.fact().written(language, form)}{mark}{first}/{second}/2027"
+    [readings] = ambiguous_readings(language, text) else panic("not one date in: {text}")
+    expect readings.has((first, second)) and readings.has((second, first))
+  }
 }
