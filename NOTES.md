@@ -37,11 +37,13 @@ Dates, times and periods
 - No order of day and month is assumed in either language. 15/04/27 is ambiguous too, since its year
   may come first.
 - A date that starts with a four-digit year is year, month, day. 04/04/2027 has one reading.
-- 3/4 is an ambiguous date, unless a word follows it, as in "3/4 of them". A two-digit year is from 1969 to 2068.
-- With no year and no leading zero, or with no space in front, a date's first number can go to the
-  figure before it. So "5 3/4" is 5.75, and "17 h 10/11" starts with 17:10.
+- 3/4 is an ambiguous date, unless it's a fraction of the next word, as in "3/4 of them" but not "3/4 at
+  noon". 3.4.27 is a clause's number, unless it follows a word such as "on" or "le". 10-11 is a range,
+  03.04 a decimal, and "03 04 2027" three numbers. A two-digit year is from 1969 to 2068.
+- With no year, a date can be the end of the figure before it, as in "5 3/4", "9:05/10:05" and "9 h 05-10".
 - A line that starts with an ambiguous date, as "10.11.12 Hearing" does, is no heading unless it's marked.
-- A date or time that can't exist, such as April 31, is flagged even if both editions give it.
+- A date or time that can't exist, such as April 31, is flagged even if both editions give it. With
+  no four-digit year, 31/04 and "March 32" are only numbers.
 - A date with a year differs from one without. A weekday and a time zone are figures of their own.
 - Midnight, 0 h and 24 h agree. An English time with no a.m. or p.m. is on the 24-hour clock.
 - French hours are a time or a period by the words around them: "à 17 heures", but "dans les 17 heures".

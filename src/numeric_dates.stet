@@ -70,9 +70,35 @@ fn with_short_year(first: Size, second: Size, third: Size, may_start_with_year: 
   value_of(candidates)
 }
 
-// A slash may have spaces around it, but then a dash or a full stop is punctuation.
+// A slash may have spaces around it, and a line may end after a dash. Otherwise a dash or a full
+// stop with a space is punctuation.
 fn is_joined_by(passage: Passage, at: Int, mark: Str) -> Bool {
-  if mark == "/" { passage.key(at) == mark } else { passage.digits_after(at, mark) is not none }
+  if passage.key(at) != mark { return false }
+  if mark == "/" or passage.digits_after(at, mark) is not none { return true }
+  mark == "-"
+    and passage.is_glued(at)
+    and passage.digits(at + 1) is not none
+    and passage.written(at, at + 2).has('\n')
+}
+
+// Whether the word before `at` is one that a date often follows.
+fn follows_cue(passage: Passage, at: Int) -> Bool {
+  passage.is_any(at - 1, passage.pick("on by before after until due from since", "le du au des"))
+}
+
+fn is_padded(passage: Passage, at: Int) -> Bool {
+  passage.key(at).size == 2 and passage.key(at + 2).size == 2
+}
+
+// "03 - 04 - 2027", which only its year tells from a list.
+fn read_spaced(passage: Passage, at: Int) -> Value? {
+  for dash in [at + 1, at + 3] {
+    if passage.key(dash) != "-" or not passage.is_spaced(dash) { return none }
+  }
+
+  (first, second) = (try small(passage, at, 1, 2), try small(passage, at + 2, 1, 2))
+  value = day_and_month(first, second, try amounts.year(passage, at + 4))
+  if value == :impossible_date { none } else { value }
 }
 
 fn read_three_parts(passage: Passage, at: Int, mark: Str) -> Value? {
@@ -87,10 +113,11 @@ fn read_three_parts(passage: Passage, at: Int, mark: Str) -> Value? {
 
   // With a short year, the digits might be a file's number, or a clause's such as 4.2.10.
   third = try small(passage, at + 4, 2, 2)
-  is_padded = passage.key(at).size == 2 and passage.key(at + 2).size == 2
-  if passage.digits_after(at + 5, mark) is not none or (mark == "." and not is_padded) {
-    return none
-  }
+  is_clause = mark == "."
+    and not is_padded(passage, at)
+    and not passage.key(at + 2).starts_with("0")
+    and not follows_cue(passage, at)
+  if is_clause or passage.digits_after(at + 5, mark) is not none { return none }
 
   value = with_short_year(first, second, third, may_start_with_year: passage.key(at).size == 2)
   if value == :impossible_date { none } else { value }
@@ -121,16 +148,16 @@ fn read_month_and_year(passage: Passage, at: Int) -> Date? {
 // range, as in 10-12, unless a leading zero shows that it doesn't.
 fn read_without_year(passage: Passage, at: Int, mark: Str) -> Value? {
   (first, second) = (try small(passage, at, 1, 2), try small(passage, at + 2, 1, 2))
-  is_padded = passage.key(at).size == 2 and passage.key(at + 2).size == 2
-  cues = passage.pick("on by before after until due from since", "le du au des")
   is_date = if mark == "/" {
-    is_fraction = first < second and (passage.is_word(at + 3) or passage.is_any(at + 3, "% -"))
-    is_padded
+    is_noun = passage.is_word(at + 3)
+      and not passage.is_any(at + 3, passage.pick("at until through", "a au jusqu"))
+    is_fraction = first < second and (is_noun or passage.is_any(at + 3, "% -"))
+    is_padded(passage, at)
       or not is_fraction
-      or passage.is_any(at - 1, cues)
+      or follows_cue(passage, at)
       or passage.key(at + 2).starts_with("0")
   } else {
-    is_padded and min(first, second) < 10
+    is_padded(passage, at) and min(first, second) < 10
   }
 
   if is_date { day_and_month(first, second, none) } else { none }
@@ -150,6 +177,7 @@ fn read_two_parts(passage: Passage, at: Int, mark: Str) -> Value? {
 pub fn read(passage: Passage, at: Int) -> Found<List<Value>>? {
   mark = passage.key(at + 1)
   if mark is not "/" | "-" | "." { return none }
+  if read_spaced(passage, at) is some(value) { return Found { value: [value], end: at + 5 } }
   if not is_joined_by(passage, at + 1, mark) { return none }
 
   if read_three_parts(passage, at, mark) is some(value) {
@@ -165,14 +193,30 @@ pub fn read(passage: Passage, at: Int) -> Found<List<Value>>? {
   Found { value: [try read_two_parts(passage, at, mark)], end: at + 3 }
 }
 
-// An ambiguous date that can't be anything else, whatever is before it. The 3/4 of "5 3/4" can, and
-// so can the 03-04 of "March 03-04".
+// Whether a date with no year could be the end of the figure before it, as it could in "5 3/4",
+// "$3/4", "9:05/10:05" and "March 03-04".
+fn may_end_figure(passage: Passage, at: Int) -> Bool {
+  is_after_number = passage.digits(at - 2) is not none
+  if passage.key(at + 1) == "-" { return passage.key(at - 1) != "-" or is_after_number }
+  if passage.is_glued(at) {
+    return passage.key(at - 1) != "-" or (is_after_number and passage.is_glued(at - 1))
+  }
+
+  passage.key(at).size == 1
+    and not passage.key(at + 2).starts_with("0")
+    and (passage.key(at + 2).size == 2 or passage.key(at) < passage.key(at + 2))
+}
+
+// An ambiguous date that can't be anything else, whatever is before it.
 pub fn read_surely_ambiguous(passage: Passage, at: Int) -> Found<Value>? {
-  if passage.is_glued(at) { return none }
   found = try read(passage, at)
   [value] = found.value else return none
-  has_year = found.end == at + 5
-  has_leading_zero = passage.key(at).starts_with("0") or passage.key(at + 2).starts_with("0")
-  is_sure = has_year or (passage.key(at + 1) == "/" and has_leading_zero)
+  is_sure = if found.end == at + 5 {
+    // It isn't the end of a longer number, such as 1.03.04.27.
+    passage.digits(at - 2) is none or passage.digits_after(at - 1, passage.key(at + 1)) is none
+  } else {
+    not may_end_figure(passage, at)
+  }
+
   if is_sure and value is :ambiguous_date(_) { Found { value, end: found.end } } else { none }
 }

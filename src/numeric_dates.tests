@@ -90,6 +90,7 @@ test "a date with two readings is flagged beside any figure" (
     texts = openings.map(opening => "{opening}{date} Fin")
       + ["X {figure}{gap}{date}", "X {date}{gap}{figure}"]
     for text in texts {
+      if text.starts_with("|") and text.has('\n') { continue }  // A table's row can't wrap.
       [readings] = ambiguous_readings(language, text) else panic("not one date in: {text}")
       expect readings.has((first, second)) and readings.has((second, first))
     }
@@ -122,4 +123,9 @@ test "a date with its year is flagged even if it touches the figure before it" (
     [readings] = ambiguous_readings(language, text) else panic("not one date in: {text}")
     expect readings.has((first, second)) and readings.has((second, first))
   }
+}
+
+test "what only looks like a date with no year isn't flagged" {
+  expect english("9:05/10:05, 2027-\n03-04") == "09:05; 10:05; 4 March 2027"
+  expect french("de 9 h 05-10 h") == "09:05; 10:00"
 }
