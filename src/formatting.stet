@@ -86,4 +86,7 @@ pub fn read_footnote(text: Str, first: Char) -> Footnote? {
   }
 }
 
-pub fn is_raised_digit(char: Char) -> Bool { char is '⁰' | '¹' | '²' | '³' | '⁴'..='⁹' }
+pub fn raised_digits(text: Str) -> Str? {
+  (digits, _) = unicode.split_prefix_where(text, char => char is '⁰' | '¹' | '²' | '³' | '⁴'..='⁹')
+  if digits.is_empty() { none } else { digits }
+}

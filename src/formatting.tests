@@ -90,3 +90,4 @@ test "a footnote after any word of any fact only adds its own number" (
 
 expect values_in(:english, "5¹ 100 m², 30† days") == "5; 1; 100; 30 days"
 expect values_in(:english, "x<sup>1</sup> <sup>100</sup>") == "1; 100"
+expect values_in(:english, "$5M¹² (USD), 5 m¹²") == "5,000,000 US dollars; 12; 5; 12"

@@ -79,8 +79,10 @@ fn Tokens.add_footnote(edit self, start: Size, tokens: [Token]) {
 }
 
 // The ² of m² is no footnote.
-fn Tokens.ends_in_length(self) -> Bool {
-  @main.last() is some(last) and "m km cm mm ft pi po".words().has(last.key)
+fn is_area_or_volume(text: Str, before: Token?, raised: Str) -> Bool {
+  raised is "²" | "³"
+    and before is some(unit)
+    and "m km cm mm ft pi po".words().has(text[unit.start..unit.end])
 }
 
 // The tokens of the text from the byte `first` on.
@@ -105,8 +107,8 @@ fn tokens_of(text: Str, first: Size) -> Tokens {
       tokens.add_footnote(start, inside.main + inside.raised)
       start += note.size
       is_after_footnote = true
-    } else if formatting.is_raised_digit(char) and not tokens.ends_in_length() {
-      (digits, _) = unicode.split_prefix_where(rest, formatting.is_raised_digit)
+    } else if formatting.raised_digits(rest) is some(digits)
+        and not is_area_or_volume(text, tokens.main.last(), digits) {
       end = start + digits.size
       tokens.add_footnote(start, [
         Token { kind: :digits, key: key_of(digits), gap: :wide, formatted_start, start, end },
