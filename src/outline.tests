@@ -1,3 +1,5 @@
+import ./reading { agree }
+
 // Each section as "name=paragraph/paragraph", with a space for each line break.
 fn shape(text: Str, language: Language = :english) -> Text {
   split(language, text)
@@ -120,4 +122,22 @@ test "a marked heading restarts the numbering, and a list in an annex is still a
 test "a paragraph knows its line" {
   sections = split(:english, "\n1. A\n\nb\nc\n\nd")
   expect sections[1].paragraphs.map(paragraph => paragraph.first_line) == [2, 4, 7]
+}
+
+test "an amount that moves to the next section is found, whatever that section starts with" {
+  (english, french) = each(
+    (
+      "1. A\n\nPay $5.\n\n1.1 Business days\n\nPay $6.",
+      "1. A\n\n6 $.\n\n1.1 Jours ouvrables\n\n5 $.",
+    ),
+    ("1 (1) Pay $5.\n\n2 (1) Pay $6.", "1 (1) Payez 6 $.\n\n2 (1) Payez 5 $."),
+    ("1.1 Pay $5; or\n1.2 Pay $6.", "1.1 Payez 6 $; ou\n1.2 Payez 5 $."),
+    ("1. Pay $5.\r2. Pay $6.", "1. Payez 6 $.\r2. Payez 5 $."),
+  )
+  expect not agree(english, french)
+}
+
+test "sections that agree are matched, whatever they start with" {
+  expect agree("## 1 Fees\n\n## 2 Hours of service", "## 1 Droits\n\n## 2 Ouverture")
+  expect agree("(1) Pay $5; and\n(2) Pay $6.", "(1) Payez 6 $;\n(2) Payez 5 $.")
 }
