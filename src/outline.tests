@@ -1,3 +1,4 @@
+import ./edition
 import ./reading { agree }
 
 // Each section as "name=paragraph/paragraph", with a space for each line break.
@@ -140,4 +141,58 @@ test "an amount that moves to the next section is found, whatever that section s
 test "sections that agree are matched, whatever they start with" {
   expect agree("## 1 Fees\n\n## 2 Hours of service", "## 1 Droits\n\n## 2 Ouverture")
   expect agree("(1) Pay $5; and\n(2) Pay $6.", "(1) Payez 6 $;\n(2) Payez 5 $.")
+}
+
+type Numbering = stop | bare | nested | marked | named
+
+table Title  | english: Str       | french: Str {
+  fees       | "Fees"             | "Droits"
+  hours      | "Hours of service" | "Heures de service"
+  days       | "Business days"    | "Jours ouvrables"
+  minutes    | "Minutes"          | "Exercice des pouvoirs"
+  money      | "Dollar limits"    | "Points de base"
+  subsection | "(1) The fee"      | "(1) Les droits"
+}
+
+table Ending | english: Str | french: Str {
+  paragraph  | ".\n\n"      | ".\n\n"
+  line       | ".\n"        | ".\n"
+  semicolon  | ";\n"        | " ;\n"
+  conjunct   | "; and\n"    | "; et\n"
+  disjunct   | "; or\n"     | " ; ou\n"
+}
+
+test "every numbered clause is a section, with its own amount" (
+  clauses: List<(Title, Ending)>,
+  numbering: Numbering,
+  language: Language,
+) {
+  // With bare numbers, it takes a 1 and a 2 to show that they number anything.
+  all = [(Title.subsection, Ending.line)] + clauses + [(Title.fees, Ending.line)]
+  var text = "", expected: List<(Text, List<Text>)> = [("", [])]
+  for index, (title, ending) in all {
+    number = if numbering == :nested { "1.{index + 1}" } else { "{index + 1}" }
+    text.add(match numbering {
+      :stop => "{number}. "
+      :bare | :nested => "{number} "
+      :marked => "## {number} "
+      :named => "Article {number} "
+    })
+
+    text.add(match language {
+      :english => "{title.english}: €{index}{ending.english}"
+      :french => "{title.french} : €{index}{ending.french}"
+    })
+
+    expected.push((number, ["€{index}"]))
+  }
+
+  for line_end in ["\n", "\r\n", "\r"] {
+    found = edition.read(language, text.replace("\n", line_end)).map(section => {
+      amounts = section.figures.filter(figure => figure.value.kind() != :number)
+      (section.name, amounts.map(figure => figure.written))
+    })
+
+    expect found == expected
+  }
 }
