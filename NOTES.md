@@ -74,6 +74,9 @@ Sections and the report
   unless a blank line has come since the last item, or the number ends a figure, as in "March 2.".
 - The rest of a figure that a line break cuts, such as the 100 of "5 p. 100", starts no section, unless
   it's the next section's very number with no zero in front.
+- A number with a capitalized unit after it, as in "1.1 Business days", is a heading only if it's the
+  next section's, or has a word such as "Section" in front. Before a month or a scale, it's a figure.
+- A line that ends in "; and" or "; or" is finished, so a section or a "(2)" can start under it.
 - A numbered item is never an annex's title, and nor is a line that starts with a word like "Part-time".
 - A figure that one edition gives twice, and the other once, is a fault.
 - For a missing figure, the other edition's sentence is a guess, and is marked as the closest one.

@@ -1,5 +1,6 @@
 // Recognizes what a line starts with: a number that may be a section's, or a bullet.
 import unicode
+import ./measures
 import ./mentions
 import ./number_words { skip_hyphen }
 import ./numerals
@@ -11,17 +12,34 @@ pub type Style =
   | punctuated  // "3. Fees", "3) Fees" or "3.1 Fees"
   | bare        // "3 Fees"
 
-// The rest of the line is as the file has it.
-pub data Label { number: List<Size>, style: Style, rest: Text } where not number.is_empty()
+pub data Label {
+  number: List<Size>,
+  style: Style,
+  rest: Text,           // The rest of the line, as the file has it.
+  may_be_amount: Bool,  // As "1.1 Business days" may.
+} where not number.is_empty()
+
+// What follows a number that has no full stop or dash.
+type Sequel = title | title_or_unit | sentence
 
 // A title follows a section's number. Anything else goes on with a sentence, as in "1.5 million",
 // "3 March" and "Section 3 of the Act".
-fn is_before_title(passage: Passage, start: Int, end: Int) -> Bool {
-  if end == passage.tokens.size { return true }
-  if passage.is_glued(end) { return false }
-  if passage.is_word(end) and not passage.is_capitalized(end) { return false }
-  if passage.is_any(end, "% , ; + = / |") { return false }
-  not mentions.find_all(passage).any(mention => mention.start == start and mention.end > end)
+fn sequel(passage: Passage, start: Int, end: Int) -> Sequel {
+  if end == passage.tokens.size { return :title }
+  if passage.is_glued(end) { return :sentence }
+  if passage.is_word(end) and not passage.is_capitalized(end) { return :sentence }
+  if passage.is_any(end, "% , ; + = / |") { return :sentence }
+  if passage.key(end) == "(" and passage.digits(end + 1) is not none { return :title }
+
+  if not mentions.find_all(passage).any(mention => mention.start == start and mention.end > end) {
+    return :title
+  }
+
+  is_unit = passage.is_word(end)
+    and measures.read_sign(passage, end) is none
+    and measures.read_suffix(passage, end, has_scale: false) is not none
+  if not is_unit { return :sentence }
+  if passage.is_word(start - 1) { :title } else { :title_or_unit }
 }
 
 pub fn read(passage: Passage) -> Label? {
@@ -50,7 +68,8 @@ pub fn read(passage: Passage) -> Label? {
   has_dash = passage.is_any(end, ": - —")
     and (start > 0 or passage.is_capitalized(end + 1))
     and not passage.is_glued(end + 1)
-  if not has_stop and not has_dash and not is_before_title(passage, start, end) { return none }
+  next: Sequel = if has_stop or has_dash { :title } else { sequel(passage, start, end) }
+  if next == :sentence { return none }
 
   style: Style = if start > 0 {
     :marked
@@ -62,7 +81,12 @@ pub fn read(passage: Passage) -> Label? {
 
   last = passage.tokens[if has_stop or has_dash { end } else { end - 1 }]
   rest = unicode.trim(passage.display.text[last.end..])
-  Label { number, style, rest: passage.display.written_tail(rest) }
+  Label {
+    number,
+    style,
+    rest: passage.display.written_tail(rest),
+    may_be_amount: next == :title_or_unit,
+  }
 }
 
 // The marks that Markdown may put around a line's words. Those that format them aren't even tokens.

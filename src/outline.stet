@@ -46,6 +46,8 @@ fn break_after(language: Language, line: Line) -> Break {
   last = passage.tokens.size - 1
   if line.text.starts_with("#") or passage.is_any(last, ". : ; ? ! |") { return :ended }
 
+  if passage.follows(last + 1, "; and | ; or | ; et | ; ou") { return :ended }
+
   // A wrapped line can leave the "2." of "March 2." at the start of the next one.
   joining = "of on by to at in is than and or section de du le a au et ou est article"
   is_month = language == :english and dates.read(passage, last) is not none
@@ -87,13 +89,14 @@ fn Item.is_continued_by(self, label: Label) -> Bool {
   label.style == :punctuated and label.number == [@number + 1]
 }
 
-// One such line, as in "1 Main Street", isn't a way of numbering.
+// One such line, as in "1 Main Street", isn't a way of numbering. Nor are "1 Year" and "2 Years".
 fn has_bare_numbers(lines: [Line]) -> Bool {
-  [1, 2].all(
-    number => lines.any(
-      line => line.label is some(label) and label.style == :bare and label.number[0] == number
-    )
-  )
+  firsts = lines
+    .filter_map(line => line.label)
+    .filter(label => { label.style == :bare and label.number[0] is 1 | 2 })
+
+  [1, 2].all(number => firsts.any(label => label.number[0] == number))
+    and firsts.any(label => not label.may_be_amount)
 }
 
 // Whether one of the `later` lines could be the next section's heading, and has this number. An
@@ -202,6 +205,9 @@ fn Outline.continues_figure(self, lines: [Line], index: Size) -> Bool {
 fn Outline.role(self, lines: [Line], index: Size, before: Break) -> Role {
   line = lines[index]
   label = line.label else return :prose
+  is_next =
+    labels.is_successor(if @heading is some(heading) { heading.number } else { [] }, label.number)
+  if label.may_be_amount and not is_next { return :prose }
   if line.text.starts_with("#") { return :heading }
   if before == :mid_sentence
       and not @is_right_under_item(lines, index)
@@ -213,8 +219,6 @@ fn Outline.role(self, lines: [Line], index: Size, before: Break) -> Role {
   if line.text.starts_with("0") and @continues_figure(lines, index) { return :prose }
   if @is_item(label, line.indent, before, lines[index + 1..]) { return :item }
 
-  is_next =
-    labels.is_successor(if @heading is some(heading) { heading.number } else { [] }, label.number)
   is_heading = if label.style == :bare {
     @has_bare_numbers and is_next and before != :unsure
   } else if label.style == :punctuated and label.number.size > 1 and label.rest.is_empty() {
@@ -268,7 +272,8 @@ fn stands_apart(line: Line) -> Bool { line.text.starts_with("#") or line.text.st
 pub fn split(language: Language, text: Str) -> List<Section> {
   claim result.all_distinct(section => section.name)
 
-  lines = text.trim_prefix("\u{feff}").lines().map(line => read_line(language, line))
+  unified = text.trim_prefix("\u{feff}").replace("\r\n", "\n").replace("\r", "\n")
+  lines = unified.lines().map(line => read_line(language, line))
   var outline = Outline {
     language,
     sections: [Section { name: "" }],

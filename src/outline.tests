@@ -196,3 +196,8 @@ test "every numbered clause is a section, with its own amount" (
     expect found == expected
   }
 }
+
+test "an amount in capitals is only a heading if it has the next section's number" {
+  expect shape("## 1 A\n\n## 30 Days to Pay\n\n2.5 Hours") == "=; 1=A/## 30 Days to Pay/2.5 Hours"
+  expect shape("1 Year\n\n2 Years") == "=1 Year/2 Years"
+}
