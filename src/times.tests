@@ -1,4 +1,4 @@
-import ./reading { english, french }
+import ./reading { agree, english, french }
 
 test "one time in many forms" {
   expect english(each("5:30 p.m.", "5.30pm", "17:30", "5:30 in the afternoon")) == "17:30"
@@ -52,3 +52,12 @@ test "halves and quarters of an hour" {
 }
 
 expect english("24:01") == "no such time"
+
+test "a time's words aren't dropped" {
+  expect not agree("by 5 p.m.", "avant 17 h moins le quart")
+  expect not agree("by a quarter to five p.m.", "avant 17 h")
+  expect not agree("at noon", "à midi et quart")
+  expect not agree("by 11:00 at night", "avant 11 h")
+  expect not agree("by 12 in the evening", "avant midi")
+  expect agree("at 5:05 p.m.", "à 17 h 5")
+}
