@@ -1,4 +1,5 @@
 import ./reading { agree, english, french }
+import ./spelling
 
 test "one time in many forms" {
   expect english(each("5:30 p.m.", "5.30pm", "17:30", "5:30 in the afternoon")) == "17:30"
@@ -60,4 +61,69 @@ test "a time's words aren't dropped" {
   expect not agree("by 11:00 at night", "avant 11 h")
   expect not agree("by 12 in the evening", "avant midi")
   expect agree("at 5:05 p.m.", "à 17 h 5")
+}
+
+// The ways to say a time in English. It's in minutes after midnight.
+fn english_sayings(time: Int) -> List<Text> {
+  (hour, minute) = (time / 60, time % 60)
+  twelve = (hour + 11) % 12 + 1
+  half = if hour < 12 { "a.m." } else { "p.m." }
+  var sayings = List<Text>()
+  if minute >= 10 {
+    sayings.push("{spelling.english(twelve)} {spelling.english(minute)} {half}")
+  }
+
+  if hour >= 18 or hour <= 3 { sayings.push("{twelve}:{minute.zero_pad(2)} at night") }
+  if minute is 1..=30 {
+    sayings.push("{spelling.english(minute)} past {english_hour(hour)}")
+  }
+
+  if minute == 15 { sayings.push("a quarter past {english_hour(hour)}") }
+  if minute == 30 { sayings.push("half past {english_hour(hour)}") }
+  if minute == 45 { sayings.push("quarter to {english_hour(hour + 1)}") }
+  sayings
+}
+
+fn english_hour(hour: Int) -> Text {
+  match hour % 24 {
+    0 => "midnight"
+    12 => "noon"
+    else => "{spelling.english(hour % 12)} {if hour < 12 { "a.m." } else { "p.m." }}"
+  }
+}
+
+fn french_sayings(time: Int) -> List<Text> {
+  (hour, minute) = (time / 60, time % 60)
+  var sayings: List<Text> = ["{hour} h {minute}"]
+  if minute >= 2 {
+    sayings.push("{french_hour(hour)} {spelling.french(minute)}")
+  }
+
+  if minute is 35..=58 {
+    sayings.push("{french_hour(hour + 1)} moins {spelling.french(60 - minute)}")
+  }
+
+  if minute == 15 { sayings.push("{french_hour(hour)} et quart") }
+  if minute == 45 {
+    sayings.push("{french_hour(hour)} trois quarts")
+    sayings.push("{french_hour(hour + 1)} moins le quart")
+  }
+
+  sayings
+}
+
+fn french_hour(hour: Int) -> Text {
+  match hour % 24 {
+    0 => "minuit"
+    12 => "midi"
+    else => "{spelling.french(hour)} heures"
+  }
+}
+
+test "every minute of the day is read from each way to say it" {
+  for time in 0..24 * 60 {
+    expected = "{(time / 60).zero_pad(2)}:{(time % 60).zero_pad(2)}"
+    for saying in english_sayings(time) { expect english("at {saying}.") == expected }
+    for saying in french_sayings(time) { expect french("à {saying}.") == expected }
+  }
 }
