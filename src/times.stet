@@ -1,26 +1,37 @@
 // Reads times of day, such as "5:30 p.m." and "17 h 30".
+import ./amounts
 import ./number_words
 import ./numerals { small }
 import ./passage { Found, Passage }
 import ./values { Value }
+import ./zones
 
-type Half = morning | afternoon
+type Half = morning | afternoon | night
 
 // An hour that may have more after it. A bare 9 is only a time in a range such as "9 to 11 a.m.".
-data Clock { hour: Size, minute: Size = 0, second: Size = 0, half: Half? = none, is_bare: Bool }
+data Clock {
+  hour: Size,
+  minute: Int = 0,  // It's -15 for a quarter to the hour.
+  second: Size = 0,
+  half: Half? = none,
+  is_bare: Bool,
+}
+
+fn Clock.hour_of_day(self) -> Size {
+  match @half {
+    some(:morning) => @hour % 12
+    some(:afternoon) => @hour % 12 + 12
+    some(:night) => if 4 <= @hour <= 11 { @hour + 12 } else if @hour == 12 { 0 } else { @hour }
+    none => @hour
+  }
+}
 
 // Midnight is 00:00 whether it's written as 0 h or as 24 h, since "midnight" can mean either.
 fn Clock.value(self) -> Value {
   if @minute > 59 or @second > 59 or @hour > 24 { return :impossible_time }
   if @hour == 24 and @minute + @second > 0 { return :impossible_time }
   if @half == :morning and @hour > 12 { return :impossible_time }
-  hour = match @half {
-    some(:morning) => @hour % 12
-    some(:afternoon) => @hour % 12 + 12
-    none => @hour % 24
-  }
-
-  :time(hour * 3600 + @minute * 60 + @second)
+  :time((@hour_of_day() * 3600 + @minute * 60 + @second).floor_mod(24 * 3600))
 }
 
 fn read_count(passage: Passage, at: Int) -> Found<Size>? {
@@ -29,15 +40,27 @@ fn read_count(passage: Passage, at: Int) -> Found<Size>? {
   if count.value.is_ordinal { none } else { Found { value: count.value.number, end: count.end } }
 }
 
-fn read_half(passage: Passage, at: Int) -> Found<Half>? {
-  mornings = passage.pick("a . m . | a . m | am | in the morning | midnight", "du matin")
-  afternoons = passage.pick(
-    "p . m . | p . m | pm | in the afternoon | in the evening | noon",
-    "de l ' apres - midi | du soir",
-  )
+fn half_names(passage: Passage, half: Half) -> Str {
+  match half {
+    :morning => passage.pick("a . m . | a . m | am | in the morning", "du matin")
+    :afternoon => passage.pick("p . m . | p . m | pm | in the afternoon", "de l ' apres - midi")
+    :night => passage.pick("in the evening | at night", "du soir | de la nuit")
+  }
+}
 
-  if passage.after(at, mornings) is some(end) { return Found { value: :morning, end } }
-  Found { value: :afternoon, end: try passage.after(at, afternoons) }
+// "Noon" and "midnight" only say which twelve it is.
+fn read_half(passage: Passage, hour: Size, at: Int) -> Found<Half>? {
+  if hour == 12 and passage.is_any(at, passage.pick("noon midnight", "")) {
+    return Found { value: if passage.key(at) == "noon" { :afternoon } else { :night }, end: at + 1 }
+  }
+
+  if hour > 12 and passage.key(at) == "at" { return none }  // "A limit of 45 at night"
+  for half in Half.all {
+    end = passage.after(at, half_names(passage, half)) else continue
+    return Found { value: half, end }
+  }
+
+  none
 }
 
 fn two_digits_after(passage: Passage, at: Int, mark: Str) -> Size? {
@@ -45,18 +68,38 @@ fn two_digits_after(passage: Passage, at: Int, mark: Str) -> Size? {
   small(passage, at + 1, 2, 2)
 }
 
+// Whether the number at `at` counts nothing that follows it, as the 5 of "17 h 5 jours après" does.
+fn counts_nothing(passage: Passage, at: Int, end: Int) -> Bool {
+  amounts.read(passage, at)?.end == end
+    and (not passage.is_word(end)
+      or passage.is_any(end, "a au de du en et le ou pour")
+      or zones.read(passage, end) is not none)
+}
+
 // The minutes after "17 h" or "midi".
-fn read_french_minutes(passage: Passage, at: Int) -> Found<Size>? {
-  if passage.after(at, "et demie | et demi") is some(end) { return Found { value: 30, end } }
-  if passage.after(at, "et quart") is some(end) { return Found { value: 15, end } }
-  if passage.is_word(at) {
-    if passage.is_any(at, "un une") { return none }
-  } else if passage.key(at).size != 2 or not (passage.is_glued(at) or passage.is_spaced(at)) {
+fn read_french_minutes(passage: Passage, at: Int) -> Found<Int>? {
+  for (phrases, value) in [
+    ("et demie | et demi", 30),
+    ("et quart | et un quart | un quart", 15),
+    ("et trois quarts | trois quarts", 45),
+    ("moins le quart | moins un quart | moins quart", -15),
+  ] {
+    if passage.after(at, phrases) is some(end) { return Found { value, end } }
+  }
+
+  is_before = passage.key(at) == "moins"
+  start = passage.skip(at, "moins")
+  if passage.is_any(start, "un une") { return none }
+  if not (passage.is_word(start) or passage.is_glued(start) or passage.is_spaced(start)) {
     return none
   }
 
-  minutes = try read_count(passage, at)
-  Found { ..minutes, end: passage.skip(minutes.end, "min minutes") }
+  minutes = try read_count(passage, start)
+  end = passage.skip(minutes.end, "min minutes")
+  is_usual = not is_before and (passage.is_word(start) or passage.key(start).size == 2)
+  if not is_usual and not counts_nothing(passage, start, end) { return none }
+  if is_before and minutes.value > 30 { return none }
+  Found { value: if is_before { -minutes.value } else { minutes.value }, end }
 }
 
 fn read_named(passage: Passage, at: Int) -> Found<Clock>? {
@@ -69,14 +112,28 @@ fn read_named(passage: Passage, at: Int) -> Found<Clock>? {
     return none
   }
 
-  minutes = passage.after(at + 1, "et demi").map(end => Found { value: 30, end })
-  Found {
-    value: Clock { hour, minute: minutes?.value else 0, is_bare: false },
-    end: minutes?.end else (at + 1),
+  clock = Clock { hour, is_bare: false }
+  if passage.language == :french
+      and read_french_minutes(passage, at + 1) is some(minutes)
+      and (read_count(passage, at + 1) is none
+        or passage.key(at + 2) == "quarts"
+        or counts_nothing(passage, at + 1, minutes.end)) {
+    return Found { value: Clock { ..clock, minute: minutes.value }, end: minutes.end }
   }
+
+  Found { value: clock, end: at + 1 }
 }
 
-// What follows the hour: ":30", ".30" before "p.m.", "o'clock" or "h 30".
+// ".30" or "thirty", which are only minutes before words such as "p.m.".
+fn read_unmarked_minutes(passage: Passage, at: Int) -> Found<Size>? {
+  if two_digits_after(passage, at, ".") is some(value) { return Found { value, end: at + 2 } }
+  start = number_words.skip_hyphen(passage, at)
+  if not (passage.is_word(at - 1) and passage.is_word(start)) { return none }
+  minutes = try read_count(passage, start)
+  if minutes.value >= 10 { minutes } else { none }
+}
+
+// What follows the hour: ":30", ".30", "thirty", "o'clock" or "h 30".
 fn read_marks(passage: Passage, hour: Found<Size>) -> Found<Clock>? {
   at = hour.end
   clock = Clock { hour: hour.value, is_bare: false }
@@ -86,8 +143,9 @@ fn read_marks(passage: Passage, hour: Found<Size>) -> Found<Clock>? {
     return Found { value: Clock { ..clock, minute, second }, end: at + 4 }
   }
 
-  if two_digits_after(passage, at, ".") is some(minute) and read_half(passage, at + 2) is not none {
-    return Found { value: Clock { ..clock, minute }, end: at + 2 }
+  if read_unmarked_minutes(passage, at) is some(minutes)
+      and read_half(passage, hour.value, minutes.end) is not none {
+    return Found { value: Clock { ..clock, minute: minutes.value }, end: minutes.end }
   }
 
   if passage.after(at, "o ' clock") is some(end) { return Found { value: clock, end } }
@@ -96,25 +154,40 @@ fn read_marks(passage: Passage, hour: Found<Size>) -> Found<Clock>? {
   Found { value: Clock { ..clock, minute: minutes.value }, end: minutes.end }
 }
 
-// "Half past five" or "quarter past five".
-fn read_past(passage: Passage, at: Int) -> Found<Clock>? {
-  hour_at = try passage.after(at, "half past | half - past | quarter past | a quarter past")
-  hour = try read_count(passage, hour_at)
-  minute = if passage.key(at) == "half" { 30 } else { 15 }
-  Found { value: Clock { hour: hour.value, minute, is_bare: false }, end: hour.end }
-}
-
 fn read_numbered(passage: Passage, at: Int) -> Found<Clock>? {
   hour = try read_count(passage, at)
-  read_marks(passage, hour)
+  clock = read_marks(passage, hour)
     else Found { value: Clock { hour: hour.value, is_bare: true }, end: hour.end }
+  half = read_half(passage, hour.value, clock.end) else return clock
+  Found { value: Clock { ..clock.value, half: half.value, is_bare: false }, end: half.end }
+}
+
+// The "half past" or "quarter to" before an English hour.
+fn read_offset(passage: Passage, at: Int) -> Found<Int>? {
+  for (phrases, value) in [
+    ("half past | half - past", 30),
+    ("quarter past | a quarter past", 15),
+    ("quarter to | a quarter to", -15),
+  ] {
+    if passage.after(at, phrases) is some(end) { return Found { value, end } }
+  }
+
+  minutes = try read_count(passage, at)
+  Found { value: minutes.value, end: try passage.after(minutes.end, "past | minutes past") }
 }
 
 fn read_clock(passage: Passage, at: Int) -> Found<Clock>? {
-  if read_named(passage, at) is some(named) { return named }
-  clock = try (read_past(passage, at) else read_numbered(passage, at))
-  half = read_half(passage, clock.end) else return clock
-  Found { value: Clock { ..clock.value, half: half.value, is_bare: false }, end: half.end }
+  offset = read_offset(passage, at)
+  hour_at = offset?.end else at
+  clock = try (read_named(passage, hour_at) else read_numbered(passage, hour_at))
+  minute = offset?.value else return clock
+
+  // "A quarter to five people" is no time.
+  if clock.value.is_bare and minute is not 15 | 30 { return none }
+  Found {
+    ..clock,
+    value: Clock { ..clock.value, minute: clock.value.minute + minute, is_bare: false },
+  }
 }
 
 // French writes periods as it writes times: "à 17 heures", but "dans les 24 heures". `first` and
@@ -151,10 +224,12 @@ fn is_period(passage: Passage, at: Int, first: Found<Clock>, last: Found<Clock>)
 
 // In "9 to 11 a.m." both times are in the morning, but in "9 to 5 p.m." the first isn't after noon.
 fn with_shared_half(first: Clock, last: Clock) -> Clock {
-  half = last.half else return first
-  if first.half is not none or not 1 <= first.hour <= 12 { return first }
+  if last.half is none or first.half is not none or not 1 <= first.hour <= 12 { return first }
   is_earlier = (first.hour % 12, first.minute) <= (last.hour % 12, last.minute)
-  Clock { ..first, half: if is_earlier == (half == :morning) { :morning } else { :afternoon } }
+  Clock {
+    ..first,
+    half: if is_earlier == (last.hour_of_day() < 12) { :morning } else { :afternoon },
+  }
 }
 
 fn read_range_end(passage: Passage, at: Int, first: Found<Clock>) -> Found<Clock>? {

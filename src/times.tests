@@ -127,3 +127,11 @@ test "every minute of the day is read from each way to say it" {
     for saying in french_sayings(time) { expect french("à {saying}.") == expected }
   }
 }
+
+test "a count after an hour isn't its minutes" {
+  expect french("à 17 h 5 jours après, à 17 h 5 personnes") == "17:00; 5 days; 17:00; 5"
+  expect french("à midi 20 personnes, à minuit moins 2 jours") == "12:00; 20; 00:00; 2 days"
+  expect english("a quarter to five people, 45 at night") == "5; 45"
+}
+
+expect english("from 9 to 12 midnight, from 10 to 2 at night") == "21:00; 00:00; 22:00; 02:00"
