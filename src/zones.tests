@@ -1,4 +1,4 @@
-import ./reading { english, french }
+import ./reading { agree, english, french }
 
 test "a zone after a time is a figure of its own" {
   expect english(each("5 p.m. ET", "5 p.m., Eastern time", "5 p.m. (Eastern)"))
@@ -28,4 +28,9 @@ test "every zone is its own value, by its letters and by its words" {
 
   for zone in [name, letters] { expect english("5 p.m. {zone}") == "17:00; {name}" }
   for zone in [french_name, french_letters] { expect french("17 h ({zone})") == "17:00; {name}" }
+}
+
+test "a wrong zone is found, though the date comes between it and the time" {
+  expect not agree("5 p.m. on March 3, Eastern Time", "17 h le 3 mars, heure du Pacifique")
+  expect not agree("5 p.m. Eastern on Friday", "17 h vendredi")
 }
