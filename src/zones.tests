@@ -1,4 +1,5 @@
-import ./reading { agree, english, french }
+import ./passage { Language }
+import ./reading { agree, english, french, values_in }
 
 test "a zone after a time is a figure of its own" {
   expect english(each("5 p.m. ET", "5 p.m., Eastern time", "5 p.m. (Eastern)"))
@@ -33,4 +34,19 @@ test "every zone is its own value, by its letters and by its words" {
 test "a wrong zone is found, though the date comes between it and the time" {
   expect not agree("5 p.m. on March 3, Eastern Time", "17 h le 3 mars, heure du Pacifique")
   expect not agree("5 p.m. Eastern on Friday", "17 h vendredi")
+}
+
+test "a deadline has the same figures wherever its zone is" {
+  (language, parts, zones) = each(
+    (Language.english, ["5 p.m.", "on Friday,", "March 5, 2027"], ["ET", "(Eastern)", "Eastern"]),
+    (Language.french, ["17 h", "le vendredi", "5 mars 2027"], ["HE", "(HE)", "heure de l’Est"]),
+  )
+
+  for zone in zones {
+    for place in 1..=parts.size {
+      text = "{parts[..place].join(" ")} {zone} {parts[place..].join(" ")}"
+      expect values_in(language, text).split_text("; ").list().sorted()
+        == ["17:00", "5 March 2027", "Eastern Time", "Friday"]
+    }
+  }
 }
