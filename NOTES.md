@@ -45,6 +45,7 @@ Dates, times and periods
 - A date or time that can't exist, such as April 31, is flagged even if both editions give it. With
   no four-digit year, 31/04 and "March 32" are only numbers.
 - A date with a year differs from one without. A weekday and a time zone are figures of their own.
+  A zone is only read after a time, or after the weekday and date that come next.
 - Midnight, 0 h and 24 h agree. An English time with no a.m. or p.m. is on the 24-hour clock.
 - French hours are a time or a period by the words around them: "à 17 heures", but "dans les 17 heures".
   A wrong guess, as in "la limite passe à 20 heures", raises a false alarm.

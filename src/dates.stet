@@ -62,7 +62,7 @@ pub fn read_month(passage: Passage, at: Int) -> Found<Month>? {
 fn starts_amount(passage: Passage, at: Int, end: Int) -> Bool {
   amount = amounts.read(passage, at) else return false
   has_year = passage.key(end) == "," and amounts.year(passage, end + 1) is not none
-  is_singular = passage.is_any(amount.end - 1, "day week month year")
+  is_singular = passage.is_any(amount.end - 1, "day week month year heure jour")
   amount.end > end and not has_year and not is_singular
 }
 

@@ -54,12 +54,20 @@ fn covering(found: Found<List<Value>>, start: Int) -> List<Mention> {
   found.value.map(value => Mention { reading: :other(value), start, end: found.end })
 }
 
-// A zone is only looked for after a time, since AT and PT could be anything elsewhere.
 fn read_times(passage: Passage, at: Int) -> List<Mention>? {
-  found = try times.read(passage, at)
-  start = passage.skip(found.end, ", (")
-  zone = zones.read(passage, start) else return covering(found, at)
-  covering(found, at) + [Mention { reading: :other(:zone(zone.value)), start, end: zone.end }]
+  covering(try times.read(passage, at), at)
+}
+
+// A zone is only looked for after a time, or after the weekday and date that follow one, since AT
+// and PT could be anything elsewhere.
+fn read_zone(passage: Passage, before: [Mention]) -> Mention? {
+  time = try before.last_items(3)
+    .last_where(mention => { mention.value().kind() is not :date | :weekday })
+
+  if time.value().kind() != :time { return none }
+  start = passage.skip(passage.skip(before[before.size - 1].end, ","), "(")
+  zone = try zones.read(passage, start)
+  Mention { reading: :other(:zone(zone.value)), start, end: zone.end }
 }
 
 fn read_phone(passage: Passage, at: Int) -> List<Mention>? {
@@ -120,14 +128,16 @@ fn find_around(passage: Passage, settled: Map<Int, Mention>) -> List<Mention> {
   var mentions = List<Mention>(), at = 0
   while at < passage.tokens.size {
     if settled.get(at) is some(mention) {
-      at = mention.end
       mentions.push(mention)
-    } else if read(passage, at) is some(found) and found.last() is some(last) {
-      at = last.end
+    } else if read(passage, at) is some(found) {
       mentions.extend(found)
     } else {
       at += 1
+      continue
     }
+
+    if read_zone(passage, mentions) is some(zone) { mentions.push(zone) }
+    at = mentions[mentions.size - 1].end
   }
 
   mentions

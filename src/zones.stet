@@ -1,4 +1,5 @@
 // Reads Canada's time zones, since a deadline at 5 p.m. Eastern isn't one at 5 p.m. Pacific.
+import ./dates
 import ./passage { Found, Passage }
 
 // Each has its words in English and French, and its letters in abbreviations such as EST and HNE.
@@ -27,7 +28,13 @@ fn Zone.after_english(self, passage: Passage, at: Int) -> Int? {
   match @season {
     :standard => passage.after(at + 1, "standard time")
     :daylight => passage.after(at + 1, "daylight time | daylight saving time")
-    :either => if passage.is_word(at + 1) { passage.after(at + 1, "time") } else { at + 1 }
+    :either => {
+      is_alone = not passage.is_word(at + 1)
+        or passage.is_any(at + 1, "and at by daily each every for from in on or to until")
+        or dates.weekday(passage, at + 1) is not none
+        or dates.read_month(passage, at + 1) is not none
+      if is_alone { at + 1 } else { passage.after(at + 1, "time") }
+    }
   }
 }
 

@@ -50,3 +50,5 @@ test "a deadline has the same figures wherever its zone is" {
     }
   }
 }
+
+expect english("On July 1, PST rises") == "1 July"
