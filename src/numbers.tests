@@ -1,5 +1,5 @@
 import ./passage { Language }
-import ./reading { english, french }
+import ./reading { agree, english, french }
 import ./spelling
 
 // The value of the number at `at`, and then any tokens that it left.
@@ -72,4 +72,11 @@ test "only a comma keeps two spelled numbers apart" {
 test "the largest scales" {
   expect english("2 trillion; 2 quadrillion") == "2,000,000,000,000; 2,000,000,000,000,000"
   expect french("2 billiards; 2 trillions") == "2,000,000,000,000,000; 2,000,000,000,000,000,000"
+}
+
+test "a fraction in words isn't dropped" {
+  expect not agree("within two years", "dans les deux ans et quart")
+  expect not agree("a majority of two thirds", "une majorité de deux cinquièmes")
+  expect agree("five and a quarter percent", "5,25 %")
+  expect agree("a three-quarters majority", "une majorité des trois quarts")
 }
