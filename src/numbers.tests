@@ -80,3 +80,33 @@ test "a fraction in words isn't dropped" {
   expect agree("five and a quarter percent", "5,25 %")
   expect agree("a three-quarters majority", "une majorité des trois quarts")
 }
+
+test "a number and a fraction in words are their sum" (whole: Triple) {
+  // Past that, words can have two meanings, as "vingt et un quart" does.
+  (in_english, in_french) = if whole < 20 {
+    (spelling.english(whole), spelling.french(whole))
+  } else {
+    ("{whole}", "{whole}")
+  }
+
+  for (above, below, english_words, french_words) in [
+    (1, 2, "a half", "demi"),
+    (1, 3, "one third", "un tiers"),
+    (1, 4, "a quarter", "quart"),
+    (1, 4, "one-quarter", "un quart"),
+    (2, 3, "two thirds", "deux tiers"),
+    (3, 4, "three-quarters", "trois quarts"),
+    (2, 5, "two-fifths", "deux cinquièmes"),
+    (7, 10, "seven tenths", "sept dixièmes"),
+  ] {
+    sum = rational.fraction(whole * below + above, below).text()
+    expect english("{in_english} and {english_words} percent") == "{sum} percent"
+    expect english("{in_english} days and {english_words}.") == "{sum} days"
+    expect french("{in_french} et {french_words} pour cent") == "{sum} percent"
+    expect french("{in_french} jours et {french_words}.") == "{sum} days"
+    if above > 1 {
+      expect english("{english_words}.") == rational.fraction(above, below).text()
+      expect french("{french_words}.") == rational.fraction(above, below).text()
+    }
+  }
+}
