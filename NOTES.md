@@ -25,6 +25,8 @@ Numbers and money
   for "first", "premier", "both", the "one" of "no one", and "a month" in a rate.
 - An ordinal agrees with its number, and "thirty (30)" is one figure.
 - Spelled numbers are read as far as they go, so "five hundred and two weeks" is 502 weeks.
+- "Two thirds" and "trois quarts" are fractions, but "three quarters" needs a hyphen or an "of", since it may
+  be periods. "Un quart", "un tiers" and "one third" need one too, unless they're added to a number.
 - Dollars are Canadian unless they're marked as US. Euros and pounds are the only other currencies.
 - Percent and percentage points differ. A fraction doesn't agree with a percentage.
 - A clause's number in a sentence is read as a number, so "section 4.10" agrees with "article 4.1".

@@ -140,8 +140,8 @@ fn with_remainder(passage: Passage, take found: Found<Amount>) -> Found<Amount> 
   measure = found.value.measure else return found
   if not found.value.has_suffix { return found }
 
-  (part, end) = if numbers.after_and_a_half(passage, found.end) is some(after_half) {
-    (rational.fraction(1, 2), after_half)
+  (part, end) = if numbers.read_added_fraction(passage, found.end) is some(fraction) {
+    (fraction.value, fraction.end)
   } else if measure == :hours and bare_minutes(passage, found.end) is some(minutes) {
     (rational.fraction(minutes, 60), passage.skip(found.end + 1, "min minutes"))
   } else {

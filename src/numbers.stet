@@ -1,4 +1,5 @@
 // Reads a whole written number, in digits or words, with its fraction and its scale words.
+import ./measures
 import ./number_words { skip_hyphen }
 import ./numerals
 import ./ordinals
@@ -50,27 +51,67 @@ fn read_scale_letter(passage: Passage, start: Int, at: Int) -> Found<Rational>? 
   }
 }
 
-// The end of "and a half", if that's at `at`.
-pub fn after_and_a_half(passage: Passage, at: Int) -> Int? {
-  passage.after(at, "and a half | - and - a - half | and one - half | et demi | et demie")
-}
-
-// The number of parts that a word such as "thirds" or "quart" cuts a whole into.
-fn denominator(passage: Passage, at: Int, numerator: Size) -> Size? {
+// The number of parts that a word such as "thirds" or "quart" could cut a whole into.
+fn parts(passage: Passage, at: Int) -> Size? {
   if passage.is_any(at, passage.pick("half", "demi demie moitie")) { return 2 }
   if passage.is_any(at, passage.pick("", "tiers")) { return 3 }
+  if passage.after(at, "quart de travail | quarts de travail") is not none { return none }
 
-  // Without one of these signs, "un cinquième rapport" is a fifth report.
+  singular = passage.key(at).trim_suffix("s")
+  if singular == passage.pick("quarter", "quart") { return 4 }
+  count = try number_words.ordinal(passage.language, singular)
+  if count >= 3 { count } else { none }
+}
+
+fn denominator(passage: Passage, at: Int, numerator: Size) -> Size? {
+  count = try parts(passage, at)
   word = passage.key(at)
-  is_part = (passage.key(at - 1) == "-" and (numerator == 1 or word.ends_with("s")))
-    or (passage.is_any(at + 1, "of de du des d") and (numerator == 1 or word.ends_with("s")))
-  if not is_part or passage.after(at, "quart de travail | quarts de travail") is not none {
-    return none
+  if count == 2 or word == "tiers" { return count }
+
+  // With no other sign, "un cinquième rapport" is a fifth report, and "three quarters" are periods.
+  has_sign = passage.key(at - 1) == "-" or passage.is_any(at + 1, "of de du des d")
+  is_part = if word.ends_with("s") {
+    has_sign or (1 < numerator < count and word != "quarters")
+  } else {
+    has_sign and numerator == 1
   }
 
-  if word.trim_suffix("s") == passage.pick("quarter", "quart") { return 4 }
-  parts = try number_words.ordinal(passage.language, word.trim_suffix("s"))
-  if parts >= 3 { parts } else { none }
+  if is_part { count } else { none }
+}
+
+// The "and a half" or "et trois quarts" that adds to a number.
+pub fn read_added_fraction(passage: Passage, at: Int) -> Found<Rational>? {
+  for (phrases, below) in [
+    ("and a half | - and - a - half | and one - half | et demi | et demie", 2),
+    ("et quart", 4),
+  ] {
+    end = passage.after(at, phrases) else continue
+    return Found { value: rational.fraction(1, below), end }
+  }
+
+  if passage.key(at) != passage.pick("and", "et") { return none }
+  (above, part_at) = if passage.key(at + 1) == passage.pick("a", "un") {
+    (1, at + 2)
+  } else {
+    count = try number_words.read(passage, at + 1)
+    if count.value.is_ordinal { return none }
+    (count.value.number, skip_hyphen(passage, count.end))
+  }
+
+  below = try parts(passage, part_at)
+  end = part_at + 1
+
+  // "And a third party" and "and two thirds of them" start something new.
+  is_last = not passage.is_word(end)
+    or read_scale_word(passage, end) is not none
+    or measures.read_suffix(passage, end, has_scale: false) is not none
+    or ((above > 1 or below == 4) and not passage.is_any(end, "of de du des d"))
+  is_plural = passage.key(part_at).ends_with("s")
+  if is_last and above < below and (above == 1 or is_plural) {
+    Found { value: rational.fraction(above, below), end }
+  } else {
+    none
+  }
 }
 
 // A fraction in words. It takes the words that link it to a unit, as in "half an hour".
@@ -164,17 +205,21 @@ fn add_smaller_parts(passage: Passage, head: Found<Number>, may_have_and: Bool) 
   total
 }
 
-fn with_half(passage: Passage, take number: Found<Rational>, unit: Rational) -> Found<Rational> {
-  end = after_and_a_half(passage, number.end) else return number
-  Found { value: number.value.plus(unit.times(rational.fraction(1, 2))), end }
+fn with_fraction(
+  passage: Passage,
+  take number: Found<Rational>,
+  unit: Rational,
+) -> Found<Rational> {
+  fraction = read_added_fraction(passage, number.end) else return number
+  Found { value: number.value.plus(unit.times(fraction.value)), end: fraction.end }
 }
 
 fn with_scale(passage: Passage, start: Int, head: Found<Rational>) -> Found<Number> {
-  count = with_half(passage, head, rational.whole(1))
+  count = with_fraction(passage, head, rational.whole(1))
   scale = (read_scale(passage, count.end) else read_scale_letter(passage, start, count.end))
     else return plain(count.value, count.end)
   scaled = Found { value: count.value.times(scale.value), end: scale.end }
-  total = with_half(passage, scaled, scale.value)
+  total = with_fraction(passage, scaled, scale.value)
   Found { value: Number { value: total.value, scale: scale.value }, end: total.end }
 }
 

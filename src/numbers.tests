@@ -110,3 +110,9 @@ test "a number and a fraction in words are their sum" (whole: Triple) {
     }
   }
 }
+
+test "a fraction of something else isn't added" {
+  expect english("10 days and two thirds of the fee") == "10 days; 2/3"
+  expect english("5 and a third party, for three quarters") == "5; 3?; 3"
+  expect french("3 ans et un tiers peut") == "3 years; 1?"
+}
