@@ -116,3 +116,11 @@ test "a fraction of something else isn't added" {
   expect english("5 and a third party, for three quarters") == "5; 3?; 3"
   expect french("3 ans et un tiers peut") == "3 years; 1?"
 }
+
+test "a scale isn't dropped, or made up" {
+  expect not agree("Costs (in thousands of dollars): 500", "Coûts (en millions de dollars) : 500")
+  expect not agree(each("$5 millions", "$5T", "$US5M"), each("5 $", "5 $ US"))
+  expect not agree("the two thousandth claim", "la deuxième demande")
+  expect agree("$1.5 million", each("1 million 500 000 $", "1,5 M CAD"))
+  expect agree("a $5 B.C. fee within 200 miles", "un droit de 5 $ à 200 milles")
+}
