@@ -124,3 +124,47 @@ test "a scale isn't dropped, or made up" {
   expect agree("$1.5 million", each("1 million 500 000 $", "1,5 M CAD"))
   expect agree("a $5 B.C. fee within 200 miles", "un droit de 5 $ à 200 milles")
 }
+
+table Scale | english: Str | french: Str | letter: Str | french_letter: Str | exponent: Size {
+  thousand  | "thousand"   | "millier"   | "K"         | "k"                | 3
+  million   | "million"    | "million"   | "M"         | "M"                | 6
+  billion   | "billion"    | "milliard"  | "B"         | "G"                | 9
+  trillion  | "trillion"   | "billion"   | "T"         | "T"                | 12
+}
+
+test "a scale multiplies its number, however it's written" (count: Triple, rest: Triple) {
+  for scale in Scale.all {
+    size = (count * 10.pow(scale.exponent)).with_commas()
+    for word in [" {scale.english}", " {scale.english}s", "{scale.letter}"] {
+      for sign in ["$", "CAD ", "$CA"] { expect english("{sign}{count}{word}") == "{size} dollars" }
+      if count > 0 { expect english("$-{count}{word}") == "-{size} dollars" }
+    }
+
+    letter = scale.french_letter
+    for word in ["{scale.french}s de dollars", "{letter}$", "{letter} CAD"] {
+      expect french("{count} {word}") == "{size} dollars"
+    }
+  }
+
+  if rest == 0 { return }
+  sum = (count * 1_000_000 + rest * 1000).with_commas()
+  for thousands in ["000", "mille"] { expect french("{count} millions {rest} {thousands}") == sum }
+  expect english("{count} million {rest} thousand") == sum
+}
+
+test "a scale with no number agrees with just the same scale" {
+  (left, right) = (each(Scale.all), each(Scale.all))
+  for (in_english, in_french) in [
+    ("(in {left.english}s of dollars)", "(en {right.french}s de dollars)"),
+    ("($ {left.english}s)", "({right.french_letter}$)"),
+    ("several {left.english} people", "plusieurs {right.french}s de gens"),
+  ] {
+    expect agree(in_english, in_french) == (left == right)
+    expect not agree(in_english, "1 {right.french}")
+  }
+}
+
+test "a scale's ordinal is its number" {
+  expect english("the two thousandth, the millionth") == "2,000; 1,000,000"
+  expect french("le deux millième, la millionième") == "2,000; 1,000,000"
+}
