@@ -20,7 +20,10 @@
 Numbers and money
 - "1,500" is 1500 in English and 1.5 in French. "1.5", "1,5" and "1 500" mean the same in both.
 - One space or line break joins groups of three digits. Two spaces or a tab don't.
-- A French billion is 10¹² and a French trillion 10¹⁸. K, M, G, B and Md are scales only beside $, € or £.
+- A French billion is 10¹² and a French trillion 10¹⁸. K, M, G, B, Md and T (10¹²) are scales only beside
+  a currency's sign or code.
+- A scale with no number, as in "in thousands of dollars", "(M$)" or "several million", is a figure of its
+  own. It doesn't multiply the amounts under it.
 - "Un" is never reported by itself, but it confirms an English 1 anywhere in its section. The same goes
   for "first", "premier", "both", the "one" of "no one", and "a month" in a rate.
 - An ordinal agrees with its number, and "thirty (30)" is one figure.

@@ -2,6 +2,7 @@
 import ./amounts { Amount }
 import ./calendar { Date }
 import ./dates
+import ./numbers
 import ./numerals
 import ./numeric_dates
 import ./passage { Found, Passage }
@@ -37,6 +38,11 @@ fn read_name_digits(passage: Passage, at: Int) -> List<Mention>? {
   if not numerals.is_in_name(passage, at) or passage.key(at + 1) is "." | "," | "%" { return none }
   number = try rational.from_digits(passage.key(at))
   [Mention { reading: :other(:amount(number, :plain)), start: at, end: at + 1 }]
+}
+
+fn read_lone_scale(passage: Passage, at: Int) -> List<Mention>? {
+  scale = try numbers.read_lone_scale(passage, at)
+  [Mention { reading: :other(:amount(scale, :scale)), start: at, end: at + 1 }]
 }
 
 fn read_amount(passage: Passage, at: Int) -> List<Mention>? {
@@ -106,6 +112,7 @@ fn read(passage: Passage, at: Int) -> List<Mention>? {
     else read_phone(passage, at)
     else read_weekday(passage, at)
     else read_name_digits(passage, at)
+    else read_lone_scale(passage, at)
     else read_amount(passage, at)
 }
 

@@ -20,6 +20,7 @@ pub fn read_scale_word(passage: Passage, at: Int) -> Found<Rational>? {
     :french => passage.key(at).trim_suffix("s")
   }
 
+  if passage.key(at) == "milles" { return none }  // Those are miles.
   if word is "dozen" | "douzaine" { return Found { value: rational.whole(12), end: at + 1 } }
   exponent = try number_words.scale_exponent(passage.language, word)
   Found { value: rational.power_of_ten(exponent), end: at + 1 }
@@ -33,22 +34,65 @@ fn read_scale(passage: Passage, at: Int) -> Found<Rational>? {
   Found { value: first.value.times(second.value), end: second.end }
 }
 
-table abbreviation_exponent(letters: Str) -> Size? {
-  "k"                                 => 3
-  "m"                                 => 6
-  "b" or "bn" or "g" or "md" or "mds" => 9
-  else                                => none
+// A lower-case t is a tonne.
+fn letter_exponent(passage: Passage, at: Int) -> Size? {
+  match passage.key(at) {
+    "k" => 3
+    "m" => 6
+    "b" | "bn" | "g" | "md" | "mds" => 9
+    "t" if passage.is_capitalized(at) => 12
+    else => none
+  }
 }
 
-// The M of "$5M" or "5 M$". Away from a currency's sign, it could be metres or a room's name.
-fn read_scale_letter(passage: Passage, start: Int, at: Int) -> Found<Rational>? {
-  exponent = try abbreviation_exponent(passage.key(at))
-  has_sign = passage.is_any(start - 1, "$ € £") or passage.is_any(at + 1, "$ € £")
-  if has_sign {
-    Found { value: rational.power_of_ten(exponent), end: at + 1 }
-  } else {
-    none
+fn plural_exponent(passage: Passage, at: Int) -> Size? {
+  if passage.key(at) == "milles" { return none }
+  number_words.scale_exponent(passage.language, try passage.key(at).strip_suffix("s"))
+}
+
+// Whether a currency's sign comes just before the number at `start`, or before its minus sign.
+fn follows_sign(passage: Passage, start: Int) -> Bool {
+  end = if passage.key(start - 1) == "-" { start - 1 } else { start }
+  any at in end - 2..end { measures.read_sign(passage, at)?.end == end }
+}
+
+// The M of "$5M" or "5 M$", and the plural of "$5 millions". Away from a currency's sign, they
+// could be metres, or the "millions of people" of "in 2027 millions of people".
+fn read_money_scale(passage: Passage, start: Int, at: Int) -> Found<Rational>? {
+  exponent = try (letter_exponent(passage, at) else plural_exponent(passage, at))
+  if not follows_sign(passage, start) and measures.read_sign(passage, at + 1) is none {
+    return none
   }
+
+  // "$5 B.C. fee", "$5 T-shirt" and "$5 T4"
+  next = passage.skip(at + 1, ". -")
+  is_name = passage.is_glued(at + 1)
+    and passage.is_glued(next)
+    and if next == at + 1 { passage.digits(next) is not none } else { passage.is_word(next) }
+  if is_name and not passage.is_glued(at) { return none }
+  Found { value: rational.power_of_ten(exponent), end: at + 1 }
+}
+
+// A scale that has no number, as in "in thousands of dollars", "(M$)" and "several million".
+pub fn read_lone_scale(passage: Passage, at: Int) -> Rational? {
+  if passage.follows(at, "several | few | many | multi -") {
+    if number_words.scale_exponent(passage.language, passage.key(at)) is some(exponent) {
+      return rational.power_of_ten(exponent)
+    }
+  }
+
+  touches_sign = (passage.key(at - 1) == "$" and passage.is_glued(at))
+    or (passage.key(at + 1) == "$" and passage.is_glued(at + 1))
+  exponent = if touches_sign { letter_exponent(passage, at) } else { none }
+  rational.power_of_ten(try (exponent else plural_exponent(passage, at)))
+}
+
+// "Thousandth" or "millionième".
+fn read_ordinal_scale(passage: Passage, at: Int) -> Found<Rational>? {
+  stem = try passage.key(at).trim_suffix("s").strip_suffix(passage.pick("th", "ieme"))
+  word = if stem == "mill" { "mille" } else { stem }
+  exponent = try number_words.scale_exponent(passage.language, word)
+  Found { value: rational.power_of_ten(exponent), end: at + 1 }
 }
 
 // The number of parts that a word such as "thirds" or "quart" could cut a whole into.
@@ -159,10 +203,7 @@ fn read_words(passage: Passage, at: Int, may_have_and: Bool) -> Found<Number>? {
 
   count = try number_words.read(passage, at, may_have_and)
   value = rational.whole(count.value.number)
-  if count.value.is_ordinal {
-    return Found { value: Number { value, is_ordinal: true }, end: count.end }
-  }
-
+  if count.value.is_ordinal { return ordinal(value, count.end) }
   decimals = read_spoken_decimals(passage, count.end) else return plain(value, count.end)
   plain(value.plus(decimals.value), decimals.end)
 }
@@ -216,24 +257,45 @@ fn with_fraction(
 
 fn with_scale(passage: Passage, start: Int, head: Found<Rational>) -> Found<Number> {
   count = with_fraction(passage, head, rational.whole(1))
-  scale = (read_scale(passage, count.end) else read_scale_letter(passage, start, count.end))
+  scale = (read_scale(passage, count.end) else read_money_scale(passage, start, count.end))
     else return plain(count.value, count.end)
   scaled = Found { value: count.value.times(scale.value), end: scale.end }
   total = with_fraction(passage, scaled, scale.value)
   Found { value: Number { value: total.value, scale: scale.value }, end: total.end }
 }
 
+// The thousands that go on from a scale word, as in "1 million 500 000" and "1 million 500 mille".
+fn add_thousands(passage: Passage, take head: Found<Number>) -> Found<Number> {
+  limit = head.value.scale else return head
+  if not passage.is_spaced(head.end) { return head }
+  numeral = numerals.read(passage, head.end) else return head
+  part = with_scale(passage, head.end, numeral)
+  is_grouped = passage.digits(head.end + 1) is not none and numeral.end > head.end + 1
+  is_thousands = part.value.scale is not none or (passage.language == :french and is_grouped)
+  if not is_thousands or not part.value.value.is_smaller_than(limit) { return head }
+  Found { ..part, value: Number { ..part.value, value: head.value.value.plus(part.value.value) } }
+}
+
+fn ordinal(take value: Rational, end: Int) -> Found<Number> {
+  Found { value: Number { value, is_ordinal: true }, end }
+}
+
 fn read_digits(passage: Passage, at: Int) -> Found<Number>? {
   numeral = try numerals.read(passage, at)
   end = skip_ordinal_suffix(passage, numeral.end)
-  if end == numeral.end { return with_scale(passage, at, numeral) }
-  Found { value: Number { value: numeral.value, is_ordinal: true }, end }
+  if end > numeral.end { return ordinal(numeral.value, end) }
+  add_thousands(passage, with_scale(passage, at, numeral))
 }
 
 fn read_spelled(passage: Passage, at: Int) -> Found<Number>? {
+  if read_ordinal_scale(passage, at) is some(scale) { return ordinal(scale.value, scale.end) }
   may_have_and = passage.key(at - 1) != "between"
   head = try read_words(passage, at, may_have_and)
   if head.value.is_ordinal { return head }
+  if read_ordinal_scale(passage, skip_hyphen(passage, head.end)) is some(scale) {
+    return ordinal(head.value.value.times(scale.value), scale.end)
+  }
+
   scaled = with_scale(passage, at, Found { value: head.value.value, end: head.end })
   add_smaller_parts(passage, scaled, may_have_and)
 }

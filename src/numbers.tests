@@ -168,3 +168,5 @@ test "a scale's ordinal is its number" {
   expect english("the two thousandth, the millionth") == "2,000; 1,000,000"
   expect french("le deux millième, la millionième") == "2,000; 1,000,000"
 }
+
+expect english("In 2027 millions paid $5 t") == "2,027; 1,000,000 as a scale; 5 dollars"

@@ -10,6 +10,7 @@ pub type Kind = number | money | percentage | period | date | weekday | time | z
 // No unit converts exactly to another: a month isn't 30 days, and a day isn't always 24 hours.
 pub table Unit  | kind: Kind  | singular: Str      | plural: Str {
   plain         | :number     | ""                 | ""
+  scale         | :number     | "as a scale"       | "as a scale"
   dollars       | :money      | "dollar"           | "dollars"
   us_dollars    | :money      | "US dollar"        | "US dollars"
   euros         | :money      | "euro"             | "euros"
