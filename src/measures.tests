@@ -1,4 +1,5 @@
 import ./passage { Language }
+import ./reading { agree }
 
 fn suffix(language: Language, text: Str) -> Measure? {
   read_suffix(Passage(language, text), 0, has_scale: true)?.value
@@ -22,3 +23,9 @@ test "periods" {
 
 expect suffix(:french, each("%", "pour cent", "p. 100")) == :percent
 expect suffix(:english, "people") is none
+
+test "business time isn't calendar time" {
+  expect not agree("30 days", each("30 journées ouvrables", "30 jours consécutifs ouvrables"))
+  expect not agree("within 48 hours", "dans les 48 heures ouvrables")
+  expect agree("a 30 working-day period", "un délai de 30 jours ouvrables")
+}
