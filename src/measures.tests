@@ -29,3 +29,24 @@ test "business time isn't calendar time" {
   expect not agree("within 48 hours", "dans les 48 heures ouvrables")
   expect agree("a 30 working-day period", "un délai de 30 jours ouvrables")
 }
+
+test "two periods agree exactly when they count the same kind of day or hour" {
+  kinds = [
+    (["days", "calendar days"], ["jours", "journées", "jours civils"]),
+    (["business days", "working-day"], ["jours ouvrés", "journées ouvrables", "journées ouvrées"]),
+    (["clear days", "clear-day"], ["jours francs", "journées franches", "jour franc"]),
+    (["hours", "hour"], ["heures", "h", "heure"]),
+    (["business hours", "working hours"], ["heures ouvrables", "h ouvrables", "heures ouvrées"]),
+  ]
+
+  (left, right) = (each(0..kinds.size), each(0..kinds.size))
+  for english in kinds[left].0 {
+    for french in kinds[right].1 {
+      (noun, adjective) = french.cut(' ')
+      for extra in ["", "consécutifs", "entières"] {
+        period = "dans les 20 {noun} {extra} {adjective else ""}"
+        expect agree("within 20 consecutive {english}", period) == (left == right)
+      }
+    }
+  }
+}
