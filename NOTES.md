@@ -55,7 +55,7 @@ Dates, times and periods
 - French hours are a time or a period by the words around them: "à 17 heures", but "dans les 17 heures".
   A wrong guess, as in "la limite passe à 20 heures", raises a false alarm.
 - Weeks convert to days, years to months, and hours to minutes. A month isn't 30 days, a day isn't
-  24 hours, and business days and clear days aren't calendar days.
+  24 hours, and business days, clear days and business hours aren't calendar ones.
 - A range or a list shares what it writes once: "5 to 10%", "$5 to $10 million", "du 3 au 5 mars 2027".
 
 Markdown

@@ -5,29 +5,31 @@ import ./rational { Rational }
 import ./values { Unit }
 
 // A measure is worth `times / over` of its unit.
-pub table Measure | unit: Unit     | times: Size | over: Size {
-  dollars         | :dollars       | 1           | 1
-  cents           | :dollars       | 1           | 100
-  us_dollars      | :us_dollars    | 1           | 1
-  euros           | :euros         | 1           | 1
-  pounds          | :pounds        | 1           | 1
-  points          | :points        | 1           | 1
-  basis_points    | :points        | 1           | 100
-  percent         | :percent       | 1           | 1
-  seconds         | :minutes       | 1           | 60
-  minutes         | :minutes       | 1           | 1
-  hours           | :minutes       | 60          | 1
-  business_days   | :business_days | 1           | 1
-  clear_days      | :clear_days    | 1           | 1
-  days            | :days          | 1           | 1
-  weeks           | :days          | 7           | 1
-  months          | :months        | 1           | 1
-  years           | :months        | 12          | 1
+pub table Measure | unit: Unit      | times: Size | over: Size {
+  dollars         | :dollars        | 1           | 1
+  cents           | :dollars        | 1           | 100
+  us_dollars      | :us_dollars     | 1           | 1
+  euros           | :euros          | 1           | 1
+  pounds          | :pounds         | 1           | 1
+  points          | :points         | 1           | 1
+  basis_points    | :points         | 1           | 100
+  percent         | :percent        | 1           | 1
+  seconds         | :minutes        | 1           | 60
+  minutes         | :minutes        | 1           | 1
+  hours           | :minutes        | 60          | 1
+  business_hours  | :business_hours | 1           | 1
+  business_days   | :business_days  | 1           | 1
+  clear_days      | :clear_days     | 1           | 1
+  days            | :days           | 1           | 1
+  weeks           | :days           | 7           | 1
+  months          | :months         | 1           | 1
+  years           | :months         | 12          | 1
 }
 
 pub fn Measure.size(self) -> Rational { rational.fraction(@times, @over) }
 
-fn english_names(measure: Measure) -> Str {
+// The measures with no names here are days or hours with an adjective.
+fn english_names(measure: Measure) -> Str? {
   match measure {
     :dollars => "dollars | dollar | canadian dollars | canadian dollar"
     :cents => "¢ | cents | cent"
@@ -41,8 +43,7 @@ fn english_names(measure: Measure) -> Str {
     :seconds => "seconds | second"
     :minutes => "minutes | minute | min"
     :hours => "hours | hour | hrs | h"
-    :business_days => "business days | business day | business - day | working days | working day"
-    :clear_days => "clear days | clear day"
+    :business_hours | :business_days | :clear_days => none
     :days => "days | day"
     :weeks => "weeks | week"
     :months => "months | month"
@@ -50,7 +51,7 @@ fn english_names(measure: Measure) -> Str {
   }
 }
 
-fn french_names(measure: Measure) -> Str {
+fn french_names(measure: Measure) -> Str? {
   match measure {
     :dollars => "dollars | dollar"
     :cents => "¢ | cents | cent"
@@ -63,8 +64,7 @@ fn french_names(measure: Measure) -> Str {
     :seconds => "secondes | seconde"
     :minutes => "minutes | minute | min"
     :hours => "heures | heure | h"
-    :business_days => "jours ouvrables | jour ouvrable | jours ouvres | jour ouvre"
-    :clear_days => "jours francs | jour franc"
+    :business_hours | :business_days | :clear_days => none
     :days => "jours civils | jour civil | jours | jour | journees | journee"
     :weeks => "semaines | semaine"
     :months => "mois"
@@ -78,16 +78,49 @@ const english_fillers =
 
 const french_fillers = "autres premiers premieres derniers dernieres prochains prochaines"
 
-// The longest name at `at`, so that "jours ouvrables" isn't taken for "jours".
+// The longest name at `at`, so that "dollars des États-Unis" isn't taken for "dollars".
 fn read_name(passage: Passage, at: Int) -> Found<Measure>? {
   var longest: Found<Measure>? = none
   for measure in Measure.all {
-    names = passage.pick(english_names(measure), french_names(measure))
-    end = passage.after(at, names) else continue
+    names = if passage.language == :english {
+      english_names(measure)
+    } else {
+      french_names(measure)
+    }
+
+    end = passage.after(at, names else continue) else continue
     if end > (longest?.end else at) { longest = Found { value: measure, end } }
   }
 
   longest
+}
+
+// The kind of day or hour that the adjective at `at` makes of `noun`.
+fn qualified(passage: Passage, noun: Measure, at: Int) -> Measure? {
+  business = passage.pick("business working", "ouvrable ouvrables ouvre ouvres ouvree ouvrees")
+  clear = passage.pick("clear", "franc francs franche franches")
+  match noun {
+    :hours if passage.is_any(at, business) => :business_hours
+    :days if passage.is_any(at, business) => :business_days
+    :days if passage.is_any(at, clear) => :clear_days
+    else => none
+  }
+}
+
+const french_adjectives = "consecutif consecutifs consecutive consecutives complet complets "
+  + "complete completes entier entiers entiere entieres supplementaire supplementaires"
+
+// A name with its adjective, which comes first in English. In French, others may come between them.
+fn read_qualified_name(passage: Passage, at: Int) -> Found<Measure>? {
+  if passage.language == :english {
+    noun = try read_name(passage, number_words.skip_hyphen(passage, at + 1))
+    return Found { ..noun, value: try qualified(passage, noun.value, at) }
+  }
+
+  noun = try read_name(passage, at)
+  var adjective = noun.end
+  while passage.is_any(adjective, french_adjectives) { adjective += 1 }
+  Found { value: try qualified(passage, noun.value, adjective), end: adjective + 1 }
 }
 
 // The country of a dollar. Its code has to be in capitals, since "pay us $5" is in Canadian ones.
@@ -149,5 +182,5 @@ pub fn read_suffix(passage: Passage, after_number: Int, has_scale: Bool) -> Foun
     at = number_words.skip_hyphen(passage, at + 1)
   }
 
-  with_country(passage, try read_name(passage, at))
+  with_country(passage, try (read_qualified_name(passage, at) else read_name(passage, at)))
 }

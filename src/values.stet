@@ -8,20 +8,21 @@ import ./zones { Zone }
 pub type Kind = number | money | percentage | period | date | weekday | time | zone | phone
 
 // No unit converts exactly to another: a month isn't 30 days, and a day isn't always 24 hours.
-pub table Unit  | kind: Kind  | singular: Str      | plural: Str {
-  plain         | :number     | ""                 | ""
-  scale         | :number     | "as a scale"       | "as a scale"
-  dollars       | :money      | "dollar"           | "dollars"
-  us_dollars    | :money      | "US dollar"        | "US dollars"
-  euros         | :money      | "euro"             | "euros"
-  pounds        | :money      | "pound"            | "pounds"
-  percent       | :percentage | "percent"          | "percent"
-  points        | :percentage | "percentage point" | "percentage points"
-  minutes       | :period     | "minute"           | "minutes"
-  days          | :period     | "day"              | "days"
-  business_days | :period     | "business day"     | "business days"
-  clear_days    | :period     | "clear day"        | "clear days"
-  months        | :period     | "month"            | "months"
+pub table Unit   | kind: Kind  | singular: Str      | plural: Str {
+  plain          | :number     | ""                 | ""
+  scale          | :number     | "as a scale"       | "as a scale"
+  dollars        | :money      | "dollar"           | "dollars"
+  us_dollars     | :money      | "US dollar"        | "US dollars"
+  euros          | :money      | "euro"             | "euros"
+  pounds         | :money      | "pound"            | "pounds"
+  percent        | :percentage | "percent"          | "percent"
+  points         | :percentage | "percentage point" | "percentage points"
+  minutes        | :period     | "minute"           | "minutes"
+  days           | :period     | "day"              | "days"
+  business_hours | :period     | "business hour"    | "business hours"
+  business_days  | :period     | "business day"     | "business days"
+  clear_days     | :period     | "clear day"        | "clear days"
+  months         | :period     | "month"            | "months"
 }
 
 pub type Weekday = monday | tuesday | wednesday | thursday | friday | saturday | sunday
