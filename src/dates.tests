@@ -1,4 +1,4 @@
-import ./reading { english, french }
+import ./reading { agree, english, french }
 
 test "one date in many forms" {
   expect english(
@@ -44,4 +44,11 @@ expect english("Who May Apply: 5 may march") == "5"
 test "a date that isn't in the calendar" {
   expect english(each("February 29, 2027", "April 31", "March 32, 2027")) == "no such date"
   expect english("February 29, 2028; February 29") == "29 February 2028; 29 February"
+}
+
+test "a short month or weekday is compared" {
+  expect not agree("Pay in Jan.", "Payez en févr.")
+  expect not agree("Open Mon-Fri", "Ouvert lun.-jeu.")
+  expect agree("Mon., March 1", "lundi 1er mars")
+  expect agree("The May session", "La séance de mai")
 }
