@@ -1,4 +1,5 @@
-import ./reading { agree, english, french }
+import ./passage { Language }
+import ./reading { agree, english, french, values_in }
 
 test "one date in many forms" {
   expect english(
@@ -51,4 +52,44 @@ test "a short month or weekday is compared" {
   expect not agree("Open Mon-Fri", "Ouvert lun.-jeu.")
   expect agree("Mon., March 1", "lundi 1er mars")
   expect agree("The May session", "La séance de mai")
+}
+
+// Whether each pair of short names reads in the settings as the full names do.
+fn expect_same_as_full(language: Language, short: Str, full: Str, settings: [Str]) {
+  (shorts, fulls) = (short.words().list(), full.words().list())
+  for first in 0..shorts.size {
+    for last in 0..shorts.size {
+      for setting in settings {
+        expect values_in(language, setting.replace("@", shorts[first]).replace("#", shorts[last]))
+          == values_in(language, setting.replace("@", fulls[first]).replace("#", fulls[last]))
+      }
+    }
+  }
+}
+
+test "every abbreviation reads as its full name" {
+  expect_same_as_full(
+    :english,
+    "Jan. Feb. Mar. Apr. May Jun. Jul. Aug. Sept. Oct. Nov. Dec.",
+    "January February March April May June July August September October November December",
+    ["in @", "the @ session", "from @ to #", "from @-#", "from @ to # 2027"],
+  )
+  expect_same_as_full(
+    :french,
+    "janv. févr. mars avr. mai juin juill. août sept. oct. nov. déc.",
+    "janvier février mars avril mai juin juillet août septembre octobre novembre décembre",
+    ["en @", "de @ à #", "de @-#", "de @ à # 2027"],
+  )
+  expect_same_as_full(
+    :english,
+    "Mon Tue. Tues Wed. Thu Thurs. Fri Sat. Sun",
+    "Monday Tuesday Tuesday Wednesday Thursday Thursday Friday Saturday Sunday",
+    ["@, March 3", "@ 3 March", "@-#", "@ to #", "@ and #", "@: 9 a.m."],
+  )
+  expect_same_as_full(
+    :french,
+    "lun. mar. mer. jeu. ven. sam. dim.",
+    "lundi mardi mercredi jeudi vendredi samedi dimanche",
+    ["le @ 3 mars", "@-#", "du @ au #", "@ et #", "@ : 9 h"],
+  )
 }
