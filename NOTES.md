@@ -51,6 +51,8 @@ Dates, times and periods
   no four-digit year, 31/04 and "March 32" are only numbers.
 - A date with a year differs from one without. A weekday and a time zone are figures of their own.
   A zone is only read after a time, or after the weekday and date that come next.
+- With no number, a short month needs its full stop or another month, as in "Jan." or "Jan-Mar". A short
+  weekday needs a date or a number after it, or another weekday, as in "Mon-Fri". Otherwise it's a word.
 - Midnight, 0 h and 24 h agree. An English time with no a.m. or p.m. is on the 24-hour clock.
 - French hours are a time or a period by the words around them: "à 17 heures", but "dans les 17 heures".
   A wrong guess, as in "la limite passe à 20 heures", raises a false alarm.

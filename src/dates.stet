@@ -34,7 +34,11 @@ pub data Month { number: Int, is_abbreviated: Bool }
 const english_month_names = index_names(english_months)
 const french_month_names = index_names(french_months)
 
-pub fn weekday(passage: Passage, at: Int) -> Weekday? {
+fn has_dot(passage: Passage, at: Int) -> Bool {
+  passage.key(at + 1) == "." and passage.is_glued(at + 1)
+}
+
+fn full_weekday(passage: Passage, at: Int) -> Weekday? {
   name = passage.key(at).trim_suffix("s")
   match passage.language {
     :english => Weekday.from_name(name)
@@ -45,6 +49,48 @@ pub fn weekday(passage: Passage, at: Int) -> Weekday? {
   }
 }
 
+fn short_weekday(passage: Passage, at: Int) -> Weekday? {
+  (is_marked, names) = match passage.language {
+    :english => (
+      passage.is_capitalized(at),
+      ["mon", "tue tues", "wed", "thu thur thurs", "fri", "sat", "sun"],
+    )
+    :french => (has_dot(passage, at), ["lun", "mar", "mer", "jeu", "ven", "sam", "dim"])
+  }
+
+  if is_marked {
+    Weekday.all[try names.find_where(keys => passage.is_any(at, keys))]
+  } else {
+    none
+  }
+}
+
+// The words that a range or a list links to the one at `at`, as in "Mon. to Fri.".
+fn linked_words(passage: Passage, at: Int) -> List<Int> {
+  links = passage.pick("- , / to through and or", "- , / a au et ou")
+  after = passage.skip(at + 1, ".")
+  var words = List<Int>()
+  if passage.is_any(after, links) { words.push(after + 1) }
+  if passage.is_any(at - 1, links) {
+    words.push(if passage.key(at - 2) == "." { at - 3 } else { at - 2 })
+  }
+
+  words
+}
+
+// "Sun" and "mer." are words too, so an abbreviation needs a date, a time or another weekday.
+pub fn weekday(passage: Passage, at: Int) -> Weekday? {
+  short = short_weekday(passage, at) else return full_weekday(passage, at)
+  next = passage.skip(passage.skip(at + 1, "."), ", :")
+  is_day = passage.digits(next) is not none
+    or read(passage, next) is not none
+    or linked_words(passage, at).any(other => {
+      (short_weekday(passage, other) else full_weekday(passage, other)) is not none
+    })
+
+  if is_day { short } else { none }
+}
+
 pub fn read_month(passage: Passage, at: Int) -> Found<Month>? {
   if passage.displayed(at) == "may" { return none }
   month = try match passage.language {
@@ -52,9 +98,9 @@ pub fn read_month(passage: Passage, at: Int) -> Found<Month>? {
     :french => french_month_names.get(passage.key(at))
   }
 
-  has_dot =
+  takes_dot =
     month.is_abbreviated and passage.key(at + 1) == "." and passage.digits(at + 2) is not none
-  Found { value: month, end: if has_dot { at + 2 } else { at + 1 } }
+  Found { value: month, end: if takes_dot { at + 2 } else { at + 1 } }
 }
 
 // Whether the number from `at` to `end` is only the start of an amount, as in "in March 30 days".
@@ -174,21 +220,33 @@ fn read_day_first(passage: Passage, at: Int) -> Found<List<Date>>? {
   dated(passage, days.value, month.value.number, month.end)
 }
 
-// With no number beside it, an English month needs its capital, and May needs more than that.
-fn is_month_by_itself(passage: Passage, at: Int) -> Bool {
-  if passage.language == :french { return true }
+fn is_lower_case_word(passage: Passage, at: Int) -> Bool {
+  passage.is_word(at) and not passage.is_capitalized(at)
+}
+
+// With no number beside it, an English month needs its capital, and an abbreviation its full stop
+// or another month. "May" and the French "sept." need more than that.
+fn is_month_by_itself(passage: Passage, at: Int, month: Month) -> Bool {
+  if passage.language == :english and not passage.is_capitalized(at) { return false }
+  is_linked = linked_words(passage, at).any(other => read_month(passage, other) is not none)
+  if is_linked and (passage.language == :english or has_dot(passage, at)) { return true }
+  if month.is_abbreviated and not has_dot(passage, at) { return false }
   cues = "in by until of before after from to since through and or between early late for during "
     + "each every last next -"
-  passage.is_capitalized(at)
-    and (passage.key(at) != "may" or passage.is_any(at - 1, cues) or not passage.is_word(at + 1))
+  match (passage.language, passage.key(at)) {
+    (:english, "may") => passage.is_any(at - 1, cues)
+      or not passage.is_word(at + 1)
+      or (passage.is_word(at - 1) and is_lower_case_word(passage, at + 1))
+    (:french, "sept") =>
+      passage.is_any(at - 1, "en avant depuis debut fin") or is_lower_case_word(passage, at + 2)
+    else => true
+  }
 }
 
 fn read_without_day(passage: Passage, at: Int) -> Found<List<Date>>? {
   month = try read_month(passage, at)
   year = read_year(passage, month.end)
-  if year is none and (month.value.is_abbreviated or not is_month_by_itself(passage, at)) {
-    return none
-  }
+  if year is none and not is_month_by_itself(passage, at, month.value) { return none }
 
   date = Date { year: year?.value, month: month.value.number, day: none }
   Found { value: [date], end: year?.end else month.end }

@@ -93,3 +93,8 @@ test "every abbreviation reads as its full name" {
     ["le @ 3 mars", "@-#", "du @ au #", "@ et #", "@ : 9 h"],
   )
 }
+
+test "a word that's spelled as an abbreviation isn't one" {
+  expect english("Ask Jan about the Sun. May we help?") == ""
+  expect french("En mer. Il y en a sept. En mai, sept personnes") == "7; May; 7"
+}

@@ -2,6 +2,7 @@
 // 2027". The other edition may well write it twice.
 import ./amounts { Amount }
 import ./calendar { Date }
+import ./dates
 import ./mentions { Mention }
 import ./passage { Passage }
 
@@ -10,7 +11,11 @@ type Link = range | choice | pair | comma
 fn link(passage: Passage, left: Mention, right: Mention) -> Link? {
   if left.start == right.start { return :pair }
   between = passage.tokens[left.end..right.start].map(token => token.key).join(" ")
-  match between.trim_suffix(" le").trim_suffix(" the") {
+
+  // The full stop of "Jan. to Mar. 2027" is an abbreviation's.
+  is_short_month = dates.read_month(passage, left.end - 1)?.value.is_abbreviated == true
+  words = if is_short_month { between.trim_prefix(". ") } else { between[..] }
+  match words.trim_suffix(" le").trim_suffix(" the") {
     "-" | "to" | "through" | "until" | "a" | "au" | "jusqu ' au" => :range
     "or" | ", or" | "ou" => :choice
     "and" | ", and" | "et" => {
