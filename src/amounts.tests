@@ -1,4 +1,4 @@
-import ./reading { english, french }
+import ./reading { agree, english, french }
 
 test "money" {
   expect english(each("$1.5 million", "$1,500,000.00", "C$1.5M", "CAD 1.5 million"))
@@ -47,4 +47,8 @@ test "a word that may not be a number is uncertain" {
 test "an article and a unit give a period that has to be confirmed" {
   expect english("for a year") == "1 year" and french("pour un mois") == "1 month"
   expect english("in a tax year") == "1 year?" and french("un mois donné") == "1 month?"
+}
+
+test "a nine that only the French gives is reported" {
+  expect not agree("It has members.", "Il compte {each("au moins", "jusqu’à")} neuf membres.")
 }
