@@ -1,4 +1,5 @@
 import ./reading { agree, english, french }
+import ./spelling
 
 test "money" {
   expect english(each("$1.5 million", "$1,500,000.00", "C$1.5M", "CAD 1.5 million"))
@@ -51,4 +52,16 @@ test "an article and a unit give a period that has to be confirmed" {
 
 test "a nine that only the French gives is reported" {
   expect not agree("It has members.", "Il compte {each("au moins", "jusqu’à")} neuf membres.")
+}
+
+test "a number word from two up that counts something is certain, whatever comes before it" {
+  leads = "un le du au ce tout son votre de des les moins plus à d’ l’ environ total".words().list()
+  for number in 2..=20 {
+    for first in leads {
+      for second in leads {
+        text = "{first} {second} {spelling.french(number)} bureaux"
+        expect french(text).split_text("; ").last() == "{number}"
+      }
+    }
+  }
 }
