@@ -25,7 +25,8 @@ Numbers and money
 - A scale with no number, as in "in thousands of dollars", "(M$)" or "several million", is a figure of its
   own. It doesn't multiply the amounts under it.
 - "Un" is never reported by itself, but it confirms an English 1 anywhere in its section. The same goes
-  for "first", "premier", "both", the "one" of "no one", and "a month" in a rate.
+  for "first", "premier", "both", the "one" of "no one", "a month" in a rate, and the "neuf" of "un
+  véhicule neuf", which has no plural after it.
 - An ordinal agrees with its number, and "thirty (30)" is one figure.
 - Spelled numbers are read as far as they go, so "five hundred and two weeks" is 502 weeks.
 - "Two thirds" and "trois quarts" are fractions, but "three quarters" needs a hyphen or an "of", since it may

@@ -28,6 +28,12 @@ fn is_article(passage: Passage, at: Int) -> Bool {
   passage.is_any(at, passage.pick("a an", "un une"))
 }
 
+fn is_french_plural(passage: Passage, at: Int) -> Bool {
+  word = passage.key(at)
+  (word.ends_with("s") or word.ends_with("x"))
+    and not passage.is_any(at, "apres aux dans depuis des les mais nous puis sans sous vers vous")
+}
+
 // Whether a word that stands alone is surely meant as a number.
 fn is_surely_number(passage: Passage, at: Int) -> Bool {
   match passage.key(at) {
@@ -39,6 +45,7 @@ fn is_surely_number(passage: Passage, at: Int) -> Bool {
     "half" | "demi" => passage.key(at + 1) != "-" and not passage.is_any(at - 1, "first second")
     // It also means new, as in "un véhicule neuf".
     "neuf" => not passage.is_any(at - 2, "un le du au ce tout son votre '")
+      or is_french_plural(passage, at + 1)
     else => true
   }
 }

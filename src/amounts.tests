@@ -65,3 +65,5 @@ test "a number word from two up that counts something is certain, whatever comes
     }
   }
 }
+
+expect french("un véhicule neuf dans la province") == "1?; 9?"
