@@ -67,3 +67,8 @@ test "a number word from two up that counts something is certain, whatever comes
 }
 
 expect french("un véhicule neuf dans la province") == "1?; 9?"
+
+test "a loss doesn't agree with a gain, though another figure comes before it" {
+  expect not agree("2027 −5%", "2027 5 %")
+  expect not agree("$40 -$5", "40 $ 5 $")
+}
