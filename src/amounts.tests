@@ -1,4 +1,6 @@
-import ./reading { agree, english, french }
+import ./facts { Form, Seed }
+import ./passage { Language }
+import ./reading { agree, english, french, values_in }
 import ./spelling
 
 test "money" {
@@ -71,4 +73,18 @@ expect french("un véhicule neuf dans la province") == "1?; 9?"
 test "a loss doesn't agree with a gain, though another figure comes before it" {
   expect not agree("2027 −5%", "2027 5 %")
   expect not agree("$40 -$5", "40 $ 5 $")
+}
+
+test "a negative amount keeps its sign after any fact" (
+  seed: Seed,
+  form: Form,
+  language: Language,
+) {
+  fact = seed.fact().written(language, form)
+  for gap in [" ", "  ", "\n", " | ", ", ", " ="] {
+    for sign in ["-", "−", "–"] {
+      found = values_in(language, "{fact}{gap}{sign}7.5 %")
+      expect found == "{values_in(language, fact)}; -7.5 percent"
+    }
+  }
 }
