@@ -32,6 +32,7 @@ Numbers and money
 - "Two thirds" and "trois quarts" are fractions, but "three quarters" needs a hyphen or an "of", since it may
   be periods. "Un quart", "un tiers" and "one third" need one too, unless they're added to a number.
 - Dollars are Canadian unless they're marked as US. Euros and pounds are the only other currencies.
+- A dash that touches the number after it, and has a space, "(", "|" or "=" before it, is a minus sign.
 - Percent and percentage points differ. A fraction doesn't agree with a percentage.
 - A clause's number in a sentence is read as a number, so "section 4.10" agrees with "article 4.1".
 - A French name's number word may come last, as in Pont-Neuf, and the whole name is passed over, even

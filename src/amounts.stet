@@ -166,13 +166,11 @@ fn with_remainder(passage: Passage, take found: Found<Amount>) -> Found<Amount> 
   Found { value: Amount { ..found.value, number, is_certain: true }, end }
 }
 
-// A dash is a minus sign if it touches its number, and doesn't come after another figure.
+// A dash is a minus sign if it touches its number, and not the word or figure before it.
 fn is_minus(passage: Passage, at: Int) -> Bool {
   passage.key(at) == "-"
     and passage.is_glued(at + 1)
-    and (not passage.is_glued(at) or passage.is_any(at - 1, "( |"))
-    and not (passage.is_spaced(at)
-      and (passage.digits(at - 1) is not none or passage.is_any(at - 1, "% $")))
+    and (not passage.is_glued(at) or passage.is_any(at - 1, "( | ="))
     and not passage.is_word(at + 1)
 }
 
