@@ -29,8 +29,8 @@ Numbers and money
   véhicule neuf", which has no plural after it.
 - An ordinal agrees with its number, and "thirty (30)" is one figure.
 - Spelled numbers are read as far as they go, so "five hundred and two weeks" is 502 weeks.
-- "Two thirds" and "trois quarts" are fractions, but "three quarters" needs a hyphen or an "of", since it may
-  be periods. "Un quart", "un tiers" and "one third" need one too, unless they're added to a number.
+- "Two thirds" and "three quarters" are fractions, but "for three quarters" is a period. "Un quart", "un
+  tiers" and "one third" need a hyphen or an "of", unless they're added to a number.
 - Dollars are Canadian unless they're marked as US. Euros and pounds are the only other currencies.
 - A dash that touches the number after it, and has a space, "(", "|" or "=" before it, is a minus sign.
 - Percent and percentage points differ. A fraction doesn't agree with a percentage.
@@ -54,7 +54,7 @@ Dates, times and periods
 - A date with a year differs from one without. A weekday and a time zone are figures of their own.
   A zone is only read after a time, or after the weekday and date that come next.
 - With no number, a short month needs its full stop or another month, as in "Jan." or "Jan-Mar". A short
-  weekday needs a date or a number after it, or another weekday, as in "Mon-Fri". Otherwise it's a word.
+  weekday needs a date or a time after it, or another weekday, as in "Mon-Fri". Otherwise it's a word.
 - Midnight, 0 h and 24 h agree. An English time with no a.m. or p.m. is on the 24-hour clock.
 - French hours are a time or a period by the words around them: "à 17 heures", but "dans les 17 heures".
   A wrong guess, as in "la limite passe à 20 heures", raises a false alarm.

@@ -4,7 +4,9 @@ import ./calendar { Date }
 import ./number_words
 import ./numbers
 import ./numerals
+import ./numeric_dates
 import ./passage { Found, Passage }
+import ./times
 import ./values { Weekday }
 
 // Each month's full name, and then its abbreviations.
@@ -82,8 +84,9 @@ fn linked_words(passage: Passage, at: Int) -> List<Int> {
 pub fn weekday(passage: Passage, at: Int) -> Weekday? {
   short = short_weekday(passage, at) else return full_weekday(passage, at)
   next = passage.skip(passage.skip(at + 1, "."), ", :")
-  is_day = passage.digits(next) is not none
-    or read(passage, next) is not none
+  is_day = read(passage, next) is not none
+    or numeric_dates.read(passage, next) is not none
+    or times.read(passage, next) is not none
     or linked_words(passage, at).any(other => {
       (short_weekday(passage, other) else full_weekday(passage, other)) is not none
     })

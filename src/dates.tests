@@ -97,4 +97,5 @@ test "every abbreviation reads as its full name" {
 test "a word that's spelled as an abbreviation isn't one" {
   expect english("Ask Jan about the Sun. May we help?") == ""
   expect french("En mer. Il y en a sept. En mai, sept personnes") == "7; May; 7"
+  expect french("en mer. 3 jours") == "3 days"
 }

@@ -75,10 +75,11 @@ fn read_money_scale(passage: Passage, start: Int, at: Int) -> Found<Rational>? {
 
 // A scale that has no number, as in "in thousands of dollars", "(M$)" and "several million".
 pub fn read_lone_scale(passage: Passage, at: Int) -> Rational? {
-  if passage.follows(at, "several | few | many | multi -") {
-    if number_words.scale_exponent(passage.language, passage.key(at)) is some(exponent) {
-      return rational.power_of_ten(exponent)
-    }
+  word = passage.key(at)
+  if (word.starts_with("multi") or passage.follows(at, "several | few | many | multi -"))
+      and number_words.scale_exponent(passage.language, word.trim_prefix("multi"))
+        is some(exponent) {
+    return rational.power_of_ten(exponent)
   }
 
   touches_sign = (passage.key(at - 1) == "$" and passage.is_glued(at))
@@ -112,10 +113,13 @@ fn denominator(passage: Passage, at: Int, numerator: Size) -> Size? {
   word = passage.key(at)
   if count == 2 or word == "tiers" { return count }
 
-  // With no other sign, "un cinquième rapport" is a fifth report, and "three quarters" are periods.
+  // With no other sign, "un cinquième rapport" is a fifth report, and "for three quarters" a
+  // period.
+  is_period = word == "quarters"
+    and (numerator != 3 or passage.is_any(at - 2, "for in over within after first last next past"))
   has_sign = passage.key(at - 1) == "-" or passage.is_any(at + 1, "of de du des d")
   is_part = if word.ends_with("s") {
-    has_sign or (1 < numerator < count and word != "quarters")
+    has_sign or (1 < numerator < count and not is_period)
   } else {
     has_sign and numerator == 1
   }
@@ -145,7 +149,8 @@ pub fn read_added_fraction(passage: Passage, at: Int) -> Found<Rational>? {
   below = try parts(passage, part_at)
   end = part_at + 1
 
-  // "And a third party" and "and two thirds of them" start something new.
+  // "And a third party", "and a quarter's rent" and "and two thirds of them" start something new.
+  if passage.key(end) == "'" { return none }
   is_last = not passage.is_word(end)
     or read_scale_word(passage, end) is not none
     or measures.read_suffix(passage, end, has_scale: false) is not none

@@ -170,3 +170,5 @@ test "a scale's ordinal is its number" {
 }
 
 expect english("In 2027 millions paid $5 t") == "2,027; 1,000,000 as a scale; 5 dollars"
+expect english("Three quarters paid $5 and a quarter's rent") == "0.75; 5 dollars"
+expect agree("a multimillion-dollar plan", "un plan de plusieurs millions de dollars")

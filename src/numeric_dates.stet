@@ -4,6 +4,7 @@ import ./amounts
 import ./calendar { Date }
 import ./numerals { small }
 import ./passage { Found, Passage }
+import ./times
 import ./values { Value }
 
 // The value of digits that could be any of `candidates`.
@@ -81,11 +82,6 @@ fn is_joined_by(passage: Passage, at: Int, mark: Str) -> Bool {
     and passage.written(at, at + 2).has('\n')
 }
 
-// Whether the word before `at` is one that a date often follows.
-fn follows_cue(passage: Passage, at: Int) -> Bool {
-  passage.is_any(at - 1, passage.pick("on by before after until due from since", "le du au des"))
-}
-
 fn is_padded(passage: Passage, at: Int) -> Bool {
   passage.key(at).size == 2 and passage.key(at + 2).size == 2
 }
@@ -116,7 +112,7 @@ fn read_three_parts(passage: Passage, at: Int, mark: Str) -> Value? {
   is_clause = mark == "."
     and not is_padded(passage, at)
     and not passage.key(at + 2).starts_with("0")
-    and not follows_cue(passage, at)
+    and not passage.is_any(at - 1, passage.pick("on by before after until due", "le"))
   if is_clause or passage.digits_after(at + 5, mark) is not none { return none }
 
   value = with_short_year(first, second, third, may_start_with_year: passage.key(at).size == 2)
@@ -148,13 +144,14 @@ fn read_month_and_year(passage: Passage, at: Int) -> Date? {
 // range, as in 10-12, unless a leading zero shows that it doesn't.
 fn read_without_year(passage: Passage, at: Int, mark: Str) -> Value? {
   (first, second) = (try small(passage, at, 1, 2), try small(passage, at + 2, 1, 2))
+  cues = passage.pick("on by before after until due from since", "le du au des")
   is_date = if mark == "/" {
-    is_noun = passage.is_word(at + 3)
-      and not passage.is_any(at + 3, passage.pick("at until through", "a au jusqu"))
+    has_time = passage.is_any(at + 3, "at a") and times.read(passage, at + 4) is not none
+    is_noun = passage.is_word(at + 3) and not has_time
     is_fraction = first < second and (is_noun or passage.is_any(at + 3, "% -"))
     is_padded(passage, at)
       or not is_fraction
-      or follows_cue(passage, at)
+      or passage.is_any(at - 1, cues)
       or passage.key(at + 2).starts_with("0")
   } else {
     is_padded(passage, at) and min(first, second) < 10

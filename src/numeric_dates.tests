@@ -129,3 +129,5 @@ test "what only looks like a date with no year isn't flagged" {
   expect english("9:05/10:05, 2027-\n03-04") == "09:05; 10:05; 4 March 2027"
   expect french("de 9 h 05-10 h") == "09:05; 10:00"
 }
+
+expect french("3/4 au moins, en vertu du 4.2.10") == "0.75; 4; 2; 10"

@@ -54,7 +54,6 @@ fn read_half(passage: Passage, hour: Size, at: Int) -> Found<Half>? {
     return Found { value: if passage.key(at) == "noon" { :afternoon } else { :night }, end: at + 1 }
   }
 
-  if hour > 12 and passage.key(at) == "at" { return none }  // "A limit of 45 at night"
   for half in Half.all {
     end = passage.after(at, half_names(passage, half)) else continue
     return Found { value: half, end }
@@ -99,6 +98,7 @@ fn read_french_minutes(passage: Passage, at: Int) -> Found<Int>? {
   is_usual = not is_before and (passage.is_word(start) or passage.key(start).size == 2)
   if not is_usual and not counts_nothing(passage, start, end) { return none }
   if is_before and minutes.value > 30 { return none }
+  if passage.key(start).size == 1 and passage.written(start - 1, end).has('\n') { return none }
   Found { value: if is_before { -minutes.value } else { minutes.value }, end }
 }
 
@@ -159,6 +159,12 @@ fn read_numbered(passage: Passage, at: Int) -> Found<Clock>? {
   clock = read_marks(passage, hour)
     else Found { value: Clock { hour: hour.value, is_bare: true }, end: hour.end }
   half = read_half(passage, hour.value, clock.end) else return clock
+
+  // "A staff of 5 at night" is a count.
+  is_count = clock.value.is_bare
+    and passage.key(clock.end) == "at"
+    and not passage.is_any(at - 1, "at by before after until to past")
+  if is_count { return clock }
   Found { value: Clock { ..clock.value, half: half.value, is_bare: false }, end: half.end }
 }
 

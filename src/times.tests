@@ -135,3 +135,5 @@ test "a count after an hour isn't its minutes" {
 }
 
 expect english("from 9 to 12 midnight, from 10 to 2 at night") == "21:00; 00:00; 22:00; 02:00"
+expect english("a staff of 5 at night") == "5"
+expect french("à 17 h\n4. Frais") == "17:00; 4"
