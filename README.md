@@ -56,8 +56,9 @@ Comparing
   extra mention, and no other value does, unless it's ambiguous or impossible. A word that may not be a
   number, such as "un", can confirm a figure and needs no confirming.
 - The same values in any order give no finding, unless one is ambiguous or impossible.
-- A date that was read as ambiguous always gets a finding. Once digits are taken for a day and a month,
-  two different numbers from 1 to 12 always make an ambiguous date.
+- A date that was read as ambiguous always gets a finding. Once digits are taken for a date that ends
+  in a four-digit year, two different numbers from 1 to 12 before it always make it ambiguous. That
+  such digits are found, and that dates with a short year or none are flagged, is only tested.
 - No two sections of an edition have the same name, even if a number is used again. Each section of
   either edition is compared exactly once, with the other's section of that name if there is one. A
   section that either edition lacks is a fault.

@@ -77,6 +77,7 @@ fn main() -> u8 {
     result == if agrees { 0 } else { 1 }
   }
 
+  claim cli.read<Options> called
   claim if check failed { result == 2 }
   claim check.calls.size <= 1
   claim never uses Stdout except [check, cli.read, cli.report]

@@ -5,6 +5,8 @@ import ./rational { Rational }
 
 // The token as a small whole number, if it has from `fewest` to `most` digits.
 pub fn small(passage: Passage, at: Int, fewest: Int, most: Int) -> Size? {
+  claim if result is some(number) and most <= 4 { number <= 9999 }
+
   digits = try passage.digits(at)
   if fewest <= digits.size <= most { Size.of(try digits.to_int()) } else { none }
 }

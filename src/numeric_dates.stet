@@ -98,6 +98,17 @@ fn read_spaced(passage: Passage, at: Int) -> Value? {
 }
 
 fn read_three_parts(passage: Passage, at: Int, mark: Str) -> Value? {
+  // A date such as 03/04/2027 is never passed over, or given one reading.
+  claim if is_joined_by(passage, at + 3, mark)
+      and small(passage, at, 1, 2) is some(first)
+      and small(passage, at + 2, 1, 2) is some(second)
+      and small(passage, at + 4, 4, 4) is not none
+      and 1 <= first <= 12
+      and 1 <= second <= 12
+      and first != second {
+    result is some(:ambiguous_date(_))
+  }
+
   if not is_joined_by(passage, at + 3, mark) { return none }
   second = try small(passage, at + 2, 1, 2)
   if small(passage, at, 4, 4) is some(year) {
