@@ -126,6 +126,12 @@ fn read_three_parts(passage: Passage, at: Int, mark: Str) -> Value? {
     and not passage.is_any(at - 1, passage.pick("on by before after until due", "le"))
   if is_clause or passage.digits_after(at + 5, mark) is not none { return none }
 
+  // In "£20.01.10/1/2027", the 10 starts a date that has its whole year.
+  if passage.digits_after(at + 5, "/") is not none
+      and passage.digits_after(at + 7, "/")?.size == 4 {
+    return none
+  }
+
   value = with_short_year(first, second, third, may_start_with_year: passage.key(at).size == 2)
   if value == :impossible_date { none } else { value }
 }

@@ -131,3 +131,4 @@ test "what only looks like a date with no year isn't flagged" {
 }
 
 expect french("3/4 au moins, en vertu du 4.2.10") == "0.75; 4; 2; 10"
+expect english("£20.01.10/1/2027") == "20.01 pounds; 10 January 2027 or 1 October 2027"
