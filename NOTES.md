@@ -6,6 +6,19 @@
   "3." too, the first is taken for the item. So with blank lines between its items, or none at all in
   the notice, a list can be cut in the wrong place, and reordering it can then raise a false alarm.
   Indenting the list or marking the headings avoids that.
+- Should a rate's period be compared? "$5 a month" agrees with "5 $ par année", and "weekly" with
+  "mensuel". Comparing them would catch that, but flag "a yearly fee" against a free translation.
+- Should "minus 5", "moins 5" and an accountant's "($5)" be negative? They agree with 5, since "moins" is
+  also "less" and "at least", and parentheses are mostly asides.
+- Should other currencies be told apart? "A$5" and "5 dollars australiens" agree with "$5", and "¥5"
+  with 5. So do "5 cents US" and "5 cents".
+- Should a clause's number be compared as text? "Section 4.10" agrees with "article 4.1", since telling
+  it from a decimal would need a word such as "section" beside it in both editions.
+- Should "I.", "A." or "Article premier" start a section? They don't, so with Roman numerals a notice is
+  compared as one section, and a figure that has changed sections passes. The summary counts the sections.
+- Should struck-out text and comments be skipped? They're read, so an old `~~$50~~` can confirm a $50.
+- Should "03 04 2027", "le 10-11" and "## 03.04.27 Hearing" be flagged as ambiguous dates? They're read as
+  numbers, a range and a heading. Flagging them would flag real ranges and section numbers too.
 
 ## Rules that must always hold
 1. A figure that one edition gives, and the same section of the other doesn't, is always reported.
@@ -61,6 +74,8 @@ Dates, times and periods
 - Weeks convert to days, years to months, and hours to minutes. A month isn't 30 days, a day isn't
   24 hours, and business days, clear days and business hours aren't calendar ones.
 - A range or a list shares what it writes once: "5 to 10%", "$5 to $10 million", "du 3 au 5 mars 2027".
+  So "12 or 5%" is two percentages, and "5% or 12" isn't. A number that could be a year shares nothing,
+  as in "de 2000 à 3000 $", and takes no %. "April 15 to April 10, 2027" stays in one year.
 
 Markdown
 - Every reference that HTML has counts, if it ends in its semicolon. It's read once, so `&amp;nbsp;` is

@@ -29,8 +29,9 @@ periods, dates, weekdays, times with their zones, and phone numbers.
 
 Markdown is read as it displays. A character reference (`&nbsp;`, `&#160;`, `&#xA0;`) counts as its
 character, and a backslash before punctuation as that punctuation. An ordinal's ending in `<sup>`
-counts as that ending, but a footnote's digits there never join the number before them. The report
-quotes figures and sentences as the file has them, with the file's line numbers.
+counts as that ending, but a footnote's digits there never join the number before them. Links, tags
+such as `<b>` and footnotes don't part a number from its unit. The report quotes figures and
+sentences as the file has them, with the file's line numbers.
 
 Inside a section, a line numbered 1 starts a list, unless it's a wrapped figure. It restarts the
 sections' numbering only if it's marked as a heading (`## 1`, `Section 1`), or if an annex's title
@@ -76,7 +77,7 @@ Reporting
 The program can't write to any file, and its limits only let it read those on its command line.
 
 ## What's only tested
-Reading the text is only tested: Markdown's written-out characters, finding the sections, lists,
+Reading the text is only tested: Markdown's characters and formatting, finding the sections, lists,
 sentences, line numbers, names and figures, and what each figure means. So is refusing an empty or
 swapped file. In the report, these are only tested: that a finding comes once, under its own section and
 right above its sentences; its verdict and readings; the other edition's closest sentence; the counts;
@@ -89,5 +90,7 @@ The tests have examples, an independent speller of numbers, and these generated 
 - Numbered lists in both languages, with the French reordered. They leave out the layouts in NOTES.md's
   open question.
 - Ambiguous dates beside other figures, names, and written-out characters.
+- Facts with formatting or a footnote inside them, or an address or a negative amount beside them.
+- Numbered clauses with various titles and endings; fractions, scales and times in words; abbreviations.
 
 A script checks editions of 100,000 figures each, which take about two seconds.
