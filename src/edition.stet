@@ -3,6 +3,7 @@ import ./mentions { Mention }
 import ./outline { Paragraph }
 import ./passage { Language, Passage }
 import ./sharing
+import ./source { Source, Span }
 import ./values { Value }
 
 pub data Figure {
@@ -64,10 +65,21 @@ fn sentence_starts(passage: Passage, found: [Mention], may_start_with_title: Boo
   starts
 }
 
-fn unwrapped(text: Str) -> Text { text.trim().replace("\n", " ") }
+// Where the source has this part of the paragraph, without the spaces at its ends.
+fn placed(paragraph: Paragraph, span: Span) -> Span {
+  text = paragraph.text[span.start..span.end]
+  start = span.end - text.trim_start().size
+  Span { start: paragraph.place(start), end: paragraph.place(start + text.trim().size) }
+}
 
 // `cuts` has the displayed byte at which each of the paragraph's sentences starts, but the first.
-fn Section.add_figures(edit self, passage: Passage, found: [Mention], cuts: [Size]) {
+fn Section.add_figures(
+  edit self,
+  passage: Passage,
+  found: [Mention],
+  cuts: [Size],
+  quote: fn(Span) -> Text,
+) {
   claim @name == old @name
 
   for mention in found {
@@ -75,13 +87,13 @@ fn Section.add_figures(edit self, passage: Passage, found: [Mention], cuts: [Siz
     @figures.push(Figure {
       value: mention.value(),
       is_certain: mention.is_certain(),
-      written: unwrapped(passage.written(mention.start, mention.end)),
+      written: quote(passage.written_span(mention.start, mention.end)),
       sentence: @sentences.size + cuts.partition_point(cut => cut <= start),
     })
   }
 }
 
-fn Section.add_paragraph(edit self, language: Language, paragraph: Paragraph) {
+fn Section.add_paragraph(edit self, language: Language, source: Source, paragraph: Paragraph) {
   claim @name == old @name
 
   passage = Passage(language, paragraph.text)
@@ -91,22 +103,23 @@ fn Section.add_paragraph(edit self, language: Language, paragraph: Paragraph) {
 
   cuts = starts.map(at => passage.tokens[at].formatted_start)
   footnotes = passage.footnotes()
-  @add_figures(passage, found, cuts)
-  @add_figures(footnotes, sharing.complete_mentions(footnotes), cuts)
+  notes = sharing.complete_mentions(footnotes)
+  @add_figures(passage, found, cuts, span => source.quote_figure(placed(paragraph, span)))
+  @add_figures(footnotes, notes, cuts, span => source.quote_figure(placed(paragraph, span)))
 
-  var line = paragraph.first_line, start: Size = 0
+  var start: Size = 0
   for end in cuts.map(cut => passage.display.written_start(cut)) + [paragraph.text.size] {
-    text = paragraph.text[replace(edit start, end)..end]
-    @sentences.push(Sentence { text: unwrapped(text), line: line + Int(text.starts_with("\n")) })
-    line += text.count("\n")
+    quotation = source.quote_sentence(placed(paragraph, Span { start, end }))
+    @sentences.push(Sentence { text: quotation.text, line: quotation.line })
+    start = end
   }
 }
 
-fn read_section(language: Language, part: outline.Section) -> Section {
+fn read_section(language: Language, source: Source, part: outline.Section) -> Section {
   claim result.name == part.name
 
   var section = Section { name: part.name }
-  for paragraph in part.paragraphs { section.add_paragraph(language, paragraph) }
+  for paragraph in part.paragraphs { section.add_paragraph(language, source, paragraph) }
   section
 }
 
@@ -117,5 +130,6 @@ pub spec fn has_distinct_names(sections: [Section]) -> Bool {
 pub fn read(language: Language, text: Str) -> List<Section> {
   claim has_distinct_names(result)
 
-  outline.split(language, text).map(part => read_section(language, part))
+  source = Source(text)
+  outline.split(language, source).map(part => read_section(language, source, part))
 }

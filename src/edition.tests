@@ -10,6 +10,11 @@ test "sentences keep their words and know their lines" {
   expect sentences(:english, "1.\nPay now.") == "2:Pay now."
 }
 
+test "a wrapped sentence is quoted without its margins" {
+  expect sentences(:english, "> Pay by \u{a0}\n>  \u{a0}Friday.  \n> Thanks.\u{a0}")
+    == "1:Pay by Friday.|3:Thanks."
+}
+
 test "written-out characters are quoted as they are, and add no lines" {
   expect sentences(:english, "1&#46;&nbsp;Pay&#10;\\$5\\. \\*Or&nbsp;\nless. &Eacute;t&eacute;")
     == "1:Pay&#10;\\$5\\.|1:\\*Or&nbsp; less.|2:&Eacute;t&eacute;"

@@ -6,30 +6,58 @@ import ./markdown { Display }
 import ./mentions
 import ./passage { Language, Passage }
 import ./section_names { Namer }
+import ./source { Source, Span }
 
-// Its text is as the file has it, with the same line breaks, so that a sentence's line can be
-// counted.
-pub data Paragraph { text: Text, first_line: Size, may_start_with_title: Bool = false }
+// Where one of a paragraph's lines starts.
+data Anchor { in_paragraph: Size, in_source: Size }
+
+// Its text has the source's line breaks, but not the lines' margins, numbers and bullets.
+pub type Paragraph {
+  pub readonly text: Text,
+  pub readonly may_start_with_title: Bool,
+  anchors: List<Anchor>,
+}
+
+// A paragraph that starts with `tail`, which is the end of the line.
+fn Paragraph.new(line: Line, tail: Str, may_start_with_title: Bool = false) -> Paragraph {
+  anchor = Anchor { in_paragraph: 0, in_source: line.end - tail.size }
+  Paragraph { text: tail, may_start_with_title, anchors: [anchor] }
+}
+
+fn Paragraph.add_line(edit self, line: Line) {
+  @anchors.push(Anchor { in_paragraph: @text.size + 1, in_source: line.end - line.written.size })
+  @text.add("\n{line.written}")
+}
+
+// Where the source has this byte of the paragraph.
+pub fn Paragraph.place(self, at: Size) -> Size {
+  anchor = @anchors[@anchors.partition_point(anchor => anchor.in_paragraph <= at) - 1]
+  anchor.in_source + at - anchor.in_paragraph
+}
 
 // Its name is its number. The text before the first number is a section with an empty name.
 pub data Section { name: Text, paragraphs: List<Paragraph> = [] }
 
 data Line {
   written: Str,
+  end: Size,   // Where `written` ends in the source.
   text: Text,  // What it displays. That's empty for a blank line or a rule.
   indent: Size,
   label: Label?,
   is_annex_title: Bool,
 }
 
-fn read_line(language: Language, line: Str) -> Line {
-  (margin, _) = unicode.split_prefix_where(line, char => char is ' ' | '\t' | '>')
-  written = unicode.trim(line[margin.size..])
+fn read_line(language: Language, edition: Source, span: Span) -> Line {
+  (margin, inside) =
+    unicode.split_prefix_where(edition.text[span.start..span.end], source.is_margin)
+  written = unicode.trim(inside)
+  (_, trailing) = unicode.split_suffix_where(inside, char => char.is_space())
   passage = Passage(language, written)
   content = unicode.trim(passage.display.text)
   text = if content.trim_chars(ascii_set("-=")).is_empty() { "" } else { content }
   Line {
     written,
+    end: span.end - trailing.size,
     text,
     indent: margin.size,
     label: labels.read(passage),
@@ -255,9 +283,9 @@ fn Outline.start_paragraph(edit self, take paragraph: Paragraph) {
   @sections[@sections.size - 1].paragraphs.push(paragraph)
 }
 
-fn Outline.extend_paragraph(edit self, line: Str) {
+fn Outline.extend_paragraph(edit self, line: Line) {
   edit paragraphs = @sections[@sections.size - 1].paragraphs
-  paragraphs[paragraphs.size - 1].text.add("\n{line}")
+  paragraphs[paragraphs.size - 1].add_line(line)
 }
 
 // A wrapped line can start with the "(30)" of "thirty (30) days".
@@ -269,11 +297,10 @@ fn item_text(line: Line, before: Break) -> Str? {
 // A Markdown heading or a table's row is never part of a longer paragraph.
 fn stands_apart(line: Line) -> Bool { line.text.starts_with("#") or line.text.starts_with("|") }
 
-pub fn split(language: Language, text: Str) -> List<Section> {
+pub fn split(language: Language, edition: Source) -> List<Section> {
   claim result.all_distinct(section => section.name)
 
-  unified = text.trim_prefix("\u{feff}").replace("\r\n", "\n").replace("\r", "\n")
-  lines = unified.lines().map(line => read_line(language, line))
+  lines = edition.lines().map(span => read_line(language, edition, span))
   var outline = Outline {
     language,
     sections: [Section { name: "" }],
@@ -284,7 +311,6 @@ pub fn split(language: Language, text: Str) -> List<Section> {
   var before = Break.blank, is_open = false
   for index, line in lines {
     role = outline.role(lines, index, before)
-    paragraph = Paragraph { text: "", first_line: index + 1 }
     if role != :prose and line.label is some(label) {
       if role == :heading {
         outline.start_section(label, line.indent, is_spaced: index > 0 and before == :blank)
@@ -292,20 +318,13 @@ pub fn split(language: Language, text: Str) -> List<Section> {
         outline.start_item(label, line.indent, index)
       }
 
-      outline.start_paragraph(Paragraph {
-        ..paragraph,
-        text: label.rest,
-        may_start_with_title: role == :heading,
-      })
+      outline.start_paragraph(Paragraph(line, label.rest, may_start_with_title: role == :heading))
     } else if item_text(line, before) is some(rest) {
-      outline.start_paragraph(Paragraph {
-        ..paragraph,
-        text: Display(line.written).written_tail(rest),
-      })
+      outline.start_paragraph(Paragraph(line, Display(line.written).written_tail(rest)))
     } else if is_open and not stands_apart(line) and not line.text.is_empty() {
-      outline.extend_paragraph(line.written)
+      outline.extend_paragraph(line)
     } else if not line.text.is_empty() {
-      outline.start_paragraph(Paragraph { ..paragraph, text: line.written })
+      outline.start_paragraph(Paragraph(line, line.written))
     }
 
     if role == :prose and line.is_annex_title { outline.is_after_annex_title = true }

@@ -3,7 +3,7 @@ import ./reading { agree }
 
 // Each section as "name=paragraph/paragraph", with a space for each line break.
 fn shape(text: Str, language: Language = :english) -> Text {
-  split(language, text)
+  split(language, Source(text))
     .map(
       section => "{section.name}={section.paragraphs.map(p => p.text.replace("\n", " ")).join("/")}"
     )
@@ -121,8 +121,8 @@ test "a marked heading restarts the numbering, and a list in an annex is still a
 }
 
 test "a paragraph knows its line" {
-  sections = split(:english, "\n1. A\n\nb\nc\n\nd")
-  expect sections[1].paragraphs.map(paragraph => paragraph.first_line) == [2, 4, 7]
+  sections = edition.read(:english, "\n1. A\n\nb\nc\n\nd")
+  expect sections[1].sentences.map(sentence => sentence.line) == [2, 4, 7]
 }
 
 test "an amount that moves to the next section is found, whatever that section starts with" {

@@ -5,6 +5,7 @@ import ./addresses
 import ./formatting
 import ./markdown { Display }
 import ./names
+import ./source { Span }
 
 pub table Language | title: Str {
   english          | "English"
@@ -180,10 +181,17 @@ pub fn Passage.displayed(self, at: Int) -> Str {
   @display.text[token.start..token.end]
 }
 
-// The tokens from `start` up to `end`, as the file has them.
+// Where the written text has the tokens from `start` up to `end`.
+pub fn Passage.written_span(self, start: Int, end: Int) -> Span {
+  Span {
+    start: @display.written_start(@tokens[start].start),
+    end: @display.written_end(@tokens[end - 1].end),
+  }
+}
+
 pub fn Passage.written(self, start: Int, end: Int) -> Str {
-  first = @display.written_start(@tokens[start].start)
-  @display.written[first..@display.written_end(@tokens[end - 1].end)]
+  span = @written_span(start, end)
+  @display.written[span.start..span.end]
 }
 
 pub fn Passage.is_word(self, at: Int) -> Bool { @tokens.get(at)?.kind == :word }
