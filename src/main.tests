@@ -283,3 +283,96 @@ test "a place's name confirms no figure" with scenarios {
       """,
   )
 }
+
+test "a withdrawn figure confirms none" with scenarios {
+  expect_report(
+    """
+      ## 1. Fees
+
+      The fee is ~~$50~~ waived.
+
+      ## 2. Fines
+
+      The fine is <!-- $200 --> repealed.
+      """,
+    """
+      ## 1. Frais
+
+      Les frais sont de 50 $.
+
+      ## 2. Amendes
+
+      L’amende est de 200 $.
+      """,
+    1,
+    """
+      Section 1
+        Missing from the English: French "50 $" (50 dollars)
+          English, line 3 (closest sentence): The fee is ~~$50~~ waived.
+          French, line 3: Les frais sont de 50 $.
+
+      Section 2
+        Missing from the English: French "200 $" (200 dollars)
+          English, line 7 (closest sentence): The fine is <!-- $200 --> repealed.
+          French, line 7: L’amende est de 200 $.
+
+      2 findings. Read 0 figures in English and 2 in French, in 2 numbered sections.
+      """,
+  )
+}
+
+test "a withdrawn figure or section needs no confirming" with scenarios {
+  expect_report(
+    """
+      ## 1. Fees
+
+      The fee is ~~$50~~ $60. Pay by March <del>3</del> <ins>5</ins>, 2027, or within <s>30</s> 45 days.
+
+      <!--
+
+      ## 2. Fines
+
+      The fine is $200.
+
+      -->
+      """,
+    """
+      ## 1. Frais
+
+      Les frais sont de 60 $. Payez d’ici le 5 mars 2027 ou dans les 45 jours.
+      """,
+    0,
+    "The figures agree. Read 3 figures in English and 3 in French, in 1 numbered section.",
+  )
+}
+
+test "an unclosed mark is ordinary text, and a comment's lines are counted" with scenarios {
+  expect_report(
+    """
+      ## 1. Fees
+
+      <!-- Draft of 4 January
+      Fee was $40 -->
+
+      The fee is ~~ $50.
+
+      The fine is ~~$90~~ $100.
+      """,
+    """
+      ## 1. Frais
+
+      Les frais sont de 50 $.
+
+      L’amende est de 90 $.
+      """,
+    1,
+    """
+      Section 1
+        Different: English "$100" (100 dollars), French "90 $" (90 dollars)
+          English, line 8: The fine is ~~$90~~ $100.
+          French, line 5: L’amende est de 90 $.
+
+      1 finding. Read 2 figures in English and 2 in French, in 1 numbered section.
+      """,
+  )
+}
