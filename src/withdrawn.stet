@@ -1,0 +1,1 @@
+// Finds the text that an edition has withdrawn.

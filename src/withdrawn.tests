@@ -1,0 +1,125 @@
+import sim
+import ./drafts { Notice }
+import ./edition
+import ./facts { Form, Seed }
+import ./passage { Language }
+
+// All that the comparison takes from an edition, apart from what it quotes.
+fn reading(language: Language, text: Str) -> List<Text> {
+  edition.read(language, text).map(section => {
+    figures = section.figures.map(figure => {
+      "{figure.value.describe()}{if figure.is_certain { "" } else { "?" }} in {figure.sentence}"
+    })
+
+    "{section.name} has {section.sentences.size} sentences: {figures.join("; ")}"
+  })
+}
+
+// Each sentence is in the file, from its line on, and has its figures in it.
+fn expect_true_quotations(language: Language, text: Str) {
+  lines = text.lines().map(line => line.trim_chars(ascii_set("> ")))
+  for section in edition.read(language, text) {
+    for sentence in section.sentences {
+      later = lines[sentence.line - 1..].filter(line => not line.is_empty()).join(" ")
+      expect later.replace(">", "").find_bytes(sentence.text.replace(">", "")) is some(at)
+        and at < lines[sentence.line - 1].size
+    }
+
+    for figure in section.figures {
+      expect section.sentences[figure.sentence].text.contains(figure.written)
+    }
+  }
+}
+
+// The ways to withdraw a fact, which takes the place of the @.
+const withdrawals: List<Text> = [
+  "~~@~~",
+  "**~~@~~**",
+  "~~Old. It was\n@.~~",
+  "~~@~~ ~~@~~",
+  "<del>@</del>",
+  "<DEL datetime=\"2027-01-04\">@ <del>or</del> @</DEL>",
+  "<s>~~ @</s>",
+  "<s>@\n\n## 9. Old\n\n@</s>",
+  "<!--@-->",
+  "<!-- ~~ <del> @ -->",
+  "<!--\n\n## 2. Old\n\n1. @\n\nAnnex A\n\n-->",
+]
+
+data Addition { seed: Seed, form: Form, place: u16 }
+
+// Each of a notice's spaces and line breaks is a place to add withdrawn text, even in a figure or a
+// heading.
+fn with_withdrawn(language: Language, text: Str, additions: [Addition]) -> Text {
+  var pieces = text.char_list().map(char => "{char}")
+  gaps = List.filled_by(pieces.size, at => at).filter(at => pieces[at] is " " | "\u{a0}" | "\n")
+  var used = Set<Int>()
+  for addition in additions {
+    at = gaps[Int(addition.place) % gaps.size]
+    if used.has(at) { continue }
+    used.add(at)
+
+    // A heading is one line, so tildes can't go on to the next.
+    is_in_heading = pieces[..at].join("").split('\n').last()?.starts_with("#") == true
+    fitting = withdrawals.filter(way => not (is_in_heading and way.starts_with("~~Old")))
+    old_text =
+      sim.one_of(fitting).replace("@", addition.seed.fact().written(language, addition.form))
+    gap = pieces[at]
+    pieces[at] = sim.one_of(
+      ["{gap}{old_text}{gap}", "{old_text}{gap}", "{gap}{old_text}"].first_items(
+        if gap == "\n" { 1 } else { 3 }
+      )
+    )
+  }
+
+  pieces.join("")
+}
+
+test "withdrawn text, wherever it's added, changes no section, sentence or figure" (
+  notice: Notice,
+  additions: List<Addition>,
+  language: Language,
+) {
+  plain = notice.draft(language).text.replace("\r", "").replace("\u{feff}", "")
+  text = with_withdrawn(language, plain, additions)
+  expect reading(language, text) == reading(language, plain)
+  expect_true_quotations(language, text)
+}
+
+test "a mark that's escaped or never closed hides nothing, whatever is withdrawn beside it" (
+  seed: Seed,
+  form: Form,
+  language: Language,
+) {
+  (fact, old_fact) = (seed.fact(), seed.fact().after(:one_more))
+  marks = [
+    "~~",
+    "~~x",
+    "x~~",
+    "<del>",
+    "</del>",
+    "<s>",
+    "<!--",
+    "-->",
+    `\~~x\~~`,
+    "&#126;~",
+    `\<del>`,
+    "&lt;s>",
+    `\<!--`,
+  ]
+
+  for mark in marks {
+    for way in withdrawals {
+      // In its own paragraph, a comment's start does run on to the next "-->".
+      gap = if mark == "<!--" { "\n\n" } else { " " }
+      plain = "Note {mark} is {fact.written(language, form)};{gap}or"
+      old_text = way.replace("@", old_fact.written(language, form))
+      expect reading(language, "{old_text} {plain} {old_text} no")
+        == reading(language, "{plain} no")
+    }
+
+    [section] = edition.read(language, "Note {mark} is {fact.written(language, form)}")
+      else panic("one section")
+    expect section.figures.size == 1
+  }
+}
