@@ -16,7 +16,6 @@
   it from a decimal would need a word such as "section" beside it in both editions.
 - Should "I.", "A." or "Article premier" start a section? They don't, so with Roman numerals a notice is
   compared as one section, and a figure that has changed sections passes. The summary counts the sections.
-- Should struck-out text and comments be skipped? They're read, so an old `~~$50~~` can confirm a $50.
 - Should "03 04 2027", "le 10-11" and "## 03.04.27 Hearing" be flagged as ambiguous dates? They're read as
   numbers, a range and a heading. Flagging them would flag real ranges and section numbers too.
 
@@ -28,6 +27,8 @@
 5. A finding shows the sentences as they were written, so that an editor can judge it.
 6. The checker never changes an edition.
 7. Writing a character of a figure as a reference, or escaping its punctuation, never changes its value.
+8. Adding struck-out text or a comment never changes which figures are reported, and never hides one
+   that's still in force.
 
 ## Other rules
 Numbers and money
@@ -83,9 +84,21 @@ Markdown
 - References and escapes count everywhere, even between backticks, so `1\. Fees` can start a section.
   But only plain spaces, tabs and `>` indent a line.
 - Emphasis, backticks, a link's brackets and target, and tags such as `<b>`, `<span>` and `<a>` are
-  passed over. `<br>` is a wide space. Other tags, comments and struck-out text are read as text.
+  passed over. `<br>` is a wide space. Other tags are read as text.
 - A footnote's number, as in `<sup>1</sup>`, `[^1]` or ¹, is a figure of its own, and so is an exponent.
   The ² of m² isn't. A footnote inside a figure is passed over, but it parts two runs of digits.
+
+Withdrawn text
+- Its marks count even between backticks. Three tildes at a line's start are a code fence, and no mark.
+- Tildes don't pair across a heading, a list's item or a table's row. Those that touch their text pair
+  first, and the rest in order, so `~~ $50 ~~` is struck out too.
+- `<del>` and `<s>` may span paragraphs, and no section starts in them. They nest, but comments don't.
+- A comment ends at the first `-->`. But a `<!--` in the middle of a line counts as never closed if another
+  comes first, in a later paragraph.
+- It leaves no second space and no blank line behind, so "1 `~~400~~` 500" is 1500.
+- It's quoted with the sentence that it's in, or else the next one on its line, or else the one before
+  on its line. A line that's wholly withdrawn is only quoted in the middle of a sentence.
+- It doesn't count toward an edition's language, and an edition that has nothing else is empty.
 
 Sections and the report
 - The text before the first number is compared as a section. Sections may come in any order, but

@@ -33,6 +33,11 @@ counts as that ending, but a footnote's digits there never join the number befor
 such as `<b>` and footnotes don't part a number from its unit. The report quotes figures and
 sentences as the file has them, with the file's line numbers.
 
+Text that's struck out, by `~~` on each side within a paragraph or by `<del>` or `<s>`, gives no figure
+and confirms none. Nor does an HTML comment, which may span paragraphs, and in which no section starts.
+The rest is read as if that text weren't there, so `March ~~3~~ 5, 2027` is 5 March 2027. A mark that's
+escaped or never closed is ordinary text.
+
 Inside a section, a line numbered 1 starts a list, unless it's a wrapped figure. It restarts the
 sections' numbering only if it's marked as a heading (`## 1`, `Section 1`), or if an annex's title
 has come since the last section's heading. That title is a line with no final full stop or colon,
@@ -77,9 +82,9 @@ Reporting
 The program can't write to any file, and its limits only let it read those on its command line.
 
 ## What's only tested
-Reading the text is only tested: Markdown's characters and formatting, finding the sections, lists,
-sentences, line numbers, names and figures, and what each figure means. So is refusing an empty or
-swapped file. In the report, these are only tested: that a finding comes once, under its own section and
+Reading the text is only tested: Markdown's characters and formatting, leaving out withdrawn text,
+finding the sections, lists, sentences, line numbers, names and figures, and what each figure means.
+So is refusing an empty or swapped file. In the report, these are only tested: that a finding comes once, under its own section and
 right above its sentences; its verdict and readings; the other edition's closest sentence; the counts;
 and that a quotation changes nothing but line breaks, tabs and control characters.
 
@@ -91,6 +96,7 @@ The tests have examples, an independent speller of numbers, and these generated 
   open question.
 - Ambiguous dates beside other figures, names, and written-out characters.
 - Facts with formatting or a footnote inside them, or an address or a negative amount beside them.
+- Notices with struck-out text or comments added at any space or line break, and marks that aren't closed.
 - Numbered clauses with various titles and endings; fractions, scales and times in words; abbreviations.
 
 A script checks editions of 100,000 figures each, which take about two seconds.

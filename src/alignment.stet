@@ -22,7 +22,7 @@ const not_letters = ascii_set_where(byte => byte is not 'a'..='z')
 fn clues_of(section: Section) -> List<Set<Clue>> {
   var clues = section.sentences.map(sentence => {
     var stems = Set<Clue>()
-    for word in text_search.fold(Display(sentence.text).text).split_in(not_letters) {
+    for word in text_search.fold(Display(sentence.in_force).text).split_in(not_letters) {
       if word.size > stem_size { stems.add(:stem(word.first_bytes(stem_size))) }
     }
 

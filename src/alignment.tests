@@ -18,6 +18,10 @@ test "related words link sentences whose figures differ" {
   ) == "1 0"
 }
 
+test "withdrawn words link nothing" {
+  expect in_french("Pay $1 ~~penalty~~. Wait.", "Soit 3 %. Une pénalité.") == "0 1"
+}
+
 test "a repeated value doesn't draw a sentence from its place" {
   expect in_french("Pay $5. Then wait. Get $5.", "Payez 6 $. Attendez. Recevez 5 $.") == "0 1 2"
 }

@@ -5,6 +5,7 @@ import ./passage { Language, Passage }
 import ./sharing
 import ./source { Source, Span }
 import ./values { Value }
+import ./withdrawn
 
 pub data Figure {
   value: Value,
@@ -13,7 +14,11 @@ pub data Figure {
   sentence: Size,  // Its position in the section.
 }
 
-pub data Sentence { text: Text, line: Size }
+pub data Sentence {
+  text: Text,      // As the file has it.
+  in_force: Text,  // The same, without what's withdrawn.
+  line: Size,
+}
 
 pub data Section { name: Text, sentences: List<Sentence> = [], figures: List<Figure> = [] }
 
@@ -110,7 +115,12 @@ fn Section.add_paragraph(edit self, language: Language, source: Source, paragrap
   var start: Size = 0
   for end in cuts.map(cut => passage.display.written_start(cut)) + [paragraph.text.size] {
     quotation = source.quote_sentence(placed(paragraph, Span { start, end }))
-    @sentences.push(Sentence { text: quotation.text, line: quotation.line })
+    @sentences.push(Sentence {
+      text: quotation.text,
+      in_force: paragraph.text[start..end],
+      line: quotation.line,
+    })
+
     start = end
   }
 }
@@ -130,6 +140,6 @@ pub spec fn has_distinct_names(sections: [Section]) -> Bool {
 pub fn read(language: Language, text: Str) -> List<Section> {
   claim has_distinct_names(result)
 
-  source = Source(text)
+  source = withdrawn.remove(language, text)
   outline.split(language, source).map(part => read_section(language, source, part))
 }

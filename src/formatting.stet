@@ -3,13 +3,13 @@
 import unicode
 
 // An HTML tag, whose name is in lower case and starts with a slash if it closes an element.
-data Tag { name: Text, size: Size }
+pub data Tag { name: Text, size: Size }
 
 const angle_brackets = ascii_set("<>")
 const square_brackets = ascii_set("[]")
 const name_bytes = ascii_set_where(byte => byte.is_letter() or byte.is_digit() or byte == '/')
 
-fn read_tag(text: Str) -> Tag? {
+pub fn read_tag(text: Str) -> Tag? {
   rest = try text.strip_prefix("<")
   end = try rest.find_in(angle_brackets)
   if rest[end] != '>' { return none }

@@ -62,6 +62,11 @@ pub fn read(passage: Passage) -> Label? {
     end += 2
   }
 
+  // A struck-out sentence may wrap before its last number, and leave "2.~~" on the next line.
+  if start == 0 and passage.is_glued(end + 1) and passage.after(end, ". ~ ~") is not none {
+    return none
+  }
+
   has_stop = passage.is_any(end, ". )")
     and passage.is_glued(end)
     and passage.digits_after(end, passage.key(end)) is none

@@ -47,6 +47,13 @@ fn read_reference(written: Str) -> Markup? {
   Markup { text: text.replace("\n", " "), size }
 }
 
+// The size of the space that `written` starts with, unless that's a tab or a line break.
+pub fn space_size(written: Str) -> Size? {
+  reference = read_reference(written)
+  (char, size) = try (reference?.text[..] else written).bytes.decode_char(0)
+  if char.is_space() and char is not '\t' | '\n' { reference?.size else size } else { none }
+}
+
 // A backslash and a punctuation mark.
 fn read_escape(written: Str) -> Markup? {
   (mark, size) = try (try written.strip_prefix("\\")).bytes.decode_char(0)

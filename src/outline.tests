@@ -3,7 +3,7 @@ import ./reading { agree }
 
 // Each section as "name=paragraph/paragraph", with a space for each line break.
 fn shape(text: Str, language: Language = :english) -> Text {
-  split(language, Source(text))
+  split(language, Source(text, []))
     .map(
       section => "{section.name}={section.paragraphs.map(p => p.text.replace("\n", " ")).join("/")}"
     )

@@ -3,6 +3,7 @@
 import unicode
 import ./markdown { Display }
 import ./passage { Language }
+import ./withdrawn
 
 pub type Problem = blank | written_in(Language)
 
@@ -18,8 +19,8 @@ fn language_of(word: Str) -> Language? {
 
 // An edition may quote the other language, so only a clear majority of its common words counts.
 pub fn problem(expected: Language, written: Str) -> Problem? {
-  text = Display(written).text
-  if unicode.trim(text.trim_prefix("\u{feff}")).is_empty() { return :blank }
+  text = Display(withdrawn.remove(expected, written).text).text
+  if unicode.trim(text).is_empty() { return :blank }
   var own = 0, foreign = 0
   for word in text.words() {
     language = language_of(word.lower_ascii()) else continue
@@ -34,3 +35,5 @@ expect problem(:english, " \n") == :blank
 expect problem(:english, "Vous payez dans les dix jours.") == :written_in(:french)
 expect problem(:english, "Write to the Bureau de la traduction.") is none
 expect problem(:french, "5 $") is none
+expect problem(:english, "Pay $5. <!-- Vous payez dans les dix jours. -->") is none
+expect problem(:english, "~~Pay $5.~~\n") == :blank

@@ -51,7 +51,8 @@ data Addition { seed: Seed, form: Form, place: u16 }
 // Each of a notice's spaces and line breaks is a place to add withdrawn text, even in a figure or a
 // heading.
 fn with_withdrawn(language: Language, text: Str, additions: [Addition]) -> Text {
-  var pieces = text.char_list().map(char => "{char}")
+  plain = text.char_list().map(char => "{char}")
+  var pieces = copy plain
   gaps = List.filled_by(pieces.size, at => at).filter(at => pieces[at] is " " | "\u{a0}" | "\n")
   var used = Set<Int>()
   for addition in additions {
@@ -60,7 +61,7 @@ fn with_withdrawn(language: Language, text: Str, additions: [Addition]) -> Text 
     used.add(at)
 
     // A heading is one line, so tildes can't go on to the next.
-    is_in_heading = pieces[..at].join("").split('\n').last()?.starts_with("#") == true
+    is_in_heading = plain[..at].join("").split('\n').last()?.starts_with("#") == true
     fitting = withdrawals.filter(way => not (is_in_heading and way.starts_with("~~Old")))
     old_text =
       sim.one_of(fitting).replace("@", addition.seed.fact().written(language, addition.form))
@@ -122,4 +123,37 @@ test "a mark that's escaped or never closed hides nothing, whatever is withdrawn
       else panic("one section")
     expect section.figures.size == 1
   }
+}
+
+fn in_force(text: Str) -> Text { remove(:english, text).text }
+
+test "tildes pair up within a paragraph" {
+  expect in_force(each("a ~~b\nc~~ d", "a ~~ b ~~ d", "a ~~b ~~d", "a ~~b~~~~c~~ d")) == "a d"
+  expect in_force("a ~~b ~~c and ~~ d~~ e ~~f ~~g~~ h~~") == "a c and e "
+  apart = "a ~~b{each("\n\n", "\n- ", "\n2. ", "\n## ", "\n| ")}c~~ d"
+  expect in_force("1. {apart}") == "1. {apart}"
+}
+
+expect in_force("1. Fees ~~The limit was\n2.~~ apply") == "1. Fees apply"
+
+test "what only looks withdrawn is in force" {
+  text = each("~$5 to ~$6", "~~~\n$5\n~~~", "<sup>5</s>", "<s>5</del>", `<s>5\</s>`, `<!-- 5 \-->`)
+  expect in_force(text) == text
+}
+
+expect in_force(`\\~~5~~`) == `\\`
+
+expect in_force(each("<!-- a <!-- b --> c -->", "<!--> c -->", "<!--\n\n<!-- b --> c -->"))
+  == "c -->"
+
+test "a figure closes up around what's withdrawn from it, and is quoted with it" {
+  text = each("1 ~~400~~ 500 $", "1&nbsp;<s>400</s>&nbsp;500 $", "1 <!-- a --> <s>4</s> 500 $")
+  [figure] = edition.read(:french, "<s>9</s>{text}<s>9</s>")[0].figures else panic("one figure")
+  expect (figure.value.describe(), figure.written) == ("1,500 dollars", text)
+}
+
+test "withdrawn text is quoted with the sentence that it's in or beside" {
+  text = "<!-- a -->\n~~b~~ Pay $1. ~~$3~~ $2 is\n<!-- c\n\nd -->\ndue. <s>e</s>\n~~f~~\nGo."
+  expect edition.read(:english, text)[0].sentences.map(sentence => (sentence.line, sentence.text))
+    == [(2, "~~b~~ Pay $1."), (2, "~~$3~~ $2 is <!-- c d --> due. <s>e</s>"), (8, "Go.")]
 }

@@ -32,3 +32,12 @@ awk 'BEGIN {
 }' > fr
 "$PROGRAM" en fr > out
 grep -F 'The figures agree. Read 100,000 figures in English and 100,000 in French' out
+
+# One paragraph of 3 MB in which every figure has been corrected, above marks that are never closed.
+awk 'BEGIN {
+  for (n = 0; n < 50000; n++) printf "Pay ~~$50~~ $60 by May <del>3</del> 5<!-- or 6 -->. "
+  for (n = 0; n < 50000; n++) printf "\n<s> <!--"
+}' > en
+awk 'BEGIN { for (n = 0; n < 50000; n++) printf "Payez 60 $ le 5 mai. " }' > fr
+"$PROGRAM" en fr > out
+grep -F 'The figures agree. Read 100,000 figures in English and 100,000 in French' out
