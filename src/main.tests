@@ -376,3 +376,71 @@ test "an unclosed mark is ordinary text, and a comment's lines are counted" with
       """,
   )
 }
+
+test "amounts that traded sections under Roman numerals are found" with scenarios {
+  expect_report(
+    """
+      ## I. Fees
+
+      The fee is $50.
+
+      ## II. Fines
+
+      The fine is $100.
+      """,
+    """
+      ## I. Frais
+
+      Les frais sont de 100 $.
+
+      ## II. Amendes
+
+      L’amende est de 50 $.
+      """,
+    1,
+    """
+      Section I
+        Different: English "$50" (50 dollars), French "100 $" (100 dollars)
+          English, line 3: The fee is $50.
+          French, line 3: Les frais sont de 100 $.
+
+      Section II
+        Different: English "$100" (100 dollars), French "50 $" (50 dollars)
+          English, line 7: The fine is $100.
+          French, line 7: L’amende est de 50 $.
+
+      2 findings. Read 2 figures in English and 2 in French, in 2 numbered sections.
+      """,
+  )
+}
+
+test "lettered headings start sections, and an initial doesn't" with scenarios {
+  expect_report(
+    """
+      ## A. Fees
+
+      1. Germany: $40
+      2. South Africa: $60
+
+      ## B. Deadline
+
+      Pay within 30 days.
+
+      Mr. Tremblay, Director
+      """,
+    """
+      ## A. Droits
+
+      1. Afrique du Sud : 60 $
+      2. Allemagne : 40 $
+
+      ## B. Échéance
+
+      Payez dans les 30 jours.
+
+      M. Tremblay, directeur
+      """,
+    0,
+    "The figures agree. Read 3 figures in English and 3 in French, in 2 numbered sections.",
+  )
+}

@@ -201,3 +201,7 @@ test "an amount in capitals is only a heading if it has the next section's numbe
   expect shape("## 1 A\n\n## 30 Days to Pay\n\n2.5 Hours") == "=; 1=A/## 30 Days to Pay/2.5 Hours"
   expect shape("1 Year\n\n2 Years") == "=1 Year/2 Years"
 }
+
+test "the first article may be numbered as French law does it" {
+  expect agree("Section 1\n\nPay $5.", "Article {each("premier", "1er")}\n\nPayez 5 $.")
+}
