@@ -1,4 +1,5 @@
 import ./edition
+import ./findings
 import ./reading { agree }
 
 // Each section as "name=paragraph/paragraph", with a space for each line break.
@@ -204,4 +205,66 @@ test "an amount in capitals is only a heading if it has the next section's numbe
 
 test "the first article may be numbered as French law does it" {
   expect agree("Section 1\n\nPay $5.", "Article {each("premier", "1er")}\n\nPayez 5 $.")
+}
+
+// Written digit by digit, which isn't how they're recognized.
+fn roman(number: Int) -> Text {
+  var text = "M".repeat(number / 1000)
+  for (unit, letters) in [(100, "CDM"), (10, "XLC"), (1, "IVX")] {
+    digit = ["", "0", "00", "000", "01", "1", "10", "100", "1000", "02"][number / unit % 10]
+    for place in digit.bytes { text.push(letters[Int(place - '0')]) }
+  }
+
+  text
+}
+
+type RomanNumber = Int where 1 <= it <= 3999
+type Letter = u8 where 'A' <= it <= 'Z'
+type Name = roman(RomanNumber) | letter(Letter)
+
+test "every Roman or lettered heading starts a section, so a figure that leaves it is reported" (
+  drawn: List<Name>,
+  title: Title,
+  ending: Ending,
+) {
+  var names: List<Text> = ["I", "A"]
+  for name in drawn {
+    names.push_unique(match name {
+      :roman(number) => roman(number)
+      :letter(letter) => "{Char(letter)}"
+    })
+  }
+
+  for form in ["# @. %", "### **@.** %", "## @\\. %", "## @.\n%", "\n@. %\n---"] {
+    var english = "", french = "", shifted = ""
+    for index, name in names {
+      heading = form.replace("@", name)
+      english.add("{heading.replace("%", title.english)}\nPay €{index}{ending.english}")
+      french.add("{heading.replace("%", title.french)}\nPayez €{index}{ending.french}")
+      next = (index + 1) % names.size
+      shifted.add("{heading.replace("%", title.french)}\nPayez €{next}{ending.french}")
+    }
+
+    expect agree(english, french)
+    comparisons = findings.compare(edition.read(:english, english), edition.read(:french, shifted))
+    at_fault = comparisons.filter(comparison => not comparison.findings.is_empty())
+    expect at_fault.map(comparison => comparison.english.name) == names
+  }
+}
+
+test "\"Article premier\" starts a section just where \"Article 1\" does" (language: Language) {
+  for above in ["", "Avis\n", "Avis.\n", "Voir le\n", "2. Droits\n\n", "Annexe\n\n"] {
+    for article in ["Article", "ARTICLE", "## Article", "**Article", "article", "L’article"] {
+      for sequel in [
+        "", ".", " – Objet", " : Objet", " Objet", " (1) Il", ".2", " de la Loi", ", b",
+      ] {
+        expected = split(language, Source("{above}{article} 1{sequel}\n\nFin", []))
+        for first in ["premier", "Premier", "PREMIER", "1er", "1ER", "1<sup>er</sup>", "1ᵉʳ"] {
+          expect split(language, Source("{above}{article} {first}{sequel}\n\nFin", []))
+              .map(section => section.name)
+            == expected.map(section => section.name)
+        }
+      }
+    }
+  }
 }
