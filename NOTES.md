@@ -14,8 +14,6 @@
   with 5. So do "5 cents US" and "5 cents".
 - Should a clause's number be compared as text? "Section 4.10" agrees with "article 4.1", since telling
   it from a decimal would need a word such as "section" beside it in both editions.
-- Should "I.", "A." or "Article premier" start a section? They don't, so with Roman numerals a notice is
-  compared as one section, and a figure that has changed sections passes. The summary counts the sections.
 - Should "03 04 2027", "le 10-11" and "## 03.04.27 Hearing" be flagged as ambiguous dates? They're read as
   numbers, a range and a heading. Flagging them would flag real ranges and section numbers too.
 
@@ -29,6 +27,7 @@
 7. Writing a character of a figure as a reference, or escaping its punctuation, never changes its value.
 8. Adding struck-out text or a comment never changes which figures are reported, and never hides one
    that's still in force.
+9. Under Roman or lettered headings, a figure that has changed sections is reported.
 
 ## Other rules
 Numbers and money
@@ -103,6 +102,8 @@ Withdrawn text
 Sections and the report
 - The text before the first number is compared as a section. Sections may come in any order, but
   an unmarked "1." after another section starts a list, as README.md says.
+- A Roman or lettered heading has # in front, or a blank line above it and `==` or `--` under it. "## A.1"
+  is section A.1. An abbreviation, as in "## U.S. fees", starts no section, unless it starts with I, V or X.
 - A numbered list stays in its section, and its numbers aren't figures. A section number that's used
   again, as in an annex, is matched with its second use in the other edition.
 - A number that could be a list's next item or the next section is an item if it lines up with the list

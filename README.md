@@ -24,8 +24,12 @@ differ in meaning. "$1.5 million" agrees with "1 500 000 $", but "2 billion" doe
 It exits with 0 if the figures agree, 1 if there are findings, and 2 if it couldn't make the check.
 
 An edition is UTF-8 text or Markdown. A section starts at a line such as `3. Fees`, `3.1 Fees`,
-`## 3 Fees`, `Section 3` or `Article 3`. It reads numbers in digits or words, money, percentages,
-periods, dates, weekdays, times with their zones, and phone numbers.
+`## 3 Fees`, `Section 3` or `Article 3`. `Article premier` and `Article 1er` start section 1. A Markdown
+heading may also have a capital Roman numeral or letter and a full stop, as in `## II. Fees` or
+`## B. Fees`. Such a section is named as it's written, so II isn't 2.
+
+It reads numbers in digits or words, money, percentages, periods, dates, weekdays, times with their
+zones, and phone numbers.
 
 Markdown is read as it displays. A character reference (`&nbsp;`, `&#160;`, `&#xA0;`) counts as its
 character, and a backslash before punctuation as that punctuation. An ordinal's ending in `<sup>`
@@ -97,6 +101,7 @@ The tests have examples, an independent speller of numbers, and these generated 
 - Ambiguous dates beside other figures, names, and written-out characters.
 - Facts with formatting or a footnote inside them, or an address or a negative amount beside them.
 - Notices with struck-out text or comments added at any space or line break, and marks that aren't closed.
+- Roman and lettered headings, with every amount moved to another section.
 - Numbered clauses with various titles and endings; fractions, scales and times in words; abbreviations.
 
 A script checks editions of 100,000 figures each, which take about two seconds.

@@ -5,19 +5,21 @@ import ./mentions
 import ./number_words { skip_hyphen }
 import ./numerals
 import ./numeric_dates
-import ./passage { Passage }
+import ./passage { Found, Passage }
+import ./section_names { Numeral }
 
 pub type Style =
-  | marked      // "## 3 Fees" or "Section 3"
+  | marked      // "## 3 Fees", "## III. Fees" or "Section 3"
   | punctuated  // "3. Fees", "3) Fees" or "3.1 Fees"
   | bare        // "3 Fees"
 
 pub data Label {
-  number: List<Size>,
+  numeral: Numeral,
+  number: List<Size>,  // It's empty for a Roman numeral or a letter.
   style: Style,
-  rest: Text,           // The rest of the line, as the file has it.
+  rest: Text,           // The rest of the line, as it's written.
   may_be_amount: Bool,  // As "1.1 Business days" may.
-} where not number.is_empty()
+} where style == :marked or not number.is_empty()
 
 // What follows a number that has no full stop or dash.
 type Sequel = title | title_or_unit | sentence
@@ -42,7 +44,68 @@ fn sequel(passage: Passage, start: Int, end: Int) -> Sequel {
   if passage.is_word(start - 1) { :title } else { :title_or_unit }
 }
 
-pub fn read(passage: Passage) -> Label? {
+// The rest of the line after the token at `last`.
+fn rest_after(passage: Passage, last: Int) -> Text {
+  passage.display.written_tail(unicode.trim(passage.display.text[passage.tokens[last].end..]))
+}
+
+// The ways to write each digit, from the thousands down. None is the start of a later one.
+const roman_digits = [
+  "MMM MM M",
+  "CM DCCC DCC DC D CD CCC CC C",
+  "XC LXXX LXX LX L XL XXX XX X",
+  "IX VIII VII VI V IV III II I",
+]
+
+fn is_roman(word: Str) -> Bool {
+  var rest = word
+  for forms in roman_digits {
+    if forms.words().first_where(form => rest.starts_with(form)) is some(digit) {
+      rest = rest[digit.size..]
+    }
+  }
+
+  rest.is_empty()
+}
+
+// The "II.", "A." or "A.1" that a Markdown heading's text starts with.
+fn read_lettered(passage: Passage, at: Int) -> Label? {
+  if not passage.is_capitalized(at) or passage.key(at + 1) != "." or not passage.is_glued(at + 1) {
+    return none
+  }
+
+  var numeral: Text = passage.displayed(at)
+  if numeral.char_count() > 1 and not is_roman(numeral) { return none }
+
+  // "U.S." and "C.-B." are abbreviations, but "I.A." is a part of section I.
+  next = skip_hyphen(passage, at + 2)
+  is_abbreviation =
+    passage.is_word(next) and passage.is_glued(next) and passage.key(next + 1) == "."
+  if is_abbreviation and numeral is not "I" | "V" | "X" and numeral.char_count() == 1 {
+    return none
+  }
+
+  var end = at + 1
+  while passage.digits_after(end, ".") is some(part) {
+    numeral.add(".{part}")
+    end += 2
+  }
+
+  rest = rest_after(passage, passage.skip(end, ".") - 1)
+  Label { numeral, number: [], style: :marked, rest, may_be_amount: false }
+}
+
+// The 3 of "3.1", or the 1 of "Article premier".
+fn read_first_part(passage: Passage, at: Int) -> Found<Size>? {
+  if passage.key(at - 1) == "article" and passage.after(at, "premier | 1 er") is some(end) {
+    if end == at + 1 or passage.is_glued(at + 1) { return Found { value: 1, end } }
+  }
+
+  Found { value: try numerals.small(passage, at, 1, 3), end: at + 1 }
+}
+
+// `is_underlined` says that the line is a Markdown heading, though it has no # in front.
+pub fn read(passage: Passage, is_underlined: Bool = false) -> Label? {
   // "03.04.27 Hearing"
   if numeric_dates.read_surely_ambiguous(passage, 0) is not none { return none }
 
@@ -52,11 +115,15 @@ pub fn read(passage: Passage) -> Label? {
 
   var start = 0
   while passage.key(start) == "#" { start += 1 }
+  is_heading = if start > 0 { not passage.is_glued(start) } else { is_underlined }
+  if is_heading and read_lettered(passage, start) is some(label) { return label }
+
   if passage.is_capitalized(start) { start = passage.skip(start, "section article part partie") }
   start = passage.skip(start, "§")
   if start > 0 and passage.key(start - 1) == "#" and passage.is_glued(start) { return none }
 
-  var number: List<Size> = [try numerals.small(passage, start, 1, 3)], end = start + 1
+  first = try read_first_part(passage, start)
+  var number: List<Size> = [first.value], end = first.end
   while passage.digits_after(end, ".") is not none {
     number.push(try numerals.small(passage, end + 1, 1, 3))
     end += 2
@@ -84,12 +151,11 @@ pub fn read(passage: Passage) -> Label? {
     :bare
   }
 
-  last = passage.tokens[if has_stop or has_dash { end } else { end - 1 }]
-  rest = unicode.trim(passage.display.text[last.end..])
   Label {
+    numeral: number.map(part => "{part}").join("."),
     number,
     style,
-    rest: passage.display.written_tail(rest),
+    rest: rest_after(passage, if has_stop or has_dash { end } else { end - 1 }),
     may_be_amount: next == :title_or_unit,
   }
 }

@@ -1,6 +1,6 @@
 fn label(line: Str) -> Text {
   found = read(Passage(:english, line)) else return "none"
-  "{found.number.map(part => "{part}").join(".")} {found.style} {found.rest}"
+  "{found.numeral} {found.style} {found.rest}"
 }
 
 test "the ways to number a section" {
@@ -12,6 +12,24 @@ test "the ways to number a section" {
   expect label("3. 30 days") == "3 punctuated 30 days"
   expect label("3 Fees") == "3 bare Fees"
 }
+
+test "a Roman numeral or a letter needs a heading's mark and its full stop" {
+  expect label("## XIV. Fees") == "XIV marked Fees" and label("# B.Fees") == "B marked Fees"
+  expect label(each("## A.1 Fees", "## A.1. Fees")) == "A.1 marked Fees"
+  expect label("## I.A. Fees") == "I marked A. Fees"
+  line = each(
+    "M. Tremblay",
+    "II. Fees",
+    "## A fee",
+    "## ii. Fees",
+    "## CIVIL.",
+    "## Mr. Roy",
+    "#A. Fees",
+  )
+  expect label(line) == "none"
+}
+
+expect label(each("## U.S. fees", "## C.-B. et Yukon", "## B.Sc. grants")) == "none"
 
 test "a line that starts with a figure has no label" {
   line = each(

@@ -47,7 +47,17 @@ data Line {
   is_annex_title: Bool,
 }
 
-fn read_line(language: Language, edition: Source, span: Span) -> Line {
+// Whether the line is a heading by Markdown's other way of marking one.
+fn is_underlined(edition: Source, spans: [Span], index: Size) -> Bool {
+  below = spans.get(index + 1) else return false
+  rule = unicode.trim(edition.text[below.start..below.end])
+  rule.size > 1
+    and (rule.trim_chars("-").is_empty() or rule.trim_chars("=").is_empty())
+    and (index == 0 or source.is_blank(edition.text[spans[index - 1].start..spans[index - 1].end]))
+}
+
+fn read_line(language: Language, edition: Source, spans: [Span], index: Size) -> Line {
+  span = spans[index]
   (margin, inside) =
     unicode.split_prefix_where(edition.text[span.start..span.end], source.is_margin)
   written = unicode.trim(inside)
@@ -60,7 +70,7 @@ fn read_line(language: Language, edition: Source, span: Span) -> Line {
     end: span.end - trailing.size,
     text,
     indent: margin.size,
-    label: labels.read(passage),
+    label: labels.read(passage, is_underlined(edition, spans, index)),
     is_annex_title: labels.is_annex_title(passage),
   }
 }
@@ -99,7 +109,7 @@ type Outline {
   claim every section in @sections { not @namer.may_give(section.name) }
 
 data Heading {
-  number: List<Size>,
+  number: List<Size>,  // A Roman or lettered heading keeps the last one, for the next to follow.
   is_marked: Bool,
   indent: Size,
   // A blank line is above it or in its section, so the next heading should have one.
@@ -230,11 +240,14 @@ fn Outline.continues_figure(self, lines: [Line], index: Size) -> Bool {
     .any(mention => mention.start < first_below < mention.end)
 }
 
+fn Outline.last_number(self) -> List<Size> {
+  if @heading is some(heading) { heading.number } else { [] }
+}
+
 fn Outline.role(self, lines: [Line], index: Size, before: Break) -> Role {
   line = lines[index]
   label = line.label else return :prose
-  is_next =
-    labels.is_successor(if @heading is some(heading) { heading.number } else { [] }, label.number)
+  is_next = labels.is_successor(@last_number(), label.number)
   if label.may_be_amount and not is_next { return :prose }
   if line.text.starts_with("#") { return :heading }
   if before == :mid_sentence
@@ -259,9 +272,10 @@ fn Outline.role(self, lines: [Line], index: Size, before: Break) -> Role {
 }
 
 fn Outline.start_section(edit self, label: Label, indent: Size, is_spaced: Bool) {
-  name = @namer.next(label.number)
+  name = @namer.next(label.numeral)
   @sections.push(Section { name })
-  @heading = Heading { number: label.number, is_marked: label.style == :marked, indent, is_spaced }
+  number = if label.number.is_empty() { @last_number() } else { label.number }
+  @heading = Heading { number, is_marked: label.style == :marked, indent, is_spaced }
 
   @last_items.clear()
   @is_after_annex_title = false
@@ -300,7 +314,8 @@ fn stands_apart(line: Line) -> Bool { line.text.starts_with("#") or line.text.st
 pub fn split(language: Language, edition: Source) -> List<Section> {
   claim result.all_distinct(section => section.name)
 
-  lines = edition.lines().map(span => read_line(language, edition, span))
+  spans = edition.lines()
+  lines = List.filled_by(spans.size, index => read_line(language, edition, spans, index))
   var outline = Outline {
     language,
     sections: [Section { name: "" }],

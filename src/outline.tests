@@ -268,3 +268,11 @@ test "\"Article premier\" starts a section just where \"Article 1\" does" (langu
     }
   }
 }
+
+test "a Roman or lettered section is named as it's written, and numbered ones go on under it" {
+  expect not agree("## II. Fees", "## 2. Droits")
+  expect shape("## I. P\n### A. x\n## II. Q\n### A. y") == "=; I=P; A=x; II=Q; A (use 2)=y"
+  expect shape("## I. P\n### 1 Fees\n## II. Q\n### 2 Business days")
+    == "=; I=P; 1=Fees; II=Q; 2=Business days"
+  expect shape("Thanks.\nM. Tremblay\n---") == "=Thanks. M. Tremblay"
+}

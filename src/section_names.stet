@@ -1,15 +1,7 @@
 // Names an edition's sections. Sections are matched by name, so no two may have the same one.
 
-// The digits and full stops of a section's number, such as 3.1.
-fn numeral(number: [Size]) -> Text {
-  proved require not number.is_empty()
-
-  claim is_numeral(result)
-
-  var text = "{number[0]}"
-  for part in number[1..] { text.add(".{part}") }
-  text
-}
+// What a heading calls its section, such as 3.1, II or A.
+pub type Numeral = Text where it.size > 0 and not it.has(' ')
 
 spec fn is_numeral(text: [u8]) -> Bool { text.size > 0 and not text.has(' ') }
 
@@ -31,15 +23,12 @@ pub spec fn Namer.may_give(self, name: [u8]) -> Bool {
 }
 
 // A number that's used again, as in an annex, gets a name such as "1 (use 2)".
-pub fn Namer.next(edit self, number: [Size]) -> Text {
-  proved require not number.is_empty()
-
+pub fn Namer.next(edit self, text: Numeral) -> Text {
   claim (old self).may_give(result) and not @may_give(result)
   claim every name: Text {
     if @may_give(name) { (old self).may_give(name) }
   }
 
-  text = numeral(number)
   count = (@times_used.get(text) else 0) + 1
   @times_used[text] = count
   name = if count == 1 { "{text}" } else { "{text} (use {count})" }
