@@ -444,3 +444,48 @@ test "lettered headings start sections, and an initial doesn't" with scenarios {
     "The figures agree. Read 3 figures in English and 3 in French, in 2 numbered sections.",
   )
 }
+
+test "a date with spaces is compared as a date" with scenarios {
+  expect_report(
+    """
+      ## 1. Dates
+
+      Apply by 2027 04 05.
+
+      ## 2. Hearing
+
+      It is on 03 04 2027.
+
+      ## 3. Decision
+
+      It comes on 15 06 2027.
+      """,
+    """
+      ## 1. Dates
+
+      Faites la demande d’ici le 2027 05 04.
+
+      ## 2. Audience
+
+      Elle a lieu le 3 avril 2027.
+
+      ## 3. Décision
+
+      Elle est rendue le 15 juin 2027.
+      """,
+    1,
+    """
+      Section 1
+        Different: English "2027 04 05" (5 April 2027), French "2027 05 04" (4 May 2027)
+          English, line 3: Apply by 2027 04 05.
+          French, line 3: Faites la demande d’ici le 2027 05 04.
+
+      Section 2
+        Ambiguous date: English "03 04 2027" (3 April 2027 or 4 March 2027), French "3 avril 2027" (3 April 2027); one reading matches
+          English, line 7: It is on 03 04 2027.
+          French, line 7: Elle a lieu le 3 avril 2027.
+
+      2 findings. Read 3 figures in English and 3 in French, in 3 numbered sections.
+      """,
+  )
+}
