@@ -1,4 +1,5 @@
 import sim
+import time
 import ./edition
 import ./facts { Form, Seed }
 import ./passage { Language }
@@ -84,6 +85,9 @@ test "a date with two readings is flagged beside any figure" (
     "{first}-{second}-\n2027",
     "{first}-\n{second}-2027",
     "{first} - {second} - 2027",
+    "{padded.join(" ")} 2027",
+    "{padded.join("\u{202f}")}\n2027",
+    "{padded.join("\n")}\u{a0}2027",
     padded.join("/"),
     "{max(first, second)}/{min(first, second)}",
   ] {
@@ -132,3 +136,47 @@ test "what only looks like a date with no year isn't flagged" {
 
 expect french("3/4 au moins, en vertu du 4.2.10") == "0.75; 4; 2; 10"
 expect english("£20.01.10/1/2027") == "20.01 pounds; 10 January 2027 or 1 October 2027"
+
+type Group = Int where 0 <= it <= 32
+type Year = Int where 1899 <= it <= 2100
+
+fn values_of(language: Language, text: Str) -> List<Value> {
+  edition.read(language, text).flat_map(section => section.figures).map(figure => figure.value)
+}
+
+test "numbers with spaces are the date that slashes would give, if there is one" (
+  first: Group,
+  second: Group,
+  year: Year,
+  is_year_first: Bool,
+  language: Language,
+) {
+  groups = [first.zero_pad(2), second.zero_pad(2)].map(group => "{group}")
+  parts = if is_year_first { ["{year}"] + groups } else { groups + ["{year}"] }
+  exists = time.Date.of(year, first, second) is not none
+    or (not is_year_first and time.Date.of(year, second, first) is not none)
+  expected = parts.join(if exists and 1900 <= year <= 2099 { "/" } else { "; " })
+
+  // Numbers that aren't a date may start a section, if they start a line.
+  spaces: List<Text> = [" ", "\u{a0}", "\u{2009}", "\u{2003}", "&nbsp;"]
+  gaps = if expected.has('/') { spaces + ["\n", " \n  "] } else { spaces }
+  for left in gaps {
+    for right in gaps {
+      text = "X {parts[0]}{left}{parts[1]}{right}{parts[2]}. Fin"
+      expect values_of(language, text) == values_of(language, "X {expected}. Fin")
+    }
+  }
+}
+
+test "dates with spaces can follow one another" (days: List<u16>, is_year_first: Bool) {
+  dates = days.map(day => {
+    date = time.Date.from_day_number(Int(day) % 36_500)
+    (month, number) = (date.month.zero_pad(2), date.day.zero_pad(2))
+    if is_year_first { "{date.year}/{month}/{number}" } else { "{number}/{month}/{date.year}" }
+  })
+
+  for gap in [" ", "\n", "-"] {
+    expect values_of(:french, "X {dates.join(gap).replace("/", " ")}")
+      == values_of(:french, "X {dates.join("; ")}")
+  }
+}
