@@ -14,14 +14,15 @@
   with 5. So do "5 cents US" and "5 cents".
 - Should a clause's number be compared as text? "Section 4.10" agrees with "article 4.1", since telling
   it from a decimal would need a word such as "section" beside it in both editions.
-- Should "03 04 2027", "le 10-11" and "## 03.04.27 Hearing" be flagged as ambiguous dates? They're read as
-  numbers, a range and a heading. Flagging them would flag real ranges and section numbers too.
+- Should "le 10-11" and "## 03.04.27 Hearing" be flagged as ambiguous dates? They're read as
+  a range and a heading. Flagging them would flag real ranges and section numbers too.
 
 ## Rules that must always hold
 1. A figure that one edition gives, and the same section of the other doesn't, is always reported.
 2. Values are compared exactly. Two ways to write one value agree, and two values never do, however close.
 3. Reordering the facts within a section, or the items of a numbered list in it, is never a fault.
-4. A numeric date with two possible readings is always flagged, even when one reading matches.
+4. A numeric date with two possible readings is always flagged, even when one reading matches, and
+   whether slashes or spaces part its numbers.
 5. A finding shows the sentences as they were written, so that an editor can judge it.
 6. The checker never changes an edition.
 7. Writing a character of a figure as a reference, or escaping its punctuation, never changes its value.
@@ -59,7 +60,9 @@ Dates, times and periods
 - A date that starts with a four-digit year is year, month, day. 04/04/2027 has one reading.
 - 3/4 is an ambiguous date, unless it's a fraction of the next word, as in "3/4 of them" but not "3/4 at
   noon". 3.4.27 is a clause's number, unless it follows a word such as "on" or "le". 10-11 is a range,
-  03.04 a decimal, and "03 04 2027" three numbers. A two-digit year is from 1969 to 2068.
+  and 03.04 a decimal. A two-digit year is from 1969 to 2068.
+- Two spaces, a tab or `<br>` don't join a date's numbers. With a year on both sides, as in
+  "2026 03 04 2027", two readings are flagged, unless the second year starts a date of its own.
 - With no year, a date can be the end of the figure before it, as in "5 3/4", "9:05/10:05" and "9 h 05-10".
 - A line that starts with an ambiguous date, as "10.11.12 Hearing" does, is no heading unless it's marked.
 - A date or time that can't exist, such as April 31, is flagged even if both editions give it. With

@@ -29,7 +29,9 @@ heading may also have a capital Roman numeral or letter and a full stop, as in `
 `## B. Fees`. Such a section is named as it's written, so II isn't 2.
 
 It reads numbers in digits or words, money, percentages, periods, dates, weekdays, times with their
-zones, and phone numbers.
+zones, and phone numbers. Two groups of two digits with a year from 1900 to 2099 before or after them,
+parted by single spaces or line breaks, are read as they would be with slashes. So "2027 04 05" is a
+date, and "03 04 2027" an ambiguous one. If no such date can exist, they stay numbers.
 
 Markdown is read as it displays. A character reference (`&nbsp;`, `&#160;`, `&#xA0;`) counts as its
 character, and a backslash before punctuation as that punctuation. An ordinal's ending in `<sup>`
@@ -98,7 +100,7 @@ The tests have examples, an independent speller of numbers, and these generated 
   The command's report is read back and checked against a model, with each sentence and line number.
 - Numbered lists in both languages, with the French reordered. They leave out the layouts in NOTES.md's
   open question.
-- Ambiguous dates beside other figures, names, and written-out characters.
+- Ambiguous dates beside other figures, dates with spaces, names, and written-out characters.
 - Facts with formatting or a footnote inside them, or an address or a negative amount beside them.
 - Notices with struck-out text or comments added at any space or line break, and marks that aren't closed.
 - Roman and lettered headings, with every amount moved to another section.

@@ -1,5 +1,5 @@
-// Reads dates that are all digits, such as 2027-03-04 and 03/04/2027. Both orders of day and month
-// are in use in both languages, so neither is ever assumed.
+// Reads dates that are all digits, such as 2027-03-04, 03/04/2027 and 03 04 2027. Both orders of
+// day and month are in use in both languages, so neither is ever assumed.
 import ./amounts
 import ./calendar { Date }
 import ./numerals { small }
@@ -87,13 +87,45 @@ fn is_padded(passage: Passage, at: Int) -> Bool {
 }
 
 // "03 - 04 - 2027", which only its year tells from a list.
-fn read_spaced(passage: Passage, at: Int) -> Value? {
+fn read_spaced_dashes(passage: Passage, at: Int) -> Value? {
   for dash in [at + 1, at + 3] {
     if passage.key(dash) != "-" or not passage.is_spaced(dash) { return none }
   }
 
   (first, second) = (try small(passage, at, 1, 2), try small(passage, at + 2, 1, 2))
   value = day_and_month(first, second, try amounts.year(passage, at + 4))
+  if value == :impossible_date { none } else { value }
+}
+
+fn year_among_spaces(passage: Passage, at: Int) -> Size? {
+  year = try small(passage, at, 4, 4)
+  if 1900 <= year <= 2099 { year } else { none }
+}
+
+// "2027 03 04" or "03 04 2027".
+pub fn read_with_spaces(passage: Passage, at: Int) -> Value? {
+  // Such a date is never passed over, or given one reading, if it has two.
+  claim if passage.is_spaced(at + 1)
+      and passage.is_spaced(at + 2)
+      and small(passage, at, 2, 2) is some(first)
+      and small(passage, at + 1, 2, 2) is some(second)
+      and small(passage, at + 2, 4, 4) is some(year)
+      and 1 <= first <= 12
+      and 1 <= second <= 12
+      and first != second
+      and 1900 <= year <= 2099 {
+    result is some(:ambiguous_date(_))
+  }
+
+  if not passage.is_spaced(at + 1) or not passage.is_spaced(at + 2) { return none }
+  second = try small(passage, at + 1, 2, 2)
+  value = if small(passage, at, 2, 2) is some(first) {
+    day_and_month(first, second, try year_among_spaces(passage, at + 2))
+  } else {
+    year = try year_among_spaces(passage, at)
+    values.of_date(Date { year, month: second, day: try small(passage, at + 2, 2, 2) })
+  }
+
   if value == :impossible_date { none } else { value }
 }
 
@@ -189,9 +221,10 @@ fn read_two_parts(passage: Passage, at: Int, mark: Str) -> Value? {
 }
 
 pub fn read(passage: Passage, at: Int) -> Found<List<Value>>? {
+  if read_with_spaces(passage, at) is some(value) { return Found { value: [value], end: at + 3 } }
   mark = passage.key(at + 1)
   if mark is not "/" | "-" | "." { return none }
-  if read_spaced(passage, at) is some(value) { return Found { value: [value], end: at + 5 } }
+  if read_spaced_dashes(passage, at) is some(value) { return Found { value: [value], end: at + 5 } }
   if not is_joined_by(passage, at + 1, mark) { return none }
 
   if read_three_parts(passage, at, mark) is some(value) {
@@ -228,6 +261,9 @@ pub fn read_surely_ambiguous(passage: Passage, at: Int) -> Found<Value>? {
   is_sure = if found.end == at + 5 {
     // It isn't the end of a longer number, such as 1.03.04.27.
     passage.digits(at - 2) is none or passage.digits_after(at - 1, passage.key(at + 1)) is none
+  } else if passage.digits(at + 1) is not none {
+    // It isn't the middle of two dates that start with their years, as in "2027 03 04 2027 05 06".
+    read_with_spaces(passage, at - 1) is none or read_with_spaces(passage, at + 2) is none
   } else {
     not may_end_figure(passage, at)
   }

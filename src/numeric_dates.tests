@@ -180,3 +180,11 @@ test "dates with spaces can follow one another" (days: List<u16>, is_year_first:
       == values_of(:french, "X {dates.join("; ")}")
   }
 }
+
+test "numbers that are further apart, or of other sizes, aren't a date" {
+  text =
+    each("03  04 2027", "03 04\t2027", "03 04<br>2027", "3 04 2027", "03 4 2027", "03, 04 2027")
+  expect english(text) == "3; 4; 2,027"
+}
+
+expect english("In 2026 03 04 2027") == "2,026; 3 April 2027 or 4 March 2027"

@@ -4,6 +4,7 @@ import ./dates
 import ./labels { Label }
 import ./markdown { Display }
 import ./mentions
+import ./numeric_dates
 import ./passage { Language, Passage }
 import ./section_names { Namer }
 import ./source { Source, Span }
@@ -73,6 +74,33 @@ fn read_line(language: Language, edition: Source, spans: [Span], index: Size) ->
     label: labels.read(passage, is_underlined(edition, spans, index)),
     is_annex_title: labels.is_annex_title(passage),
   }
+}
+
+// The lines as one text, in which nothing can run across a paragraph's end.
+fn joined(lines: [Line]) -> Text {
+  lines
+    .map(line => if line.text.is_empty() or stands_apart(line) { "|" } else { line.written })
+    .join("\n")
+}
+
+// Whether a line starts with a number of a date such as "03 04 2027", which can take three lines.
+fn starts_in_date(language: Language, lines: [Line], index: Size) -> Bool {
+  above = joined(lines[..index].last_items(2))
+  at = Passage(language, above).tokens.size
+  passage = Passage(language, "{above}\n{joined(lines[index..].first_items(3))}")
+  any start in at - 2..=at { numeric_dates.read_with_spaces(passage, start) is not none }
+}
+
+fn read_lines(language: Language, edition: Source) -> List<Line> {
+  spans = edition.lines()
+  var lines = List.filled_by(spans.size, index => read_line(language, edition, spans, index))
+  for index in 0..lines.size {
+    if lines[index].label?.style == :bare and starts_in_date(language, lines, index) {
+      lines[index].label = none
+    }
+  }
+
+  lines
 }
 
 // How surely the text before a line has ended.
@@ -234,6 +262,7 @@ fn Outline.continues_figure(self, lines: [Line], index: Size) -> Bool {
     return false
   }
 
+  if starts_in_date(@language, lines, index) { return true }
   above = lines[index - 1].written
   first_below = Passage(@language, above).tokens.size
   mentions.find_all(Passage(@language, "{above}\n{lines[index].written}"))
@@ -314,8 +343,7 @@ fn stands_apart(line: Line) -> Bool { line.text.starts_with("#") or line.text.st
 pub fn split(language: Language, edition: Source) -> List<Section> {
   claim result.all_distinct(section => section.name)
 
-  spans = edition.lines()
-  lines = List.filled_by(spans.size, index => read_line(language, edition, spans, index))
+  lines = read_lines(language, edition)
   var outline = Outline {
     language,
     sections: [Section { name: "" }],

@@ -276,3 +276,8 @@ test "a Roman or lettered section is named as it's written, and numbered ones go
     == "=; I=P; 1=Fees; II=Q; 2=Business days"
   expect shape("Thanks.\nM. Tremblay\n---") == "=Thanks. M. Tremblay"
 }
+
+test "a wrapped date with spaces starts no section" {
+  expect shape("01\n02 2027 A") == "=01 02 2027 A"
+  expect shape("1. On 2027\n04\n15. B") == "=; 1=On 2027 04 15. B"
+}
