@@ -489,3 +489,40 @@ test "a date with spaces is compared as a date" with scenarios {
       """,
   )
 }
+
+test "a deadline's sentence is shown whole" with scenarios {
+  expect_report(
+    """
+      ## 1. Deadline
+
+      Apply by 5 p.m. Friday, March 5, 2027. Late forms are refused.
+
+      ## 2. Hearing
+
+      Come at 9 a.m. April 6, 2027, to the office.
+      """,
+    """
+      ## 1. Échéance
+
+      Faites la demande d’ici 17 h le vendredi 12 mars 2027. Les formulaires en retard sont refusés.
+
+      ## 2. Audience
+
+      Venez au bureau à 10 h le 6 avril 2027.
+      """,
+    1,
+    """
+      Section 1
+        Different: English "March 5, 2027" (5 March 2027), French "12 mars 2027" (12 March 2027)
+          English, line 3: Apply by 5 p.m. Friday, March 5, 2027.
+          French, line 3: Faites la demande d’ici 17 h le vendredi 12 mars 2027.
+
+      Section 2
+        Different: English "9 a.m." (09:00), French "10 h" (10:00)
+          English, line 7: Come at 9 a.m. April 6, 2027, to the office.
+          French, line 7: Venez au bureau à 10 h le 6 avril 2027.
+
+      2 findings. Read 5 figures in English and 5 in French, in 2 numbered sections.
+      """,
+  )
+}
