@@ -1,3 +1,5 @@
+import ./facts { Form, Seed }
+
 fn sentences(language: Language, text: Str) -> Text {
   all = read(language, text).flat_map(section => section.sentences)
   all.map(sentence => "{sentence.line}:{sentence.text}").join("|")
@@ -24,6 +26,26 @@ test "written-out characters are quoted as they are, and add no lines" {
 test "a full stop inside a figure doesn't end a sentence" {
   expect sentences(:english, "Due Jan. 5 at 5 p.m. ET. Or 6 p.m. Pay $1.50.")
     == "1:Due Jan. 5 at 5 p.m. ET.|1:Or 6 p.m.|1:Pay $1.50."
+}
+
+test "a deadline is one sentence, however its time, weekday and date are written" (
+  size: u64,
+  time_form: Form,
+  day_form: Form,
+  date_form: Form,
+) {
+  time = Seed { kind: :time, size }.fact().written(:english, time_form)
+  weekday = Seed { kind: :weekday, size }.fact().written(:english, day_form)
+  for kind in [facts.Kind.date, :ambiguous_date] {
+    date = Seed { kind, size }.fact().written(:english, date_form)
+    for day in [weekday, date, "{weekday}, {date}", "{weekday[..3]}. {date}"] {
+      for lead in ["{time} ", "{time}\n", "**{time}** ", "({time}) "] {
+        deadline = "Apply by {lead}{day}."
+        expect sentences(:english, "{deadline} Thanks.").split('|').map(found => found[2..]).list()
+          == [deadline.replace("\n", " "), "Thanks."]
+      }
+    }
+  }
 }
 
 test "a scale's letter isn't an initial" {
