@@ -121,5 +121,7 @@ Sections and the report
 - A line that ends in "; and" or "; or" is finished, so a section or a "(2)" can start under it.
 - A numbered item is never an annex's title, and nor is a line that starts with a word like "Part-time".
 - A figure that one edition gives twice, and the other once, is a fault.
+- The full stop of a.m. or p.m. ends no sentence before a weekday or a date. Nor does a short weekday's
+  before a date or a time, as in "Fri. March 5".
 - For a missing figure, the other edition's sentence is a guess, and is marked as the closest one.
 - An edition is UTF-8 text or Markdown. One that's empty, or that's plainly in the other language, is refused.

@@ -51,7 +51,7 @@ fn full_weekday(passage: Passage, at: Int) -> Weekday? {
   }
 }
 
-fn short_weekday(passage: Passage, at: Int) -> Weekday? {
+pub fn short_weekday(passage: Passage, at: Int) -> Weekday? {
   (is_marked, names) = match passage.language {
     :english => (
       passage.is_capitalized(at),

@@ -1,4 +1,5 @@
 // Reads an edition into its sections, each with its sentences and their figures.
+import ./dates
 import ./mentions { Mention }
 import ./outline { Paragraph }
 import ./passage { Language, Passage }
@@ -25,13 +26,18 @@ pub data Section { name: Text, sentences: List<Sentence> = [], figures: List<Fig
 const abbreviations = "mr mrs ms dr st ste no nos art s ss para inc ltd ltee mme vs"
 const closers = ") ] \" ” » '"
 
+// Where the full stop would be, if a sentence started at this token.
+fn stop_before(passage: Passage, at: Int) -> Int {
+  if passage.is_any(at - 1, closers) { at - 2 } else { at - 1 }
+}
+
 // Whether a sentence starts at this token, unless it's inside a figure. `is_inside` says that of
 // each token.
 fn starts_sentence(passage: Passage, at: Int, is_inside: [Bool]) -> Bool {
   if passage.is_glued(at) or passage.is_any(at, ") ] ” » ? ! : ; , (") { return false }
   if passage.is_word(at) and not passage.is_capitalized(at) { return false }
 
-  stop = if passage.is_any(at - 1, closers) { at - 2 } else { at - 1 }
+  stop = stop_before(passage, at)
   ends_figure = is_inside.get(stop - 1) == true and not is_inside[stop]  // As the M of "$5M" does.
   is_initial =
     passage.key(stop - 1).size == 1 and passage.is_capitalized(stop - 1) and not ends_figure
@@ -50,12 +56,24 @@ fn first_after_title(passage: Passage) -> Int? {
   }
 }
 
+// Whether the full stop before a figure is an abbreviation's, in the middle of a deadline such as
+// "5 p.m. Fri. March 5".
+fn continues_deadline(passage: Passage, mention: Mention) -> Bool {
+  stop = stop_before(passage, mention.start)
+  match mention.value().kind() {
+    :date | :weekday if passage.follows(stop + 1, "a . m . | p . m .") => true
+    :date | :time => passage.key(stop) == "." and dates.short_weekday(passage, stop - 1) is not none
+    else => false
+  }
+}
+
 // The first token of each sentence after the first. Figures are found first, so that the full stop
 // of "Jan. 5" or "5 p.m. ET" can't split one.
 fn sentence_starts(passage: Passage, found: [Mention], may_start_with_title: Bool) -> List<Int> {
   var is_inside = List.filled(passage.tokens.size, false)
   for mention in found {
-    first = if mention.reading is :other(:zone(_)) { mention.start } else { mention.start + 1 }
+    goes_on = mention.reading is :other(:zone(_)) or continues_deadline(passage, mention)
+    first = if goes_on { mention.start } else { mention.start + 1 }
     is_inside[first..mention.end].fill(true)
   }
 

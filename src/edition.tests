@@ -48,6 +48,16 @@ test "a deadline is one sentence, however its time, weekday and date are written
   }
 }
 
+test "other full stops before a weekday or a date still end their sentences" {
+  expect sentences(
+    :english,
+    "By 5 p.m. May we go? By 5 pm. Friday is late. Or Monday. May 3 is too.",
+  ) == "1:By 5 p.m.|1:May we go?|1:By 5 pm.|1:Friday is late.|1:Or Monday.|1:May 3 is too."
+}
+
+expect sentences(:english, "1. By 5 p.m.\nFriday.") == "1:By 5 p.m. Friday."
+expect sentences(:french, "Avant le ven. 5 mars.") == "1:Avant le ven. 5 mars."
+
 test "a scale's letter isn't an initial" {
   expect sentences(:english, "Pay $5M.\nOr £5 K. Ask J. Roy.")
     == "1:Pay $5M.|2:Or £5 K.|2:Ask J. Roy."
