@@ -99,3 +99,5 @@ test "a word that's spelled as an abbreviation isn't one" {
   expect french("En mer. Il y en a sept. En mai, sept personnes") == "7; May; 7"
   expect french("en mer. 3 jours") == "3 days"
 }
+
+expect english("Mon. 01/02/2027") == "Monday; 1 February 2027 or 2 January 2027"
