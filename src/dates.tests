@@ -1,4 +1,5 @@
 import ./passage { Language }
+import ./facts { Form, Seed }
 import ./reading { agree, english, french, values_in }
 
 test "one date in many forms" {
@@ -101,3 +102,12 @@ test "a word that's spelled as an abbreviation isn't one" {
 }
 
 expect english("Mon. 01/02/2027") == "Monday; 1 February 2027 or 2 January 2027"
+
+test "a short weekday reads as its full name before any date or time" (size: u64, form: Form) {
+  for kind in [facts.Kind.date, :ambiguous_date, :time] {
+    fact = Seed { kind, size }.fact()
+    (in_english, in_french) = (fact.written(:english, form), fact.written(:french, form))
+    expect english("Fri. {in_english}") == english("Friday {in_english}")
+    expect french("ven. {in_french}") == french("vendredi {in_french}")
+  }
+}
