@@ -86,6 +86,7 @@ pub fn weekday(passage: Passage, at: Int) -> Weekday? {
   next = passage.skip(passage.skip(at + 1, "."), ", :")
   is_day = read(passage, next) is not none
     or numeric_dates.read(passage, next) is not none
+    or passage.is_hidden_date(next)
     or times.read(passage, next) is not none
     or linked_words(passage, at).any(other => {
       (short_weekday(passage, other) else full_weekday(passage, other)) is not none

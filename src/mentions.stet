@@ -157,6 +157,6 @@ pub fn find_all(passage: Passage) -> List<Mention> {
   if settled.is_empty() { return find_around(passage, settled) }
 
   var rest = copy passage
-  for start, _ in settled { rest.hide(start) }
+  for start, _ in settled { rest.hide_date(start) }
   find_around(rest, settled)
 }

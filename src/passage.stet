@@ -12,7 +12,7 @@ pub table Language | title: Str {
   french           | "French"
 }
 
-pub type TokenKind = digits | word | symbol
+pub type TokenKind = digits | word | symbol | hidden_date
 
 // What comes before a token. One space can sit inside a number, but a gap between columns can't.
 pub type Gap = glued | space | wide
@@ -164,11 +164,13 @@ pub fn Passage.footnotes(self) -> Passage {
   Passage { language: @language, display: @display, tokens: @raised, raised: [] }
 }
 
-// Makes a token into one that no reader takes for part of a figure.
-pub fn Passage.hide(edit self, at: Int) {
-  @tokens[at].kind = :symbol
+// Makes a date's first token into one that no reader takes for part of a figure.
+pub fn Passage.hide_date(edit self, at: Int) {
+  @tokens[at].kind = :hidden_date
   @tokens[at].key = ""
 }
+
+pub fn Passage.is_hidden_date(self, at: Int) -> Bool { @tokens.get(at)?.kind == :hidden_date }
 
 // Readers look freely before and after a figure. Outside the passage, there's only empty text.
 pub fn Passage.key(self, at: Int) -> Str {
