@@ -526,3 +526,28 @@ test "a deadline's sentence is shown whole" with scenarios {
       """,
   )
 }
+
+test "a unit price agrees with its translation, under \"Article premier\"" with scenarios {
+  expect_report(
+    """
+      Section 1
+
+      The price is $5/100 kg.
+
+      Section 2
+
+      The fine is $100.
+      """,
+    """
+      Article premier
+
+      Le prix est de 5 $ les 100 kg.
+
+      Article 2
+
+      L’amende est de 100 $.
+      """,
+    0,
+    "The figures agree. Read 3 figures in English and 3 in French, in 2 numbered sections.",
+  )
+}
