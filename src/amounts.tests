@@ -88,3 +88,24 @@ test "a negative amount keeps its sign after any fact" (
     }
   }
 }
+
+type Small = Int where 1 <= it <= 120
+
+test "a price per quantity reads as it does with the word" (
+  price: Small,
+  quantity: Small,
+  language: Language,
+) {
+  for sign in ["$", "US$", "€", "£", "-$", "$-"] {
+    for unit in ["", " kg", " g", "g", " m", " days", ".5 L", " 000 L"] {
+      expect values_in(language, "{sign}{price}/{quantity}{unit}")
+        == values_in(language, "{sign}{price} per {quantity}{unit}")
+    }
+  }
+}
+
+test "a fraction of a scale is still a fraction" {
+  expect english(each("$1/2 million", "$1/2-million", "$1/2M", "CAD 1/2 million"))
+    == "500,000 dollars"
+  expect english("$3/4 billion, $1 1/2") == "750,000,000 dollars; 1.5 dollars"
+}
