@@ -45,6 +45,8 @@ Numbers and money
 - Spelled numbers are read as far as they go, so "five hundred and two weeks" is 502 weeks.
 - "Two thirds" and "three quarters" are fractions, but "for three quarters" is a period. "Un quart", "un
   tiers" and "one third" need a hyphen or an "of", unless they're added to a number.
+- In "$2/100 g" and "$2/100 m", the small letter is a unit and no scale. With a space after its sign, a price
+  that could be a date, as in "$ 10/12 kg", is still flagged as one.
 - Dollars are Canadian unless they're marked as US. Euros and pounds are the only other currencies.
 - A dash that touches the number after it, and has a space, "(", "|" or "=" before it, is a minus sign.
 - Percent and percentage points differ. A fraction doesn't agree with a percentage.

@@ -33,6 +33,9 @@ zones, and phone numbers. Two groups of two digits with a year from 1900 to 2099
 parted by single spaces or line breaks, are read as they would be with slashes. So "2027 04 05" is a
 date, and "03 04 2027" an ambiguous one. If no such date can exist, they stay numbers.
 
+A slash right after a currency's sign and its digits means "per", so "$5/100 kg" is $5 and 100. Before a
+scale it makes a fraction, as in "$1/2 million".
+
 Markdown is read as it displays. A character reference (`&nbsp;`, `&#160;`, `&#xA0;`) counts as its
 character, and a backslash before punctuation as that punctuation. An ordinal's ending in `<sup>`
 counts as that ending, but a footnote's digits there never join the number before them. Links, tags
@@ -105,5 +108,6 @@ The tests have examples, an independent speller of numbers, and these generated 
 - Notices with struck-out text or comments added at any space or line break, and marks that aren't closed.
 - Roman and lettered headings, with every amount moved to another section.
 - Numbered clauses with various titles and endings; fractions, scales and times in words; abbreviations.
+- Prices per quantity, and deadlines with a time, a weekday and a date.
 
 A script checks editions of 100,000 figures each, which take about two seconds.

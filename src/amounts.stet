@@ -128,7 +128,8 @@ fn read_with_prefix(passage: Passage, at: Int) -> Found<Amount>? {
   sign = try measures.read_sign(passage, at)
   number_at = if passage.is_glued(sign.end + 1) { passage.skip(sign.end, "-") } else { sign.end }
   if passage.is_word(number_at) { return none }
-  var number = try numbers.read(passage, number_at)
+  var number =
+    try (numbers.read_unit_price(passage, number_at) else numbers.read(passage, number_at))
   if number_at > sign.end { number.value.value = number.value.value.negated() }
 
   currency = measures.with_country(passage, Found { ..sign, end: number.end })

@@ -109,3 +109,7 @@ test "a fraction of a scale is still a fraction" {
     == "500,000 dollars"
   expect english("$3/4 billion, $1 1/2") == "750,000,000 dollars; 1.5 dollars"
 }
+
+expect english("USD 5/100 kg") == "5 US dollars; 100"
+expect french("10 $ 1/2 kg, 5/100 $") == "10 dollars; 0.5; 0.05 dollars"
+expect french("50 $-10/12") == "50 dollars; 10 December or 12 October"

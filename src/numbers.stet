@@ -73,6 +73,15 @@ fn read_money_scale(passage: Passage, start: Int, at: Int) -> Found<Rational>? {
   Found { value: rational.power_of_ten(exponent), end: at + 1 }
 }
 
+// The 5 of "$5/100 kg", where the slash means "per". Before a scale, as in "$1/2 million", it makes
+// a fraction. A small g or m is no scale there, but grams or metres.
+pub fn read_unit_price(passage: Passage, at: Int) -> Found<Number>? {
+  _ = try passage.digits_after(at + 1, "/")
+  is_scaled = (read_scale(passage, at + 3) else read_money_scale(passage, at, at + 3)) is not none
+  if is_scaled and passage.displayed(at + 3) is not "g" | "m" { return none }
+  plain(try rational.from_digits(try passage.digits(at)), at + 1)
+}
+
 // A scale that has no number, as in "in thousands of dollars", "(M$)" and "several million".
 pub fn read_lone_scale(passage: Passage, at: Int) -> Rational? {
   word = passage.key(at)

@@ -241,12 +241,13 @@ pub fn read(passage: Passage, at: Int) -> Found<List<Value>>? {
 }
 
 // Whether a date with no year could be the end of the figure before it, as it could in "5 3/4",
-// "$3/4", "9:05/10:05" and "March 03-04".
+// "$3/4", "$-3/4", "9:05/10:05" and "March 03-04".
 fn may_end_figure(passage: Passage, at: Int) -> Bool {
   is_after_number = passage.digits(at - 2) is not none
   if passage.key(at + 1) == "-" { return passage.key(at - 1) != "-" or is_after_number }
   if passage.is_glued(at) {
-    return passage.key(at - 1) != "-" or (is_after_number and passage.is_glued(at - 1))
+    is_after_amount = is_after_number or passage.is_any(at - 2, "$ € £")
+    return passage.key(at - 1) != "-" or (is_after_amount and passage.is_glued(at - 1))
   }
 
   passage.key(at).size == 1
