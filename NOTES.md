@@ -1,21 +1,7 @@
 # Notes
 
 ## Open questions
-- In section 2, is the "3." after a list's "2." an item or section 3? If a blank line is above it, and
-  no indent, marked heading or later "3." tells, it's taken for the section. If a later list has such a
-  "3." too, the first is taken for the item. So with blank lines between its items, or none at all in
-  the notice, a list can be cut in the wrong place, and reordering it can then raise a false alarm.
-  Indenting the list or marking the headings avoids that.
-- Should a rate's period be compared? "$5 a month" agrees with "5 $ par année", and "weekly" with
-  "mensuel". Comparing them would catch that, but flag "a yearly fee" against a free translation.
-- Should "minus 5", "moins 5" and an accountant's "($5)" be negative? They agree with 5, since "moins" is
-  also "less" and "at least", and parentheses are mostly asides.
-- Should other currencies be told apart? "A$5" and "5 dollars australiens" agree with "$5", and "¥5"
-  with 5. So do "5 cents US" and "5 cents".
-- Should a clause's number be compared as text? "Section 4.10" agrees with "article 4.1", since telling
-  it from a decimal would need a word such as "section" beside it in both editions.
-- Should "le 10-11" and "## 03.04.27 Hearing" be flagged as ambiguous dates? They're read as
-  a range and a heading. Flagging them would flag real ranges and section numbers too.
+None.
 
 ## Rules that must always hold
 1. A figure that one edition gives, and the same section of the other doesn't, is always reported.
@@ -47,10 +33,10 @@ Numbers and money
   tiers" and "one third" need a hyphen or an "of", unless they're added to a number.
 - In "$2/100 g" and "$2/100 m", the small letter is a unit and no scale. With a space after its sign, a price
   that could be a date, as in "$ 10/12 kg", is still flagged as one.
-- Dollars are Canadian unless they're marked as US. Euros and pounds are the only other currencies.
+- Dollars are Canadian unless they're marked as US. Euros and pounds are the only other currencies, so
+  "¥5" agrees with 5, and "5 cents US" with "5 cents".
 - A dash that touches the number after it, and has a space, "(", "|" or "=" before it, is a minus sign.
 - Percent and percentage points differ. A fraction doesn't agree with a percentage.
-- A clause's number in a sentence is read as a number, so "section 4.10" agrees with "article 4.1".
 - A French name's number word may come last, as in Pont-Neuf, and the whole name is passed over, even
   the month of Premier-Mai. "Sept-Oct" is no name, and nor is "Demi-Heure".
 - Digits in web and mail addresses are ignored. With no "http" or "www.", a web address needs a path
@@ -62,11 +48,12 @@ Dates, times and periods
 - A date that starts with a four-digit year is year, month, day. 04/04/2027 has one reading.
 - 3/4 is an ambiguous date, unless it's a fraction of the next word, as in "3/4 of them" but not "3/4 at
   noon". 3.4.27 is a clause's number, unless it follows a word such as "on" or "le". 10-11 is a range,
-  and 03.04 a decimal. A two-digit year is from 1969 to 2068.
+  even after "le", and 03.04 a decimal. A two-digit year is from 1969 to 2068.
 - Two spaces, a tab or `<br>` don't join a date's numbers. With a year on both sides, as in
   "2026 03 04 2027", two readings are flagged, unless the second year starts a date of its own.
 - With no year, a date can be the end of the figure before it, as in "5 3/4", "9:05/10:05" and "9 h 05-10".
 - A line that starts with an ambiguous date, as "10.11.12 Hearing" does, is no heading unless it's marked.
+  So "## 03.04.27" is a section's number, and isn't flagged.
 - A date or time that can't exist, such as April 31, is flagged even if both editions give it. With
   no four-digit year, 31/04 and "March 32" are only numbers.
 - A date with a year differs from one without. A weekday and a time zone are figures of their own.
@@ -113,6 +100,8 @@ Sections and the report
   again, as in an annex, is matched with its second use in the other edition.
 - A number that could be a list's next item or the next section is an item if it lines up with the list
   and no blank line parts them, so long as the section has a blank line in it or above it.
+- Otherwise, in section 2, a "3." after a list's "2." is taken for section 3, unless an indent, a marked
+  heading or a later "3." tells. If a later list has such a "3." too, the first is taken for the item.
 - Under a line that seems unfinished, such as "It applies to", a "1." starts a list only if the list's
   "2." follows. Otherwise it's a wrapped figure. A list's next number is an item even after such a line,
   unless a blank line has come since the last item, or the number ends a figure, as in "March 2.".

@@ -54,13 +54,23 @@ whose first word, Markdown's marks and letter case aside, is Annex, Appendix, Sc
 Annexe, Appendice or Partie. Even there, an unmarked 1 starts a list if it's indented, follows a
 colon, has no blank line above it, or comes under a marked section heading.
 
+Under an unmarked "2. Fees", it's a guess whether the "3." after a list's "2." is an item or section 3.
+A wrong guess cuts the list, and reordering it can then raise a false alarm. To avoid that, indent the
+list or mark the headings.
+
 In French, a capitalized number word that's hyphenated to a capitalized word, itself no part of a
 number, is a name. So Trois-Rivières is no figure and confirms none, while "Vingt-Cinq" is 25. Other
 names, such as Three Hills, are still read as numbers.
 
 It compares figures, and not the words around them. So it won't notice "before" against "après",
-kilometres against miles, or two amounts that have traded places within a section. NOTES.md has the
-finer rules.
+kilometres against miles, or two amounts that have traded places within a section. Check these by eye too:
+- "Minus 5", "moins 5" and an accountant's "($5)" agree with positive amounts.
+- Currencies other than Canadian and US dollars, euros and pounds aren't told apart, so "A$5" agrees
+  with "5 $".
+- A rate's period isn't compared, so "$5 a month" agrees with "5 $ par année".
+- A clause's number in a sentence is read as a number, so "section 4.10" agrees with "article 4.1".
+
+NOTES.md has the finer rules.
 
 ## What's proved
 The proofs run from the sections, sentences and figures that were read from the two files to what's
@@ -71,9 +81,10 @@ Comparing
   extra mention, and no other value does, unless it's ambiguous or impossible. A word that may not be a
   number, such as "un", can confirm a figure and needs no confirming.
 - The same values in any order give no finding, unless one is ambiguous or impossible.
-- A date that was read as ambiguous always gets a finding. Once digits are taken for a date that ends
-  in a four-digit year, two different numbers from 1 to 12 before it always make it ambiguous. That
-  such digits are found, and that dates with a short year or none are flagged, is only tested.
+- A date that was read as ambiguous always gets a finding. Once digits are taken for a date that ends in
+  a four-digit year, two different numbers from 1 to 12 before it always make it ambiguous, whether
+  slashes or spaces part them. That such digits are found, and that dates with a short year or none are
+  flagged, is only tested.
 - No two sections of an edition have the same name, even if a number is used again. Each section of
   either edition is compared exactly once, with the other's section of that name if there is one. A
   section that either edition lacks is a fault.
@@ -92,17 +103,18 @@ The program can't write to any file, and its limits only let it read those on it
 
 ## What's only tested
 Reading the text is only tested: Markdown's characters and formatting, leaving out withdrawn text,
-finding the sections, lists, sentences, line numbers, names and figures, and what each figure means.
-So is refusing an empty or swapped file. In the report, these are only tested: that a finding comes once, under its own section and
-right above its sentences; its verdict and readings; the other edition's closest sentence; the counts;
-and that a quotation changes nothing but line breaks, tabs and control characters.
+finding the sections, lists, sentences, line numbers, names and figures, and what each figure means. So
+is refusing an empty or swapped file. In the report, these are only tested: that a finding comes once,
+under its own section and right above its sentences; its verdict and readings; the other edition's
+closest sentence; the counts; and that a quotation changes nothing but line breaks, tabs and control
+characters.
 
 The tests have examples, an independent speller of numbers, and these generated inputs:
 - Facts of 16 kinds in three forms for each language, set against near misses such as a cent or a day.
 - Notices of several sections, whose facts are reordered, moved, repeated, dropped or slightly changed.
   The command's report is read back and checked against a model, with each sentence and line number.
-- Numbered lists in both languages, with the French reordered. They leave out the layouts in NOTES.md's
-  open question.
+- Numbered lists in both languages, with the French reordered. They leave out the layouts in which a
+  list's next number is a guess.
 - Ambiguous dates beside other figures, dates with spaces, names, and written-out characters.
 - Facts with formatting or a footnote inside them, or an address or a negative amount beside them.
 - Notices with struck-out text or comments added at any space or line break, and marks that aren't closed.

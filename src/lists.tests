@@ -92,7 +92,7 @@ fn Draft.add_list(edit self, list: Listing, is_marked: Bool) {
   var order = List.filled_by(list.items.size, index => index)
   if @language == :french { order.sort_by(index => list.items[index].french_rank) }
 
-  // Under an unmarked heading, a spaced list at the margin is the open question in NOTES.md.
+  // Under an unmarked heading, a spaced list at the margin is a guess, as README.md says.
   margin = if style.layout == :compact or (style.layout == :spaced and is_marked) {
     ""
   } else {
