@@ -152,7 +152,7 @@ pub fn read(passage: Passage, is_underlined: Bool = false) -> Label? {
   }
 
   Label {
-    numeral: number.map(part => "{part}").join("."),
+    numeral: section_names.numeral(number),
     number,
     style,
     rest: rest_after(passage, if has_stop or has_dash { end } else { end - 1 }),

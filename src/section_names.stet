@@ -3,6 +3,17 @@
 // What a heading calls its section, such as 3.1, II or A.
 pub type Numeral = Text where it.size > 0 and not it.has(' ')
 
+// The digits and full stops of a section's number, such as 3.1.
+pub fn numeral(number: [Size]) -> Text {
+  proved require not number.is_empty()
+
+  claim is_numeral(result)
+
+  var text = "{number[0]}"
+  for part in number[1..] { text.add(".{part}") }
+  text
+}
+
 spec fn is_numeral(text: [u8]) -> Bool { text.size > 0 and not text.has(' ') }
 
 spec fn spelled(number: [u8], use: Int) -> [u8] {
