@@ -1,7 +1,9 @@
 # Notes
 
 ## Open questions
-None.
+- Should the "no" of one bound silence the next? As the ticket is worded it does, so "no less than $5 and
+  no more than $10" has no bound on $10, unless a comma parts them. With `--strict`, the order of two
+  bounds in such a clause can then decide whether one is reported as missing, in spite of rule 11.
 
 ## Rules that must always hold
 1. A figure that one edition gives, and the same section of the other doesn't, is always reported.
@@ -15,6 +17,10 @@ None.
 8. Adding struck-out text or a comment never changes which figures are reported, and never hides one
    that's still in force.
 9. Under Roman or lettered headings, a figure that has changed sections is reported.
+10. When each edition's section gives a value once, with different terms of one kind (bound, direction or
+    rate), the notice never passes.
+11. Reordering facts with their terms is never a fault, even when a value comes twice.
+12. Terms never hide or change a finding about values, and `--strict` only adds findings.
 
 ## Other rules
 Numbers and money
@@ -68,6 +74,27 @@ Dates, times and periods
 - A range or a list shares what it writes once: "5 to 10%", "$5 to $10 million", "du 3 au 5 mars 2027".
   So "12 or 5%" is two percentages, and "5% or 12" isn't. A number that could be a year shares nothing,
   as in "de 2000 à 3000 $", and takes no %. "April 15 to April 10, 2027" stays in one year.
+
+Terms
+- A term is in its figure's sentence. A weekday by itself, a zone and a phone number have none.
+- With a wording on each side of a figure, the one with more letters wins, or else the first. But the
+  "or more" of "$5 or more than $10" and the "ou après" of "le 3 mars ou après la vente" belong to what follows.
+- Accents tell "dès" from "des", "où" from "ou", and "né" from "ne". "Des le" is read as "dès le".
+- A comma inside a figure, as in "$1,500" or "March 3, 2027", doesn't end a negation. "No. 5" and
+  "not-for-profit" start none.
+- A deadline's parts stand together if only commas, brackets, dashes, "on", "at", "the", "le" or "à" part them.
+- A range is two figures of one kind, or two deadlines, joined by a dash, "to", "through", "until", "à",
+  "au" or "between … and". "Up to" and "jusqu'à" join two amounts only after "from" or "de". In a list
+  such as "before March 3 or 5", a term only goes to the figure beside it.
+- Four digits from 1800 to 2199 are a year, and have no rate. But they're a count before a plural, as in
+  "at least 2000 homes", unless a date's bound or a word such as "in" or "the" comes first.
+- Before a rate, "full-time" and "d'aide" are one word each, and "un" or "first" is a word and no figure.
+  Brackets and slashes may come between too, but no other punctuation. Only the first rate is read.
+- A rate's unit is named as a period's is, so "/h", "per calendar year" and "par jour ouvrable" are read.
+  The "a month" of a rate has no terms, so "$50 a month after March 3" has a bound on its date.
+- A term on a word such as "un" or "once" cancels and pairs off like any other. If it's left over, it's only
+  reported where that word is needed to confirm a figure of the other edition.
+- Of several equal terms on one value, those that the matching sentence repeats cancel first.
 
 Markdown
 - Every reference that HTML has counts, if it ends in its semicolon. It's read once, so `&amp;nbsp;` is
