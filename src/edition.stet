@@ -5,12 +5,14 @@ import ./outline { Paragraph }
 import ./passage { Language, Passage }
 import ./sharing
 import ./source { Source, Span }
+import ./terms { Terms }
 import ./values { Value }
 import ./withdrawn
 
 pub data Figure {
   value: Value,
   is_certain: Bool,  // It's false for a word such as "un", which may not be a number at all.
+  terms: Terms,
   written: Text,
   sentence: Size,  // Its position in the section.
 }
@@ -100,16 +102,18 @@ fn Section.add_figures(
   edit self,
   passage: Passage,
   found: [Mention],
+  their_terms: [Terms],
   cuts: [Size],
   quote: fn(Span) -> Text,
 ) {
   claim @name == old @name
 
-  for mention in found {
+  for index, mention in found {
     start = passage.tokens[mention.start].start
     @figures.push(Figure {
       value: mention.value(),
       is_certain: mention.is_certain(),
+      terms: their_terms[index],
       written: quote(passage.written_span(mention.start, mention.end)),
       sentence: @sentences.size + cuts.partition_point(cut => cut <= start),
     })
@@ -127,8 +131,22 @@ fn Section.add_paragraph(edit self, language: Language, source: Source, paragrap
   cuts = starts.map(at => passage.tokens[at].formatted_start)
   footnotes = passage.footnotes()
   notes = sharing.complete_mentions(footnotes)
-  @add_figures(passage, found, cuts, span => source.quote_figure(placed(paragraph, span)))
-  @add_figures(footnotes, notes, cuts, span => source.quote_figure(placed(paragraph, span)))
+  found_terms = terms.read_all(passage, found, starts)
+  note_terms = terms.read_all(footnotes, notes, [])
+  @add_figures(
+    passage,
+    found,
+    found_terms,
+    cuts,
+    span => source.quote_figure(placed(paragraph, span)),
+  )
+  @add_figures(
+    footnotes,
+    notes,
+    note_terms,
+    cuts,
+    span => source.quote_figure(placed(paragraph, span)),
+  )
 
   var start: Size = 0
   for end in cuts.map(cut => passage.display.written_start(cut)) + [paragraph.text.size] {

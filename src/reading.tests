@@ -3,6 +3,7 @@ import ./edition
 import ./findings
 import ./sharing
 import ./passage { Language, Passage }
+import ./terms { TermKind }
 
 fn placed_values(passage: Passage) -> List<(Size, Text)> {
   sharing.complete_mentions(passage).map(mention => {
@@ -28,3 +29,19 @@ pub fn agree(english_text: Str, french_text: Str) -> Bool {
   findings.compare(edition.read(:english, english_text), edition.read(:french, french_text))
     .all(comparison => comparison.fault_count() == 0)
 }
+
+// Each figure that has terms, as in "30 days: at most, after".
+pub fn terms_in(language: Language, text: Str) -> Text {
+  edition.read(language, text)
+    .flat_map(section => section.figures)
+    .filter_map(figure => {
+      meanings =
+        TermKind.all.filter_map(kind => figure.terms.get(kind)).map(term => "{term.meaning}")
+      if meanings.is_empty() { none } else { "{figure.value.describe()}: {meanings.join(", ")}" }
+    })
+    .join("; ")
+}
+
+pub fn english_terms(text: Str) -> Text { terms_in(:english, text) }
+
+pub fn french_terms(text: Str) -> Text { terms_in(:french, text) }

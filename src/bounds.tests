@@ -1,0 +1,79 @@
+import ./reading { english_terms, french_terms }
+
+test "each wording of an amount's bound" {
+  for (meaning, english, french) in [
+    (
+      "at least",
+      "at least @|no less than @|not less than @|a minimum of @|@ or more",
+      "d’au moins @|pas moins de @|un minimum de @|@ ou plus|@ et plus",
+    ),
+    ("more than", "More than @|more than the @", "PLUS DE @|plus du @"),
+    (
+      "at most",
+      "at most @|up to @|no more than @|not more than @|up to a maximum of @|@ or less",
+      "au plus @|jusqu'à @|jusqu’à concurrence de @|pas plus de @|jusqu’à un maximum de @|@ ou moins",
+    ),
+    ("less than", "less than @|fewer than @", "moins de @"),
+  ] {
+    for (figure, value) in [
+      ("5", "5"),
+      ("5 $", "5 dollars"),
+      ("5 %", "5 percent"),
+      ("5 minutes", "5 minutes"),
+    ] {
+      for form in english.split('|') {
+        expect english_terms(form.replace("@", figure)) == "{value}: {meaning}"
+      }
+
+      for form in french.split('|') {
+        expect french_terms(form.replace("@", figure)) == "{value}: {meaning}"
+      }
+    }
+  }
+}
+
+expect english_terms("18 or older") == "18 years: at least"
+
+test "some English wordings only bound a period" {
+  (wording, meaning) =
+    each(("within", "at most"), ("no later than", "at most"), ("after", "more than"))
+  expect english_terms("{wording} 30 days, {wording} $30") == "30 days: {meaning}"
+}
+
+test "so do some French ones" {
+  wording = each("dans les", "dans un délai de", "au plus tard")
+  expect french_terms("{wording} 30 jours, {wording} 30 $") == "30 days: at most"
+  expect french_terms("après 2 jours ou dans un délai d’un mois")
+    == "2 days: more than; 1 month: at most"
+}
+
+test "only articles come between a bound and its figure" {
+  expect english_terms("at least a 5% rise, at least another 6%, over 7%") == "5 percent: at least"
+  expect french_terms("au moins un 5 %, plus de la moitié") == "5 percent: at least; 0.5: more than"
+  expect english_terms(
+    each("Pay at least. $5 is due.", "1. Pay at least\nFive is due.", "| up to | $5 |")
+  ) == ""
+}
+
+test "the longer of two wordings wins" {
+  expect english_terms("up to $5 or more, more than $6 or less")
+    == "5 dollars: at least; 6 dollars: more than"
+}
+
+test "a word serves one figure" {
+  expect english_terms("$5 or more than $10") == "10 dollars: more than"
+  expect french_terms("5 $ ou plus de 10 $") == "10 dollars: more than"
+  expect french_terms("5 % ou plus d’une catégorie") == "5 percent: at least"
+  expect french_terms("la salle 5 où plus rien ne bouge") == ""
+}
+
+test "a bound is read through Markdown and withdrawn text" {
+  wording = each(
+    "**at least** ",
+    "at&nbsp;least ",
+    "at ~~most~~ least ",
+    "at least[^a] ",
+    "[at\nleast](/a) <!-- not --> ",
+  )
+  expect english_terms("Pay {wording}$5") == "5 dollars: at least"
+}

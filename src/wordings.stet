@@ -1,0 +1,104 @@
+// The ways that each language words a bound or a direction, and how to find them in a passage.
+import ./passage { Passage }
+import ./terms { Term }
+
+// Its phrases are written as they are for `Passage.after`.
+data Row { term: Term, english: Text, french: Text }
+
+fn Row.new(term: Term, english: Str, french: Str) -> Row { Row { term, english, french } }
+
+const amount_rows: List<Row> = [
+  Row(
+    :at_least,
+    "at least | no less than | not less than | minimum of",
+    "au moins | pas moins de | minimum de",
+  ),
+  Row(:more_than, "more than", "plus de"),
+  Row(
+    :at_most,
+    "at most | up to | no more than | not more than | maximum of",
+    "au plus | jusqu ' a | jusqu ' a concurrence de | pas plus de | maximum de",
+  ),
+  Row(:less_than, "less than | fewer than", "moins de"),
+]
+
+pub const before_amount = Wordings(amount_rows)
+
+pub const before_period = Wordings(
+  amount_rows + [
+    Row(:at_most, "within | no later than", "dans les | dans un delai de | au plus tard"),
+    Row(:more_than, "after", "apres"),
+  ]
+)
+
+pub const after_amount = Wordings([
+  Row(:at_least, "or more | or older", "ou plus | et plus"),
+  Row(:at_most, "or less", "ou moins"),
+])
+
+data Wording { term: Term, words: List<Text> }
+
+fn Wording.letters(self) -> Int { @words.sum(word => word.char_count()) }
+
+// Each language's come longest first.
+pub type Wordings { english: List<Wording>, french: List<Wording> }
+
+fn spell_out(term: Term, phrases: Str) -> List<Wording> {
+  var forms = List<Text>()
+  for phrase in phrases.split('|') {
+    forms.push(phrase)
+    if phrase.trim().strip_suffix(" de") is some(stem) { forms.append(["{stem} du", "{stem} d '"]) }
+  }
+
+  forms
+    .filter(form => not form.is_blank())
+    .map(form => Wording { term, words: form.words().map(key => "{key}") })
+}
+
+fn Wordings.new(rows: [Row]) -> Wordings {
+  english = rows.flat_map(row => spell_out(row.term, row.english))
+  french = rows.flat_map(row => spell_out(row.term, row.french))
+  Wordings {
+    english: english.sorted_by(wording => -wording.letters()),
+    french: french.sorted_by(wording => -wording.letters()),
+  }
+}
+
+// The token's key, with its accent if that makes another word of it.
+pub fn word_at(passage: Passage, at: Int) -> Str {
+  key = passage.key(at)
+  accented = match key {
+    "des" => "dès"
+    "ou" => "où"
+    "ne" => "né"
+    else => return key
+  }
+
+  if passage.displayed(at).is_ascii() { key } else { accented }
+}
+
+// A wording that covers the tokens from `start` up to `end`.
+pub data Phrase { term: Term, start: Int, end: Int, letters: Int }
+
+// `start_of` says where a wording of so many tokens would start, if there's room for it.
+fn Wordings.longest(self, passage: Passage, start_of: fn(Int) -> Int?) -> Phrase? {
+  for wording in if passage.language == :english { @english[..] } else { @french[..] } {
+    size = wording.words.size
+    start = start_of(size) else continue
+    if every index in 0..size { word_at(passage, start + index) == wording.words[index] } {
+      return Phrase { term: wording.term, start, end: start + size, letters: wording.letters() }
+    }
+  }
+
+  none
+}
+
+// The longest wording that the tokens from `start` up to `end` start with.
+pub fn Wordings.at_start(self, passage: Passage, start: Int, end: Int) -> Phrase? {
+  @longest(passage, size => if size <= end - start { start } else { none })
+}
+
+// The longest that they end with.
+pub fn Wordings.at_end(self, passage: Passage, start: Int, end: Int) -> Phrase? {
+  @longest(passage, size => if size <= end - start { end - size } else { none })
+}
