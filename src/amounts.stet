@@ -28,7 +28,7 @@ fn is_article(passage: Passage, at: Int) -> Bool {
   passage.is_any(at, passage.pick("a an", "un une"))
 }
 
-fn is_french_plural(passage: Passage, at: Int) -> Bool {
+pub fn is_french_plural(passage: Passage, at: Int) -> Bool {
   word = passage.key(at)
   (word.ends_with("s") or word.ends_with("x"))
     and not passage.is_any(at, "apres aux dans depuis des les mais nous puis sans sous vers vous")

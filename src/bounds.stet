@@ -1,15 +1,23 @@
 // Reads bounds, such as "at least" and "ou moins".
 import ./passage { Passage }
-import ./subjects { Subject }
+import ./subjects { Role, Subject }
 import ./terms { Term }
 import ./wordings { Phrase, Wordings }
 
+const french_articles = "le la les l un une des"
+
+fn may_come_between(passage: Passage, at: Int) -> Bool {
+  match passage.language {
+    :english => passage.is_any(at, "the a an on")
+    :french => passage.is_any(at, french_articles) or passage.is_any(at, "' a au aux")
+  }
+}
+
 fn read_before(passage: Passage, subject: Subject, known: Wordings) -> Phrase? {
-  fillers = passage.pick("the a an on", "le la les l ' un une des a au aux")
   var end = subject.start
   while end > subject.room_start {
     if known.at_end(passage, subject.room_start, end) is some(phrase) { return phrase }
-    if not passage.is_any(end - 1, fillers) { break }
+    if not may_come_between(passage, end - 1) { break }
     end -= 1
   }
 
@@ -17,21 +25,37 @@ fn read_before(passage: Passage, subject: Subject, known: Wordings) -> Phrase? {
 }
 
 fn read_leading(passage: Passage, subject: Subject) -> Phrase? {
-  match subject.kind {
-    :number | :money | :percentage => read_before(passage, subject, wordings.before_amount)
+  match subject.role {
+    :amount => read_before(passage, subject, wordings.before_amount)
+    :year_or_count => read_before(passage, subject, wordings.before_amount)
+      else read_before(passage, subject, wordings.before_moment)
     :period => read_before(passage, subject, wordings.before_period)
-    :date | :time | :weekday | :zone | :phone => none
+    :year | :date | :time => read_before(passage, subject, wordings.before_moment)
+    :termless => none
   }
 }
 
+// It isn't one that leads on to something else, as in "or more than" and "ou après la vente".
 fn read_trailing(passage: Passage, subject: Subject) -> Phrase? {
-  match subject.kind {
-    :number | :money | :percentage | :period => {
+  match subject.role {
+    :amount | :period => {
       phrase = try wordings.after_amount.at_start(passage, subject.end, subject.room_end)
       if passage.key(phrase.end) == "than" { none } else { phrase }
     }
-    :date | :time | :weekday | :zone | :phone => none
+    :year | :date | :time => {
+      phrase = try wordings.after_moment.at_start(passage, subject.end, subject.room_end)
+      has_object = phrase.end < subject.room_end and passage.is_any(phrase.end, french_articles)
+      if has_object { none } else { phrase }
+    }
+    :year_or_count | :termless => none
   }
+}
+
+// A time is an instant, so it makes no difference whether it's included.
+table meant(role: Role, worded: Term) -> Term {
+  :time | :before => :no_later_than
+  :time | :after  => :no_earlier_than
+  _     | _       => worded
 }
 
 fn longer(first: Phrase?, second: Phrase?) -> Phrase? {
@@ -55,7 +79,7 @@ pub fn read_all(passage: Passage, found: [Subject], is_negated: [Bool]) -> List<
     }
 
     bounds.push(match longer(leading[index], trailing) {
-      some(phrase) if not is_negated[phrase.start] => phrase.term
+      some(phrase) if not is_negated[phrase.start] => meant(subject.role, phrase.term)
       else => none
     })
   }

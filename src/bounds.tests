@@ -47,6 +47,45 @@ test "so do some French ones" {
     == "2 days: more than; 1 month: at most"
 }
 
+test "each wording of a date's bound" {
+  for (meaning, english, french) in [
+    ("before", "before @|prior to @", "avant le @|avant le @ ou après la vente"),
+    (
+      "no later than",
+      "no later than @|by @|until @|on or before @|no later than on the @",
+      "au plus tard le @|d’ici le @|d’ici au @|jusqu’au @|le @ ou avant",
+    ),
+    ("after", "after @", "après le @"),
+    (
+      "no earlier than",
+      "no earlier than @|from @|as of @|on or after @",
+      "au plus tôt le @|Dès le @|DES LE @|à compter du @|À partir du @|le @ ou après",
+    ),
+  ] {
+    for form in english.split('|') {
+      expect english_terms(form.replace("@", "3 May")) == "3 May: {meaning}"
+    }
+
+    for form in french.split('|') {
+      expect french_terms(form.replace("@", "3 mai")) == "3 May: {meaning}"
+    }
+  }
+}
+
+test "dates and amounts don't take each other's wordings" {
+  expect english_terms("up to May 3, at least 5 p.m., by $5, from 6%, before 7 days") == ""
+  expect french_terms("jusqu’à 17 h; jusqu’à 17 $; à partir de 5 $")
+    == "17:00: no later than; 17 dollars: at most"
+}
+
+test "before a time is no later than it, and after it is no earlier" {
+  expect english_terms("before 9 a.m. or after 5 p.m.")
+    == "09:00: no later than; 17:00: no earlier than"
+  expect french_terms("avant 9 h ou après 17 h") == "09:00: no later than; 17:00: no earlier than"
+}
+
+expect french_terms("les séances des 3 et 4 mai, à partir d’août") == "August: no earlier than"
+
 test "only articles come between a bound and its figure" {
   expect english_terms("at least a 5% rise, at least another 6%, over 7%") == "5 percent: at least"
   expect french_terms("au moins un 5 %, plus de la moitié") == "5 percent: at least; 0.5: more than"
@@ -63,6 +102,8 @@ test "the longer of two wordings wins" {
 test "a word serves one figure" {
   expect english_terms("$5 or more than $10") == "10 dollars: more than"
   expect french_terms("5 $ ou plus de 10 $") == "10 dollars: more than"
+  expect french_terms("avant le 3 mai ou après le 5 juin") == "3 May: before; 5 June: after"
+  expect french_terms("avant 2026 ou après 2027") == "2,026: before; 2,027: after"
   expect french_terms("5 % ou plus d’une catégorie") == "5 percent: at least"
   expect french_terms("la salle 5 où plus rien ne bouge") == ""
 }

@@ -1,12 +1,17 @@
 // Finds what a term can be about, and the words around it in which to look for one.
+import ./amounts
 import ./mentions { Mention }
 import ./passage { Passage }
 import ./values { Kind }
 
-// A figure that covers the tokens from `start` up to `end`.
+// It decides which terms a subject can have, and how they're worded.
+pub type Role = amount | period | year | year_or_count | date | time | termless
+
+// A figure, or a deadline of several, that covers the tokens from `start` up to `end`.
 pub data Subject {
   mention: Size,  // The position of the mention that gets its terms.
-  kind: Kind,
+  role: Role,
+  kinds: List<Kind>,
   is_certain: Bool,
   sentence: Size,
   start: Int,
@@ -25,6 +30,57 @@ fn is_only_article(passage: Passage, found: [Mention], index: Size) -> Bool {
       or found.get(index + 1)?.start == mention.end)
 }
 
+// Four digits may be a count before a plural, as in "2000 homes".
+fn role_of_number(passage: Passage, mention: Mention) -> Role {
+  if mention.end > mention.start + 1 or amounts.year(passage, mention.start) is none {
+    return :amount
+  }
+
+  is_before_plural = match passage.language {
+    :english => passage.is_any(mention.end, "people children staff")
+      or (passage.key(mention.end).ends_with("s")
+        and not passage.is_any(mention.end, "as has is onwards unless was"))
+    :french =>
+      amounts.is_french_plural(passage, mention.end) and passage.key(mention.end) != "inclus"
+  }
+
+  is_dated = passage.is_any(mention.start - 1, passage.pick("in the for since", "en pour depuis"))
+  if is_before_plural and not is_dated { :year_or_count } else { :year }
+}
+
+fn role_of(passage: Passage, mention: Mention) -> Role {
+  match mention.value().kind() {
+    :number => role_of_number(passage, mention)
+    :money | :percentage => :amount
+    :period => :period
+    :date => :date
+    :time => :time
+    :weekday | :zone | :phone => :termless
+  }
+}
+
+pub fn Subject.is_deadline(self) -> Bool { @kinds[0] is :time | :zone | :weekday | :date }
+
+// Whether the figure that comes next is another part of this deadline.
+fn Subject.goes_on_with(self, passage: Passage, next: Subject) -> Bool {
+  joiners = passage.pick(", . ( ) - — on at the", ", . ( ) - — le a")
+  @is_deadline()
+    and next.is_deadline()
+    and not @kinds.has(next.kinds[0])
+    and every at in @end..next.start { passage.is_any(at, joiners) }
+}
+
+// A deadline's terms belong to its time, or else its date.
+fn Subject.take_in(edit self, part: Subject) {
+  if part.role == :time or @role == :termless {
+    @mention = part.mention
+    @role = part.role
+  }
+
+  @kinds.extend(part.kinds)
+  @end = part.end
+}
+
 // `starts` has the first token of each sentence after the first.
 pub fn find_all(passage: Passage, found: [Mention], starts: [Int]) -> List<Subject> {
   var subjects = List<Subject>()
@@ -33,7 +89,8 @@ pub fn find_all(passage: Passage, found: [Mention], starts: [Int]) -> List<Subje
     sentence = starts.partition_point(start => start <= mention.start)
     var subject = Subject {
       mention: index,
-      kind: mention.value().kind(),
+      role: role_of(passage, mention),
+      kinds: [mention.value().kind()],
       is_certain: mention.is_certain(),
       sentence,
       start: mention.start,
@@ -43,6 +100,11 @@ pub fn find_all(passage: Passage, found: [Mention], starts: [Int]) -> List<Subje
     }
 
     if edit subjects.last() is some(previous) and previous.sentence == sentence {
+      if previous.goes_on_with(passage, subject) {
+        previous.take_in(subject)
+        continue
+      }
+
       previous.room_end = subject.start
       subject.room_start = previous.end
     }

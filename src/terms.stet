@@ -11,11 +11,15 @@ pub table TermKind | title: Str {
   rate             | "Rate"
 }
 
-pub table Term | meaning: Str {
-  at_least     | "at least"
-  more_than    | "more than"
-  at_most      | "at most"
-  less_than    | "less than"
+pub table Term    | meaning: Str {
+  at_least        | "at least"
+  more_than       | "more than"
+  at_most         | "at most"
+  less_than       | "less than"
+  before          | "before"
+  no_later_than   | "no later than"
+  after           | "after"
+  no_earlier_than | "no earlier than"
 }
 
 // A figure has at most one term of each kind.

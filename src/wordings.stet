@@ -36,6 +36,25 @@ pub const after_amount = Wordings([
   Row(:at_most, "or less", "ou moins"),
 ])
 
+// A moment is a date, a time or a year.
+pub const before_moment = Wordings([
+  Row(:before, "before | prior to", "avant"),
+  Row(
+    :no_later_than,
+    "no later than | by | until | on or before",
+    "au plus tard | d ' ici | jusqu ' a | jusqu ' au | jusqu ' en",
+  ),
+  Row(:after, "after", "apres"),
+  Row(
+    :no_earlier_than,
+    "no earlier than | from | as of | on or after",
+    "au plus tot | dès | des le | a compter de | a partir de",
+  ),
+])
+
+pub const after_moment =
+  Wordings([Row(:no_later_than, "", "ou avant"), Row(:no_earlier_than, "", "ou apres")])
+
 data Wording { term: Term, words: List<Text> }
 
 fn Wording.letters(self) -> Int { @words.sum(word => word.char_count()) }
