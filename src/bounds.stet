@@ -27,8 +27,6 @@ fn read_before(passage: Passage, subject: Subject, known: Wordings) -> Phrase? {
 fn read_leading(passage: Passage, subject: Subject) -> Phrase? {
   match subject.role {
     :amount => read_before(passage, subject, wordings.before_amount)
-    :year_or_count => read_before(passage, subject, wordings.before_amount)
-      else read_before(passage, subject, wordings.before_moment)
     :period => read_before(passage, subject, wordings.before_period)
     :year | :date | :time => read_before(passage, subject, wordings.before_moment)
     :termless => none
@@ -43,11 +41,15 @@ fn read_trailing(passage: Passage, subject: Subject) -> Phrase? {
       if passage.key(phrase.end) == "than" { none } else { phrase }
     }
     :year | :date | :time => {
-      phrase = try wordings.after_moment.at_start(passage, subject.end, subject.room_end)
+      phrase = try wordings.after_moment.at_start(
+        passage,
+        passage.skip(subject.end, ") ."),
+        subject.room_end,
+      )
       has_object = phrase.end < subject.room_end and passage.is_any(phrase.end, french_articles)
       if has_object { none } else { phrase }
     }
-    :year_or_count | :termless => none
+    :termless => none
   }
 }
 
@@ -78,8 +80,10 @@ pub fn read_all(passage: Passage, found: [Subject], is_negated: [Bool]) -> List<
       if found[index + 1].is_certain { trailing = none } else { leading[index + 1] = none }
     }
 
+    is_in_range = subject.opens_range or subject.closes_range
     bounds.push(match longer(leading[index], trailing) {
-      some(phrase) if not is_negated[phrase.start] => meant(subject.role, phrase.term)
+      some(phrase) if not is_in_range and not is_negated[phrase.start] =>
+        meant(subject.role, phrase.term)
       else => none
     })
   }

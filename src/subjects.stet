@@ -2,10 +2,12 @@
 import ./amounts
 import ./mentions { Mention }
 import ./passage { Passage }
+import ./ranges
 import ./values { Kind }
+import ./wordings
 
 // It decides which terms a subject can have, and how they're worded.
-pub type Role = amount | period | year | year_or_count | date | time | termless
+pub type Role = amount | period | year | date | time | termless
 
 // A figure, or a deadline of several, that covers the tokens from `start` up to `end`.
 pub data Subject {
@@ -18,6 +20,8 @@ pub data Subject {
   end: Int,
   room_start: Int,  // Its room reaches to the subject on either side, or to its sentence's ends.
   room_end: Int,
+  opens_range: Bool = false,
+  closes_range: Bool = false,
 }
 
 // The "un" of "dans un délai de" or "au moins un 5 %" is among the words of the next figure's
@@ -30,11 +34,10 @@ fn is_only_article(passage: Passage, found: [Mention], index: Size) -> Bool {
       or found.get(index + 1)?.start == mention.end)
 }
 
-// Four digits may be a count before a plural, as in "2000 homes".
+// A year's digits are a count in "up to 2000 homes", but not in "by 2027 employers must pay".
 fn role_of_number(passage: Passage, mention: Mention) -> Role {
-  if mention.end > mention.start + 1 or amounts.year(passage, mention.start) is none {
-    return :amount
-  }
+  is_longer = mention.reading is :amount(_) and mention.end > mention.start + 1
+  if is_longer or amounts.year(passage, mention.start) is none { return :amount }
 
   is_before_plural = match passage.language {
     :english => passage.is_any(mention.end, "people children staff")
@@ -45,7 +48,9 @@ fn role_of_number(passage: Passage, mention: Mention) -> Role {
   }
 
   is_dated = passage.is_any(mention.start - 1, passage.pick("in the for since", "en pour depuis"))
-  if is_before_plural and not is_dated { :year_or_count } else { :year }
+    or (wordings.before_moment.at_end(passage, 0, mention.start) is not none
+      and wordings.before_amount.at_end(passage, 0, mention.start) is none)
+  if is_before_plural and not is_dated { :amount } else { :year }
 }
 
 fn role_of(passage: Passage, mention: Mention) -> Role {
@@ -110,6 +115,13 @@ pub fn find_all(passage: Passage, found: [Mention], starts: [Int]) -> List<Subje
     }
 
     subjects.push(subject)
+  }
+
+  for last in 1..subjects.size {
+    if ranges.are_ends(passage, subjects[last - 1], subjects[last]) {
+      subjects[last - 1].opens_range = true
+      subjects[last].closes_range = true
+    }
   }
 
   subjects

@@ -20,6 +20,7 @@ test "so does a French one's" {
     "avant le ven. 5 mars 2027, à 17 h, heure de l’Est",
     "le 5 mars jusqu’à 17 h",
     "à 17 h (HE) le 5 mars ou avant",
+    "le 5 mars à 17 h (HE) ou avant",
   )
 
   expect french_terms(deadline) == "17:00: no later than"
