@@ -55,6 +55,11 @@ pub const before_moment = Wordings([
 pub const after_moment =
   Wordings([Row(:no_later_than, "", "ou avant"), Row(:no_earlier_than, "", "ou apres")])
 
+pub const directions = Wordings([
+  Row(:before, "before | prior to", "avant | precedant"),
+  Row(:after, "after | following", "apres | suivant"),
+])
+
 data Wording { term: Term, words: List<Text> }
 
 fn Wording.letters(self) -> Int { @words.sum(word => word.char_count()) }
