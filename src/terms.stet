@@ -3,6 +3,7 @@ import ./bounds
 import ./mentions { Mention }
 import ./negations
 import ./passage { Passage }
+import ./rates
 import ./subjects { Subject }
 import ./wordings
 
@@ -21,6 +22,11 @@ pub table Term    | meaning: Str {
   no_later_than   | "no later than"
   after           | "after"
   no_earlier_than | "no earlier than"
+  per_hour        | "per hour"
+  per_day         | "per day"
+  per_week        | "per week"
+  per_month       | "per month"
+  per_year        | "per year"
 }
 
 // A figure has at most one term of each kind.
@@ -31,6 +37,33 @@ pub fn Terms.get(self, kind: TermKind) -> Term? {
     :bound => @bound
     :direction => @direction
     :rate => @rate
+  }
+}
+
+// The last subject that a rate could reach into. It may pass words such as "un", and its own "a
+// month" was found as a figure too, but it never reaches a sure one.
+fn last_within_reach(about: [Subject], first: Size) -> Size {
+  var last = first
+  while last - first <= rates.most_words_between
+      and about.get(last + 1) is some(next)
+      and next.sentence == about[first].sentence
+      and not next.is_certain {
+    last += 1
+  }
+
+  last
+}
+
+// It leaves the "a month" of a rate with no terms of its own.
+fn add_rates(passage: Passage, edit about: [Subject], edit terms: [Terms]) {
+  for index in 0..about.size {
+    if about[index].role is not :amount | :period { continue }
+    last = last_within_reach(about, index)
+    rate = rates.read(passage, about[index].end, about[last].room_end) else continue
+    terms[about[index].mention].rate = rate.value
+    for edit later in about[index + 1..last + 1] {
+      if later.end == rate.end { later.role = :termless }
+    }
   }
 }
 
@@ -61,6 +94,7 @@ pub fn read_all(passage: Passage, found: [Mention], starts: [Int]) -> List<Terms
   if found.is_empty() { return [] }
   var about = subjects.find_all(passage, found, starts)
   var terms = List.filled(found.size, Terms {})
+  add_rates(passage, edit about, edit terms)
   add_directions(passage, edit about, edit terms)
   share_in_ranges(about, edit terms)
   for index, bound in bounds.read_all(passage, about, negations.reach(passage, found, starts)) {
