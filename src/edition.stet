@@ -14,6 +14,7 @@ pub data Figure {
   is_certain: Bool,  // It's false for a word such as "un", which may not be a number at all.
   terms: Terms,
   written: Text,
+  position: Size,  // Among the section's figures.
   sentence: Size,  // Its position in the section.
 }
 
@@ -115,6 +116,7 @@ fn Section.add_figures(
       is_certain: mention.is_certain(),
       terms: their_terms[index],
       written: quote(passage.written_span(mention.start, mention.end)),
+      position: @figures.size,
       sentence: @sentences.size + cuts.partition_point(cut => cut <= start),
     })
   }

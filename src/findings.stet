@@ -3,10 +3,16 @@ import ./alignment { Alignment }
 import ./edition { Figure, Section, has_distinct_names }
 import ./matching { certain_mentions_of, mentions_of, owed }
 import ./pairing
+import ./term_findings
+import ./terms { TermKind }
 import ./values { Value }
 
 // A figure that needs an editor, or two that seem to be versions of one fact.
-pub data Finding { english: Figure?, french: Figure? }
+pub data Finding {
+  english: Figure?,
+  french: Figure?,
+  about: TermKind? = none,  // It's none if the values themselves are at fault.
+}
 
 spec fn is_of(figure: Figure?, value: Value) -> Bool {
   figure is some(found) and found.value == value
@@ -104,7 +110,8 @@ pub type Comparison {
   pub readonly english: Section,
   pub readonly french: Section,
   pub readonly alignment: Alignment,
-  pub readonly findings: List<Finding>,
+  pub readonly findings: List<Finding>,  // These are about values.
+  pub readonly term_findings: List<Finding>,
 }
   claim reports_what_is_owed(@findings, @english.figures, @french.figures)
 
@@ -124,12 +131,14 @@ pub fn Comparison.fault_count(self) -> Int {
       and is_safe_to_publish(@french.figures, @english.figures)
   }
 
-  @findings.size + Int(@presence != :both)
+  @findings.size + @term_findings.size + Int(@presence != :both)
 }
 
 pub spec fn all_agree(comparisons: [Comparison]) -> Bool {
   every comparison in comparisons {
-    comparison.presence == :both and comparison.findings.is_empty()
+    comparison.presence == :both
+      and comparison.findings.is_empty()
+      and comparison.term_findings.is_empty()
   }
 }
 
@@ -157,7 +166,8 @@ fn compare_section(presence: Presence, take english: Section, take french: Secti
 
   aligned = alignment.align(english, french)
   findings = in_section(english, french, aligned)
-  Comparison { presence, english, french, alignment: aligned, findings }
+  of_terms = term_findings.in_section(english.figures, french.figures, aligned, findings)
+  Comparison { presence, english, french, alignment: aligned, findings, term_findings: of_terms }
 }
 
 // The sections come in the English order, and then those that only the French has.

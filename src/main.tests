@@ -551,3 +551,195 @@ test "a unit price agrees with its translation, under \"Article premier\"" with 
     "The figures agree. Read 3 figures in English and 3 in French, in 2 numbered sections.",
   )
 }
+
+test "different bounds on an amount, a date and an age" with scenarios {
+  expect_report(
+    """
+      ## 1. Terms
+
+      The fine is at least $500.
+
+      ## 2. Terms
+
+      Apply by March 3, 2027.
+
+      ## 3. Terms
+
+      You must be 18 or older.
+      """,
+    """
+      ## 1. Modalités
+
+      L’amende est d’au plus 500 $.
+
+      ## 2. Modalités
+
+      Faites la demande avant le 3 mars 2027.
+
+      ## 3. Modalités
+
+      Vous devez avoir plus de 18 ans.
+      """,
+    1,
+    """
+      Section 1
+        Different bound: English "$500" (at least), French "500 $" (at most)
+          English, line 3: The fine is at least $500.
+          French, line 3: L’amende est d’au plus 500 $.
+
+      Section 2
+        Different bound: English "March 3, 2027" (no later than), French "3 mars 2027" (before)
+          English, line 7: Apply by March 3, 2027.
+          French, line 7: Faites la demande avant le 3 mars 2027.
+
+      Section 3
+        Different bound: English "18" (at least), French "18 ans" (more than)
+          English, line 11: You must be 18 or older.
+          French, line 11: Vous devez avoir plus de 18 ans.
+
+      3 findings. Read 3 figures in English and 3 in French, in 3 numbered sections.
+      """,
+  )
+}
+
+test "a different bound, direction and rate" with scenarios {
+  expect_report(
+    """
+      ## 1. Terms
+
+      Give notice at least two weeks before the sale.
+
+      ## 2. Terms
+
+      We pay $250 per child per month.
+      """,
+    """
+      ## 1. Modalités
+
+      Donnez un avis dans les 14 jours suivant la vente.
+
+      ## 2. Modalités
+
+      Nous versons 250 $ par semaine par enfant.
+      """,
+    1,
+    """
+      Section 1
+        Different bound: English "two weeks" (at least), French "14 jours" (at most)
+        Different direction: English "two weeks" (before), French "14 jours" (after)
+          English, line 3: Give notice at least two weeks before the sale.
+          French, line 3: Donnez un avis dans les 14 jours suivant la vente.
+
+      Section 2
+        Different rate: English "$250" (per month), French "250 $" (per week)
+          English, line 7: We pay $250 per child per month.
+          French, line 7: Nous versons 250 $ par semaine par enfant.
+
+      3 findings. Read 2 figures in English and 2 in French, in 2 numbered sections.
+      """,
+  )
+}
+
+test "a deadline's bound is compared on its time" with scenarios {
+  expect_report(
+    """
+      ## 1. Terms
+
+      Come before 5 p.m. on Friday, March 5, 2027.
+
+      ## 2. Terms
+
+      Pay by 11:59 p.m. on May 28, 2027.
+      """,
+    """
+      ## 1. Modalités
+
+      Venez le vendredi 5 mars 2027 après 17 h.
+
+      ## 2. Modalités
+
+      Payez avant 23 h 59 le 28 mai 2027.
+      """,
+    1,
+    """
+      Section 1
+        Different bound: English "5 p.m." (no later than), French "17 h" (no earlier than)
+          English, line 3: Come before 5 p.m. on Friday, March 5, 2027.
+          French, line 3: Venez le vendredi 5 mars 2027 après 17 h.
+
+      1 finding. Read 5 figures in English and 5 in French, in 2 numbered sections.
+      """,
+  )
+}
+
+test "a term that only one edition has is no fault" with scenarios {
+  expect_report(
+    """
+      ## 1. Terms
+
+      The grant is up to $5,000.
+
+      ## 2. Terms
+
+      The monthly fee is $50.
+
+      ## 3. Terms
+
+      Do not send more than $200.
+      """,
+    """
+      ## 1. Modalités
+
+      La subvention est de 5 000 $.
+
+      ## 2. Modalités
+
+      Les frais sont de 50 $ par mois.
+
+      ## 3. Modalités
+
+      N’envoyez pas plus de 200 $.
+      """,
+    0,
+    """
+      The figures agree. Read 3 figures in English and 3 in French, in 3 numbered sections.
+      """,
+  )
+}
+
+test "terms are read through Markdown, but aren't compared on an ambiguous date" with scenarios {
+  expect_report(
+    """
+      ## 1. Terms
+
+      Apply ~~before~~ **after** March 3, 2027.
+
+      ## 2. Terms
+
+      Pay before 03/04/2027.
+      """,
+    """
+      ## 1. Modalités
+
+      Faites la demande avant le&nbsp;3 mars 2027.
+
+      ## 2. Modalités
+
+      Payez après le 3 avril 2027.
+      """,
+    1,
+    """
+      Section 1
+        Different bound: English "March 3, 2027" (after), French "3 mars 2027" (before)
+          English, line 3: Apply ~~before~~ **after** March 3, 2027.
+          French, line 3: Faites la demande avant le&nbsp;3 mars 2027.
+
+      Section 2
+        Ambiguous date: English "03/04/2027" (3 April 2027 or 4 March 2027), French "3 avril 2027" (3 April 2027); one reading matches
+          English, line 7: Pay before 03/04/2027.
+          French, line 7: Payez après le 3 avril 2027.
+
+      2 findings. Read 2 figures in English and 2 in French, in 2 numbered sections.
+      """,
+  )
+}

@@ -5,6 +5,7 @@ import ./edition { Figure, Section }
 import ./findings { Comparison, Finding }
 import ./pairing
 import ./passage { Language }
+import ./terms { TermKind }
 
 // An edition's text can't be allowed to send commands to the terminal.
 fn printable(text: Str) -> Text { printf.replace_control_chars(text.replace("\t", " ")) }
@@ -42,6 +43,7 @@ spec fn shows(text: [u8], comparison: Comparison, finding: Finding) -> Bool {
 
 pub spec fn shows_every_fault(text: [u8], comparison: Comparison) -> Bool {
   (every finding in comparison.findings { shows(text, comparison, finding) })
+    and (every finding in comparison.term_findings { shows(text, comparison, finding) })
     and match comparison.presence {
       :both => true
       :english_only =>
@@ -84,9 +86,26 @@ fn pair_headline(english: Figure, french: Figure) -> Text {
   "{verdict([english, french], "Different")}: {quoted(english, :english)}, {quoted(french, :french)}{note}"
 }
 
+fn quoted_with_term(figure: Figure, language: Language, kind: TermKind) -> Text {
+  claim quotes(result, language, figure)
+
+  term = figure.terms.get(kind) else panic("a term's finding only has figures with such a term")
+  "{language.title} \"{printable(figure.written)}\" ({term.meaning})"
+}
+
+fn term_headline(finding: Finding, kind: TermKind) -> Text {
+  claim quotes_both(result, finding)
+
+  match (finding.english, finding.french) {
+    (some(english), some(french)) => "Different {kind.name}: {quoted_with_term(english, :english, kind)}, {quoted_with_term(french, :french, kind)}"
+    else => panic("a term's finding has two figures")
+  }
+}
+
 fn headline(finding: Finding) -> Text {
   claim quotes_both(result, finding)
 
+  if finding.about is some(kind) { return term_headline(finding, kind) }
   match (finding.english, finding.french) {
     (some(english), some(french)) => pair_headline(english, french)
     (some(english), none) =>
@@ -156,13 +175,12 @@ fn group_text(comparison: Comparison, group: [Finding], shown: Places) -> Text {
   text + "\n"
 }
 
-fn findings_text(comparison: Comparison) -> Text {
-  claim every finding in comparison.findings { shows(result, comparison, finding) }
+fn findings_text(comparison: Comparison, listed: [Finding]) -> Text {
+  claim every finding in listed { shows(result, comparison, finding) }
 
-  in_order =
-    comparison.findings.sorted_by(finding => places(finding, comparison.alignment).english else 0)
+  in_order = listed.sorted_by(finding => places(finding, comparison.alignment).english else 0)
   groups = in_order.group_by(finding => places(finding, comparison.alignment))
-  prove every finding in comparison.findings { in_order.has(finding) }
+  prove every finding in listed { in_order.has(finding) }
   prove every finding in in_order {
     any _, group in groups { group.has(finding) }
   }
@@ -190,7 +208,7 @@ fn section_text(comparison: Comparison) -> Text {
     :french_only => "  The English edition has no section {name}.\n\n"
   }
 
-  "{title}\n{absence}{findings_text(comparison)}"
+  "{title}\n{absence}{findings_text(comparison, comparison.findings + comparison.term_findings)}"
 }
 
 fn certain_count(section: Section) -> Int { section.figures.count(figure => figure.is_certain) }

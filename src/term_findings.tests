@@ -1,0 +1,37 @@
+import ./edition
+
+fn side(figure: Figure?) -> Text {
+  figure.map(found => "{found.written}@{found.position}") else "-"
+}
+
+// Each finding about a term, as "kind: English figure@position / French figure@position".
+fn faults(english: Str, french: Str) -> Text {
+  findings.compare(edition.read(:english, english), edition.read(:french, french))
+    .flat_map(section => section.term_findings)
+    .map(
+      finding => "{finding.about?.name else ""}: {side(finding.english)} / {side(finding.french)}"
+    )
+    .join("; ")
+}
+
+test "equal terms cancel, and the rest pair off in order" {
+  expect faults("$5 a day, $5 a week, $5 a year", "5 $ par mois, 5 $ l’heure, 5 $ par semaine")
+    == "rate: $5@0 / 5 $@0; rate: $5@4 / 5 $@1"
+}
+
+test "the term that was corrected is the one that's reported" {
+  english = "Permits cost $5 per day. Visits cost $5 per day."
+  expect faults(english, "Permis : 5 $ par an. Visites : 5 $ par jour.") == "rate: $5@0 / 5 $@0"
+  expect faults(english, "Permis : 5 $ par jour. Visites : 5 $ par an.") == "rate: $5@1 / 5 $@1"
+}
+
+test "a value that has a finding of its own gets none for its terms" {
+  expect faults("at least $5, then $5", "au plus 5 $") == ""
+  expect faults("at least $5", "au plus 5 $, puis 5 $") == ""
+  expect faults("before April 31", "après le 31 avril") == ""
+}
+
+test "a word that may not be a figure has its terms compared too" {
+  expect faults("at least one copy", "plus d’une copie") == "bound: one@0 / une@0"
+  expect faults("once a week", "une fois par mois") == "rate: once@0 / une@0"
+}
