@@ -161,17 +161,23 @@ pub proof fn reordering_is_no_fault(comparison: Comparison) {
   }
 }
 
-fn compare_section(presence: Presence, take english: Section, take french: Section) -> Comparison {
+fn compare_section(
+  presence: Presence,
+  take english: Section,
+  take french: Section,
+  is_strict: Bool,
+) -> Comparison {
   claim result.presence == presence and result.english == english and result.french == french
 
   aligned = alignment.align(english, french)
   findings = in_section(english, french, aligned)
-  of_terms = term_findings.in_section(english.figures, french.figures, aligned, findings)
+  of_terms = term_findings.in_section(english.figures, french.figures, aligned, findings, is_strict)
   Comparison { presence, english, french, alignment: aligned, findings, term_findings: of_terms }
 }
 
-// The sections come in the English order, and then those that only the French has.
-pub fn compare(english: [Section], french: [Section]) -> List<Comparison> {
+// The sections come in the English order, and then those that only the French has. A strict
+// comparison also reports the terms that only one edition has.
+pub fn compare(english: [Section], french: [Section], is_strict: Bool = false) -> List<Comparison> {
   proved require has_distinct_names(english), has_distinct_names(french)
 
   // Each English section is compared with a French one of its name, if there is one.
@@ -216,8 +222,8 @@ pub fn compare(english: [Section], french: [Section]) -> List<Comparison> {
   french_positions = Map.of_pairs(List.filled_by(french.size, index => (french[index].name, index)))
   var comparisons = english.map(section => {
     position = french_positions.get(section.name)
-      else return compare_section(:english_only, section, Section { name: section.name })
-    compare_section(:both, section, french[position])
+      else return compare_section(:english_only, section, Section { name: section.name }, is_strict)
+    compare_section(:both, section, french[position], is_strict)
   })
 
   english_names = Set.of(english.map(section => section.name))
@@ -229,7 +235,9 @@ pub fn compare(english: [Section], french: [Section]) -> List<Comparison> {
     }
 
     if not english_names.has(section.name) {
-      comparisons.push(compare_section(:french_only, Section { name: section.name }, section))
+      comparisons.push(
+        compare_section(:french_only, Section { name: section.name }, section, is_strict)
+      )
     }
   }
 
@@ -237,16 +245,16 @@ pub fn compare(english: [Section], french: [Section]) -> List<Comparison> {
 }
 
 // What a department takes for granted when a notice passes, whichever edition a section is in.
-pub proof fn a_pass_is_safe_to_publish(english: [Section], french: [Section]) {
+pub proof fn a_pass_is_safe_to_publish(english: [Section], french: [Section], is_strict: Bool) {
   require has_distinct_names(english), has_distinct_names(french)
 
-  claim if compare(english, french) returns comparisons {
+  claim if compare(english, french, is_strict) returns comparisons {
     if all_agree(comparisons) {
       is_confirmed_by(english, french) and is_confirmed_by(french, english)
     }
   }
 
-  if compare(english, french) returns comparisons {
+  if compare(english, french, is_strict) returns comparisons {
     if not all_agree(comparisons) { return }
     prove every comparison in comparisons {
       comparison.fault_count() == 0

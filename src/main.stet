@@ -17,6 +17,7 @@ claim never uses files except [files.read]
 data Options {
   english: cli.File,  // the English edition, as UTF-8 text or Markdown
   french: cli.File,   // the French edition, with the same section numbers
+  strict: Bool,       // also flag a bound, direction or rate that only one edition has
 }
 
 Options is cli.Cli { english as "ENGLISH", french as "FRENCH" }
@@ -57,15 +58,15 @@ fn check(options: Options) -> Bool {
       any load(french_file, second) returned french {
         (english_file, first) == (options.english, :english)
           and (french_file, second) == (options.french, :french)
-          and result == findings.all_agree(findings.compare(english, french))
-          and io.printed() == report.write(findings.compare(english, french)).bytes
+          and result == findings.all_agree(findings.compare(english, french, options.strict))
+          and io.printed() == report.write(findings.compare(english, french, options.strict)).bytes
       }
     }
   }
 
   english = load(options.english, :english)
   french = load(options.french, :french)
-  comparisons = findings.compare(english, french)
+  comparisons = findings.compare(english, french, options.strict)
   io.with_stdout(add => add(report.write(comparisons)))
   comparisons.all(comparison => comparison.fault_count() == 0)
 }

@@ -98,7 +98,11 @@ fn term_headline(finding: Finding, kind: TermKind) -> Text {
 
   match (finding.english, finding.french) {
     (some(english), some(french)) => "Different {kind.name}: {quoted_with_term(english, :english, kind)}, {quoted_with_term(french, :french, kind)}"
-    else => panic("a term's finding has two figures")
+    (some(english), none) =>
+      "{kind.title} missing from the French: {quoted_with_term(english, :english, kind)}"
+    (none, some(french)) =>
+      "{kind.title} missing from the English: {quoted_with_term(french, :french, kind)}"
+    (none, none) => panic("a finding has a figure")
   }
 }
 

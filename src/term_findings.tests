@@ -5,8 +5,8 @@ fn side(figure: Figure?) -> Text {
 }
 
 // Each finding about a term, as "kind: English figure@position / French figure@position".
-fn faults(english: Str, french: Str) -> Text {
-  findings.compare(edition.read(:english, english), edition.read(:french, french))
+fn faults(english: Str, french: Str, is_strict: Bool = false) -> Text {
+  findings.compare(edition.read(:english, english), edition.read(:french, french), is_strict)
     .flat_map(section => section.term_findings)
     .map(
       finding => "{finding.about?.name else ""}: {side(finding.english)} / {side(finding.french)}"
@@ -34,4 +34,24 @@ test "a value that has a finding of its own gets none for its terms" {
 test "a word that may not be a figure has its terms compared too" {
   expect faults("at least one copy", "plus d’une copie") == "bound: one@0 / une@0"
   expect faults("once a week", "une fois par mois") == "rate: once@0 / une@0"
+}
+
+test "but a term on such a word is only missing if the word confirms a figure" {
+  expect faults("one copy", "au moins une copie", is_strict: true) == "bound: - / une@0"
+  expect faults("at least once", "1 fois", is_strict: true) == "bound: once@0 / -"
+  expect faults(
+    each("a report each year", "the first report"),
+    "un rapport chaque année",
+    is_strict: true,
+  ) == ""
+}
+
+test "one figure's findings come as bound, direction and rate, whichever edition has the term" {
+  expect faults(
+    "30 days before each year, and up to $5",
+    "au moins 30 jours par mois, et 5 $",
+    is_strict: true,
+  )
+    == "bound: - / 30 jours@0; direction: 30 days@0 / -; rate: 30 days@0 / 30 jours@0; bound: $5@1 / -"
+  expect faults("$5 per day", "au moins 5 $", is_strict: true) == "bound: - / 5 $@0; rate: $5@0 / -"
 }
