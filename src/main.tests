@@ -887,3 +887,15 @@ test "a value's equal terms cancel, and a different value's aren't compared" wit
     options: "--strict ",
   )
 }
+
+test "under the same sentences, findings about terms follow those about values" with scenarios {
+  expect_report("Pay at least $5 by May 3.", "Payez au plus 5 $ d’ici le 4 mai.", 1, """
+    Before any numbered section
+      Different: English "May 3" (3 May), French "4 mai" (4 May)
+      Different bound: English "$5" (at least), French "5 $" (at most)
+        English, line 1: Pay at least $5 by May 3.
+        French, line 1: Payez au plus 5 $ d’ici le 4 mai.
+
+    2 findings. Read 2 figures in English and 2 in French, in 0 numbered sections.
+    """)
+}

@@ -44,8 +44,11 @@ test "but no fourth word, other figure or end of a clause" {
   expect english_terms("$50{each(" for each young child", ", and", ";", ". Pay", " |")} each month")
     == ""
   expect english_terms("$50 for two children per month") == "2: per month"
+  expect english_terms("2 days after an hour") == "2 days: after"
   expect english_terms("$50 for a year, $60 within a month") == "1 month: at most"
 }
+
+expect reading.english("3 weeks a day") == "22 days" and english_terms("3 weeks a day") == ""
 
 test "a range shares its rate, and a list doesn't" {
   both = "5 dollars: per day; 10 dollars: per day"
