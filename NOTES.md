@@ -86,8 +86,9 @@ Terms
 - A range is two figures of one kind, or two deadlines, joined by a dash, "to", "through", "until", "à",
   "au" or "between … and". "Up to" and "jusqu'à" join two amounts only after "from" or "de". In a list
   such as "before March 3 or 5", a term only goes to the figure beside it.
-- Four digits from 1800 to 2199 are a year, and have no rate. But they're a count before a plural, as in
-  "at least 2000 homes", unless a date's bound or a word such as "in" or "the" comes first.
+- Four digits from 1800 to 2199 are a year, and have no rate. But they're a count in "up to 2000 homes",
+  before a plural, and beside a wording that only an amount has, as in "at least 2000" and "2000 a day".
+  After a date's bound, or a word such as "in" or "the", they're always a year.
 - Before a rate, "full-time" and "d'aide" are one word each, and "un" or "first" is a word and no figure.
   Brackets and slashes may come between too, but no other punctuation. Only the first rate is read.
 - A rate's unit is named as a period's is, so "/h", "per calendar year" and "par jour ouvrable" are read.

@@ -17,7 +17,7 @@ fn read_unit(passage: Passage, at: Int) -> Found<Term>? {
   Found { value: rate, end: unit.end }
 }
 
-fn read_wording(passage: Passage, at: Int) -> Found<Term>? {
+pub fn read_wording(passage: Passage, at: Int) -> Found<Term>? {
   if passage.is_any(at, passage.pick("per a an each /", "par chaque /")) {
     return read_unit(passage, at + 1)
   }

@@ -1,10 +1,9 @@
 // Finds what a term can be about, and the words around it in which to look for one.
-import ./amounts
 import ./mentions { Mention }
 import ./passage { Passage }
 import ./ranges
 import ./values { Kind }
-import ./wordings
+import ./years
 
 // It decides which terms a subject can have, and how they're worded.
 pub type Role = amount | period | year | date | time | termless
@@ -34,28 +33,9 @@ fn is_only_article(passage: Passage, found: [Mention], index: Size) -> Bool {
       or found.get(index + 1)?.start == mention.end)
 }
 
-// A year's digits are a count in "up to 2000 homes", but not in "by 2027 employers must pay".
-fn role_of_number(passage: Passage, mention: Mention) -> Role {
-  is_longer = mention.reading is :amount(_) and mention.end > mention.start + 1
-  if is_longer or amounts.year(passage, mention.start) is none { return :amount }
-
-  is_before_plural = match passage.language {
-    :english => passage.is_any(mention.end, "people children staff")
-      or (passage.key(mention.end).ends_with("s")
-        and not passage.is_any(mention.end, "as has is onwards unless was"))
-    :french =>
-      amounts.is_french_plural(passage, mention.end) and passage.key(mention.end) != "inclus"
-  }
-
-  is_dated = passage.is_any(mention.start - 1, passage.pick("in the for since", "en pour depuis"))
-    or (wordings.before_moment.at_end(passage, 0, mention.start) is not none
-      and wordings.before_amount.at_end(passage, 0, mention.start) is none)
-  if is_before_plural and not is_dated { :amount } else { :year }
-}
-
 fn role_of(passage: Passage, mention: Mention) -> Role {
   match mention.value().kind() {
-    :number => role_of_number(passage, mention)
+    :number => if years.is_year(passage, mention) { :year } else { :amount }
     :money | :percentage => :amount
     :period => :period
     :date => :date

@@ -47,3 +47,10 @@ test "a count that looks like a year takes an amount's" {
   expect english_terms("up to {each("2000 homes", "2000 people", "2,000")}") == "2,000: at most"
   expect french_terms("jusqu’à {each("2000 foyers", "2 000")}") == "2,000: at most"
 }
+
+test "so it does beside a wording that only an amount has" {
+  count = each("at least 2000", "at least 2000 eligible homes", "2000 or more")
+  expect english_terms(count) == "2,000: at least"
+  expect french_terms(each("au plus 2000", "jusqu’à 2000 kg")) == "2,000: at most"
+  expect french_terms("2000 par jour; jusqu’à au moins 2027; 2028 ou plus tard") == "2,000: per day"
+}
