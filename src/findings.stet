@@ -114,6 +114,9 @@ pub type Comparison {
   pub readonly term_findings: List<Finding>,
 }
   claim reports_what_is_owed(@findings, @english.figures, @french.figures)
+  claim term_findings.reports_what_differs(
+    @term_findings, @english.figures, @french.figures, @findings,
+  )
 
 // What an editor takes for granted about one edition's figures when a section passes.
 spec fn is_safe_to_publish(own: [Figure], other: [Figure]) -> Bool {
@@ -159,6 +162,52 @@ pub proof fn reordering_is_no_fault(comparison: Comparison) {
   } else if first.french is some(figure) {
     matching.nothing_owed_after_reordering(english, french, figure.value)
   }
+}
+
+// Nor do their terms, if each value keeps its own, even in a strict comparison.
+pub proof fn reordering_with_terms_is_no_fault(comparison: Comparison) {
+  require is_permutation(
+    comparison.english.figures.map(figure => (figure.value, figure.terms)),
+    comparison.french.figures.map(figure => (figure.value, figure.terms)),
+  )
+
+  claim comparison.term_findings.is_empty()
+
+  first = comparison.term_findings.first() else return
+  kind = first.about else return
+  figure = (first.english else first.french) else return
+  term = figure.terms.get(kind) else return
+  term_findings.as_many_uses_after_reordering(
+    comparison.english.figures, comparison.french.figures, kind, figure.value, term,
+  )
+}
+
+// A section never passes if it says "at least $5" in one edition, and "at most $5" in the other.
+pub proof fn a_changed_term_is_a_fault(
+  comparison: Comparison,
+  english: Figure,
+  french: Figure,
+  kind: TermKind,
+) {
+  require comparison.english.figures.has(english), comparison.french.figures.has(french)
+  require english.value == french.value
+  require mentions_of(comparison.english.figures, english.value) == 1
+  require mentions_of(comparison.french.figures, french.value) == 1
+  require english.terms.get(kind) is some(one)
+    and french.terms.get(kind) is some(other)
+    and one != other
+
+  claim comparison.fault_count() > 0
+
+  term_findings.only_term_is_left(
+    comparison.english.figures, comparison.french.figures, english, french, kind,
+  )
+  term_findings.only_term_is_left(
+    comparison.french.figures, comparison.english.figures, french, english, kind,
+  )
+  prove term_findings.terms_differ(
+    comparison.english.figures, comparison.french.figures, kind, english.value,
+  )
 }
 
 fn compare_section(

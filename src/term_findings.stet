@@ -2,10 +2,88 @@
 import ./alignment { Alignment }
 import ./edition { Figure }
 import ./findings { Finding }
+import ./matching
 import ./terms { Term, TermKind }
 import ./values { Value }
 
+// How many of the figures give this value with this term.
+pub spec fn uses_of(figures: [Figure], kind: TermKind, value: Value, term: Term) -> Int {
+  figures.count(figure => figure.value == value and figure.terms.get(kind) == term)
+}
+
+// How many of those are left when equal ones have cancelled.
+pub spec fn surplus(
+  own: [Figure],
+  other: [Figure],
+  kind: TermKind,
+  value: Value,
+  term: Term,
+) -> Int {
+  max(uses_of(own, kind, value, term) - uses_of(other, kind, value, term), 0)
+}
+
+pub spec fn has_surplus(own: [Figure], other: [Figure], kind: TermKind, figure: Figure) -> Bool {
+  figure.terms.get(kind) is some(term) and surplus(own, other, kind, figure.value, term) > 0
+}
+
+// The finding is about terms that the other edition really has fewer of.
+pub spec fn is_founded(finding: Finding, english: [Figure], french: [Figure]) -> Bool {
+  finding.about is some(kind)
+    and (finding.english is not none or finding.french is not none)
+    and (if finding.english is some(figure) { has_surplus(english, french, kind, figure) })
+    and if finding.french is some(figure) { has_surplus(french, english, kind, figure) }
+}
+
+spec fn is_pair(finding: Finding, kind: TermKind, value: Value) -> Bool {
+  finding.about == kind
+    and finding.english is some(english)
+    and finding.french is some(french)
+    and english.value == value
+    and french.value == value
+}
+
+// Each edition has a term of this kind on the value that the other doesn't cancel.
+pub spec fn terms_differ(
+  english: [Figure],
+  french: [Figure],
+  kind: TermKind,
+  value: Value,
+) -> Bool {
+  (any term: Term { surplus(english, french, kind, value, term) > 0 })
+    and any term: Term { surplus(french, english, kind, value, term) > 0 }
+}
+
+spec fn is_reported(reported: [Finding], value: Value) -> Bool {
+  any finding in reported {
+    finding.english?.value == value or finding.french?.value == value
+  }
+}
+
+// Each finding is founded, and each value whose terms differ has one, unless it's reported already.
+pub spec fn reports_what_differs(
+  found: [Finding],
+  english: [Figure],
+  french: [Figure],
+  reported: [Finding],
+) -> Bool {
+  opaque
+
+  (every finding in found { is_founded(finding, english, french) }) and every kind: TermKind {
+    every value: Value {
+      if terms_differ(english, french, kind, value) and not is_reported(reported, value) {
+        any finding in found { is_pair(finding, kind, value) }
+      }
+    }
+  }
+}
+
 fn tally(figures: [Figure], kind: TermKind) -> Map<(Value, Term), Int> {
+  claim every value: Value {
+    every term: Term {
+      (result.get((value, term)) else 0) == uses_of(figures, kind, value, term)
+    }
+  }
+
   var counts = Map<(Value, Term), Int>()
   for figure in figures {
     if figure.terms.get(kind) is some(term) { counts.increment((figure.value, term)) }
@@ -16,8 +94,23 @@ fn tally(figures: [Figure], kind: TermKind) -> Map<(Value, Term), Int> {
 
 // Each term in `other` cancels an equal one on the same value in `own`, starting with the first.
 fn uncancelled(own: [Figure], other: [Figure], kind: TermKind) -> List<Figure> {
+  claim every value: Value {
+    every term: Term {
+      uses_of(result, kind, value, term) == surplus(own, other, kind, value, term)
+    }
+  }
+
+  claim every figure in result { figure.terms.get(kind) is not none }
+
   var available = tally(other, kind), left = List<Figure>()
-  for figure in own {
+  for at, figure in own {
+    invariant every value: Value {
+      every term: Term {
+        (available.get((value, term)) else 0) == surplus(other, own[..at], kind, value, term)
+          and uses_of(left, kind, value, term) == surplus(own[..at], other, kind, value, term)
+      }
+    }
+
     term = figure.terms.get(kind) else continue
     count = available.get((figure.value, term)) else 0
     if count > 0 { available[(figure.value, term)] = count - 1 } else { left.push(figure) }
@@ -34,6 +127,14 @@ fn left_over(
   kind: TermKind,
   counterparts: [Size?],
 ) -> List<Figure> {
+  claim every value: Value {
+    every term: Term {
+      uses_of(result, kind, value, term) == surplus(own, other, kind, value, term)
+    }
+  }
+
+  claim every figure in result { has_surplus(own, other, kind, figure) }
+
   places =
     Set.of(other.filter_map(figure => (figure.sentence, figure.value, try figure.terms.get(kind))))
   suspects_last = own.filter(figure => figure.terms.get(kind) is not none).sorted_by(figure => {
@@ -45,30 +146,79 @@ fn left_over(
   uncancelled(suspects_last, other, kind).sorted_by(figure => figure.position)
 }
 
-// Pairs off the figures of each value in order. Any that remain stand alone.
-fn paired_off(english: [Figure], french: [Figure], kind: TermKind) -> List<Finding> {
-  (english_groups, french_groups) =
-    (english.group_by(figure => figure.value), french.group_by(figure => figure.value))
-  var found = List<Finding>()
-  for value, group in english_groups {
-    for index, figure in group {
-      found.push(Finding {
-        english: figure,
-        french: french_groups.get(value)?.get(index),
-        about: kind,
-      })
-    }
+// `taken` says how many of each value's first figures have a partner.
+fn french_alone(french: [Figure], take taken: Map<Value, Int>, kind: TermKind) -> List<Finding> {
+  claim every finding in result {
+    finding.about == kind
+      and finding.english is none
+      and finding.french is some(figure)
+      and french.has(figure)
   }
 
-  for value, group in french_groups {
-    for index, figure in group {
-      if english_groups.get(value)?.get(index) is none {
-        found.push(Finding { english: none, french: figure, about: kind })
-      }
+  var found = List<Finding>()
+  for figure in french {
+    count = taken.get(figure.value) else 0
+    if count > 0 {
+      taken[figure.value] = count - 1
+    } else {
+      found.push(Finding { english: none, french: figure, about: kind })
     }
   }
 
   found
+}
+
+// Pairs off the figures of each value in order. Any that remain stand alone.
+fn paired_off(english: [Figure], french: [Figure], kind: TermKind) -> List<Finding> {
+  claim every finding in result {
+    finding.about == kind
+      and (finding.english is not none or finding.french is not none)
+      and (if finding.english is some(figure) { english.has(figure) })
+      and if finding.french is some(figure) { french.has(figure) }
+  }
+
+  claim every own in english {
+    every other in french {
+      if own.value == other.value {
+        any finding in result { is_pair(finding, kind, own.value) }
+      }
+    }
+  }
+
+  waiting = french.group_by(figure => figure.value)
+  var found = List<Finding>(), taken = Map<Value, Int>()
+  for at, figure in english {
+    invariant every done in english[..at] { taken.has(done.value) }
+    invariant every value: Value {
+      if taken.has(value) and waiting.has(value) {
+        any finding in found { is_pair(finding, kind, value) }
+      }
+    }
+
+    partner = waiting.get(figure.value)?.get(taken.get(figure.value) else 0)
+    found.push(Finding { english: figure, french: partner, about: kind })
+    taken.increment(figure.value)
+  }
+
+  found + french_alone(french, taken, kind)
+}
+
+fn of_kind(
+  english: [Figure],
+  french: [Figure],
+  kind: TermKind,
+  alignment: Alignment,
+) -> List<Finding> {
+  claim every finding in result { is_founded(finding, english, french) }
+  claim every value: Value {
+    if terms_differ(english, french, kind, value) {
+      any finding in result { is_pair(finding, kind, value) }
+    }
+  }
+
+  only_english = left_over(english, french, kind, alignment.in_french)
+  only_french = left_over(french, english, kind, alignment.in_english)
+  paired_off(only_english, only_french, kind)
 }
 
 fn value_of(finding: Finding) -> Value {
@@ -91,17 +241,35 @@ fn sure_balance(english: [Figure], french: [Figure]) -> Map<Value, Int> {
 
 // A term that stands alone may only be worded differently. On a word such as "un", it may not be a
 // figure's at all, unless that word is needed to confirm one.
-fn is_worth_reporting(finding: Finding, balance: Map<Value, Int>, is_strict: Bool) -> Bool {
-  match (finding.english, finding.french) {
-    (some(figure), none) => is_strict and (figure.is_certain or balance[figure.value] < 0)
-    (none, some(figure)) => is_strict and (figure.is_certain or balance[figure.value] > 0)
-    else => true
+fn worth_reporting(
+  found: [Finding],
+  at_fault: Set<Value>,
+  balance: Map<Value, Int>,
+  is_strict: Bool,
+) -> List<Finding> {
+  claim every finding in result { found.has(finding) }
+  claim every finding in found {
+    if finding.english is some(figure)
+        and finding.french is not none
+        and not at_fault.has(figure.value) {
+      result.has(finding)
+    }
   }
+
+  found.filter(finding => {
+    not at_fault.has(value_of(finding)) and match (finding.english, finding.french) {
+      (some(figure), none) => is_strict and (figure.is_certain or balance[figure.value] < 0)
+      (none, some(figure)) => is_strict and (figure.is_certain or balance[figure.value] > 0)
+      else => true
+    }
+  })
 }
 
 // Sorts findings by their English figures, and keeps the order of each one's. A French figure that
 // stands alone goes with its partner in another finding, or else its value in the closest sentence.
 fn in_reading_order(found: [Finding], english: [Figure], alignment: Alignment) -> List<Finding> {
+  claim is_permutation(result, found)
+
   if found.is_empty() { return [] }
   var partners = Map<Size, Size>(), twins = Map<(Size?, Value), Size>()
   for finding in found {
@@ -121,6 +289,20 @@ fn in_reading_order(found: [Finding], english: [Figure], alignment: Alignment) -
   })
 }
 
+fn values_at_fault(reported: [Finding]) -> Set<Value> {
+  claim every value: Value {
+    if result.has(value) { is_reported(reported, value) }
+  }
+
+  var at_fault = Set<Value>()
+  for finding in reported {
+    if finding.english is some(figure) { at_fault.add(figure.value) }
+    if finding.french is some(figure) { at_fault.add(figure.value) }
+  }
+
+  at_fault
+}
+
 // `reported` has the section's findings about values, whose terms aren't compared.
 pub fn in_section(
   english: [Figure],
@@ -129,25 +311,51 @@ pub fn in_section(
   reported: [Finding],
   is_strict: Bool,
 ) -> List<Finding> {
-  at_fault = Set.of(
-    reported.filter_map(finding => finding.english?.value)
-      + reported.filter_map(finding => finding.french?.value)
+  claim reports_what_differs(result, english, french, reported)
+
+  found = of_kind(english, french, :bound, alignment)
+    + of_kind(english, french, :direction, alignment)
+    + of_kind(english, french, :rate, alignment)
+  kept = worth_reporting(found, values_at_fault(reported), sure_balance(english, french), is_strict)
+  in_reading_order(kept, english, alignment)
+}
+
+pub proof fn as_many_uses_after_reordering(
+  own: [Figure],
+  other: [Figure],
+  kind: TermKind,
+  value: Value,
+  term: Term,
+) {
+  require is_permutation(
+    own.map(figure => (figure.value, figure.terms)),
+    other.map(figure => (figure.value, figure.terms)),
   )
 
-  var found = List<Finding>()
-  for kind in TermKind.all {
-    only_english = left_over(english, french, kind, alignment.in_french)
-    only_french = left_over(french, english, kind, alignment.in_english)
-    found.append(paired_off(only_english, only_french, kind))
-  }
+  claim uses_of(own, kind, value, term) == uses_of(other, kind, value, term)
 
-  balance = sure_balance(english, french)
-  in_reading_order(
-    found.filter(
-      finding => not at_fault.has(value_of(finding))
-        and is_worth_reporting(finding, balance, is_strict)
-    ),
-    english,
-    alignment,
-  )
+  uses_are_of_facts(own, kind, value, term)
+  uses_are_of_facts(other, kind, value, term)
+}
+
+proof fn uses_are_of_facts(figures: [Figure], kind: TermKind, value: Value, term: Term) {
+  claim uses_of(figures, kind, value, term)
+    == figures
+      .map(figure => (figure.value, figure.terms))
+      .count(fact => fact.0 == value and fact.1.get(kind) == term)
+}
+
+// Nothing cancels a term if the other edition gives its value once, without that term.
+pub proof fn only_term_is_left(
+  own: [Figure],
+  other: [Figure],
+  figure: Figure,
+  twin: Figure,
+  kind: TermKind,
+) {
+  require own.has(figure), other.has(twin), figure.value == twin.value
+  require matching.mentions_of(other, twin.value) == 1
+  require figure.terms.get(kind) is some(term) and twin.terms.get(kind) != term
+
+  claim has_surplus(own, other, kind, figure)
 }
