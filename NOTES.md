@@ -142,5 +142,6 @@ Sections and the report
 - A figure that one edition gives twice, and the other once, is a fault.
 - The full stop of a.m. or p.m. ends no sentence before a weekday or a date. Nor does a short weekday's
   before a date or a time, as in "Fri. March 5".
-- For a missing figure, the other edition's sentence is a guess, and is marked as the closest one.
+- For a missing figure or term, the other edition's sentence is a guess. It's marked as the closest one,
+  unless another finding above it quotes a figure from it.
 - An edition is UTF-8 text or Markdown. One that's empty, or that's plainly in the other language, is refused.

@@ -22,6 +22,7 @@ differ in meaning. "$1.5 million" agrees with "1 500 000 $", but "2 billion" doe
     3 findings. Read 19 figures in English and 18 in French, in 3 numbered sections.
 
 It exits with 0 if the figures agree, 1 if there are findings, and 2 if it couldn't make the check.
+With `--strict`, it also reports a bound, direction or rate that only one edition has.
 
 An edition is UTF-8 text or Markdown. A section starts at a line such as `3. Fees`, `3.1 Fees`,
 `## 3 Fees`, `Section 3` or `Article 3`. `Article premier` and `Article 1er` start section 1. A Markdown
@@ -62,12 +63,61 @@ In French, a capitalized number word that's hyphenated to a capitalized word, it
 number, is a name. So Trois-Rivières is no figure and confirms none, while "Vingt-Cinq" is 25. Other
 names, such as Three Hills, are still read as numbers.
 
-It compares figures, and not the words around them. So it won't notice "before" against "après",
-kilometres against miles, or two amounts that have traded places within a section. Check these by eye too:
+## Bounds, directions and rates
+Three kinds of term are read beside a figure, through Markdown and withdrawn text. Only the wordings below
+are read. Others, such as "over", "monthly" and "per annum", aren't.
+
+A **bound** comes right before its figure, or after it where … shows. The longest wording wins. Articles,
+"on" and "à" may come between, and "de" may be "du" or "d'".
+
+|Bound|English|French|
+|-|-|-|
+|at least|at least, no/not less than, minimum of, … or more/older|au moins, pas moins de, minimum de, … ou/et plus|
+|more than|more than|plus de|
+|at most|at most, up to, no/not more than, maximum of, … or less|au plus, jusqu'à (concurrence de), pas plus de, maximum de, … ou moins|
+|less than|less/fewer than|moins de|
+
+Before a period, "within", "no later than", "dans les", "dans un délai de" and "au plus tard" also mean at
+most, and "after" and "après" more than. Dates, times and years such as 2027 take these instead:
+
+|Bound|English|French|
+|-|-|-|
+|before|before, prior to|avant|
+|no later than|no later than, by, until, on or before|au plus tard, d'ici, jusqu'à/au/en, … ou avant|
+|after|after|après|
+|no earlier than|no earlier than, from, as of, on or after|au plus tôt, dès, à compter/partir de, … ou après|
+
+- A time, zone, weekday and date that stand together are one deadline, whose bound belongs to the time, or
+  else the date. For a time, before reads as no later than, and after as no earlier than.
+- A range's ends have no bound.
+- No bound is read if not, no, never, cannot, n't, ne or n' precedes its wording in the sentence, with no
+  comma or semicolon between.
+
+A **direction** comes right after a period. It's before (before, prior to, avant, précédant) or after (after,
+following, après, suivant). That word is then no bound of the next figure.
+
+A **rate** comes after a number, money, a percentage or a period, and is per hour, day, week, month or year.
+It's written with per, a, an, each, a slash, par or chaque, or as "l'heure". Up to three words may come
+between, but no other figure. A range shares its rate and direction. Rates aren't converted.
+
+Terms are compared on each value that both editions give in a section, unless it has a finding of its own.
+Equal terms cancel, one for one. The rest of each kind pair off in order, and each pair is a finding:
+
+    Different bound: English "$500" (at least), French "500 $" (at most)
+
+A term that's still left over may only be worded differently, so it's reported only with `--strict`:
+
+    Rate missing from the French: English "$50" (per month)
+
+## What to check by eye
+It compares figures and their terms, and no other words. So it won't notice "over" against "moins de"
+without `--strict`, nor ever kilometres against miles, or two amounts that have traded places within a
+section. Check these too:
 - "Minus 5", "moins 5" and an accountant's "($5)" agree with positive amounts.
 - Currencies other than Canadian and US dollars, euros and pounds aren't told apart, so "A$5" agrees
   with "5 $".
-- A rate's period isn't compared, so "$5 a month" agrees with "5 $ par année".
+- The "no" of one bound negates the next, so "no less than $5 and no more than $10" has no bound on $10.
+- "En plus de 5 $" and "au plus de 5 $" are read as more than $5.
 - A clause's number in a sentence is read as a number, so "section 4.10" agrees with "article 4.1".
 
 NOTES.md has the finer rules.
@@ -80,7 +130,14 @@ Comparing
 - A value that one edition's section gives more often than the other's gets a finding for each
   extra mention, and no other value does, unless it's ambiguous or impossible. A word that may not be a
   number, such as "un", can confirm a figure and needs no confirming.
-- The same values in any order give no finding, unless one is ambiguous or impossible.
+- The same values in any order give no finding about a value, unless one is ambiguous or impossible.
+- If each edition's section gives a value once, with different terms of one kind, the section has a fault.
+  However often a value comes, if both editions have terms of one kind left on it when equal ones have
+  cancelled, it gets a finding.
+- A term is only reported if the other edition gives it less often on that value. So the same values with the
+  same terms, in any order, give no finding about a term, even with `--strict`.
+- Neither terms nor `--strict` change how many mentions of each value are reported as different, missing,
+  ambiguous or impossible.
 - A date that was read as ambiguous always gets a finding. Once digits are taken for a date that ends in
   a four-digit year, two different numbers from 1 to 12 before it always make it ambiguous, whether
   slashes or spaces part them. That such digits are found, and that dates with a short year or none are
@@ -103,11 +160,13 @@ The program can't write to any file, and its limits only let it read those on it
 
 ## What's only tested
 Reading the text is only tested: Markdown's characters and formatting, leaving out withdrawn text,
-finding the sections, lists, sentences, line numbers, names and figures, and what each figure means. So
-is refusing an empty or swapped file. In the report, these are only tested: that a finding comes once,
-under its own section and right above its sentences; its verdict and readings; the other edition's
-closest sentence; the counts; and that a quotation changes nothing but line breaks, tabs and control
-characters.
+finding the sections, lists, sentences, line numbers, names, figures and terms, and what each means. So
+is refusing an empty or swapped file. So is how many findings a value's terms get, and that `--strict` adds
+the terms that are left over and takes nothing away.
+
+In the report, these are only tested: that a finding comes once, under its own section and right above
+its sentences; its verdict and readings; the other edition's closest sentence; the counts; and that a
+quotation changes nothing but line breaks, tabs and control characters.
 
 The tests have examples, an independent speller of numbers, and these generated inputs:
 - Facts of 16 kinds in three forms for each language, set against near misses such as a cent or a day.
@@ -120,6 +179,7 @@ The tests have examples, an independent speller of numbers, and these generated 
 - Notices with struck-out text or comments added at any space or line break, and marks that aren't closed.
 - Roman and lettered headings, with every amount moved to another section.
 - Numbered clauses with various titles and endings; fractions, scales and times in words; abbreviations.
+- Facts with bounds, directions and rates in various wordings and orders, checked against a model.
 - Prices per quantity, and deadlines with a time, a weekday and a date.
 
-A script checks editions of 100,000 figures each, which take about two seconds.
+Two scripts check editions of 100,000 figures each, which take a few seconds.
