@@ -205,9 +205,6 @@ pub proof fn a_changed_term_is_a_fault(
   term_findings.only_term_is_left(
     comparison.french.figures, comparison.english.figures, french, english, kind,
   )
-  prove term_findings.terms_differ(
-    comparison.english.figures, comparison.french.figures, kind, english.value,
-  )
 }
 
 fn compare_section(

@@ -187,8 +187,7 @@ fn paired_off(english: [Figure], french: [Figure], kind: TermKind) -> List<Findi
 
   waiting = french.group_by(figure => figure.value)
   var found = List<Finding>(), taken = Map<Value, Int>()
-  for at, figure in english {
-    invariant every done in english[..at] { taken.has(done.value) }
+  for figure in english {
     invariant every value: Value {
       if taken.has(value) and waiting.has(value) {
         any finding in found { is_pair(finding, kind, value) }
@@ -334,6 +333,7 @@ pub proof fn as_many_uses_after_reordering(
 
   claim uses_of(own, kind, value, term) == uses_of(other, kind, value, term)
 
+  // Both counts only depend on the values and their terms, of which a permutation has as many.
   uses_are_of_facts(own, kind, value, term)
   uses_are_of_facts(other, kind, value, term)
 }
