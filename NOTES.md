@@ -1,9 +1,10 @@
 # Notes
 
 ## Open questions
-- Should the "no" of one bound silence the next? As the ticket is worded it does, so "no less than $5 and
-  no more than $10" has no bound on $10, unless a comma parts them. With `--strict`, the order of two
-  bounds in such a clause can then decide whether one is reported as missing, in spite of rule 11.
+- Should order alone ever give a date two different years? By the ticket, "December 1, 2026. January 15.
+  March 3, 2027." would differ from the same three dates in reverse. Rules 3 and 11 forbid that, so such a
+  date is compared without a year, as README.md says. Order still decides the year where only one edition
+  leaves it out, or where the lending date itself differs.
 
 ## Rules that must always hold
 1. A figure that one edition gives, and the same section of the other doesn't, is always reported.
@@ -21,6 +22,8 @@
     rate), the notice never passes.
 11. Reordering facts with their terms is never a fault, even when a value comes twice.
 12. Terms never hide or change a finding about values, and `--strict` only adds findings.
+13. A date that's written with its year is never read with another.
+14. A year never passes from one section, or one edition, to another.
 
 ## Other rules
 Numbers and money
@@ -62,7 +65,11 @@ Dates, times and periods
   So "## 03.04.27" is a section's number, and isn't flagged.
 - A date or time that can't exist, such as April 31, is flagged even if both editions give it. With
   no four-digit year, 31/04 and "March 32" are only numbers.
-- A date with a year differs from one without. A weekday and a time zone are figures of their own.
+- A date that gets its year from its range or list is a full date, and lends that year. A range that writes
+  no year doesn't run into a new one, so both ends of "December 15 to January 15" take the same.
+- A numeric date with one reading, such as 15/04, lends or takes a year like any other. So does a date in
+  `<sup>`, from where it stands. February 29 looks no further than the one date that would lend to it.
+- A date that's left without a year differs from one with a year. A weekday and a time zone are figures of their own.
   A zone is only read after a time, or after the weekday and date that come next.
 - With no number, a short month needs its full stop or another month, as in "Jan." or "Jan-Mar". A short
   weekday needs a date or a time after it, or another weekday, as in "Mon-Fri". Otherwise it's a word.
@@ -81,7 +88,8 @@ Terms
   "or more" of "$5 or more than $10" and the "ou après" of "le 3 mars ou après la vente" belong to what follows.
 - Accents tell "dès" from "des", "où" from "ou", and "né" from "ne". "Des le" is read as "dès le".
 - A comma inside a figure, as in "$1,500" or "March 3, 2027", doesn't end a negation. "No. 5" and
-  "not-for-profit" start none.
+  "not-for-profit" start none. A "no" or "not" whose wording gives no figure a bound is a negation, as in
+  "no fewer than 5", "no later than Monday" and "no more than 5 to 10".
 - A deadline's parts stand together if only commas, brackets, dashes, "on", "at", "the", "le" or "à" part them.
 - A range is two figures of one kind, or two deadlines, joined by a dash, "to", "through", "until", "à",
   "au" or "between … and". "Up to" and "jusqu'à" join two amounts only after "from" or "de". In a list
