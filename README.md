@@ -91,7 +91,8 @@ most, and "after" and "après" more than. Dates, times and years such as 2027 ta
   else the date. For a time, before reads as no later than, and after as no earlier than.
 - A range's ends have no bound.
 - No bound is read if not, no, never, cannot, n't, ne or n' precedes its wording in the sentence, with no
-  comma or semicolon between.
+  comma or semicolon between. But the "no" or "not" in one figure's bound negates no later bound, so
+  "not less than $500 and not more than $5,000" has both.
 
 A **direction** comes right after a period. It's before (before, prior to, avant, précédant) or after (after,
 following, après, suivant). That word is then no bound of the next figure.
@@ -116,7 +117,6 @@ section. Check these too:
 - "Minus 5", "moins 5" and an accountant's "($5)" agree with positive amounts.
 - Currencies other than Canadian and US dollars, euros and pounds aren't told apart, so "A$5" agrees
   with "5 $".
-- The "no" of one bound negates the next, so "no less than $5 and no more than $10" has no bound on $10.
 - "En plus de 5 $" and "au plus de 5 $" are read as more than $5.
 - A clause's number in a sentence is read as a number, so "section 4.10" agrees with "article 4.1".
 

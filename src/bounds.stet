@@ -1,4 +1,6 @@
 // Reads bounds, such as "at least" and "ou moins".
+import ./mentions { Mention }
+import ./negations
 import ./passage { Passage }
 import ./subjects { Role, Subject }
 import ./terms { Term }
@@ -65,9 +67,9 @@ fn longer(first: Phrase?, second: Phrase?) -> Phrase? {
   if other.letters > one.letters { other } else { one }
 }
 
-// Each subject's bound. `is_negated` says of each token whether a negation reaches it.
-pub fn read_all(passage: Passage, found: [Subject], is_negated: [Bool]) -> List<Term?> {
-  var leading = found.map(subject => read_leading(passage, subject)), bounds = List<Term?>()
+// The wording of each subject's bound, whether or not it's negated.
+fn find_phrases(passage: Passage, found: [Subject]) -> List<Phrase?> {
+  var leading = found.map(subject => read_leading(passage, subject)), phrases = List<Phrase?>()
   for index, subject in found {
     var trailing = read_trailing(passage, subject)
 
@@ -81,12 +83,23 @@ pub fn read_all(passage: Passage, found: [Subject], is_negated: [Bool]) -> List<
     }
 
     is_in_range = subject.opens_range or subject.closes_range
-    bounds.push(match longer(leading[index], trailing) {
-      some(phrase) if not is_in_range and not is_negated[phrase.start] =>
-        meant(subject.role, phrase.term)
-      else => none
-    })
+    phrases.push(if is_in_range { none } else { longer(leading[index], trailing) })
   }
 
-  bounds
+  phrases
+}
+
+// Each subject's bound. `starts` has the first token of each sentence after the first.
+pub fn read_all(
+  passage: Passage,
+  about: [Subject],
+  found: [Mention],
+  starts: [Int],
+) -> List<Term?> {
+  phrases = find_phrases(passage, about)
+  is_negated = negations.reach(passage, found, starts, phrases.filter_map(phrase => phrase))
+  List.filled_by(about.size, index => {
+    phrase = try phrases[index]
+    if is_negated[phrase.start] { none } else { meant(about[index].role, phrase.term) }
+  })
 }

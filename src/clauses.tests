@@ -76,8 +76,14 @@ fn possible(fact: Fact) -> [List<Meaning>; 3] {
   }
 }
 
+table Ending  | english: Str | french: Str {
+  clause      | "; "         | "; "
+  sentence    | ". Note: "   | ". Note: "
+  conjunction | " and also " | " et aussi "
+}
+
 // How one edition gives a fact. Each of `picks` chooses a term of one kind, or none.
-data Version { picks: [u8; 3], wording: u8, form: Form, rank: u8, ends_sentence: Bool }
+data Version { picks: [u8; 3], wording: u8, form: Form, rank: u8, ending: Ending }
 
 // There are few facts in a notice, so that a value often comes twice.
 type Choice = Int where 0 <= it <= 2
@@ -116,7 +122,9 @@ fn Notice.text(self, language: Language) -> Text {
 
     // "3 weeks a day" is no rate, but one period of 22 days.
     words = words.replace("week a day", "week per day").replace("year a month", "year per month")
-    text.add(words + if version.ends_sentence { ". Note: " } else { "; " })
+    text.add(
+      words + if language == :english { version.ending.english } else { version.ending.french }
+    )
   }
 
   text

@@ -899,3 +899,44 @@ test "under the same sentences, findings about terms follow those about values" 
     2 findings. Read 2 figures in English and 2 in French, in 0 numbered sections.
     """)
 }
+
+test "both bounds of \"not less than … and not more than\" are compared" with scenarios {
+  expect_report(
+    """
+      ## 1. Terms
+
+      The fine is not less than $500 and not more than $5,000.
+
+      ## 2. Terms
+
+      We pay no less than $5 and no more than $10.
+
+      ## 3. Terms
+
+      Do not send more than $200.
+      """,
+    """
+      ## 1. Modalités
+
+      L’amende est d’au moins 500 $ et de moins de 5 000 $.
+
+      ## 2. Modalités
+
+      Nous versons au plus 10 $ et au moins 5 $.
+
+      ## 3. Modalités
+
+      N’envoyez pas plus de 200 $.
+      """,
+    1,
+    """
+      Section 1
+        Different bound: English "$5,000" (at most), French "5 000 $" (less than)
+          English, line 3: The fine is not less than $500 and not more than $5,000.
+          French, line 3: L’amende est d’au moins 500 $ et de moins de 5 000 $.
+
+      1 finding. Read 5 figures in English and 5 in French, in 3 numbered sections.
+      """,
+    options: "--strict ",
+  )
+}

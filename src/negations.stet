@@ -2,7 +2,7 @@
 import ./mentions { Mention }
 import ./number_words
 import ./passage { Passage }
-import ./wordings
+import ./wordings { Phrase }
 
 fn is_negation(passage: Passage, at: Int) -> Bool {
   match (passage.language, wordings.word_at(passage, at)) {
@@ -18,15 +18,19 @@ fn is_negation(passage: Passage, at: Int) -> Bool {
 
 // For each token, whether a negation precedes it in its sentence, with no comma or semicolon
 // between. The comma of "$1,500" doesn't count. `starts` has each later sentence's first token.
-pub fn reach(passage: Passage, found: [Mention], starts: [Int]) -> List<Bool> {
+// The "no" or "not" that starts one of `bounds` is no negation.
+pub fn reach(passage: Passage, found: [Mention], starts: [Int], bounds: [Phrase]) -> List<Bool> {
   // A blank token parts two footnotes.
   var is_break = passage.tokens.map(token => token.key is "," | ";" | "")
   for mention in found { is_break[mention.start..mention.end].fill(false) }
   for start in starts { is_break[start] = true }
 
+  var negates = List.filled_by(passage.tokens.size, at => is_negation(passage, at))
+  for bound in bounds { negates[bound.start] = false }
+
   var is_negated = List.filled(passage.tokens.size, false)
   for at in 1..passage.tokens.size {
-    is_negated[at] = not is_break[at] and (is_negated[at - 1] or is_negation(passage, at - 1))
+    is_negated[at] = not is_break[at] and (is_negated[at - 1] or negates[at - 1])
   }
 
   is_negated

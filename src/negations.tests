@@ -22,4 +22,22 @@ test "what only looks like a negation silences nothing" {
     == "5 dollars: at most"
 }
 
-expect english_terms("no less than $5 and no more than $10") == "5 dollars: at least"
+test "the no or not of one bound negates no later one" {
+  no = each("no", "not", "**Not**")
+  expect english_terms(
+    "{no} less than $5 and {each("no more than $10", "up to $10", "$10 or less")}"
+  ) == "5 dollars: at least; 10 dollars: at most"
+  expect english_terms("no earlier than May 3 and no later than 5 p.m. for {no} more than 2 days")
+    == "3 May: no earlier than; 17:00: no later than; 2 days: at most"
+}
+
+test "another negation still reaches past such a bound, or starts after it" {
+  expect english_terms("Never pay no less than $5 and no more than $10") == ""
+  expect english_terms("Pay no less than $5 but do not send more than $10") == "5 dollars: at least"
+}
+
+test "a no that's in no figure's bound is still a negation" {
+  opening =
+    each("no fewer than 5", "no later than Monday", "no more than 5 to 10", "no more than that")
+  expect english_terms("{opening} and at least $20") == ""
+}

@@ -1,7 +1,6 @@
 // What the words beside a figure say about it, whatever their language.
 import ./bounds
 import ./mentions { Mention }
-import ./negations
 import ./passage { Passage }
 import ./rates
 import ./subjects { Subject }
@@ -97,7 +96,7 @@ pub fn read_all(passage: Passage, found: [Mention], starts: [Int]) -> List<Terms
   add_rates(passage, edit about, edit terms)
   add_directions(passage, edit about, edit terms)
   share_in_ranges(about, edit terms)
-  for index, bound in bounds.read_all(passage, about, negations.reach(passage, found, starts)) {
+  for index, bound in bounds.read_all(passage, about, found, starts) {
     terms[about[index].mention].bound = bound
   }
 
