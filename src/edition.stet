@@ -16,6 +16,7 @@ pub data Figure {
   written: Text,
   position: Size,  // Among the section's figures.
   sentence: Size,  // Its position in the section.
+  start: Size,     // The figure's first byte in its paragraph, as that displays.
 }
 
 pub data Sentence {
@@ -118,6 +119,7 @@ fn Section.add_figures(
       written: quote(passage.written_span(mention.start, mention.end)),
       position: @figures.size,
       sentence: @sentences.size + cuts.partition_point(cut => cut <= start),
+      start,
     })
   }
 }

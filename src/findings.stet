@@ -1,6 +1,7 @@
 // Compares two editions, section by section.
 import ./alignment { Alignment }
 import ./edition { Figure, Section, has_distinct_names }
+import ./lending
 import ./matching { certain_mentions_of, mentions_of, owed }
 import ./pairing
 import ./term_findings
@@ -215,6 +216,7 @@ fn compare_section(
 ) -> Comparison {
   claim result.presence == presence and result.english == english and result.french == french
 
+  lending.lend_years(edit english.figures, edit french.figures)
   aligned = alignment.align(english, french)
   findings = in_section(english, french, aligned)
   of_terms = term_findings.in_section(english.figures, french.figures, aligned, findings, is_strict)
