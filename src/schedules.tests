@@ -1,0 +1,145 @@
+// Writes notices whose dates may leave out their years, and checks the findings against a slow
+// model of README.md's rule.
+import arrays
+import ./edition
+import ./findings
+import ./passage { Language }
+
+// There are few of each, so that the two editions often have the same date.
+const english_days = ["February 29", "January 15", "April 16", "June 2", "December 3"]
+const french_days = ["29 février", "15 janvier", "16 avril", "2 juin", "3 décembre"]
+const leap_day = 0
+
+type Day = Int where 0 <= it <= 4
+type Year = Int where 2026 <= it <= 2028
+type Choice = Int where 0 <= it <= 2
+
+data Entry { day: Day, year: Year?, bound: Choice, ending: Choice }
+
+// Each section's dates.
+type Schedule = [List<Entry>; 2]
+
+fn text_of(schedule: Schedule, language: Language) -> Text {
+  var text = ""
+  for index, entries in schedule {
+    text.add("\n\n## {index + 1}. Dates\n\nNote: ")
+    for entry in entries {
+      text.add(match language {
+        :english => "{["on", "by", "after"][entry.bound]} {english_days[entry.day]}"
+        :french => "{["le", "d’ici le", "après le"][entry.bound]} {french_days[entry.day]}"
+      })
+
+      if entry.year is some(year) { text.add(" {year}") }
+      text.add(["; ", ". Note: ", ".\n\nNote: "][entry.ending])
+    }
+  }
+
+  text
+}
+
+fn compare(english: Schedule, french: Schedule) -> List<findings.Comparison> {
+  findings.compare(
+    edition.read(:english, text_of(english, :english)),
+    edition.read(:french, text_of(french, :french)),
+    is_strict: true,
+  )
+}
+
+// Each date in a finding about values, as in "1 English 15 January 2026".
+fn reported(english: Schedule, french: Schedule) -> List<Text> {
+  var lines = List<Text>()
+  for comparison in compare(english, french) {
+    name = comparison.english.name
+    for finding in comparison.findings {
+      if finding.english is some(figure) { lines.push("{name} English {figure.value.describe()}") }
+      if finding.french is some(figure) { lines.push("{name} French {figure.value.describe()}") }
+    }
+  }
+
+  lines.sorted()
+}
+
+fn Entry.exists(self) -> Bool { @day != leap_day or @year is none or @year == 2028 }
+
+fn Entry.is_full(self) -> Bool { @year is not none and @exists() }
+
+fn meanings(own: [Entry], other: [Entry]) -> List<Text> {
+  List.filled_by(own.size, at => {
+    var entry = own[at]
+    if not entry.exists() { return "no such date" }
+    lender = own[..at].last_where(near => near.is_full())
+      else own[at..].first_where(near => near.is_full())
+    if entry.year is none and other.any(far => far.is_full()) { entry.year = lender?.year }
+
+    day = english_days[entry.day].words().list().reversed().join(" ")
+    if entry.year is some(year) and entry.exists() { "{day} {year}" } else { day }
+  })
+}
+
+fn unconfirmed(own: [Entry], other: [Entry]) -> List<Text> {
+  var left = meanings(own, other)
+  for meaning in meanings(other, own) {
+    if meaning != "no such date" and left.find(meaning) is some(at) { _ = left.remove(at) }
+  }
+
+  left
+}
+
+// The model lends a year wherever it can, even if the facts were reordered.
+fn owed(english: Schedule, french: Schedule) -> List<Text> {
+  [0, 1]
+    .flat_map(index => {
+      unconfirmed(english[index], french[index]).map(date => "{index + 1} English {date}")
+        + unconfirmed(french[index], english[index]).map(date => "{index + 1} French {date}")
+    })
+    .sorted()
+}
+
+// It gives each day once, in order.
+fn in_order(sections: [[Entry; 5]; 2]) -> Schedule {
+  arrays.map(sections, entries => List.filled_by(5, day => Entry { ..entries[day], day }))
+}
+
+test "with the dates in one order, the findings are the model's" (
+  english: [[Entry; 5]; 2],
+  french: [[Entry; 5]; 2],
+) {
+  expect reported(in_order(english), in_order(french)) == owed(in_order(english), in_order(french))
+}
+
+fn written_years(entries: [Entry], day: Day) -> List<Year?> {
+  entries.filter(entry => entry.day == day).map(entry => entry.year).sorted_by(year => year else 0)
+}
+
+test "in any order, only a date that both editions write alike is spared" (
+  english: Schedule,
+  french: Schedule,
+) {
+  (found, expected) = (reported(english, french), owed(english, french))
+  for index in 0..2 {
+    for day, name in english_days {
+      [lines, owed_lines] = [found, expected].map(all => {
+        all.filter(line => line.starts_with("{index + 1}") and line.contains(name.cut(' ').0))
+      }) else panic("two lists")
+
+      is_alike = written_years(english[index].filter(entry => entry.exists()), day)
+        == written_years(french[index].filter(entry => entry.exists()), day)
+      expect lines == owed_lines or (is_alike and lines.is_empty())
+    }
+  }
+}
+
+test "the same dates and terms agree in any order" (ranked: List<(Entry, u8)>) {
+  sound = ranked.filter(((entry, _)) => entry.exists())
+  english = sound.map(((entry, _)) => entry)
+  french = sound.sorted_by(((_, rank)) => rank).map(((entry, _)) => entry)
+  expect compare([english, []], [french, []]).all(comparison => comparison.fault_count() == 0)
+}
+
+test "terms change no finding about a date's value" (english: Schedule, french: Schedule) {
+  [bare_english, bare_french] = [english, french].map(schedule => {
+    arrays.map(schedule, entries => entries.map(entry => Entry { ..entry, bound: 0 }))
+  }) else panic("two schedules")
+
+  expect reported(english, french) == reported(bare_english, bare_french)
+}
