@@ -208,13 +208,24 @@ pub proof fn a_changed_term_is_a_fault(
   )
 }
 
+// The section is compared as it was read, but for the years that its own dates lend.
+spec fn stands_for(compared: Section, written: Section) -> Bool {
+  compared.name == written.name
+    and compared.sentences == written.sentences
+    and lending.only_adds_years(compared.figures, written.figures)
+}
+
 fn compare_section(
   presence: Presence,
   take english: Section,
   take french: Section,
   is_strict: Bool,
 ) -> Comparison {
-  claim result.presence == presence and result.english == english and result.french == french
+  claim result.presence == presence
+  claim stands_for(result.english, old english) and stands_for(result.french, old french)
+  claim if (old english).figures.is_empty() or (old french).figures.is_empty() {
+    result.english == old english and result.french == old french
+  }
 
   lending.lend_years(edit english.figures, edit french.figures)
   aligned = alignment.align(english, french)
@@ -230,12 +241,13 @@ pub fn compare(english: [Section], french: [Section], is_strict: Bool = false) -
 
   // Each English section is compared with a French one of its name, if there is one.
   claim result.size >= english.size and every index in 0..english.size {
-    result[index].english == english[index]
+    stands_for(result[index].english, english[index])
       and result[index].french.name == english[index].name
       and if result[index].presence == :both {
-        french.has(result[index].french)
+        any section in french { stands_for(result[index].french, section) }
       } else {
         result[index].presence == :english_only
+          and result[index].english == english[index]
           and result[index].french.figures.is_empty()
           and every section in french { section.name != english[index].name }
       }
@@ -245,7 +257,7 @@ pub fn compare(english: [Section], french: [Section], is_strict: Bool = false) -
   claim every index in 0..english.size {
     every section in french {
       if section.name == english[index].name {
-        result[index].french == section and result[index].presence == :both
+        stands_for(result[index].french, section) and result[index].presence == :both
       }
     }
   }
@@ -312,10 +324,28 @@ pub proof fn a_pass_is_safe_to_publish(english: [Section], french: [Section], is
   }
 }
 
+// Two values that are written differently can only agree if one is a day that leaves out its year.
+spec fn agree_as_written(first: Value, second: Value) -> Bool {
+  first == second
+    or (first is :date(one)
+      and second is :date(other)
+      and one.day is not none
+      and (one.month, one.day) == (other.month, other.day)
+      and (one.year is none or other.year is none))
+}
+
+spec fn is_safe_as_written(own: [Figure], other: [Figure]) -> Bool {
+  every figure in own {
+    figure.value is not :ambiguous_date(_)
+      and (not figure.is_certain
+        or any twin in other { agree_as_written(twin.value, figure.value) })
+  }
+}
+
 spec fn is_confirmed_by(own: [Section], other: [Section]) -> Bool {
   every section in own {
     any twin in other {
-      twin.name == section.name and is_safe_to_publish(section.figures, twin.figures)
+      twin.name == section.name and is_safe_as_written(section.figures, twin.figures)
     }
   }
 }

@@ -3,6 +3,33 @@
 import ./calendar { Date }
 import ./edition { Figure }
 import ./terms { Terms }
+import ./values { Value }
+
+spec fn is_full_date(value: Value) -> Bool {
+  value is :date(date) and date.day is not none and date.year is not none
+}
+
+spec fn gives_year(figures: [Figure], year: Int?) -> Bool {
+  any figure in figures {
+    is_full_date(figure.value) and figure.value is :date(date) and date.year == year
+  }
+}
+
+// Nothing about a figure changes, but that a day with no year may take one of its own section's.
+spec fn is_reading_of(compared: Figure, written: Figure, section: [Figure]) -> Bool {
+  compared == written
+    or (written.value is :date(bare)
+      and bare.day is not none
+      and bare.year is none
+      and compared.value is :date(dated)
+      and compared == Figure { ..written, value: :date(Date { ..bare, year: dated.year }) }
+      and gives_year(section, dated.year))
+}
+
+pub spec fn only_adds_years(compared: [Figure], written: [Figure]) -> Bool {
+  compared.size == written.size
+    and every at in 0..written.size { is_reading_of(compared[at], written[at], written) }
+}
 
 // It orders a section's figures as they're read. Their positions put a paragraph's footnotes last.
 type Place = (Size, Size)
@@ -21,6 +48,11 @@ fn full_date(figure: Figure) -> FullDate? {
 type Lenders = List<FullDate> where it.size > 0
 
 fn find_lenders(figures: [Figure]) -> Lenders? {
+  claim (result is not none) == any figure in figures { is_full_date(figure.value) }
+  claim if result is some(lenders) {
+    every full in lenders { gives_year(figures, full.date.year) }
+  }
+
   Lenders.of(figures.filter_map(figure => full_date(figure)).sorted_by(full => full.place))
 }
 
@@ -82,15 +114,27 @@ fn days_that_borrow(english: [Guess], french: [Guess]) -> Set<Date> {
   days
 }
 
+fn lend_to(edit figure: Figure, lenders: Lenders, days: Set<Date>) {
+  guess = guess_for(figure, lenders) else return
+  if days.has(without_year(guess.written)) { figure.value = :date(guess.guessed) }
+}
+
 fn lend(edit figures: [Figure], lenders: Lenders, days: Set<Date>) {
-  for edit figure in figures {
-    guess = guess_for(figure, lenders) else continue
-    if days.has(without_year(guess.written)) { figure.value = :date(guess.guessed) }
-  }
+  proved require every full in lenders { gives_year(figures, full.date.year) }
+
+  claim only_adds_years(figures, old figures)
+
+  for edit figure in figures { lend_to(edit figure, lenders, days) }
 }
 
 // It takes the two editions' figures in one section.
 pub fn lend_years(edit english: [Figure], edit french: [Figure]) {
+  claim only_adds_years(english, old english) and only_adds_years(french, old french)
+  claim if (every figure in old english { not is_full_date(figure.value) })
+      or every figure in old french { not is_full_date(figure.value) } {
+    english == old english and french == old french
+  }
+
   english_lenders = find_lenders(english) else return
   french_lenders = find_lenders(french) else return
   days = days_that_borrow(
