@@ -227,6 +227,25 @@ fn compare_section(
     result.english == old english and result.french == old french
   }
 
+  // Reordering what was read is no fault, though the order decides which year a date would take.
+  claim if is_permutation(
+    lending.values_of((old english).figures),
+    lending.values_of((old french).figures),
+  ) and every figure in (old english).figures { not figure.value.is_doubtful() } {
+    result.findings.is_empty()
+  } by {
+    reordering_is_no_fault(result)
+  }
+
+  claim if is_permutation(
+    lending.values_with_terms((old english).figures),
+    lending.values_with_terms((old french).figures),
+  ) {
+    result.term_findings.is_empty()
+  } by {
+    reordering_with_terms_is_no_fault(result)
+  }
+
   lending.lend_years(edit english.figures, edit french.figures)
   aligned = alignment.align(english, french)
   findings = in_section(english, french, aligned)
