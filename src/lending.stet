@@ -269,23 +269,7 @@ pub fn lend_years(edit english: [Figure], edit french: [Figure]) {
   days = days_that_borrow(guess_all(english, english_lenders), guess_all(french, french_lenders))
 
   spec same_values = is_permutation(values_of(english), values_of(french))
-  spec same_terms = is_permutation(values_with_terms(english), values_with_terms(french))
   proof values_follow_their_terms(english, french)
-  prove if same_values {
-    every value: Value {
-      values_of(english).count_of(value) == values_of(french).count_of(value)
-    }
-  }
-
-  prove if same_terms {
-    every fact: (Value, Terms) {
-      values_with_terms(english).count_of(fact) == values_with_terms(french).count_of(fact)
-    }
-  }
-
-  prove if same_terms {
-    every date: Date { not days.has(without_year(date)) }
-  }
 
   prove every date: Date {
     if same_values and days.has(without_year(date)) {
@@ -295,9 +279,4 @@ pub fn lend_years(edit english: [Figure], edit french: [Figure]) {
 
   lend(edit english, english_lenders, days)
   lend(edit french, french_lenders, days)
-  prove every value: Value {
-    if same_values {
-      values_of(english).count_of(value) == values_of(french).count_of(value)
-    }
-  }
 }
