@@ -69,7 +69,8 @@ Dates, times and periods
   no year doesn't run into a new one, so both ends of "December 15 to January 15" take the same.
 - A numeric date with one reading, such as 15/04, lends or takes a year like any other. So does a date in
   `<sup>`, from where it stands. February 29 looks no further than the one date that would lend to it.
-- A date that's left without a year differs from one with a year. A weekday and a time zone are figures of their own.
+- A date that's left without a year differs from one with a year.
+- A weekday and a time zone are figures of their own.
   A zone is only read after a time, or after the weekday and date that come next.
 - With no number, a short month needs its full stop or another month, as in "Jan." or "Jan-Mar". A short
   weekday needs a date or a time after it, or another weekday, as in "Mon-Fri". Otherwise it's a word.

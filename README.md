@@ -63,6 +63,24 @@ In French, a capitalized number word that's hyphenated to a capitalized word, it
 number, is a name. So Trois-Rivières is no figure and confirms none, while "Vingt-Cinq" is 25. Other
 names, such as Three Hills, are still read as numbers.
 
+## Dates without a year
+A date with a day and a month but no year takes the year of the nearest full date before it, in its own
+section and edition. If there's none before it, it takes the year of the first one after it. It's then
+compared with that year, terms included, and shown with it:
+
+    Different: English "April 16" (16 April 2027), French "17 avril 2027" (17 April 2027)
+
+**That year is a guess.** After "December 1, 2026", "January 15" is read as 2026.
+- A full date has a day, a month and a year. "May 2027" and "2027" lend no year, and a month by itself
+  takes none.
+- An ambiguous or impossible date neither lends a year nor takes one. Nor does withdrawn text.
+- If either edition's section has no full date, no date takes a year in either.
+- A range or a list that writes its year once shares that year first.
+- February 29 takes only a leap year, and otherwise stays without one.
+- Reordering is still no fault. Where both editions give a day and month equally often, with the same
+  years or none, and only the order would set their years or terms apart, it's compared as it's written.
+  It does take its year if the date that lends it has a finding of its own about its value.
+
 ## Bounds, directions and rates
 Three kinds of term are read beside a figure, through Markdown and withdrawn text. Only the wordings below
 are read. Others, such as "over", "monthly" and "per annum", aren't.
@@ -117,6 +135,7 @@ section. Check these too:
 - "Minus 5", "moins 5" and an accountant's "($5)" agree with positive amounts.
 - Currencies other than Canadian and US dollars, euros and pounds aren't told apart, so "A$5" agrees
   with "5 $".
+- A date's guessed year may be wrong, and so agree with a wrong year in the other edition.
 - "En plus de 5 $" and "au plus de 5 $" are read as more than $5.
 - A clause's number in a sentence is read as a number, so "section 4.10" agrees with "article 4.1".
 
@@ -126,7 +145,14 @@ NOTES.md has the finer rules.
 The proofs run from the sections, sentences and figures that were read from the two files to what's
 printed and the exit code. They cover the runs that finish: it isn't proved that none panics.
 
-Comparing
+Lending years
+- A date that was read with a year keeps it. Nothing about a figure changes, except that a day and month
+  with no year may take the year of a full date in the same section of the same edition.
+- If either edition's section has no full date, no date takes a year in either.
+- Lending never makes a fault of reordering: the two rules below about "any order" also hold for the values
+  as they were read.
+
+Comparing, once years have been lent
 - A value that one edition's section gives more often than the other's gets a finding for each
   extra mention, and no other value does, unless it's ambiguous or impossible. A word that may not be a
   number, such as "un", can confirm a figure and needs no confirming.
@@ -154,7 +180,7 @@ Reporting
 - A check that succeeds prints just that report, for the two files that were named. It exits with 0 if
   there's no fault and with 1 if there is one. A check that fails exits with 2.
 - So when a notice passes, each section has a twin in the other edition that gives all its figures,
-  words like "un" aside, and no date was read as ambiguous.
+  words like "un" aside, and no date was read as ambiguous. One of the two may leave out a date's year.
 
 The program can't write to any file, and its limits only let it read those on its command line.
 
@@ -162,7 +188,8 @@ The program can't write to any file, and its limits only let it read those on it
 Reading the text is only tested: Markdown's characters and formatting, leaving out withdrawn text,
 finding the sections, lists, sentences, line numbers, names, figures and terms, and what each means. So
 is refusing an empty or swapped file. So is how many findings a value's terms get, and that `--strict` adds
-the terms that are left over and takes nothing away.
+the terms that are left over and takes nothing away. So is which dates take a year, which full date lends it,
+and that terms change no finding about a date's value by way of its year.
 
 In the report, these are only tested: that a finding comes once, under its own section and right above
 its sentences; its verdict and readings; the other edition's closest sentence; the counts; and that a
@@ -180,6 +207,7 @@ The tests have examples, an independent speller of numbers, and these generated 
 - Roman and lettered headings, with every amount moved to another section.
 - Numbered clauses with various titles and endings; fractions, scales and times in words; abbreviations.
 - Facts with bounds, directions and rates in various wordings and orders, checked against a model.
+- Dates with and without years, in two sections and any order, checked against a model.
 - Prices per quantity, and deadlines with a time, a weekday and a date.
 
-Two scripts check editions of 100,000 figures each, which take a few seconds.
+Three scripts check editions of 100,000 figures each, which take a few seconds.
