@@ -1,6 +1,5 @@
 // Writes notices whose dates may leave out their years, and checks the findings against a slow
 // model of README.md's rule.
-import arrays
 import ./edition
 import ./findings
 import ./passage { Language }
@@ -96,15 +95,14 @@ fn owed(english: Schedule, french: Schedule) -> List<Text> {
 }
 
 // It gives each day once, in order.
-fn in_order(sections: [[Entry; 5]; 2]) -> Schedule {
-  arrays.map(sections, entries => List.filled_by(5, day => Entry { ..entries[day], day }))
+fn in_order(entries: [Entry; 5]) -> List<Entry> {
+  List.filled_by(5, day => Entry { ..entries[day], day })
 }
 
-test "with the dates in one order, the findings are the model's" (
-  english: [[Entry; 5]; 2],
-  french: [[Entry; 5]; 2],
-) {
-  expect reported(in_order(english), in_order(french)) == owed(in_order(english), in_order(french))
+test "with the dates in one order, the findings are the model's" (sections: [[Entry; 5]; 4]) {
+  english: Schedule = [in_order(sections[0]), in_order(sections[1])]
+  french: Schedule = [in_order(sections[2]), in_order(sections[3])]
+  expect reported(english, french) == owed(english, french)
 }
 
 fn written_years(entries: [Entry], day: Day) -> List<Year?> {
@@ -136,10 +134,14 @@ test "the same dates and terms agree in any order" (ranked: List<(Entry, u8)>) {
   expect compare([english, []], [french, []]).all(comparison => comparison.fault_count() == 0)
 }
 
-test "terms change no finding about a date's value" (english: Schedule, french: Schedule) {
-  [bare_english, bare_french] = [english, french].map(schedule => {
-    arrays.map(schedule, entries => entries.map(entry => Entry { ..entry, bound: 0 }))
-  }) else panic("two schedules")
+fn without_bounds(take schedule: Schedule) -> Schedule {
+  for edit entries in schedule {
+    for edit entry in entries { entry.bound = 0 }
+  }
 
-  expect reported(english, french) == reported(bare_english, bare_french)
+  schedule
+}
+
+test "terms change no finding about a date's value" (english: Schedule, french: Schedule) {
+  expect reported(english, french) == reported(without_bounds(english), without_bounds(french))
 }
