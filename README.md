@@ -142,32 +142,36 @@ section. Check these too:
 NOTES.md has the finer rules.
 
 ## What's proved
-The proofs run from the sections, sentences and figures that were read from the two files to what's
-printed and the exit code. They cover the runs that finish: it isn't proved that none panics.
+The proofs start from the sections, figures and terms as they were read, and end at what's printed and the
+exit code. Reading is only tested, so a figure that's misread or missed can still let a wrong notice pass.
+It isn't proved that the program never crashes.
 
 Lending years
-- A date that was read with a year keeps it. Nothing about a figure changes, except that a day and month
-  with no year may take the year of a full date in the same section of the same edition.
+- A date that was read with a year keeps it. That a written year is always read is only tested.
+- Lending changes nothing else about a figure. It only gives a day and month the year of a full date in the
+  same section of the same edition.
 - If either edition's section has no full date, no date takes a year in either.
-- Lending never makes a fault of reordering: the two rules below about "any order" also hold for the values
-  as they were read.
+
+Reordering
+- If a section's two editions were read with the same values, in any order, no value gets a finding, unless
+  it's ambiguous or impossible. If each value also has the same terms, no term does, even with `--strict`.
+- Lending years doesn't break that. But in other sections, order can cause a false alarm: where just one
+  edition leaves out a date's year, where the date that lends it is itself reported, or where reordering a
+  list changes the year or unit that its items share.
 
 Comparing, once years have been lent
 - A value that one edition's section gives more often than the other's gets a finding for each
   extra mention, and no other value does, unless it's ambiguous or impossible. A word that may not be a
   number, such as "un", can confirm a figure and needs no confirming.
-- The same values in any order give no finding about a value, unless one is ambiguous or impossible.
-- If each edition's section gives a value once, with different terms of one kind, the section has a fault.
-  However often a value comes, if both editions have terms of one kind left on it when equal ones have
-  cancelled, it gets a finding.
-- A term is only reported if the other edition gives it less often on that value. So the same values with the
-  same terms, in any order, give no finding about a term, even with `--strict`.
+- If each edition's section gives a value once, and their terms of one kind conflict, as "at least $5" and
+  "au plus 5 $" do, the notice never passes. Where a value comes more often, equal terms cancel, and it gets a
+  finding if both editions have a term of that kind left.
+- A term is only reported if the other edition gives it less often on that value.
 - Neither terms nor `--strict` change how many mentions of each value are reported as different, missing,
   ambiguous or impossible.
-- A date that was read as ambiguous always gets a finding. Once digits are taken for a date that ends in
-  a four-digit year, two different numbers from 1 to 12 before it always make it ambiguous, whether
-  slashes or spaces part them. That such digits are found, and that dates with a short year or none are
-  flagged, is only tested.
+- A date that was read as ambiguous always gets a finding. Digits such as 03/04/2027 or 03 04 2027, with two
+  different numbers from 1 to 12 and a four-digit year, are always ambiguous once they're taken for a date.
+  Finding them, and flagging a date with a short year or none, is only tested.
 - No two sections of an edition have the same name, even if a number is used again. Each section of
   either edition is compared exactly once, with the other's section of that name if there is one. A
   section that either edition lacks is a fault.
@@ -179,8 +183,9 @@ Reporting
   when there's no fault, and is then all that's printed.
 - A check that succeeds prints just that report, for the two files that were named. It exits with 0 if
   there's no fault and with 1 if there is one. A check that fails exits with 2.
-- So when a notice passes, each section has a twin in the other edition that gives all its figures,
-  words like "un" aside, and no date was read as ambiguous. One of the two may leave out a date's year.
+- So when a notice passes, no date was read as ambiguous, and each figure that was read, words like "un"
+  aside, is in the same section of the other edition. But where an edition leaves out a date's year, only the
+  day and month are sure to agree.
 
 The program can't write to any file, and its limits only let it read those on its command line.
 
