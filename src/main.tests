@@ -1113,3 +1113,101 @@ test "February 29 stays without a year that has no such day" with scenarios {
       """,
   )
 }
+
+test "\"nor more than\" and \"au plus de\" are upper bounds" with scenarios {
+  expect_report(
+    """
+      ## 1. Terms
+
+      The fine is not less than $500 nor more than $5,000.
+
+      ## 2. Terms
+
+      The sum is not less than $5 or more than $10.
+
+      ## 3. Terms
+
+      It has at least 5 members and at most 9.
+
+      ## 4. Terms
+
+      Report sums of less than $20 or more than $30.
+      """,
+    """
+      ## 1. Modalités
+
+      L’amende est d’au moins 500 $ et de plus de 5 000 $.
+
+      ## 2. Modalités
+
+      La somme est au moins de 5 $ et au plus de 10 $.
+
+      ## 3. Modalités
+
+      Il compte pas moins de 5 membres ni plus de 9.
+
+      ## 4. Modalités
+
+      Déclarez les sommes de plus de 30 $ ou de moins de 20 $.
+      """,
+    1,
+    """
+      Section 1
+        Different bound: English "$5,000" (at most), French "5 000 $" (more than)
+          English, line 3: The fine is not less than $500 nor more than $5,000.
+          French, line 3: L’amende est d’au moins 500 $ et de plus de 5 000 $.
+
+      1 finding. Read 8 figures in English and 8 in French, in 4 numbered sections.
+      """,
+    options: "--strict ",
+  )
+}
+
+test "\"no later than\" a period before something is at least that period" with scenarios {
+  expect_report(
+    """
+      ## 1. Terms
+
+      File at least 30 days before the hearing.
+
+      ## 2. Terms
+
+      File at most 20 days before the hearing.
+
+      ## 3. Terms
+
+      Pay no later than 10 days after the hearing.
+
+      ## 4. Terms
+
+      Book no later than 5 days in advance.
+      """,
+    """
+      ## 1. Modalités
+
+      Déposez au plus tard 30 jours avant l’audience.
+
+      ## 2. Modalités
+
+      Déposez au plus tard 20 jours avant l’audience.
+
+      ## 3. Modalités
+
+      Payez au plus 10 jours après l’audience.
+
+      ## 4. Modalités
+
+      Réservez au moins 5 jours à l’avance.
+      """,
+    1,
+    """
+      Section 2
+        Different bound: English "20 days" (at most), French "20 jours" (at least)
+          English, line 7: File at most 20 days before the hearing.
+          French, line 7: Déposez au plus tard 20 jours avant l’audience.
+
+      1 finding. Read 4 figures in English and 4 in French, in 4 numbered sections.
+      """,
+    options: "--strict ",
+  )
+}
