@@ -91,6 +91,8 @@ Terms
 - A comma inside a figure, as in "$1,500" or "March 3, 2027", doesn't end a negation. "No. 5" and
   "not-for-profit" start none. A "no" or "not" whose wording gives no figure a bound is a negation, as in
   "no fewer than 5", "no later than Monday" and "no more than 5 to 10".
+- A negated bound still lends its "no", "not" or "pas" to a "nor" or "ni" after a comma.
+- "Au plus tard 30 jours consécutifs avant" is at least 30 days, though its adjective leaves it no direction.
 - A deadline's parts stand together if only commas, brackets, dashes, "on", "at", "the", "le" or "à" part them.
 - A range is two figures of one kind, or two deadlines, joined by a dash, "to", "through", "until", "à",
   "au" or "between … and". "Up to" and "jusqu'à" join two amounts only after "from" or "de". In a list

@@ -90,9 +90,9 @@ A **bound** comes right before its figure, or after it where … shows. The long
 
 |Bound|English|French|
 |-|-|-|
-|at least|at least, no/not less than, minimum of, … or more/older|au moins, pas moins de, minimum de, … ou/et plus|
+|at least|at least, no/not less than, minimum of, … or more/older|au moins (de), pas moins de, minimum de, … ou/et plus|
 |more than|more than|plus de|
-|at most|at most, up to, no/not more than, maximum of, … or less|au plus, jusqu'à (concurrence de), pas plus de, maximum de, … ou moins|
+|at most|at most, up to, no/not more than, maximum of, … or less|au plus (de), jusqu'à (concurrence de), pas plus de, maximum de, … ou moins|
 |less than|less/fewer than|moins de|
 
 Before a period, "within", "no later than", "dans les", "dans un délai de" and "au plus tard" also mean at
@@ -111,6 +111,11 @@ most, and "after" and "après" more than. Dates, times and years such as 2027 ta
 - No bound is read if not, no, never, cannot, n't, ne or n' precedes its wording in the sentence, with no
   comma or semicolon between. But the "no" or "not" in one figure's bound negates no later bound, so
   "not less than $500 and not more than $5,000" has both.
+- After a bound that starts with "no", "not" or "pas", a "nor" or "ni" in that sentence stands for that word,
+  where this makes a listed wording. So "not less than $500 nor more than $5,000" ends in at most $5,000. An
+  "or" does the same, but only right after the figure. The French "ou" doesn't.
+- "No later than" and "au plus tard" mean at least if the period's direction is before, or "in advance" or
+  "à l'avance" comes right after it. So "au plus tard 30 jours avant" agrees with "at least 30 days before".
 
 A **direction** comes right after a period. It's before (before, prior to, avant, précédant) or after (after,
 following, après, suivant). That word is then no bound of the next figure.
@@ -136,7 +141,7 @@ section. Check these too:
 - Currencies other than Canadian and US dollars, euros and pounds aren't told apart, so "A$5" agrees
   with "5 $".
 - A date's guessed year may be wrong, and so agree with a wrong year in the other edition.
-- "En plus de 5 $" and "au plus de 5 $" are read as more than $5.
+- "En plus de 5 $" is read as more than $5, and "not less than 5 members or more than 9" as more than 9.
 - A clause's number in a sentence is read as a number, so "section 4.10" agrees with "article 4.1".
 
 NOTES.md has the finer rules.

@@ -1,4 +1,5 @@
 // Reads bounds, such as "at least" and "ou moins".
+import ./measures
 import ./mentions { Mention }
 import ./negations
 import ./passage { Passage }
@@ -15,10 +16,17 @@ fn may_come_between(passage: Passage, at: Int) -> Bool {
   }
 }
 
-fn read_before(passage: Passage, subject: Subject, known: Wordings) -> Phrase? {
+fn read_leading(passage: Passage, subject: Subject, first: Str? = none) -> Phrase? {
+  known = match subject.role {
+    :amount => wordings.before_amount
+    :period => wordings.before_period
+    :year | :date | :time => wordings.before_moment
+    :termless => return none
+  }
+
   var end = subject.start
   while end > subject.room_start {
-    if known.at_end(passage, subject.room_start, end) is some(phrase) { return phrase }
+    if known.at_end(passage, subject.room_start, end, first) is some(phrase) { return phrase }
     if not may_come_between(passage, end - 1) { break }
     end -= 1
   }
@@ -26,13 +34,35 @@ fn read_before(passage: Passage, subject: Subject, known: Wordings) -> Phrase? {
   none
 }
 
-fn read_leading(passage: Passage, subject: Subject) -> Phrase? {
-  match subject.role {
-    :amount => read_before(passage, subject, wordings.before_amount)
-    :period => read_before(passage, subject, wordings.before_period)
-    :year | :date | :time => read_before(passage, subject, wordings.before_moment)
-    :termless => none
+// A bound that starts with "no", "not" or "pas", and where its figure ends.
+data Denial { word: Text, end: Int }
+
+// The "nor more than" of "not less than $5 nor more than $10", where "nor" stands for "not".
+fn read_continued(passage: Passage, subject: Subject, earlier: Denial) -> Phrase? {
+  phrase = try read_leading(passage, subject, earlier.word)
+  is_right_after = phrase.start == passage.skip(earlier.end, ")")
+  links = passage.pick(if is_right_after { "nor or" } else { "nor" }, "ni")
+  if passage.is_any(phrase.start, links) { phrase } else { none }
+}
+
+// The wording before each subject.
+fn find_leading(passage: Passage, found: [Subject]) -> List<Phrase?> {
+  var phrases = List<Phrase?>(), denials = List<Denial>()  // The sentence's latest of each word.
+  for index, subject in found {
+    if found.get(index - 1)?.sentence != subject.sentence { denials.clear() }
+    continued =
+      denials.filter_map(denial => (try read_continued(passage, subject, denial), denial.word))
+    phrase = continued.last()?.0 else read_leading(passage, subject)
+    phrases.push(phrase)
+
+    word: Text = continued.last()?.1 else "{passage.key((phrase else continue).start)}"
+    if word is "no" | "not" | "pas" and not subject.opens_range {
+      denials.retain(denial => denial.word != word)
+      denials.push(Denial { word, end: subject.end })
+    }
   }
+
+  phrases
 }
 
 // It isn't one that leads on to something else, as in "or more than" and "ou après la vente".
@@ -55,11 +85,22 @@ fn read_trailing(passage: Passage, subject: Subject) -> Phrase? {
   }
 }
 
-// A time is an instant, so it makes no difference whether it's included.
-table meant(role: Role, worded: Term) -> Term {
-  :time | :before => :no_later_than
-  :time | :after  => :no_earlier_than
-  _     | _       => worded
+// Whether a period is counted back from something, as in "30 days before" and "5 jours à l'avance".
+fn counts_back(passage: Passage, period: Subject) -> Bool {
+  at = measures.skip_adjectives(passage, period.end)
+  at < period.room_end
+    and (wordings.directions.at_start(passage, at, period.room_end)?.term == :before
+      or passage.after(at, passage.pick("in advance", "a l ' avance")) is not none)
+}
+
+fn meant(passage: Passage, subject: Subject, worded: Term) -> Term {
+  match (subject.role, worded) {
+    // A time is an instant, so it makes no difference whether it's included.
+    (:time, :before) => :no_later_than
+    (:time, :after) => :no_earlier_than
+    (:period, :no_later_than) => if counts_back(passage, subject) { :at_least } else { :at_most }
+    else => worded
+  }
 }
 
 fn longer(first: Phrase?, second: Phrase?) -> Phrase? {
@@ -69,7 +110,7 @@ fn longer(first: Phrase?, second: Phrase?) -> Phrase? {
 
 // The wording of each subject's bound, whether or not it's negated.
 fn find_phrases(passage: Passage, found: [Subject]) -> List<Phrase?> {
-  var leading = found.map(subject => read_leading(passage, subject)), phrases = List<Phrase?>()
+  var leading = find_leading(passage, found), phrases = List<Phrase?>()
   for index, subject in found {
     var trailing = read_trailing(passage, subject)
 
@@ -100,6 +141,6 @@ pub fn read_all(
   is_negated = negations.reach(passage, found, starts, phrases.filter_map(phrase => phrase))
   List.filled_by(about.size, index => {
     phrase = try phrases[index]
-    if is_negated[phrase.start] { none } else { meant(about[index].role, phrase.term) }
+    if is_negated[phrase.start] { none } else { meant(passage, about[index], phrase.term) }
   })
 }

@@ -118,3 +118,33 @@ test "a bound is read through Markdown and withdrawn text" {
   )
   expect english_terms("Pay {wording}$5") == "5 dollars: at least"
 }
+
+test "a nor stands for a no or not anywhere in its sentence, and an or right after the figure" {
+  link = each(" nor", " a day, nor", " for 2 adults nor", " **or**")
+  expect english_terms("not less than $5{link} more than $10").ends_with("10 dollars: at most")
+  expect english_terms("no earlier than 9 a.m. (ET) or later than 5 p.m.")
+    == "09:00: no earlier than; 17:00: no later than"
+  expect french_terms("pas moins d’une semaine ni plus d’un mois")
+    == "7 days: at least; 1 month: at most"
+}
+
+test "elsewhere they stand for nothing" {
+  opening = each(
+    "less than $5 or",
+    "at least $5 nor",
+    "not less than $5. Nor",
+    "not less than 5 staff or",
+    "not less than $5 and $6 or",
+  )
+  expect english_terms("{opening} more than $10").ends_with("10 dollars: more than")
+  expect english_terms("not less than $5 nor later than May 3") == "5 dollars: at least"
+  expect english_terms("Never pay not less than $5 nor more than $10") == ""
+}
+
+test "a deadline is only counted back by words right after its period" {
+  expect french_terms("au plus tard 30 jours consécutifs {each("avant", "à l’avance")}")
+    == "30 days: at least"
+  expect english_terms("no later than 30 days{each(", paid", ".")} In advance")
+    == "30 days: at most"
+  expect english_terms("within 30 days before") == "30 days: at most, before"
+}

@@ -21,7 +21,8 @@ const amount_bounds: List<Meaning> = [
 ]
 
 const period_bounds: List<Meaning> = [
-  Meaning("at most", "within @|no later than @", "dans les @|dans un délai de @|au plus tard @"),
+  Meaning("at most", "within @", "dans les @|dans un délai de @"),
+  Meaning("a deadline", "no later than @", "au plus tard @"),
   Meaning("more than", "after @", "après @"),
 ]
 
@@ -96,6 +97,12 @@ fn Version.term(self, fact: Fact, kind: Int) -> Meaning? {
   choices.get(Int(@picks[kind]) % (choices.size + 1) - 1)
 }
 
+fn Version.meaning(self, fact: Fact, kind: Int) -> Text? {
+  name = (try @term(fact, kind)).name
+  if name != "a deadline" { return name }
+  if @term(fact, 1)?.name == "before" { "at least" } else { "at most" }
+}
+
 fn Notice.versions(self, language: Language) -> List<(Fact, Version)> {
   var given = copy @clauses
   if language == :english and @english_only is some(clause) { given.push(clause) }
@@ -144,7 +151,7 @@ fn Notice.headlines(self, is_strict: Bool) -> List<Text> {
 fn Notice.stated(self, language: Language, wanted: Fact, kind: Int) -> List<Text> {
   @versions(language).filter_map(((fact, version)) => {
     if fact != wanted { return none }
-    (try version.term(fact, kind)).name
+    version.meaning(fact, kind)
   })
 }
 
@@ -223,9 +230,9 @@ test "a value that each edition gives once never passes with different terms" (
 ) {
   fact = seed.fact()
   differs = any kind in 0..3 {
-    clause.english.term(fact, kind) is some(english)
-      and clause.french.term(fact, kind) is some(french)
-      and english.name != french.name
+    clause.english.meaning(fact, kind) is some(english)
+      and clause.french.meaning(fact, kind) is some(french)
+      and english != french
   }
 
   notice = Notice { seeds: [seed; 3], clauses: [clause], english_only: none }

@@ -110,6 +110,13 @@ fn qualified(passage: Passage, noun: Measure, at: Int) -> Measure? {
 const french_adjectives = "consecutif consecutifs consecutive consecutives complet complets "
   + "complete completes entier entiers entiere entieres supplementaire supplementaires"
 
+// Steps over the adjectives that French puts after a unit, and English before it.
+pub fn skip_adjectives(passage: Passage, at: Int) -> Int {
+  var end = at
+  while passage.language == :french and passage.is_any(end, french_adjectives) { end += 1 }
+  end
+}
+
 // A name with its adjective, which comes first in English. In French, others may come between them.
 fn read_qualified_name(passage: Passage, at: Int) -> Found<Measure>? {
   if passage.language == :english {
@@ -118,8 +125,7 @@ fn read_qualified_name(passage: Passage, at: Int) -> Found<Measure>? {
   }
 
   noun = try read_name(passage, at)
-  var adjective = noun.end
-  while passage.is_any(adjective, french_adjectives) { adjective += 1 }
+  adjective = skip_adjectives(passage, noun.end)
   Found { value: try qualified(passage, noun.value, adjective), end: adjective + 1 }
 }
 

@@ -11,13 +11,13 @@ const amount_rows: List<Row> = [
   Row(
     :at_least,
     "at least | no less than | not less than | minimum of",
-    "au moins | pas moins de | minimum de",
+    "au moins | au moins de | pas moins de | minimum de",
   ),
   Row(:more_than, "more than", "plus de"),
   Row(
     :at_most,
     "at most | up to | no more than | not more than | maximum of",
-    "au plus | jusqu ' a | jusqu ' a concurrence de | pas plus de | maximum de",
+    "au plus | au plus de | jusqu ' a | jusqu ' a concurrence de | pas plus de | maximum de",
   ),
   Row(:less_than, "less than | fewer than", "moins de"),
 ]
@@ -26,7 +26,8 @@ pub const before_amount = Wordings(amount_rows)
 
 pub const before_period = Wordings(
   amount_rows + [
-    Row(:at_most, "within | no later than", "dans les | dans un delai de | au plus tard"),
+    Row(:at_most, "within", "dans les | dans un delai de"),
+    Row(:no_later_than, "no later than", "au plus tard"),  // It means at most, or at least.
     Row(:more_than, "after", "apres"),
   ]
 )
@@ -105,11 +106,12 @@ pub fn word_at(passage: Passage, at: Int) -> Str {
 pub data Phrase { term: Term, start: Int, end: Int, letters: Int }
 
 // `start_of` says where a wording of so many tokens would start, if there's room for it.
-fn Wordings.longest(self, passage: Passage, start_of: fn(Int) -> Int?) -> Phrase? {
+fn Wordings.longest(self, passage: Passage, first: Str?, start_of: fn(Int) -> Int?) -> Phrase? {
   for wording in if passage.language == :english { @english[..] } else { @french[..] } {
     size = wording.words.size
     start = start_of(size) else continue
-    if every index in 0..size { word_at(passage, start + index) == wording.words[index] } {
+    if (first else word_at(passage, start)) != wording.words[0] { continue }
+    if every index in 1..size { word_at(passage, start + index) == wording.words[index] } {
       return Phrase { term: wording.term, start, end: start + size, letters: wording.letters() }
     }
   }
@@ -119,10 +121,16 @@ fn Wordings.longest(self, passage: Passage, start_of: fn(Int) -> Int?) -> Phrase
 
 // The longest wording that the tokens from `start` up to `end` start with.
 pub fn Wordings.at_start(self, passage: Passage, start: Int, end: Int) -> Phrase? {
-  @longest(passage, size => if size <= end - start { start } else { none })
+  @longest(passage, none, size => if size <= end - start { start } else { none })
 }
 
-// The longest that they end with.
-pub fn Wordings.at_end(self, passage: Passage, start: Int, end: Int) -> Phrase? {
-  @longest(passage, size => if size <= end - start { end - size } else { none })
+// The longest that they end with. If `first` is given, the wording's first token stands for it.
+pub fn Wordings.at_end(
+  self,
+  passage: Passage,
+  start: Int,
+  end: Int,
+  first: Str? = none,
+) -> Phrase? {
+  @longest(passage, first, size => if size <= end - start { end - size } else { none })
 }
