@@ -1211,3 +1211,61 @@ test "\"no later than\" a period before something is at least that period" with 
     options: "--strict ",
   )
 }
+
+test "a period with an article is compared if it has a term or ends its sentence" with scenarios {
+  expect_report(
+    """
+      ## 1. Terms
+
+      Apply a month before the hearing.
+
+      ## 2. Terms
+
+      The permit lasts a week.
+
+      ## 3. Terms
+
+      We reply within a business day.
+
+      ## 4. Terms
+
+      It costs $50 a month. We meet several times a year. We close on holidays.
+      """,
+    """
+      ## 1. Modalités
+
+      Présentez la demande un jour avant l’audience.
+
+      ## 2. Modalités
+
+      Le permis dure une année.
+
+      ## 3. Modalités
+
+      Nous répondons.
+
+      ## 4. Modalités
+
+      Il coûte 50 $ par mois. Nous siégeons plusieurs fois par année. Nous fermons un jour férié.
+      """,
+    1,
+    """
+      Section 1
+        Different: English "a month" (1 month), French "un jour" (1 day)
+          English, line 3: Apply a month before the hearing.
+          French, line 3: Présentez la demande un jour avant l’audience.
+
+      Section 2
+        Different: English "a week" (7 days), French "une année" (1 year)
+          English, line 7: The permit lasts a week.
+          French, line 7: Le permis dure une année.
+
+      Section 3
+        Missing from the French: English "a business day" (1 business day)
+          English, line 11: We reply within a business day.
+          French, line 11 (closest sentence): Nous répondons.
+
+      3 findings. Read 4 figures in English and 3 in French, in 4 numbered sections.
+      """,
+  )
+}
