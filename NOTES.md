@@ -21,7 +21,8 @@
 10. When each edition's section gives a value once, with different terms of one kind (bound, direction or
     rate), the notice never passes.
 11. Reordering facts with their terms is never a fault, even when a value comes twice.
-12. Terms never hide or change a finding about values, and `--strict` only adds findings.
+12. Terms never hide or change a finding about values, and `--strict` only adds findings. Whether "a month"
+    is a full figure is settled first, as it's read, and its bound or direction can make it one.
 13. A date that's written with its year is never read with another.
 14. A year never passes from one section, or one edition, to another.
 
@@ -104,6 +105,9 @@ Terms
   Brackets and slashes may come between too, but no other punctuation. Only the first rate is read.
 - A rate's unit is named as a period's is, so "/h", "per calendar year" and "par jour ouvrable" are read.
   The "a month" of a rate has no terms, so "$50 a month after March 3" has a bound on its date.
+- A period after a bound's wording is no rate, so "Pay $50 within a business day" has two figures.
+- "A few days a year" is passed over like "several times a year". But the "a year" of "several visits a year."
+  ends its sentence, and so is a full figure.
 - A term on a word such as "un" or "once" cancels and pairs off like any other. If it's left over, it's only
   reported where that word is needed to confirm a figure of the other edition.
 - Of several equal terms on one value, those that the matching sentence repeats cancel first.

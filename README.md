@@ -124,6 +124,10 @@ A **rate** comes after a number, money, a percentage or a period, and is per hou
 It's written with per, a, an, each, a slash, par or chaque, or as "l'heure". Up to three words may come
 between, but no other figure. A range shares its rate and direction. Rates aren't converted.
 
+A period that's written with "a", "an", "un" or "une" is a full figure whenever it has a bound or a direction,
+or ends its sentence. So "a month before" differs from "un jour avant". That leaves out a rate's "a month",
+"several times a year" and "un jour férié".
+
 Terms are compared on each value that both editions give in a section, unless it has a finding of its own.
 Equal terms cancel, one for one. The rest of each kind pair off in order, and each pair is a finding:
 
@@ -142,6 +146,8 @@ section. Check these too:
   with "5 $".
 - A date's guessed year may be wrong, and so agree with a wrong year in the other edition.
 - "En plus de 5 $" is read as more than $5, and "not less than 5 members or more than 9" as more than 9.
+- "A week" may go unchecked in the middle of a sentence, as in "lasts a week in all". Within three words of
+  an amount it's a rate, even in "Pay $50 a week before the hearing".
 - A clause's number in a sentence is read as a number, so "section 4.10" agrees with "article 4.1".
 
 NOTES.md has the finer rules.

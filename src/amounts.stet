@@ -24,7 +24,7 @@ pub fn year(passage: Passage, at: Int) -> Size? {
   if 1800 <= number <= 2199 { number } else { none }
 }
 
-fn is_article(passage: Passage, at: Int) -> Bool {
+pub fn is_article(passage: Passage, at: Int) -> Bool {
   passage.is_any(at, passage.pick("a an", "un une"))
 }
 

@@ -45,6 +45,11 @@ fn read_continued(passage: Passage, subject: Subject, earlier: Denial) -> Phrase
   if passage.is_any(phrase.start, links) { phrase } else { none }
 }
 
+// Whether a bound's wording comes before the subject, even one that "nor" starts.
+pub fn follows_wording(passage: Passage, subject: Subject) -> Bool {
+  (read_leading(passage, subject) else read_leading(passage, subject, "no")) is not none
+}
+
 // The wording before each subject.
 fn find_leading(passage: Passage, found: [Subject]) -> List<Phrase?> {
   var phrases = List<Phrase?>(), denials = List<Denial>()  // The sentence's latest of each word.

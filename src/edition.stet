@@ -129,14 +129,14 @@ fn Section.add_paragraph(edit self, language: Language, source: Source, paragrap
 
   passage = Passage(language, paragraph.text)
   if passage.tokens.is_empty() and passage.raised.is_empty() { return }
-  found = sharing.complete_mentions(passage)
+  var found = sharing.complete_mentions(passage)
   starts = sentence_starts(passage, found, paragraph.may_start_with_title)
 
   cuts = starts.map(at => passage.tokens[at].formatted_start)
   footnotes = passage.footnotes()
-  notes = sharing.complete_mentions(footnotes)
-  found_terms = terms.read_all(passage, found, starts)
-  note_terms = terms.read_all(footnotes, notes, [])
+  var notes = sharing.complete_mentions(footnotes)
+  found_terms = terms.read_all(passage, edit found, starts)
+  note_terms = terms.read_all(footnotes, edit notes, [])
   @add_figures(
     passage,
     found,

@@ -1,4 +1,5 @@
 // What the words beside a figure say about it, whatever their language.
+import ./articles
 import ./bounds
 import ./mentions { Mention }
 import ./passage { Passage }
@@ -40,13 +41,14 @@ pub fn Terms.get(self, kind: TermKind) -> Term? {
 }
 
 // The last subject that a rate could reach into. It may pass words such as "un", and its own "a
-// month" was found as a figure too, but it never reaches a sure one.
-fn last_within_reach(about: [Subject], first: Size) -> Size {
+// month" was found as a figure too, but it never reaches a sure one, or a period after a bound.
+fn last_within_reach(passage: Passage, about: [Subject], first: Size) -> Size {
   var last = first
   while last - first <= rates.most_words_between
       and about.get(last + 1) is some(next)
       and next.sentence == about[first].sentence
-      and not next.is_certain {
+      and not next.is_certain
+      and not (next.role == :period and bounds.follows_wording(passage, next)) {
     last += 1
   }
 
@@ -57,7 +59,7 @@ fn last_within_reach(about: [Subject], first: Size) -> Size {
 fn add_rates(passage: Passage, edit about: [Subject], edit terms: [Terms]) {
   for index in 0..about.size {
     if about[index].role is not :amount | :period { continue }
-    last = last_within_reach(about, index)
+    last = last_within_reach(passage, about, index)
     rate = rates.read(passage, about[index].end, about[last].room_end) else continue
     terms[about[index].mention].rate = rate.value
     for edit later in about[index + 1..last + 1] {
@@ -88,8 +90,10 @@ fn share_in_ranges(about: [Subject], edit terms: [Terms]) {
   }
 }
 
-// Each mention's terms. `starts` has the first token of each sentence after the first.
-pub fn read_all(passage: Passage, found: [Mention], starts: [Int]) -> List<Terms> {
+// Each mention's terms. `starts` has the first token of each sentence after the first. It also
+// makes sure figures of periods such as "a week", where their terms or their place show that they
+// are.
+pub fn read_all(passage: Passage, edit found: [Mention], starts: [Int]) -> List<Terms> {
   if found.is_empty() { return [] }
   var about = subjects.find_all(passage, found, starts)
   var terms = List.filled(found.size, Terms {})
@@ -98,6 +102,13 @@ pub fn read_all(passage: Passage, found: [Mention], starts: [Int]) -> List<Terms
   share_in_ranges(about, edit terms)
   for index, bound in bounds.read_all(passage, about, found, starts) {
     terms[about[index].mention].bound = bound
+  }
+
+  for subject in about {
+    sentence_end = starts.get(subject.sentence) else passage.tokens.size
+    if articles.is_full_period(passage, subject, terms[subject.mention], sentence_end) {
+      if edit found[subject.mention].reading is :amount(amount) { amount.is_certain = true }
+    }
   }
 
   terms
