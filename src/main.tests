@@ -1269,3 +1269,137 @@ test "a period with an article is compared if it has a term or ends its sentence
       """,
   )
 }
+
+test "no figure runs on into the next item, date or cell" with scenarios {
+  expect_report(
+    """
+      ## 1. Terms
+
+      a. Permit: $50
+      b. Renewal: $75
+
+      ## 2. Terms
+
+      March 15, 9 a.m.
+      March 16, 10 a.m.
+
+      ## 3. Terms
+
+      January\t12
+      February\t15
+
+      ## 4. Terms
+
+      Permits\t250\t500\t1,000
+      Fee\t$\t40
+
+      ## 5. Terms
+
+      About 3/4
+      of the members pay.
+
+      ## 6. Terms
+
+      Month | Permits
+      --- | ---
+      June | 21
+      July | 25
+      """,
+    """
+      ## 1. Modalités
+
+      a. Permis : 50 $
+      b. Renouvellement : 75 $
+
+      ## 2. Modalités
+
+      15 mars, 9 h
+      16 mars, 10 h
+
+      ## 3. Modalités
+
+      Janvier\t12
+      Février\t15
+
+      ## 4. Modalités
+
+      Permis\t250\t500\t1000
+      Frais\t40 $
+
+      ## 5. Modalités
+
+      Environ 3/4 des membres paient.
+
+      ## 6. Modalités
+
+      Mois | Permis
+      --- | ---
+      Juillet | 25
+      Juin | 21
+      """,
+    0,
+    """
+      The figures agree. Read 19 figures in English and 19 in French, in 6 numbered sections.
+      """,
+  )
+}
+
+test "nor does the next line hide a fault, and a row is quoted by itself" with scenarios {
+  expect_report(
+    """
+      ## 1. Terms
+
+      Deadline: 3/4
+      Fee: $5
+
+      ## 2. Terms
+
+      A. Permits are free.
+      B. Renew online. The fee is US$75
+      C. Copy: $10
+
+      ## 3. Terms
+
+      Permit\t$100
+      Renewal\t$75
+      Copy\t$10
+      """,
+    """
+      ## 1. Modalités
+
+      Date limite : 3/4
+      Frais : 5 $
+
+      ## 2. Modalités
+
+      A. Le permis est gratuit.
+      B. Renouvelez en ligne. Les frais sont de 75 $
+      C. Copie : 10 $
+
+      ## 3. Modalités
+
+      Permis\t100 $
+      Renouvellement\t76 $
+      Copie\t10 $
+      """,
+    1,
+    """
+      Section 1
+        Ambiguous date: English "3/4" (3 April or 4 March), French "3/4" (3 April or 4 March); both are ambiguous
+          English, line 3: Deadline: 3/4 Fee: $5
+          French, line 3: Date limite : 3/4 Frais : 5 $
+
+      Section 2
+        Different: English "US$75" (75 US dollars), French "75 $" (75 dollars)
+          English, line 9: The fee is US$75
+          French, line 9: Les frais sont de 75 $
+
+      Section 3
+        Different: English "$75" (75 dollars), French "76 $" (76 dollars)
+          English, line 15: Renewal $75
+          French, line 15: Renouvellement 76 $
+
+      3 findings. Read 7 figures in English and 7 in French, in 3 numbered sections.
+      """,
+  )
+}
