@@ -1,0 +1,95 @@
+// Cuts facts in two, and lays the pieces out in tables and lists. Each has to be read just as it is
+// by itself, however well it would go on from the one before.
+import ./edition
+import ./facts { Form, Seed }
+import ./passage { Language }
+
+fn values_of(language: Language, text: Str) -> List<Text> {
+  edition.read(language, text)
+    .flat_map(section => section.figures)
+    .map(figure => figure.value.describe())
+}
+
+// Each sentence's line and text.
+fn sentences_of(language: Language, text: Str) -> List<(Int, Text)> {
+  edition.read(language, text)
+    .flat_map(section => section.sentences)
+    .map(sentence => (Int(sentence.line), sentence.text))
+}
+
+data Cut { seed: Seed, form: Form, place: u8 }
+
+fn Cut.pieces(self, language: Language) -> List<Text> {
+  words = @seed.fact().written(language, @form).words().map(word => "{word}")
+  at = Int(@place) % words.size
+  [words[..at].join(" "), words[at..].join(" ")].filter(piece => not piece.is_empty())
+}
+
+fn by_themselves(language: Language, pieces: [Text]) -> List<Text> {
+  pieces.flat_map(piece => values_of(language, "Note: {piece}"))
+}
+
+test "no figure crosses a table's cells or rows" (cuts: List<Cut>, language: Language) {
+  // A lone currency sign does join its number.
+  cells = cuts
+    .flat_map(cut => cut.pieces(language))
+    .filter(cell => { cell is not "€" | "£" | "EUR" | "GBP" | "$ US" })
+  expected = by_themselves(language, cells)
+  for divider in ["\t", " \t", "\t\t", " | "] {
+    for width in 1..=3 {
+      // Every other row ends in a piece, and the one under it starts with the next.
+      var rows = List<Text>()
+      for row in cells.chunks(width) {
+        inside = row.join(divider)
+        rows.push(
+          if rows.size % 2 == 0 { "Note{divider}{inside}" } else { "`{inside}`{divider}Fin" }
+        )
+      }
+
+      expect values_of(language, rows.join("\n")) == expected
+      expect sentences_of(language, rows.join("\n"))
+        == List.filled_by(rows.size, index => (Int(index + 1), rows[index]))
+    }
+  }
+}
+
+test "no figure runs into a list's next letter" (cut: Cut, language: Language) {
+  for piece in cut.pieces(language) + ["$5", "US$5", "9"] {
+    for letters in ["abcdefghijklmnopqrst", "BCDEFGHIJKLMNOPQRST"] {
+      expected = by_themselves(language, List.filled(letters.size, piece))
+      for label in ["@. ", "@.\t", "  **@.** ", "@)\t", "(@) "] {
+        lines = letters.char_list().map(letter => "{label.replace("@", "{letter}")}Note: {piece}")
+        expect values_of(language, lines.join("\n")) == expected
+      }
+    }
+  }
+}
+
+test "a date that starts a line takes nothing from the line above, and gives it nothing" (
+  cut: Cut,
+  day: u64,
+  form: Form,
+  language: Language,
+) {
+  date = Seed { kind: :date, size: day }.fact().written(language, form)
+  for piece in cut.pieces(language).last_items(1) + ["9 h", "midi", "pendant 2 h", "room 5 March"] {
+    // A number in words goes on across a line break, as "vingt deux mars" does.
+    if cut.seed.kind == :count and language == :french and form == 1 { continue }
+    expect values_of(language, "Note: {piece}\n{date}") == by_themselves(language, [piece, date])
+  }
+}
+
+type Month = Int where 1 <= it <= 12
+
+test "a date with two readings is flagged above any capital" (
+  first: Month,
+  second: Month,
+  language: Language,
+) {
+  alone = values_of(language, "Note: {first}/{second}")
+  for line_break in ["\n", "  \n> ", "\\\n", "<br>", " <BR/> "] {
+    for word in ["Fee", "**Échéance**", "TOTAL"] {
+      expect values_of(language, "Note: {first}/{second}{line_break}{word}") == alone
+    }
+  }
+}
