@@ -25,6 +25,7 @@
     is a full figure is settled first, as it's read, and its bound or direction can make it one.
 13. A date that's written with its year is never read with another.
 14. A year never passes from one section, or one edition, to another.
+15. No figure runs on into a table's next row or a list's next item.
 
 ## Other rules
 Numbers and money
@@ -121,6 +122,10 @@ Markdown
   passed over. `<br>` is a wide space. Other tags are read as text.
 - A footnote's number, as in `<sup>1</sup>`, `[^1]` or ¹, is a figure of its own, and so is an exponent.
   The ² of m² isn't. A footnote inside a figure is passed over, but it parts two runs of digits.
+
+Lines and tables
+- A row is quoted whole, but a full stop in it still ends a negation. A tab at a line's end makes no row.
+- Cells share no unit, scale or year. A zone may be a tab away from its time.
 
 Withdrawn text
 - Its marks count even between backticks. Three tildes at a line's start are a code fence, and no mark.

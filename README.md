@@ -63,6 +63,15 @@ In French, a capitalized number word that's hyphenated to a capitalized word, it
 number, is a name. So Trois-Rivières is no figure and confirms none, while "Vingt-Cinq" is 25. Other
 names, such as Three Hills, are still read as numbers.
 
+## Lines, lists and tables
+A figure may wrap to the next line of its paragraph, with these exceptions:
+- A line with "|", or with a tab between cells, is a table's row. It's a sentence of its own, and no figure
+  crosses its cells. But a currency's sign or code that's alone between tabs joins its number, and a term is
+  read across a tab. A tab in an indent, or after an item's or heading's label, parts nothing.
+
+A row whose first cell looks like a section's number, as "2.5" does before a tab, may be taken for a heading.
+To avoid that, start it with "|".
+
 ## Dates without a year
 A date with a day and a month but no year takes the year of the nearest full date before it, in its own
 section and edition. If there's none before it, it takes the year of the first one after it. It's then

@@ -3,6 +3,7 @@ import ./dates
 import ./mentions { Mention }
 import ./outline { Paragraph }
 import ./passage { Language, Passage }
+import ./rows
 import ./sharing
 import ./source { Source, Span }
 import ./terms { Terms }
@@ -129,10 +130,21 @@ fn Section.add_paragraph(edit self, language: Language, source: Source, paragrap
 
   passage = Passage(language, paragraph.text)
   if passage.tokens.is_empty() and passage.raised.is_empty() { return }
-  var found = sharing.complete_mentions(passage)
+  var found = if paragraph.is_row {
+    rows.complete_mentions(passage)
+  } else {
+    sharing.complete_mentions(passage)
+  }
+
   starts = sentence_starts(passage, found, paragraph.may_start_with_title)
 
-  cuts = starts.map(at => passage.tokens[at].formatted_start)
+  // A row is quoted as one sentence, though no term reaches past a full stop in it.
+  cuts: List<Size> = if paragraph.is_row {
+    []
+  } else {
+    starts.map(at => passage.tokens[at].formatted_start)
+  }
+
   footnotes = passage.footnotes()
   var notes = sharing.complete_mentions(footnotes)
   found_terms = terms.read_all(passage, edit found, starts)

@@ -17,6 +17,7 @@ pub data Label {
   numeral: Numeral,
   number: List<Size>,  // It's empty for a Roman numeral or a letter.
   style: Style,
+  end: Int,             // The first token after it.
   rest: Text,           // The rest of the line, as it's written.
   may_be_amount: Bool,  // As "1.1 Business days" may.
 } where style == :marked or not number.is_empty()
@@ -91,8 +92,9 @@ fn read_lettered(passage: Passage, at: Int) -> Label? {
     end += 2
   }
 
-  rest = rest_after(passage, passage.skip(end, ".") - 1)
-  Label { numeral, number: [], style: :marked, rest, may_be_amount: false }
+  end = passage.skip(end, ".")
+  rest = rest_after(passage, end - 1)
+  Label { numeral, number: [], style: :marked, end, rest, may_be_amount: false }
 }
 
 // The 3 of "3.1", or the 1 of "Article premier".
@@ -151,11 +153,13 @@ pub fn read(passage: Passage, is_underlined: Bool = false) -> Label? {
     :bare
   }
 
+  if has_stop or has_dash { end += 1 }
   Label {
     numeral: section_names.numeral(number),
     number,
     style,
-    rest: rest_after(passage, if has_stop or has_dash { end } else { end - 1 }),
+    end,
+    rest: rest_after(passage, end - 1),
     may_be_amount: next == :title_or_unit,
   }
 }
@@ -175,9 +179,15 @@ pub fn is_annex_title(line: Passage) -> Bool {
     and not line.is_any(last, ". :")
 }
 
+// A line's first word, and the text after the space or tab that ends it.
+fn cut_marker(line: Str) -> (Str, Str)? {
+  end = try line.find_in(ascii_set(" \t"))
+  (line[..end], line[end + 1..])
+}
+
 // The text after a bullet, or after a letter such as "(a)".
 pub fn after_bullet(line: Str) -> Str? {
-  (marker, some(rest)) = line.cut(' ') else return none
+  (marker, rest) = try cut_marker(line)
   letter = marker.trim_prefix("(").strip_suffix(")") else ""
   is_letter = letter.size == 1 and letter[0].is_letter()
   if is_letter or marker is "-" | "*" | "+" | "•" | "–" { rest } else { none }
@@ -185,8 +195,34 @@ pub fn after_bullet(line: Str) -> Str? {
 
 // The text after a subsection's number, such as "(2)".
 pub fn after_subsection(line: Str) -> Str? {
-  (number, some(rest)) = (try line.strip_prefix("(")).cut_text(") ") else return none
+  (marker, rest) = try cut_marker(line)
+  number = try (try marker.strip_prefix("(")).strip_suffix(")")
   if number.size <= 2 and number.parse_digits(10) is not none { rest } else { none }
+}
+
+// The end of a bullet, or of an item's marker such as "b.", "iv)" or "(2)".
+fn marker_end(line: Passage, at: Int) -> Int? {
+  name = line.skip(at, "(")
+  end = if line.is_any(at, "- + — • · ◦ ▪") {
+    at + 1
+  } else if line.is_any(name + 1, ". )") and line.is_glued(name + 1) and names_item(line, name) {
+    name + 2
+  } else {
+    return none
+  }
+
+  if line.is_glued(end) { none } else { end }
+}
+
+fn names_item(line: Passage, at: Int) -> Bool {
+  if not line.is_word(at) { return numerals.small(line, at, 1, 2) is not none }
+  line.key(at).size == 1 or is_roman(line.key(at).upper_ascii())
+}
+
+pub fn skip_markers(line: Passage, at: Int) -> Int {
+  var end = at
+  while marker_end(line, end) is some(next) { end = next }
+  end
 }
 
 // Whether `next` is the very next number after `previous`, at any depth.

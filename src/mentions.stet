@@ -66,7 +66,7 @@ fn read_times(passage: Passage, at: Int) -> List<Mention>? {
 
 // A zone is only looked for after a time, or after the weekday and date that follow one, since AT
 // and PT could be anything elsewhere.
-fn read_zone(passage: Passage, before: [Mention]) -> Mention? {
+pub fn read_zone(passage: Passage, before: [Mention]) -> Mention? {
   time = try before.last_items(3)
     .last_where(mention => { mention.value().kind() is not :date | :weekday })
 

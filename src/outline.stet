@@ -6,6 +6,7 @@ import ./markdown { Display }
 import ./mentions
 import ./numeric_dates
 import ./passage { Language, Passage }
+import ./rows
 import ./section_names { Namer }
 import ./source { Source, Span }
 
@@ -16,13 +17,14 @@ data Anchor { in_paragraph: Size, in_source: Size }
 pub type Paragraph {
   pub readonly text: Text,
   pub readonly may_start_with_title: Bool,
+  pub readonly is_row: Bool,
   anchors: List<Anchor>,
 }
 
 // A paragraph that starts with `tail`, which is the end of the line.
 fn Paragraph.new(line: Line, tail: Str, may_start_with_title: Bool = false) -> Paragraph {
   anchor = Anchor { in_paragraph: 0, in_source: line.end - tail.size }
-  Paragraph { text: tail, may_start_with_title, anchors: [anchor] }
+  Paragraph { text: tail, may_start_with_title, is_row: line.is_row, anchors: [anchor] }
 }
 
 fn Paragraph.add_line(edit self, line: Line) {
@@ -46,6 +48,7 @@ data Line {
   indent: Size,
   label: Label?,
   is_annex_title: Bool,
+  is_row: Bool,
 }
 
 // Whether the line is a heading by Markdown's other way of marking one.
@@ -66,14 +69,21 @@ fn read_line(language: Language, edition: Source, spans: [Span], index: Size) ->
   passage = Passage(language, written)
   content = unicode.trim(passage.display.text)
   text = if content.trim_chars(ascii_set("-=")).is_empty() { "" } else { content }
+  label = labels.read(passage, is_underlined(edition, spans, index))
   Line {
     written,
     end: span.end - trailing.size,
     text,
     indent: margin.size,
-    label: labels.read(passage, is_underlined(edition, spans, index)),
+    label,
     is_annex_title: labels.is_annex_title(passage),
+    is_row: rows.is_row(passage, label?.end else 0),
   }
+}
+
+// A number that turns out to label nothing is a cell, if a tab follows it.
+fn Line.take_as_prose(edit self, language: Language) {
+  if @label is not none { @is_row = rows.is_row(Passage(language, @written), 0) }
 }
 
 // The lines as one text, in which nothing can run across a paragraph's end.
@@ -96,6 +106,7 @@ fn read_lines(language: Language, edition: Source) -> List<Line> {
   var lines = List.filled_by(spans.size, index => read_line(language, edition, spans, index))
   for index in 0..lines.size {
     if lines[index].label?.style == :bare and starts_in_date(language, lines, index) {
+      lines[index].take_as_prose(language)
       lines[index].label = none
     }
   }
@@ -119,7 +130,13 @@ fn break_after(language: Language, line: Line) -> Break {
   is_month = language == :english and dates.read(passage, last) is not none
   is_cut = (passage.is_any(last, joining) and not passage.is_capitalized(last))
     or (is_month and line.label is none)
-  if is_cut { :mid_sentence } else if line.label is not none { :ended } else { :unsure }
+  if is_cut and not line.is_row {
+    :mid_sentence
+  } else if line.label is not none {
+    :ended
+  } else {
+    :unsure
+  }
 }
 
 type Role = heading | item | prose
@@ -338,12 +355,12 @@ fn item_text(line: Line, before: Break) -> Str? {
 }
 
 // A Markdown heading or a table's row is never part of a longer paragraph.
-fn stands_apart(line: Line) -> Bool { line.text.starts_with("#") or line.text.starts_with("|") }
+fn stands_apart(line: Line) -> Bool { line.text.starts_with("#") or line.is_row }
 
 pub fn split(language: Language, edition: Source) -> List<Section> {
   claim result.all_distinct(section => section.name)
 
-  lines = read_lines(language, edition)
+  var lines = read_lines(language, edition)
   var outline = Outline {
     language,
     sections: [Section { name: "" }],
@@ -352,8 +369,10 @@ pub fn split(language: Language, edition: Source) -> List<Section> {
   }
 
   var before = Break.blank, is_open = false
-  for index, line in lines {
+  for index in 0..lines.size {
     role = outline.role(lines, index, before)
+    if role == :prose { lines[index].take_as_prose(language) }
+    line = lines[index]
     if role != :prose and line.label is some(label) {
       if role == :heading {
         outline.start_section(label, line.indent, is_spaced: index > 0 and before == :blank)

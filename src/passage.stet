@@ -202,6 +202,12 @@ pub fn Passage.is_glued(self, at: Int) -> Bool { @tokens.get(at)?.gap == :glued 
 
 pub fn Passage.is_spaced(self, at: Int) -> Bool { @tokens.get(at)?.gap == :space }
 
+// The spaces and formatting between this token and the one before it.
+pub fn Passage.gap_text(self, at: Int) -> Str {
+  token = @tokens.get(at) else return ""
+  @display.text[(@tokens.get(at - 1)?.end else 0)..token.start]
+}
+
 pub fn Passage.is_capitalized(self, at: Int) -> Bool {
   @displayed(at).bytes.decode_char(0) is some((first, _)) and unicode.is_upper(first)
 }
