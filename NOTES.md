@@ -126,6 +126,10 @@ Markdown
 Lines and tables
 - A row is quoted whole, but a full stop in it still ends a negation. A tab at a line's end makes no row.
 - Cells share no unit, scale or year. A zone may be a tab away from its time.
+- A date that starts a line gives no number to any other figure above either. "16/03",
+  "2027-03-16" and "16 et 17 mars" count too. But the 15 of "15 au 20 mars" can still be a wrapped time's minutes,
+  and "vingt" above "deux mars" is still 22 March.
+- A minute of one digit is never read from the next line, so "17 h" above "5" is a time and a number.
 
 Withdrawn text
 - Its marks count even between backticks. Three tildes at a line's start are a code fence, and no mark.

@@ -68,6 +68,10 @@ A figure may wrap to the next line of its paragraph, with these exceptions:
 - A line with "|", or with a tab between cells, is a table's row. It's a sentence of its own, and no figure
   crosses its cells. But a currency's sign or code that's alone between tabs joins its number, and a term is
   read across a tab. A tab in an indent, or after an item's or heading's label, parts nothing.
+- A line that starts with a list's next letter, as "b." under "a.", starts a new sentence. No figure runs into
+  it. The letter has to be the very next one, in the same case and section.
+- A day and month that start a line are a date, and give no minutes to a time above.
+- "3/4" is no fraction of a capitalized word after a line break or `<br>`, so it's flagged as a date.
 
 A row whose first cell looks like a section's number, as "2.5" does before a tab, may be taken for a heading.
 To avoid that, start it with "|".

@@ -150,7 +150,7 @@ fn read_day(passage: Passage, at: Int) -> Found<Int>? {
 }
 
 // Days such as "3, 4 and 5". A comma alone doesn't make a list, so the last link is something else.
-fn read_days(passage: Passage, at: Int) -> Found<List<Int>>? {
+pub fn read_days(passage: Passage, at: Int) -> Found<List<Int>>? {
   first = try read_day(passage, at)
   links = passage.pick(
     ", and | , or | and the | to the | and | or | to | through | until | - | ,",
@@ -203,11 +203,12 @@ fn read_month_first(passage: Passage, at: Int) -> Found<List<Date>>? {
   }
 }
 
-fn read_day_first(passage: Passage, at: Int) -> Found<List<Date>>? {
+pub fn read_day_first(passage: Passage, at: Int) -> Found<List<Date>>? {
   days = try read_days(passage, at)
 
   // In "room 12 and 3 March", only the second number is a day.
   opens_list = not passage.is_word(at - 1)
+    or (passage.is_any(at - 1, "h heure heures midi minuit") and passage.starts_line(at))
     or passage.is_any(at - 1, passage.pick("on from between the of for", "le les du des"))
   if days.value.size > 1 and not opens_list { return none }
 

@@ -225,6 +225,15 @@ pub fn skip_markers(line: Passage, at: Int) -> Int {
   end
 }
 
+// The first letter among the markers that start at `at`.
+pub fn item_letter(line: Passage, at: Int) -> u8? {
+  for token in at..skip_markers(line, at) {
+    if line.displayed(token).bytes is [letter] and letter.is_letter() { return letter }
+  }
+
+  none
+}
+
 // Whether `next` is the very next number after `previous`, at any depth.
 pub fn is_successor(previous: [Size], next: [Size]) -> Bool {
   var shared = 0

@@ -73,8 +73,9 @@ test "a date that starts a line takes nothing from the line above, and gives it 
 ) {
   date = Seed { kind: :date, size: day }.fact().written(language, form)
   for piece in cut.pieces(language).last_items(1) + ["9 h", "midi", "pendant 2 h", "room 5 March"] {
-    // A number in words goes on across a line break, as "vingt deux mars" does.
-    if cut.seed.kind == :count and language == :french and form == 1 { continue }
+    // A word for tens goes on across a line break, since "vingt deux mars" may be wrapped there.
+    if form == 1 and ["dix", "vingt", "vingts"].any(tens => piece.ends_with(tens)) { continue }
+
     expect values_of(language, "Note: {piece}\n{date}") == by_themselves(language, [piece, date])
   }
 }
@@ -93,3 +94,36 @@ test "a date with two readings is flagged above any capital" (
     }
   }
 }
+
+test "a lettered list goes on past wrapped lines, blank ones and other lists" {
+  above =
+    each("a. Pay\nnow", "a. Pay.\n\nOr", "1. a. Pay", "a. Fees\n  i. x\n  ii. y", "a. Fees\nA. x")
+  expect values_of(:english, "{above} $50\nb. Renew") == ["50 dollars"]
+}
+
+test "a figure still wraps before what only looks like a new start" {
+  (language, wrapped) = each(
+    (Language.english, "It has $5\nB. Thanks."),
+    (Language.english, "A. It has $5\nM. Thanks."),
+    (Language.english, "o. It ends at 5\np.m. today."),
+    (Language.english, "About 3/4<br>of them"),
+    (Language.english, "From March\n3 - April 5"),
+    (Language.english, "On March\n3 may we go?"),
+    (Language.french, "À 9 h\n30 le 16 mars"),
+    (Language.french, "Du 3 mars à 9 h\n15 au 20 mars"),
+    (Language.french, "À 9 h\n30/10 h"),
+  )
+  expect values_of(language, wrapped)
+    == values_of(language, wrapped.replace("\n", " ").replace("<br>", " "))
+}
+
+test "a day that starts a line gives no minutes, however its month is written" {
+  date = each("16 et 17 mars", "16/03", "16-03-2027", "**16** mars", "seize mars")
+  expect values_of(:french, "À 9 h\n{date}") == by_themselves(:french, ["9 h", date])
+}
+
+expect values_of(:french, "Places : cent\ndeux janvier") == ["100", "2 January"]
+expect values_of(:french, "Places : mille\ndeux janvier") == ["1,000", "2 January"]
+expect values_of(:english, "Amounts in CAD\n16 March") == ["16 March"]
+expect values_of(:french, "Soit 999 998\n2027-03-16") == ["999,998", "16 March 2027"]
+expect values_of(:english, "See<sup>notes[^5] and\n6</sup>") == ["6", "5"]

@@ -2,6 +2,7 @@
 import ./amounts { Amount }
 import ./calendar { Date }
 import ./dates
+import ./line_dates
 import ./numbers
 import ./numerals
 import ./numeric_dates
@@ -117,11 +118,11 @@ fn read(passage: Passage, at: Int) -> List<Mention>? {
 }
 
 // The dates that always have to be flagged, by their first tokens.
-fn ambiguous_dates(passage: Passage) -> Map<Int, Mention> {
-  var found = Map<Int, Mention>(), at = 0
+fn ambiguous_dates(passage: Passage) -> Map<Int, List<Mention>> {
+  var found = Map<Int, List<Mention>>(), at = 0
   while at < passage.tokens.size {
     if numeric_dates.read_surely_ambiguous(passage, at) is some(date) {
-      found[at] = Mention { reading: :other(date.value), start: at, end: date.end }
+      found[at] = [Mention { reading: :other(date.value), start: at, end: date.end }]
       at = date.end
     } else {
       at += 1
@@ -131,11 +132,11 @@ fn ambiguous_dates(passage: Passage) -> Map<Int, Mention> {
   found
 }
 
-fn find_around(passage: Passage, settled: Map<Int, Mention>) -> List<Mention> {
+fn find_around(passage: Passage, settled: Map<Int, List<Mention>>) -> List<Mention> {
   var mentions = List<Mention>(), at = 0
   while at < passage.tokens.size {
-    if settled.get(at) is some(mention) {
-      mentions.push(mention)
+    if settled.get(at) is some(found) {
+      mentions.extend(found)
     } else if read(passage, at) is some(found) {
       mentions.extend(found)
     } else {
@@ -150,13 +151,24 @@ fn find_around(passage: Passage, settled: Map<Int, Mention>) -> List<Mention> {
   mentions
 }
 
-// Ambiguous dates are found first, and hidden from the other readers. Otherwise the figure before
-// one could take its first number, as 17 h would in "17 h 03/04/2027".
+// Ambiguous dates are found first, and then those that start a line. Both are hidden from the other
+// readers. Otherwise the figure before one could take its first number, as 17 h would in "17 h
+// 03/04/2027".
 pub fn find_all(passage: Passage) -> List<Mention> {
-  settled = ambiguous_dates(passage)
-  if settled.is_empty() { return find_around(passage, settled) }
+  var settled = ambiguous_dates(passage)
+  if settled.is_empty()
+      and every at in 1..passage.tokens.size { not line_dates.starts_at(passage, at) } {
+    return find_around(passage, settled)
+  }
 
   var rest = copy passage
   for start, _ in settled { rest.hide_date(start) }
+  for at in reverse 1..rest.tokens.size {
+    if line_dates.starts_at(rest, at) and read(rest, at) is some(found) {
+      settled[at] = found
+      rest.hide_date(at)
+    }
+  }
+
   find_around(rest, settled)
 }

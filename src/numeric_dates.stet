@@ -196,7 +196,8 @@ fn read_without_year(passage: Passage, at: Int, mark: Str) -> Value? {
   cues = passage.pick("on by before after until due from since", "le du au des")
   is_date = if mark == "/" {
     has_time = passage.is_any(at + 3, "at a") and times.read(passage, at + 4) is not none
-    is_noun = passage.is_word(at + 3) and not has_time
+    starts_afresh = passage.is_capitalized(at + 3) and passage.starts_line(at + 3)
+    is_noun = passage.is_word(at + 3) and not has_time and not starts_afresh
     is_fraction = first < second and (is_noun or passage.is_any(at + 3, "% -"))
     is_padded(passage, at)
       or not is_fraction

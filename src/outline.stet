@@ -47,6 +47,7 @@ data Line {
   text: Text,  // What it displays. That's empty for a blank line or a rule.
   indent: Size,
   label: Label?,
+  letter: u8?,  // The b of "b. Renewal".
   is_annex_title: Bool,
   is_row: Bool,
 }
@@ -76,6 +77,7 @@ fn read_line(language: Language, edition: Source, spans: [Span], index: Size) ->
     text,
     indent: margin.size,
     label,
+    letter: labels.item_letter(passage, label?.end else 0),
     is_annex_title: labels.is_annex_title(passage),
     is_row: rows.is_row(passage, label?.end else 0),
   }
@@ -147,6 +149,7 @@ type Outline {
   has_bare_numbers: Bool,
   heading: Heading? = none,
   last_items: List<Item> = [],         // One for each list that could go on, from the outermost.
+  next_letters: Set<u8> = Set(),       // One for each lettered list that could go on.
   is_after_annex_title: Bool = false,  // One has come since the last heading.
   namer: Namer,
 }
@@ -324,6 +327,7 @@ fn Outline.start_section(edit self, label: Label, indent: Size, is_spaced: Bool)
   @heading = Heading { number, is_marked: label.style == :marked, indent, is_spaced }
 
   @last_items.clear()
+  @next_letters.clear()
   @is_after_annex_title = false
 }
 
@@ -332,6 +336,15 @@ fn Outline.start_item(edit self, label: Label, indent: Size, line: Size) {
   if @last_items.last() is some(last) and last.is_continued_by(label) { _ = @last_items.pop() }
   @last_items.retain(item => item.indent < indent)
   @last_items.push(Item { number: label.number[0], indent, line })
+}
+
+fn Outline.has_next_letter(self, line: Line) -> Bool {
+  line.letter is some(letter) and @next_letters.has(letter)
+}
+
+fn Outline.note_letter(edit self, letter: u8) {
+  _ = @next_letters.swap_remove(letter)
+  @next_letters.add(letter + 1)
 }
 
 fn Outline.note_blank_line(edit self) {
@@ -383,13 +396,17 @@ pub fn split(language: Language, edition: Source) -> List<Section> {
       outline.start_paragraph(Paragraph(line, label.rest, may_start_with_title: role == :heading))
     } else if item_text(line, before) is some(rest) {
       outline.start_paragraph(Paragraph(line, Display(line.written).written_tail(rest)))
-    } else if is_open and not stands_apart(line) and not line.text.is_empty() {
+    } else if is_open
+        and not stands_apart(line)
+        and not outline.has_next_letter(line)
+        and not line.text.is_empty() {
       outline.extend_paragraph(line)
     } else if not line.text.is_empty() {
       outline.start_paragraph(Paragraph(line, line.written))
     }
 
     if role == :prose and line.is_annex_title { outline.is_after_annex_title = true }
+    if line.letter is some(letter) { outline.note_letter(letter) }
     if line.text.is_empty() { outline.note_blank_line() }
     before = break_after(language, line)
     is_open = before != :blank and not stands_apart(line)

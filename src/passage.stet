@@ -205,7 +205,18 @@ pub fn Passage.is_spaced(self, at: Int) -> Bool { @tokens.get(at)?.gap == :space
 // The spaces and formatting between this token and the one before it.
 pub fn Passage.gap_text(self, at: Int) -> Str {
   token = @tokens.get(at) else return ""
-  @display.text[(@tokens.get(at - 1)?.end else 0)..token.start]
+  start = @tokens.get(at - 1)?.end else 0
+
+  // A footnote inside another has its tokens after that one's.
+  if start > token.start { "" } else { @display.text[start..token.start] }
+}
+
+// Whether a line break or a `<br>` comes before the token.
+pub fn Passage.starts_line(self, at: Int) -> Bool {
+  gap = @gap_text(at)
+  any index in 0..gap.size {
+    gap[index] == '\n' or (gap[index] == '<' and formatting.break_size(gap[index..]) is not none)
+  }
 }
 
 pub fn Passage.is_capitalized(self, at: Int) -> Bool {
