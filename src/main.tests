@@ -1403,3 +1403,40 @@ test "nor does the next line hide a fault, and a row is quoted by itself" with s
       """,
   )
 }
+
+test "a wrapped clause keeps its bound and its bracketed digits" with scenarios {
+  expect_report(
+    """
+      1. Apply before
+      March 31, 2027.
+
+      2. File the appeal within thirty
+      (30) days.
+
+      3. Pay within sixty
+      (60) days.
+      """,
+    """
+      1. Postulez après le 31 mars 2027.
+
+      2. Déposez l’appel dans les trente
+      (30) mois.
+
+      3. Payez dans les soixante (60) jours.
+      """,
+    1,
+    """
+      Section 1
+        Different bound: English "March 31, 2027" (before), French "31 mars 2027" (after)
+          English, line 1: Apply before March 31, 2027.
+          French, line 1: Postulez après le 31 mars 2027.
+
+      Section 2
+        Different: English "thirty (30) days" (30 days), French "trente (30) mois" (30 months)
+          English, line 4: File the appeal within thirty (30) days.
+          French, line 3: Déposez l’appel dans les trente (30) mois.
+
+      2 findings. Read 3 figures in English and 3 in French, in 3 numbered sections.
+      """,
+  )
+}
