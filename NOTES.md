@@ -26,6 +26,7 @@
 13. A date that's written with its year is never read with another.
 14. A year never passes from one section, or one edition, to another.
 15. No figure runs on into a table's next row or a list's next item.
+16. A numbered clause that wraps inside a figure, or just after its bound's wording, keeps that figure and bound.
 
 ## Other rules
 Numbers and money
@@ -129,6 +130,9 @@ Lines and tables
 - A date that starts a line gives no number to any other figure above either. "16/03",
   "2027-03-16" and "16 et 17 mars" count too. But the 15 of "15 au 20 mars" can still be a wrapped time's minutes,
   and "vingt" above "deux mars" is still 22 March.
+- After a bound's wording or half a figure, a first or next number with no text of its own is that figure's.
+- A "(1)" under "one", or a list's next "(2)" under "two", is an item if the list goes on from it, or else
+  if a capital follows it and that number doesn't come again. So "one" above "(1) month" is one figure.
 - A minute of one digit is never read from the next line, so "17 h" above "5" is a time and a number.
 
 Withdrawn text

@@ -73,6 +73,11 @@ A figure may wrap to the next line of its paragraph, with these exceptions:
 - A day and month that start a line are a date, and give no minutes to a time above.
 - "3/4" is no fraction of a capitalized word after a line break or `<br>`, so it's flagged as a date.
 
+An unmarked numbered line may be a title, and so end without a full stop. But it runs on if it ends in a
+bound's wording and the next line starts with a figure, or if the break parts a spelled number from its
+bracketed digits, as in "thirty (30) days". A list's first or next number is still an item, so a clause that
+wraps before the "2." of "March 2. Late forms …" can lose that day. A marked heading's bound doesn't run on.
+
 A row whose first cell looks like a section's number, as "2.5" does before a tab, may be taken for a heading.
 To avoid that, start it with "|".
 

@@ -1,4 +1,5 @@
 // Reads bounds, such as "at least" and "ou moins".
+import ./dates
 import ./measures
 import ./mentions { Mention }
 import ./negations
@@ -16,6 +17,28 @@ fn may_come_between(passage: Passage, at: Int) -> Bool {
   }
 }
 
+// The wording that leads up to the token at `figure`, in the room that begins at `start`.
+fn read_before(passage: Passage, known: Wordings, start: Int, figure: Int, first: Str?) -> Phrase? {
+  var end = figure
+  while end > start {
+    if known.at_end(passage, start, end, first) is some(phrase) { return phrase }
+    if not may_come_between(passage, end - 1) { break }
+    end -= 1
+  }
+
+  none
+}
+
+// Whether the words before this token would bound a figure of some kind that started there.
+pub fn awaits_figure(passage: Passage, at: Int) -> Bool {
+  figure = if dates.weekday(passage, at - 1) is none { at } else { at - 1 }
+  (read_before(passage, wordings.before_period, 0, figure, none)
+      else read_before(passage, wordings.before_moment, 0, figure, none)
+      // "Nor later than"
+      else read_before(passage, wordings.before_moment, 0, figure, "no"))
+    is not none
+}
+
 fn read_leading(passage: Passage, subject: Subject, first: Str? = none) -> Phrase? {
   known = match subject.role {
     :amount => wordings.before_amount
@@ -24,14 +47,7 @@ fn read_leading(passage: Passage, subject: Subject, first: Str? = none) -> Phras
     :termless => return none
   }
 
-  var end = subject.start
-  while end > subject.room_start {
-    if known.at_end(passage, subject.room_start, end, first) is some(phrase) { return phrase }
-    if not may_come_between(passage, end - 1) { break }
-    end -= 1
-  }
-
-  none
+  read_before(passage, known, subject.room_start, subject.start, first)
 }
 
 // A bound that starts with "no", "not" or "pas", and where its figure ends.

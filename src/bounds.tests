@@ -90,7 +90,7 @@ test "only articles come between a bound and its figure" {
   expect english_terms("at least a 5% rise, at least another 6%, over 7%") == "5 percent: at least"
   expect french_terms("au moins un 5 %, plus de la moitié") == "5 percent: at least; 0.5: more than"
   expect english_terms(
-    each("Pay at least. $5 is due.", "1. Pay at least\nFive is due.", "| up to | $5 |")
+    each("Pay at least. $5 is due.", "Section 1 Pay at least\nFive is due.", "| up to | $5 |")
   ) == ""
 }
 

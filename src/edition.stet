@@ -1,5 +1,7 @@
 // Reads an edition into its sections, each with its sentences and their figures.
+import ./bounds
 import ./dates
+import ./labels { Style }
 import ./mentions { Mention }
 import ./outline { Paragraph }
 import ./passage { Language, Passage }
@@ -50,10 +52,17 @@ fn starts_sentence(passage: Passage, at: Int, is_inside: [Bool]) -> Bool {
   passage.is_any(stop, "? !") or (passage.key(stop) == "." and not is_abbreviated)
 }
 
-// A title often has no full stop, and no blank line under it.
-fn first_after_title(passage: Passage) -> Int? {
+// A title often has no full stop, and no blank line under it. But after an unmarked number, the
+// line may be a clause that wraps between a bound and its figure.
+fn first_after_title(passage: Passage, found: [Mention], heading: Style) -> Int? {
   line_end = try passage.display.text.find('\n')
   at = try passage.tokens.find_where(token => token.start > line_end)
+  if heading != :marked
+      and found.any(mention => mention.start == at)
+      and bounds.awaits_figure(passage, at) {
+    return none
+  }
+
   if passage.is_capitalized(at) and not passage.is_any(at - 1, "on by of in to the ,") {
     at
   } else {
@@ -74,7 +83,7 @@ fn continues_deadline(passage: Passage, mention: Mention) -> Bool {
 
 // The first token of each sentence after the first. Figures are found first, so that the full stop
 // of "Jan. 5" or "5 p.m. ET" can't split one.
-fn sentence_starts(passage: Passage, found: [Mention], may_start_with_title: Bool) -> List<Int> {
+fn sentence_starts(passage: Passage, found: [Mention], heading: Style?) -> List<Int> {
   var is_inside = List.filled(passage.tokens.size, false)
   for mention in found {
     goes_on = mention.reading is :other(:zone(_)) or continues_deadline(passage, mention)
@@ -82,7 +91,7 @@ fn sentence_starts(passage: Passage, found: [Mention], may_start_with_title: Boo
     is_inside[first..mention.end].fill(true)
   }
 
-  after_title = if may_start_with_title { first_after_title(passage) } else { none }
+  after_title = if heading is some(style) { first_after_title(passage, found, style) } else { none }
   var starts = List<Int>()
   for at in 1..passage.tokens.size {
     if not is_inside[at] and (at == after_title or starts_sentence(passage, at, is_inside)) {
@@ -136,7 +145,7 @@ fn Section.add_paragraph(edit self, language: Language, source: Source, paragrap
     sharing.complete_mentions(passage)
   }
 
-  starts = sentence_starts(passage, found, paragraph.may_start_with_title)
+  starts = sentence_starts(passage, found, paragraph.heading)
 
   // A row is quoted as one sentence, though no term reaches past a full stop in it.
   cuts: List<Size> = if paragraph.is_row {

@@ -193,6 +193,15 @@ pub fn after_bullet(line: Str) -> Str? {
   if is_letter or marker is "-" | "*" | "+" | "•" | "–" { rest } else { none }
 }
 
+// The 2 of "(2)".
+pub fn subsection_number(line: Passage, at: Int) -> Size? {
+  if line.key(at) == "(" and line.key(at + 2) == ")" {
+    numerals.small(line, at + 1, 1, 2)
+  } else {
+    none
+  }
+}
+
 // The text after a subsection's number, such as "(2)".
 pub fn after_subsection(line: Str) -> Str? {
   (marker, rest) = try cut_marker(line)

@@ -1,9 +1,11 @@
 // Splits an edition into numbered sections, and those into paragraphs.
 import unicode
+import ./bounds
 import ./dates
-import ./labels { Label }
+import ./labels { Label, Style }
 import ./markdown { Display }
 import ./mentions
+import ./number_words
 import ./numeric_dates
 import ./passage { Language, Passage }
 import ./rows
@@ -16,15 +18,15 @@ data Anchor { in_paragraph: Size, in_source: Size }
 // Its text has the source's line breaks, but not the lines' margins, numbers and bullets.
 pub type Paragraph {
   pub readonly text: Text,
-  pub readonly may_start_with_title: Bool,
+  pub readonly heading: Style?,  // That of the section's number, if the paragraph follows one.
   pub readonly is_row: Bool,
   anchors: List<Anchor>,
 }
 
 // A paragraph that starts with `tail`, which is the end of the line.
-fn Paragraph.new(line: Line, tail: Str, may_start_with_title: Bool = false) -> Paragraph {
+fn Paragraph.new(line: Line, tail: Str, heading: Style? = none) -> Paragraph {
   anchor = Anchor { in_paragraph: 0, in_source: line.end - tail.size }
-  Paragraph { text: tail, may_start_with_title, is_row: line.is_row, anchors: [anchor] }
+  Paragraph { text: tail, heading, is_row: line.is_row, anchors: [anchor] }
 }
 
 fn Paragraph.add_line(edit self, line: Line) {
@@ -47,7 +49,8 @@ data Line {
   text: Text,  // What it displays. That's empty for a blank line or a rule.
   indent: Size,
   label: Label?,
-  letter: u8?,  // The b of "b. Renewal".
+  letter: u8?,        // The b of "b. Renewal".
+  subsection: Size?,  // The 2 of "(2) Renewal".
   is_annex_title: Bool,
   is_row: Bool,
 }
@@ -78,6 +81,7 @@ fn read_line(language: Language, edition: Source, spans: [Span], index: Size) ->
     indent: margin.size,
     label,
     letter: labels.item_letter(passage, label?.end else 0),
+    subsection: labels.subsection_number(passage, label?.end else 0),
     is_annex_title: labels.is_annex_title(passage),
     is_row: rows.is_row(passage, label?.end else 0),
   }
@@ -148,8 +152,9 @@ type Outline {
   sections: List<Section>,
   has_bare_numbers: Bool,
   heading: Heading? = none,
-  last_items: List<Item> = [],         // One for each list that could go on, from the outermost.
-  next_letters: Set<u8> = Set(),       // One for each lettered list that could go on.
+  last_items: List<Item> = [],    // One for each list that could go on, from the outermost.
+  next_letters: Set<u8> = Set(),  // One for each lettered list that could go on.
+  last_subsection: Size? = none,
   is_after_annex_title: Bool = false,  // One has come since the last heading.
   namer: Namer,
 }
@@ -275,18 +280,35 @@ fn Outline.is_after_colon(self) -> Bool {
     and unicode.trim(Display(paragraph.text).text).ends_with(":")
 }
 
+// The line above, if this one could go on from it.
+fn open_above(lines: [Line], index: Size) -> read Line? {
+  above = try lines.get(index - 1)
+  if above.text.is_empty() or stands_apart(above) { none } else { above }
+}
+
 // Whether a line starts with the rest of a figure from the line above, as the 100 of "5 p. 100"
 // may.
 fn Outline.continues_figure(self, lines: [Line], index: Size) -> Bool {
-  if index == 0 or lines[index - 1].text.is_empty() or stands_apart(lines[index - 1]) {
-    return false
-  }
-
+  above = (open_above(lines, index) else return false).written
   if starts_in_date(@language, lines, index) { return true }
-  above = lines[index - 1].written
   first_below = Passage(@language, above).tokens.size
   mentions.find_all(Passage(@language, "{above}\n{lines[index].written}"))
     .any(mention => mention.start < first_below < mention.end)
+}
+
+// Whether a line's unmarked number is a figure that the line above has begun, or has a bound for.
+fn Outline.is_wrapped(self, lines: [Line], index: Size) -> Bool {
+  above = open_above(lines, index) else return false
+  if lines[index].label?.style == :marked or lines[index].is_row { return false }
+  passage = Passage(@language, above.written)
+  (above.label?.style != :marked and bounds.awaits_figure(passage, passage.tokens.size))
+    or @continues_figure(lines, index)
+}
+
+// Whether a number has a text to label, beside it or right under it.
+fn has_text(label: Label, later: [Line]) -> Bool {
+  if not label.rest.is_empty() { return not label.may_be_amount }
+  later.first() is some(below) and not below.text.is_empty() and below.label is none
 }
 
 fn Outline.last_number(self) -> List<Size> {
@@ -307,7 +329,12 @@ fn Outline.role(self, lines: [Line], index: Size, before: Break) -> Role {
 
   // The "02." of "17 h 02." would otherwise pass for the next item or section.
   if line.text.starts_with("0") and @continues_figure(lines, index) { return :prose }
-  if @is_item(label, line.indent, before, lines[index + 1..]) { return :item }
+
+  later = lines[index + 1..]
+  is_item = @is_item(label, line.indent, before, later)
+  is_in_turn = (is_item or is_next) and has_text(label, later)
+  if not is_in_turn and @is_wrapped(lines, index) { return :prose }
+  if is_item { return :item }
 
   is_heading = if label.style == :bare {
     @has_bare_numbers and is_next and before != :unsure
@@ -328,6 +355,7 @@ fn Outline.start_section(edit self, label: Label, indent: Size, is_spaced: Bool)
 
   @last_items.clear()
   @next_letters.clear()
+  @last_subsection = none
   @is_after_annex_title = false
 }
 
@@ -347,6 +375,10 @@ fn Outline.note_letter(edit self, letter: u8) {
   @next_letters.add(letter + 1)
 }
 
+fn Outline.note_subsection(edit self, line: Line) {
+  @last_subsection = line.subsection else @last_subsection
+}
+
 fn Outline.note_blank_line(edit self) {
   if edit @heading is some(heading) { heading.is_spaced = true }
   for edit item in @last_items { item.is_before_blank = true }
@@ -361,10 +393,36 @@ fn Outline.extend_paragraph(edit self, line: Line) {
   paragraphs[paragraphs.size - 1].add_line(line)
 }
 
-// A wrapped line can start with the "(30)" of "thirty (30) days".
-fn item_text(line: Line, before: Break) -> Str? {
-  if labels.after_bullet(line.text) is some(rest) { return rest }
-  if before is :blank | :ended { labels.after_subsection(line.text) } else { none }
+// Whether a line's "(2)" numbers an item. A wrapped line can start with that of "two (2) days".
+fn Outline.starts_subsection(self, lines: [Line], index: Size, before: Break) -> Bool {
+  has_ended = before is :blank | :ended
+  above = open_above(lines, index) else return has_ended
+  number = lines[index].subsection else return has_ended
+  words = Passage(@language, above.written)
+  if number_words.read_word(words, words.tokens.size - 1) is none { return has_ended }
+
+  is_first = has_ended and number == 1 and @last_subsection != 1
+  is_in_turn = is_first or @last_subsection == number - 1
+  if not @continues_figure(lines, index) {
+    return has_ended and (is_in_turn or above.label?.style == :marked)
+  }
+
+  if not is_in_turn { return false }
+
+  // It's both the list's number and the one that's spelled above, so what follows has to tell.
+  next =
+    lines[index + 1..].first_where(line => line.subsection is not none or line.label is not none)
+  following = if next?.label is none { next?.subsection } else { none }
+  following == number + 1
+    or (following != number and Passage(@language, lines[index].written).is_capitalized(3))
+}
+
+fn Outline.item_text(self, lines: [Line], index: Size, before: Break) -> Str? {
+  from lines
+
+  if labels.after_bullet(lines[index].text) is some(rest) { return rest }
+  rest = try labels.after_subsection(lines[index].text)
+  if @starts_subsection(lines, index, before) { rest } else { none }
 }
 
 // A Markdown heading or a table's row is never part of a longer paragraph.
@@ -389,12 +447,15 @@ pub fn split(language: Language, edition: Source) -> List<Section> {
     if role != :prose and line.label is some(label) {
       if role == :heading {
         outline.start_section(label, line.indent, is_spaced: index > 0 and before == :blank)
+        outline.start_paragraph(Paragraph(line, label.rest, heading: label.style))
       } else {
         outline.start_item(label, line.indent, index)
+        outline.start_paragraph(Paragraph(line, label.rest))
       }
 
-      outline.start_paragraph(Paragraph(line, label.rest, may_start_with_title: role == :heading))
-    } else if item_text(line, before) is some(rest) {
+      outline.note_subsection(line)
+    } else if outline.item_text(lines, index, before) is some(rest) {
+      outline.note_subsection(line)
       outline.start_paragraph(Paragraph(line, Display(line.written).written_tail(rest)))
     } else if is_open
         and not stands_apart(line)

@@ -88,3 +88,8 @@ test "a marked heading doesn't run on, and nor does a title above other words" {
   expect english("{each("## 1.", "Section 1")} Apply before\nMarch 31") == "=; 1=31 March / "
   expect edition.read(:english, "1. Before and after\nPay $5.")[1].sentences.size == 2
 }
+
+expect english("1. Pay at least\nFive") == "=; 1=5 / 5: at least"
+
+expect terms_in(:english, "1. No earlier than May 3 nor later than\nJune 4")
+  == "3 May: no earlier than; 4 June: no later than"
