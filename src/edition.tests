@@ -98,3 +98,8 @@ test "any jumble can be read, and each figure is in its sentence" (
     }
   }
 }
+
+test "a time in another sentence doesn't decide whether a zone is read" {
+  (time, date) = ("Call at 5 pm.", "It opens March 3 (ET).")
+  expect read(:english, each("{time} {date}", "{date} {time}"))[0].figures.size == 2
+}

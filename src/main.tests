@@ -1440,3 +1440,61 @@ test "a wrapped clause keeps its bound and its bracketed digits" with scenarios 
       """,
   )
 }
+
+test "no date takes a year in a section that has two" with scenarios {
+  expect_report(
+    """
+      ## 1. Terms
+
+      It opens on December 1, 2026. It closes on March 3, 2027. We reply on April 15.
+
+      ## 2. Terms
+
+      It closes on March 3, 2027. It opens on December 1, 2026. We reply on April 15.
+
+      ## 3. Terms
+
+      It opens on March 3, 2027. The audit is on May 5, 2027. It closes on April 16.
+
+      ## 4. Terms
+
+      It runs from December 15 to January 15, 2027. We reply on March 3.
+      """,
+    """
+      ## 1. Modalités
+
+      Il ferme le 3 mars 2027. Nous répondons le 15 avril 2027. Il ouvre le 1er décembre 2026.
+
+      ## 2. Modalités
+
+      Il ferme le 3 mars 2027. Nous répondons le 15 avril 2027. Il ouvre le 1er décembre 2026.
+
+      ## 3. Modalités
+
+      Il ouvre le 3 mars 2027. La vérification a lieu le 5 mai 2028. Il ferme le 16 avril.
+
+      ## 4. Modalités
+
+      Nous répondons le 3 mars. Il a lieu du 15 décembre 2026 au 15 janvier 2027.
+      """,
+    1,
+    """
+      Section 1
+        Different: English "April 15" (15 April), French "15 avril 2027" (15 April 2027)
+          English, line 3: We reply on April 15.
+          French, line 3: Nous répondons le 15 avril 2027.
+
+      Section 2
+        Different: English "April 15" (15 April), French "15 avril 2027" (15 April 2027)
+          English, line 7: We reply on April 15.
+          French, line 7: Nous répondons le 15 avril 2027.
+
+      Section 3
+        Different: English "May 5, 2027" (5 May 2027), French "5 mai 2028" (5 May 2028)
+          English, line 11: The audit is on May 5, 2027.
+          French, line 11: La vérification a lieu le 5 mai 2028.
+
+      3 findings. Read 12 figures in English and 12 in French, in 4 numbered sections.
+      """,
+  )
+}

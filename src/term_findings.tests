@@ -55,3 +55,9 @@ test "one figure's findings come as bound, direction and rate, whichever edition
     == "bound: - / 30 jours@0; direction: 30 days@0 / -; rate: 30 days@0 / 30 jours@0; bound: $5@1 / -"
   expect faults("$5 per day", "au moins 5 $", is_strict: true) == "bound: - / 5 $@0; rate: $5@0 / -"
 }
+
+test "order doesn't decide whether the term that's left over is such a word's" {
+  (word, digit) = ("Envoyez au moins une copie.", "Envoyez au moins 1 photo.")
+  french = each("{word} {digit}", "{digit} {word}")
+  expect faults("Send a copy and at least 1 photo.", french, is_strict: true) == ""
+}
