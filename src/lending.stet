@@ -31,6 +31,14 @@ pub spec fn only_adds_years(compared: [Figure], written: [Figure]) -> Bool {
     and every at in 0..written.size { is_reading_of(compared[at], written[at], written) }
 }
 
+spec fn reads_alike(compared: [Figure], written: [Figure]) -> Bool {
+  compared.size == written.size and every one in 0..written.size {
+    every other in 0..written.size {
+      if written[one].value == written[other].value { compared[one].value == compared[other].value }
+    }
+  }
+}
+
 // It orders a section's figures as they're read. Their positions put a paragraph's footnotes last.
 type Place = (Size, Size)
 
@@ -254,6 +262,9 @@ pub fn lend_years(edit english: [Figure], edit french: [Figure]) {
       or every figure in old french { not is_full_date(figure.value) } {
     english == old english and french == old french
   }
+
+  // Dates that are written alike are read alike, wherever they stand.
+  claim reads_alike(english, old english) and reads_alike(french, old french)
 
   // Editions that only differ in their order still do, so reordering is no fault.
   claim if is_permutation(values_of(old english), values_of(old french)) {
