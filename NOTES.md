@@ -1,11 +1,5 @@
 # Notes
 
-## Open questions
-- Should order alone ever give a date two different years? By the ticket, "December 1, 2026. January 15.
-  March 3, 2027." would differ from the same three dates in reverse. Rules 3 and 11 forbid that, so such a
-  date is compared without a year, as README.md says. Order still decides the year where only one edition
-  leaves it out, or where the lending date itself differs.
-
 ## Rules that must always hold
 1. A figure that one edition gives, and the same section of the other doesn't, is always reported.
 2. Values are compared exactly. Two ways to write one value agree, and two values never do, however close.
@@ -27,6 +21,7 @@
 14. A year never passes from one section, or one edition, to another.
 15. No figure runs on into a table's next row or a list's next item.
 16. A numbered clause that wraps inside a figure, or just after its bound's wording, keeps that figure and bound.
+17. Reordering a section's sentences never changes whether the notice passes.
 
 ## Other rules
 Numbers and money
@@ -71,7 +66,7 @@ Dates, times and periods
 - A date that gets its year from its range or list is a full date, and lends that year. A range that writes
   no year doesn't run into a new one, so both ends of "December 15 to January 15" take the same.
 - A numeric date with one reading, such as 15/04, lends or takes a year like any other. So does a date in
-  `<sup>`, from where it stands. February 29 looks no further than the one date that would lend to it.
+  `<sup>`.
 - A date that's left without a year differs from one with a year.
 - A weekday and a time zone are figures of their own.
   A zone is only read after a time, or after the weekday and date that come next.

@@ -82,9 +82,8 @@ A row whose first cell looks like a section's number, as "2.5" does before a tab
 To avoid that, start it with "|".
 
 ## Dates without a year
-A date with a day and a month but no year takes the year of the nearest full date before it, in its own
-section and edition. If there's none before it, it takes the year of the first one after it. It's then
-compared with that year, terms included, and shown with it:
+A date with a day and a month but no year takes the year of the full dates in its own section and edition,
+wherever they stand. It's then compared with that year, terms included, and shown with it:
 
     Different: English "April 16" (16 April 2027), French "17 avril 2027" (17 April 2027)
 
@@ -92,12 +91,11 @@ compared with that year, terms included, and shown with it:
 - A full date has a day, a month and a year. "May 2027" and "2027" lend no year, and a month by itself
   takes none.
 - An ambiguous or impossible date neither lends a year nor takes one. Nor does withdrawn text.
-- If either edition's section has no full date, no date takes a year in either.
-- A range or a list that writes its year once shares that year first.
+- If either edition's section has no full date, or has full dates in more than one year, no date takes a year
+  in either. "April 15" then differs from "15 avril 2027", so that the editor sees it.
+- A range or a list that writes its year once shares that year first. So "December 15 to January 15, 2027"
+  gives its section two years.
 - February 29 takes only a leap year, and otherwise stays without one.
-- Reordering is still no fault. Where both editions give a day and month equally often, with the same
-  years or none, and only the order would set their years or terms apart, it's compared as it's written.
-  It does take its year if the date that lends it has a finding of its own about its value.
 
 ## Bounds, directions and rates
 Three kinds of term are read beside a figure, through Markdown and withdrawn text. Only the wordings below
@@ -179,14 +177,14 @@ Lending years
 - A date that was read with a year keeps it. That a written year is always read is only tested.
 - Lending changes nothing else about a figure. It only gives a day and month the year of a full date in the
   same section of the same edition.
-- If either edition's section has no full date, no date takes a year in either.
+- If either edition's section has no full date, or full dates in two years, no date takes a year in either.
+- Dates that an edition's section writes alike are read alike, wherever they stand.
 
 Reordering
 - If a section's two editions were read with the same values, in any order, no value gets a finding, unless
   it's ambiguous or impossible. If each value also has the same terms, no term does, even with `--strict`.
-- Lending years doesn't break that. But in other sections, order can cause a false alarm: where just one
-  edition leaves out a date's year, where the date that lends it is itself reported, or where reordering a
-  list changes the year or unit that its items share.
+- Lending years doesn't break that. But reordering a list within a sentence can change the year or unit
+  that its items share, and so cause a false alarm.
 
 Comparing, once years have been lent
 - A value that one edition's section gives more often than the other's gets a finding for each
@@ -222,7 +220,7 @@ The program can't write to any file, and its limits only let it read those on it
 Reading the text is only tested: Markdown's characters and formatting, leaving out withdrawn text,
 finding the sections, lists, sentences, line numbers, names, figures and terms, and what each means. So
 is refusing an empty or swapped file. So is how many findings a value's terms get, and that `--strict` adds
-the terms that are left over and takes nothing away. So is which dates take a year, which full date lends it,
+the terms that are left over and takes nothing away. So is that a date does take a year when it can,
 and that terms change no finding about a date's value by way of its year.
 
 In the report, these are only tested: that a finding comes once, under its own section and right above

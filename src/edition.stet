@@ -19,7 +19,6 @@ pub data Figure {
   written: Text,
   position: Size,  // Among the section's figures.
   sentence: Size,  // Its position in the section.
-  start: Size,     // The figure's first byte in its paragraph, as that displays.
 }
 
 pub data Sentence {
@@ -129,7 +128,6 @@ fn Section.add_figures(
       written: quote(passage.written_span(mention.start, mention.end)),
       position: @figures.size,
       sentence: @sentences.size + cuts.partition_point(cut => cut <= start),
-      start,
     })
   }
 }

@@ -227,7 +227,7 @@ fn compare_section(
     result.english == old english and result.french == old french
   }
 
-  // Reordering what was read is no fault, though the order decides which year a date would take.
+  // Reordering what was read is no fault.
   claim if is_permutation(
     lending.values_of((old english).figures),
     lending.values_of((old french).figures),

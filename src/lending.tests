@@ -9,9 +9,15 @@ fn compared(english: Str, french: Str = "Le 9 septembre 1999.") -> Text {
     .join("; ")
 }
 
-test "a date takes the year of the nearest full date before it, or else the first after it" {
+test "a date takes the year of its section's full dates, before it or after" {
+  expect compared("May 1; December 1, 2026.\n\nJanuary 15; 2026-03-03. Then 16/04.")
+    == "1 May 2026; 1 December 2026; 15 January 2026; 3 March 2026; 16 April 2026"
+}
+
+test "but none if either edition has two" {
   expect compared("May 1; December 1, 2026.\n\nJanuary 15; 2027-03-03. Then 16/04.")
-    == "1 May 2026; 1 December 2026; 15 January 2026; 3 March 2027; 16 April 2027"
+    == "1 May; 1 December 2026; 15 January; 3 March 2027; 16 April"
+  expect compared("May 1, 2026; June 18.", "1er mai 2026; 18 juin 2027") == "1 May 2026; 18 June"
 }
 
 test "only a full date that's in force lends its year" {
@@ -32,10 +38,9 @@ test "a month, an ambiguous date and an impossible one take no year" {
     == "1 May 2026; June; 3 April or 4 March; no such date"
 }
 
-test "February 29 takes only a leap year, and looks no further for one" {
+test "February 29 takes only a leap year" {
   (year, taken) = each((2028, " 2028"), (2000, " 2000"), (2027, ""), (2100, ""))
-  expect compared("May 1, 2024; May 2, {year}; February 29; May 3, 2032.")
-    == "1 May 2024; 2 May {year}; 29 February{taken}; 3 May 2032"
+  expect compared("May 2, {year}; February 29.") == "2 May {year}; 29 February{taken}"
 }
 
 test "no date takes a year unless both editions have a full date" {
@@ -45,18 +50,20 @@ test "no date takes a year unless both editions have a full date" {
   expect compared("1. On May 1, 2026; June 18.") == "1 May 2026; 18 June"
 }
 
-test "a range shares its own year first, and then lends it" {
+test "a range or a list shares its own year first, and its dates are then full ones" {
   expect compared("May 1; December 15 to January 15, 2027; June 2.")
-    == "1 May 2026; 15 December 2026; 15 January 2027; 2 June 2027"
+    == "1 May; 15 December 2026; 15 January 2027; 2 June"
   expect compared("May 1, 2026; June 2 and 3, 2027; December 15 to January 15.")
-    == "1 May 2026; 2 June 2027; 3 June 2027; 15 December 2027; 15 January 2027"
+    == "1 May 2026; 2 June 2027; 3 June 2027; 15 December; 15 January"
+  expect compared("June 2 and 3, 2027; December 15 to January 15.")
+    == "2 June 2027; 3 June 2027; 15 December 2027; 15 January 2027"
 }
 
-test "a footnote's date lends or takes a year from where it stands" {
-  expect compared("May 1, 2026<sup>or June 2</sup>; May 3, 2027.")
-    == "1 May 2026; 3 May 2027; 2 June 2026"
+test "a footnote's date lends or takes a year like any other" {
+  expect compared("May 1, 2026<sup>or June 2</sup>") == "1 May 2026; 2 June 2026"
+  expect compared("May 1<sup>now May 3, 2027</sup>") == "1 May 2027; 3 May 2027"
   expect compared("May 1, 2026<sup>now May 3, 2027</sup>; June 2.")
-    == "1 May 2026; 2 June 2027; 3 May 2027"
+    == "1 May 2026; 2 June; 3 May 2027"
 }
 
 // The first line of each finding in a strict check.
@@ -84,8 +91,8 @@ test "reordering is no fault, though it puts a date after another year" {
 
 test "nor is it when the lender's year has moved too" {
   expect headlines(
-    "March 3, 2027; April 16; June 2; December 1, 2026",
-    "3 mars; 16 avril 2027; 1er décembre 2026; 2 juin",
+    "March 3, 2027; April 16; June 2; December 1, 2027",
+    "3 mars; 16 avril 2027; 1er décembre 2027; 2 juin",
   ).is_empty()
 }
 
@@ -98,7 +105,7 @@ test "nor is it when a date comes twice with its terms" {
 
 test "reordering adds nothing to another fault, and hides none" {
   expect headlines("{two_years}; April 16", "17 avril; {two_years_reversed}")
-    == [`Different: English "April 16" (16 April 2027), French "17 avril" (17 April 2027)`]
+    == [`Different: English "April 16" (16 April), French "17 avril" (17 April)`]
   expect headlines(
     two_years.replace("Jan", "by Jan"),
     two_years_reversed.replace("15", "après le 15"),
@@ -112,19 +119,16 @@ test "a date that both editions write alike still takes the year of a date that 
   ]
 }
 
-test "different terms are compared year by year" {
+test "the terms of a date that takes no year are compared without one" {
   expect headlines(
     "May 1, 2026; by June 2; May 1, 2027; June 2",
     "1er mai 2026; 2 juin; 1er mai 2027; après le 2 juin",
-  )
-    == [
-      `Bound missing from the French: English "June 2" (no later than)`,
-      `Bound missing from the English: French "2 juin" (after)`,
-    ]
+  ) == [`Different bound: English "June 2" (no later than), French "2 juin" (after)`]
 }
 
-test "a wrong guess is reported against a year that's written" {
+test "a year that can't be known is reported against one that's written" {
   expect headlines(two_years, "1er décembre 2026; 15 janvier 2027; 3 mars") == [
-    `Different: English "January 15" (15 January 2026), French "15 janvier 2027" (15 January 2027)`,
+    `Different: English "January 15" (15 January), French "15 janvier 2027" (15 January 2027)`,
+    `Different: English "March 3, 2027" (3 March 2027), French "3 mars" (3 March)`,
   ]
 }

@@ -62,13 +62,17 @@ fn Entry.exists(self) -> Bool { @day != leap_day or @year is none or @year == 20
 
 fn Entry.is_full(self) -> Bool { @year is not none and @exists() }
 
+fn years_in(entries: [Entry]) -> List<Year> {
+  Set.of(entries.filter(entry => entry.is_full()).filter_map(entry => entry.year)).keys()
+}
+
 fn meanings(own: [Entry], other: [Entry]) -> List<Text> {
   List.filled_by(own.size, at => {
     var entry = own[at]
     if not entry.exists() { return "no such date" }
-    lender = own[..at].last_where(near => near.is_full())
-      else own[at..].first_where(near => near.is_full())
-    if entry.year is none and other.any(far => far.is_full()) { entry.year = lender?.year }
+    if entry.year is none and years_in(own) is [year] and years_in(other).size == 1 {
+      entry.year = year
+    }
 
     day = english_days[entry.day].words().list().reversed().join(" ")
     if entry.year is some(year) and entry.exists() { "{day} {year}" } else { day }
@@ -84,7 +88,6 @@ fn unconfirmed(own: [Entry], other: [Entry]) -> List<Text> {
   left
 }
 
-// The model lends a year wherever it can, even if the facts were reordered.
 fn owed(english: Schedule, french: Schedule) -> List<Text> {
   [0, 1]
     .flat_map(index => {
@@ -105,26 +108,18 @@ test "with the dates in one order, the findings are the model's" (sections: [[En
   expect reported(english, french) == owed(english, french)
 }
 
-fn written_years(entries: [Entry], day: Day) -> List<Year?> {
-  entries.filter(entry => entry.day == day).map(entry => entry.year).sorted_by(year => year else 0)
+fn with_one_year(take schedule: Schedule, year: Year?) -> Schedule {
+  for edit entries in schedule {
+    for edit entry in entries { entry.year = entry.year.map(written => year else written) }
+  }
+
+  schedule
 }
 
-test "in any order, only a date that both editions write alike is spared" (
-  english: Schedule,
-  french: Schedule,
-) {
-  (found, expected) = (reported(english, french), owed(english, french))
-  for index in 0..2 {
-    for day, name in english_days {
-      [lines, owed_lines] = [found, expected].map(all => {
-        all.filter(line => line.starts_with("{index + 1}") and line.contains(name.cut(' ').0))
-      }) else panic("two lists")
-
-      is_alike = written_years(english[index].filter(entry => entry.exists()), day)
-        == written_years(french[index].filter(entry => entry.exists()), day)
-      expect lines == owed_lines or (is_alike and lines.is_empty())
-    }
-  }
+// Few drawn editions have just one year by chance.
+test "so they are in any order" (drawn: [Schedule; 2], years: [Year?; 2]) {
+  (english, french) = (with_one_year(drawn[0], years[0]), with_one_year(drawn[1], years[1]))
+  expect reported(english, french) == owed(english, french)
 }
 
 test "the same dates and terms agree in any order" (ranked: List<(Entry, u8)>) {
