@@ -69,7 +69,7 @@ Dates, times and periods
   `<sup>`.
 - A date that's left without a year differs from one with a year.
 - A weekday and a time zone are figures of their own.
-  A zone is only read after a time, or after the weekday and date that come next.
+  A zone is only read after a time, or after the weekday and date that come next in its sentence.
 - With no number, a short month needs its full stop or another month, as in "Jan." or "Jan-Mar". A short
   weekday needs a date or a time after it, or another weekday, as in "Mon-Fri". Otherwise it's a word.
 - Midnight, 0 h and 24 h agree. An English time with no a.m. or p.m. is on the 24-hour clock.
@@ -106,7 +106,8 @@ Terms
 - "A few days a year" is passed over like "several times a year". But the "a year" of "several visits a year."
   ends its sentence, and so is a full figure.
 - A term on a word such as "un" or "once" cancels and pairs off like any other. If it's left over, it's only
-  reported where that word is needed to confirm a figure of the other edition.
+  reported where that word is needed to confirm a figure of the other edition. So is a sure figure's, if it
+  could as well have cancelled in that word's place.
 - Of several equal terms on one value, those that the matching sentence repeats cancel first.
 
 Markdown

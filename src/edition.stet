@@ -101,6 +101,16 @@ fn sentence_starts(passage: Passage, found: [Mention], heading: Style?) -> List<
   starts
 }
 
+// Zones are found before sentences are, so one may owe itself to a time in an earlier sentence.
+fn drop_stray_zones(edit found: List<Mention>, starts: [Int]) {
+  var sentence_of_time: Size? = none
+  found.retain(mention => {
+    sentence = starts.partition_point(start => start <= mention.start)
+    if mention.reading is :other(:time(_) | :impossible_time) { sentence_of_time = sentence }
+    mention.reading is not :other(:zone(_)) or sentence_of_time == sentence
+  })
+}
+
 // Where the source has this part of the paragraph, without the spaces at its ends.
 fn placed(paragraph: Paragraph, span: Span) -> Span {
   text = paragraph.text[span.start..span.end]
@@ -144,6 +154,7 @@ fn Section.add_paragraph(edit self, language: Language, source: Source, paragrap
   }
 
   starts = sentence_starts(passage, found, paragraph.heading)
+  drop_stray_zones(edit found, starts)
 
   // A row is quoted as one sentence, though no term reaches past a full stop in it.
   cuts: List<Size> = if paragraph.is_row {

@@ -238,12 +238,37 @@ fn sure_balance(english: [Figure], french: [Figure]) -> Map<Value, Int> {
   balance
 }
 
+// How many more sure figures have each term than the other edition can cancel.
+fn sure_surplus(own: [Figure], other: [Figure]) -> Map<(Value, TermKind, Term), Int> {
+  var counts = Map<(Value, TermKind, Term), Int>()
+  for kind in TermKind.all {
+    for (value, term), count in tally(other, kind) { counts[(value, kind, term)] = -count }
+    for figure in own {
+      if figure.is_certain and figure.terms.get(kind) is some(term) {
+        counts.increment((figure.value, kind, term))
+      }
+    }
+  }
+
+  counts
+}
+
+// Which of several equal terms is left is a guess that order can sway. So one only counts as a sure
+// figure's if no other choice would leave it to a word such as "un".
+fn is_sure(figure: Figure, about: TermKind?, counts: Map<(Value, TermKind, Term), Int>) -> Bool {
+  figure.is_certain
+    and about is some(kind)
+    and figure.terms.get(kind) is some(term)
+    and counts[(figure.value, kind, term)] > 0
+}
+
 // A term that stands alone may only be worded differently. On a word such as "un", it may not be a
 // figure's at all, unless that word is needed to confirm one.
 fn worth_reporting(
   found: [Finding],
   at_fault: Set<Value>,
-  balance: Map<Value, Int>,
+  english: [Figure],
+  french: [Figure],
   is_strict: Bool,
 ) -> List<Finding> {
   claim every finding in result { found.has(finding) }
@@ -255,10 +280,15 @@ fn worth_reporting(
     }
   }
 
+  if found.is_empty() { return [] }
+  balance = sure_balance(english, french)
+  (in_english, in_french) = (sure_surplus(english, french), sure_surplus(french, english))
   found.filter(finding => {
     not at_fault.has(value_of(finding)) and match (finding.english, finding.french) {
-      (some(figure), none) => is_strict and (figure.is_certain or balance[figure.value] < 0)
-      (none, some(figure)) => is_strict and (figure.is_certain or balance[figure.value] > 0)
+      (some(figure), none) =>
+        is_strict and (is_sure(figure, finding.about, in_english) or balance[figure.value] < 0)
+      (none, some(figure)) =>
+        is_strict and (is_sure(figure, finding.about, in_french) or balance[figure.value] > 0)
       else => true
     }
   })
@@ -315,7 +345,7 @@ pub fn in_section(
   found = of_kind(english, french, :bound, alignment)
     + of_kind(english, french, :direction, alignment)
     + of_kind(english, french, :rate, alignment)
-  kept = worth_reporting(found, values_at_fault(reported), sure_balance(english, french), is_strict)
+  kept = worth_reporting(found, values_at_fault(reported), english, french, is_strict)
   in_reading_order(kept, english, alignment)
 }
 
