@@ -185,6 +185,9 @@ Reordering
   it's ambiguous or impossible. If each value also has the same terms, no term does, even with `--strict`.
 - Lending years doesn't break that. But reordering a list within a sentence can change the year or unit
   that its items share, and so cause a false alarm.
+- Whether or not the editions agree, shuffling the figures that were read in a section never changes how
+  often each value is reported. That reordering sentences changes neither how they're read nor whether
+  their terms pass is only tested.
 
 Comparing, once years have been lent
 - A value that one edition's section gives more often than the other's gets a finding for each

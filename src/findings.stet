@@ -227,6 +227,15 @@ fn compare_section(
     result.english == old english and result.french == old french
   }
 
+  claim result.english.figures == lending.lent(
+    (old english).figures,
+    lending.year_to_take((old english).figures, (old french).figures),
+  )
+  claim result.french.figures == lending.lent(
+    (old french).figures,
+    lending.year_to_take((old french).figures, (old english).figures),
+  )
+
   // Reordering what was read is no fault.
   claim if is_permutation(
     lending.values_of((old english).figures),
@@ -251,6 +260,33 @@ fn compare_section(
   findings = in_section(english, french, aligned)
   of_terms = term_findings.in_section(english.figures, french.figures, aligned, findings, is_strict)
   Comparison { presence, english, french, alignment: aligned, findings, term_findings: of_terms }
+}
+
+// Whether or not two editions agree, shuffling each one's figures changes no finding about values.
+pub proof fn order_changes_no_finding(
+  english: Section,
+  french: Section,
+  shuffled_english: Section,
+  shuffled_french: Section,
+  is_strict: Bool,
+  value: Value,
+) {
+  require lending.is_shuffle(english.figures, shuffled_english.figures)
+  require lending.is_shuffle(french.figures, shuffled_french.figures)
+
+  claim if compare_section(:both, english, french, is_strict) returns one {
+    if compare_section(:both, shuffled_english, shuffled_french, is_strict) returns other {
+      english_reports(one.findings, value) == english_reports(other.findings, value)
+        and french_reports(one.findings, value) == french_reports(other.findings, value)
+    }
+  }
+
+  lending.order_changes_no_count(
+    english.figures, french.figures, shuffled_english.figures, shuffled_french.figures, value,
+  )
+  lending.order_changes_no_count(
+    french.figures, english.figures, shuffled_french.figures, shuffled_english.figures, value,
+  )
 }
 
 // The sections come in the English order, and then those that only the French has. A strict

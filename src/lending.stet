@@ -2,6 +2,7 @@
 // translator may put it on another date.
 import ./calendar { Date }
 import ./edition { Figure }
+import ./matching { certain_mentions_of, mentions_of }
 import ./terms { Terms }
 import ./values { Value }
 
@@ -77,7 +78,15 @@ fn only_year(figures: [Figure]) -> Int? {
 
 // The year that one edition's dates take. If either has two, there's no telling which is meant.
 pub fn year_to_take(own: [Figure], other: [Figure]) -> Int? {
-  if only_year(other) is none { none } else { only_year(own) }
+  claim every year: Int {
+    (result == year)
+      == (is_only_year(own, year) and any theirs: Int { is_only_year(other, theirs) })
+  }
+
+  their_year = only_year(other)
+  prove if their_year is some(theirs) { is_only_year(other, theirs) }
+
+  if their_year is none { none } else { only_year(own) }
 }
 
 pub fn with_year(value: Value, year: Int?) -> Value {
@@ -87,6 +96,8 @@ pub fn with_year(value: Value, year: Int?) -> Value {
 }
 
 pub spec fn lent(figures: [Figure], year: Int?) -> [Figure] {
+  opaque
+
   figures.map(figure => Figure { ..figure, value: with_year(figure.value, year) })
 }
 
@@ -100,7 +111,7 @@ fn lend(edit figures: [Figure], year: Int?) {
   for edit figure in figures { figure.value = with_year(figure.value, year) }
 }
 
-pub proof fn order_changes_no_year(figures: [Figure], shuffled: [Figure]) {
+proof fn order_changes_no_year(figures: [Figure], shuffled: [Figure]) {
   require is_permutation(values_of(figures), values_of(shuffled))
 
   claim every year: Int { gives_year(figures, year) == gives_year(shuffled, year) }
@@ -178,4 +189,73 @@ pub fn lend_years(edit english: [Figure], edit french: [Figure]) {
   (english_year, french_year) = (year_to_take(english, french), year_to_take(french, english))
   lend(edit english, english_year)
   lend(edit french, french_year)
+}
+
+spec fn readings(figures: [Figure]) -> [(Value, Bool)] {
+  figures.map(figure => (figure.value, figure.is_certain))
+}
+
+pub spec fn is_shuffle(figures: [Figure], shuffled: [Figure]) -> Bool {
+  is_permutation(readings(figures), readings(shuffled))
+}
+
+proof fn shuffling_keeps_years(figures: [Figure], shuffled: [Figure]) {
+  require is_shuffle(figures, shuffled)
+
+  claim every year: Int { is_only_year(figures, year) == is_only_year(shuffled, year) }
+
+  prove readings(figures).map(reading => reading.0) == values_of(figures)
+  prove readings(shuffled).map(reading => reading.0) == values_of(shuffled)
+
+  permutation_map(readings(figures), readings(shuffled), reading => reading.0)
+  order_changes_no_year(figures, shuffled)
+}
+
+proof fn counts_are_of_readings(figures: [Figure], year: Int?, value: Value) {
+  claim mentions_of(lent(figures, year), value)
+    == readings(figures).count(reading => with_year(reading.0, year) == value)
+  claim certain_mentions_of(lent(figures, year), value)
+    == readings(figures).count(reading => reading.1 and with_year(reading.0, year) == value)
+
+  if figures.size > 0 {
+    counts_are_of_readings(figures[..figures.size - 1], year, value)
+  }
+}
+
+proof fn takes_same_year(
+  own: [Figure],
+  other: [Figure],
+  shuffled_own: [Figure],
+  shuffled_other: [Figure],
+) {
+  require is_shuffle(own, shuffled_own), is_shuffle(other, shuffled_other)
+
+  claim year_to_take(shuffled_own, shuffled_other) == year_to_take(own, other)
+
+  shuffling_keeps_years(own, shuffled_own)
+  shuffling_keeps_years(other, shuffled_other)
+}
+
+// Once years are lent, an edition gives a value as often, however it and the other are ordered.
+pub proof fn order_changes_no_count(
+  own: [Figure],
+  other: [Figure],
+  shuffled_own: [Figure],
+  shuffled_other: [Figure],
+  value: Value,
+) {
+  require is_shuffle(own, shuffled_own), is_shuffle(other, shuffled_other)
+
+  claim if year_to_take(own, other) returns year {
+    year_to_take(shuffled_own, shuffled_other) == year
+      and mentions_of(lent(own, year), value) == mentions_of(lent(shuffled_own, year), value)
+      and certain_mentions_of(lent(own, year), value)
+        == certain_mentions_of(lent(shuffled_own, year), value)
+  }
+
+  takes_same_year(own, other, shuffled_own, shuffled_other)
+  if year_to_take(own, other) returns year {
+    counts_are_of_readings(own, year, value)
+    counts_are_of_readings(shuffled_own, year, value)
+  }
 }
