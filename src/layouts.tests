@@ -127,3 +127,8 @@ expect values_of(:french, "Places : mille\ndeux janvier") == ["1,000", "2 Januar
 expect values_of(:english, "Amounts in CAD\n16 March") == ["16 March"]
 expect values_of(:french, "Soit 999 998\n2027-03-16") == ["999,998", "16 March 2027"]
 expect values_of(:english, "See<sup>notes[^5] and\n6</sup>") == ["6", "5"]
+
+test "a lettered list goes on past an item that was withdrawn" {
+  expect values_of(:english, "A. Fee: US$75\n{each("~~B. Old~~", "<!-- B. Old -->")}\nC. Copy")
+    == ["75 US dollars"]
+}

@@ -59,3 +59,5 @@ test "a section can start under a row that seems unfinished" {
 test "a tab or a bar that's withdrawn, or in a link's target, makes no row" {
   expect figures("Wait {each("~~a\tb~~", "<!-- a | b -->", "[it](a|b)")} 30\ndays.") == "30 days"
 }
+
+expect figures("1. Fees\n\nRate\tFee\n2.5\t$5\n3.5\t$6") == "2.5; 5 dollars; 3.5; 6 dollars"
