@@ -89,7 +89,9 @@ fn read_line(language: Language, edition: Source, spans: [Span], index: Size) ->
 
 // A number that turns out to label nothing is a cell, if a tab follows it.
 fn Line.take_as_prose(edit self, language: Language) {
-  if @label is not none { @is_row = rows.is_row(Passage(language, @written), 0) }
+  is_decimal = (@label else return).number.size > 1
+  @is_row = rows.is_row(Passage(language, @written), 0)
+  if @is_row and is_decimal { @label = none }  // Or the decimal under it would pass for a heading.
 }
 
 // The lines as one text, in which nothing can run across a paragraph's end.
@@ -152,8 +154,8 @@ type Outline {
   sections: List<Section>,
   has_bare_numbers: Bool,
   heading: Heading? = none,
-  last_items: List<Item> = [],    // One for each list that could go on, from the outermost.
-  next_letters: Set<u8> = Set(),  // One for each lettered list that could go on.
+  last_items: List<Item> = [],  // One for each list that could go on, from the outermost.
+  letters: Set<u8> = Set(),     // The last of each lettered list that could go on.
   last_subsection: Size? = none,
   is_after_annex_title: Bool = false,  // One has come since the last heading.
   namer: Namer,
@@ -354,7 +356,7 @@ fn Outline.start_section(edit self, label: Label, indent: Size, is_spaced: Bool)
   @heading = Heading { number, is_marked: label.style == :marked, indent, is_spaced }
 
   @last_items.clear()
-  @next_letters.clear()
+  @letters.clear()
   @last_subsection = none
   @is_after_annex_title = false
 }
@@ -366,13 +368,14 @@ fn Outline.start_item(edit self, label: Label, indent: Size, line: Size) {
   @last_items.push(Item { number: label.number[0], indent, line })
 }
 
+// It may skip one, since an item may have been withdrawn.
 fn Outline.has_next_letter(self, line: Line) -> Bool {
-  line.letter is some(letter) and @next_letters.has(letter)
+  line.letter is some(letter) and (@letters.has(letter - 1) or @letters.has(letter - 2))
 }
 
 fn Outline.note_letter(edit self, letter: u8) {
-  _ = @next_letters.swap_remove(letter)
-  @next_letters.add(letter + 1)
+  _ = @letters.swap_remove(letter - 1)
+  @letters.add(letter)
 }
 
 fn Outline.note_subsection(edit self, line: Line) {
