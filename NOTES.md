@@ -1,5 +1,12 @@
 # Notes
 
+## Open questions
+- Rules 15 and 16 clash where a figure wraps before a list's first or next number, as "by March" does above
+  "2. Late forms …". Right under a numbered line it's taken for an item, so the date loses its day.
+  Is that the right choice?
+- Should the French "ou" stand for "pas", as "or" does for "not"? Today "pas moins de 5 $ ou plus de 10 $"
+  ends in more than $10.
+
 ## Rules that must always hold
 1. A figure that one edition gives, and the same section of the other doesn't, is always reported.
 2. Values are compared exactly. Two ways to write one value agree, and two values never do, however close.

@@ -69,7 +69,7 @@ A figure may wrap to the next line of its paragraph, with these exceptions:
   crosses its cells. But a currency's sign or code that's alone between tabs joins its number, and a term is
   read across a tab. A tab in an indent, or after an item's or heading's label, parts nothing.
 - A line that starts with a list's next letter, as "b." under "a.", starts a new sentence. No figure runs into
-  it. The letter has to be the very next one, in the same case and section.
+  it. The list keeps to one case and one section, and may skip a single letter, as if it were struck out.
 - A day and month that start a line are a date, and give no minutes to a time above.
 - "3/4" is no fraction of a capitalized word after a line break or `<br>`, so it's flagged as a date.
 
@@ -78,8 +78,8 @@ bound's wording and the next line starts with a figure, or if the break parts a 
 bracketed digits, as in "thirty (30) days". A list's first or next number is still an item, so a clause that
 wraps before the "2." of "March 2. Late forms …" can lose that day. A marked heading's bound doesn't run on.
 
-A row whose first cell looks like a section's number, as "2.5" does before a tab, may be taken for a heading.
-To avoid that, start it with "|".
+A row whose first cell looks like a section's number, as "2.5" does before a tab, may be taken for a heading
+if it opens its table or has the next section's number. To avoid that, start it with "|".
 
 ## Dates without a year
 A date with a day and a month but no year takes the year of the full dates in its own section and edition,
@@ -164,6 +164,8 @@ section. Check these too:
 - "En plus de 5 $" is read as more than $5, and "not less than 5 members or more than 9" as more than 9.
 - "A week" may go unchecked in the middle of a sentence, as in "lasts a week in all". Within three words of
   an amount it's a rate, even in "Pay $50 a week before the hearing".
+- A full stop after an initial, or before a bracket or a small letter, ends no sentence. A negation reaches
+  past it, so the order of such sentences can matter.
 - A clause's number in a sentence is read as a number, so "section 4.10" agrees with "article 4.1".
 
 NOTES.md has the finer rules.
@@ -197,8 +199,8 @@ Comparing, once years have been lent
   "au plus 5 $" do, the notice never passes. Where a value comes more often, equal terms cancel, and it gets a
   finding if both editions have a term of that kind left.
 - A term is only reported if the other edition gives it less often on that value.
-- Neither terms nor `--strict` change how many mentions of each value are reported as different, missing,
-  ambiguous or impossible.
+- Once figures are read, neither terms nor `--strict` change how many mentions of each value are reported as
+  different, missing, ambiguous or impossible.
 - A date that was read as ambiguous always gets a finding. Digits such as 03/04/2027 or 03 04 2027, with two
   different numbers from 1 to 12 and a four-digit year, are always ambiguous once they're taken for a date.
   Finding them, and flagging a date with a short year or none, is only tested.
@@ -243,6 +245,9 @@ The tests have examples, an independent speller of numbers, and these generated 
 - Numbered clauses with various titles and endings; fractions, scales and times in words; abbreviations.
 - Facts with bounds, directions and rates in various wordings and orders, checked against a model.
 - Dates with and without years, in two sections and any order, checked against a model.
+- Sentences of bounds that go on with "nor", and periods that are written with an article.
+- Pieces of facts in tables and lettered lists, and numbered clauses wrapped at each space of their figure.
+- Editions that may disagree, with their sentences shuffled.
 - Prices per quantity, and deadlines with a time, a weekday and a date.
 
-Three scripts check editions of 100,000 figures each, which take a few seconds.
+Four scripts check editions of 100,000 figures each, which take a few seconds.
