@@ -182,8 +182,6 @@ pub fn lend_years(edit english: [Figure], edit french: [Figure]) {
     is_permutation(values_with_terms(english), values_with_terms(french))
   } by {
     values_follow_their_terms(old english, old french)
-    order_changes_no_year(old english, old french)
-    lending_keeps_the_same_facts(old english, old french, year_to_take(old english, old french))
   }
 
   (english_year, french_year) = (year_to_take(english, french), year_to_take(french, english))
