@@ -94,7 +94,7 @@ test "a date with two readings is flagged beside any figure" (
     texts = openings.map(opening => "{opening}{date} Fin")
       + ["X {figure}{gap}{date}", "X {date}{gap}{figure}"]
     for text in texts {
-      if text.starts_with("|") and text.has('\n') { continue }  // A table's row can't wrap.
+      if text.has('|') and text.has('\n') { continue }  // A table's row can't wrap.
       [readings] = ambiguous_readings(language, text) else panic("not one date in: {text}")
       expect readings.has((first, second)) and readings.has((second, first))
     }

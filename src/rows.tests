@@ -61,3 +61,4 @@ test "a tab or a bar that's withdrawn, or in a link's target, makes no row" {
 }
 
 expect figures("1. Fees\n\nRate\tFee\n2.5\t$5\n3.5\t$6") == "2.5; 5 dollars; 3.5; 6 dollars"
+expect figures("998 days | 2-1-\n2027") == "998 days; 2; 1; 2,027"
