@@ -1,16 +1,11 @@
 # Notes
 
-## Open questions
-- Rules 15 and 16 clash where a figure wraps before a list's first or next number, as "by March" does above
-  "2. Late forms …". Right under a numbered line it's taken for an item, so the date loses its day.
-  Is that the right choice?
-- Should the French "ou" stand for "pas", as "or" does for "not"? Today "pas moins de 5 $ ou plus de 10 $"
-  ends in more than $10.
-
 ## Rules that must always hold
-1. A figure that one edition gives, and the same section of the other doesn't, is always reported.
+1. A figure that one edition gives, and the same section of the other doesn't, is always reported, whether the
+   headings have numbers, Roman numerals or letters.
 2. Values are compared exactly. Two ways to write one value agree, and two values never do, however close.
-3. Reordering the facts within a section, or the items of a numbered list in it, is never a fault.
+3. Reordering a section's facts with their terms, or the items of its numbered lists, is never a fault, even
+   when a value comes twice. Reordering its sentences never changes whether the notice passes.
 4. A numeric date with two possible readings is always flagged, even when one reading matches, and
    whether slashes or spaces part its numbers.
 5. A finding shows the sentences as they were written, so that an editor can judge it.
@@ -18,17 +13,13 @@
 7. Writing a character of a figure as a reference, or escaping its punctuation, never changes its value.
 8. Adding struck-out text or a comment never changes which figures are reported, and never hides one
    that's still in force.
-9. Under Roman or lettered headings, a figure that has changed sections is reported.
-10. When each edition's section gives a value once, with different terms of one kind (bound, direction or
-    rate), the notice never passes.
-11. Reordering facts with their terms is never a fault, even when a value comes twice.
-12. Terms never hide or change a finding about values, and `--strict` only adds findings. Whether "a month"
-    is a full figure is settled first, as it's read, and its bound or direction can make it one.
-13. A date that's written with its year is never read with another.
-14. A year never passes from one section, or one edition, to another.
-15. No figure runs on into a table's next row or a list's next item.
-16. A numbered clause that wraps inside a figure, or just after its bound's wording, keeps that figure and bound.
-17. Reordering a section's sentences never changes whether the notice passes.
+9. When each edition's section gives a value once, with different terms of one kind (bound, direction or
+   rate), the notice never passes.
+10. Terms never hide or change a finding about values, and `--strict` only adds findings. Whether "a month"
+    is a certain figure is settled first, as it's read, and its bound or direction can make it one.
+11. A date never takes a year from another section or edition, nor in place of the one that it's written with.
+12. No figure runs on into a table's next row or a list's next item. Short of that, a numbered clause that
+    wraps inside a figure, or just after its bound's wording, keeps that figure and bound.
 
 ## Other rules
 Numbers and money
@@ -38,17 +29,15 @@ Numbers and money
   a currency's sign or code.
 - A scale with no number, as in "in thousands of dollars", "(M$)" or "several million", is a figure of its
   own. It doesn't multiply the amounts under it.
-- "Un" is never reported by itself, but it confirms an English 1 anywhere in its section. The same goes
-  for "first", "premier", "both", the "one" of "no one", "a month" in a rate, and the "neuf" of "un
-  véhicule neuf", which has no plural after it.
+- Like "un", these are uncertain figures: "first", "premier", "both", the "one" of "no one", "a month" in a
+  rate, and the "neuf" of "un véhicule neuf", which has no plural after it.
 - An ordinal agrees with its number, and "thirty (30)" is one figure.
 - Spelled numbers are read as far as they go, so "five hundred and two weeks" is 502 weeks.
 - "Two thirds" and "three quarters" are fractions, but "for three quarters" is a period. "Un quart", "un
   tiers" and "one third" need a hyphen or an "of", unless they're added to a number.
 - In "$2/100 g" and "$2/100 m", the small letter is a unit and no scale. With a space after its sign, a price
-  that could be a date, as in "$ 10/12 kg", is still flagged as one.
-- Dollars are Canadian unless they're marked as US. Euros and pounds are the only other currencies, so
-  "¥5" agrees with 5, and "5 cents US" with "5 cents".
+  that could be a date, as in "$ 10/12 kg", is flagged as one.
+- Dollars are Canadian unless they're marked as US. An unknown currency's sign is passed over, so "¥5" is 5.
 - A dash that touches the number after it, and has a space, "(", "|" or "=" before it, is a minus sign.
 - Percent and percentage points differ. A fraction doesn't agree with a percentage.
 - A French name's number word may come last, as in Pont-Neuf, and the whole name is passed over, even
@@ -70,11 +59,10 @@ Dates, times and periods
   So "## 03.04.27" is a section's number, and isn't flagged.
 - A date or time that can't exist, such as April 31, is flagged even if both editions give it. With
   no four-digit year, 31/04 and "March 32" are only numbers.
-- A date that gets its year from its range or list is a full date, and lends that year. A range that writes
-  no year doesn't run into a new one, so both ends of "December 15 to January 15" take the same.
+- A range that writes no year doesn't run into a new one, so both ends of "December 15 to January 15" take
+  the same.
 - A numeric date with one reading, such as 15/04, lends or takes a year like any other. So does a date in
   `<sup>`.
-- A date that's left without a year differs from one with a year.
 - A weekday and a time zone are figures of their own.
   A zone is only read after a time, or after the weekday and date that come next in its sentence.
 - With no number, a short month needs its full stop or another month, as in "Jan." or "Jan-Mar". A short
@@ -96,7 +84,7 @@ Terms
 - A comma inside a figure, as in "$1,500" or "March 3, 2027", doesn't end a negation. "No. 5" and
   "not-for-profit" start none. A "no" or "not" whose wording gives no figure a bound is a negation, as in
   "no fewer than 5", "no later than Monday" and "no more than 5 to 10".
-- A negated bound still lends its "no", "not" or "pas" to a "nor" or "ni" after a comma.
+- A negated bound lends its "no", "not" or "pas" to a "nor" or "ni" after a comma.
 - "Au plus tard 30 jours consécutifs avant" is at least 30 days, though its adjective leaves it no direction.
 - A deadline's parts stand together if only commas, brackets, dashes, "on", "at", "the", "le" or "à" part them.
 - A range is two figures of one kind, or two deadlines, joined by a dash, "to", "through", "until", "à",
@@ -111,10 +99,10 @@ Terms
   The "a month" of a rate has no terms, so "$50 a month after March 3" has a bound on its date.
 - A period after a bound's wording is no rate, so "Pay $50 within a business day" has two figures.
 - "A few days a year" is passed over like "several times a year". But the "a year" of "several visits a year."
-  ends its sentence, and so is a full figure.
+  ends its sentence, and so is a certain figure.
 - A term on a word such as "un" or "once" cancels and pairs off like any other. If it's left over, it's only
-  reported where that word is needed to confirm a figure of the other edition. So is a sure figure's, if it
-  could as well have cancelled in that word's place.
+  reported where that word is needed to confirm a figure of the other edition. So is a certain figure's, if
+  it could as well have cancelled in that word's place.
 - Of several equal terms on one value, those that the matching sentence repeats cancel first.
 
 Markdown
@@ -128,7 +116,9 @@ Markdown
   The ² of m² isn't. A footnote inside a figure is passed over, but it parts two runs of digits.
 
 Lines and tables
-- A row is quoted whole, but a full stop in it still ends a negation. A tab at a line's end makes no row.
+- A line that starts with "-", "–", "*", "+", "•", "a)" or "(a)" and a plain space or tab is an item. It starts
+  a sentence, which is quoted without that marker. Other bullets, such as "◦", are quoted and start none.
+- A full stop in a row ends a negation. A tab at a line's end makes no row.
 - Cells share no unit, scale or year. A zone may be a tab away from its time.
 - A date that starts a line gives no number to any other figure above either. "16/03",
   "2027-03-16" and "16 et 17 mars" count too. But the 15 of "15 au 20 mars" can still be a wrapped time's minutes,
@@ -151,8 +141,7 @@ Withdrawn text
 - It doesn't count toward an edition's language, and an edition that has nothing else is empty.
 
 Sections and the report
-- The text before the first number is compared as a section. Sections may come in any order, but
-  an unmarked "1." after another section starts a list, as README.md says.
+- The text before the first number is compared as a section. Sections may come in any order.
 - A Roman or lettered heading has # in front, or a blank line above it and `==` or `--` under it. "## A.1"
   is section A.1. An abbreviation, as in "## U.S. fees", starts no section, unless it starts with I, V or X.
 - A numbered list stays in its section, and its numbers aren't figures. A section number that's used
@@ -162,17 +151,16 @@ Sections and the report
 - Otherwise, in section 2, a "3." after a list's "2." is taken for section 3, unless an indent, a marked
   heading or a later "3." tells. If a later list has such a "3." too, the first is taken for the item.
 - Under a line that seems unfinished, such as "It applies to", a "1." starts a list only if the list's
-  "2." follows. Otherwise it's a wrapped figure. A list's next number is an item even after such a line,
-  unless a blank line has come since the last item, or the number ends a figure, as in "March 2.".
+  "2." follows. Otherwise it's a wrapped figure. A list's next number is an item even after such a line, if
+  that line is the last item's first, or is indented under it. Further down, it's an item unless a blank line
+  has come since the last one, or the number ends a figure, as in "March 2.".
 - The rest of a figure that a line break cuts, such as the 100 of "5 p. 100", starts no section, unless
   it's the next section's very number with no zero in front.
 - A number with a capitalized unit after it, as in "1.1 Business days", is a heading only if it's the
   next section's, or has a word such as "Section" in front. Before a month or a scale, it's a figure.
 - A line that ends in "; and" or "; or" is finished, so a section or a "(2)" can start under it.
 - A numbered item is never an annex's title, and nor is a line that starts with a word like "Part-time".
-- A figure that one edition gives twice, and the other once, is a fault.
 - The full stop of a.m. or p.m. ends no sentence before a weekday or a date. Nor does a short weekday's
   before a date or a time, as in "Fri. March 5".
 - For a missing figure or term, the other edition's sentence is a guess. It's marked as the closest one,
   unless another finding above it quotes a figure from it.
-- An edition is UTF-8 text or Markdown. One that's empty, or that's plainly in the other language, is refused.

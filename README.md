@@ -21,7 +21,8 @@ differ in meaning. "$1.5 million" agrees with "1 500 000 $", but "2 billion" doe
 
     3 findings. Read 19 figures in English and 18 in French, in 3 numbered sections.
 
-It exits with 0 if the figures agree, 1 if there are findings, and 2 if it couldn't make the check.
+It exits with 0 if the figures agree, 1 if there are findings, and 2 if it couldn't make the check. It refuses
+an edition that's empty, or that's plainly in the other language.
 With `--strict`, it also reports a bound, direction or rate that only one edition has.
 
 An edition is UTF-8 text or Markdown. A section starts at a line such as `3. Fees`, `3.1 Fees`,
