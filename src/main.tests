@@ -1498,3 +1498,288 @@ test "no date takes a year in a section that has two" with scenarios {
       """,
   )
 }
+
+test "a French billion, percentage points and clear days each differ from their look-alikes"
+    with scenarios {
+  expect_report(
+    """
+      The fund has $2 billion.
+
+      ## 1. Terms
+
+      The rate rises by 2 percentage points.
+
+      Reply within 10 clear days.
+      """,
+    """
+      Le fonds a 2 billions de dollars.
+
+      ## 1. Modalités
+
+      Le taux augmente de 2 %.
+
+      Répondez dans les 10 jours.
+      """,
+    1,
+    """
+      Before any numbered section
+        Different: English "$2 billion" (2,000,000,000 dollars), French "2 billions de dollars" (2,000,000,000,000 dollars)
+          English, line 1: The fund has $2 billion.
+          French, line 1: Le fonds a 2 billions de dollars.
+
+      Section 1
+        Different: English "2 percentage points", French "2 %" (2 percent)
+          English, line 5: The rate rises by 2 percentage points.
+          French, line 5: Le taux augmente de 2 %.
+
+        Different: English "10 clear days", French "10 jours" (10 days)
+          English, line 7: Reply within 10 clear days.
+          French, line 7: Répondez dans les 10 jours.
+
+      3 findings. Read 3 figures in English and 3 in French, in 1 numbered section.
+      """,
+  )
+}
+
+test "a zone is compared if its sentence has a time, even in the next cell" with scenarios {
+  expect_report(
+    """
+      ## 1. Terms
+
+      Call 1-800-555-0199 by 5 p.m. on March 3, 2027, Eastern Time.
+
+      ## 2. Terms
+
+      Closing\t4 p.m.\tEST
+
+      ## 3. Terms
+
+      Call at noon. It opens on June 2 (ET).
+      """,
+    """
+      ## 1. Modalités
+
+      Composez le 1 800 555-0199 avant 17 h (HP) le 3 mars 2027.
+
+      ## 2. Modalités
+
+      Clôture\t16 h\tHNE
+
+      ## 3. Modalités
+
+      Appelez à midi. Il ouvre le 2 juin.
+      """,
+    1,
+    """
+      Section 1
+        Different: English "Eastern Time", French "HP" (Pacific Time)
+          English, line 3: Call 1-800-555-0199 by 5 p.m. on March 3, 2027, Eastern Time.
+          French, line 3: Composez le 1 800 555-0199 avant 17 h (HP) le 3 mars 2027.
+
+      1 finding. Read 8 figures in English and 8 in French, in 3 numbered sections.
+      """,
+  )
+}
+
+test "a shared impossible date and a section that the French lacks are faults" with scenarios {
+  expect_report(
+    """
+      ## 1. Terms
+
+      Pay on April 31, 2027.
+
+      ## 2. Fines
+
+      The fine is $100.
+      """,
+    """
+      ## 1. Modalités
+
+      Payez le 31 avril 2027.
+      """,
+    1,
+    """
+      Section 1
+        Impossible: English "April 31, 2027" (no such date), French "31 avril 2027" (no such date)
+          English, line 3: Pay on April 31, 2027.
+          French, line 3: Payez le 31 avril 2027.
+
+      Section 2
+        The French edition has no section 2.
+
+        Missing from the French: English "$100" (100 dollars)
+          English, line 7: The fine is $100.
+          French: no text in this section
+
+      3 findings. Read 2 figures in English and 1 in French, in 2 numbered sections.
+      """,
+  )
+}
+
+test "files that hold each other's language are refused" with scenarios {
+  with_editions(
+    "Vous payez les frais dans les vingt jours.",
+    "You must pay the fee within ten days.",
+    () => {
+      swapped = "figures: the English edition seems to be in French. Give the English file first\n"
+      expect run_command("en fr") == CommandResult { exit_code: 2, stderr: swapped }
+    },
+  )
+}
+
+test "an item is quoted without its marker, unless that's a rare bullet" with scenarios {
+  expect_report(
+    """
+      ## 1. Terms
+
+      • Permit: $50
+      • Copy: $5
+
+      ## 2. Terms
+
+      (1) Pay $60; and
+      (2) wait 30 days.
+
+      ## 3. Terms
+
+      A. Permit: US$75
+      ~~B. Renewal: $20~~
+      C. Copy: $10
+
+      ## 4. Terms
+
+      ◦ Permit: $40
+      """,
+    """
+      ## 1. Modalités
+
+      (a) Copie : 5 $
+      (b) Permis : 55 $
+
+      ## 2. Modalités
+
+      (1) Payez 60 $;
+      (2) attendez 31 jours.
+
+      ## 3. Modalités
+
+      A. Permis : 75 $ US
+      B. Copie : 10 $
+
+      ## 4. Modalités
+
+      – Permis : 45 $
+      """,
+    1,
+    """
+      Section 1
+        Different: English "$50" (50 dollars), French "55 $" (55 dollars)
+          English, line 3: Permit: $50
+          French, line 4: Permis : 55 $
+
+      Section 2
+        Different: English "30 days", French "31 jours" (31 days)
+          English, line 9: wait 30 days.
+          French, line 9: attendez 31 jours.
+
+      Section 4
+        Different: English "$40" (40 dollars), French "45 $" (45 dollars)
+          English, line 19: ◦ Permit: $40
+          French, line 18: Permis : 45 $
+
+      3 findings. Read 7 figures in English and 7 in French, in 4 numbered sections.
+      """,
+  )
+}
+
+test "a list's next number is an item under \"by March\", and \"ou\" doesn't stand for \"pas\""
+    with scenarios {
+  expect_report(
+    """
+      1. Apply by March
+      2. Late forms cost not less than $5 or more than $10.
+      """,
+    """
+      1. Postulez d’ici mars.
+      2. Un retard coûte pas moins de 5 $ ou plus de 10 $.
+      """,
+    1,
+    """
+      Section 2
+        Different bound: English "$10" (at most), French "10 $" (more than)
+          English, line 2: Late forms cost not less than $5 or more than $10.
+          French, line 2: Un retard coûte pas moins de 5 $ ou plus de 10 $.
+
+      1 finding. Read 3 figures in English and 3 in French, in 2 numbered sections.
+      """,
+  )
+}
+
+test "a term that's left over on \"une\" is only reported if that word confirms a figure"
+    with scenarios {
+  expect_report(
+    """
+      ## 1. Terms
+
+      Send one copy.
+
+      ## 2. Terms
+
+      Send a yearly report.
+
+      ## 3. Terms
+
+      Send a copy and at least 1 photo.
+      """,
+    """
+      ## 1. Modalités
+
+      Envoyez au moins une copie.
+
+      ## 2. Modalités
+
+      Envoyez un rapport chaque année.
+
+      ## 3. Modalités
+
+      Envoyez au moins une copie. Envoyez au moins 1 photo.
+      """,
+    1,
+    """
+      Section 1
+        Bound missing from the English: French "une" (at least)
+          English, line 3 (closest sentence): Send one copy.
+          French, line 3: Envoyez au moins une copie.
+
+      1 finding. Read 2 figures in English and 1 in French, in 3 numbered sections.
+      """,
+    options: "--strict ",
+  )
+}
+
+test "footnotes, links, ranges and fractions agree in a file from Windows" with scenarios {
+  expect_report(
+    """
+      ## 1. Terms
+
+      Reply within 30[^2] days on [the form](form-12.html).
+
+      Grants of $5 to $10 million need two thirds of the votes.
+
+      We are open 24/7.
+      """.replace("\n", "\r\n"),
+    """
+      ## 1. Modalités
+
+      Répondez dans les 30 jours² sur [le formulaire](formulaire-13.html).
+
+      Les subventions de 5 à 10 millions de dollars exigent les deux tiers des voix.
+
+      Nous sommes ouverts 24 heures sur 24, 7 jours sur 7.
+      """,
+    0,
+    """
+      The figures agree. Read 7 figures in English and 7 in French, in 1 numbered section.
+      """,
+  )
+}
