@@ -1,10 +1,8 @@
 // Writes facts with bounds, directions and rates, and checks the report against a model that only
 // sees what was meant. Its wordings come from README.md's tables, and not from the readers.
-import ./edition
 import ./facts { Fact, Form, Seed }
-import ./findings
 import ./passage { Language }
-import ./report
+import ./reading
 
 // What a term means, and its wordings. The @ stands for what it's added to.
 data Meaning { name: Text, english: Text, french: Text }
@@ -139,13 +137,7 @@ fn Notice.text(self, language: Language) -> Text {
 
 // The report's headlines, in no particular order.
 fn Notice.headlines(self, is_strict: Bool) -> List<Text> {
-  (english, french) =
-    (edition.read(:english, @text(:english)), edition.read(:french, @text(:french)))
-  written = report.write(findings.compare(english, french, is_strict))
-  lines = written.lines().filter(line => line.starts_with("  ") and not line.starts_with("   "))
-  outcome = if lines.is_empty() { "The figures agree" } else { "\n{lines.size} finding" }
-  expect written.contains(outcome)
-  lines.map(line => "{line.trim()}").sorted()
+  reading.headlines(@text(:english), @text(:french), is_strict).sorted()
 }
 
 fn Notice.stated(self, language: Language, wanted: Fact, kind: Int) -> List<Text> {

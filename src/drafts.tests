@@ -1,9 +1,8 @@
 // Writes the two editions of a notice with several sections, and keeps track of the section, the
 // sentence and the line that each fact was put in.
-import ./edition
 import ./facts { Fact, Form, Seed, Slip }
-import ./findings
 import ./passage { Language }
+import ./reading
 
 // Section 0 is the text before the first heading.
 pub type SectionNumber = Int where 0 <= it <= 3
@@ -134,7 +133,7 @@ pub fn Draft.is_confirmed(self, other: Draft, section: SectionNumber) -> Bool {
 }
 
 fn sections_at_fault(english: Draft, french: Draft) -> List<Text> {
-  findings.compare(edition.read(:english, english.text), edition.read(:french, french.text))
+  reading.compare(english.text, french.text)
     .filter(comparison => comparison.fault_count() > 0)
     .map(comparison => comparison.english.name)
 }

@@ -1,9 +1,8 @@
 // Facts of every kind, and the ways that each language writes them. Two facts are `==` exactly when
 // they mean the same, so they're a model of values that shares nothing with the readers.
 import time
-import ./edition
-import ./findings
 import ./passage { Language }
+import ./reading
 import ./spelling
 
 // A size counts the kind's smallest steps, such as cents, minutes or days since 1970.
@@ -191,10 +190,10 @@ pub fn Fact.written(self, language: Language, form: Form) -> Text {
 }
 
 fn agree(english: Fact, english_form: Form, french: Fact, french_form: Form) -> Bool {
-  findings.compare(
-    edition.read(:english, "Note: {english.written(:english, english_form)}"),
-    edition.read(:french, "Avis : {french.written(:french, french_form)}"),
-  ).all(comparison => comparison.fault_count() == 0)
+  reading.agree(
+    "Note: {english.written(:english, english_form)}",
+    "Avis : {french.written(:french, french_form)}",
+  )
 }
 
 test "any fact agrees with itself, in every pair of forms" (size: u64) {

@@ -1,3 +1,5 @@
+import ./reading
+
 fn side(figure: Figure?) -> Text {
   figure.map(found => "{found.written}@{found.sentence}") else "-"
 }
@@ -5,7 +7,7 @@ fn side(figure: Figure?) -> Text {
 // Each finding as "section: English figure@sentence / French figure@sentence".
 fn faults(english: Str, french: Str) -> Text {
   var lines = List<Text>()
-  for section in compare(edition.read(:english, english), edition.read(:french, french)) {
+  for section in reading.compare(english, french) {
     name = section.english.name
     if section.presence != :both { lines.push("{name}: {section.presence}") }
     for finding in section.findings {

@@ -1,9 +1,8 @@
-import ./findings
-import ./report
+import ./reading
 
 // The English values as they're compared with a French text, which by default has a full date.
 fn compared(english: Str, french: Str = "Le 9 septembre 1999.") -> Text {
-  findings.compare(edition.read(:english, english), edition.read(:french, french))
+  reading.compare(english, french)
     .flat_map(comparison => comparison.english.figures)
     .map(figure => figure.value.describe())
     .join("; ")
@@ -66,68 +65,64 @@ test "a footnote's date lends or takes a year like any other" {
     == "1 May 2026; 2 June; 3 May 2027"
 }
 
-// The first line of each finding in a strict check.
-fn headlines(english: Str, french: Str) -> List<Text> {
-  report.write(
-    findings.compare(edition.read(:english, english), edition.read(:french, french), true)
-  )
-    .lines()
-    .filter(line => line.starts_with("  ") and not line.starts_with("   "))
-    .map(line => "{line.trim()}")
+fn strict_findings(english: Str, french: Str) -> List<Text> {
+  reading.headlines(english, french, is_strict: true)
 }
 
 const two_years = "December 1, 2026; January 15; March 3, 2027"
 const two_years_reversed = "3 mars 2027; 15 janvier; 1er décembre 2026"
 
 test "reordering is no fault, though it puts a date after another year" {
-  expect headlines(two_years, two_years_reversed).is_empty()
-  expect headlines(
+  expect strict_findings(two_years, two_years_reversed).is_empty()
+  expect strict_findings(
     "## 1. Dates\n\n1. December 1, 2026\n2. January 15\n3. March 3, 2027",
     "## 1. Dates\n\n1. Le 3 mars 2027\n2. Le 15 janvier\n3. Le 1er décembre 2026",
   ).is_empty()
-  expect headlines("May 1, 2027; February 29; May 2, 2028", "2 mai 2028; 29 février; 1er mai 2027")
-    .is_empty()
+  expect strict_findings(
+    "May 1, 2027; February 29; May 2, 2028",
+    "2 mai 2028; 29 février; 1er mai 2027",
+  ).is_empty()
 }
 
 test "nor is it when the lender's year has moved too" {
-  expect headlines(
+  expect strict_findings(
     "March 3, 2027; April 16; June 2; December 1, 2027",
     "3 mars; 16 avril 2027; 1er décembre 2027; 2 juin",
   ).is_empty()
 }
 
 test "nor is it when a date comes twice with its terms" {
-  expect headlines(
+  expect strict_findings(
     "May 1, 2026; by June 2; May 1, 2027; after June 2",
     "1er mai 2026; après le 2 juin; 1er mai 2027; d’ici le 2 juin",
   ).is_empty()
 }
 
 test "reordering adds nothing to another fault, and hides none" {
-  expect headlines("{two_years}; April 16", "17 avril; {two_years_reversed}")
+  expect strict_findings("{two_years}; April 16", "17 avril; {two_years_reversed}")
     == [`Different: English "April 16" (16 April), French "17 avril" (17 April)`]
-  expect headlines(
+  expect strict_findings(
     two_years.replace("Jan", "by Jan"),
     two_years_reversed.replace("15", "après le 15"),
   ) == [`Different bound: English "January 15" (no later than), French "15 janvier" (after)`]
 }
 
 test "a date that both editions write alike still takes the year of a date that differs" {
-  expect headlines("March 3, 2027; April 16", "3 mars 2028; 16 avril") == [
+  expect strict_findings("March 3, 2027; April 16", "3 mars 2028; 16 avril") == [
     `Different: English "March 3, 2027" (3 March 2027), French "3 mars 2028" (3 March 2028)`,
     `Different: English "April 16" (16 April 2027), French "16 avril" (16 April 2028)`,
   ]
 }
 
 test "the terms of a date that takes no year are compared without one" {
-  expect headlines(
+  expect strict_findings(
     "May 1, 2026; by June 2; May 1, 2027; June 2",
     "1er mai 2026; 2 juin; 1er mai 2027; après le 2 juin",
   ) == [`Different bound: English "June 2" (no later than), French "2 juin" (after)`]
 }
 
 test "a year that can't be known is reported against one that's written" {
-  expect headlines(two_years, "1er décembre 2026; 15 janvier 2027; 3 mars") == [
+  expect strict_findings(two_years, "1er décembre 2026; 15 janvier 2027; 3 mars") == [
     `Different: English "January 15" (15 January), French "15 janvier 2027" (15 January 2027)`,
     `Different: English "March 3, 2027" (3 March 2027), French "3 mars" (3 March)`,
   ]

@@ -1,8 +1,8 @@
 // Writes both editions of notices whose sections hold numbered lists. However a list is introduced
 // and ordered, each section has to be read with just the amounts that were put in it.
 import ./edition
-import ./findings
 import ./passage { Language }
+import ./reading
 
 type Lead = nothing | full_stop | colon | bold | right_above | unfinished
 
@@ -149,7 +149,7 @@ test "every item is read in its own section" (notice: Notice, language: Language
 // Each fault's section, and the figures of each finding.
 fn faults(english: Str, french: Str) -> List<Text> {
   var found = List<Text>()
-  for section in findings.compare(edition.read(:english, english), edition.read(:french, french)) {
+  for section in reading.compare(english, french) {
     if section.fault_count() > 0 { found.push(section.english.name) }
     for finding in section.findings {
       found.push("{finding.english?.written else "-"} / {finding.french?.written else "-"}")

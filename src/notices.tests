@@ -1,7 +1,6 @@
 // Writes whole notices from lists of facts, and checks the verdict against a model that only sees
 // the facts.
-import ./edition
-import ./findings
+import ./reading
 import ./spelling
 
 type Form = Int where 0 <= it <= 2
@@ -72,9 +71,9 @@ fn section(facts: [(Fact, Wording)], write: fn(Fact, Form) -> Text, conjunction:
 }
 
 fn fault_count(english: [(Fact, Wording)], french: [(Fact, Wording)]) -> Int {
-  comparisons = findings.compare(
-    edition.read(:english, "1. {section(english, in_english, "and")}"),
-    edition.read(:french, "1. {section(french, in_french, "et")}"),
+  comparisons = reading.compare(
+    "1. {section(english, in_english, "and")}",
+    "1. {section(french, in_french, "et")}",
   )
 
   comparisons.sum(comparison => comparison.fault_count())

@@ -1,6 +1,5 @@
 // Shuffles the sentences of editions that may or may not agree. That mustn't change the verdict.
-import ./edition
-import ./findings
+import ./reading { agree }
 
 // Each entry has an English sentence and a French one, in versions that `|` parts.
 const topics: List<(Text, Text)> = [
@@ -38,11 +37,7 @@ test "reordering a section's sentences never changes whether it passes" (
   french = entries.map(entry => (topics[Int(entry.topic) % topics.size].1, entry.french))
   for count in 2..=4 {
     verdicts = List.filled_by(6, order => {
-      findings.compare(
-        edition.read(:english, written(english[..count], order)),
-        edition.read(:french, written(french[..count], order)),
-        is_strict,
-      ).all(comparison => comparison.fault_count() == 0)
+      agree(written(english[..count], order), written(french[..count], order), is_strict)
     })
 
     expect verdicts == List.filled(6, verdicts[0])

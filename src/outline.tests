@@ -1,5 +1,4 @@
 import ./edition
-import ./findings
 import ./reading { agree }
 
 // Each section as "name=paragraph/paragraph", with a space for each line break.
@@ -246,7 +245,7 @@ test "every Roman or lettered heading starts a section, so a figure that leaves 
     }
 
     expect agree(english, french)
-    comparisons = findings.compare(edition.read(:english, english), edition.read(:french, shifted))
+    comparisons = reading.compare(english, shifted)
     at_fault = comparisons.filter(comparison => not comparison.findings.is_empty())
     expect at_fault.map(comparison => comparison.english.name) == names
   }

@@ -1,8 +1,8 @@
 // Writes notices whose dates may leave out their years, and checks the findings against a slow
 // model of README.md's rule.
-import ./edition
-import ./findings
+import ./findings { Comparison }
 import ./passage { Language }
+import ./reading
 
 // There are few of each, so that the two editions often have the same date.
 const english_days = ["February 29", "January 15", "April 16", "June 2", "December 3"]
@@ -36,12 +36,8 @@ fn text_of(schedule: Schedule, language: Language) -> Text {
   text
 }
 
-fn compare(english: Schedule, french: Schedule) -> List<findings.Comparison> {
-  findings.compare(
-    edition.read(:english, text_of(english, :english)),
-    edition.read(:french, text_of(french, :french)),
-    is_strict: true,
-  )
+fn compare(english: Schedule, french: Schedule) -> List<Comparison> {
+  reading.compare(text_of(english, :english), text_of(french, :french), is_strict: true)
 }
 
 // Each date in a finding about values, as in "1 English 15 January 2026".

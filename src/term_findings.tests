@@ -1,4 +1,4 @@
-import ./edition
+import ./reading
 
 fn side(figure: Figure?) -> Text {
   figure.map(found => "{found.written}@{found.position}") else "-"
@@ -6,7 +6,7 @@ fn side(figure: Figure?) -> Text {
 
 // Each finding about a term, as "kind: English figure@position / French figure@position".
 fn faults(english: Str, french: Str, is_strict: Bool = false) -> Text {
-  findings.compare(edition.read(:english, english), edition.read(:french, french), is_strict)
+  reading.compare(english, french, is_strict)
     .flat_map(section => section.term_findings)
     .map(
       finding => "{finding.about?.name else ""}: {side(finding.english)} / {side(finding.french)}"
