@@ -30,8 +30,8 @@ test "any address adds no figure, and hides none beside it" (
     for setting in [
       "_ ", "_. ", "(_) ", "<_>", "\"_\"", "«_»", "[_]", "_—", "_<br>", "_|", "`_` ",
     ] {
-      text = "{fact} voir:{setting.replace("_", address)}{fact}"
-      plain = "{fact} voir:{setting.replace("_", "here")}{fact}"
+      text = "Note: {fact} voir:{setting.replace("_", address)}{fact}"
+      plain = "Note: {fact} voir:{setting.replace("_", "here")}{fact}"
       expect values_in(language, text) == values_in(language, plain)
     }
   }

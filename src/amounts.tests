@@ -48,8 +48,14 @@ test "a word that may not be a number is uncertain" {
 }
 
 test "an article and a unit give a period that has to be confirmed" {
-  expect english("for a year") == "1 year" and french("pour un mois") == "1 month"
-  expect english("in a tax year") == "1 year?" and french("un mois donné") == "1 month?"
+  expect english("for a year or so") == "1 year" and french("pour un mois environ") == "1 month"
+  expect english("in a tax year or so") == "1 year?" and french("un mois donné") == "1 month?"
+}
+
+test "the words before it can make it certain, before its bound or its sentence is known" {
+  expect read(Passage(:english, "within a year"), 1)?.value.is_certain == true
+  expect read(Passage(:french, "dans un mois"), 1)?.value.is_certain == true
+  expect read(Passage(:english, "in a tax year"), 1)?.value.is_certain == false
 }
 
 test "a nine that only the French gives is reported" {
@@ -80,7 +86,7 @@ test "a negative amount keeps its sign after any fact" (
   form: Form,
   language: Language,
 ) {
-  fact = seed.fact().written(language, form)
+  fact = "Note: {seed.fact().written(language, form)}"
   for gap in [" ", "  ", "\n", " | ", ", ", " ="] {
     for sign in ["-", "−", "–"] {
       found = values_in(language, "{fact}{gap}{sign}7.5 %")

@@ -1,7 +1,7 @@
 import ./edition
 import ./facts { Form, Seed }
 import ./passage { Language }
-import ./reading { agree, values_in }
+import ./reading { agree, figures_in, values_in }
 
 test "formatting between a number and its unit hides no wrong deadline" {
   number = each("<b>30</b> ", "`30` ", "[30](/delai) ", "30<br>", "30\\\n")
@@ -64,8 +64,9 @@ const footnotes: List<Text> = [
 ]
 
 fn sorted_values(language: Language, text: Str) -> List<Text> {
-  figures = edition.read(language, text)[0].figures
-  figures.map(figure => "{figure.value.describe()} in sentence {figure.sentence}").sorted()
+  figures_in(language, text)
+    .map(figure => "{figure.value.describe()} in sentence {figure.sentence}")
+    .sorted()
 }
 
 test "a footnote after any word of any fact only adds its own number" (
@@ -88,6 +89,6 @@ test "a footnote after any word of any fact only adds its own number" (
   }
 }
 
-expect values_in(:english, "5¹ 100 m², 30† days") == "5; 1; 100; 30 days"
+expect values_in(:english, "5¹ 100 m², 30† days") == "5; 100; 30 days; 1"
 expect values_in(:english, "x<sup>1</sup> <sup>100</sup>") == "1; 100"
-expect values_in(:english, "$5M¹² (USD), 5 m¹²") == "5,000,000 US dollars; 12; 5; 12"
+expect values_in(:english, "$5M¹² (USD), 5 m¹²") == "5,000,000 US dollars; 5; 12; 12"

@@ -3,12 +3,7 @@
 import ./edition
 import ./facts { Form, Seed }
 import ./passage { Language }
-
-fn values_of(language: Language, text: Str) -> List<Text> {
-  edition.read(language, text)
-    .flat_map(section => section.figures)
-    .map(figure => figure.value.describe())
-}
+import ./reading { value_list }
 
 // Each sentence's line and text.
 fn sentences_of(language: Language, text: Str) -> List<(Int, Text)> {
@@ -26,7 +21,7 @@ fn Cut.pieces(self, language: Language) -> List<Text> {
 }
 
 fn by_themselves(language: Language, pieces: [Text]) -> List<Text> {
-  pieces.flat_map(piece => values_of(language, "Note: {piece}"))
+  pieces.flat_map(piece => value_list(language, "Note: {piece}"))
 }
 
 test "no figure crosses a table's cells or rows" (cuts: List<Cut>, language: Language) {
@@ -46,7 +41,7 @@ test "no figure crosses a table's cells or rows" (cuts: List<Cut>, language: Lan
         )
       }
 
-      expect values_of(language, rows.join("\n")) == expected
+      expect value_list(language, rows.join("\n")) == expected
       expect sentences_of(language, rows.join("\n"))
         == List.filled_by(rows.size, index => (Int(index + 1), rows[index]))
     }
@@ -59,7 +54,7 @@ test "no figure runs into a list's next letter" (cut: Cut, language: Language) {
       expected = by_themselves(language, List.filled(letters.size, piece))
       for label in ["@. ", "@.\t", "  **@.** ", "@)\t", "(@) "] {
         lines = letters.char_list().map(letter => "{label.replace("@", "{letter}")}Note: {piece}")
-        expect values_of(language, lines.join("\n")) == expected
+        expect value_list(language, lines.join("\n")) == expected
       }
     }
   }
@@ -76,7 +71,7 @@ test "a date that starts a line takes nothing from the line above, and gives it 
     // A word for tens goes on across a line break, since "vingt deux mars" may be wrapped there.
     if form == 1 and ["dix", "vingt", "vingts"].any(tens => piece.ends_with(tens)) { continue }
 
-    expect values_of(language, "Note: {piece}\n{date}") == by_themselves(language, [piece, date])
+    expect value_list(language, "Note: {piece}\n{date}") == by_themselves(language, [piece, date])
   }
 }
 
@@ -87,10 +82,10 @@ test "a date with two readings is flagged above any capital" (
   second: Month,
   language: Language,
 ) {
-  alone = values_of(language, "Note: {first}/{second}")
+  alone = value_list(language, "Note: {first}/{second}")
   for line_break in ["\n", "  \n> ", "\\\n", "<br>", " <BR/> "] {
     for word in ["Fee", "**Échéance**", "TOTAL"] {
-      expect values_of(language, "Note: {first}/{second}{line_break}{word}") == alone
+      expect value_list(language, "Note: {first}/{second}{line_break}{word}") == alone
     }
   }
 }
@@ -98,7 +93,7 @@ test "a date with two readings is flagged above any capital" (
 test "a lettered list goes on past wrapped lines, blank ones and other lists" {
   above =
     each("a. Pay\nnow", "a. Pay.\n\nOr", "1. a. Pay", "a. Fees\n  i. x\n  ii. y", "a. Fees\nA. x")
-  expect values_of(:english, "{above} $50\nb. Renew") == ["50 dollars"]
+  expect value_list(:english, "{above} $50\nb. Renew") == ["50 dollars"]
 }
 
 test "a figure still wraps before what only looks like a new start" {
@@ -113,22 +108,22 @@ test "a figure still wraps before what only looks like a new start" {
     (Language.french, "Du 3 mars à 9 h\n15 au 20 mars"),
     (Language.french, "À 9 h\n30/10 h"),
   )
-  expect values_of(language, wrapped)
-    == values_of(language, wrapped.replace("\n", " ").replace("<br>", " "))
+  expect value_list(language, wrapped)
+    == value_list(language, wrapped.replace("\n", " ").replace("<br>", " "))
 }
 
 test "a day that starts a line gives no minutes, however its month is written" {
   date = each("16 et 17 mars", "16/03", "16-03-2027", "**16** mars", "seize mars")
-  expect values_of(:french, "À 9 h\n{date}") == by_themselves(:french, ["9 h", date])
+  expect value_list(:french, "À 9 h\n{date}") == by_themselves(:french, ["9 h", date])
 }
 
-expect values_of(:french, "Places : cent\ndeux janvier") == ["100", "2 January"]
-expect values_of(:french, "Places : mille\ndeux janvier") == ["1,000", "2 January"]
-expect values_of(:english, "Amounts in CAD\n16 March") == ["16 March"]
-expect values_of(:french, "Soit 999 998\n2027-03-16") == ["999,998", "16 March 2027"]
-expect values_of(:english, "See<sup>notes[^5] and\n6</sup>") == ["6", "5"]
+expect value_list(:french, "Places : cent\ndeux janvier") == ["100", "2 January"]
+expect value_list(:french, "Places : mille\ndeux janvier") == ["1,000", "2 January"]
+expect value_list(:english, "Amounts in CAD\n16 March") == ["16 March"]
+expect value_list(:french, "Soit 999 998\n2027-03-16") == ["999,998", "16 March 2027"]
+expect value_list(:english, "See<sup>notes[^5] and\n6</sup>") == ["6", "5"]
 
 test "a lettered list goes on past an item that was withdrawn" {
-  expect values_of(:english, "A. Fee: US$75\n{each("~~B. Old~~", "<!-- B. Old -->")}\nC. Copy")
+  expect value_list(:english, "A. Fee: US$75\n{each("~~B. Old~~", "<!-- B. Old -->")}\nC. Copy")
     == ["75 US dollars"]
 }

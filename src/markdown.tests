@@ -63,6 +63,6 @@ test "a footnote's digits never join a number" (amount: u16, note: u16) {
 }
 
 test "nor do its letters" {
-  expect english("$50<sup>1</sup>, $50<sup>b</sup>") == "50 dollars; 1; 50 dollars"
+  expect english("$50<sup>1</sup>, $50<sup>b</sup>") == "50 dollars; 50 dollars; 1"
   expect french("30 jours<sup>e</sup>") == "30 days"
 }

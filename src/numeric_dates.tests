@@ -3,7 +3,7 @@ import time
 import ./edition
 import ./facts { Form, Seed }
 import ./passage { Language }
-import ./reading { english, french }
+import ./reading { english, figures_in, french, value_list }
 
 test "a date with two readings keeps both, in either language" {
   text = each("03/04/2027", "03 / 04 / 2027", "3-4-2027", "3.4.2027", "3/4/27")
@@ -45,7 +45,7 @@ test "the figure before an ambiguous date doesn't take its first number" {
 
 // The readings of each ambiguous date in an edition, as their days and months.
 fn ambiguous_readings(language: Language, text: Str) -> List<List<(Int?, Int)>> {
-  edition.read(language, text).flat_map(section => section.figures).filter_map(figure => {
+  figures_in(language, text).filter_map(figure => {
     :ambiguous_date(readings) = figure.value else return none
     readings.map(date => (date.day, date.month))
   })
@@ -140,10 +140,6 @@ expect english("£20.01.10/1/2027") == "20.01 pounds; 10 January 2027 or 1 Octob
 type Group = Int where 0 <= it <= 32
 type Year = Int where 1899 <= it <= 2100
 
-fn values_of(language: Language, text: Str) -> List<Value> {
-  edition.read(language, text).flat_map(section => section.figures).map(figure => figure.value)
-}
-
 test "numbers with spaces are the date that slashes would give, if there is one" (
   first: Group,
   second: Group,
@@ -163,7 +159,7 @@ test "numbers with spaces are the date that slashes would give, if there is one"
   for left in gaps {
     for right in gaps {
       text = "X {parts[0]}{left}{parts[1]}{right}{parts[2]}. Fin"
-      expect values_of(language, text) == values_of(language, "X {expected}. Fin")
+      expect value_list(language, text) == value_list(language, "X {expected}. Fin")
     }
   }
 }
@@ -176,8 +172,8 @@ test "dates with spaces can follow one another" (days: List<u16>, is_year_first:
   })
 
   for gap in [" ", "\n", "-"] {
-    expect values_of(:french, "X {dates.join(gap).replace("/", " ")}")
-      == values_of(:french, "X {dates.join("; ")}")
+    expect value_list(:french, "X {dates.join(gap).replace("/", " ")}")
+      == value_list(:french, "X {dates.join("; ")}")
   }
 }
 

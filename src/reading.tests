@@ -1,23 +1,23 @@
-// Lists the values in a text, for tests. One that may not be a figure at all ends with "?".
-import ./edition
+// The helpers that tests share, to see how a text is read and how two editions compare.
+import ./edition { Figure }
 import ./findings { Comparison }
-import ./report
-import ./sharing
 import ./passage { Language, Passage }
+import ./report
 import ./terms { TermKind }
 
-fn placed_values(passage: Passage) -> List<(Size, Text)> {
-  sharing.complete_mentions(passage).map(mention => {
-    doubt = if mention.is_certain() { "" } else { "?" }
-    (passage.tokens[mention.start].start, "{mention.value().describe()}{doubt}")
-  })
+// The figures of a whole edition, as the command reads it. Each paragraph's footnotes come last.
+pub fn figures_in(language: Language, text: Str) -> List<Figure> {
+  edition.read(language, text).flat_map(section => section.figures)
 }
 
+pub fn value_list(language: Language, text: Str) -> List<Text> {
+  figures_in(language, text).map(figure => figure.value.describe())
+}
+
+// The values on one line. An uncertain figure's ends with "?".
 pub fn values_in(language: Language, text: Str) -> Text {
-  passage = Passage(language, text)
-  (placed_values(passage) + placed_values(passage.footnotes()))
-    .sorted_by(((start, _)) => start)
-    .map(((_, value)) => value)
+  figures_in(language, text)
+    .map(figure => "{figure.value.describe()}{if figure.is_certain { "" } else { "?" }}")
     .join("; ")
 }
 
@@ -49,8 +49,7 @@ pub fn headlines(english_text: Str, french_text: Str, is_strict: Bool) -> List<T
 
 // Each figure that has terms, as in "30 days: at most, after".
 pub fn terms_in(language: Language, text: Str) -> Text {
-  edition.read(language, text)
-    .flat_map(section => section.figures)
+  figures_in(language, text)
     .filter_map(figure => {
       meanings =
         TermKind.all.filter_map(kind => figure.terms.get(kind)).map(term => "{term.meaning}")
