@@ -1,72 +1,70 @@
 import ./passage { Language }
-import ./reading { agree, english, french }
+import ./reading { agree, english, found_by, french }
 import ./spelling
 
-// The value of the number at `at`, and then any tokens that it left.
-fn first(language: Language, text: Str, at: Int = 0) -> Text {
-  passage = Passage(language, text)
-  found = read(passage, at) else return "none"
-  rest = passage.tokens[found.end..].map(token => " {token.key}").join("")
-  "{found.value.value.text()}{rest}"
+fn number_in(language: Language, text: Str, at: Int = 0) -> Text {
+  found_by(read, Passage(language, text), at, found => found.value.text())
 }
 
 test "a million and a half, in every form" {
   english =
     each("1.5 million", "one and a half million", "one point five million", "1,500 thousand")
-  expect first(:english, english) == "1,500,000"
+  expect number_in(:english, english) == "1,500,000"
   french = each("1 500 000", "1,5 million", "un million et demi", "un million cinq cent mille")
-  expect first(:french, french) == "1,500,000"
+  expect number_in(:french, french) == "1,500,000"
 }
 
 test "a French billion isn't an English one" {
-  expect first(:english, "2 billion") == first(:french, "2 milliards")
-  expect first(:english, "2 trillion") == first(:french, each("2 billions", "deux mille milliards"))
-  expect first(:english, "2 billion") != first(:french, "2 billions")
+  expect number_in(:english, "2 billion") == number_in(:french, "2 milliards")
+  expect number_in(:english, "2 trillion")
+    == number_in(:french, each("2 billions", "deux mille milliards"))
+  expect number_in(:english, "2 billion") != number_in(:french, "2 billions")
 }
 
 test "a letter is a scale only beside a currency's sign" {
-  expect first(:english, "$2.5B", at: 1) == "2,500,000,000"
-  expect first(:french, "2,5 G$") == "2,500,000,000 $"
-  expect first(:french, "2,5 m") == "2.5 m"
+  expect number_in(:english, "$2.5B", at: 1) == "2,500,000,000"
+  expect number_in(:french, "2,5 G$") == "2,500,000,000 $"
+  expect number_in(:french, "2,5 m") == "2.5 m"
 }
 
 test "fractions" {
-  expect first(:english, "two-thirds") == "2/3" and first(:french, "deux tiers") == "2/3"
-  expect first(:english, "half a million") == "500,000"
-  expect first(:french, "un demi-million") == "500,000"
-  expect first(:english, "a quarter of a million") == "250,000"
-  expect first(:french, "trois quarts d'heure") == "0.75 heure"
-  expect first(:french, "un cinquième rapport") == "1 cinquieme rapport"
-  expect first(:french, "un tiers peut") == "1 tiers peut"
+  expect number_in(:english, "two-thirds") == "2/3" and number_in(:french, "deux tiers") == "2/3"
+  expect number_in(:english, "half a million") == "500,000"
+  expect number_in(:french, "un demi-million") == "500,000"
+  expect number_in(:english, "a quarter of a million") == "250,000"
+  expect number_in(:french, "trois quarts d'heure") == "0.75 heure"
+  expect number_in(:french, "un cinquième rapport") == "1 cinquieme rapport"
+  expect number_in(:french, "un tiers peut") == "1 tiers peut"
 }
 
 test "a number that's repeated in parentheses is one number" {
-  expect first(:english, "thirty (30) days") == "30 days"
-  expect first(:english, "thirty (45) days") == "30 ( 45 ) days"
+  expect number_in(:english, "thirty (30) days") == "30 days"
+  expect number_in(:english, "thirty (45) days") == "30 ( 45 ) days"
 }
 
 test "neighbors aren't joined" {
-  expect first(:english, "between one hundred and two thousand", at: 1) == "100 and two thousand"
-  expect first(:english, "one thousand and two thousand") == "1,000 and two thousand"
-  expect first(:english, "5 million two years ago") == "5,000,000 two years ago"
-  expect first(:french, "millions de gens") == "none"
+  expect number_in(:english, "between one hundred and two thousand", at: 1)
+    == "100 and two thousand"
+  expect number_in(:english, "one thousand and two thousand") == "1,000 and two thousand"
+  expect number_in(:english, "5 million two years ago") == "5,000,000 two years ago"
+  expect number_in(:french, "millions de gens") == "none"
 }
 
-expect first(:french, "1re") == "1" and first(:english, "22nd") == "22"
-expect first(:french, "mille cinq cents millions") == "1,500,000,000"
-expect first(:english, "two dozen") == "24"
+expect number_in(:french, "1re") == "1" and number_in(:english, "22nd") == "22"
+expect number_in(:french, "mille cinq cents millions") == "1,500,000,000"
+expect number_in(:english, "two dozen") == "24"
 
 type Triple = Int where 0 <= it <= 999
 
 test "any number reads back from its words" (a: Triple, b: Triple, c: Triple, d: Triple) {
   number = ((a * 1000 + b) * 1000 + c) * 1000 + d
-  expect first(:english, spelling.english(number)) == number.with_commas()
-  expect first(:french, spelling.french(number)) == number.with_commas()
+  expect number_in(:english, spelling.english(number)) == number.with_commas()
+  expect number_in(:french, spelling.french(number)) == number.with_commas()
 }
 
 test "only a comma keeps two spelled numbers apart" {
-  expect first(:english, "five hundred thousand and two weeks") == "500,002 weeks"
-  expect first(:english, "five hundred thousand, and two weeks") == "500,000 , and two weeks"
+  expect number_in(:english, "five hundred thousand and two weeks") == "500,002 weeks"
+  expect number_in(:english, "five hundred thousand, and two weeks") == "500,000 , and two weeks"
 }
 
 test "the largest scales" {

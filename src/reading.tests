@@ -1,7 +1,7 @@
 // The helpers that tests share, to see how a text is read and how two editions compare.
 import ./edition { Figure }
 import ./findings { Comparison }
-import ./passage { Language, Passage }
+import ./passage { Found, Language, Passage }
 import ./report
 import ./terms { TermKind }
 
@@ -24,6 +24,17 @@ pub fn values_in(language: Language, text: Str) -> Text {
 pub fn english(text: Str) -> Text { values_in(:english, text) }
 
 pub fn french(text: Str) -> Text { values_in(:french, text) }
+
+// What one reader finds at the token `at`, as `describe` puts it, and then any tokens that it left.
+pub fn found_by<T>(
+  reader: fn(Passage, Int) -> Found<T>?,
+  passage: Passage,
+  at: Int,
+  describe: fn(T) -> Text,
+) -> Text {
+  found = reader(passage, at) else return "none"
+  describe(found.value) + passage.tokens[found.end..].map(token => " {token.key}").join("")
+}
 
 pub fn compare(english_text: Str, french_text: Str, is_strict: Bool = false) -> List<Comparison> {
   findings.compare(
