@@ -8,7 +8,7 @@ fn compared(english: Str, french: Str = "Le 9 septembre 1999.") -> Text {
     .join("; ")
 }
 
-test "a date takes the year of its section's full dates, before it or after" {
+test "a date takes the year of its section's full dates, wherever they stand" {
   expect compared("May 1; December 1, 2026.\n\nJanuary 15; 2026-03-03. Then 16/04.")
     == "1 May 2026; 1 December 2026; 15 January 2026; 3 March 2026; 16 April 2026"
 }
@@ -72,7 +72,7 @@ fn strict_findings(english: Str, french: Str) -> List<Text> {
 const two_years = "December 1, 2026; January 15; March 3, 2027"
 const two_years_reversed = "3 mars 2027; 15 janvier; 1er décembre 2026"
 
-test "reordering is no fault, though it puts a date after another year" {
+test "reordering is no fault in a section with two years" {
   expect strict_findings(two_years, two_years_reversed).is_empty()
   expect strict_findings(
     "## 1. Dates\n\n1. December 1, 2026\n2. January 15\n3. March 3, 2027",
@@ -84,7 +84,7 @@ test "reordering is no fault, though it puts a date after another year" {
   ).is_empty()
 }
 
-test "nor is it when the lender's year has moved too" {
+test "nor is it when each edition writes its one year on other dates" {
   expect strict_findings(
     "March 3, 2027; April 16; June 2; December 1, 2027",
     "3 mars; 16 avril 2027; 1er décembre 2027; 2 juin",
@@ -107,7 +107,7 @@ test "reordering adds nothing to another fault, and hides none" {
   ) == [`Different bound: English "January 15" (no later than), French "15 janvier" (after)`]
 }
 
-test "a date that both editions write alike still takes the year of a date that differs" {
+test "each edition lends its own year, even to a date that both write alike" {
   expect strict_findings("March 3, 2027; April 16", "3 mars 2028; 16 avril") == [
     `Different: English "March 3, 2027" (3 March 2027), French "3 mars 2028" (3 March 2028)`,
     `Different: English "April 16" (16 April 2027), French "16 avril" (16 April 2028)`,

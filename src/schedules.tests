@@ -93,14 +93,15 @@ fn owed(english: Schedule, french: Schedule) -> List<Text> {
     .sorted()
 }
 
-// It gives each day once, in order.
-fn in_order(entries: [Entry; 5]) -> List<Entry> {
+fn every_day(entries: [Entry; 5]) -> List<Entry> {
   List.filled_by(5, day => Entry { ..entries[day], day })
 }
 
-test "with the dates in one order, the findings are the model's" (sections: [[Entry; 5]; 4]) {
-  english: Schedule = [in_order(sections[0]), in_order(sections[1])]
-  french: Schedule = [in_order(sections[2]), in_order(sections[3])]
+test "the findings are the model's if each section gives every day once" (
+  sections: [[Entry; 5]; 4],
+) {
+  english: Schedule = [every_day(sections[0]), every_day(sections[1])]
+  french: Schedule = [every_day(sections[2]), every_day(sections[3])]
   expect reported(english, french) == owed(english, french)
 }
 
@@ -113,7 +114,10 @@ fn with_one_year(take schedule: Schedule, year: Year?) -> Schedule {
 }
 
 // Few drawn editions have just one year by chance.
-test "so they are in any order" (drawn: [Schedule; 2], years: [Year?; 2]) {
+test "so they are for any dates, with one year or several" (
+  drawn: [Schedule; 2],
+  years: [Year?; 2],
+) {
   (english, french) = (with_one_year(drawn[0], years[0]), with_one_year(drawn[1], years[1]))
   expect reported(english, french) == owed(english, french)
 }
