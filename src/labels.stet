@@ -1,4 +1,4 @@
-// Recognizes what a line starts with: a number that may be a section's, or a bullet.
+// Recognizes a line's label, which is a number that may be a section's, and an annex's title.
 import unicode
 import ./measures
 import ./mentions
@@ -58,7 +58,7 @@ const roman_digits = [
   "IX VIII VII VI V IV III II I",
 ]
 
-fn is_roman(word: Str) -> Bool {
+pub fn is_roman(word: Str) -> Bool {
   var rest = word
   for forms in roman_digits {
     if forms.words().first_where(form => rest.starts_with(form)) is some(digit) {
@@ -177,70 +177,6 @@ pub fn is_annex_title(line: Passage) -> Bool {
   line.is_any(first, "annex appendix schedule part annexe appendice partie")
     and not is_compound
     and not line.is_any(last, ". :")
-}
-
-// A line's first word, and the text after the space or tab that ends it.
-fn cut_marker(line: Str) -> (Str, Str)? {
-  end = try line.find_in(ascii_set(" \t"))
-  (line[..end], line[end + 1..])
-}
-
-// The text after a bullet, or after a letter such as "(a)".
-pub fn after_bullet(line: Str) -> Str? {
-  (marker, rest) = try cut_marker(line)
-  letter = marker.trim_prefix("(").strip_suffix(")") else ""
-  is_letter = letter.size == 1 and letter[0].is_letter()
-  if is_letter or marker is "-" | "*" | "+" | "•" | "–" { rest } else { none }
-}
-
-// The 2 of "(2)".
-pub fn subsection_number(line: Passage, at: Int) -> Size? {
-  if line.key(at) == "(" and line.key(at + 2) == ")" {
-    numerals.small(line, at + 1, 1, 2)
-  } else {
-    none
-  }
-}
-
-// The text after a subsection's number, such as "(2)".
-pub fn after_subsection(line: Str) -> Str? {
-  (marker, rest) = try cut_marker(line)
-  number = try (try marker.strip_prefix("(")).strip_suffix(")")
-  if number.size <= 2 and number.parse_digits(10) is not none { rest } else { none }
-}
-
-// The end of a bullet, or of an item's marker such as "b.", "iv)" or "(2)".
-fn marker_end(line: Passage, at: Int) -> Int? {
-  name = line.skip(at, "(")
-  end = if line.is_any(at, "- + — • · ◦ ▪") {
-    at + 1
-  } else if line.is_any(name + 1, ". )") and line.is_glued(name + 1) and names_item(line, name) {
-    name + 2
-  } else {
-    return none
-  }
-
-  if line.is_glued(end) { none } else { end }
-}
-
-fn names_item(line: Passage, at: Int) -> Bool {
-  if not line.is_word(at) { return numerals.small(line, at, 1, 2) is not none }
-  line.key(at).size == 1 or is_roman(line.key(at).upper_ascii())
-}
-
-pub fn skip_markers(line: Passage, at: Int) -> Int {
-  var end = at
-  while marker_end(line, end) is some(next) { end = next }
-  end
-}
-
-// The first letter among the markers that start at `at`.
-pub fn item_letter(line: Passage, at: Int) -> u8? {
-  for token in at..skip_markers(line, at) {
-    if line.displayed(token).bytes is [letter] and letter.is_letter() { return letter }
-  }
-
-  none
 }
 
 // Whether `next` is the very next number after `previous`, at any depth.

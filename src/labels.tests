@@ -50,10 +50,6 @@ test "a line that starts with a figure has no label" {
   expect label(line) == "none"
 }
 
-expect after_bullet("- one") == "one" and after_bullet("(a) one") == "one"
-expect after_bullet("-5 degrees") is none
-expect after_subsection("(2) The fee") == "The fee" and after_subsection("(613) 555") is none
-
 test "the next number" {
   expect is_successor([], [1]) and is_successor([1], [2]) and is_successor([1], [1, 1])
   expect is_successor([1, 9], [1, 10])

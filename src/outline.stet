@@ -4,6 +4,7 @@ import ./bounds
 import ./dates
 import ./labels { Label, Style }
 import ./markdown { Display }
+import ./markers
 import ./mentions
 import ./number_words
 import ./numeric_dates
@@ -51,6 +52,7 @@ data Line {
   label: Label?,
   letter: u8?,        // The b of "b. Renewal".
   subsection: Size?,  // The 2 of "(2) Renewal".
+  item: markers.Item?,
   is_annex_title: Bool,
   is_row: Bool,
 }
@@ -74,14 +76,16 @@ fn read_line(language: Language, edition: Source, spans: [Span], index: Size) ->
   content = unicode.trim(passage.display.text)
   text = if content.trim_chars(ascii_set("-=")).is_empty() { "" } else { content }
   label = labels.read(passage, is_underlined(edition, spans, index))
+  found = markers.read(passage, label?.end else 0)
   Line {
     written,
     end: span.end - trailing.size,
     text,
     indent: margin.size,
     label,
-    letter: labels.item_letter(passage, label?.end else 0),
-    subsection: labels.subsection_number(passage, label?.end else 0),
+    letter: found.letter,
+    subsection: found.subsection,
+    item: markers.read_item(passage),
     is_annex_title: labels.is_annex_title(passage),
     is_row: rows.is_row(passage, label?.end else 0),
   }
@@ -423,9 +427,9 @@ fn Outline.starts_subsection(self, lines: [Line], index: Size, before: Break) ->
 fn Outline.item_text(self, lines: [Line], index: Size, before: Break) -> Str? {
   from lines
 
-  if labels.after_bullet(lines[index].text) is some(rest) { return rest }
-  rest = try labels.after_subsection(lines[index].text)
-  if @starts_subsection(lines, index, before) { rest } else { none }
+  item = try lines[index].item
+  if item.is_subsection and not @starts_subsection(lines, index, before) { return none }
+  item.text
 }
 
 // A Markdown heading or a table's row is never part of a longer paragraph.
@@ -459,7 +463,7 @@ pub fn split(language: Language, edition: Source) -> List<Section> {
       outline.note_subsection(line)
     } else if outline.item_text(lines, index, before) is some(rest) {
       outline.note_subsection(line)
-      outline.start_paragraph(Paragraph(line, Display(line.written).written_tail(rest)))
+      outline.start_paragraph(Paragraph(line, rest))
     } else if is_open
         and not stands_apart(line)
         and not outline.has_next_letter(line)

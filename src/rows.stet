@@ -1,6 +1,6 @@
 // Recognizes a table's row, and reads each of its cells by itself. A "|" is a token, which no
 // reader steps over. But a tab is only a gap, so readers are never shown what's beyond one.
-import ./labels
+import ./markers
 import ./measures
 import ./mentions { Mention }
 import ./passage { Passage }
@@ -10,7 +10,7 @@ fn follows_tab(row: Passage, at: Int) -> Bool { row.gap_text(at).has('\t') }
 
 // `label_end` is the first token after the line's number, or 0.
 pub fn is_row(line: Passage, label_end: Int) -> Bool {
-  first = labels.skip_markers(line, label_end)
+  first = markers.read(line, label_end).end
   any at in first..line.tokens.size {
     line.key(at) == "|" or (at > first and follows_tab(line, at))
   }
