@@ -1,17 +1,12 @@
 // Splits an edition into numbered sections, and those into paragraphs.
 import unicode
-import ./bounds
-import ./dates
 import ./labels { Label, Style }
+import ./lines { Line, Place }
 import ./markdown { Display }
-import ./markers
-import ./mentions
 import ./number_words
-import ./numeric_dates
 import ./passage { Language, Passage }
-import ./rows
 import ./section_names { Namer }
-import ./source { Source, Span }
+import ./source { Source }
 
 // Where one of a paragraph's lines starts.
 data Anchor { in_paragraph: Size, in_source: Size }
@@ -44,117 +39,9 @@ pub fn Paragraph.place(self, at: Size) -> Size {
 // Its name is its number. The text before the first number is a section with an empty name.
 pub data Section { name: Text, paragraphs: List<Paragraph> = [] }
 
-data Line {
-  written: Str,
-  end: Size,   // Where `written` ends in the source.
-  text: Text,  // What it displays. That's empty for a blank line or a rule.
-  indent: Size,
-  label: Label?,
-  letter: u8?,        // The b of "b. Renewal".
-  subsection: Size?,  // The 2 of "(2) Renewal".
-  item: markers.Item?,
-  is_annex_title: Bool,
-  is_row: Bool,
-}
-
-// Whether the line is a heading by Markdown's other way of marking one.
-fn is_underlined(edition: Source, spans: [Span], index: Size) -> Bool {
-  below = spans.get(index + 1) else return false
-  rule = unicode.trim(edition.text[below.start..below.end])
-  rule.size > 1
-    and (rule.trim_chars("-").is_empty() or rule.trim_chars("=").is_empty())
-    and (index == 0 or source.is_blank(edition.text[spans[index - 1].start..spans[index - 1].end]))
-}
-
-fn read_line(language: Language, edition: Source, spans: [Span], index: Size) -> Line {
-  span = spans[index]
-  (margin, inside) =
-    unicode.split_prefix_where(edition.text[span.start..span.end], source.is_margin)
-  written = unicode.trim(inside)
-  (_, trailing) = unicode.split_suffix_where(inside, char => char.is_space())
-  passage = Passage(language, written)
-  content = unicode.trim(passage.display.text)
-  text = if content.trim_chars(ascii_set("-=")).is_empty() { "" } else { content }
-  label = labels.read(passage, is_underlined(edition, spans, index))
-  found = markers.read(passage, label?.end else 0)
-  Line {
-    written,
-    end: span.end - trailing.size,
-    text,
-    indent: margin.size,
-    label,
-    letter: found.letter,
-    subsection: found.subsection,
-    item: markers.read_item(passage),
-    is_annex_title: labels.is_annex_title(passage),
-    is_row: rows.is_row(passage, label?.end else 0),
-  }
-}
-
-// A number that turns out to label nothing is a cell, if a tab follows it.
-fn Line.take_as_prose(edit self, language: Language) {
-  is_decimal = (@label else return).number.size > 1
-  @is_row = rows.is_row(Passage(language, @written), 0)
-  if @is_row and is_decimal { @label = none }  // Or the decimal under it would pass for a heading.
-}
-
-// The lines as one text, in which nothing can run across a paragraph's end.
-fn joined(lines: [Line]) -> Text {
-  lines
-    .map(line => if line.text.is_empty() or stands_apart(line) { "|" } else { line.written })
-    .join("\n")
-}
-
-// Whether a line starts with a number of a date such as "03 04 2027", which can take three lines.
-fn starts_in_date(language: Language, lines: [Line], index: Size) -> Bool {
-  above = joined(lines[..index].last_items(2))
-  at = Passage(language, above).tokens.size
-  passage = Passage(language, "{above}\n{joined(lines[index..].first_items(3))}")
-  any start in at - 2..=at { numeric_dates.read_with_spaces(passage, start) is not none }
-}
-
-fn read_lines(language: Language, edition: Source) -> List<Line> {
-  spans = edition.lines()
-  var lines = List.filled_by(spans.size, index => read_line(language, edition, spans, index))
-  for index in 0..lines.size {
-    if lines[index].label?.style == :bare and starts_in_date(language, lines, index) {
-      lines[index].take_as_prose(language)
-      lines[index].label = none
-    }
-  }
-
-  lines
-}
-
-// How surely the text before a line has ended.
-type Break = blank | ended | unsure | mid_sentence
-
-fn break_after(language: Language, line: Line) -> Break {
-  if line.text.is_empty() { return :blank }
-  passage = Passage(language, line.written)
-  last = passage.tokens.size - 1
-  if line.text.starts_with("#") or passage.is_any(last, ". : ; ? ! |") { return :ended }
-
-  if passage.follows(last + 1, "; and | ; or | ; et | ; ou") { return :ended }
-
-  // A wrapped line can leave the "2." of "March 2." at the start of the next one.
-  joining = "of on by to at in is than and or section de du le a au et ou est article"
-  is_month = language == :english and dates.read(passage, last) is not none
-  is_cut = (passage.is_any(last, joining) and not passage.is_capitalized(last))
-    or (is_month and line.label is none)
-  if is_cut and not line.is_row {
-    :mid_sentence
-  } else if line.label is not none {
-    :ended
-  } else {
-    :unsure
-  }
-}
-
 type Role = heading | item | prose
 
 type Outline {
-  language: Language,
   sections: List<Section>,
   has_bare_numbers: Bool,
   heading: Heading? = none,
@@ -187,8 +74,8 @@ fn Item.is_continued_by(self, label: Label) -> Bool {
 }
 
 // One such line, as in "1 Main Street", isn't a way of numbering. Nor are "1 Year" and "2 Years".
-fn has_bare_numbers(lines: [Line]) -> Bool {
-  firsts = lines
+fn has_bare_numbers(all: [Line]) -> Bool {
+  firsts = all
     .filter_map(line => line.label)
     .filter(label => { label.style == :bare and label.number[0] is 1 | 2 })
 
@@ -202,7 +89,7 @@ fn comes_again(number: [Size], heading: Heading, later: [Line]) -> Bool {
   var is_after_annex_title = false, number_above: Size? = none
   for line in later {
     if line.is_annex_title { is_after_annex_title = true }
-    if line.text.is_empty() { number_above = none }
+    if line.is_blank() { number_above = none }
     label = line.label else continue
     if label.style == :bare or line.indent > heading.indent { continue }
     if is_after_annex_title and label.number == [1] { return false }
@@ -228,56 +115,49 @@ fn Heading.keeps_in_list(self, previous: Item, label: Label, indent: Size, later
 }
 
 // Whether a number belongs to a list inside the current section.
-fn Outline.is_item(self, label: Label, indent: Size, before: Break, later: [Line]) -> Bool {
+fn Outline.is_item(self, place: Place, label: Label) -> Bool {
   heading = @heading else return false
   if label.style == :punctuated and label.number == [1] {
-    return heading.outranks(indent)
+    return heading.outranks(place.line.indent)
       or not @is_after_annex_title
-      or before != :blank
+      or place.break_before() != :blank
       or @is_after_colon()
   }
 
   previous = @last_items.first_where(item => item.is_continued_by(label)) else return false
-  heading.keeps_in_list(previous, label, indent, later)
+  heading.keeps_in_list(previous, label, place.line.indent, place.below)
 }
 
 // An item may end as a wrapped line does, as in "Sign in" or "Pay the fee; and".
-fn Outline.is_right_under_item(self, lines: [Line], index: Size) -> Bool {
+fn Outline.is_right_under_item(self, place: Place) -> Bool {
+  last = place.above.size - 1
   @last_items.any(item => {
-    lines[index].has_item_number(item.number + 1)
-      and lines[index].indent == item.indent
-      and (item.line == index - 1
-        or lines[index - 1].indent > item.indent
-        or not (item.is_before_blank or @continues_figure(lines, index)))
+    place.line.has_item_number(item.number + 1)
+      and place.line.indent == item.indent
+      and (item.line == last
+        or place.above[last].indent > item.indent
+        or not (item.is_before_blank or place.continues_figure()))
   })
 }
 
 // So may the line above a list, as in "How to sign in" or "The fees apply to". The 1 under it then
 // needs a 2 to show that it's a list's.
-fn Outline.opens_list(self, lines: [Line], index: Size) -> Bool {
+fn Outline.opens_list(self, place: Place) -> Bool {
   heading = @heading else return false
-  if not lines[index].has_item_number(1) { return false }
-  if lines[index - 1].label is none and @continues_figure(lines, index) { return false }
+  if not place.line.has_item_number(1) { return false }
+  if place.above.last()?.label is none and place.continues_figure() { return false }
 
-  first = Item { number: 1, indent: lines[index].indent, line: index }
-  for at in index + 1..lines.size {
-    line = lines[at]
-    if line.text.is_empty() and not heading.outranks(first.indent) { return false }
+  first = Item { number: 1, indent: place.line.indent, line: place.above.size }
+  for at, line in place.below {
+    if line.is_blank() and not heading.outranks(first.indent) { return false }
     label = line.label else continue
     if line.indent > first.indent { continue }
     return line.indent == first.indent
       and line.has_item_number(2)
-      and heading.keeps_in_list(first, label, line.indent, lines[at + 1..])
+      and heading.keeps_in_list(first, label, line.indent, place.below[at + 1..])
   }
 
   false
-}
-
-fn Line.has_item_number(self, number: Size) -> Bool {
-  @label is some(label)
-    and label.style == :punctuated
-    and label.number == [number]
-    and not label.rest.is_empty()
 }
 
 fn Outline.is_after_colon(self) -> Bool {
@@ -286,60 +166,39 @@ fn Outline.is_after_colon(self) -> Bool {
     and unicode.trim(Display(paragraph.text).text).ends_with(":")
 }
 
-// The line above, if this one could go on from it.
-fn open_above(lines: [Line], index: Size) -> read Line? {
-  above = try lines.get(index - 1)
-  if above.text.is_empty() or stands_apart(above) { none } else { above }
-}
-
-// Whether a line starts with the rest of a figure from the line above, as the 100 of "5 p. 100"
-// may.
-fn Outline.continues_figure(self, lines: [Line], index: Size) -> Bool {
-  above = (open_above(lines, index) else return false).written
-  if starts_in_date(@language, lines, index) { return true }
-  first_below = Passage(@language, above).tokens.size
-  mentions.find_all(Passage(@language, "{above}\n{lines[index].written}"))
-    .any(mention => mention.start < first_below < mention.end)
-}
-
 // Whether a line's unmarked number is a figure that the line above has begun, or has a bound for.
-fn Outline.is_wrapped(self, lines: [Line], index: Size) -> Bool {
-  above = open_above(lines, index) else return false
-  if lines[index].label?.style == :marked or lines[index].is_row { return false }
-  passage = Passage(@language, above.written)
-  (above.label?.style != :marked and bounds.awaits_figure(passage, passage.tokens.size))
-    or @continues_figure(lines, index)
+fn is_wrapped(place: Place) -> Bool {
+  if place.line.label?.style == :marked or place.line.is_row { return false }
+  place.follows_bound() or place.continues_figure()
 }
 
 // Whether a number has a text to label, beside it or right under it.
 fn has_text(label: Label, later: [Line]) -> Bool {
   if not label.rest.is_empty() { return not label.may_be_amount }
-  later.first() is some(below) and not below.text.is_empty() and below.label is none
+  later.first() is some(below) and not below.is_blank() and below.label is none
 }
 
 fn Outline.last_number(self) -> List<Size> {
   if @heading is some(heading) { heading.number } else { [] }
 }
 
-fn Outline.role(self, lines: [Line], index: Size, before: Break) -> Role {
-  line = lines[index]
+fn Outline.role(self, place: Place) -> Role {
+  line = place.line
+  before = place.break_before()
   label = line.label else return :prose
   is_next = labels.is_successor(@last_number(), label.number)
   if label.may_be_amount and not is_next { return :prose }
-  if line.text.starts_with("#") { return :heading }
-  if before == :mid_sentence
-      and not @is_right_under_item(lines, index)
-      and not @opens_list(lines, index) {
+  if line.is_markdown_heading() { return :heading }
+  if before == :mid_sentence and not @is_right_under_item(place) and not @opens_list(place) {
     return :prose
   }
 
   // The "02." of "17 h 02." would otherwise pass for the next item or section.
-  if line.text.starts_with("0") and @continues_figure(lines, index) { return :prose }
+  if line.text.starts_with("0") and place.continues_figure() { return :prose }
 
-  later = lines[index + 1..]
-  is_item = @is_item(label, line.indent, before, later)
-  is_in_turn = (is_item or is_next) and has_text(label, later)
-  if not is_in_turn and @is_wrapped(lines, index) { return :prose }
+  is_item = @is_item(place, label)
+  is_in_turn = (is_item or is_next) and has_text(label, place.below)
+  if not is_in_turn and is_wrapped(place) { return :prose }
   if is_item { return :item }
 
   is_heading = if label.style == :bare {
@@ -347,7 +206,7 @@ fn Outline.role(self, lines: [Line], index: Size, before: Break) -> Role {
   } else if label.style == :punctuated and label.number.size > 1 and label.rest.is_empty() {
     is_next  // It may be a decimal in a column.
   } else {
-    is_next or (before != :unsure and not @continues_figure(lines, index))
+    is_next or (before != :unsure and not place.continues_figure())
   }
 
   if is_heading { :heading } else { :prose }
@@ -374,7 +233,7 @@ fn Outline.start_item(edit self, label: Label, indent: Size, line: Size) {
 
 // It may skip one, since an item may have been withdrawn.
 fn Outline.has_next_letter(self, line: Line) -> Bool {
-  line.letter is some(letter) and (@letters.has(letter - 1) or @letters.has(letter - 2))
+  line.markers.letter is some(letter) and (@letters.has(letter - 1) or @letters.has(letter - 2))
 }
 
 fn Outline.note_letter(edit self, letter: u8) {
@@ -383,7 +242,7 @@ fn Outline.note_letter(edit self, letter: u8) {
 }
 
 fn Outline.note_subsection(edit self, line: Line) {
-  @last_subsection = line.subsection else @last_subsection
+  @last_subsection = line.markers.subsection else @last_subsection
 }
 
 fn Outline.note_blank_line(edit self) {
@@ -401,16 +260,16 @@ fn Outline.extend_paragraph(edit self, line: Line) {
 }
 
 // Whether a line's "(2)" numbers an item. A wrapped line can start with that of "two (2) days".
-fn Outline.starts_subsection(self, lines: [Line], index: Size, before: Break) -> Bool {
-  has_ended = before is :blank | :ended
-  above = open_above(lines, index) else return has_ended
-  number = lines[index].subsection else return has_ended
-  words = Passage(@language, above.written)
+fn Outline.starts_subsection(self, place: Place) -> Bool {
+  has_ended = place.break_before() is :blank | :ended
+  above = place.open_above() else return has_ended
+  number = place.line.markers.subsection else return has_ended
+  words = Passage(place.language, above.written)
   if number_words.read_word(words, words.tokens.size - 1) is none { return has_ended }
 
   is_first = has_ended and number == 1 and @last_subsection != 1
   is_in_turn = is_first or @last_subsection == number - 1
-  if not @continues_figure(lines, index) {
+  if not place.continues_figure() {
     return has_ended and (is_in_turn or above.label?.style == :marked)
   }
 
@@ -418,66 +277,65 @@ fn Outline.starts_subsection(self, lines: [Line], index: Size, before: Break) ->
 
   // It's both the list's number and the one that's spelled above, so what follows has to tell.
   next =
-    lines[index + 1..].first_where(line => line.subsection is not none or line.label is not none)
-  following = if next?.label is none { next?.subsection } else { none }
+    place.below.first_where(line => line.markers.subsection is not none or line.label is not none)
+  following = if next?.label is none { next?.markers.subsection } else { none }
   following == number + 1
-    or (following != number and Passage(@language, lines[index].written).is_capitalized(3))
+    or (following != number and Passage(place.language, place.line.written).is_capitalized(3))
 }
 
-fn Outline.item_text(self, lines: [Line], index: Size, before: Break) -> Str? {
-  from lines
+fn Outline.add_labeled(edit self, place: Place, label: Label, role: Role) {
+  line = place.line
+  if role == :heading {
+    is_spaced = place.above.last()?.is_blank() else false
+    @start_section(label, line.indent, is_spaced)
+    @start_paragraph(Paragraph(line, label.rest, heading: label.style))
+  } else {
+    @start_item(label, line.indent, place.above.size)
+    @start_paragraph(Paragraph(line, label.rest))
+  }
 
-  item = try lines[index].item
-  if item.is_subsection and not @starts_subsection(lines, index, before) { return none }
-  item.text
+  @note_subsection(line)
 }
 
-// A Markdown heading or a table's row is never part of a longer paragraph.
-fn stands_apart(line: Line) -> Bool { line.text.starts_with("#") or line.is_row }
+fn Outline.add_prose(edit self, place: Place) {
+  line = place.line
+  if line.is_annex_title { @is_after_annex_title = true }
+  if line.is_blank() {
+    @note_blank_line()
+  } else if line.item is some(item) and (not item.is_subsection or @starts_subsection(place)) {
+    @note_subsection(line)
+    @start_paragraph(Paragraph(line, item.text))
+  } else if place.open_above() is none or line.stands_apart() or @has_next_letter(line) {
+    @start_paragraph(Paragraph(line, line.written))
+  } else {
+    @extend_paragraph(line)
+  }
+}
 
 pub fn split(language: Language, edition: Source) -> List<Section> {
   claim result.all_distinct(section => section.name)
 
-  var lines = read_lines(language, edition)
+  all = lines.read_all(language, edition)
   var outline = Outline {
-    language,
     sections: [Section { name: "" }],
-    has_bare_numbers: has_bare_numbers(lines),
+    has_bare_numbers: has_bare_numbers(all),
     namer: Namer(),
   }
 
-  var before = Break.blank, is_open = false
-  for index in 0..lines.size {
-    role = outline.role(lines, index, before)
-    if role == :prose { lines[index].take_as_prose(language) }
-    line = lines[index]
+  var settled = List<Line>()
+  for index, line in all {
+    place = Place { language, above: settled, line, below: all[index + 1..] }
+    role = outline.role(place)
     if role != :prose and line.label is some(label) {
-      if role == :heading {
-        outline.start_section(label, line.indent, is_spaced: index > 0 and before == :blank)
-        outline.start_paragraph(Paragraph(line, label.rest, heading: label.style))
-      } else {
-        outline.start_item(label, line.indent, index)
-        outline.start_paragraph(Paragraph(line, label.rest))
-      }
-
-      outline.note_subsection(line)
-    } else if outline.item_text(lines, index, before) is some(rest) {
-      outline.note_subsection(line)
-      outline.start_paragraph(Paragraph(line, rest))
-    } else if is_open
-        and not stands_apart(line)
-        and not outline.has_next_letter(line)
-        and not line.text.is_empty() {
-      outline.extend_paragraph(line)
-    } else if not line.text.is_empty() {
-      outline.start_paragraph(Paragraph(line, line.written))
+      outline.add_labeled(place, label, role)
+      settled.push(line)
+    } else {
+      prose = line.as_prose(language)
+      outline.add_prose(Place { ..place, line: prose })
+      settled.push(prose)
     }
 
-    if role == :prose and line.is_annex_title { outline.is_after_annex_title = true }
-    if line.letter is some(letter) { outline.note_letter(letter) }
-    if line.text.is_empty() { outline.note_blank_line() }
-    before = break_after(language, line)
-    is_open = before != :blank and not stands_apart(line)
+    if line.markers.letter is some(letter) { outline.note_letter(letter) }
   }
 
   outline.sections

@@ -1,6 +1,5 @@
 // Recognizes a table's row, and reads each of its cells by itself. A "|" is a token, which no
 // reader steps over. But a tab is only a gap, so readers are never shown what's beyond one.
-import ./markers
 import ./measures
 import ./mentions { Mention }
 import ./passage { Passage }
@@ -8,9 +7,8 @@ import ./sharing
 
 fn follows_tab(row: Passage, at: Int) -> Bool { row.gap_text(at).has('\t') }
 
-// `label_end` is the first token after the line's number, or 0.
-pub fn is_row(line: Passage, label_end: Int) -> Bool {
-  first = markers.read(line, label_end).end
+// `first` is the first token after the line's label and markers.
+pub fn is_row(line: Passage, first: Int) -> Bool {
   any at in first..line.tokens.size {
     line.key(at) == "|" or (at > first and follows_tab(line, at))
   }
