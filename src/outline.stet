@@ -2,9 +2,9 @@
 import unicode
 import ./labels { Label, Style }
 import ./lines { Line, Place }
+import ./lists { LastItem, Lists }
 import ./markdown { Display }
-import ./number_words
-import ./passage { Language, Passage }
+import ./passage { Language }
 import ./section_names { Namer }
 import ./source { Source }
 
@@ -45,9 +45,7 @@ type Outline {
   sections: List<Section>,
   has_bare_numbers: Bool,
   heading: Heading? = none,
-  last_items: List<Item> = [],  // One for each list that could go on, from the outermost.
-  letters: Set<u8> = Set(),     // The last of each lettered list that could go on.
-  last_subsection: Size? = none,
+  lists: Lists,
   is_after_annex_title: Bool = false,  // One has come since the last heading.
   namer: Namer,
 }
@@ -60,17 +58,6 @@ data Heading {
   indent: Size,
   // A blank line is above it or in its section, so the next heading should have one.
   is_spaced: Bool,
-}
-
-data Item {
-  number: Size,
-  indent: Size,
-  line: Size,                     // Its position among the lines.
-  is_before_blank: Bool = false,  // A blank line has come since.
-}
-
-fn Item.is_continued_by(self, label: Label) -> Bool {
-  label.style == :punctuated and label.number == [@number + 1]
 }
 
 // One such line, as in "1 Main Street", isn't a way of numbering. Nor are "1 Year" and "2 Years".
@@ -106,7 +93,13 @@ fn comes_again(number: [Size], heading: Heading, later: [Line]) -> Bool {
 fn Heading.outranks(self, indent: Size) -> Bool { @is_marked or indent > @indent }
 
 // Whether a list's next number is its next item, and not the section after this one.
-fn Heading.keeps_in_list(self, previous: Item, label: Label, indent: Size, later: [Line]) -> Bool {
+fn Heading.keeps_in_list(
+  self,
+  previous: LastItem,
+  label: Label,
+  indent: Size,
+  later: [Line],
+) -> Bool {
   if @outranks(indent) or not labels.is_successor(@number, label.number) { return true }
 
   // It's both the list's next number and the next section's, so the layout has to tell.
@@ -124,30 +117,18 @@ fn Outline.is_item(self, place: Place, label: Label) -> Bool {
       or @is_after_colon()
   }
 
-  previous = @last_items.first_where(item => item.is_continued_by(label)) else return false
+  previous = @lists.item_before(label) else return false
   heading.keeps_in_list(previous, label, place.line.indent, place.below)
 }
 
-// An item may end as a wrapped line does, as in "Sign in" or "Pay the fee; and".
-fn Outline.is_right_under_item(self, place: Place) -> Bool {
-  last = place.above.size - 1
-  @last_items.any(item => {
-    place.line.has_item_number(item.number + 1)
-      and place.line.indent == item.indent
-      and (item.line == last
-        or place.above[last].indent > item.indent
-        or not (item.is_before_blank or place.continues_figure()))
-  })
-}
-
-// So may the line above a list, as in "How to sign in" or "The fees apply to". The 1 under it then
-// needs a 2 to show that it's a list's.
+// The line above a list may seem unfinished, as "How to sign in" does. The 1 under it then needs a
+// 2 to show that it's a list's.
 fn Outline.opens_list(self, place: Place) -> Bool {
   heading = @heading else return false
   if not place.line.has_item_number(1) { return false }
   if place.above.last()?.label is none and place.continues_figure() { return false }
 
-  first = Item { number: 1, indent: place.line.indent, line: place.above.size }
+  first = LastItem(place, 1)
   for at, line in place.below {
     if line.is_blank() and not heading.outranks(first.indent) { return false }
     label = line.label else continue
@@ -189,7 +170,7 @@ fn Outline.role(self, place: Place) -> Role {
   is_next = labels.is_successor(@last_number(), label.number)
   if label.may_be_amount and not is_next { return :prose }
   if line.is_markdown_heading() { return :heading }
-  if before == :mid_sentence and not @is_right_under_item(place) and not @opens_list(place) {
+  if before == :mid_sentence and not @lists.is_right_under_item(place) and not @opens_list(place) {
     return :prose
   }
 
@@ -218,36 +199,12 @@ fn Outline.start_section(edit self, label: Label, indent: Size, is_spaced: Bool)
   number = if label.number.is_empty() { @last_number() } else { label.number }
   @heading = Heading { number, is_marked: label.style == :marked, indent, is_spaced }
 
-  @last_items.clear()
-  @letters.clear()
-  @last_subsection = none
+  @lists = Lists()
   @is_after_annex_title = false
-}
-
-// An item takes the place of the one before it, and ends any list that was nested in that one.
-fn Outline.start_item(edit self, label: Label, indent: Size, line: Size) {
-  if @last_items.last() is some(last) and last.is_continued_by(label) { _ = @last_items.pop() }
-  @last_items.retain(item => item.indent < indent)
-  @last_items.push(Item { number: label.number[0], indent, line })
-}
-
-// It may skip one, since an item may have been withdrawn.
-fn Outline.has_next_letter(self, line: Line) -> Bool {
-  line.markers.letter is some(letter) and (@letters.has(letter - 1) or @letters.has(letter - 2))
-}
-
-fn Outline.note_letter(edit self, letter: u8) {
-  _ = @letters.swap_remove(letter - 1)
-  @letters.add(letter)
-}
-
-fn Outline.note_subsection(edit self, line: Line) {
-  @last_subsection = line.markers.subsection else @last_subsection
 }
 
 fn Outline.note_blank_line(edit self) {
   if edit @heading is some(heading) { heading.is_spaced = true }
-  for edit item in @last_items { item.is_before_blank = true }
 }
 
 fn Outline.start_paragraph(edit self, take paragraph: Paragraph) {
@@ -259,30 +216,6 @@ fn Outline.extend_paragraph(edit self, line: Line) {
   paragraphs[paragraphs.size - 1].add_line(line)
 }
 
-// Whether a line's "(2)" numbers an item. A wrapped line can start with that of "two (2) days".
-fn Outline.starts_subsection(self, place: Place) -> Bool {
-  has_ended = place.break_before() is :blank | :ended
-  above = place.open_above() else return has_ended
-  number = place.line.markers.subsection else return has_ended
-  words = Passage(place.language, above.written)
-  if number_words.read_word(words, words.tokens.size - 1) is none { return has_ended }
-
-  is_first = has_ended and number == 1 and @last_subsection != 1
-  is_in_turn = is_first or @last_subsection == number - 1
-  if not place.continues_figure() {
-    return has_ended and (is_in_turn or above.label?.style == :marked)
-  }
-
-  if not is_in_turn { return false }
-
-  // It's both the list's number and the one that's spelled above, so what follows has to tell.
-  next =
-    place.below.first_where(line => line.markers.subsection is not none or line.label is not none)
-  following = if next?.label is none { next?.markers.subsection } else { none }
-  following == number + 1
-    or (following != number and Passage(place.language, place.line.written).is_capitalized(3))
-}
-
 fn Outline.add_labeled(edit self, place: Place, label: Label, role: Role) {
   line = place.line
   if role == :heading {
@@ -290,11 +223,11 @@ fn Outline.add_labeled(edit self, place: Place, label: Label, role: Role) {
     @start_section(label, line.indent, is_spaced)
     @start_paragraph(Paragraph(line, label.rest, heading: label.style))
   } else {
-    @start_item(label, line.indent, place.above.size)
+    @lists.start_item(place, label)
     @start_paragraph(Paragraph(line, label.rest))
   }
 
-  @note_subsection(line)
+  @lists.note_subsection(line)
 }
 
 fn Outline.add_prose(edit self, place: Place) {
@@ -302,10 +235,11 @@ fn Outline.add_prose(edit self, place: Place) {
   if line.is_annex_title { @is_after_annex_title = true }
   if line.is_blank() {
     @note_blank_line()
-  } else if line.item is some(item) and (not item.is_subsection or @starts_subsection(place)) {
-    @note_subsection(line)
+  } else if line.item is some(item)
+      and (not item.is_subsection or @lists.starts_subsection(place)) {
+    @lists.note_subsection(line)
     @start_paragraph(Paragraph(line, item.text))
-  } else if place.open_above() is none or line.stands_apart() or @has_next_letter(line) {
+  } else if place.open_above() is none or line.stands_apart() or @lists.has_next_letter(line) {
     @start_paragraph(Paragraph(line, line.written))
   } else {
     @extend_paragraph(line)
@@ -319,6 +253,7 @@ pub fn split(language: Language, edition: Source) -> List<Section> {
   var outline = Outline {
     sections: [Section { name: "" }],
     has_bare_numbers: has_bare_numbers(all),
+    lists: Lists(),
     namer: Namer(),
   }
 
@@ -335,7 +270,7 @@ pub fn split(language: Language, edition: Source) -> List<Section> {
       settled.push(prose)
     }
 
-    if line.markers.letter is some(letter) { outline.note_letter(letter) }
+    outline.lists.note_line(line)
   }
 
   outline.sections
