@@ -34,16 +34,25 @@ pub fn Lists.item_before(self, label: Label) -> LastItem? {
   @numbered.first_where(item => item.is_continued_by(label))
 }
 
-// An item may end as a wrapped line does, as in "Sign in" or "Pay the fee; and".
-pub fn Lists.is_right_under_item(self, place: Place) -> Bool {
+// How well a number fits a list, under a line that seems unfinished. A loose one could still be the
+// end of a figure from that line, as in "March 2.".
+pub type Fit = firm | loose
+
+// An item may end as a wrapped line does, as in "Sign in" or "Pay the fee; and". So the next number
+// right under one is an item too, even after "by March".
+pub fn Lists.fit_as_next(self, place: Place) -> Fit? {
   last = place.above.size - 1
-  @numbered.any(item => {
-    place.line.has_item_number(item.number + 1)
-      and place.line.indent == item.indent
-      and (item.line == last
-        or place.above[last].indent > item.indent
-        or not (item.is_before_blank or place.continues_figure()))
-  })
+  var fit: Fit? = none
+  for item in @numbered {
+    if not place.line.has_item_number(item.number + 1) or place.line.indent != item.indent {
+      continue
+    }
+
+    if item.line == last or place.above[last].indent > item.indent { return :firm }
+    if not item.is_before_blank { fit = :loose }
+  }
+
+  fit
 }
 
 // An item takes the place of the one before it, and ends any list that was nested in that one.

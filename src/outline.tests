@@ -143,7 +143,7 @@ test "sections that agree are matched, whatever they start with" {
   expect agree("(1) Pay $5; and\n(2) Pay $6.", "(1) Payez 6 $;\n(2) Payez 5 $.")
 }
 
-type Numbering = stop | bare | nested | marked | named
+type Labeling = stop | bare | nested | marked | named
 
 table Title  | english: Str       | french: Str {
   fees       | "Fees"             | "Droits"
@@ -164,15 +164,15 @@ table Ending | english: Str | french: Str {
 
 test "every numbered clause is a section, with its own amount" (
   clauses: List<(Title, Ending)>,
-  numbering: Numbering,
+  labeling: Labeling,
   language: Language,
 ) {
   // With bare numbers, it takes a 1 and a 2 to show that they number anything.
   all = [(Title.subsection, Ending.line)] + clauses + [(Title.fees, Ending.line)]
   var text = "", expected: List<(Text, List<Text>)> = [("", [])]
   for index, (title, ending) in all {
-    number = if numbering == :nested { "1.{index + 1}" } else { "{index + 1}" }
-    text.add(match numbering {
+    number = if labeling == :nested { "1.{index + 1}" } else { "{index + 1}" }
+    text.add(match labeling {
       :stop => "{number}. "
       :bare | :nested => "{number} "
       :marked => "## {number} "
