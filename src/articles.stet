@@ -3,6 +3,7 @@
 import ./amounts
 import ./measures
 import ./passage { Passage }
+import ./sentences { Sentences }
 import ./subjects { Subject }
 import ./terms { Terms }
 
@@ -24,8 +25,12 @@ fn ends_sentence(passage: Passage, end: Int, sentence_end: Int) -> Bool {
   true
 }
 
-// `sentence_end` is the first token after the subject's sentence.
-pub fn is_full_period(passage: Passage, subject: Subject, terms: Terms, sentence_end: Int) -> Bool {
+pub fn is_full_period(
+  passage: Passage,
+  subject: Subject,
+  terms: Terms,
+  sentences: Sentences,
+) -> Bool {
   if subject.role != :period or not amounts.is_article(passage, subject.start) { return false }
   if is_frequency(passage, subject.start) or passage.is_any(subject.end, "ferie feriee") {
     return false
@@ -33,5 +38,5 @@ pub fn is_full_period(passage: Passage, subject: Subject, terms: Terms, sentence
 
   terms.bound is not none
     or terms.direction is not none
-    or ends_sentence(passage, subject.end, sentence_end)
+    or ends_sentence(passage, subject.end, sentences.end(subject.sentence))
 }

@@ -13,7 +13,7 @@ table Period   | english: Str       | french: Str        | size: Str {
 }
 
 // Sentences in which the period at the @ has a bound or a direction, or comes last.
-const sentences: List<(Text, Text)> = [
+const settings: List<(Text, Text)> = [
   ("We reply within @ by mail.", "Nous répondons dans un délai d’@ par la poste."),
   ("Allow up to @ for it.", "Comptez au plus @ pour cela."),
   ("Pay $50 within @ online.", "Payez 50 $ au plus tard @ en ligne."),
@@ -29,7 +29,7 @@ const sentences: List<(Text, Text)> = [
 ]
 
 test "a period with an article only passes against the same period" {
-  for (english, french) in sentences {
+  for (english, french) in settings {
     for own in Period.all {
       expect not agree(english.replace("@", own.english), french.replace("@", "autant"))
       expect not agree(english.replace("@", "as long"), french.replace("@", own.french))

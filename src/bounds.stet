@@ -4,6 +4,7 @@ import ./measures
 import ./mentions { Mention }
 import ./negations
 import ./passage { Passage }
+import ./sentences { Sentences }
 import ./subjects { Role, Subject }
 import ./terms { Term }
 import ./wordings { Phrase, Wordings }
@@ -151,15 +152,15 @@ fn find_phrases(passage: Passage, found: [Subject]) -> List<Phrase?> {
   phrases
 }
 
-// Each subject's bound. `starts` has the first token of each sentence after the first.
+// Each subject's bound.
 pub fn read_all(
   passage: Passage,
   about: [Subject],
   found: [Mention],
-  starts: [Int],
+  sentences: Sentences,
 ) -> List<Term?> {
   phrases = find_phrases(passage, about)
-  is_negated = negations.reach(passage, found, starts, phrases.filter_map(phrase => phrase))
+  is_negated = negations.reach(passage, found, sentences, phrases.filter_map(phrase => phrase))
   List.filled_by(about.size, index => {
     phrase = try phrases[index]
     if is_negated[phrase.start] { none } else { meant(passage, about[index], phrase.term) }

@@ -1,30 +1,30 @@
 import ./facts { Form, Seed }
 
-fn sentences(language: Language, text: Str) -> Text {
+fn sentences_in(language: Language, text: Str) -> Text {
   all = read(language, text).flat_map(section => section.sentences)
   all.map(sentence => "{sentence.line}:{sentence.text}").join("|")
 }
 
 test "sentences keep their words and know their lines" {
-  expect sentences(:english, "1. Fees\nPay **$5** by\nFriday. **Why?**\nAsk Dr. J. Roy.")
+  expect sentences_in(:english, "1. Fees\nPay **$5** by\nFriday. **Why?**\nAsk Dr. J. Roy.")
     == "1:Fees|2:Pay **$5** by Friday.|3:**Why?**|4:Ask Dr. J. Roy."
-  expect sentences(:french, "« Payez 5 $. » Merci !") == "1:« Payez 5 $. »|1:Merci !"
-  expect sentences(:english, "1.\nPay now.") == "2:Pay now."
+  expect sentences_in(:french, "« Payez 5 $. » Merci !") == "1:« Payez 5 $. »|1:Merci !"
+  expect sentences_in(:english, "1.\nPay now.") == "2:Pay now."
 }
 
 test "a wrapped sentence is quoted without its margins" {
-  expect sentences(:english, "> Pay by \u{a0}\n>  \u{a0}Friday.  \n> Thanks.\u{a0}")
+  expect sentences_in(:english, "> Pay by \u{a0}\n>  \u{a0}Friday.  \n> Thanks.\u{a0}")
     == "1:Pay by Friday.|3:Thanks."
 }
 
 test "written-out characters are quoted as they are, and add no lines" {
-  expect sentences(:english, "1&#46;&nbsp;Pay&#10;\\$5\\. \\*Or&nbsp;\nless. &Eacute;t&eacute;")
+  expect sentences_in(:english, "1&#46;&nbsp;Pay&#10;\\$5\\. \\*Or&nbsp;\nless. &Eacute;t&eacute;")
     == "1:Pay&#10;\\$5\\.|1:\\*Or&nbsp; less.|2:&Eacute;t&eacute;"
-  expect sentences(:english, "&gt;50 staff") == "1:&gt;50 staff"
+  expect sentences_in(:english, "&gt;50 staff") == "1:&gt;50 staff"
 }
 
 test "a full stop inside a figure doesn't end a sentence" {
-  expect sentences(:english, "Due Jan. 5 at 5 p.m. ET. Or 6 p.m. Pay $1.50.")
+  expect sentences_in(:english, "Due Jan. 5 at 5 p.m. ET. Or 6 p.m. Pay $1.50.")
     == "1:Due Jan. 5 at 5 p.m. ET.|1:Or 6 p.m.|1:Pay $1.50."
 }
 
@@ -41,7 +41,10 @@ test "a deadline is one sentence, however its time, weekday and date are written
     for day in [weekday, date, "{weekday}, {date}", "{weekday[..3]}. {date}"] {
       for lead in ["{time} ", "{time}\n", "**{time}** ", "({time}) "] {
         deadline = "Apply by {lead}{day}."
-        expect sentences(:english, "{deadline} Thanks.").split('|').map(found => found[2..]).list()
+        expect sentences_in(:english, "{deadline} Thanks.")
+            .split('|')
+            .map(found => found[2..])
+            .list()
           == [deadline.replace("\n", " "), "Thanks."]
       }
     }
@@ -49,17 +52,17 @@ test "a deadline is one sentence, however its time, weekday and date are written
 }
 
 test "other full stops before a weekday or a date still end their sentences" {
-  expect sentences(
+  expect sentences_in(
     :english,
     "By 5 p.m. May we go? By 5 pm. Friday is late. Or Monday. May 3 is too.",
   ) == "1:By 5 p.m.|1:May we go?|1:By 5 pm.|1:Friday is late.|1:Or Monday.|1:May 3 is too."
 }
 
-expect sentences(:english, "1. By 5 p.m.\nFriday.") == "1:By 5 p.m. Friday."
-expect sentences(:french, "Avant le ven. 5 mars.") == "1:Avant le ven. 5 mars."
+expect sentences_in(:english, "1. By 5 p.m.\nFriday.") == "1:By 5 p.m. Friday."
+expect sentences_in(:french, "Avant le ven. 5 mars.") == "1:Avant le ven. 5 mars."
 
 test "a scale's letter isn't an initial" {
-  expect sentences(:english, "Pay $5M.\nOr £5 K. Ask J. Roy.")
+  expect sentences_in(:english, "Pay $5M.\nOr £5 K. Ask J. Roy.")
     == "1:Pay $5M.|2:Or £5 K.|2:Ask J. Roy."
 }
 

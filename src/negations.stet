@@ -2,6 +2,7 @@
 import ./mentions { Mention }
 import ./number_words
 import ./passage { Passage }
+import ./sentences { Sentences }
 import ./wordings { Phrase }
 
 fn is_negation(passage: Passage, at: Int) -> Bool {
@@ -17,13 +18,18 @@ fn is_negation(passage: Passage, at: Int) -> Bool {
 }
 
 // For each token, whether a negation precedes it in its sentence, with no comma or semicolon
-// between. The comma of "$1,500" doesn't count. `starts` has each later sentence's first token.
-// The "no" or "not" that starts one of `bounds` is no negation.
-pub fn reach(passage: Passage, found: [Mention], starts: [Int], bounds: [Phrase]) -> List<Bool> {
+// between. The comma of "$1,500" doesn't count. The "no" or "not" that starts one of `bounds` is no
+// negation.
+pub fn reach(
+  passage: Passage,
+  found: [Mention],
+  sentences: Sentences,
+  bounds: [Phrase],
+) -> List<Bool> {
   // A blank token parts two footnotes.
   var is_break = passage.tokens.map(token => token.key is "," | ";" | "")
   for mention in found { is_break[mention.start..mention.end].fill(false) }
-  for start in starts { is_break[start] = true }
+  for index in 1..sentences.count() { is_break[sentences.start(index)] = true }
 
   var negates = List.filled_by(passage.tokens.size, at => is_negation(passage, at))
   for bound in bounds { negates[bound.start] = false }

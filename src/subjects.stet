@@ -2,6 +2,7 @@
 import ./mentions { Mention }
 import ./passage { Passage }
 import ./ranges
+import ./sentences { Sentences }
 import ./values { Kind }
 import ./years
 
@@ -66,12 +67,11 @@ fn Subject.take_in(edit self, part: Subject) {
   @end = part.end
 }
 
-// `starts` has the first token of each sentence after the first.
-pub fn find_all(passage: Passage, found: [Mention], starts: [Int]) -> List<Subject> {
+pub fn find_all(passage: Passage, found: [Mention], sentences: Sentences) -> List<Subject> {
   var subjects = List<Subject>()
   for index, mention in found {
     if is_only_article(passage, found, index) { continue }
-    sentence = starts.partition_point(start => start <= mention.start)
+    sentence = sentences.index_of(mention.start)
     var subject = Subject {
       mention: index,
       role: role_of(passage, mention),
@@ -80,8 +80,8 @@ pub fn find_all(passage: Passage, found: [Mention], starts: [Int]) -> List<Subje
       sentence,
       start: mention.start,
       end: mention.end,
-      room_start: starts.get(sentence - 1) else 0,
-      room_end: starts.get(sentence) else passage.tokens.size,
+      room_start: sentences.start(sentence),
+      room_end: sentences.end(sentence),
     }
 
     if edit subjects.last() is some(previous) and previous.sentence == sentence {

@@ -4,6 +4,7 @@ import ./bounds
 import ./mentions { Mention }
 import ./passage { Passage }
 import ./rates
+import ./sentences { Sentences }
 import ./subjects { Subject }
 import ./wordings
 
@@ -90,23 +91,20 @@ fn share_in_ranges(about: [Subject], edit terms: [Terms]) {
   }
 }
 
-// Each mention's terms. `starts` has the first token of each sentence after the first. It also
-// makes sure figures of periods such as "a week", where their terms or their place show that they
-// are.
-pub fn read_all(passage: Passage, edit found: [Mention], starts: [Int]) -> List<Terms> {
+// Each mention's terms. It also makes certain figures of periods such as "a week".
+pub fn read_all(passage: Passage, edit found: [Mention], sentences: Sentences) -> List<Terms> {
   if found.is_empty() { return [] }
-  var about = subjects.find_all(passage, found, starts)
+  var about = subjects.find_all(passage, found, sentences)
   var terms = List.filled(found.size, Terms {})
   add_rates(passage, edit about, edit terms)
   add_directions(passage, edit about, edit terms)
   share_in_ranges(about, edit terms)
-  for index, bound in bounds.read_all(passage, about, found, starts) {
+  for index, bound in bounds.read_all(passage, about, found, sentences) {
     terms[about[index].mention].bound = bound
   }
 
   for subject in about {
-    sentence_end = starts.get(subject.sentence) else passage.tokens.size
-    if articles.is_full_period(passage, subject, terms[subject.mention], sentence_end) {
+    if articles.is_full_period(passage, subject, terms[subject.mention], sentences) {
       if edit found[subject.mention].reading is :amount(amount) { amount.is_certain = true }
     }
   }
