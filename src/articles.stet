@@ -1,5 +1,5 @@
-// Decides whether a period that's written with an article, such as "a week", is a full figure. By
-// its own words, it may be none.
+// Decides whether a period that's written with an article, such as "a week", is a certain figure.
+// By its own words, it may be none.
 import ./amounts
 import ./measures
 import ./passage { Passage }
@@ -25,7 +25,7 @@ fn ends_sentence(passage: Passage, end: Int, sentence_end: Int) -> Bool {
   true
 }
 
-pub fn is_full_period(
+pub fn is_certain_period(
   passage: Passage,
   subject: Subject,
   terms: Terms,

@@ -1,5 +1,4 @@
 // What the words beside a figure say about it, whatever their language.
-import ./articles
 import ./bounds
 import ./mentions { Mention }
 import ./passage { Passage }
@@ -42,7 +41,7 @@ pub fn Terms.get(self, kind: TermKind) -> Term? {
 }
 
 // The last subject that a rate could reach into. It may pass words such as "un", and its own "a
-// month" was found as a figure too, but it never reaches a sure one, or a period after a bound.
+// month" was found as a figure too, but it never reaches a certain one, or a period after a bound.
 fn last_within_reach(passage: Passage, about: [Subject], first: Size) -> Size {
   var last = first
   while last - first <= rates.most_words_between
@@ -62,7 +61,7 @@ fn add_rates(passage: Passage, edit about: [Subject], edit terms: [Terms]) {
     if about[index].role is not :amount | :period { continue }
     last = last_within_reach(passage, about, index)
     rate = rates.read(passage, about[index].end, about[last].room_end) else continue
-    terms[about[index].mention].rate = rate.value
+    terms[index].rate = rate.value
     for edit later in about[index + 1..last + 1] {
       if later.end == rate.end { later.role = :termless }
     }
@@ -75,7 +74,7 @@ fn add_directions(passage: Passage, edit about: [Subject], edit terms: [Terms]) 
     subject = about[index]
     if subject.role != :period { continue }
     phrase = wordings.directions.at_start(passage, subject.end, subject.room_end) else continue
-    terms[subject.mention].direction = phrase.term
+    terms[index].direction = phrase.term
     if edit about.get(index + 1) is some(next) {
       next.room_start = max(next.room_start, phrase.end)
     }
@@ -85,29 +84,28 @@ fn add_directions(passage: Passage, edit about: [Subject], edit terms: [Terms]) 
 fn share_in_ranges(about: [Subject], edit terms: [Terms]) {
   for index, subject in reverse about {
     if not subject.opens_range { continue }
-    last = terms[about[index + 1].mention]
-    terms[subject.mention].direction = last.direction
-    terms[subject.mention].rate = last.rate
+    terms[index].direction = terms[index + 1].direction
+    terms[index].rate = terms[index + 1].rate
   }
 }
 
-// Each mention's terms. It also makes certain figures of periods such as "a week".
-pub fn read_all(passage: Passage, edit found: [Mention], sentences: Sentences) -> List<Terms> {
+// Each subject among the mentions, with its terms.
+pub fn read_all(
+  passage: Passage,
+  found: [Mention],
+  sentences: Sentences,
+) -> List<(Subject, Terms)> {
   if found.is_empty() { return [] }
   var about = subjects.find_all(passage, found, sentences)
-  var terms = List.filled(found.size, Terms {})
+  var terms = List.filled(about.size, Terms {})
   add_rates(passage, edit about, edit terms)
   add_directions(passage, edit about, edit terms)
   share_in_ranges(about, edit terms)
   for index, bound in bounds.read_all(passage, about, found, sentences) {
-    terms[about[index].mention].bound = bound
+    terms[index].bound = bound
   }
 
-  for subject in about {
-    if articles.is_full_period(passage, subject, terms[subject.mention], sentences) {
-      if edit found[subject.mention].reading is :amount(amount) { amount.is_certain = true }
-    }
-  }
-
-  terms
+  var paired = List<(Subject, Terms)>()
+  for index, subject in take about { paired.push((subject, terms[index])) }
+  paired
 }
