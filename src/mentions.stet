@@ -11,7 +11,7 @@ import ./phones
 import ./rational
 import ./times
 import ./values { Value }
-import ./zones
+import ./zone_mentions
 
 // An amount or a date keeps its parts, since it may share them with its neighbor in a range.
 pub type Reading = amount(Amount) | date(Date) | other(Value)
@@ -63,18 +63,6 @@ fn covering(found: Found<List<Value>>, start: Int) -> List<Mention> {
 
 fn read_times(passage: Passage, at: Int) -> List<Mention>? {
   covering(try times.read(passage, at), at)
-}
-
-// A zone is only looked for after a time, or after the weekday and date that follow one, since AT
-// and PT could be anything elsewhere.
-pub fn read_zone(passage: Passage, before: [Mention]) -> Mention? {
-  time = try before.last_items(3)
-    .last_where(mention => { mention.value().kind() is not :date | :weekday })
-
-  if time.value().kind() != :time { return none }
-  start = passage.skip(passage.skip(before[before.size - 1].end, ","), "(")
-  zone = try zones.read(passage, start)
-  Mention { reading: :other(:zone(zone.value)), start, end: zone.end }
 }
 
 fn read_phone(passage: Passage, at: Int) -> List<Mention>? {
@@ -144,7 +132,7 @@ fn find_around(passage: Passage, settled: Map<Int, List<Mention>>) -> List<Menti
       continue
     }
 
-    if read_zone(passage, mentions) is some(zone) { mentions.push(zone) }
+    zone_mentions.propose(passage, edit mentions)
     at = mentions[mentions.size - 1].end
   }
 

@@ -211,6 +211,8 @@ pub fn Passage.gap_text(self, at: Int) -> Str {
   if start > token.start { "" } else { @display.text[start..token.start] }
 }
 
+pub fn Passage.follows_tab(self, at: Int) -> Bool { @gap_text(at).has('\t') }
+
 // Whether a line break or a `<br>` comes before the token.
 pub fn Passage.starts_line(self, at: Int) -> Bool {
   gap = @gap_text(at)

@@ -4,14 +4,11 @@ import ./measures
 import ./mentions { Mention }
 import ./passage { Passage }
 import ./sharing
-
-fn follows_tab(row: Passage, at: Int) -> Bool { row.gap_text(at).has('\t') }
+import ./zone_mentions
 
 // `first` is the first token after the line's label and markers.
 pub fn is_row(line: Passage, first: Int) -> Bool {
-  any at in first..line.tokens.size {
-    line.key(at) == "|" or (at > first and follows_tab(line, at))
-  }
+  any at in first..line.tokens.size { line.key(at) == "|" or (at > first and line.follows_tab(at)) }
 }
 
 // The tokens from `start` up to `end`.
@@ -20,7 +17,7 @@ data Cell { start: Int, end: Int }
 fn cells_of(row: Passage) -> List<Cell> {
   var cells = List<Cell>(), start = 0
   for end in 1..=row.tokens.size {
-    if end == row.tokens.size or follows_tab(row, end) {
+    if end == row.tokens.size or row.follows_tab(end) {
       cells.push(Cell { start, end })
       start = end
     }
@@ -63,11 +60,7 @@ pub fn complete_mentions(row: Passage) -> List<Mention> {
       })
     }
 
-    // A zone is a figure of its own, so it may have the cell after its time's.
-    if mentions.read_zone(row, found) is some(zone)
-        and every at in zone.start + 1..zone.end { not follows_tab(row, at) } {
-      found.push(zone)
-    }
+    zone_mentions.propose_across_cells(row, edit found)
   }
 
   found

@@ -9,22 +9,13 @@ import ./sharing
 import ./source { Span }
 import ./terms { Terms }
 import ./values { Value }
+import ./zone_mentions
 
 // A figure as it will be compared. Its span and its sentence count from the paragraph's start.
 pub data Settled { value: Value, is_certain: Bool, terms: Terms, span: Span, sentence: Size }
 
 // The footnotes' figures come last. Each span is of the paragraph's text, as it's written.
 pub data Reading { figures: List<Settled> = [], sentences: List<Span> = [] }
-
-// Zones are found before sentences are, so one may owe itself to a time in an earlier sentence.
-fn drop_stray_zones(edit found: List<Mention>, sentences: Sentences) {
-  var sentence_of_time: Size? = none
-  found.retain(mention => {
-    sentence = sentences.index_of(mention.start)
-    if mention.reading is :other(:time(_) | :impossible_time) { sentence_of_time = sentence }
-    mention.reading is not :other(:zone(_)) or sentence_of_time == sentence
-  })
-}
 
 // The displayed byte at which each quoted sentence starts, but the first.
 data Cuts { bytes: List<Size> = [] }
@@ -54,7 +45,7 @@ fn settle(
   sentences: Sentences,
   cuts: Cuts,
 ) -> List<Settled> {
-  drop_stray_zones(edit found, sentences)
+  zone_mentions.confirm(edit found, sentences)
   var figures = found.map(mention => Settled {
     value: mention.value(),
     is_certain: mention.is_certain(),
