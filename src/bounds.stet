@@ -7,7 +7,7 @@ import ./passage { Passage }
 import ./sentences { Sentences }
 import ./subjects { Role, Subject }
 import ./terms { Term }
-import ./wordings { Phrase, Wordings }
+import ./wordings { Meaning, Phrase, Wordings }
 
 const french_articles = "le la les l un une des"
 
@@ -111,17 +111,17 @@ fn read_trailing(passage: Passage, subject: Subject) -> Phrase? {
 fn counts_back(passage: Passage, period: Subject) -> Bool {
   at = measures.skip_adjectives(passage, period.end)
   at < period.room_end
-    and (wordings.directions.at_start(passage, at, period.room_end)?.term == :before
+    and (wordings.directions.at_start(passage, at, period.room_end)?.meaning.term == :before
       or passage.after(at, passage.pick("in advance", "a l ' avance")) is not none)
 }
 
-fn meant(passage: Passage, subject: Subject, worded: Term) -> Term {
-  match (subject.role, worded) {
+fn meant(passage: Passage, subject: Subject, worded: Meaning) -> Term {
+  if worded.counted_back is some(term) and counts_back(passage, subject) { return term }
+  match (subject.role, worded.term) {
     // A time is an instant, so it makes no difference whether it's included.
     (:time, :before) => :no_later_than
     (:time, :after) => :no_earlier_than
-    (:period, :no_later_than) => if counts_back(passage, subject) { :at_least } else { :at_most }
-    else => worded
+    else => worded.term
   }
 }
 
@@ -163,6 +163,6 @@ pub fn read_all(
   is_negated = negations.reach(passage, found, sentences, phrases.filter_map(phrase => phrase))
   List.filled_by(about.size, index => {
     phrase = try phrases[index]
-    if is_negated[phrase.start] { none } else { meant(passage, about[index], phrase.term) }
+    if is_negated[phrase.start] { none } else { meant(passage, about[index], phrase.meaning) }
   })
 }

@@ -74,7 +74,7 @@ fn add_directions(passage: Passage, edit about: [Subject], edit terms: [Terms]) 
     subject = about[index]
     if subject.role != :period { continue }
     phrase = wordings.directions.at_start(passage, subject.end, subject.room_end) else continue
-    terms[index].direction = phrase.term
+    terms[index].direction = phrase.meaning.term
     if edit about.get(index + 1) is some(next) {
       next.room_start = max(next.room_start, phrase.end)
     }

@@ -2,10 +2,15 @@
 import ./passage { Passage }
 import ./terms { Term }
 
-// Its phrases are written as they are for `Passage.after`.
-data Row { term: Term, english: Text, french: Text }
+// `counted_back` takes the place of `term` on a period that's counted back from something.
+pub data Meaning { term: Term, counted_back: Term? = none }
 
-fn Row.new(term: Term, english: Str, french: Str) -> Row { Row { term, english, french } }
+// Its phrases are written as they are for `Passage.after`.
+data Row { meaning: Meaning, english: Text, french: Text }
+
+fn Row.new(term: Term, english: Str, french: Str, counted_back: Term? = none) -> Row {
+  Row { meaning: Meaning { term, counted_back }, english, french }
+}
 
 const amount_rows: List<Row> = [
   Row(
@@ -27,7 +32,7 @@ pub const before_amount = Wordings(amount_rows)
 pub const before_period = Wordings(
   amount_rows + [
     Row(:at_most, "within", "dans les | dans un delai de"),
-    Row(:no_later_than, "no later than", "au plus tard"),  // It means at most, or at least.
+    Row(:at_most, "no later than", "au plus tard", counted_back: :at_least),
     Row(:more_than, "after", "apres"),
   ]
 )
@@ -61,14 +66,14 @@ pub const directions = Wordings([
   Row(:after, "after | following", "apres | suivant"),
 ])
 
-data Wording { term: Term, words: List<Text> }
+data Wording { meaning: Meaning, words: List<Text> }
 
 fn Wording.letters(self) -> Int { @words.sum(word => word.char_count()) }
 
 // Each language's come longest first.
 pub type Wordings { english: List<Wording>, french: List<Wording> }
 
-fn spell_out(term: Term, phrases: Str) -> List<Wording> {
+fn spell_out(meaning: Meaning, phrases: Str) -> List<Wording> {
   var forms = List<Text>()
   for phrase in phrases.split('|') {
     forms.push(phrase)
@@ -77,12 +82,12 @@ fn spell_out(term: Term, phrases: Str) -> List<Wording> {
 
   forms
     .filter(form => not form.is_blank())
-    .map(form => Wording { term, words: form.words().map(key => "{key}") })
+    .map(form => Wording { meaning, words: form.words().map(key => "{key}") })
 }
 
 fn Wordings.new(rows: [Row]) -> Wordings {
-  english = rows.flat_map(row => spell_out(row.term, row.english))
-  french = rows.flat_map(row => spell_out(row.term, row.french))
+  english = rows.flat_map(row => spell_out(row.meaning, row.english))
+  french = rows.flat_map(row => spell_out(row.meaning, row.french))
   Wordings {
     english: english.sorted_by(wording => -wording.letters()),
     french: french.sorted_by(wording => -wording.letters()),
@@ -103,7 +108,7 @@ pub fn word_at(passage: Passage, at: Int) -> Str {
 }
 
 // A wording that covers the tokens from `start` up to `end`.
-pub data Phrase { term: Term, start: Int, end: Int, letters: Int }
+pub data Phrase { meaning: Meaning, start: Int, end: Int, letters: Int }
 
 // `start_of` says where a wording of so many tokens would start, if there's room for it.
 fn Wordings.longest(self, passage: Passage, first: Str?, start_of: fn(Int) -> Int?) -> Phrase? {
@@ -112,7 +117,12 @@ fn Wordings.longest(self, passage: Passage, first: Str?, start_of: fn(Int) -> In
     start = start_of(size) else continue
     if (first else word_at(passage, start)) != wording.words[0] { continue }
     if every index in 1..size { word_at(passage, start + index) == wording.words[index] } {
-      return Phrase { term: wording.term, start, end: start + size, letters: wording.letters() }
+      return Phrase {
+        meaning: wording.meaning,
+        start,
+        end: start + size,
+        letters: wording.letters(),
+      }
     }
   }
 
