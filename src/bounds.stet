@@ -7,7 +7,7 @@ import ./passage { Passage }
 import ./sentences { Sentences }
 import ./subjects { Role, Subject }
 import ./terms { Term }
-import ./wordings { Meaning, Phrase, Wordings }
+import ./wordings { Denial, Leading, Meaning, Phrase, Wordings }
 
 const french_articles = "le la les l un une des"
 
@@ -19,10 +19,10 @@ fn may_come_between(passage: Passage, at: Int) -> Bool {
 }
 
 // The wording that leads up to the token at `figure`, in the room that begins at `start`.
-fn read_before(passage: Passage, known: Wordings, start: Int, figure: Int, first: Str?) -> Phrase? {
+fn read_before(passage: Passage, known: Wordings, start: Int, figure: Int) -> Phrase? {
   var end = figure
   while end > start {
-    if known.at_end(passage, start, end, first) is some(phrase) { return phrase }
+    if known.at_end(passage, start, end) is some(phrase) { return phrase }
     if not may_come_between(passage, end - 1) { break }
     end -= 1
   }
@@ -30,17 +30,50 @@ fn read_before(passage: Passage, known: Wordings, start: Int, figure: Int, first
   none
 }
 
+// The same, for a wording that starts with `denial` but has any other word in its place.
+fn read_as_denied(
+  passage: Passage,
+  known: Leading,
+  denial: Denial,
+  start: Int,
+  figure: Int,
+) -> Phrase? {
+  rest = try read_before(passage, known.after(denial), start + 1, figure)
+  Phrase { ..rest, denial, start: rest.start - 1, letters: rest.letters + denial.word.size }
+}
+
+// Whether a wording leads up to the figure, even one like "nor later than" that needs an earlier
+// one.
+fn has_wording(passage: Passage, known: Leading, start: Int, figure: Int) -> Bool {
+  read_before(passage, known.whole, start, figure) is not none
+    or Denial.all.any(denial => read_as_denied(passage, known, denial, start, figure) is not none)
+}
+
 // Whether the words before this token would bound a figure of some kind that started there.
 pub fn awaits_figure(passage: Passage, at: Int) -> Bool {
   figure = if dates.weekday(passage, at - 1) is none { at } else { at - 1 }
-  (read_before(passage, wordings.before_period, 0, figure, none)
-      else read_before(passage, wordings.before_moment, 0, figure, none)
-      // "Nor later than"
-      else read_before(passage, wordings.before_moment, 0, figure, "no"))
-    is not none
+  has_wording(passage, wordings.before_period, 0, figure)
+    or has_wording(passage, wordings.before_moment, 0, figure)
 }
 
-fn read_leading(passage: Passage, subject: Subject, first: Str? = none) -> Phrase? {
+pub fn is_bounded_period(passage: Passage, subject: Subject) -> Bool {
+  subject.role == :period
+    and has_wording(passage, wordings.before_period, subject.room_start, subject.start)
+}
+
+// A bound that starts with a denial, and where its figure ends.
+data Denied { denial: Denial, end: Int }
+
+// The "nor more than" of "not less than $5 nor more than $10", where "nor" stands for "not".
+fn read_continued(passage: Passage, known: Leading, subject: Subject, earlier: Denied) -> Phrase? {
+  phrase = try read_as_denied(passage, known, earlier.denial, subject.room_start, subject.start)
+  is_right_after = phrase.start == passage.skip(earlier.end, ")")
+  links = passage.pick(if is_right_after { "nor or" } else { "nor" }, "ni")
+  if passage.is_any(phrase.start, links) { phrase } else { none }
+}
+
+// A wording that goes on from one of `earlier`, the latest first, or else a whole one.
+fn read_leading(passage: Passage, subject: Subject, earlier: [Denied]) -> Phrase? {
   known = match subject.role {
     :amount => wordings.before_amount
     :period => wordings.before_period
@@ -48,39 +81,23 @@ fn read_leading(passage: Passage, subject: Subject, first: Str? = none) -> Phras
     :termless => return none
   }
 
-  read_before(passage, known, subject.room_start, subject.start, first)
-}
+  for denied in reverse earlier {
+    if read_continued(passage, known, subject, denied) is some(phrase) { return phrase }
+  }
 
-// A bound that starts with "no", "not" or "pas", and where its figure ends.
-data Denial { word: Text, end: Int }
-
-// The "nor more than" of "not less than $5 nor more than $10", where "nor" stands for "not".
-fn read_continued(passage: Passage, subject: Subject, earlier: Denial) -> Phrase? {
-  phrase = try read_leading(passage, subject, earlier.word)
-  is_right_after = phrase.start == passage.skip(earlier.end, ")")
-  links = passage.pick(if is_right_after { "nor or" } else { "nor" }, "ni")
-  if passage.is_any(phrase.start, links) { phrase } else { none }
-}
-
-// Whether a bound's wording comes before the subject, even one that "nor" starts.
-pub fn follows_wording(passage: Passage, subject: Subject) -> Bool {
-  (read_leading(passage, subject) else read_leading(passage, subject, "no")) is not none
+  read_before(passage, known.whole, subject.room_start, subject.start)
 }
 
 // The wording before each subject.
 fn find_leading(passage: Passage, found: [Subject]) -> List<Phrase?> {
-  var phrases = List<Phrase?>(), denials = List<Denial>()  // The sentence's latest of each word.
+  var phrases = List<Phrase?>(), earlier = List<Denied>()  // The sentence's latest of each denial.
   for index, subject in found {
-    if found.get(index - 1)?.sentence != subject.sentence { denials.clear() }
-    continued =
-      denials.filter_map(denial => (try read_continued(passage, subject, denial), denial.word))
-    phrase = continued.last()?.0 else read_leading(passage, subject)
+    if found.get(index - 1)?.sentence != subject.sentence { earlier.clear() }
+    phrase = read_leading(passage, subject, earlier)
     phrases.push(phrase)
-
-    word: Text = continued.last()?.1 else "{passage.key((phrase else continue).start)}"
-    if word is "no" | "not" | "pas" and not subject.opens_range {
-      denials.retain(denial => denial.word != word)
-      denials.push(Denial { word, end: subject.end })
+    if phrase?.denial is some(denial) and not subject.opens_range {
+      earlier.retain(denied => denied.denial != denial)
+      earlier.push(Denied { denial, end: subject.end })
     }
   }
 

@@ -48,7 +48,7 @@ fn last_within_reach(passage: Passage, about: [Subject], first: Size) -> Size {
       and about.get(last + 1) is some(next)
       and next.sentence == about[first].sentence
       and not next.is_certain
-      and not (next.role == :period and bounds.follows_wording(passage, next)) {
+      and not bounds.is_bounded_period(passage, next) {
     last += 1
   }
 

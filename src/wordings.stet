@@ -27,9 +27,9 @@ const amount_rows: List<Row> = [
   Row(:less_than, "less than | fewer than", "moins de"),
 ]
 
-pub const before_amount = Wordings(amount_rows)
+pub const before_amount = Leading(amount_rows)
 
-pub const before_period = Wordings(
+pub const before_period = Leading(
   amount_rows + [
     Row(:at_most, "within", "dans les | dans un delai de"),
     Row(:at_most, "no later than", "au plus tard", counted_back: :at_least),
@@ -43,7 +43,7 @@ pub const after_amount = Wordings([
 ])
 
 // A moment is a date, a time or a year.
-pub const before_moment = Wordings([
+pub const before_moment = Leading([
   Row(:before, "before | prior to", "avant"),
   Row(
     :no_later_than,
@@ -66,7 +66,16 @@ pub const directions = Wordings([
   Row(:after, "after | following", "apres | suivant"),
 ])
 
+// The first word of a wording such as "not less than". A later "nor" can stand for it.
+pub table Denial | word: Str {
+  with_no        | "no"
+  with_not       | "not"
+  with_pas       | "pas"
+}
+
 data Wording { meaning: Meaning, words: List<Text> }
+
+fn Wording.denial(self) -> Denial? { Denial.all.first_where(denial => denial.word == @words[0]) }
 
 fn Wording.letters(self) -> Int { @words.sum(word => word.char_count()) }
 
@@ -94,6 +103,28 @@ fn Wordings.new(rows: [Row]) -> Wordings {
   }
 }
 
+// What's left of the wordings that start with `denial`, as "less than" is of "not less than".
+fn rests_of(whole: [Wording], denial: Denial) -> List<Wording> {
+  whole
+    .filter(wording => wording.denial() == denial)
+    .map(wording => Wording { meaning: wording.meaning, words: copy wording.words[1..] })
+}
+
+// The wordings that come before a figure, both whole and as they go on from each denial.
+pub type Leading { pub readonly whole: Wordings, rests: List<Wordings> }
+
+fn Leading.new(rows: [Row]) -> Leading {
+  whole = Wordings(rows)
+  rests = Denial.all.map(denial => Wordings {
+    english: rests_of(whole.english, denial),
+    french: rests_of(whole.french, denial),
+  })
+
+  Leading { whole, rests }
+}
+
+pub fn Leading.after(self, denial: Denial) -> read Wordings { @rests[Int(denial)] }
+
 // The token's key, with its accent if that makes another word of it.
 pub fn word_at(passage: Passage, at: Int) -> Str {
   key = passage.key(at)
@@ -108,17 +139,17 @@ pub fn word_at(passage: Passage, at: Int) -> Str {
 }
 
 // A wording that covers the tokens from `start` up to `end`.
-pub data Phrase { meaning: Meaning, start: Int, end: Int, letters: Int }
+pub data Phrase { meaning: Meaning, denial: Denial?, start: Int, end: Int, letters: Int }
 
 // `start_of` says where a wording of so many tokens would start, if there's room for it.
-fn Wordings.longest(self, passage: Passage, first: Str?, start_of: fn(Int) -> Int?) -> Phrase? {
+fn Wordings.longest(self, passage: Passage, start_of: fn(Int) -> Int?) -> Phrase? {
   for wording in if passage.language == :english { @english[..] } else { @french[..] } {
     size = wording.words.size
     start = start_of(size) else continue
-    if (first else word_at(passage, start)) != wording.words[0] { continue }
-    if every index in 1..size { word_at(passage, start + index) == wording.words[index] } {
+    if every index in 0..size { word_at(passage, start + index) == wording.words[index] } {
       return Phrase {
         meaning: wording.meaning,
+        denial: wording.denial(),
         start,
         end: start + size,
         letters: wording.letters(),
@@ -131,16 +162,10 @@ fn Wordings.longest(self, passage: Passage, first: Str?, start_of: fn(Int) -> In
 
 // The longest wording that the tokens from `start` up to `end` start with.
 pub fn Wordings.at_start(self, passage: Passage, start: Int, end: Int) -> Phrase? {
-  @longest(passage, none, size => if size <= end - start { start } else { none })
+  @longest(passage, size => if size <= end - start { start } else { none })
 }
 
-// The longest that they end with. If `first` is given, the wording's first token stands for it.
-pub fn Wordings.at_end(
-  self,
-  passage: Passage,
-  start: Int,
-  end: Int,
-  first: Str? = none,
-) -> Phrase? {
-  @longest(passage, first, size => if size <= end - start { end - size } else { none })
+// The longest that they end with.
+pub fn Wordings.at_end(self, passage: Passage, start: Int, end: Int) -> Phrase? {
+  @longest(passage, size => if size <= end - start { end - size } else { none })
 }

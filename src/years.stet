@@ -23,7 +23,7 @@ fn follows_count(passage: Passage, at: Int) -> Bool {
 }
 
 fn follows_date_bound(passage: Passage, at: Int) -> Bool {
-  wordings.before_moment.at_end(passage, 0, at) is not none
+  wordings.before_moment.whole.at_end(passage, 0, at) is not none
 }
 
 // `number` has to be a plain number.
@@ -35,7 +35,7 @@ pub fn is_year(passage: Passage, number: Mention) -> Bool {
   }
 
   is_dated = follows_date_bound(passage, number.start)
-  bound = wordings.before_amount.at_end(passage, 0, number.start)
+  bound = wordings.before_amount.whole.at_end(passage, 0, number.start)
     else return is_dated or not follows_count(passage, number.end)
 
   // "Up to" and "jusqu'à" suit both. Any other bound is a count's, but for "until at least 2027".
