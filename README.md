@@ -141,7 +141,7 @@ A **rate** comes after a number, money, a percentage or a period, and is per hou
 It's written with per, a, an, each, a slash, par or chaque, or as "l'heure". Up to three words may come
 between, but no other figure. A range shares its rate and direction. Rates aren't converted.
 
-A period that's written with "a", "an", "un" or "une" is a full figure whenever it has a bound or a direction,
+A period that's written with "a", "an", "un" or "une" is a certain figure whenever it has a bound or a direction,
 or ends its sentence. So "a month before" differs from "un jour avant". That leaves out a rate's "a month",
 "several times a year" and "un jour férié".
 

@@ -34,8 +34,8 @@ pub fn is_french_plural(passage: Passage, at: Int) -> Bool {
     and not passage.is_any(at, "apres aux dans depuis des les mais nous puis sans sous vers vous")
 }
 
-// Whether a word that stands alone is surely meant as a number.
-fn is_surely_number(passage: Passage, at: Int) -> Bool {
+// Whether a word that stands alone is certainly meant as a number.
+fn is_certain_number(passage: Passage, at: Int) -> Bool {
   match passage.key(at) {
     "un" | "une" | "first" | "premier" | "premiere" | "premiers" | "premieres" => false
     "one" => not passage.is_any(at - 1, "no any each every the this that which")
@@ -50,9 +50,9 @@ fn is_surely_number(passage: Passage, at: Int) -> Bool {
   }
 }
 
-// Whether an article and a unit, which end at `end`, surely give a period. "For a year" does, but
-// "$5 a month", "in a tax year" and "un jour" needn't.
-fn is_surely_period(passage: Passage, at: Int, end: Int) -> Bool {
+// Whether an article and a unit, which end at `end`, certainly give a period. "For a year" does,
+// but "$5 a month", "in a tax year" and "un jour" needn't.
+fn is_certain_by_its_words(passage: Passage, at: Int, end: Int) -> Bool {
   match passage.language {
     :english => end == at + 2
       and passage.is_any(at - 1, "within after than least most to for in of is has have about over")
@@ -102,7 +102,7 @@ fn read_without_prefix(passage: Passage, at: Int) -> Found<Amount>? {
   is_certain = if strict is none {
     passage.key(at) == "twice"
   } else {
-    not is_one_word or is_surely_number(passage, at)
+    not is_one_word or is_certain_number(passage, at)
   }
 
   if read_measure(passage, at, number) is some(suffix) {
@@ -113,7 +113,7 @@ fn read_without_prefix(passage: Passage, at: Int) -> Found<Amount>? {
       number: number.value,
       measure: suffix.value,
       has_suffix: true,
-      is_certain: not may_be_article or is_surely_period(passage, at, suffix.end),
+      is_certain: not may_be_article or is_certain_by_its_words(passage, at, suffix.end),
     }
 
     return Found { value: amount, end: suffix.end }

@@ -2,6 +2,7 @@
 import ./alignment { Alignment }
 import ./edition { Figure }
 import ./findings { Finding }
+import ./lone_terms { Counts }
 import ./matching
 import ./terms { Term, TermKind }
 import ./values { Value }
@@ -224,46 +225,10 @@ fn value_of(finding: Finding) -> Value {
   (finding.english else finding.french else panic("a finding has a figure")).value
 }
 
-// How many more sure mentions of each value the English has than the French.
-fn sure_balance(english: [Figure], french: [Figure]) -> Map<Value, Int> {
-  var balance = Map<Value, Int>()
-  for figure in english {
-    balance.get_or_insert(figure.value, 0) += Int(figure.is_certain)
-  }
+fn has_both(finding: Finding) -> Bool { finding.english is not none and finding.french is not none }
 
-  for figure in french {
-    balance.get_or_insert(figure.value, 0) -= Int(figure.is_certain)
-  }
-
-  balance
-}
-
-// How many more sure figures have each term than the other edition can cancel.
-fn sure_surplus(own: [Figure], other: [Figure]) -> Map<(Value, TermKind, Term), Int> {
-  var counts = Map<(Value, TermKind, Term), Int>()
-  for kind in TermKind.all {
-    for (value, term), count in tally(other, kind) { counts[(value, kind, term)] = -count }
-    for figure in own {
-      if figure.is_certain and figure.terms.get(kind) is some(term) {
-        counts.increment((figure.value, kind, term))
-      }
-    }
-  }
-
-  counts
-}
-
-// Which of several equal terms is left is a guess that order can sway. So one only counts as a sure
-// figure's if no other choice would leave it to a word such as "un".
-fn is_sure(figure: Figure, about: TermKind?, counts: Map<(Value, TermKind, Term), Int>) -> Bool {
-  figure.is_certain
-    and about is some(kind)
-    and figure.terms.get(kind) is some(term)
-    and counts[(figure.value, kind, term)] > 0
-}
-
-// A term that stands alone may only be worded differently. On a word such as "un", it may not be a
-// figure's at all, unless that word is needed to confirm one.
+// A pair of terms is always reported. One that stands alone may only be worded differently, so it
+// takes a strict check. Neither is reported on a value that's at fault itself.
 fn worth_reporting(
   found: [Finding],
   at_fault: Set<Value>,
@@ -280,17 +245,14 @@ fn worth_reporting(
     }
   }
 
-  if found.is_empty() { return [] }
-  balance = sure_balance(english, french)
-  (in_english, in_french) = (sure_surplus(english, french), sure_surplus(french, english))
-  found.filter(finding => {
-    not at_fault.has(value_of(finding)) and match (finding.english, finding.french) {
-      (some(figure), none) =>
-        is_strict and (is_sure(figure, finding.about, in_english) or balance[figure.value] < 0)
-      (none, some(figure)) =>
-        is_strict and (is_sure(figure, finding.about, in_french) or balance[figure.value] > 0)
-      else => true
-    }
+  sound = found.filter(finding => not at_fault.has(value_of(finding)))
+  if not is_strict or sound.is_empty() { return sound.filter(has_both) }
+
+  (in_english, in_french) = (Counts(english), Counts(french))
+  sound.filter(finding => match (finding.english, finding.french, finding.about) {
+    (some(figure), none, some(kind)) => lone_terms.matters(figure, kind, in_english, in_french)
+    (none, some(figure), some(kind)) => lone_terms.matters(figure, kind, in_french, in_english)
+    else => true
   })
 }
 
