@@ -4,6 +4,7 @@ import ./edition { Figure, Section, has_distinct_names }
 import ./lending
 import ./matching { certain_mentions_of, mentions_of, owed }
 import ./pairing
+import ./reordering { is_reordering }
 import ./term_findings
 import ./terms { TermKind }
 import ./values { Value }
@@ -148,29 +149,21 @@ pub spec fn all_agree(comparisons: [Comparison]) -> Bool {
 
 // The same values in any order give no finding, unless one of them is doubtful in itself.
 pub proof fn reordering_is_no_fault(comparison: Comparison) {
-  require is_permutation(
-    comparison.english.figures.map(figure => figure.value),
-    comparison.french.figures.map(figure => figure.value),
-  )
+  require is_reordering(comparison.english.figures, comparison.french.figures, :nothing)
   require every figure in comparison.english.figures { not figure.value.is_doubtful() }
 
   claim comparison.findings.is_empty()
 
   first = comparison.findings.first() else return
-  (english, french) = (comparison.english.figures, comparison.french.figures)
-  if first.english is some(figure) {
-    matching.nothing_owed_after_reordering(english, french, figure.value)
-  } else if first.french is some(figure) {
-    matching.nothing_owed_after_reordering(english, french, figure.value)
-  }
+  figure = (first.english else first.french) else return
+  reordering.keeps_mentions(
+    comparison.english.figures, comparison.french.figures, :nothing, figure.value,
+  )
 }
 
 // Nor do their terms, if each value keeps its own, even in a strict comparison.
 pub proof fn reordering_with_terms_is_no_fault(comparison: Comparison) {
-  require is_permutation(
-    comparison.english.figures.map(figure => (figure.value, figure.terms)),
-    comparison.french.figures.map(figure => (figure.value, figure.terms)),
-  )
+  require is_reordering(comparison.english.figures, comparison.french.figures, :its_terms)
 
   claim comparison.term_findings.is_empty()
 
@@ -178,7 +171,7 @@ pub proof fn reordering_with_terms_is_no_fault(comparison: Comparison) {
   kind = first.about else return
   figure = (first.english else first.french) else return
   term = figure.terms.get(kind) else return
-  term_findings.as_many_uses_after_reordering(
+  reordering.keeps_uses(
     comparison.english.figures, comparison.french.figures, kind, figure.value, term,
   )
 }
@@ -237,21 +230,30 @@ fn compare_section(
   )
 
   // Reordering what was read is no fault.
-  claim if is_permutation(
-    lending.values_of((old english).figures),
-    lending.values_of((old french).figures),
-  ) and every figure in (old english).figures { not figure.value.is_doubtful() } {
+  claim if is_reordering((old english).figures, (old french).figures, :nothing)
+      and every figure in (old english).figures { not figure.value.is_doubtful() } {
     result.findings.is_empty()
   } by {
+    reordering.survives_lending(
+      (old english).figures,
+      (old french).figures,
+      (old french).figures,
+      (old english).figures,
+      :nothing,
+    )
     reordering_is_no_fault(result)
   }
 
-  claim if is_permutation(
-    lending.values_with_terms((old english).figures),
-    lending.values_with_terms((old french).figures),
-  ) {
+  claim if is_reordering((old english).figures, (old french).figures, :its_terms) {
     result.term_findings.is_empty()
   } by {
+    reordering.survives_lending(
+      (old english).figures,
+      (old french).figures,
+      (old french).figures,
+      (old english).figures,
+      :its_terms,
+    )
     reordering_with_terms_is_no_fault(result)
   }
 
@@ -271,8 +273,8 @@ pub proof fn order_changes_no_finding(
   is_strict: Bool,
   value: Value,
 ) {
-  require lending.is_shuffle(english.figures, shuffled_english.figures)
-  require lending.is_shuffle(french.figures, shuffled_french.figures)
+  require is_reordering(english.figures, shuffled_english.figures, :its_certainty)
+  require is_reordering(french.figures, shuffled_french.figures, :its_certainty)
 
   claim if compare_section(:both, english, french, is_strict) returns one {
     if compare_section(:both, shuffled_english, shuffled_french, is_strict) returns other {
@@ -281,10 +283,10 @@ pub proof fn order_changes_no_finding(
     }
   }
 
-  lending.order_changes_no_count(
+  reordering.keeps_lent_mentions(
     english.figures, french.figures, shuffled_english.figures, shuffled_french.figures, value,
   )
-  lending.order_changes_no_count(
+  reordering.keeps_lent_mentions(
     french.figures, english.figures, shuffled_french.figures, shuffled_english.figures, value,
   )
 }

@@ -2,15 +2,13 @@
 // translator may put it on another date.
 import ./calendar { Date }
 import ./edition { Figure }
-import ./matching { certain_mentions_of, mentions_of }
-import ./terms { Terms }
 import ./values { Value }
 
 spec fn is_full_date(value: Value) -> Bool {
   value is :date(date) and date.day is not none and date.year is not none
 }
 
-spec fn gives_year(figures: [Figure], year: Int?) -> Bool {
+pub spec fn gives_year(figures: [Figure], year: Int?) -> Bool {
   any figure in figures {
     is_full_date(figure.value) and figure.value is :date(date) and date.year == year
   }
@@ -40,13 +38,7 @@ spec fn reads_alike(compared: [Figure], written: [Figure]) -> Bool {
   }
 }
 
-pub spec fn values_of(figures: [Figure]) -> [Value] { figures.map(figure => figure.value) }
-
-pub spec fn values_with_terms(figures: [Figure]) -> [(Value, Terms)] {
-  figures.map(figure => (figure.value, figure.terms))
-}
-
-spec fn is_only_year(figures: [Figure], year: Int) -> Bool {
+pub spec fn is_only_year(figures: [Figure], year: Int) -> Bool {
   gives_year(figures, year) and every other: Int {
     if gives_year(figures, other) { other == year }
   }
@@ -111,47 +103,6 @@ fn lend(edit figures: [Figure], year: Int?) {
   for edit figure in figures { figure.value = with_year(figure.value, year) }
 }
 
-proof fn order_changes_no_year(figures: [Figure], shuffled: [Figure]) {
-  require is_permutation(values_of(figures), values_of(shuffled))
-
-  claim every year: Int { gives_year(figures, year) == gives_year(shuffled, year) }
-}
-
-proof fn lending_keeps_the_same_facts(english: [Figure], french: [Figure], year: Int?) {
-  claim if is_permutation(values_of(english), values_of(french)) {
-    is_permutation(values_of(lent(english, year)), values_of(lent(french, year)))
-  } by {
-    prove values_of(lent(english, year)) == values_of(english).map(value => with_year(value, year))
-    prove values_of(lent(french, year)) == values_of(french).map(value => with_year(value, year))
-    permutation_map(values_of(english), values_of(french), value => with_year(value, year))
-  }
-
-  claim if is_permutation(values_with_terms(english), values_with_terms(french)) {
-    is_permutation(values_with_terms(lent(english, year)), values_with_terms(lent(french, year)))
-  } by {
-    prove values_with_terms(lent(english, year))
-      == values_with_terms(english).map(fact => (with_year(fact.0, year), fact.1))
-    prove values_with_terms(lent(french, year))
-      == values_with_terms(french).map(fact => (with_year(fact.0, year), fact.1))
-    permutation_map(
-      values_with_terms(english),
-      values_with_terms(french),
-      fact => (with_year(fact.0, year), fact.1),
-    )
-  }
-}
-
-proof fn values_follow_their_terms(english: [Figure], french: [Figure]) {
-  claim if is_permutation(values_with_terms(english), values_with_terms(french)) {
-    is_permutation(values_of(english), values_of(french))
-  }
-
-  prove values_with_terms(english).map(fact => fact.0) == values_of(english)
-  prove values_with_terms(french).map(fact => fact.0) == values_of(french)
-
-  permutation_map(values_with_terms(english), values_with_terms(french), fact => fact.0)
-}
-
 // It takes the two editions' figures in one section.
 pub fn lend_years(edit english: [Figure], edit french: [Figure]) {
   claim only_adds_years(english, old english) and only_adds_years(french, old french)
@@ -170,90 +121,7 @@ pub fn lend_years(edit english: [Figure], edit french: [Figure]) {
   // Dates that are written alike are read alike, wherever they stand.
   claim reads_alike(english, old english) and reads_alike(french, old french)
 
-  // Editions that only differ in their order still do, so reordering is no fault.
-  claim if is_permutation(values_of(old english), values_of(old french)) {
-    is_permutation(values_of(english), values_of(french))
-  } by {
-    order_changes_no_year(old english, old french)
-    lending_keeps_the_same_facts(old english, old french, year_to_take(old english, old french))
-  }
-
-  claim if is_permutation(values_with_terms(old english), values_with_terms(old french)) {
-    is_permutation(values_with_terms(english), values_with_terms(french))
-  } by {
-    values_follow_their_terms(old english, old french)
-  }
-
   (english_year, french_year) = (year_to_take(english, french), year_to_take(french, english))
   lend(edit english, english_year)
   lend(edit french, french_year)
-}
-
-spec fn readings(figures: [Figure]) -> [(Value, Bool)] {
-  figures.map(figure => (figure.value, figure.is_certain))
-}
-
-pub spec fn is_shuffle(figures: [Figure], shuffled: [Figure]) -> Bool {
-  is_permutation(readings(figures), readings(shuffled))
-}
-
-proof fn shuffling_keeps_years(figures: [Figure], shuffled: [Figure]) {
-  require is_shuffle(figures, shuffled)
-
-  claim every year: Int { is_only_year(figures, year) == is_only_year(shuffled, year) }
-
-  prove readings(figures).map(reading => reading.0) == values_of(figures)
-  prove readings(shuffled).map(reading => reading.0) == values_of(shuffled)
-
-  permutation_map(readings(figures), readings(shuffled), reading => reading.0)
-  order_changes_no_year(figures, shuffled)
-}
-
-proof fn counts_are_of_readings(figures: [Figure], year: Int?, value: Value) {
-  claim mentions_of(lent(figures, year), value)
-    == readings(figures).count(reading => with_year(reading.0, year) == value)
-  claim certain_mentions_of(lent(figures, year), value)
-    == readings(figures).count(reading => reading.1 and with_year(reading.0, year) == value)
-
-  if figures.size > 0 {
-    counts_are_of_readings(figures[..figures.size - 1], year, value)
-  }
-}
-
-proof fn takes_same_year(
-  own: [Figure],
-  other: [Figure],
-  shuffled_own: [Figure],
-  shuffled_other: [Figure],
-) {
-  require is_shuffle(own, shuffled_own), is_shuffle(other, shuffled_other)
-
-  claim year_to_take(shuffled_own, shuffled_other) == year_to_take(own, other)
-
-  shuffling_keeps_years(own, shuffled_own)
-  shuffling_keeps_years(other, shuffled_other)
-}
-
-// Once years are lent, an edition gives a value as often, however it and the other are ordered.
-pub proof fn order_changes_no_count(
-  own: [Figure],
-  other: [Figure],
-  shuffled_own: [Figure],
-  shuffled_other: [Figure],
-  value: Value,
-) {
-  require is_shuffle(own, shuffled_own), is_shuffle(other, shuffled_other)
-
-  claim if year_to_take(own, other) returns year {
-    year_to_take(shuffled_own, shuffled_other) == year
-      and mentions_of(lent(own, year), value) == mentions_of(lent(shuffled_own, year), value)
-      and certain_mentions_of(lent(own, year), value)
-        == certain_mentions_of(lent(shuffled_own, year), value)
-  }
-
-  takes_same_year(own, other, shuffled_own, shuffled_other)
-  if year_to_take(own, other) returns year {
-    counts_are_of_readings(own, year, value)
-    counts_are_of_readings(shuffled_own, year, value)
-  }
 }

@@ -19,21 +19,6 @@ pub spec fn owed(own: [Figure], other: [Figure], value: Value) -> Int {
   }
 }
 
-proof fn mentions_are_copies(figures: [Figure], value: Value) {
-  claim mentions_of(figures, value) == figures.map(figure => figure.value).count_of(value)
-}
-
-pub proof fn nothing_owed_after_reordering(own: [Figure], other: [Figure], value: Value) {
-  require is_permutation(own.map(figure => figure.value), other.map(figure => figure.value))
-  require every figure in own { not figure.value.is_doubtful() }
-
-  claim owed(own, other, value) == 0 and owed(other, own, value) == 0
-
-  // A permutation has as many copies of each value, so both editions mention it as often.
-  mentions_are_copies(own, value)
-  mentions_are_copies(other, value)
-}
-
 fn tally(figures: [Figure]) -> Map<Value, Int> {
   claim every value: Value { (result.get(value) else 0) == mentions_of(figures, value) }
 

@@ -311,32 +311,6 @@ pub fn in_section(
   in_reading_order(kept, english, alignment)
 }
 
-pub proof fn as_many_uses_after_reordering(
-  own: [Figure],
-  other: [Figure],
-  kind: TermKind,
-  value: Value,
-  term: Term,
-) {
-  require is_permutation(
-    own.map(figure => (figure.value, figure.terms)),
-    other.map(figure => (figure.value, figure.terms)),
-  )
-
-  claim uses_of(own, kind, value, term) == uses_of(other, kind, value, term)
-
-  // Both counts only depend on the values and their terms, of which a permutation has as many.
-  uses_are_of_facts(own, kind, value, term)
-  uses_are_of_facts(other, kind, value, term)
-}
-
-proof fn uses_are_of_facts(figures: [Figure], kind: TermKind, value: Value, term: Term) {
-  claim uses_of(figures, kind, value, term)
-    == figures
-      .map(figure => (figure.value, figure.terms))
-      .count(fact => fact.0 == value and fact.1.get(kind) == term)
-}
-
 // Nothing cancels a term if the other edition gives its value once, without that term.
 pub proof fn only_term_is_left(
   own: [Figure],
