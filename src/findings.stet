@@ -2,6 +2,7 @@
 import ./alignment { Alignment }
 import ./edition { Figure, Section, has_distinct_names }
 import ./lending
+import ./lending_rules { lent, only_adds_years }
 import ./matching { certain_mentions_of, mentions_of, owed }
 import ./pairing
 import ./reordering { is_reordering }
@@ -205,7 +206,7 @@ pub proof fn a_changed_term_is_a_fault(
 spec fn stands_for(compared: Section, written: Section) -> Bool {
   compared.name == written.name
     and compared.sentences == written.sentences
-    and lending.only_adds_years(compared.figures, written.figures)
+    and only_adds_years(compared.figures, written.figures)
 }
 
 fn compare_section(
@@ -220,14 +221,12 @@ fn compare_section(
     result.english == old english and result.french == old french
   }
 
-  claim result.english.figures == lending.lent(
+  claim result.english.figures == lent(
     (old english).figures,
     lending.year_to_take((old english).figures, (old french).figures),
   )
-  claim result.french.figures == lending.lent(
-    (old french).figures,
-    lending.year_to_take((old french).figures, (old english).figures),
-  )
+  claim result.french.figures
+    == lent((old french).figures, lending.year_to_take((old french).figures, (old english).figures))
 
   // Reordering what was read is no fault.
   claim if is_reordering((old english).figures, (old french).figures, :nothing)
@@ -256,6 +255,11 @@ fn compare_section(
     )
     reordering_with_terms_is_no_fault(result)
   }
+
+  proof lending_rules.changes_nothing_else(english.figures, french.figures)
+  proof lending_rules.changes_nothing_else(french.figures, english.figures)
+  proof lending_rules.needs_one_year_in_each(english.figures, french.figures)
+  proof lending_rules.needs_one_year_in_each(french.figures, english.figures)
 
   lending.lend_years(edit english.figures, edit french.figures)
   aligned = alignment.align(english, french)

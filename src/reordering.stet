@@ -1,7 +1,8 @@
 // Says what it is to reorder a section's figures, and proves what that leaves the same. Nothing
 // here runs.
 import ./edition { Figure }
-import ./lending { lent, with_year, year_to_take }
+import ./lending { with_year, year_to_take }
+import ./lending_rules { gives_year, is_only_year, lent }
 import ./matching { certain_mentions_of, mentions_of }
 import ./term_findings { uses_of }
 import ./terms { Term, TermKind, Terms }
@@ -74,15 +75,11 @@ pub proof fn keeps_uses(one: [Figure], other: [Figure], kind: TermKind, value: V
 proof fn keeps_only_year(one: [Figure], other: [Figure], along: Along) {
   require is_reordering(one, other, along)
 
-  claim every year: Int {
-    lending.is_only_year(one, year) == lending.is_only_year(other, year)
-  }
+  claim every year: Int { is_only_year(one, year) == is_only_year(other, year) }
 
   prove every figure in one { facts_of(other, along).has(fact_of(figure, along)) }
   prove every figure in other { facts_of(one, along).has(fact_of(figure, along)) }
-  prove every year: Int {
-    lending.gives_year(one, year) == lending.gives_year(other, year)
-  }
+  prove every year: Int { gives_year(one, year) == gives_year(other, year) }
 }
 
 proof fn lending_maps_facts(figures: [Figure], along: Along, year: Int?) {
