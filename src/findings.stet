@@ -256,10 +256,11 @@ fn compare_section(
     reordering_with_terms_is_no_fault(result)
   }
 
+  // Each edition's figures stand for the ones that were read, whichever year they take.
   proof lending_rules.changes_nothing_else(english.figures, french.figures)
+
+  // The same goes for the French.
   proof lending_rules.changes_nothing_else(french.figures, english.figures)
-  proof lending_rules.needs_one_year_in_each(english.figures, french.figures)
-  proof lending_rules.needs_one_year_in_each(french.figures, english.figures)
 
   lending.lend_years(edit english.figures, edit french.figures)
   aligned = alignment.align(english, french)

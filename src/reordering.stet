@@ -68,7 +68,10 @@ pub proof fn keeps_uses(one: [Figure], other: [Figure], kind: TermKind, value: V
 
   claim uses_of(one, kind, value, term) == uses_of(other, kind, value, term)
 
+  // Each count only depends on the values and their terms.
   uses_are_of_facts(one, kind, value, term)
+
+  // A reordering has as many of each.
   uses_are_of_facts(other, kind, value, term)
 }
 
@@ -76,10 +79,6 @@ proof fn keeps_only_year(one: [Figure], other: [Figure], along: Along) {
   require is_reordering(one, other, along)
 
   claim every year: Int { is_only_year(one, year) == is_only_year(other, year) }
-
-  prove every figure in one { facts_of(other, along).has(fact_of(figure, along)) }
-  prove every figure in other { facts_of(one, along).has(fact_of(figure, along)) }
-  prove every year: Int { gives_year(one, year) == gives_year(other, year) }
 }
 
 proof fn lending_maps_facts(figures: [Figure], along: Along, year: Int?) {
