@@ -66,8 +66,17 @@ fn Line.break_after(self) -> Break {
   if @label is none { :unsure } else { :ended }
 }
 
-// A line among the others. Those above it are settled, and those below may yet turn out as prose.
-pub data Place { language: Language, above: [Line], line: read Line, below: [Line] }
+// A date such as "03 04 2027" can take three lines, and nothing looks further up than that.
+pub const lines_in_reach = 2
+
+// A line among the others.
+pub data Place {
+  language: Language,
+  index: Size,
+  above: [Line],  // At least those in reach, as they were settled.
+  line: read Line,
+  below: [Line],  // Their labels may yet turn out to be prose.
+}
 
 pub fn Place.break_before(self) -> Break { @above.last()?.break_after() else :blank }
 
@@ -82,11 +91,11 @@ fn Line.as_running_text(self) -> Str {
   if @is_blank() or @stands_apart() { "|" } else { @written }
 }
 
-// Whether the line starts with a number of a date such as "03 04 2027", which can take three lines.
+// Whether the line starts with a number of a date that's written with spaces.
 fn Place.starts_in_date(self) -> Bool {
-  before = @above.last_items(2).map(line => line.as_running_text()).join("\n")
+  before = @above.last_items(lines_in_reach).map(line => line.as_running_text()).join("\n")
   var text = "{before}\n{@line.as_running_text()}"
-  for line in @below.first_items(2) { text.add("\n{line.as_running_text()}") }
+  for line in @below.first_items(lines_in_reach) { text.add("\n{line.as_running_text()}") }
 
   at = Passage(@language, before).tokens.size
   passage = Passage(@language, text)
@@ -163,7 +172,14 @@ pub fn read_all(language: Language, edition: Source) -> List<Line> {
   var all = List.filled_by(spans.size, index => read_line(language, edition, spans, index))
   for index in 0..all.size {
     if all[index].label?.style != :bare { continue }
-    place = Place { language, above: all[..index], line: all[index], below: all[index + 1..] }
+    place = Place {
+      language,
+      index,
+      above: all[..index],
+      line: all[index],
+      below: all[index + 1..],
+    }
+
     if not place.starts_in_date() { continue }
     all[index].is_row = all[index].is_row_as_prose(language)
     all[index].label = none

@@ -14,7 +14,7 @@ pub data LastItem {
 }
 
 pub fn LastItem.new(place: Place, number: Size) -> LastItem {
-  LastItem { number, indent: place.line.indent, line: place.above.size }
+  LastItem { number, indent: place.line.indent, line: place.index }
 }
 
 fn LastItem.is_continued_by(self, label: Label) -> Bool {
@@ -41,14 +41,14 @@ pub type Fit = firm | loose
 // An item may end as a wrapped line does, as in "Sign in" or "Pay the fee; and". So the next number
 // right under one is an item too, even after "by March".
 pub fn Lists.fit_as_next(self, place: Place) -> Fit? {
-  last = place.above.size - 1
+  above = try place.above.last()
   var fit: Fit? = none
   for item in @numbered {
     if not place.line.has_item_number(item.number + 1) or place.line.indent != item.indent {
       continue
     }
 
-    if item.line == last or place.above[last].indent > item.indent { return :firm }
+    if item.line == place.index - 1 or above.indent > item.indent { return :firm }
     if not item.is_before_blank { fit = :loose }
   }
 

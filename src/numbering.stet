@@ -55,6 +55,7 @@ pub type Numbering {
   has_bare_numbers: Bool,
   heading: Heading? = none,
   is_after_annex_title: Bool = false,  // One has come since the last heading.
+  is_after_colon: Bool = false,        // Blank lines aside.
 }
 
 // One such line, as in "1 Main Street", isn't a way of numbering. Nor are "1 Year" and "2 Years".
@@ -86,9 +87,14 @@ pub fn Numbering.note_heading(edit self, place: Place, label: Label) {
   @is_after_annex_title = false
 }
 
-pub fn Numbering.note_prose(edit self, line: Line) {
-  if line.is_annex_title { @is_after_annex_title = true }
-  if line.is_blank() and edit @heading is some(heading) { heading.is_spaced = true }
+// It takes every line, once that has been placed.
+pub fn Numbering.note_line(edit self, line: Line, role: Role) {
+  if role == :prose and line.is_annex_title { @is_after_annex_title = true }
+  if not line.is_blank() {
+    @is_after_colon = line.text.ends_with(":")
+  } else if edit @heading is some(heading) {
+    heading.is_spaced = true
+  }
 }
 
 // The line above a list may seem unfinished, as "How to sign in" does. The 1 under it then needs a
@@ -112,10 +118,6 @@ fn Numbering.fit_as_first(self, place: Place) -> Fit? {
   none
 }
 
-fn is_after_colon(place: Place) -> Bool {
-  place.above.last_where(line => not line.is_blank()) is some(last) and last.text.ends_with(":")
-}
-
 // Whether a number belongs to a list inside the current section.
 fn Numbering.is_item(self, place: Place, label: Label, open: Lists) -> Bool {
   heading = @heading else return false
@@ -123,7 +125,7 @@ fn Numbering.is_item(self, place: Place, label: Label, open: Lists) -> Bool {
     return heading.outranks(place.line.indent)
       or not @is_after_annex_title
       or place.break_before() != :blank
-      or is_after_colon(place)
+      or @is_after_colon
   }
 
   previous = open.item_before(label) else return false

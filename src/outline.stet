@@ -76,8 +76,9 @@ pub fn split(language: Language, edition: Source) -> List<Section> {
   var outline = Outline { sections: [Section { name: "" }], namer: Namer() }
   var numbers = Numbering(all), open = Lists(), settled = List<Line>()
   for index, line in all {
-    place = Place { language, above: settled, line, below: all[index + 1..] }
-    match (numbers.role(place, open), line.label) {
+    place = Place { language, index, above: settled, line, below: all[index + 1..] }
+    role = numbers.role(place, open)
+    match (role, line.label) {
       (:heading, some(label)) => {
         numbers.note_heading(place, label)
         open = Lists()
@@ -94,13 +95,14 @@ pub fn split(language: Language, edition: Source) -> List<Section> {
       }
       else => {
         prose = line.as_prose(language)
-        numbers.note_prose(prose)
         outline.add_prose(Place { ..place, line: prose }, edit open)
         settled.push(prose)
       }
     }
 
+    numbers.note_line(line, role)
     open.note_line(line)
+    if settled.size > lines.lines_in_reach { _ = settled.remove(0) }
   }
 
   outline.sections
